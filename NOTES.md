@@ -1,0 +1,21 @@
+# Notes
+
+## Open questions about the spec
+- **What is "the busiest moment"?** A meter only gives an average for each interval. We take the
+  reading with the highest rate of use, and within it the slice with the most weight running. A
+  job that ran in that reading, but not in that slice, bears none of the peak charge.
+- **Does a nested span add to its parent's weight, or take from it?** We take from it, so a job
+  doesn't pay more for describing its steps.
+- **Who bears the standing charge for idle time?** We leave it in the idle share, as a figure of
+  its own, and don't pass it on to the activities.
+- **Is a boundary where nothing changes a boundary?** We don't cut time where one span ends and
+  the next carries on with the same owner and weight, since rounding could then change a total.
+
+## Rules that must always hold
+1. Nothing is lost or made up: what the activities bear and the idle share add up exactly to the
+   metered total, for usage, the standing charge and the peak charge alike.
+2. I bear no usage cost for time outside my spans.
+3. Cutting one of my spans in two, with the same owner and weight, changes nobody's total.
+4. Only those present at the busiest moment bear the peak charge.
+5. Rounding doesn't pile up on me: each total is less than one unit from the slices behind it.
+6. A parent's total is its own cost plus its children's totals, so nothing is counted twice.
