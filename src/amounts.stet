@@ -1,0 +1,76 @@
+// Amounts of cost. Totals are in whole units, such as cents, and slices are in billionths of one.
+
+pub const billion = 1_000_000_000
+
+// The three things that a bill charges for. They're kept apart all the way through.
+pub type Charge = usage | standing | peak
+
+// Whole units of each charge.
+pub data Costs { usage: Int = 0, standing: Int = 0, peak: Int = 0 }
+
+pub fn Costs.of(self, charge: Charge) -> Int {
+  match charge {
+    :usage => @usage
+    :standing => @standing
+    :peak => @peak
+  }
+}
+
+// Returns the three charges together.
+pub fn Costs.sum(self) -> Int { @usage + @standing + @peak }
+
+// An amount that needn't be whole. It prints in units, as in 33.333333333 or 12.5.
+pub data Precise { billionths: i128 = 0 }
+
+pub Precise is Shown {
+  fn text(self) -> Text {
+    sign = if @billionths < 0 { "-" } else { "" }
+    units = (@billionths / billion).abs()
+    var fraction = Int(@billionths % billion).abs().zero_pad(9)
+    while fraction.ends_with("0") {
+      decreases fraction.size
+
+      _ = fraction.pop()
+    }
+
+    if fraction.is_empty() { "{sign}{units}" } else { "{sign}{units}.{fraction}" }
+  }
+}
+
+// Each charge, to a billionth of a unit.
+pub data PreciseCosts {
+  usage: Precise = Precise {},
+  standing: Precise = Precise {},
+  peak: Precise = Precise {},
+}
+
+pub fn PreciseCosts.of(self, charge: Charge) -> Precise {
+  match charge {
+    :usage => @usage
+    :standing => @standing
+    :peak => @peak
+  }
+}
+
+// Returns the three charges together.
+pub fn PreciseCosts.sum(self) -> Precise {
+  Precise { billionths: @usage.billionths + @standing.billionths + @peak.billionths }
+}
+
+pub fn PreciseCosts.plus(self, other: PreciseCosts) -> PreciseCosts {
+  from_billionths(
+    @usage.billionths + other.usage.billionths,
+    @standing.billionths + other.standing.billionths,
+    @peak.billionths + other.peak.billionths,
+  )
+}
+
+pub fn from_billionths(usage: i128, standing: i128, peak: i128) -> PreciseCosts {
+  PreciseCosts {
+    usage: Precise { billionths: usage },
+    standing: Precise { billionths: standing },
+    peak: Precise { billionths: peak },
+  }
+}
+
+pub fn to_billionths(units: Int) -> i128 { i128(units) * billion }

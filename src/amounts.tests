@@ -1,0 +1,23 @@
+fn shown(billionths: i128) -> Text { "{Precise { billionths }}" }
+
+test shown {
+  0               => "0"
+  10_000_000_000  => "10"
+  12_500_000_000  => "12.5"
+  33_333_333_333  => "33.333333333"
+  1               => "0.000000001"
+  -500_000_000    => "-0.5"
+  -20_050_000_000 => "-20.05"
+}
+
+expect shown(i128.min_value()) == "-170141183460469231731687303715.884105728"
+
+test "the charges are kept apart" {
+  costs = Costs { usage: 1, standing: 20, peak: 300 }
+  expect Charge.all.map(charge => costs.of(charge)) == [1, 20, 300]
+  expect costs.sum() == 321
+
+  precise = from_billionths(1, 20, 300).plus(from_billionths(2, 40, 600))
+  expect Charge.all.map(charge => precise.of(charge).billionths) == [3, 60, 900]
+  expect precise.sum().billionths == 963
+}
