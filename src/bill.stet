@@ -1,0 +1,93 @@
+// What the caller supplies, and the reasons that it may be refused.
+
+// What the meter recorded from `start` up to, but not including, `end`.
+pub data Reading {
+  start: Moment,
+  end: Moment,
+  // How much was used, in any unit, such as watt-hours. It only decides where the peak is.
+  used: Int,
+  // What that use cost, in whole units such as cents. A credit is negative.
+  cost: Int,
+}
+
+// One meter's readings, in any order, and the charges for the period that they cover.
+pub data Bill { readings: List<Reading>, standing_charge: Int = 0, peak_charge: Int = 0 }
+
+// A time when an activity was running, from `start` up to, but not including, `end`.
+pub data Span {
+  // The activity's name, after those of its parents, as in ["build", "link"].
+  owner: List<Text>,
+  start: Moment,
+  end: Moment,
+  // How much of the resource it held, such as a number of cores. With 0, it wasn't running.
+  weight: Int = 1,
+}
+
+// Each number is a position in the caller's list of readings or spans, counted from 0.
+pub type Problem =
+  | reading_without_time(Size)
+  | readings_overlap(Size, Size)
+  | charge_without_readings
+  | costs_too_large
+  | span_without_owner(Size)
+  | span_runs_backward(Size)
+  | negative_weight(Size)
+
+pub Problem is Shown {
+  fn text(self) -> Text {
+    match self {
+      :reading_without_time(at) => "reading {at} doesn't end after it starts"
+      :readings_overlap(first, second) => "readings {first} and {second} overlap"
+      :charge_without_readings => "there's a standing or peak charge, but no reading to put it on"
+      :costs_too_large => "the costs, ignoring their signs, add up to more than an Int holds"
+      :span_without_owner(at) => "span {at} has no owner"
+      :span_runs_backward(at) => "span {at} ends before it starts"
+      :negative_weight(at) => "span {at} has a negative weight"
+    }
+  }
+}
+
+pub fn Span.is_valid(self) -> Bool { not @owner.is_empty() and @start <= @end and @weight >= 0 }
+
+pub fn check_spans(spans: [Span]) fails Problem {
+  claim succeeds == spans.all(span => span.is_valid())
+
+  for at, span in spans {
+    if span.owner.is_empty() { fail :span_without_owner(at) }
+    if span.end < span.start { fail :span_runs_backward(at) }
+    if span.weight < 0 { fail :negative_weight(at) }
+  }
+}
+
+// Checks that the charges have some time to fall in, and that any total of costs fits in an Int.
+// Signs are ignored, since one activity may bear all of the charges and another all of the credits.
+pub fn check_charges(bill: Bill) fails Problem {
+  has_charge = bill.standing_charge != 0 or bill.peak_charge != 0
+  if has_charge and bill.readings.is_empty() { fail :charge_without_readings }
+
+  charges = i128(bill.standing_charge).abs() + i128(bill.peak_charge).abs()
+  usage = bill.readings.sum(reading => i128(reading.cost).abs())
+  if charges + usage > Int.max_value() { fail :costs_too_large }
+}
+
+// A reading, and its position in the caller's list.
+pub data Numbered { position: Size, reading: Reading }
+
+// Returns the readings from earliest to latest. Gaps are allowed, but an overlap would charge for
+// the same time twice.
+pub fn in_time_order(readings: [Reading]) -> List<Numbered> fails Problem {
+  if readings.find_where(reading => reading.end <= reading.start) is some(at) {
+    fail :reading_without_time(at)
+  }
+
+  var ordered =
+    List.filled_by(readings.size, at => Numbered { position: at, reading: readings[at] })
+  ordered.sort_by(each => each.reading.start)
+  for i in 1..ordered.size {
+    if ordered[i].reading.start < ordered[i - 1].reading.end {
+      fail :readings_overlap(ordered[i - 1].position, ordered[i].position)
+    }
+  }
+
+  ordered
+}
