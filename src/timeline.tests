@@ -1,0 +1,34 @@
+import ./helpers { second, span }
+import ./tree { owners_of, tree_of }
+
+fn changes(spans: [Span]) -> List<Change> { changes_of(spans, tree_of(owners_of(spans))) }
+
+fn steps(spans: [Span]) -> List<(Int, Size, i128)> {
+  changes(spans).map(change => (change.at.seconds(), change.activity, change.step))
+}
+
+test "a span raises its owner's weight, and then lowers it" {
+  expect steps([span("b", 0, 9, 2), span("a", 4, 9)])
+    == [(0, 1, 2), (4, 0, 1), (9, 0, -1), (9, 1, -2)]
+}
+
+test "adjoining spans only leave a change if their weights differ" {
+  expect steps([span("a", 4, 9, 2), span("a", 0, 4, 2)]) == [(0, 0, 2), (9, 0, -2)]
+  expect steps([span("a", 4, 9, 3), span("a", 0, 4, 2)]) == [(0, 0, 2), (4, 0, 1), (9, 0, -3)]
+}
+
+test "an empty or weightless span leaves no change" {
+  expect steps([span("a", 4, 4), span("b", 0, 9, 0)]).is_empty()
+}
+
+test "a sweep knows who is running, and adds up one owner's spans" {
+  all = changes([span("b", 0, 9, 2), span("a", 4, 6), span("b", 5, 7, 3)])
+  var sweep = Sweep.new(all)
+  sweep.advance_to(second(-1))
+  expect sweep.running().is_empty() and sweep.next_change() == second(0)
+  sweep.advance_to(second(5))
+  expect sweep.running() == [Running { activity: 0, weight: 1 }, Running { activity: 1, weight: 5 }]
+  expect sweep.next_change() == second(6)
+  sweep.advance_to(second(9))
+  expect sweep.running().is_empty() and sweep.next_change() is none
+}
