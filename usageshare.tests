@@ -1,0 +1,79 @@
+import ./src/helpers { path, reading, span }
+
+fn Report.own(self, name: Str) -> Costs { @activity(path(name))?.own else panic("no {name}") }
+
+fn Report.total(self, name: Str) -> Costs { @activity(path(name))?.total else panic("no {name}") }
+
+fn sample() -> Report {
+  bill = Bill {
+    readings: [reading(0, 60, 120), reading(60, 120, 480)],
+    standing_charge: 120,
+    peak_charge: 200,
+  }
+
+  attribute(bill, [span("build", 30, 120, 3), span("build/link", 90, 120), span("backup", 60, 90)])
+}
+
+test "a bill is divided among activities, parents and idle time" {
+  report = sample()
+  expect report.metered == Costs { usage: 600, standing: 120, peak: 200 }
+  expect report.idle == Costs { usage: 60, standing: 30, peak: 0 }
+  expect report.own("backup") == Costs { usage: 60, standing: 8, peak: 50 }
+  expect report.own("build") == Costs { usage: 400, standing: 72, peak: 150 }
+  expect report.own("build/link") == Costs { usage: 80, standing: 10, peak: 0 }
+  expect report.total("build") == Costs { usage: 480, standing: 82, peak: 150 }
+  expect report.activity([each("a", "bu", "link", "z")]) is none
+}
+
+test "a parent with no spans only adds up its children" {
+  spans = [span("team/a", 0, 10), span("team/b", 0, 10), span("c", 0, 10)]
+  report = attribute(Bill { readings: [reading(0, 10, 90)] }, spans)
+  expect report.own("team") == Costs {} and report.total("team") == Costs { usage: 60 }
+}
+
+test "an activity that ran outside the metered time is listed, and bears nothing" {
+  bill = Bill { readings: [reading(0, 10, 7)], standing_charge: 3, peak_charge: 5 }
+  report = attribute(bill, [span("early", -5, 0), span("late", 10, 20)])
+  expect report.total("early") == Costs {} and report.total("late") == Costs {}
+  expect report.idle == Costs { usage: 7, standing: 3, peak: 5 }
+}
+
+test "an empty bill gives an empty report" {
+  report = attribute(Bill { readings: [] }, [])
+  expect report.metered == Costs {} and report.activities.is_empty() and report.slices.is_empty()
+}
+
+test "the odd cent of many small readings doesn't always fall on one job" {
+  readings = List.filled_by(300, at => reading(at, at + 1, 1))
+  report = attribute(Bill { readings }, [span("a", 0, 300), span("b", 0, 300), span("c", 0, 300)])
+  expect report.activities.map(activity => activity.own.usage) == [100, 100, 100]
+}
+
+test "a credit goes to those who were running when it was earned" {
+  bill = Bill { readings: [reading(0, 10, 50), reading(10, 20, -30)] }
+  report = attribute(bill, [span("a", 0, 15), span("b", 10, 20)])
+  expect report.own("a").usage == 43 and report.own("b").usage == -23
+}
+
+test "the largest costs, times and weights don't overflow" {
+  most = Int.max_value()
+  start = Moment.checked_from_micros(-(1 << 59)) else panic("that's the first moment")
+  end = Moment.checked_from_micros(1 << 59) else panic("that's the last moment")
+  cost = each(most, -most)
+  readings = [Reading { start, end, used: each(most, Int.min_value()), cost }]
+  heavy = Span { owner: ["a"], start, end, weight: most }
+  spans = [heavy, heavy, heavy, Span { ..heavy, owner: ["b"], start: Moment.epoch() }]
+  report = attribute(Bill { readings }, spans)
+  expect report.metered.sum() == cost
+  expect report.own("b").usage == cost.sign() * (1 << 60)
+}
+
+test "bad input is refused" {
+  good = Bill { readings: [reading(0, 10, 1)] }
+  expect attribute(Bill { readings: good.readings + good.readings }, []) fails :readings_overlap(
+    0,
+    1,
+  )
+  expect attribute(Bill { ..good, peak_charge: Int.max_value() }, []) fails :costs_too_large
+  expect attribute(good, [span("a", 2, 1)]) fails :span_runs_backward(0)
+}
