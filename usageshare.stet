@@ -10,6 +10,7 @@ import ./src/amounts
 import ./src/bill as input
 import ./src/cutting { cut }
 import ./src/slices as slicing
+import ./src/statements
 import ./src/timeline { changes_of }
 import ./src/totals as summing
 import ./src/tree { owners_of, tree_of }
@@ -27,6 +28,7 @@ pub type PreciseCosts = amounts.PreciseCosts
 pub type Activity = summing.Activity
 pub type TimeSlice = slicing.TimeSlice
 pub type Share = slicing.Share
+pub type Line = statements.Line
 
 pub type Report {
   // The whole bill.
@@ -37,6 +39,7 @@ pub type Report {
   pub readonly activities: List<Activity>,
   // All of the metered time, in order.
   pub readonly slices: List<TimeSlice>,
+  slices_by_activity: List<List<Size>>,
 }
 
 pub Report is Equal
@@ -50,11 +53,23 @@ pub fn attribute(bill: Bill, spans: [Span]) -> Report fails Problem {
   nodes = tree_of(owners_of(spans))
   slices = slicing.slices_of(cut(readings, changes_of(spans, nodes)), bill, nodes)
   summing.Totals { metered, idle, activities } = summing.totals_of(slices, nodes)
-  Report { metered, idle, activities, slices }
+  slices_by_activity = statements.index_slices(slices, nodes)
+  Report { metered, idle, activities, slices, slices_by_activity }
 }
 
 // Returns the activity or parent with this path, or none if no span named it.
 pub fn Report.activity(self, path: [Text]) -> read Activity? { @activities[try @position_of(path)] }
+
+// Returns the slices behind an activity's figures, in order, or none if no span named it. Its `own`
+// and `total` are the sums of the lines' ones, with each charge rounded up or down to a whole unit.
+pub fn Report.statement(self, path: [Text]) -> List<Line>? {
+  activity = try @position_of(path)
+  end = activity + @activities[activity..].partition_point(each => each.path.starts_with(path))
+  @slices_by_activity[activity].map(at => statements.activity_line(@slices, at, activity, end))
+}
+
+// Returns the slices behind the idle share, in order.
+pub fn Report.idle_statement(self) -> List<Line> { statements.idle_lines(@slices) }
 
 fn Report.position_of(self, path: [Text]) -> Size? {
   at = @activities.partition_point(activity => activity.path[..] < path)

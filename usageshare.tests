@@ -25,6 +25,29 @@ test "a bill is divided among activities, parents and idle time" {
   expect report.activity([each("a", "bu", "link", "z")]) is none
 }
 
+fn usage_lines(lines: [Line]) -> List<Text> {
+  lines.map(line => {
+    "#{line.slice} {line.start.seconds()}..{line.end.seconds()} {line.own.usage} of {line.total.usage}"
+  })
+}
+
+test "a statement lists the slices behind a figure" {
+  report = sample()
+  expect usage_lines(report.statement(["build"]) else [])
+    == ["#1 30..60 60 of 60", "#2 60..90 180 of 180", "#3 90..120 160 of 240"]
+  expect usage_lines(report.statement(["build", "link"]) else []) == ["#3 90..120 80 of 80"]
+  expect usage_lines(report.statement(["backup"]) else []) == ["#2 60..90 60 of 60"]
+  expect usage_lines(report.idle_statement()) == ["#0 0..30 60 of 60"]
+  expect report.statement(["link"]) is none
+}
+
+test "a parent's statement has one line for each slice that anything in it ran in" {
+  spans = [span("team/a/x", 0, 4), span("team/b", 2, 6), span("c", 0, 10)]
+  report = attribute(Bill { readings: [reading(0, 10, 30)] }, spans)
+  expect usage_lines(report.statement(["team"]) else [])
+    == ["#0 0..2 0 of 3", "#1 2..4 0 of 4", "#2 4..6 0 of 3"]
+}
+
 test "a parent with no spans only adds up its children" {
   spans = [span("team/a", 0, 10), span("team/b", 0, 10), span("c", 0, 10)]
   report = attribute(Bill { readings: [reading(0, 10, 90)] }, spans)
