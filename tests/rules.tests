@@ -1,0 +1,78 @@
+// The rules in NOTES.md, and other changes to the input that should do nobody any harm.
+
+import usageshare { Bill, Charge, Costs, Span, attribute }
+import ./worlds { World }
+
+test "attributed and idle amounts add up to the bill" (world: World) {
+  bill = world.bill()
+  report = attribute(bill, world.spans())
+  usage = bill.readings.sum(reading => reading.cost)
+  expect report.metered == Costs { usage, standing: bill.standing_charge, peak: bill.peak_charge }
+  outermost = report.activities.filter(activity => activity.parent is none)
+  for charge in Charge.all {
+    attributed = report.metered.of(charge) - report.idle.of(charge)
+    expect report.activities.sum(activity => activity.own.of(charge)) == attributed
+    expect outermost.sum(activity => activity.total.of(charge)) == attributed
+    for at, parent in report.activities {
+      children = report.activities.filter(activity => activity.parent == at)
+      below = children.sum(child => child.total.of(charge))
+      expect parent.total.of(charge) == parent.own.of(charge) + below
+    }
+  }
+}
+
+test "an activity bears no usage from readings that it didn't run in" (world: World) {
+  spans = world.spans()
+  for span in spans {
+    mine = spans.filter(other => other.owner == span.owner)
+    var bill = world.bill()
+    for edit reading in bill.readings {
+      if mine.any(each => each.start < reading.end and reading.start < each.end) {
+        reading.cost = 0
+      }
+    }
+
+    expect attribute(bill, spans).activity(span.owner)?.own.usage == 0
+  }
+}
+
+test "cutting a span anywhere changes nothing" (world: World, part: u8) {
+  spans = world.spans()
+  whole = attribute(world.bill(), spans)
+  for at, span in spans {
+    middle = span.start + (span.end - span.start) * part / 255
+    var cut = copy spans
+    cut[at].end = middle
+    cut.push(Span { ..span, start: middle })
+    expect attribute(world.bill(), cut) == whole
+  }
+}
+
+test "the order of the input changes no figure" (world: World) {
+  bill = world.bill()
+  report = attribute(bill, world.spans())
+  reversed =
+    attribute(Bill { ..bill, readings: bill.readings.reversed() }, world.spans().reversed())
+  expect reversed.activities == report.activities and reversed.idle == report.idle
+}
+
+test "describing a step of a span changes no outermost total" (world: World, weight: u8) {
+  spans = world.spans()
+  plain = attribute(world.bill(), spans)
+  for span in spans.filter(each => each.weight > 0) {
+    step = Span { ..span, owner: span.owner + ["step"], weight }
+    detailed = attribute(world.bill(), spans + [step])
+    for activity in plain.activities.filter(each => each.parent is none) {
+      total = detailed.activity(activity.path)?.total else panic("it still has its spans")
+
+      // The step may add a boundary, which can tip the rounding.
+      expect Charge.all.all(charge => (total.of(charge) - activity.total.of(charge)).abs() <= 1)
+    }
+  }
+}
+
+test "any input at all is attributed or refused" (bill: Bill, spans: List<Span>) {
+  report = attribute(bill, spans) catch _ { return }
+  expect report.activities.sum(activity => i128(activity.own.sum())) + report.idle.sum()
+    == report.metered.sum()
+}
