@@ -1,0 +1,45 @@
+// Attributes a busy month: a reading each minute, and 50,000 jobs of two steps each, in 20 teams.
+
+import random
+import usageshare { Bill, Reading, Span, attribute }
+
+const minutes = 30 * 24 * 60
+const job_count = 50_000
+
+fn main() {
+  var rng = random.new(1)
+  readings = List.filled_by(minutes, minute => {
+    start = Moment.epoch() + minute * 1m
+    used = 100 + rng.below(900)
+    Reading { start, end: start + 1m, used, cost: used / 100 }
+  })
+
+  var spans = List<Span>()
+  for job in 0..job_count {
+    owner: List<Text> = ["team {job % 20}", "job {job}"]
+    start = Moment.epoch() + rng.below(minutes * 60_000) * 1ms
+    length = (1 + rng.below(600)) * 1s
+    spans.push(Span { owner, start, end: start + length, weight: 1 + rng.below(8) })
+    spans.push(Span { owner: owner + ["fetch"], start, end: start + length / 4 })
+    spans.push(Span { owner: owner + ["run"], start: start + length / 4, end: start + length })
+  }
+
+  began = Clock.monotonic()
+  report = attribute(Bill { readings, standing_charge: 3000, peak_charge: 12_000 }, spans)
+  shares = report.slices.sum(slice => slice.shares.size)
+  Console.print("{report.slices.size} slices and {shares} shares in {Clock.monotonic() - began}")
+
+  billed = readings.sum(reading => reading.cost) + 15_000
+  attributed = report.activities.sum(activity => activity.own.sum())
+  if attributed + report.idle.sum() != billed { panic("the figures don't add up to the bill") }
+
+  for activity in report.activities {
+    lines = report.statement(activity.path) else panic("every activity has a statement")
+    in_lines = lines.sum(line => line.total.usage.billionths)
+    if (in_lines - i128(activity.total.usage) * 1_000_000_000).abs() >= 1_000_000_000 {
+      panic("a total is a unit or more from its lines")
+    }
+  }
+
+  Console.print("{report.activities.size} statements by {Clock.monotonic() - began}")
+}
