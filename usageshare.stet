@@ -9,6 +9,7 @@ pub module
 import ./src/amounts
 import ./src/bill as input
 import ./src/cutting { cut }
+import ./src/rounding { is_rounded }
 import ./src/slices as slicing
 import ./src/statements
 import ./src/timeline { changes_of }
@@ -46,6 +47,36 @@ pub Report is Equal
 
 // Divides the bill among the spans' owners. The readings and spans may be in any order.
 pub fn attribute(bill: Bill, spans: [Span]) -> Report fails Problem {
+  claim if succeeds {
+    result.metered.usage == bill.readings.sum(reading => reading.cost)
+      and result.metered.standing == bill.standing_charge
+      and result.metered.peak == bill.peak_charge
+  }
+
+  claim if succeeds {
+    every charge: Charge {
+      result.activities.sum(activity => activity.own.of(charge)) + result.idle.of(charge)
+        == result.metered.of(charge)
+    }
+  }
+
+  claim if succeeds {
+    every charge: Charge { summing.rolls_up(result.activities, charge) }
+  }
+
+  claim if succeeds {
+    every charge: Charge {
+      is_rounded(result.idle.of(charge), slicing.left_idle(result.slices, charge))
+        and every at, activity in result.activities {
+          is_rounded(activity.own.of(charge), slicing.borne(result.slices, at, charge))
+        }
+    }
+  }
+
+  claim if succeeds {
+    every slice in result.slices { slicing.is_shared_out(slice.costs, slice.shares) }
+  }
+
   readings = input.in_time_order(bill.readings)
   input.check_charges(bill)
   input.check_spans(spans)

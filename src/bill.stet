@@ -62,6 +62,10 @@ pub fn check_spans(spans: [Span]) fails Problem {
 // Checks that the charges have some time to fall in, and that any total of costs fits in an Int.
 // Signs are ignored, since one activity may bear all of the charges and another all of the credits.
 pub fn check_charges(bill: Bill) fails Problem {
+  claim if succeeds and bill.readings.is_empty() {
+    bill.standing_charge == 0 and bill.peak_charge == 0
+  }
+
   has_charge = bill.standing_charge != 0 or bill.peak_charge != 0
   if has_charge and bill.readings.is_empty() { fail :charge_without_readings }
 
@@ -76,6 +80,12 @@ pub data Numbered { position: Size, reading: Reading }
 // Returns the readings from earliest to latest. Gaps are allowed, but an overlap would charge for
 // the same time twice.
 pub fn in_time_order(readings: [Reading]) -> List<Numbered> fails Problem {
+  claim if succeeds {
+    result.size == readings.size
+      and result.sum(each => each.reading.cost) == readings.sum(reading => reading.cost)
+      and every each in result { each.reading.start < each.reading.end }
+  }
+
   if readings.find_where(reading => reading.end <= reading.start) is some(at) {
     fail :reading_without_time(at)
   }

@@ -18,6 +18,8 @@ fn Pressure.exceeds(self, other: Pressure) -> Bool {
 
 // Says of each piece whether it's the busiest. All that tie are.
 pub fn find_peak(pieces: [Piece], readings: [Reading], nodes: [Node]) -> List<Bool> {
+  claim result.size == pieces.size and (pieces.is_empty() or result.has(true))
+
   busiest(pieces.map(piece => {
     reading = readings[piece.reading]
     micros = reading.end.micros() - reading.start.micros()
@@ -26,8 +28,12 @@ pub fn find_peak(pieces: [Piece], readings: [Reading], nodes: [Node]) -> List<Bo
 }
 
 fn busiest(pressures: [Pressure]) -> List<Bool> {
+  claim result.size == pressures.size and (pressures.is_empty() or result.has(true))
+
   var highest = pressures.first() else return []
   for pressure in pressures {
+    invariant pressures.has(highest)
+
     if pressure.exceeds(highest) { highest = pressure }
   }
 

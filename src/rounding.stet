@@ -1,43 +1,217 @@
 // Rounds the totals from billionths to whole units, once, so that they still add up.
 
+part lemmas/rounding
+
 import ./amounts { billion }
+
+// The whole units are the billionths rounded up or down, and are exact if those are whole.
+pub spec fn is_rounded(whole: Int, billionths: Int) -> Bool {
+  -billion < whole * billion - billionths < billion
+}
 
 // Rounds each part up or down so that they come to `total`, which has to be their sum rounded up or
 // down. Those with the largest fractions go up, and the earlier of two that tie.
 fn round_parts(total: i128, parts: [i128]) -> List<i128> {
+  proved require is_rounded(total, parts.sum())
+  claim result.size == parts.size and result.sum() == total
+  claim every i, whole in result { is_rounded(whole, parts[i]) }
+
   var wholes = parts.map(part => part.floor_div(billion))
-  var order = List.filled_by(parts.size, at => at)
-  order.sort_by_int(at => -Int(parts[at].floor_mod(billion)))
-  for at in order[..Int(total - wholes.sum())] { wholes[at] += 1 }
+  fractions = parts.map(part => Int(part.floor_mod(billion)))
+  prove parts.sum() == wholes.sum() * billion + fractions.sum()
+  raised = largest(fractions, Int(total - wholes.sum()))
+  for done, at in raised {
+    invariant wholes.size == parts.size and wholes.sum() + raised.size - done == total
+    invariant every i, whole in wholes { is_rounded(whole, parts[i]) }
+    invariant every later in raised[done..] { wholes[later] == parts[later].floor_div(billion) }
+
+    wholes[at] += 1
+  }
+
   wholes
+}
+
+// Returns the positions of the largest fractions. If they add up to more than `count - 1` units,
+// then at least `count` of them aren't 0, so an amount that's already whole is never rounded up.
+fn largest(fractions: [Int], count: Int) -> List<Size> {
+  proved require every fraction in fractions { 0 <= fraction < billion }
+  proved require is_rounded(count, fractions.sum())
+  claim result.size == count
+  claim every at in result { at < fractions.size and fractions[at] > 0 }
+  claim every j in 0..result.size {
+    every i in 0..j { result[i] != result[j] }
+  }
+
+  var order = List.filled_by(fractions.size, at => Size(at))
+  prove order.sum(at => fractions[at]) == fractions.sum()
+  order.sort_by_int(at => -fractions[at])
+  prove order.sum(at => fractions[at]) == fractions.sum()
+  prove 0 <= count <= order.size
+  prove if count > 0 { fractions[order[count - 1]] > 0 } by {
+    if count > 0 and fractions[order[count - 1]] <= 0 {
+      sum_bounds(order[..count - 1], at => fractions[at], 0, billion)
+      sum_bounds(order[count - 1..], at => fractions[at], 0, 0)
+    }
+  }
+
+  order.truncate(count)
+  order
 }
 
 // A node's own amount, and the total of that and its children's totals.
 pub data Tally { own: i128, total: i128 }
 
-// Rounds a tree's own amounts, which add up to a whole number of units. Node 0 is the root, and a
-// node comes before its children.
+// Node 0 is the root, and every other node comes after its parent.
+pub spec fn is_tree(parents: [Size]) -> Bool {
+  parents.size > 0 and every node in 1..parents.size { parents[node] < node }
+}
+
+pub spec fn children(parents: [Size], node: Int) -> [Int] {
+  claim every child in result { 0 < child < parents.size and parents[child] == node }
+  claim every child in 1..parents.size {
+    if parents[child] == node { result.has(child) }
+  } by {
+    prove range_list(1, parents.size)[child - 1] == child
+  }
+
+  claim every j in 0..result.size {
+    every i in 0..j { result[i] < result[j] }
+  }
+
+  range_list(1, parents.size).filter(child => parents[child] == node)
+}
+
+// The node's total is its own amount and its children's totals.
+pub spec fn adds_up(tallies: [Tally], parents: [Size], node: Int) -> Bool {
+  0 <= node < tallies.size
+    and tallies.size == parents.size
+    and tallies[node].total
+      == tallies[node].own + children(parents, node).sum(child => tallies[child].total)
+}
+
+// Rounds a tree's own amounts, which add up to a whole number of units.
 //
 // It works from the root down, so that a parent's total is as close as a leaf's. Rounding all the
 // leaves in one list would let a parent of many small ones gain or lose a unit for each.
-pub fn round_tree(amounts: [i128], children: [List<Size>]) -> List<Tally> {
-  totals = subtree_totals(amounts, children)
+pub fn round_tree(amounts: [i128], parents: [Size]) -> List<Tally> {
+  proved require is_tree(parents) and amounts.size == parents.size
+  proved require amounts.sum() % billion == 0
+  claim result.size == amounts.size
+  claim result[0].total * billion == amounts.sum()
+  claim result.sum(tally => tally.own) == result[0].total
+  claim every node, tally in result { is_rounded(tally.own, amounts[node]) }
+  claim every node in 0..result.size { adds_up(result, parents, node) }
+
+  families = families_of(parents)
+  precise = add_up(amounts, families, parents)
+  proof root_has_everything(precise, parents)
+  prove precise.sum(tally => tally.own) == amounts.sum()
   var tallies = List.filled(amounts.size, Tally { own: 0, total: 0 })
-  tallies[0].total = totals[0] / billion
-  for node, family in children {
-    wholes = round_parts(tallies[node].total, [amounts[node]] + family.map(child => totals[child]))
-    tallies[node].own = wholes[0]
-    for i, child in family { tallies[child].total = wholes[i + 1] }
+  tallies[0].total = precise[0].total / billion
+  for node, family in families {
+    invariant tallies.size == amounts.size and tallies[0].total * billion == amounts.sum()
+    invariant every i in 1..tallies.size {
+      if parents[i] < node { is_rounded(tallies[i].total, precise[i].total) }
+    }
+
+    invariant every i in 0..node { is_rounded(tallies[i].own, amounts[i]) }
+    invariant every i in 0..node { adds_up(tallies, parents, i) }
+
+    spec before = tallies
+    round_family(edit tallies, precise, node, family, proof_only(parents))
+    prove every i in 0..node { adds_up(tallies, parents, i) } by {
+      prove adds_up(before, parents, i)
+      sum_same(children(parents, i), child => tallies[child].total, child => before[child].total)
+    }
   }
 
+  proof root_has_everything(tallies, parents)
   tallies
 }
 
-fn subtree_totals(amounts: [i128], children: [List<Size>]) -> List<i128> {
-  var totals = copy amounts
-  for node in reverse 0..amounts.size {
-    totals[node] = amounts[node] + children[node].sum(child => totals[child])
+// Divides a node's rounded total between itself and its children.
+fn round_family(
+  edit tallies: [Tally],
+  precise: [Tally],
+  node: Size,
+  family: [Size],
+  parents: ProofOnly<List<Size>>,
+) {
+  proved require is_tree(parents)
+    and tallies.size == parents.size
+    and adds_up(precise, parents, node)
+  proved require family.map(child => Int(child)) == children(parents, node)
+  proved require is_rounded(tallies[node].total, precise[node].total)
+  claim adds_up(tallies, parents, node) and is_rounded(tallies[node].own, precise[node].own)
+  claim every i, tally in tallies { i == node or tally.own == (old tallies)[i].own }
+  claim every i, tally in tallies {
+    if i > 0 and parents[i] == node {
+      is_rounded(tally.total, precise[i].total)
+    } else {
+      tally.total == (old tallies)[i].total
+    }
   }
 
-  totals
+  parts = [precise[node].own] + family.map(child => precise[child].total)
+  wholes = round_parts(tallies[node].total, parts)
+  tallies[node].own = wholes[0]
+  for i, child in family {
+    invariant every k in 0..i { tallies[family[k]].total == wholes[k + 1] }
+    invariant every k, tally in tallies {
+      tally.own == if k == node { wholes[0] } else { (old tallies)[k].own }
+    }
+
+    invariant every k, tally in tallies {
+      (k > 0 and parents[k] == node) or tally.total == (old tallies)[k].total
+    }
+
+    tallies[child].total = wholes[i + 1]
+  }
+
+  prove every k in 0..family.size { children(parents, node)[k] == family[k] }
+  prove children(parents, node).map(child => tallies[child].total) == wholes[1..]
+  prove children(parents, node).sum(child => tallies[child].total) == wholes[1..].sum()
+}
+
+// Returns each node's children.
+fn families_of(parents: [Size]) -> List<List<Size>> {
+  claim result.size == parents.size
+  claim every node, family in result { family.map(child => Int(child)) == children(parents, node) }
+
+  var families = List.filled(parents.size, List<Size>())
+  for child in 1..parents.size {
+    invariant families.size == parents.size
+    invariant every node, family in families {
+      family.map(each => Int(each)) == range_list(1, child).filter(each => parents[each] == node)
+    }
+
+    families[parents[child]].push(child)
+  }
+
+  families
+}
+
+fn add_up(amounts: [i128], families: [List<Size>], parents: [Size]) -> List<Tally> {
+  proved require is_tree(parents) and amounts.size == parents.size and families.size == parents.size
+  proved require every node, family in families {
+    family.map(child => Int(child)) == children(parents, node)
+  }
+
+  claim result.size == amounts.size
+  claim every node, tally in result { tally.own == amounts[node] }
+  claim every node in 0..result.size { adds_up(result, parents, node) }
+
+  var tallies = amounts.map(own => Tally { own, total: own })
+  for node in reverse 0..amounts.size {
+    invariant tallies.size == amounts.size and every i, tally in tallies { tally.own == amounts[i] }
+    invariant every i in node..tallies.size { adds_up(tallies, parents, i) }
+
+    spec before = tallies
+    tallies[node].total = amounts[node] + families[node].sum(child => tallies[child].total)
+    prove every i in node..tallies.size { adds_up(tallies, parents, i) } by {
+      sum_same(children(parents, i), child => tallies[child].total, child => before[child].total)
+    }
+  }
+
+  tallies
 }

@@ -8,30 +8,29 @@ test "the largest fractions go up" {
 
 test "a parent of many small children isn't rounded many times" {
   amounts = hundredths([0, 0, 0] + List.filled(100, 40) + List.filled(100, 60))
-  var children = List.filled(amounts.size, List<Size>())
-  children[0] = [1, 2]
-  for leaf in 3..amounts.size {
-    children[if leaf < 103 { 1 } else { 2 }].push(leaf)
-  }
-
-  expect round_tree(amounts, children)[..3].map(tally => tally.total) == [100, 40, 60]
+  parents = [Size(0), 0, 0] + List.filled(100, Size(1)) + List.filled(100, Size(2))
+  expect round_tree(amounts, parents)[..3].map(tally => tally.total) == [100, 40, 60]
 }
 
 test "every figure in a tree is within a unit, and they add up" (nodes: List<(u8, i32)>) {
-  var amounts: List<i128> = [0], children = [List<Size>()].list()
+  var amounts: List<i128> = [0], parents: List<Size> = [0]
   for (parent, thousandths) in nodes {
-    children[Int(parent) % amounts.size].push(amounts.size)
-    children.push([])
+    parents.push(Int(parent) % amounts.size)
     amounts.push(i128(thousandths) * 1_000_000)
   }
 
   amounts[0] = (-amounts.sum()).floor_mod(billion)
-  tallies = round_tree(amounts, children)
-  totals = subtree_totals(amounts, children)
+  tallies = round_tree(amounts, parents)
+  var totals = copy amounts, below = List.filled(amounts.size, i128(0))
+  for node in reverse 1..amounts.size {
+    totals[parents[node]] += totals[node]
+    below[parents[node]] += tallies[node].total
+  }
+
   expect tallies.sum(tally => tally.own) * billion == amounts.sum()
   for node, tally in tallies {
     expect (tally.own * billion - amounts[node]).abs() < billion
     expect (tally.total * billion - totals[node]).abs() < billion
-    expect tally.total == tally.own + children[node].sum(child => tallies[child].total)
+    expect tally.total == tally.own + below[node]
   }
 }

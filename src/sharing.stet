@@ -13,6 +13,8 @@ pub data Member { weight: i128, holder: Size?, held_weight: i128 }
 
 // Returns a member for each running activity. They have to be in the tree's order.
 pub fn nest(running: [Running], nodes: [Node]) -> List<Member> {
+  claim result.size == running.size
+
   var members = List<Member>(), holder: Size? = none
   for at, each in running {
     // Whatever holds this one is either the one before it, or holds that one too.
@@ -37,8 +39,22 @@ pub fn load(members: [Member]) -> i128 {
 // Returns what each member keeps of the amount. If those that it holds outweigh it, they divide
 // all of its share.
 pub fn divide(amount: i128, members: [Member]) -> List<i128> {
+  claim result.size == members.size
+  claim if not members.is_empty() { result.sum() == amount }
+  claim if amount == 0 {
+    every part in result { part == 0 }
+  }
+
   var whole = Pot { left: amount, weight: load(members) }, pots = List<Pot>()
-  for member in members {
+  for at, member in members {
+    invariant pots.size == at and pots.sum(pot => pot.left) + whole.left == amount
+    invariant whole.weight
+      == members[at..].sum(each => if each.holder is none { each.weight } else { 0 })
+    invariant if at > 0 and whole.weight == 0 { whole.left == 0 }
+    invariant if amount == 0 {
+      whole.left == 0 and every pot in pots { pot.left == 0 }
+    }
+
     part = if member.holder is some(holder) {
       pots[holder].draw(member.weight)
     } else {

@@ -1,6 +1,6 @@
 // Puts all three charges on the pieces of time, and divides each among those who were running.
 
-import ./amounts { PreciseCosts, from_billionths, to_billionths }
+import ./amounts { Charge, PreciseCosts, billion, from_billionths, to_billionths }
 import ./bill { Bill }
 import ./cutting { Piece }
 import ./peak { find_peak }
@@ -32,8 +32,43 @@ pub data TimeSlice {
 
 pub fn TimeSlice.is_idle(self) -> Bool { @shares.is_empty() }
 
+// The shares add up to the costs, unless nobody was running.
+pub spec fn is_shared_out(costs: PreciseCosts, shares: [Share]) -> Bool {
+  shares.is_empty() or every charge: Charge {
+    shares.sum(share => share.costs.of(charge).billionths) == costs.of(charge).billionths
+  }
+}
+
+pub spec fn sliced(slices: [TimeSlice], charge: Charge) -> Int {
+  slices.sum(slice => slice.costs.of(charge).billionths)
+}
+
+// What an activity bears of one charge in these shares, in billionths.
+pub spec fn share_of(shares: [Share], activity: Int, charge: Charge) -> Int {
+  shares.sum(share => if share.activity == activity {
+    share.costs.of(charge).billionths
+  } else {
+    0
+  })
+}
+
+pub spec fn borne(slices: [TimeSlice], activity: Int, charge: Charge) -> Int {
+  slices.sum(slice => share_of(slice.shares, activity, charge))
+}
+
+pub spec fn left_idle(slices: [TimeSlice], charge: Charge) -> Int {
+  slices.sum(slice => if slice.shares.is_empty() { slice.costs.of(charge).billionths } else { 0 })
+}
+
 // The standing charge accrues evenly over the metered time, and the peak charge over the peak's.
 pub fn slices_of(pieces: [Piece], bill: Bill, nodes: [Node]) -> List<TimeSlice> {
+  proved require every piece in pieces { piece.start < piece.end }
+  claim result.size == pieces.size
+  claim sliced(result, :usage) == pieces.sum(piece => piece.usage)
+  claim pieces.is_empty() or sliced(result, :standing) == bill.standing_charge * billion
+  claim pieces.is_empty() or sliced(result, :peak) == bill.peak_charge * billion
+  claim every slice in result { is_shared_out(slice.costs, slice.shares) }
+
   lengths = pieces.map(piece => i128(piece.micros()))
   is_peak = find_peak(pieces, bill.readings, nodes)
   peak_lengths = List.filled_by(pieces.size, at => if is_peak[at] { lengths[at] } else { 0 })
@@ -55,6 +90,8 @@ pub fn slices_of(pieces: [Piece], bill: Bill, nodes: [Node]) -> List<TimeSlice> 
 }
 
 fn shares_of(costs: PreciseCosts, running: [Running], nodes: [Node]) -> List<Share> {
+  claim is_shared_out(costs, result)
+
   members = nest(running, nodes)
   usage = divide(costs.usage.billionths, members)
   standing = divide(costs.standing.billionths, members)

@@ -59,6 +59,8 @@ pub fn Sweep.new(changes: [Change]) -> Sweep {
 
 // Applies the changes up to and including this moment.
 pub fn Sweep.advance_to(edit self, moment: Moment) {
+  claim if @next_change() is some(next) { next > moment }
+
   while @changes.get(@done) is some(change) and change.at <= moment {
     weight = (@weights.get(change.activity) else 0) + change.step
     _ = if weight == 0 {

@@ -1,9 +1,11 @@
 // Adds up the slices for each activity and parent, in whole units.
 
-import ./amounts { Charge, Costs }
-import ./rounding { Tally, round_tree }
-import ./slices { TimeSlice }
-import ./tree { Node }
+part lemmas/totals
+
+import ./amounts { Charge, Costs, billion }
+import ./rounding { Tally, adds_up, children, is_rounded, is_tree, round_tree }
+import ./slices { Share, TimeSlice, borne, is_shared_out, left_idle, share_of, sliced }
+import ./tree { Node, has_parents_first }
 
 pub data Activity {
   path: List<Text>,
@@ -17,15 +19,53 @@ pub data Activity {
 
 pub data Totals { metered: Costs, idle: Costs, activities: List<Activity> }
 
+// Each activity's total is its own cost and its children's totals.
+pub spec fn rolls_up(activities: [Activity], charge: Charge) -> Bool {
+  every at, activity in activities {
+    activity.total.of(charge)
+      == activity.own.of(charge)
+        + activities.sum(child => if child.parent == at { child.total.of(charge) } else { 0 })
+  }
+}
+
 // For rounding, the resource itself is the root of the tree. Its own amount is the idle share, its
 // total is what was metered, and activity n is node n + 1.
 const root = 0
 
 pub fn totals_of(slices: [TimeSlice], nodes: [Node]) -> Totals {
-  children = children_of(nodes)
-  usage = round_tree(amounts_of(slices, :usage, nodes.size), children)
-  standing = round_tree(amounts_of(slices, :standing, nodes.size), children)
-  peak = round_tree(amounts_of(slices, :peak, nodes.size), children)
+  proved require has_parents_first(nodes)
+  proved require every slice in slices { is_shared_out(slice.costs, slice.shares) }
+  proved require every charge: Charge { sliced(slices, charge) % billion == 0 }
+  claim every charge: Charge {
+    result.metered.of(charge) * billion == sliced(slices, charge)
+  }
+
+  claim every charge: Charge {
+    result.activities.sum(activity => activity.own.of(charge)) + result.idle.of(charge)
+      == result.metered.of(charge)
+  }
+
+  claim result.activities.size == nodes.size
+  claim every at, activity in result.activities {
+    activity.path == nodes[at].path and activity.parent == nodes[at].parent
+  }
+
+  claim every charge: Charge {
+    is_rounded(result.idle.of(charge), left_idle(slices, charge))
+  }
+
+  claim every charge: Charge {
+    every at, activity in result.activities {
+      is_rounded(activity.own.of(charge), borne(slices, at, charge))
+    }
+  }
+
+  claim every charge: Charge { rolls_up(result.activities, charge) }
+
+  parents = parents_of(nodes)
+  usage = round_tree(amounts_of(slices, :usage, nodes.size), parents)
+  standing = round_tree(amounts_of(slices, :standing, nodes.size), parents)
+  peak = round_tree(amounts_of(slices, :peak, nodes.size), parents)
   activities = List.filled_by(nodes.size, at => Activity {
     path: nodes[at].path,
     parent: nodes[at].parent,
@@ -33,6 +73,9 @@ pub fn totals_of(slices: [TimeSlice], nodes: [Node]) -> Totals {
     total: total_costs(usage[at + 1], standing[at + 1], peak[at + 1]),
   })
 
+  proof has_tallies(activities, usage, parents, :usage)
+  proof has_tallies(activities, standing, parents, :standing)
+  proof has_tallies(activities, peak, parents, :peak)
   Totals {
     metered: total_costs(usage[root], standing[root], peak[root]),
     idle: own_costs(usage[root], standing[root], peak[root]),
@@ -40,26 +83,57 @@ pub fn totals_of(slices: [TimeSlice], nodes: [Node]) -> Totals {
   }
 }
 
-fn children_of(nodes: [Node]) -> List<List<Size>> {
-  var children = List.filled(nodes.size + 1, List<Size>())
-  for at, node in nodes {
-    children[if node.parent is some(parent) { parent + 1 } else { root }].push(at + 1)
+fn parents_of(nodes: [Node]) -> List<Size> {
+  claim result.size == nodes.size + 1
+  claim if has_parents_first(nodes) { is_tree(result) }
+  claim every at, node in nodes {
+    result[at + 1] == if node.parent is some(parent) { parent + 1 } else { root }
   }
 
-  children
+  [Size(root)]
+    + nodes.map(node => Size(if node.parent is some(parent) { parent + 1 } else { root }))
 }
 
 // Returns what each node bears of one charge, in billionths.
 fn amounts_of(slices: [TimeSlice], charge: Charge, activity_count: Size) -> List<i128> {
+  proved require every slice in slices { is_shared_out(slice.costs, slice.shares) }
+  claim result.size == activity_count + 1 and result.sum() == sliced(slices, charge)
+  claim result[root] == left_idle(slices, charge)
+  claim every activity in 0..activity_count {
+    result[activity + 1] == borne(slices, activity, charge)
+  }
+
   var amounts = List.filled(activity_count + 1, i128(0))
-  for slice in slices {
-    if slice.is_idle() { amounts[root] += slice.costs.of(charge).billionths }
-    for share in slice.shares {
-      amounts[share.activity + 1] += share.costs.of(charge).billionths
+  for at, slice in slices {
+    invariant amounts.size == activity_count + 1 and amounts.sum() == sliced(slices[..at], charge)
+    invariant amounts[root] == left_idle(slices[..at], charge)
+    invariant every activity in 0..activity_count {
+      amounts[activity + 1] == borne(slices[..at], activity, charge)
     }
+
+    if slice.is_idle() { amounts[root] += slice.costs.of(charge).billionths }
+    add_shares(edit amounts, slice.shares, charge)
   }
 
   amounts
+}
+
+fn add_shares(edit amounts: [i128], shares: [Share], charge: Charge) {
+  claim amounts.sum()
+    == (old amounts).sum() + shares.sum(share => share.costs.of(charge).billionths)
+  claim every node, amount in amounts {
+    amount == (old amounts)[node] + share_of(shares, node - 1, charge)
+  }
+
+  for at, share in shares {
+    invariant amounts.sum()
+      == (old amounts).sum() + shares[..at].sum(each => each.costs.of(charge).billionths)
+    invariant every node, amount in amounts {
+      amount == (old amounts)[node] + share_of(shares[..at], node - 1, charge)
+    }
+
+    amounts[share.activity + 1] += share.costs.of(charge).billionths
+  }
 }
 
 // These fit, since a bill is refused if its costs could add up to more than an Int.

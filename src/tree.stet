@@ -5,6 +5,12 @@ import ./bill { Span }
 
 pub data Node { path: List<Text>, parent: Size? }
 
+pub spec fn has_parents_first(nodes: [Node]) -> Bool {
+  every at, node in nodes {
+    if node.parent is some(parent) { parent < at }
+  }
+}
+
 // Returns each owner once, in order.
 pub fn owners_of(spans: [Span]) -> List<List<Text>> {
   var owners = spans.map(span => span.owner)
@@ -15,6 +21,8 @@ pub fn owners_of(spans: [Span]) -> List<List<Text>> {
 
 // Returns a node for each owner and for each of its parents, even one that has no span.
 pub fn tree_of(owners: [List<Text>]) -> List<Node> {
+  claim has_parents_first(result)
+
   var paths = List<List<Text>>()
   for owner in owners {
     for depth in 1..=owner.size { paths.push(copy owner[..depth]) }
