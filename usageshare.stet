@@ -8,8 +8,9 @@ pub module
 
 import ./src/amounts
 import ./src/bill as input
-import ./src/cutting { cut }
+import ./src/cutting { cut, is_part_of }
 import ./src/rounding { is_rounded }
+import ./src/rules
 import ./src/slices as slicing
 import ./src/statements
 import ./src/timeline { changes_of }
@@ -77,14 +78,37 @@ pub fn attribute(bill: Bill, spans: [Span]) -> Report fails Problem {
     every slice in result.slices { slicing.is_shared_out(slice.costs, slice.shares) }
   }
 
+  claim if succeeds {
+    every slice in result.slices {
+      rules.has_only_those_running(slice, result.activities, spans)
+        and rules.has_all_those_running(slice, result.activities, spans)
+    }
+  }
+
+  claim if succeeds {
+    every slice in result.slices {
+      bill.readings.get(slice.reading) is some(reading)
+        and is_part_of(reading, slice.start, slice.end, slice.costs.usage.billionths)
+    }
+  }
+
   readings = input.in_time_order(bill.readings)
   input.check_charges(bill)
   input.check_spans(spans)
 
   nodes = tree_of(owners_of(spans))
-  slices = slicing.slices_of(cut(readings, changes_of(spans, nodes)), bill, nodes)
+  changes = changes_of(spans, nodes)
+  pieces = cut(readings, changes)
+  slices = slicing.slices_of(pieces, bill, nodes)
   summing.Totals { metered, idle, activities } = summing.totals_of(slices, nodes)
   slices_by_activity = statements.index_slices(slices, nodes)
+  prove every at, slice in slices {
+    rules.has_only_those_running(slice, activities, spans)
+      and rules.has_all_those_running(slice, activities, spans)
+  } by {
+    rules.shares_follow_spans(slice, pieces[at], changes, nodes, activities, spans)
+  }
+
   Report { metered, idle, activities, slices, slices_by_activity }
 }
 

@@ -10,6 +10,8 @@ pub data Reading {
   cost: Int,
 }
 
+pub fn Reading.micros(self) -> Int { @end.micros() - @start.micros() }
+
 // One meter's readings, in any order, and the charges for the period that they cover.
 pub data Bill { readings: List<Reading>, standing_charge: Int = 0, peak_charge: Int = 0 }
 
@@ -49,6 +51,15 @@ pub Problem is Shown {
 
 pub fn Span.is_valid(self) -> Bool { not @owner.is_empty() and @start <= @end and @weight >= 0 }
 
+// The weight of all of an owner's spans that cover this moment.
+pub spec fn weight_at(spans: [Span], owner: [Text], moment: Moment) -> Int {
+  spans.sum(span => if span.owner == owner and span.start <= moment < span.end {
+    span.weight
+  } else {
+    0
+  })
+}
+
 pub fn check_spans(spans: [Span]) fails Problem {
   claim succeeds == spans.all(span => span.is_valid())
 
@@ -84,6 +95,14 @@ pub fn in_time_order(readings: [Reading]) -> List<Numbered> fails Problem {
     result.size == readings.size
       and result.sum(each => each.reading.cost) == readings.sum(reading => reading.cost)
       and every each in result { each.reading.start < each.reading.end }
+  }
+
+  claim if succeeds {
+    every each in result { readings.get(each.position) == each.reading }
+  }
+
+  claim if succeeds {
+    every i in 1..result.size { result[i - 1].reading.end <= result[i].reading.start }
   }
 
   if readings.find_where(reading => reading.end <= reading.start) is some(at) {

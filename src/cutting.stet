@@ -1,57 +1,110 @@
 // Cuts the metered time wherever a reading ends or a weight changes.
 
 import ./amounts { billion, to_billionths }
-import ./bill { Numbered }
-import ./pot { Pot }
-import ./timeline { Change, Running, Sweep }
+import ./bill { Numbered, Reading }
+import ./timeline { Change, Running, Sweep, is_reduced, is_running_at }
 
 // A part of one reading, during which nobody's weight changes. `usage` is in billionths.
 pub data Piece { start: Moment, end: Moment, reading: Size, usage: i128, running: List<Running> }
 
 pub fn Piece.micros(self) -> Int { @end.micros() - @start.micros() }
 
-// Returns the pieces in order. A reading's cost is taken to be spread evenly over its time.
+// This time is inside the reading, and `usage` is its part of the cost, to within a billionth.
+pub spec fn is_part_of(reading: Reading, start: Moment, end: Moment, usage: Int) -> Bool {
+  whole = reading.end.micros() - reading.start.micros()
+  error = usage * whole - reading.cost * billion * (end.micros() - start.micros())
+  reading.start <= start < end <= reading.end and -whole < error < whole
+}
+
+// The same activities are running, with the same weights, from the piece's start to its end.
+pub spec fn Piece.is_steady(self, changes: [Change]) -> Bool {
+  is_running_at(@running, changes, @start)
+    and every change in changes { change.at <= @start or @end <= change.at }
+}
+
+pub spec fn Piece.is_cut_from(self, numbered: Numbered, changes: [Change]) -> Bool {
+  @reading == numbered.position
+    and is_part_of(numbered.reading, @start, @end, @usage)
+    and @is_steady(changes)
+}
+
+// Returns the pieces in order.
 pub fn cut(readings: [Numbered], changes: [Change]) -> List<Piece> {
   proved require every each in readings { each.reading.start < each.reading.end }
+  proved require every i in 1..readings.size {
+    readings[i - 1].reading.end <= readings[i].reading.start
+  }
+
+  proved require is_reduced(changes)
   claim result.sum(piece => piece.usage) == readings.sum(each => each.reading.cost) * billion
   claim result.size >= readings.size
-  claim every piece in result { piece.start < piece.end }
+  claim every piece in result {
+    any each in readings { piece.is_cut_from(each, changes) }
+  }
 
   var pieces = List<Piece>(), sweep = Sweep.new(changes)
   for at, each in readings {
     invariant pieces.sum(piece => piece.usage)
       == readings[..at].sum(done => done.reading.cost) * billion
-    invariant pieces.size >= at and every piece in pieces { piece.start < piece.end }
+    invariant pieces.size >= at and sweep.changes == changes
+    invariant at == readings.size or sweep.is_not_past(readings[at].reading.start)
+    invariant every piece in pieces {
+      any done in readings { piece.is_cut_from(done, changes) }
+    }
 
-    cut_reading(each, edit sweep, edit pieces)
+    pieces.append(cut_reading(each, edit sweep))
   }
 
   pieces
 }
 
-fn cut_reading(numbered: Numbered, edit sweep: Sweep, edit pieces: List<Piece>) {
+fn cut_reading(numbered: Numbered, edit sweep: Sweep) -> List<Piece> {
   proved require numbered.reading.start < numbered.reading.end
-  claim pieces.size > old pieces.size and (old pieces).is_prefix_of(pieces)
-  claim pieces.sum(piece => piece.usage)
-    == (old pieces).sum(piece => piece.usage) + numbered.reading.cost * billion
-  claim every piece in pieces[old pieces.size..] { piece.start < piece.end }
+  proved require sweep.is_not_past(numbered.reading.start)
+  claim sweep.changes == old sweep.changes and sweep.is_not_past(numbered.reading.end)
+  claim result.size > 0 and result.sum(piece => piece.usage) == numbered.reading.cost * billion
+  claim every piece in result { piece.is_cut_from(numbered, sweep.changes) }
 
   reading = numbered.reading
-  var start = reading.start
-  var pot = Pot { left: to_billionths(reading.cost), weight: reading.end.micros() - start.micros() }
+  var pieces = List<Piece>(), start = reading.start
   while start < reading.end {
-    invariant start <= reading.end and pot.weight == reading.end.micros() - start.micros()
-    invariant if start == reading.end { pot.left == 0 and pieces.size > old pieces.size }
-    invariant pieces.sum(piece => piece.usage) + pot.left
-      == (old pieces).sum(piece => piece.usage) + reading.cost * billion
-    invariant (old pieces).is_prefix_of(pieces)
-      and every piece in pieces[old pieces.size..] { piece.start < piece.end }
-    decreases pot.weight
+    invariant reading.start <= start <= reading.end and (start == reading.start or pieces.size > 0)
+    invariant sweep.changes == old sweep.changes and sweep.is_not_past(start)
+    invariant pieces.sum(piece => piece.usage) == exactly_accrued(reading, start)
+    invariant every piece in pieces { piece.is_cut_from(numbered, sweep.changes) }
+    decreases reading.end.micros() - start.micros()
 
-    sweep.advance_to(start)
+    running = sweep.advance_to(start)
     end = if sweep.next_change() is some(next) { min(next, reading.end) } else { reading.end }
-    usage = pot.draw(end.micros() - start.micros())
-    pieces.push(Piece { start, end, reading: numbered.position, usage, running: sweep.running() })
+    usage = usage_between(reading, start, end)
+    pieces.push(Piece { start, end, reading: numbered.position, usage, running })
     start = end
   }
+
+  pieces
+}
+
+// A reading's cost is taken to be spread evenly over its time. Subtracting one running total from
+// the next means that its pieces add up to it.
+fn usage_between(reading: Reading, start: Moment, end: Moment) -> i128 {
+  proved require reading.start <= start < end <= reading.end
+  claim result == exactly_accrued(reading, end) - exactly_accrued(reading, start)
+  claim is_part_of(reading, start, end, result)
+
+  accrued(reading, end) - accrued(reading, start)
+}
+
+fn accrued(reading: Reading, until: Moment) -> i128 {
+  proved require reading.start <= until <= reading.end and reading.start < reading.end
+  claim result == exactly_accrued(reading, until)
+
+  to_billionths(reading.cost)
+      .mul_div(until.micros() - reading.start.micros(), reading.micros(), :down)
+    else panic("a part is no more than the whole")
+}
+
+spec fn exactly_accrued(reading: Reading, until: Moment) -> Int {
+  require reading.start < reading.end
+
+  reading.cost * billion * (until.micros() - reading.start.micros()) / reading.micros()
 }

@@ -22,8 +22,11 @@ pub fn find_peak(pieces: [Piece], readings: [Reading], nodes: [Node]) -> List<Bo
 
   busiest(pieces.map(piece => {
     reading = readings[piece.reading]
-    micros = reading.end.micros() - reading.start.micros()
-    Pressure { used: reading.used, micros, load: load(nest(piece.running, nodes)) }
+    Pressure {
+      used: reading.used,
+      micros: reading.micros(),
+      load: load(nest(piece.running, nodes)),
+    }
   }))
 }
 

@@ -60,10 +60,24 @@ pub spec fn left_idle(slices: [TimeSlice], charge: Charge) -> Int {
   slices.sum(slice => if slice.shares.is_empty() { slice.costs.of(charge).billionths } else { 0 })
 }
 
+pub spec fn is_for(shares: [Share], running: [Running]) -> Bool {
+  shares.size == running.size and every i, share in shares {
+    share.activity == running[i].activity and share.weight == running[i].weight
+  }
+}
+
+pub spec fn is_made_from(slice: TimeSlice, piece: Piece) -> Bool {
+  slice.start == piece.start
+    and slice.end == piece.end
+    and slice.reading == piece.reading
+    and slice.costs.usage.billionths == piece.usage
+    and is_for(slice.shares, piece.running)
+}
+
 // The standing charge accrues evenly over the metered time, and the peak charge over the peak's.
 pub fn slices_of(pieces: [Piece], bill: Bill, nodes: [Node]) -> List<TimeSlice> {
   proved require every piece in pieces { piece.start < piece.end }
-  claim result.size == pieces.size
+  claim result.size == pieces.size and every at, slice in result { is_made_from(slice, pieces[at]) }
   claim sliced(result, :usage) == pieces.sum(piece => piece.usage)
   claim pieces.is_empty() or sliced(result, :standing) == bill.standing_charge * billion
   claim pieces.is_empty() or sliced(result, :peak) == bill.peak_charge * billion
@@ -90,7 +104,7 @@ pub fn slices_of(pieces: [Piece], bill: Bill, nodes: [Node]) -> List<TimeSlice> 
 }
 
 fn shares_of(costs: PreciseCosts, running: [Running], nodes: [Node]) -> List<Share> {
-  claim is_shared_out(costs, result)
+  claim is_shared_out(costs, result) and is_for(result, running)
 
   members = nest(running, nodes)
   usage = divide(costs.usage.billionths, members)

@@ -2,8 +2,8 @@
 
 import sorted { SortedMap }
 
-import ./bill { Span }
-import ./tree { Node, number_of }
+import ./bill { Span, weight_at }
+import ./tree { Node, has_distinct_paths, number_of }
 
 // At this moment, an activity's weight goes up by `step`, or down if that's negative.
 pub data Change { at: Moment, activity: Size, step: i128 }
@@ -12,17 +12,64 @@ fn Change.is_before(self, other: Change) -> Bool {
   @at < other.at or (@at == other.at and @activity < other.activity)
 }
 
+// An activity's weight, once the changes up to and including this moment have been made.
+pub spec fn weight_after(changes: [Change], activity: Int, moment: Moment) -> Int {
+  changes.sum(change => if change.activity == activity and change.at <= moment {
+    change.step
+  } else {
+    0
+  })
+}
+
+// The changes give each activity the weight of its spans, at every moment.
+pub spec fn follows(changes: [Change], spans: [Span], nodes: [Node]) -> Bool {
+  (every change in changes { change.activity < nodes.size }) and every activity in 0..nodes.size {
+    every moment: Moment {
+      weight_after(changes, activity, moment) == weight_at(spans, nodes[activity].path, moment)
+    }
+  }
+}
+
+// The changes are in order, none is 0, and an activity has at most one at a time.
+pub spec fn is_reduced(changes: [Change]) -> Bool {
+  (every change in changes { change.step != 0 }) and every j in 0..changes.size {
+    every i in 0..j { changes[i].is_before(changes[j]) }
+  }
+}
+
 // Returns the net changes in order. Where one span takes over from another with the same owner and
 // weight, the two cancel out, so nothing after this can tell that there was a cut.
 pub fn changes_of(spans: [Span], nodes: [Node]) -> List<Change> {
+  claim is_reduced(result)
+  claim every span in spans { nodes.any(node => node.path == span.owner) }
+  claim if has_distinct_paths(nodes) and spans.all(span => span.start <= span.end) {
+    follows(result, spans, nodes)
+  }
+
   var edges = edges_of(spans, nodes)
+  spec unsorted = edges
   edges.sort_with((a, b) => a.is_before(b))
+  prove every activity in 0..nodes.size {
+    every moment: Moment {
+      weight_after(edges, activity, moment) == weight_after(unsorted, activity, moment)
+    }
+  }
+
   net_changes(edges)
 }
 
 fn edges_of(spans: [Span], nodes: [Node]) -> List<Change> {
+  claim every span in spans { nodes.any(node => node.path == span.owner) }
+  claim if has_distinct_paths(nodes) and spans.all(span => span.start <= span.end) {
+    follows(result, spans, nodes)
+  }
+
   var edges = List<Change>()
-  for span in spans {
+  for at, span in spans {
+    invariant if has_distinct_paths(nodes) and spans.all(each => each.start <= each.end) {
+      follows(edges, spans[..at], nodes)
+    }
+
     activity = number_of(nodes, span.owner)
     edges.push(Change { at: span.start, activity, step: span.weight })
     edges.push(Change { at: span.end, activity, step: -i128(span.weight) })
@@ -33,8 +80,31 @@ fn edges_of(spans: [Span], nodes: [Node]) -> List<Change> {
 
 // Adds up the sorted edges that have the same moment and activity, and drops what comes to nothing.
 fn net_changes(edges: [Change]) -> List<Change> {
+  proved require every j in 0..edges.size {
+    every i in 0..j { not edges[j].is_before(edges[i]) }
+  }
+
+  claim is_reduced(result)
+  claim every change in result { edges.any(edge => edge.activity == change.activity) }
+  claim every activity: Size {
+    every moment: Moment {
+      weight_after(result, activity, moment) == weight_after(edges, activity, moment)
+    }
+  }
+
   var changes = List<Change>()
-  for edge in edges {
+  for at, edge in edges {
+    invariant is_reduced(changes)
+    invariant every change in changes {
+      edges[..at].any(done => done.activity == change.activity and done.at == change.at)
+    }
+
+    invariant every activity: Size {
+      every moment: Moment {
+        weight_after(changes, activity, moment) == weight_after(edges[..at], activity, moment)
+      }
+    }
+
     var change = edge
     if changes.last() is some(last) and not last.is_before(edge) {
       change.step += last.step
@@ -50,18 +120,54 @@ fn net_changes(edges: [Change]) -> List<Change> {
 // An activity that's running, and the weight of all its spans at that moment.
 pub data Running { activity: Size, weight: i128 }
 
+// The list has each activity whose weight isn't 0 at this moment, with that weight.
+pub spec fn is_running_at(running: [Running], changes: [Change], moment: Moment) -> Bool {
+  (every each in running {
+    each.weight != 0 and each.weight == weight_after(changes, each.activity, moment)
+  })
+    and every activity: Size {
+      weight_after(changes, activity, moment) == 0 or running.any(each => each.activity == activity)
+    }
+}
+
 // Moves forward through the changes, and keeps the weight of each activity that's running.
-pub type Sweep { changes: [Change], done: Size, weights: SortedMap<Size, i128> }
+pub type Sweep { pub readonly changes: [Change], done: Size, weights: SortedMap<Size, i128> }
+  claim is_reduced(@changes) and @done <= @changes.size and @weights.is_valid()
+  claim every activity: Size { has_weight(@weights, activity, @changes[..@done]) }
+
+spec fn has_weight(weights: SortedMap<Size, i128>, activity: Size, made: [Change]) -> Bool {
+  weight = made.sum(change => if change.activity == activity { change.step } else { 0 })
+  if weights.get(activity) is some(kept) { kept == weight and weight != 0 } else { weight == 0 }
+}
+
+// No change after this moment has been made yet.
+pub spec fn Sweep.is_not_past(self, moment: Moment) -> Bool {
+  every change in @changes[..@done] { change.at <= moment }
+}
 
 pub fn Sweep.new(changes: [Change]) -> Sweep {
+  proved require is_reduced(changes)
+  claim result.changes == changes and every moment: Moment { result.is_not_past(moment) }
+
   Sweep { changes, done: 0, weights: SortedMap.new() }
 }
 
-// Applies the changes up to and including this moment.
-pub fn Sweep.advance_to(edit self, moment: Moment) {
+// Makes the changes up to and including this moment, and returns who is then running, in the
+// tree's order.
+pub fn Sweep.advance_to(edit self, moment: Moment) -> List<Running> {
+  proved require @is_not_past(moment)
+  claim @changes == old @changes and @is_not_past(moment)
+  claim is_running_at(result, @changes, moment)
   claim if @next_change() is some(next) { next > moment }
+  claim every change in @changes {
+    change.at <= moment or (@next_change() is some(next) and next <= change.at)
+  }
 
   while @changes.get(@done) is some(change) and change.at <= moment {
+    invariant @changes == old @changes and @done <= @changes.size and @weights.is_valid()
+    invariant every made in @changes[..@done] { made.at <= moment }
+    invariant every activity: Size { has_weight(@weights, activity, @changes[..@done]) }
+
     weight = (@weights.get(change.activity) else 0) + change.step
     _ = if weight == 0 {
       @weights.remove(change.activity)
@@ -71,11 +177,33 @@ pub fn Sweep.advance_to(edit self, moment: Moment) {
 
     @done += 1
   }
+
+  prove every change in @changes[@done..] { change.at > moment }
+  prove every activity: Size {
+    weight_after(@changes, activity, moment)
+      == @changes[..@done].sum(change => if change.activity == activity { change.step } else { 0 })
+  } by {
+    prove weight_after(@changes[@done..], activity, moment) == 0
+    prove weight_after(@changes[..@done], activity, moment)
+      == @changes[..@done].sum(change => if change.activity == activity { change.step } else { 0 })
+  }
+
+  running_in(@weights)
+}
+
+fn running_in(weights: SortedMap<Size, i128>) -> List<Running> {
+  proved require weights.is_valid()
+  claim every each in result { weights.get(each.activity) == each.weight }
+  claim every activity: Size {
+    weights.get(activity) is none or result.any(each => each.activity == activity)
+  }
+
+  running = weights.iter().map((activity, weight) => Running { activity, weight })
+  prove running.size == weights.entries().size and every i, entry in weights.entries() {
+    running[i].activity == entry.key and running[i].weight == entry.value
+  }
+
+  running
 }
 
 pub fn Sweep.next_change(self) -> Moment? { @changes.get(@done)?.at }
-
-// Returns who is running, in the tree's order.
-pub fn Sweep.running(self) -> List<Running> {
-  @weights.iter().map((activity, weight) => Running { activity, weight })
-}

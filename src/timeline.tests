@@ -24,11 +24,9 @@ test "an empty or weightless span leaves no change" {
 test "a sweep knows who is running, and adds up one owner's spans" {
   all = changes([span("b", 0, 9, 2), span("a", 4, 6), span("b", 5, 7, 3)])
   var sweep = Sweep.new(all)
-  sweep.advance_to(second(-1))
-  expect sweep.running().is_empty() and sweep.next_change() == second(0)
-  sweep.advance_to(second(5))
-  expect sweep.running() == [Running { activity: 0, weight: 1 }, Running { activity: 1, weight: 5 }]
+  expect sweep.advance_to(second(-1)).is_empty() and sweep.next_change() == second(0)
+  expect sweep.advance_to(second(5))
+    == [Running { activity: 0, weight: 1 }, Running { activity: 1, weight: 5 }]
   expect sweep.next_change() == second(6)
-  sweep.advance_to(second(9))
-  expect sweep.running().is_empty() and sweep.next_change() is none
+  expect sweep.advance_to(second(9)).is_empty() and sweep.next_change() is none
 }

@@ -11,27 +11,65 @@ pub spec fn has_parents_first(nodes: [Node]) -> Bool {
   }
 }
 
+pub spec fn has_distinct_paths(nodes: [Node]) -> Bool {
+  every j in 0..nodes.size {
+    every i in 0..j { nodes[i].path != nodes[j].path }
+  }
+}
+
 // Returns each owner once, in order.
 pub fn owners_of(spans: [Span]) -> List<List<Text>> {
-  var owners = spans.map(span => span.owner)
-  owners.sort()
-  owners.dedup()
-  owners
+  claim result.strictly_sorted((a, b) => a < b)
+  claim every owner in result { spans.any(span => span.owner == owner) }
+  claim every span in spans { result.has(span.owner) }
+
+  once_each(spans.map(span => span.owner))
+}
+
+fn once_each(take paths: List<List<Text>>) -> List<List<Text>> {
+  claim result.strictly_sorted((a, b) => a < b)
+  claim every path in result { (old paths).has(path) }
+  claim every path in old paths { result.has(path) }
+
+  paths.sort()
+  prove every j in 0..paths.size {
+    every i in 0..j { not paths[j] < paths[i] }
+  }
+
+  paths.dedup()
+  prove every j in 0..paths.size {
+    every i in 0..j { not paths[j] < paths[i] }
+  }
+
+  prove every j in 1..paths.size { paths[j - 1] < paths[j] }
+  prove every j in 0..paths.size {
+    every i in 0..j { paths[i] < paths[j] }
+  } by {
+    prove paths[j - 1] < paths[j] and not paths[j - 1] < paths[i]
+  }
+
+  paths
 }
 
 // Returns a node for each owner and for each of its parents, even one that has no span.
 pub fn tree_of(owners: [List<Text>]) -> List<Node> {
-  claim has_parents_first(result)
+  claim has_parents_first(result) and has_distinct_paths(result)
 
   var paths = List<List<Text>>()
   for owner in owners {
     for depth in 1..=owner.size { paths.push(copy owner[..depth]) }
   }
 
-  paths.sort()
-  paths.dedup()
+  paths = once_each(paths)
   var nodes = List<Node>()
-  for path in paths {
+  prove every j in 0..paths.size {
+    every i in 0..j { paths[i] != paths[j] }
+  }
+
+  for at, path in paths {
+    invariant nodes.size == at and every i, node in nodes { node.path == paths[i] }
+    invariant has_parents_first(nodes)
+
     parent: Size? = if path.size > 1 { number_of(nodes, path[..path.size - 1]) } else { none }
     nodes.push(Node { path, parent })
   }

@@ -1,0 +1,99 @@
+// The terms in which `attribute` states who may be charged for a slice.
+
+import ./bill { Span, weight_at }
+import ./cutting { Piece }
+import ./slices { TimeSlice, is_made_from }
+import ./timeline { Change, follows, weight_after }
+import ./totals { Activity }
+import ./tree { Node }
+
+// Whoever has a share had a span at every moment of the slice, and is given its spans' weight.
+pub spec fn has_only_those_running(
+  slice: TimeSlice,
+  activities: [Activity],
+  spans: [Span],
+) -> Bool {
+  every share in slice.shares {
+    share.activity < activities.size and every moment: Moment {
+      if slice.start <= moment < slice.end {
+        share.weight == weight_at(spans, activities[share.activity].path, moment)
+          and any span in spans {
+            span.owner == activities[share.activity].path and span.start <= moment < span.end
+          }
+      }
+    }
+  }
+}
+
+// Whoever had some weight at any moment of the slice has a share, so it isn't called idle.
+pub spec fn has_all_those_running(slice: TimeSlice, activities: [Activity], spans: [Span]) -> Bool {
+  every span in spans {
+    if span.weight > 0 and max(span.start, slice.start) < min(span.end, slice.end) {
+      any share in slice.shares {
+        share.activity < activities.size and activities[share.activity].path == span.owner
+      }
+    }
+  }
+}
+
+// A slice has the right shares if its piece was cut by the spans' changes.
+pub proof fn shares_follow_spans(
+  slice: TimeSlice,
+  piece: Piece,
+  changes: [Change],
+  nodes: [Node],
+  activities: [Activity],
+  spans: [Span],
+) {
+  require is_made_from(slice, piece), piece.is_steady(changes), follows(changes, spans, nodes)
+  require every span in spans {
+    span.weight >= 0 and nodes.any(node => node.path == span.owner)
+  }
+
+  require activities.size == nodes.size,
+    every at, activity in activities { activity.path == nodes[at].path }
+  claim has_only_those_running(slice, activities, spans)
+  claim has_all_those_running(slice, activities, spans)
+
+  prove every activity: Size {
+    every moment: Moment {
+      if slice.start <= moment < slice.end {
+        weight_after(changes, activity, moment) == weight_after(changes, activity, slice.start)
+      }
+    }
+  }
+
+  prove every i, share in slice.shares {
+    share.activity < nodes.size
+      and share.weight != 0
+      and share.weight == weight_after(changes, share.activity, slice.start)
+  } by {
+    prove piece.running[i].weight != 0
+  }
+
+  prove every share in slice.shares {
+    every moment: Moment {
+      if slice.start <= moment < slice.end {
+        share.weight == weight_at(spans, activities[share.activity].path, moment)
+      }
+    }
+  }
+
+  prove every span in spans {
+    if span.weight > 0 and max(span.start, slice.start) < min(span.end, slice.end) {
+      any share in slice.shares {
+        share.activity < activities.size and activities[share.activity].path == span.owner
+      }
+    }
+  } by {
+    spec moment = max(span.start, slice.start)
+    prove weight_at(spans, span.owner, moment) > 0
+    if nodes.find_where(node => node.path == span.owner) is some(activity) {
+      prove weight_after(changes, activity, moment) > 0
+      prove weight_after(changes, activity, slice.start) > 0
+      if piece.running.find_where(each => each.activity == activity) is some(i) {
+        prove slice.shares[i].activity == activity
+      }
+    }
+  }
+}
