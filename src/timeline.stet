@@ -1,5 +1,7 @@
 // Turns spans into the moments at which some activity's weight changes, and walks through those.
 
+part lemmas/timeline
+
 import sorted { SortedMap }
 
 import ./bill { Span, weight_at }

@@ -1,0 +1,61 @@
+// Laws that compare two calls. The package's users can't import this file.
+
+import ./src/bill { weight_at }
+import ./src/timeline { changes_of, reduced_changes_are_unique, weight_after }
+import ./src/tree { owners_of, tree_of }
+import ./usageshare { Bill, Span, attribute }
+
+// `cut` is `spans`, with the one at `at` replaced by two that adjoin at `middle`.
+pub spec fn is_cut(spans: [Span], at: Int, middle: Moment, cut: [Span]) -> Bool {
+  0 <= at < spans.size
+    and spans[at].start <= middle <= spans[at].end
+    and cut
+      == spans[..at]
+        + [Span { ..spans[at], end: middle }, Span { ..spans[at], start: middle }]
+        + spans[at + 1..]
+}
+
+// Cutting a span in two changes nothing in the report.
+pub proof fn cutting_changes_nothing(
+  bill: Bill,
+  spans: [Span],
+  at: Size,
+  middle: Moment,
+  cut: [Span],
+) {
+  require is_cut(spans, at, middle, cut)
+  claim if attribute(bill, spans) returns whole and attribute(bill, cut) returns halved {
+    whole == halved
+  }
+
+  cutting_keeps_history(spans, at, middle, cut)
+  only_history_matters(bill, spans, cut)
+}
+
+// The two lists name the same owners, and give each the same weight at every moment.
+pub spec fn is_same_history(a: [Span], b: [Span]) -> Bool {
+  (every span in a { b.any(other => other.owner == span.owner) })
+    and (every span in b { a.any(other => other.owner == span.owner) })
+    and every owner: List<Text> {
+      every moment: Moment { weight_at(a, owner, moment) == weight_at(b, owner, moment) }
+    }
+}
+
+// Nor does it matter how else the spans are cut, joined or ordered.
+pub proof fn only_history_matters(bill: Bill, a: [Span], b: [Span]) {
+  require is_same_history(a, b)
+  claim if attribute(bill, a) returns first and attribute(bill, b) returns second {
+    first == second
+  }
+
+  if attribute(bill, a) returns _ and attribute(bill, b) returns _ {
+    same_members_sorted(owners_of(a), owners_of(b), (x, y) => x < y)
+    spec nodes = tree_of(owners_of(a))
+    reduced_changes_are_unique(changes_of(a, nodes), changes_of(b, nodes))
+  }
+}
+
+proof fn cutting_keeps_history(spans: [Span], at: Size, middle: Moment, cut: [Span]) {
+  require is_cut(spans, at, middle, cut)
+  claim is_same_history(spans, cut)
+}
