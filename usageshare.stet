@@ -92,6 +92,8 @@ pub fn attribute(bill: Bill, spans: [Span]) -> Report fails Problem {
     }
   }
 
+  claim if succeeds { slicing.has_peak_in_place(result.slices, bill.readings) }
+
   readings = input.in_time_order(bill.readings)
   input.check_charges(bill)
   input.check_spans(spans)

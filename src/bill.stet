@@ -12,6 +12,8 @@ pub data Reading {
 
 pub fn Reading.micros(self) -> Int { @end.micros() - @start.micros() }
 
+pub spec fn is_faster(a: Reading, b: Reading) -> Bool { a.used * b.micros() > b.used * a.micros() }
+
 // One meter's readings, in any order, and the charges for the period that they cover.
 pub data Bill { readings: List<Reading>, standing_charge: Int = 0, peak_charge: Int = 0 }
 

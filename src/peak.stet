@@ -1,6 +1,6 @@
 // Finds the busiest moment.
 
-import ./bill { Reading }
+import ./bill { Reading, is_faster }
 import ./cutting { Piece }
 import ./sharing { load, nest }
 import ./tree { Node }
@@ -18,7 +18,18 @@ fn Pressure.exceeds(self, other: Pressure) -> Bool {
 
 // Says of each piece whether it's the busiest. All that tie are.
 pub fn find_peak(pieces: [Piece], readings: [Reading], nodes: [Node]) -> List<Bool> {
+  proved require every piece in pieces {
+    readings.get(piece.reading) is some(reading) and reading.start < reading.end
+  }
+
   claim result.size == pieces.size and (pieces.is_empty() or result.has(true))
+  claim every at, piece in pieces {
+    if result[at] {
+      every other in pieces {
+        not is_faster(readings[other.reading], readings[piece.reading])
+      }
+    }
+  }
 
   busiest(pieces.map(piece => {
     reading = readings[piece.reading]
@@ -31,14 +42,40 @@ pub fn find_peak(pieces: [Piece], readings: [Reading], nodes: [Node]) -> List<Bo
 }
 
 fn busiest(pressures: [Pressure]) -> List<Bool> {
+  proved require every pressure in pressures { pressure.micros > 0 }
   claim result.size == pressures.size and (pressures.is_empty() or result.has(true))
+  claim every at, pressure in pressures {
+    result[at] == not pressures.any(other => other.exceeds(pressure))
+  }
 
   var highest = pressures.first() else return []
-  for pressure in pressures {
+  for at, pressure in pressures {
     invariant pressures.has(highest)
+    invariant every earlier in pressures[..at] { not earlier.exceeds(highest) }
+
+    prove every earlier in pressures[..at] {
+      if pressure.exceeds(highest) { not earlier.exceeds(pressure) }
+    } by {
+      is_transitive(earlier, highest, pressure)
+    }
 
     if pressure.exceeds(highest) { highest = pressure }
   }
 
+  prove every pressure in pressures {
+    every other in pressures { highest.exceeds(pressure) or not other.exceeds(pressure) }
+  } by {
+    is_transitive(other, highest, pressure)
+  }
+
   pressures.map(pressure => not highest.exceeds(pressure))
+}
+
+proof fn is_transitive(a: Pressure, b: Pressure, c: Pressure) {
+  require a.micros > 0, b.micros > 0, c.micros > 0
+  claim if not a.exceeds(b) and not b.exceeds(c) { not a.exceeds(c) }
+
+  prove (a.used * c.micros - c.used * a.micros) * b.micros
+    == (a.used * b.micros - b.used * a.micros) * c.micros
+      + (b.used * c.micros - c.used * b.micros) * a.micros
 }

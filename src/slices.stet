@@ -1,7 +1,7 @@
 // Puts all three charges on the pieces of time, and divides each among those who were running.
 
 import ./amounts { Charge, PreciseCosts, billion, from_billionths, to_billionths }
-import ./bill { Bill }
+import ./bill { Bill, Reading, is_faster }
 import ./cutting { Piece }
 import ./peak { find_peak }
 import ./pot { spread }
@@ -74,9 +74,31 @@ pub spec fn is_made_from(slice: TimeSlice, piece: Piece) -> Bool {
     and is_for(slice.shares, piece.running)
 }
 
+// Only shares of a slice that's marked as the peak have a peak charge, and the meter was running no
+// faster in any other slice. There is such a slice, unless there are none at all.
+pub spec fn has_peak_in_place(slices: [TimeSlice], readings: [Reading]) -> Bool {
+  (slices.is_empty() or slices.any(slice => slice.is_peak))
+    and (every slice in slices { slice.reading < readings.size })
+    and every slice in slices {
+      if slice.is_peak {
+        every other in slices {
+          not is_faster(readings[other.reading], readings[slice.reading])
+        }
+      } else {
+        slice.costs.peak.billionths == 0
+          and every share in slice.shares { share.costs.peak.billionths == 0 }
+      }
+    }
+}
+
 // The standing charge accrues evenly over the metered time, and the peak charge over the peak's.
 pub fn slices_of(pieces: [Piece], bill: Bill, nodes: [Node]) -> List<TimeSlice> {
   proved require every piece in pieces { piece.start < piece.end }
+  proved require every piece in pieces {
+    bill.readings.get(piece.reading) is some(reading) and reading.start < reading.end
+  }
+
+  claim has_peak_in_place(result, bill.readings)
   claim result.size == pieces.size and every at, slice in result { is_made_from(slice, pieces[at]) }
   claim sliced(result, :usage) == pieces.sum(piece => piece.usage)
   claim pieces.is_empty() or sliced(result, :standing) == bill.standing_charge * billion
@@ -105,6 +127,9 @@ pub fn slices_of(pieces: [Piece], bill: Bill, nodes: [Node]) -> List<TimeSlice> 
 
 fn shares_of(costs: PreciseCosts, running: [Running], nodes: [Node]) -> List<Share> {
   claim is_shared_out(costs, result) and is_for(result, running)
+  claim if costs.peak.billionths == 0 {
+    every share in result { share.costs.peak.billionths == 0 }
+  }
 
   members = nest(running, nodes)
   usage = divide(costs.usage.billionths, members)
