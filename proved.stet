@@ -1,9 +1,10 @@
-// Laws that compare two calls. The package's users can't import this file.
+// Laws about whole calls. The package's users can't import this file.
 
-import ./src/bill { weight_at }
+import ./src/bill { are_valid_spans, weight_at }
+import ./src/slices { borne, share_of }
 import ./src/timeline { changes_of, reduced_changes_are_unique, weight_after }
 import ./src/tree { owners_of, tree_of }
-import ./usageshare { Bill, Span, attribute }
+import ./usageshare { Bill, Charge, Span, attribute }
 
 // `cut` is `spans`, with the one at `at` replaced by two that adjoin at `middle`.
 pub spec fn is_cut(spans: [Span], at: Int, middle: Moment, cut: [Span]) -> Bool {
@@ -15,7 +16,7 @@ pub spec fn is_cut(spans: [Span], at: Int, middle: Moment, cut: [Span]) -> Bool 
         + spans[at + 1..]
 }
 
-// Cutting a span in two changes nothing in the report.
+// Cutting a span in two changes nothing in the report, and never gets good input refused.
 pub proof fn cutting_changes_nothing(
   bill: Bill,
   spans: [Span],
@@ -24,6 +25,7 @@ pub proof fn cutting_changes_nothing(
   cut: [Span],
 ) {
   require is_cut(spans, at, middle, cut)
+  claim if attribute(bill, spans) succeeds { not (attribute(bill, cut) fails) }
   claim if attribute(bill, spans) returns whole and attribute(bill, cut) returns halved {
     whole == halved
   }
@@ -58,4 +60,33 @@ pub proof fn only_history_matters(bill: Bill, a: [Span], b: [Span]) {
 proof fn cutting_keeps_history(spans: [Span], at: Size, middle: Moment, cut: [Span]) {
   require is_cut(spans, at, middle, cut)
   claim is_same_history(spans, cut)
+  claim are_valid_spans(spans) == are_valid_spans(cut)
+}
+
+// An activity that never ran in the metered time isn't charged at all, even by rounding.
+pub proof fn the_absent_pay_nothing(bill: Bill, spans: [Span], owner: List<Text>, charge: Charge) {
+  require every span in spans {
+    every reading in bill.readings {
+      span.owner != owner or span.end <= reading.start or reading.end <= span.start
+    }
+  }
+
+  claim if attribute(bill, spans) returns report {
+    every activity in report.activities { activity.path != owner or activity.own.of(charge) == 0 }
+  }
+
+  if attribute(bill, spans) returns report {
+    prove every at, activity in report.activities {
+      if activity.path == owner { activity.own.of(charge) == 0 }
+    } by {
+      prove every slice in report.slices {
+        every share in slice.shares { share.activity != at }
+      } by {
+        prove slice.start < slice.end
+      }
+
+      prove every slice in report.slices { share_of(slice.shares, at, charge) == 0 }
+      prove borne(report.slices, at, charge) == 0
+    }
+  }
 }

@@ -48,6 +48,13 @@ pub Report is Equal
 
 // Divides the bill among the spans' owners. The readings and spans may be in any order.
 pub fn attribute(bill: Bill, spans: [Span]) -> Report fails Problem {
+  // Only bad input is refused.
+  claim succeeds
+    == (input.are_valid_readings(bill.readings)
+      and input.has_valid_charges(bill)
+      and input.are_valid_spans(spans))
+
+  // The attributed and idle amounts add up exactly to the bill, for each charge.
   claim if succeeds {
     result.metered.usage == bill.readings.sum(reading => reading.cost)
       and result.metered.standing == bill.standing_charge
@@ -61,10 +68,12 @@ pub fn attribute(bill: Bill, spans: [Span]) -> Report fails Problem {
     }
   }
 
+  // A parent's total counts each thing once.
   claim if succeeds {
     every charge: Charge { summing.rolls_up(result.activities, charge) }
   }
 
+  // The idle share and each activity's own cost are less than a unit from the slices behind them.
   claim if succeeds {
     every charge: Charge {
       is_rounded(result.idle.of(charge), slicing.left_idle(result.slices, charge))
@@ -74,6 +83,7 @@ pub fn attribute(bill: Bill, spans: [Span]) -> Report fails Problem {
     }
   }
 
+  // Each slice is shared out in full, among exactly those who were running.
   claim if succeeds {
     every slice in result.slices { slicing.is_shared_out(slice.costs, slice.shares) }
   }
@@ -85,6 +95,7 @@ pub fn attribute(bill: Bill, spans: [Span]) -> Report fails Problem {
     }
   }
 
+  // A slice only has the usage for its own time.
   claim if succeeds {
     every slice in result.slices {
       bill.readings.get(slice.reading) is some(reading)
@@ -92,6 +103,7 @@ pub fn attribute(bill: Bill, spans: [Span]) -> Report fails Problem {
     }
   }
 
+  // The peak charge only falls where the meter ran fastest.
   claim if succeeds { slicing.has_peak_in_place(result.slices, bill.readings) }
 
   readings = input.in_time_order(bill.readings)

@@ -51,7 +51,26 @@ pub Problem is Shown {
   }
 }
 
-pub fn Span.is_valid(self) -> Bool { not @owner.is_empty() and @start <= @end and @weight >= 0 }
+pub spec fn are_valid_spans(spans: [Span]) -> Bool {
+  every span in spans {
+    not span.owner.is_empty() and span.start <= span.end and span.weight >= 0
+  }
+}
+
+// Each reading takes some time, and no two overlap.
+pub spec fn are_valid_readings(readings: [Reading]) -> Bool {
+  (every reading in readings { reading.start < reading.end }) and every i, a in readings {
+    every j, b in readings { i == j or a.end <= b.start or b.end <= a.start }
+  }
+}
+
+pub spec fn has_valid_charges(bill: Bill) -> Bool {
+  charges = magnitude(bill.standing_charge) + magnitude(bill.peak_charge)
+  (charges == 0 or not bill.readings.is_empty())
+    and charges + bill.readings.sum(reading => magnitude(reading.cost)) <= Int.max_value()
+}
+
+spec fn magnitude(amount: Int) -> Int { max(amount, -amount) }
 
 // The weight of all of an owner's spans that cover this moment.
 pub spec fn weight_at(spans: [Span], owner: [Text], moment: Moment) -> Int {
@@ -63,7 +82,7 @@ pub spec fn weight_at(spans: [Span], owner: [Text], moment: Moment) -> Int {
 }
 
 pub fn check_spans(spans: [Span]) fails Problem {
-  claim succeeds == spans.all(span => span.is_valid())
+  claim succeeds == are_valid_spans(spans)
 
   for at, span in spans {
     if span.owner.is_empty() { fail :span_without_owner(at) }
@@ -75,9 +94,7 @@ pub fn check_spans(spans: [Span]) fails Problem {
 // Checks that the charges have some time to fall in, and that any total of costs fits in an Int.
 // Signs are ignored, since one activity may bear all of the charges and another all of the credits.
 pub fn check_charges(bill: Bill) fails Problem {
-  claim if succeeds and bill.readings.is_empty() {
-    bill.standing_charge == 0 and bill.peak_charge == 0
-  }
+  claim succeeds == has_valid_charges(bill)
 
   has_charge = bill.standing_charge != 0 or bill.peak_charge != 0
   if has_charge and bill.readings.is_empty() { fail :charge_without_readings }
@@ -93,6 +110,7 @@ pub data Numbered { position: Size, reading: Reading }
 // Returns the readings from earliest to latest. Gaps are allowed, but an overlap would charge for
 // the same time twice.
 pub fn in_time_order(readings: [Reading]) -> List<Numbered> fails Problem {
+  claim succeeds == are_valid_readings(readings)
   claim if succeeds {
     result.size == readings.size
       and result.sum(each => each.reading.cost) == readings.sum(reading => reading.cost)
@@ -113,10 +131,32 @@ pub fn in_time_order(readings: [Reading]) -> List<Numbered> fails Problem {
 
   var ordered =
     List.filled_by(readings.size, at => Numbered { position: at, reading: readings[at] })
+  spec unsorted = ordered
   ordered.sort_by(each => each.reading.start)
+  prove every each in ordered { readings.get(each.position) == each.reading }
+  prove every j in 0..ordered.size {
+    every i in 0..j { ordered[i].position != ordered[j].position }
+  }
+
+  prove every at in 0..readings.size { ordered.any(each => each.position == at) } by {
+    prove ordered.has(unsorted[at])
+  }
+
   for i in 1..ordered.size {
+    invariant every later in 0..i {
+      every earlier in 0..later { ordered[earlier].reading.end <= ordered[later].reading.start }
+    }
+
     if ordered[i].reading.start < ordered[i - 1].reading.end {
       fail :readings_overlap(ordered[i - 1].position, ordered[i].position)
+    }
+  }
+
+  prove every a in ordered {
+    every b in ordered {
+      a.position == b.position
+        or a.reading.end <= b.reading.start
+        or b.reading.end <= a.reading.start
     }
   }
 
