@@ -30,7 +30,9 @@ pub proof fn cutting_changes_nothing(
     whole == halved
   }
 
-  cutting_keeps_history(spans, at, middle, cut)
+  // At any moment that the span covered, exactly one of its halves does.
+  prove is_same_history(spans, cut)
+
   only_history_matters(bill, spans, cut)
 }
 
@@ -57,12 +59,6 @@ pub proof fn only_history_matters(bill: Bill, a: [Span], b: [Span]) {
   }
 }
 
-proof fn cutting_keeps_history(spans: [Span], at: Size, middle: Moment, cut: [Span]) {
-  require is_cut(spans, at, middle, cut)
-  claim is_same_history(spans, cut)
-  claim are_valid_spans(spans) == are_valid_spans(cut)
-}
-
 // An activity that never ran in the metered time isn't charged at all, even by rounding.
 pub proof fn the_absent_pay_nothing(bill: Bill, spans: [Span], owner: List<Text>, charge: Charge) {
   require every span in spans {
@@ -86,7 +82,6 @@ pub proof fn the_absent_pay_nothing(bill: Bill, spans: [Span], owner: List<Text>
       }
 
       prove every slice in report.slices { share_of(slice.shares, at, charge) == 0 }
-      prove borne(report.slices, at, charge) == 0
     }
   }
 }

@@ -131,32 +131,14 @@ pub fn in_time_order(readings: [Reading]) -> List<Numbered> fails Problem {
 
   var ordered =
     List.filled_by(readings.size, at => Numbered { position: at, reading: readings[at] })
-  spec unsorted = ordered
   ordered.sort_by(each => each.reading.start)
-  prove every each in ordered { readings.get(each.position) == each.reading }
   prove every j in 0..ordered.size {
     every i in 0..j { ordered[i].position != ordered[j].position }
   }
 
-  prove every at in 0..readings.size { ordered.any(each => each.position == at) } by {
-    prove ordered.has(unsorted[at])
-  }
-
   for i in 1..ordered.size {
-    invariant every later in 0..i {
-      every earlier in 0..later { ordered[earlier].reading.end <= ordered[later].reading.start }
-    }
-
     if ordered[i].reading.start < ordered[i - 1].reading.end {
       fail :readings_overlap(ordered[i - 1].position, ordered[i].position)
-    }
-  }
-
-  prove every a in ordered {
-    every b in ordered {
-      a.position == b.position
-        or a.reading.end <= b.reading.start
-        or b.reading.end <= a.reading.start
     }
   }
 

@@ -46,11 +46,6 @@ pub fn cut(readings: [Numbered], changes: [Change]) -> List<Piece> {
   for at, each in readings {
     invariant pieces.sum(piece => piece.usage)
       == readings[..at].sum(done => done.reading.cost) * billion
-    invariant pieces.size >= at and sweep.changes == changes
-    invariant at == readings.size or sweep.is_not_past(readings[at].reading.start)
-    invariant every piece in pieces {
-      any done in readings { piece.is_cut_from(done, changes) }
-    }
 
     pieces.append(cut_reading(each, edit sweep))
   }
@@ -69,9 +64,7 @@ fn cut_reading(numbered: Numbered, edit sweep: Sweep) -> List<Piece> {
   var pieces = List<Piece>(), start = reading.start
   while start < reading.end {
     invariant reading.start <= start <= reading.end and (start == reading.start or pieces.size > 0)
-    invariant sweep.changes == old sweep.changes and sweep.is_not_past(start)
     invariant pieces.sum(piece => piece.usage) == exactly_accrued(reading, start)
-    invariant every piece in pieces { piece.is_cut_from(numbered, sweep.changes) }
     decreases reading.end.micros() - start.micros()
 
     running = sweep.advance_to(start)

@@ -53,29 +53,8 @@ fn busiest(pressures: [Pressure]) -> List<Bool> {
     invariant pressures.has(highest)
     invariant every earlier in pressures[..at] { not earlier.exceeds(highest) }
 
-    prove every earlier in pressures[..at] {
-      if pressure.exceeds(highest) { not earlier.exceeds(pressure) }
-    } by {
-      is_transitive(earlier, highest, pressure)
-    }
-
     if pressure.exceeds(highest) { highest = pressure }
   }
 
-  prove every pressure in pressures {
-    every other in pressures { highest.exceeds(pressure) or not other.exceeds(pressure) }
-  } by {
-    is_transitive(other, highest, pressure)
-  }
-
   pressures.map(pressure => not highest.exceeds(pressure))
-}
-
-proof fn is_transitive(a: Pressure, b: Pressure, c: Pressure) {
-  require a.micros > 0, b.micros > 0, c.micros > 0
-  claim if not a.exceeds(b) and not b.exceeds(c) { not a.exceeds(c) }
-
-  prove (a.used * c.micros - c.used * a.micros) * b.micros
-    == (a.used * b.micros - b.used * a.micros) * c.micros
-      + (b.used * c.micros - c.used * b.micros) * a.micros
 }

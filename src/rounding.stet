@@ -18,7 +18,6 @@ fn round_parts(total: i128, parts: [i128]) -> List<i128> {
 
   var wholes = parts.map(part => part.floor_div(billion))
   fractions = parts.map(part => Int(part.floor_mod(billion)))
-  prove parts.sum() == wholes.sum() * billion + fractions.sum()
   raised = largest(fractions, Int(total - wholes.sum()))
   for done, at in raised {
     invariant wholes.size == parts.size and wholes.sum() + raised.size - done == total
@@ -45,12 +44,9 @@ fn largest(fractions: [Int], count: Int) -> List<Size> {
   var order = List.filled_by(fractions.size, at => Size(at))
   prove order.sum(at => fractions[at]) == fractions.sum()
   order.sort_by_int(at => -fractions[at])
-  prove order.sum(at => fractions[at]) == fractions.sum()
-  prove 0 <= count <= order.size
   prove if count > 0 { fractions[order[count - 1]] > 0 } by {
     if count > 0 and fractions[order[count - 1]] <= 0 {
       sum_bounds(order[..count - 1], at => fractions[at], 0, billion)
-      sum_bounds(order[count - 1..], at => fractions[at], 0, 0)
     }
   }
 
@@ -105,7 +101,6 @@ pub fn round_tree(amounts: [i128], parents: [Size]) -> List<Tally> {
   families = families_of(parents)
   precise = add_up(amounts, families, parents)
   proof root_has_everything(precise, parents)
-  prove precise.sum(tally => tally.own) == amounts.sum()
   var tallies = List.filled(amounts.size, Tally { own: 0, total: 0 })
   tallies[0].total = precise[0].total / billion
   for node, family in families {
@@ -114,15 +109,9 @@ pub fn round_tree(amounts: [i128], parents: [Size]) -> List<Tally> {
       if parents[i] < node { is_rounded(tallies[i].total, precise[i].total) }
     }
 
-    invariant every i in 0..node { is_rounded(tallies[i].own, amounts[i]) }
     invariant every i in 0..node { adds_up(tallies, parents, i) }
 
-    spec before = tallies
     round_family(edit tallies, precise, node, family, proof_only(parents))
-    prove every i in 0..node { adds_up(tallies, parents, i) } by {
-      prove adds_up(before, parents, i)
-      sum_same(children(parents, i), child => tallies[child].total, child => before[child].total)
-    }
   }
 
   proof root_has_everything(tallies, parents)
@@ -156,11 +145,6 @@ fn round_family(
   wholes = round_parts(tallies[node].total, parts)
   tallies[node].own = wholes[0]
   for i, child in family {
-    invariant every k in 0..i { tallies[family[k]].total == wholes[k + 1] }
-    invariant every k, tally in tallies {
-      tally.own == if k == node { wholes[0] } else { (old tallies)[k].own }
-    }
-
     invariant every k, tally in tallies {
       (k > 0 and parents[k] == node) or tally.total == (old tallies)[k].total
     }
@@ -180,7 +164,6 @@ fn families_of(parents: [Size]) -> List<List<Size>> {
 
   var families = List.filled(parents.size, List<Size>())
   for child in 1..parents.size {
-    invariant families.size == parents.size
     invariant every node, family in families {
       family.map(each => Int(each)) == range_list(1, child).filter(each => parents[each] == node)
     }
@@ -203,7 +186,6 @@ fn add_up(amounts: [i128], families: [List<Size>], parents: [Size]) -> List<Tall
 
   var tallies = amounts.map(own => Tally { own, total: own })
   for node in reverse 0..amounts.size {
-    invariant tallies.size == amounts.size and every i, tally in tallies { tally.own == amounts[i] }
     invariant every i in node..tallies.size { adds_up(tallies, parents, i) }
 
     spec before = tallies

@@ -55,6 +55,7 @@ pub proof fn shares_follow_spans(
   claim has_only_those_running(slice, activities, spans)
   claim has_all_those_running(slice, activities, spans)
 
+  // No change falls inside the slice, so the weights at its start hold all the way through.
   prove every activity: Size {
     every moment: Moment {
       if slice.start <= moment < slice.end {
@@ -63,36 +64,10 @@ pub proof fn shares_follow_spans(
     }
   }
 
-  prove every i, share in slice.shares {
-    share.activity < nodes.size
-      and share.weight != 0
-      and share.weight == weight_after(changes, share.activity, slice.start)
-  } by {
-    prove piece.running[i].weight != 0
-  }
-
-  prove every share in slice.shares {
-    every moment: Moment {
-      if slice.start <= moment < slice.end {
-        share.weight == weight_at(spans, activities[share.activity].path, moment)
-      }
-    }
-  }
-
   prove every span in spans {
     if span.weight > 0 and max(span.start, slice.start) < min(span.end, slice.end) {
       any share in slice.shares {
         share.activity < activities.size and activities[share.activity].path == span.owner
-      }
-    }
-  } by {
-    spec moment = max(span.start, slice.start)
-    prove weight_at(spans, span.owner, moment) > 0
-    if nodes.find_where(node => node.path == span.owner) is some(activity) {
-      prove weight_after(changes, activity, moment) > 0
-      prove weight_after(changes, activity, slice.start) > 0
-      if piece.running.find_where(each => each.activity == activity) is some(i) {
-        prove slice.shares[i].activity == activity
       }
     }
   }

@@ -49,13 +49,7 @@ pub fn changes_of(spans: [Span], nodes: [Node]) -> List<Change> {
   }
 
   var edges = edges_of(spans, nodes)
-  spec unsorted = edges
   edges.sort_with((a, b) => a.is_before(b))
-  prove every activity in 0..nodes.size {
-    every moment: Moment {
-      weight_after(edges, activity, moment) == weight_after(unsorted, activity, moment)
-    }
-  }
 
   net_changes(edges)
 }
@@ -96,15 +90,8 @@ fn net_changes(edges: [Change]) -> List<Change> {
 
   var changes = List<Change>()
   for at, edge in edges {
-    invariant is_reduced(changes)
     invariant every change in changes {
       edges[..at].any(done => done.activity == change.activity and done.at == change.at)
-    }
-
-    invariant every activity: Size {
-      every moment: Moment {
-        weight_after(changes, activity, moment) == weight_after(edges[..at], activity, moment)
-      }
     }
 
     var change = edge
@@ -166,7 +153,6 @@ pub fn Sweep.advance_to(edit self, moment: Moment) -> List<Running> {
   }
 
   while @changes.get(@done) is some(change) and change.at <= moment {
-    invariant @changes == old @changes and @done <= @changes.size and @weights.is_valid()
     invariant every made in @changes[..@done] { made.at <= moment }
     invariant every activity: Size { has_weight(@weights, activity, @changes[..@done]) }
 
@@ -180,7 +166,6 @@ pub fn Sweep.advance_to(edit self, moment: Moment) -> List<Running> {
     @done += 1
   }
 
-  prove every change in @changes[@done..] { change.at > moment }
   prove every activity: Size {
     weight_after(@changes, activity, moment)
       == @changes[..@done].sum(change => if change.activity == activity { change.step } else { 0 })

@@ -107,9 +107,6 @@ fn amounts_of(slices: [TimeSlice], charge: Charge, activity_count: Size) -> List
   for at, slice in slices {
     invariant amounts.size == activity_count + 1 and amounts.sum() == sliced(slices[..at], charge)
     invariant amounts[root] == left_idle(slices[..at], charge)
-    invariant every activity in 0..activity_count {
-      amounts[activity + 1] == borne(slices[..at], activity, charge)
-    }
 
     if slice.is_idle() { amounts[root] += slice.costs.of(charge).billionths }
     add_shares(edit amounts, slice.shares, charge)
@@ -125,13 +122,7 @@ fn add_shares(edit amounts: [i128], shares: [Share], charge: Charge) {
     amount == (old amounts)[node] + share_of(shares, node - 1, charge)
   }
 
-  for at, share in shares {
-    invariant amounts.sum()
-      == (old amounts).sum() + shares[..at].sum(each => each.costs.of(charge).billionths)
-    invariant every node, amount in amounts {
-      amount == (old amounts)[node] + share_of(shares[..at], node - 1, charge)
-    }
-
+  for share in shares {
     amounts[share.activity + 1] += share.costs.of(charge).billionths
   }
 }

@@ -41,7 +41,6 @@ fn once_each(take paths: List<List<Text>>) -> List<List<Text>> {
     every i in 0..j { not paths[j] < paths[i] }
   }
 
-  prove every j in 1..paths.size { paths[j - 1] < paths[j] }
   prove every j in 0..paths.size {
     every i in 0..j { paths[i] < paths[j] }
   } by {
@@ -62,13 +61,9 @@ pub fn tree_of(owners: [List<Text>]) -> List<Node> {
 
   paths = once_each(paths)
   var nodes = List<Node>()
-  prove every j in 0..paths.size {
-    every i in 0..j { paths[i] != paths[j] }
-  }
 
   for at, path in paths {
     invariant nodes.size == at and every i, node in nodes { node.path == paths[i] }
-    invariant has_parents_first(nodes)
 
     parent: Size? = if path.size > 1 { number_of(nodes, path[..path.size - 1]) } else { none }
     nodes.push(Node { path, parent })

@@ -5,18 +5,10 @@ proof fn root_has_everything(tallies: [Tally], parents: [Size]) {
   require is_tree(parents), every node in 0..parents.size { adds_up(tallies, parents, node) }
   claim tallies.sum(tally => tally.own) == tallies[0].total
 
-  prove adds_up(tallies, parents, 0)
-
   families_so_far(tallies, parents, parents.size)
-  prove range_list(1, parents.size)
-      .map(child => if parents[child] < parents.size { tallies[child].total } else { 0 })
-    == tallies[1..].map(tally => tally.total)
   prove range_list(1, parents.size)
       .sum(child => if parents[child] < parents.size { tallies[child].total } else { 0 })
     == tallies[1..].sum(tally => tally.total)
-  prove tallies.sum(tally => tally.total)
-    == tallies[0].total + tallies[1..].sum(tally => tally.total)
-  prove tallies[..parents.size] == tallies
 }
 
 // What the first `count` nodes pass down is what their children get.
@@ -28,13 +20,5 @@ proof fn families_so_far(tallies: [Tally], parents: [Size], count: Int) {
     == range_list(1, parents.size)
       .sum(child => if parents[child] < count { tallies[child].total } else { 0 })
 
-  if count > 0 {
-    families_so_far(tallies, parents, count - 1)
-    prove adds_up(tallies, parents, count - 1)
-    filter_sum(
-      range_list(1, parents.size),
-      child => parents[child] == count - 1,
-      child => tallies[child].total,
-    )
-  }
+  if count > 0 { families_so_far(tallies, parents, count - 1) }
 }

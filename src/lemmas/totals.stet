@@ -14,7 +14,6 @@ proof fn has_tallies(activities: [Activity], tallies: [Tally], parents: [Size], 
     == tallies.sum(tally => tally.own)
   claim rolls_up(activities, charge)
 
-  prove activities.map(activity => activity.own.of(charge)) == tallies[1..].map(tally => tally.own)
   prove activities.sum(activity => activity.own.of(charge)) == tallies[1..].sum(tally => tally.own)
   prove tallies.sum(tally => tally.own) == tallies[0].own + tallies[1..].sum(tally => tally.own)
   prove every at, activity in activities {
