@@ -55,8 +55,10 @@ pub fn tree_of(owners: [List<Text>]) -> List<Node> {
   claim has_parents_first(result) and has_distinct_paths(result)
 
   var paths = List<List<Text>>()
-  for owner in owners {
-    for depth in 1..=owner.size { paths.push(copy owner[..depth]) }
+  for at, owner in owners {
+    // Skipping the parents that the last owner added keeps deep nesting from filling the memory.
+    known = if at == 0 { 0 } else { owner.common_prefix(owners[at - 1]).size }
+    for depth in known + 1..=owner.size { paths.push(copy owner[..depth]) }
   }
 
   paths = once_each(paths)

@@ -1,4 +1,4 @@
-// Attributes a busy month: a reading each minute, and 50,000 jobs of two steps each, in 20 teams.
+// Attributes large inputs, and checks that the figures still add up.
 
 import random
 import usageshare { Bill, Reading, Span, attribute }
@@ -7,6 +7,29 @@ const minutes = 30 * 24 * 60
 const job_count = 50_000
 
 fn main() {
+  busy_month()
+  deep_stack()
+}
+
+// Each call is inside the last, and starts a second later and ends a second sooner.
+fn deep_stack() {
+  depth = 300
+  start = Moment.epoch()
+  end = start + 2 * depth * 1s
+  var owner = List<Text>(), spans = List<Span>()
+  for level in 0..depth {
+    owner.push("call {level}")
+    spans.push(Span { owner, start: start + level * 1s, end: end - level * 1s })
+  }
+
+  report = attribute(Bill { readings: [Reading { start, end, used: 1, cost: 2 * depth }] }, spans)
+  if report.activities.size != depth or report.activities.any(call => call.own.usage != 2) {
+    panic("each call should bear just the two seconds when it was innermost")
+  }
+}
+
+// A reading each minute, and 50,000 jobs of two steps each, in 20 teams.
+fn busy_month() {
   var rng = random.new(1)
   readings = List.filled_by(minutes, minute => {
     start = Moment.epoch() + minute * 1m
