@@ -17,5 +17,17 @@
 2. I bear no usage cost for time outside my spans.
 3. Cutting one of my spans in two, with the same owner and weight, changes nobody's total.
 4. Only those present at the busiest moment bear the peak charge.
-5. Rounding doesn't pile up on me: each total is less than one unit from the slices behind it.
+5. Rounding doesn't pile up on me: for each charge, my total is less than one unit from the slices
+   behind it.
 6. A parent's total is its own cost plus its children's totals, so nothing is counted twice.
+
+## Other rules
+- When fractions tie for an odd unit, the idle share or a parent's own cost gets it first, and then
+  the activity whose path sorts first.
+- Names are compared byte for byte, and may hold any characters. The same name under two parents is
+  two activities.
+- An owner whose spans are all empty, weightless or outside the readings is still listed, with no
+  cost of its own.
+- If nothing was running in the reading with the highest rate, the peak charge is idle.
+- If the input has several faults, one is reported: the readings' first, then the charges', then the
+  spans'.
