@@ -68,7 +68,7 @@ demo/main.stet prints a fuller table, and one activity's slices. Build it with
   parent that isn't running is passed over, so `["team", "job"]` needs no span for `["team"]`.
 - **Rounding.** Costs are whole numbers of a unit that you choose. Slices are kept in billionths of
   it, and the totals are rounded once, with the odd units going to the largest fractions. So a
-  total may be up to, but less than, one unit from the sum of its lines, in each of the three charges.
+  total may differ from the sum of its lines, by less than one unit in each of the three charges.
 
 `attribute` fails with a `Problem` if readings overlap or take no time, if a span has no owner, ends
 before it starts or has a negative weight, if there's a charge but no reading, or if the costs,

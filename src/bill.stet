@@ -12,7 +12,9 @@ pub data Reading {
 
 pub fn Reading.micros(self) -> Int { @end.micros() - @start.micros() }
 
-pub spec fn is_faster(a: Reading, b: Reading) -> Bool { a.used * b.micros() > b.used * a.micros() }
+pub spec fn is_faster(a: Reading, b: Reading) -> Bool {
+  a.used * (b.end.micros() - b.start.micros()) > b.used * (a.end.micros() - a.start.micros())
+}
 
 // One meter's readings, in any order, and the charges for the period that they cover.
 pub data Bill { readings: List<Reading>, standing_charge: Int = 0, peak_charge: Int = 0 }
