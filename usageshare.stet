@@ -54,6 +54,8 @@ pub fn attribute(bill: Bill, spans: [Span]) -> Report fails Problem {
       and input.has_valid_charges(bill)
       and input.are_valid_spans(spans))
 
+  claim if fails problem { input.is_first_fault(problem, bill, spans) }
+
   // The attributed and idle amounts add up exactly to the bill, for each charge.
   claim if succeeds {
     result.metered.usage == bill.readings.sum(reading => reading.cost)

@@ -100,3 +100,15 @@ test "bad input is refused" {
   expect attribute(Bill { ..good, peak_charge: Int.max_value() }, []) fails :costs_too_large
   expect attribute(good, [span("a", 2, 1)]) fails :span_runs_backward(0)
 }
+
+test "of several faults, the readings' is reported, then the charges', then the spans'" {
+  bad_spans = [each(span("a", 2, 1), span("a", 0, 1, -1), Span { ..span("a", 0, 1), owner: [] })]
+  too_dear = Bill { readings: [reading(0, 10, 1)], peak_charge: Int.max_value() }
+  timeless = Bill { ..too_dear, readings: too_dear.readings + [reading(20, 20, 1)] }
+  overlapping = Bill { ..too_dear, readings: too_dear.readings + [reading(5, 15, 1)] }
+  unmetered = Bill { readings: [], standing_charge: 1 }
+  expect attribute(timeless, bad_spans) fails :reading_without_time(1)
+  expect attribute(overlapping, bad_spans) fails :readings_overlap(0, 1)
+  expect attribute(too_dear, bad_spans) fails :costs_too_large
+  expect attribute(unmetered, bad_spans) fails :charge_without_readings
+}

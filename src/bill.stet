@@ -72,6 +72,27 @@ pub spec fn has_valid_charges(bill: Bill) -> Bool {
     and charges + bill.readings.sum(reading => magnitude(reading.cost)) <= Int.max_value()
 }
 
+// The problem is really there, at the positions that it gives. A fault in the readings hides any in
+// the charges, and one in either hides any in the spans.
+pub spec fn is_first_fault(problem: Problem, bill: Bill, spans: [Span]) -> Bool {
+  has_good_readings = are_valid_readings(bill.readings)
+  has_good_bill = has_good_readings and has_valid_charges(bill)
+  match problem {
+    :reading_without_time(at) => bill.readings.get(at) is some(bad) and bad.end <= bad.start
+    :readings_overlap(first, second) => first != second
+      and bill.readings.get(first) is some(a)
+      and bill.readings.get(second) is some(b)
+      and a.start <= b.start < a.end
+    :charge_without_readings =>
+      bill.readings.is_empty() and (bill.standing_charge != 0 or bill.peak_charge != 0)
+    :costs_too_large =>
+      has_good_readings and not has_valid_charges(bill) and not bill.readings.is_empty()
+    :span_without_owner(at) => has_good_bill and spans.get(at) is some(bad) and bad.owner.is_empty()
+    :span_runs_backward(at) => has_good_bill and spans.get(at) is some(bad) and bad.end < bad.start
+    :negative_weight(at) => has_good_bill and spans.get(at) is some(bad) and bad.weight < 0
+  }
+}
+
 spec fn magnitude(amount: Int) -> Int { max(amount, -amount) }
 
 // The weight of all of an owner's spans that cover this moment.
