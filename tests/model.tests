@@ -1,11 +1,11 @@
-// Compares the package with a slow model, which works out one second at a time in floats, and
-// calls none of the package's code.
+// Compares the package with a slow model, which cuts time at every moment that the input names,
+// works in exact fractions, and calls none of the package's code.
 
 import usageshare { Bill, Charge, Line, Reading, Span, attribute }
-import ../src/helpers { path, second }
-import ./worlds { World, last_second, owners }
+import ./fractions { Fraction, fraction }
+import ./worlds { World }
 
-// The spans at one second. The empty path stands for the resource itself.
+// The spans at one moment. The empty path stands for the resource itself.
 data Scene { spans: List<Span>, running: List<List<Text>> }
 
 fn scene_at(spans: [Span], now: Moment) -> Scene {
@@ -13,8 +13,8 @@ fn scene_at(spans: [Span], now: Moment) -> Scene {
   Scene { spans: present, running: Set.of(present.map(span => span.owner)).keys() }
 }
 
-fn Scene.weight(self, who: [Text]) -> Int {
-  @spans.filter(span => span.owner == who).sum(span => span.weight)
+fn Scene.weight(self, who: [Text]) -> i128 {
+  @spans.filter(span => span.owner == who).sum(span => i128(span.weight))
 }
 
 // Returns the nearest parent that's running.
@@ -24,114 +24,148 @@ fn Scene.outer(self, who: [Text]) -> List<Text> {
   above
 }
 
-fn Scene.inner_weight(self, who: [Text]) -> Int {
+fn Scene.inner_weight(self, who: [Text]) -> i128 {
   @running.filter(other => @outer(other) == who).sum(other => @weight(other))
 }
 
-// The fraction of this second that a running activity bears, along with those inside it.
-fn Scene.gross(self, who: [Text]) -> F64 {
-  if who.is_empty() { return 1.0 }
+// The fraction of this moment that a running activity bears, along with those inside it.
+fn Scene.gross(self, who: [Text]) -> Fraction {
+  if who.is_empty() { return fraction(1) }
   outer = @outer(who)
-  @gross(outer) * F64(@weight(who)) / F64(max(@weight(outer), @inner_weight(outer)))
+  @gross(outer).times(fraction(@weight(who), max(@weight(outer), @inner_weight(outer))))
 }
 
-fn Scene.net(self, who: [Text]) -> F64 {
-  if not who.is_empty() and @weight(who) == 0 { return 0.0 }
-  var fraction = @gross(who)
+fn Scene.net(self, who: [Text]) -> Fraction {
+  var left = @gross(who)
   for other in @running {
-    if @outer(other) == who { fraction -= @gross(other) }
+    if @outer(other) == who { left = left.minus(@gross(other)) }
   }
 
-  fraction
+  left
 }
 
-data Tick { now: Moment, reading: Reading, scene: Scene }
+// The metered time between two moments that the input names, with none in between.
+data Tick { start: Moment, end: Moment, reading: Reading, scene: Scene }
 
-fn Tick.per_second(self, amount: Int) -> F64 {
-  F64(amount) / F64((@reading.end - @reading.start).seconds())
+fn Tick.micros(self) -> Int { @end.micros() - @start.micros() }
+
+fn Tick.per_micro(self, amount: Int) -> Fraction {
+  fraction(amount, @reading.end.micros() - @reading.start.micros())
 }
 
 fn ticks_of(bill: Bill, spans: [Span]) -> List<Tick> {
-  var ticks = List<Tick>()
-  for n in 0..last_second {
-    now = second(n)
-    reading = bill.readings.first_where(each => each.start <= now < each.end) else continue
-    ticks.push(Tick { now, reading, scene: scene_at(spans, now) })
+  var moments = Set<Moment>(), ticks = List<Tick>()
+  for reading in bill.readings { moments.extend([reading.start, reading.end]) }
+  for span in spans { moments.extend([span.start, span.end]) }
+  in_order = moments.keys().sorted()
+  for at, start in in_order {
+    reading = bill.readings.first_where(each => each.start <= start < each.end) else continue
+    ticks.push(Tick { start, end: in_order[at + 1], reading, scene: scene_at(spans, start) })
   }
 
   ticks
 }
 
 fn peak_ticks(ticks: [Tick]) -> List<Tick> {
-  rates = ticks.map(tick => tick.per_second(tick.reading.used))
-  highest = ticks.filter(tick => rates.all(rate => rate <= tick.per_second(tick.reading.used)))
+  rates = ticks.map(tick => tick.per_micro(tick.reading.used))
+  highest = ticks.filter(tick => {
+    mine = tick.per_micro(tick.reading.used)
+    not rates.any(rate => mine.is_below(rate))
+  })
+
   loads = highest.map(tick => tick.scene.inner_weight([]))
   highest.filter(tick => loads.all(load => load <= tick.scene.inner_weight([])))
 }
 
-fn model_own(bill: Bill, ticks: [Tick], charge: Charge, who: [Text]) -> F64 {
+// Returns what each path bears itself of one charge. The empty path has the idle share.
+fn model_own(bill: Bill, ticks: [Tick], charge: Charge) -> Map<List<Text>, Fraction> {
   charged = if charge is :peak { peak_ticks(ticks) } else { copy ticks }
-  var amount = 0.0
+  charged_time = charged.sum(tick => tick.micros())
+  var amounts = Map<List<Text>, Fraction>()
   for tick in charged {
-    amount += tick.scene.net(who) * match charge {
-      :usage => tick.per_second(tick.reading.cost)
-      :standing => F64(bill.standing_charge) / F64(charged.size)
-      :peak => F64(bill.peak_charge) / F64(charged.size)
+    cost = fraction(tick.micros()).times(match charge {
+      :usage => tick.per_micro(tick.reading.cost)
+      :standing => fraction(bill.standing_charge, charged_time)
+      :peak => fraction(bill.peak_charge, charged_time)
+    })
+
+    for who in tick.scene.running + [List<Text>()] {
+      edit amount = amounts.get_or_insert(who, fraction(0))
+      amount = amount.plus(cost.times(tick.scene.net(who)))
     }
   }
 
-  amount
+  amounts
 }
 
-fn model_total(bill: Bill, ticks: [Tick], charge: Charge, who: [Text]) -> F64 {
-  var amount = 0.0
-  for owner in owners.map(name => path(name)) {
-    if owner.starts_with(who) { amount += model_own(bill, ticks, charge, owner) }
+fn model_total(own: Map<List<Text>, Fraction>, who: [Text]) -> Fraction {
+  var total = fraction(0)
+  for owner, amount in own {
+    if owner.starts_with(who) { total = total.plus(amount) }
   }
 
-  amount
+  total
 }
 
 // A figure is the exact amount rounded up or down, and its lines match that to a millionth.
-fn expect_matches(figure: Int, lines: i128, exact: F64) {
-  expect (F64(figure) - exact).abs() < 1.0 - 1e-9
-  expect (F64(Int(lines)) / 1e9 - exact).abs() < 1e-6
+fn expect_matches(figure: Int, lines: i128, exact: Fraction) {
+  expect fraction(figure).distance_to(exact).is_below(fraction(999_999_999, 1_000_000_000))
+  expect fraction(lines, 1_000_000_000).distance_to(exact).is_below(fraction(1, 1_000_000))
 }
 
 fn own_sum(lines: [Line], charge: Charge) -> i128 {
   lines.sum(line => line.own.of(charge).billionths)
 }
 
-test "every figure, and the lines behind it, match the model" (world: World) {
-  bill = world.bill()
-  report = attribute(bill, world.spans())
-  ticks = ticks_of(bill, world.spans())
-  expect world.spans().all(span => report.activity(span.owner) is not none)
+fn expect_figures_match(bill: Bill, spans: [Span]) {
+  report = attribute(bill, spans)
+  ticks = ticks_of(bill, spans)
+  expect spans.all(span => report.activity(span.owner) is not none)
   for charge in Charge.all {
-    idle = model_own(bill, ticks, charge, [])
+    amounts = model_own(bill, ticks, charge)
+    idle = amounts.get(List<Text>()) else fraction(0)
     expect_matches(report.idle.of(charge), own_sum(report.idle_statement(), charge), idle)
     for activity in report.activities {
       lines = report.statement(activity.path) else panic("every activity has a statement")
-      own = model_own(bill, ticks, charge, activity.path)
+      own = amounts.get(activity.path) else fraction(0)
       expect_matches(activity.own.of(charge), own_sum(lines, charge), own)
-      total = model_total(bill, ticks, charge, activity.path)
       in_lines = lines.sum(line => line.total.of(charge).billionths)
-      expect_matches(activity.total.of(charge), in_lines, total)
+      expect_matches(activity.total.of(charge), in_lines, model_total(amounts, activity.path))
     }
   }
 }
 
-test "each metered second is in one slice, which has those who were running" (world: World) {
-  bill = world.bill()
-  report = attribute(bill, world.spans())
-  ticks = ticks_of(bill, world.spans())
-  peak = peak_ticks(ticks).map(tick => tick.now)
-  expect report.slices.sum(slice => (slice.end - slice.start).seconds()) == ticks.size
+fn expect_slices_match(bill: Bill, spans: [Span]) {
+  report = attribute(bill, spans)
+  ticks = ticks_of(bill, spans)
+  peak = peak_ticks(ticks).map(tick => tick.start)
+  expect report.slices.sum(slice => slice.end.micros() - slice.start.micros())
+    == ticks.sum(tick => tick.micros())
+
   for tick in ticks {
-    [slice] = report.slices.filter(each => each.start <= tick.now < each.end) else panic("not one")
+    [slice] = report.slices.filter(each => each.start < tick.end and tick.start < each.end) else {
+      panic("it's in no slice, or in several")
+    }
+
+    expect slice.start <= tick.start and tick.end <= slice.end
     expect bill.readings[slice.reading] == tick.reading
-    expect slice.is_peak == peak.has(tick.now)
-    expect slice.shares.map(share => (report.activities[share.activity].path, Int(share.weight)))
+    expect slice.is_peak == peak.has(tick.start)
+    expect slice.shares.map(share => (report.activities[share.activity].path, share.weight))
       == tick.scene.running.sorted().map(who => (who, tick.scene.weight(who)))
   }
+
+  // Time is only cut where the reading or somebody's weight changes.
+  states = report.slices.map(slice => {
+    (slice.reading, slice.shares.map(share => (share.activity, share.weight)))
+  })
+
+  for at in 1..states.size { expect states[at - 1] != states[at] }
+}
+
+test "every figure, and the lines behind it, match the model" (world: World) {
+  expect_figures_match(world.bill(), world.spans())
+}
+
+test "each metered moment is in one slice, which has those who were running" (world: World) {
+  expect_slices_match(world.bill(), world.spans())
 }

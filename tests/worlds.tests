@@ -3,10 +3,7 @@
 import usageshare { Bill, Reading, Span }
 import ../src/helpers { path, second }
 
-pub const owners: List<Text> = ["a", "a/x", "a/x/k", "a/y", "ab", "b", "b/x", "c/z/k"]
-
-// No reading goes past this second.
-pub const last_second = 24
+const owners: List<Text> = ["a", "a/x", "a/x/k", "a/y", "ab", "b", "b/x", "c/z/k"]
 
 type Upto<n> = Int where 0 <= it <= n
 
