@@ -23,7 +23,9 @@
 
 ## Other rules
 - When fractions tie for an odd unit, the idle share or a parent's own cost gets it first, and then
-  the activity whose path sorts first.
+  the activity whose path sorts first. They're compared in billionths, and an odd billionth goes
+  last, so three equal jobs that share 100 bear 33, 33 and 34.
+- A reading's `used` may be negative, as when power is exported, and is then a lower rate than 0.
 - Names are compared byte for byte, and may hold any characters. The same name under two parents is
   two activities.
 - An owner whose spans are all empty, weightless or outside the readings is still listed, with no

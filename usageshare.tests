@@ -112,3 +112,30 @@ test "of several faults, the readings' is reported, then the charges', then the 
   expect attribute(too_dear, bad_spans) fails :costs_too_large
   expect attribute(unmetered, bad_spans) fails :charge_without_readings
 }
+
+test "where the meter only ran backward, the peak is where it did so slowest" {
+  bill = Bill { readings: [reading(0, 10, -20), reading(10, 40, -30)], peak_charge: 9 }
+  report = attribute(bill, [span("a", 0, 10), span("b", 10, 40)])
+  expect report.own("a").peak == 0 and report.own("b").peak == 9
+}
+
+test "names are compared and sorted byte for byte" {
+  names: List<Text> = ["", "Z", "a", "a ", "e\u{301}", "z", "\u{e9}", "\u{ff5e}", "\u{1f600}"]
+  spans = names.reversed().map(name => span(name, 0, 1))
+  report = attribute(Bill { readings: [reading(0, 1, 9)] }, spans)
+  expect report.activities.map(activity => activity.path[0]) == names
+  expect names.all(name => report.own(name).usage == 1)
+}
+
+test "an odd unit that ties goes to the idle share, then a parent, then the first path" {
+  bill = Bill { readings: [reading(0, 2, 1)] }
+  expect attribute(bill, [span("a", 0, 1)]).idle.usage == 1
+  expect attribute(bill, [span("a", 0, 2), span("a/x", 0, 1)]).own("a").usage == 1
+  expect attribute(bill, [span("b", 0, 2), span("a", 0, 2)]).own("a").usage == 1
+}
+
+test "thirds don't tie, since the last of them has the odd billionth" {
+  spans = [span("a", 0, 1), span("b", 0, 1), span("c", 0, 1)]
+  report = attribute(Bill { readings: [reading(0, 1, 100)] }, spans)
+  expect report.activities.map(activity => activity.own.usage) == [33, 33, 34]
+}

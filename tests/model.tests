@@ -3,6 +3,7 @@
 
 import usageshare { Bill, Charge, Line, Reading, Span, attribute }
 import ./fractions { Fraction, fraction }
+import ./wide_worlds { wide_world }
 import ./worlds { World }
 
 // The spans at one moment. The empty path stands for the resource itself.
@@ -168,4 +169,14 @@ test "every figure, and the lines behind it, match the model" (world: World) {
 
 test "each metered moment is in one slice, which has those who were running" (world: World) {
   expect_slices_match(world.bill(), world.spans())
+}
+
+test "the figures match the model for odd times, amounts and names" (seed: u64) {
+  (bill, spans) = wide_world(seed)
+  expect_figures_match(bill, spans)
+}
+
+test "the slices match the model for odd times, amounts and names" (seed: u64) {
+  (bill, spans) = wide_world(seed)
+  expect_slices_match(bill, spans)
 }
