@@ -1,10 +1,11 @@
 // Laws about whole calls. The package's users can't import this file.
 
 import ./src/bill { are_valid_spans, weight_at }
+import ./src/rules { has_only_those_running }
 import ./src/slices { borne, share_of }
 import ./src/timeline { changes_of, reduced_changes_are_unique, weight_after }
 import ./src/tree { owners_of, tree_of }
-import ./usageshare { Bill, Charge, Span, attribute }
+import ./usageshare { Activity, Bill, Charge, Reading, Span, TimeSlice, attribute }
 
 // `cut` is `spans`, with the one at `at` replaced by two that adjoin at `middle`.
 pub spec fn is_cut(spans: [Span], at: Int, middle: Moment, cut: [Span]) -> Bool {
@@ -75,13 +76,25 @@ pub proof fn the_absent_pay_nothing(bill: Bill, spans: [Span], owner: List<Text>
     prove every at, activity in report.activities {
       if activity.path == owner { activity.own.of(charge) == 0 }
     } by {
-      prove every slice in report.slices {
-        every share in slice.shares { share.activity != at }
-      } by {
-        prove slice.start < slice.end
+      prove every slice in report.slices { share_of(slice.shares, at, charge) == 0 } by {
+        has_no_share(slice, bill.readings[slice.reading], report.activities, at, spans)
       }
-
-      prove every slice in report.slices { share_of(slice.shares, at, charge) == 0 }
     }
   }
+}
+
+proof fn has_no_share(
+  slice: TimeSlice,
+  reading: Reading,
+  activities: [Activity],
+  at: Int,
+  spans: [Span],
+) {
+  require 0 <= at < activities.size, reading.start <= slice.start < slice.end <= reading.end
+  require has_only_those_running(slice, activities, spans)
+  require every span in spans {
+    span.owner != activities[at].path or span.end <= reading.start or reading.end <= span.start
+  }
+
+  claim every share in slice.shares { share.activity != at }
 }

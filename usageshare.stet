@@ -14,8 +14,8 @@ import ./src/rules
 import ./src/slices as slicing
 import ./src/statements
 import ./src/timeline { changes_of }
-import ./src/totals as summing
-import ./src/tree { owners_of, tree_of }
+import ./src/totals as summing { nodes_of }
+import ./src/tree { is_tree_for, is_well_formed, owners_of, tree_of }
 
 pub type Bill = input.Bill
 pub type Reading = input.Reading
@@ -68,6 +68,11 @@ pub fn attribute(bill: Bill, spans: [Span]) -> Report fails Problem {
       result.activities.sum(activity => activity.own.of(charge)) + result.idle.of(charge)
         == result.metered.of(charge)
     }
+  }
+
+  // The activities are the owners and their parents, in order, and each `parent` matches its path.
+  claim if succeeds {
+    is_tree_for(nodes_of(result.activities), spans) and is_well_formed(nodes_of(result.activities))
   }
 
   // A parent's total counts each thing once.

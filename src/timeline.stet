@@ -4,8 +4,8 @@ part lemmas/timeline
 
 import sorted { SortedMap }
 
-import ./bill { Span, weight_at }
-import ./tree { Node, has_distinct_paths, number_of }
+import ./bill { Span, are_valid_spans, weight_at }
+import ./tree { Node, is_sorted_by_path, is_tree_for, number_of }
 
 // At this moment, an activity's weight goes up by `step`, or down if that's negative.
 pub data Change { at: Moment, activity: Size, step: i128 }
@@ -42,11 +42,9 @@ pub spec fn is_reduced(changes: [Change]) -> Bool {
 // Returns the net changes in order. Where one span takes over from another with the same owner and
 // weight, the two cancel out, so nothing after this can tell that there was a cut.
 pub fn changes_of(spans: [Span], nodes: [Node]) -> List<Change> {
+  proved require are_valid_spans(spans) and is_sorted_by_path(nodes) and is_tree_for(nodes, spans)
   claim is_reduced(result)
-  claim every span in spans { nodes.any(node => node.path == span.owner) }
-  claim if has_distinct_paths(nodes) and spans.all(span => span.start <= span.end) {
-    follows(result, spans, nodes)
-  }
+  claim follows(result, spans, nodes)
 
   var edges = edges_of(spans, nodes)
   edges.sort_with((a, b) => a.is_before(b))
@@ -55,16 +53,12 @@ pub fn changes_of(spans: [Span], nodes: [Node]) -> List<Change> {
 }
 
 fn edges_of(spans: [Span], nodes: [Node]) -> List<Change> {
-  claim every span in spans { nodes.any(node => node.path == span.owner) }
-  claim if has_distinct_paths(nodes) and spans.all(span => span.start <= span.end) {
-    follows(result, spans, nodes)
-  }
+  proved require are_valid_spans(spans) and is_sorted_by_path(nodes) and is_tree_for(nodes, spans)
+  claim follows(result, spans, nodes)
 
   var edges = List<Change>()
   for at, span in spans {
-    invariant if has_distinct_paths(nodes) and spans.all(each => each.start <= each.end) {
-      follows(edges, spans[..at], nodes)
-    }
+    invariant follows(edges, spans[..at], nodes)
 
     activity = number_of(nodes, span.owner)
     edges.push(Change { at: span.start, activity, step: span.weight })

@@ -5,7 +5,7 @@ part lemmas/totals
 import ./amounts { Charge, Costs, billion }
 import ./rounding { Tally, adds_up, children, is_rounded, is_tree, round_tree }
 import ./slices { Share, TimeSlice, borne, is_shared_out, left_idle, share_of, sliced }
-import ./tree { Node, has_parents_first }
+import ./tree { Node, has_right_parents }
 
 pub data Activity {
   path: List<Text>,
@@ -15,6 +15,11 @@ pub data Activity {
   own: Costs,
   // The same, with all that's nested in it.
   total: Costs,
+}
+
+// The activities, without their costs.
+pub spec fn nodes_of(activities: [Activity]) -> [Node] {
+  activities.map(activity => Node { path: activity.path, parent: activity.parent })
 }
 
 pub data Totals { metered: Costs, idle: Costs, activities: List<Activity> }
@@ -33,7 +38,7 @@ pub spec fn rolls_up(activities: [Activity], charge: Charge) -> Bool {
 const root = 0
 
 pub fn totals_of(slices: [TimeSlice], nodes: [Node]) -> Totals {
-  proved require has_parents_first(nodes)
+  proved require has_right_parents(nodes)
   proved require every slice in slices { is_shared_out(slice.costs, slice.shares) }
   proved require every charge: Charge { sliced(slices, charge) % billion == 0 }
   claim every charge: Charge {
@@ -45,6 +50,7 @@ pub fn totals_of(slices: [TimeSlice], nodes: [Node]) -> Totals {
       == result.metered.of(charge)
   }
 
+  claim identical(nodes_of(result.activities), nodes)
   claim result.activities.size == nodes.size
   claim every at, activity in result.activities {
     activity.path == nodes[at].path and activity.parent == nodes[at].parent
@@ -85,7 +91,7 @@ pub fn totals_of(slices: [TimeSlice], nodes: [Node]) -> Totals {
 
 fn parents_of(nodes: [Node]) -> List<Size> {
   claim result.size == nodes.size + 1
-  claim if has_parents_first(nodes) { is_tree(result) }
+  claim if has_right_parents(nodes) { is_tree(result) }
   claim every at, node in nodes {
     result[at + 1] == if node.parent is some(parent) { parent + 1 } else { root }
   }

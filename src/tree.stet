@@ -5,16 +5,33 @@ import ./bill { Span }
 
 pub data Node { path: List<Text>, parent: Size? }
 
-pub spec fn has_parents_first(nodes: [Node]) -> Bool {
-  every at, node in nodes {
-    if node.parent is some(parent) { parent < at }
+pub spec fn is_sorted_by_path(nodes: [Node]) -> Bool {
+  every j in 0..nodes.size {
+    every i in 0..j { nodes[i].path < nodes[j].path }
   }
 }
 
-pub spec fn has_distinct_paths(nodes: [Node]) -> Bool {
-  every j in 0..nodes.size {
-    every i in 0..j { nodes[i].path != nodes[j].path }
+// Each node's parent is an earlier one, with the same path but for its last name. Only a path of
+// one name has none.
+pub spec fn has_right_parents(nodes: [Node]) -> Bool {
+  every at, node in nodes {
+    node.path.size > 0
+      and if node.parent is some(parent) {
+        parent < at and nodes[parent].path == node.path[..node.path.size - 1]
+      } else {
+        node.path.size == 1
+      }
   }
+}
+
+pub spec fn is_well_formed(nodes: [Node]) -> Bool {
+  is_sorted_by_path(nodes) and has_right_parents(nodes)
+}
+
+// Every owner has a node, and every node is an owner or has one nested in it.
+pub spec fn is_tree_for(nodes: [Node], spans: [Span]) -> Bool {
+  (every span in spans { nodes.any(node => node.path == span.owner) })
+    and every node in nodes { spans.any(span => node.path.is_prefix_of(span.owner)) }
 }
 
 // Returns each owner once, in order.
@@ -52,20 +69,20 @@ fn once_each(take paths: List<List<Text>>) -> List<List<Text>> {
 
 // Returns a node for each owner and for each of its parents, even one that has no span.
 pub fn tree_of(owners: [List<Text>]) -> List<Node> {
-  claim has_parents_first(result) and has_distinct_paths(result)
+  claim is_well_formed(result)
+  claim every owner in owners { owner.is_empty() or result.any(node => node.path == owner) }
+  claim every node in result { owners.any(owner => node.path.is_prefix_of(owner)) }
 
-  var paths = List<List<Text>>()
-  for at, owner in owners {
-    // Skipping the parents that the last owner added keeps deep nesting from filling the memory.
-    known = if at == 0 { 0 } else { owner.common_prefix(owners[at - 1]).size }
-    for depth in known + 1..=owner.size { paths.push(copy owner[..depth]) }
-  }
-
-  paths = once_each(paths)
+  paths = once_each(prefixes_of(owners))
   var nodes = List<Node>()
-
   for at, path in paths {
     invariant nodes.size == at and every i, node in nodes { node.path == paths[i] }
+    invariant has_right_parents(nodes)
+
+    prove if path.size > 1 { nodes.any(node => node.path == path[..path.size - 1]) } by {
+      prove paths.has(path[..path.size - 1])
+      prove path[..path.size - 1] < path
+    }
 
     parent: Size? = if path.size > 1 { number_of(nodes, path[..path.size - 1]) } else { none }
     nodes.push(Node { path, parent })
@@ -74,11 +91,57 @@ pub fn tree_of(owners: [List<Text>]) -> List<Node> {
   nodes
 }
 
+// Returns each owner and all of its parents, at least once.
+fn prefixes_of(owners: [List<Text>]) -> List<List<Text>> {
+  claim every owner in owners { owner.is_empty() or result.has(owner) }
+  claim every path in result {
+    path.size > 0 and owners.any(owner => path.is_prefix_of(owner))
+  }
+
+  claim every path in result { path.size == 1 or result.has(path[..path.size - 1]) }
+
+  var paths = List<List<Text>>()
+  for at, owner in owners {
+    invariant every done in owners[..at] { done.is_empty() or paths.has(done) }
+    invariant if at > 0 {
+      every depth in 1..=owners[at - 1].size { paths.has(owners[at - 1][..depth]) }
+    }
+
+    invariant every path in paths {
+      path.size > 0 and owners.any(each => path.is_prefix_of(each))
+    }
+
+    invariant every path in paths { path.size == 1 or paths.has(path[..path.size - 1]) }
+
+    // Skipping the parents that the last owner added keeps deep nesting from filling the memory.
+    known = if at == 0 { 0 } else { owner.common_prefix(owners[at - 1]).size }
+    prove every depth in 1..=known { paths.has(owner[..depth]) } by {
+      prove owner[..depth] == owners[at - 1][..depth]
+    }
+
+    for last in known..owner.size {
+      invariant every done in owners[..at] { done.is_empty() or paths.has(done) }
+      invariant every depth in 1..=last { paths.has(owner[..depth]) }
+      invariant every path in paths {
+        path.size > 0 and owners.any(each => path.is_prefix_of(each))
+      }
+
+      invariant every path in paths { path.size == 1 or paths.has(path[..path.size - 1]) }
+
+      prove owner[..last + 1][..last] == owner[..last]
+      paths.push(copy owner[..last + 1])
+    }
+
+    prove owner[..owner.size] == owner
+  }
+
+  paths
+}
+
 // Returns the position of a path that's known to be in the tree.
 pub fn number_of(nodes: [Node], path: [Text]) -> Size {
+  proved require is_sorted_by_path(nodes) and nodes.any(node => node.path == path)
   claim result < nodes.size and nodes[result].path == path
 
-  at = nodes.partition_point(node => node.path[..] < path)
-  if at == nodes.size or nodes[at].path != path { panic("the tree has every owner and parent") }
-  at
+  nodes.partition_point(node => node.path[..] < path)
 }
