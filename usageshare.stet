@@ -102,6 +102,9 @@ pub fn attribute(bill: Bill, spans: [Span]) -> Report fails Problem {
     }
   }
 
+  // Each metered moment is in exactly one slice, and the slices are in order.
+  claim if succeeds { rules.cover_once(result.slices, bill.readings) }
+
   // A slice only has the usage for its own time.
   claim if succeeds {
     every slice in result.slices {
@@ -121,6 +124,7 @@ pub fn attribute(bill: Bill, spans: [Span]) -> Report fails Problem {
   changes = changes_of(spans, nodes)
   pieces = cut(readings, changes)
   slices = slicing.slices_of(pieces, bill, nodes)
+  proof rules.slices_cover_once(slices, pieces, bill.readings)
   summing.Totals { metered, idle, activities } = summing.totals_of(slices, nodes)
   slices_by_activity = statements.index_slices(slices, nodes)
   prove every at, slice in slices {

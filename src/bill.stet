@@ -145,6 +145,10 @@ pub fn in_time_order(readings: [Reading]) -> List<Numbered> fails Problem {
   }
 
   claim if succeeds {
+    every reading in readings { result.any(each => each.reading == reading) }
+  }
+
+  claim if succeeds {
     every i in 1..result.size { result[i - 1].reading.end <= result[i].reading.start }
   }
 

@@ -28,6 +28,19 @@ pub spec fn Piece.is_cut_from(self, numbered: Numbered, changes: [Change]) -> Bo
     and @is_steady(changes)
 }
 
+pub spec fn are_in_order(pieces: [Piece]) -> Bool {
+  every j in 0..pieces.size {
+    every i in 0..j { pieces[i].end <= pieces[j].start }
+  }
+}
+
+// Each moment from `start` up to `end` is in some piece.
+pub spec fn covers(pieces: [Piece], start: Moment, end: Moment) -> Bool {
+  every moment: Moment {
+    if start <= moment < end { pieces.any(piece => piece.start <= moment < piece.end) }
+  }
+}
+
 // Returns the pieces in order.
 pub fn cut(readings: [Numbered], changes: [Change]) -> List<Piece> {
   proved require every each in readings { each.reading.start < each.reading.end }
@@ -42,10 +55,16 @@ pub fn cut(readings: [Numbered], changes: [Change]) -> List<Piece> {
     any each in readings { piece.is_cut_from(each, changes) }
   }
 
+  claim are_in_order(result)
+  claim every each in readings { covers(result, each.reading.start, each.reading.end) }
+
   var pieces = List<Piece>(), sweep = Sweep.new(changes)
   for at, each in readings {
     invariant pieces.sum(piece => piece.usage)
       == readings[..at].sum(done => done.reading.cost) * billion
+    invariant are_in_order(pieces)
+    invariant every piece in pieces { at > 0 and piece.end <= readings[at - 1].reading.end }
+    invariant every done in readings[..at] { covers(pieces, done.reading.start, done.reading.end) }
 
     pieces.append(cut_reading(each, edit sweep))
   }
@@ -59,12 +78,15 @@ fn cut_reading(numbered: Numbered, edit sweep: Sweep) -> List<Piece> {
   claim sweep.changes == old sweep.changes and sweep.is_not_past(numbered.reading.end)
   claim result.size > 0 and result.sum(piece => piece.usage) == numbered.reading.cost * billion
   claim every piece in result { piece.is_cut_from(numbered, sweep.changes) }
+  claim are_in_order(result) and covers(result, numbered.reading.start, numbered.reading.end)
 
   reading = numbered.reading
   var pieces = List<Piece>(), start = reading.start
   while start < reading.end {
     invariant reading.start <= start <= reading.end and (start == reading.start or pieces.size > 0)
     invariant pieces.sum(piece => piece.usage) == exactly_accrued(reading, start)
+    invariant are_in_order(pieces) and covers(pieces, reading.start, start)
+    invariant every piece in pieces { piece.end <= start }
     decreases reading.end.micros() - start.micros()
 
     running = sweep.advance_to(start)

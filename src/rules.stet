@@ -1,11 +1,32 @@
 // The terms in which `attribute` states who may be charged for a slice.
 
-import ./bill { Span, weight_at }
-import ./cutting { Piece }
+import ./bill { Reading, Span, weight_at }
+import ./cutting { Piece, are_in_order, covers }
 import ./slices { TimeSlice, is_made_from }
 import ./timeline { Change, follows, weight_after }
 import ./totals { Activity }
 import ./tree { Node }
+
+// The slices are in order and don't overlap, and no metered moment is left out.
+pub spec fn cover_once(slices: [TimeSlice], readings: [Reading]) -> Bool {
+  (every j in 0..slices.size {
+    every i in 0..j { slices[i].end <= slices[j].start }
+  })
+    and every reading in readings {
+      every moment: Moment {
+        if reading.start <= moment < reading.end {
+          slices.any(slice => slice.start <= moment < slice.end)
+        }
+      }
+    }
+}
+
+pub proof fn slices_cover_once(slices: [TimeSlice], pieces: [Piece], readings: [Reading]) {
+  require slices.size == pieces.size, every at, slice in slices { is_made_from(slice, pieces[at]) }
+  require are_in_order(pieces)
+  require every reading in readings { covers(pieces, reading.start, reading.end) }
+  claim cover_once(slices, readings)
+}
 
 // Whoever has a share had a span at every moment of the slice, and is given its spans' weight.
 pub spec fn has_only_those_running(
