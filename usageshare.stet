@@ -113,6 +113,10 @@ pub fn attribute(bill: Bill, spans: [Span]) -> Report fails Problem {
     }
   }
 
+  // The standing charge is spread evenly over the metered time, and the peak charge over the
+  // peak's.
+  claim if succeeds { slicing.are_spread_evenly(result.slices, bill) }
+
   // The peak charge only falls where the meter ran fastest.
   claim if succeeds { slicing.has_peak_in_place(result.slices, bill.readings) }
 

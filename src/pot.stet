@@ -1,17 +1,59 @@
 // Divides an amount in proportion to weights, without losing any of it.
 
+part lemmas/pot
+
+// `part` is the piece of `amount` that's due to `weight`, out of `whole`. It has the amount's sign,
+// and is less than 1 short of the exact proportion. So if all the parts add up to the amount, those
+// that are over can only have the fractions that the others are short of.
+pub spec fn is_due(part: Int, amount: Int, weight: Int, whole: Int) -> Bool {
+  if weight == 0 {
+    part == 0
+  } else if amount >= 0 {
+    0 <= part <= amount and (part + 1) * whole > amount * weight
+  } else {
+    amount <= part <= 0 and (part - 1) * whole < amount * weight
+  }
+}
+
 // An amount that's still to be handed out, and the weight of those who have yet to draw on it.
-pub data Pot { left: i128, weight: i128 }
+pub type Pot {
+  pub readonly left: i128,
+  pub readonly weight: i128,
+  // What those two were to begin with.
+  pub readonly amount: ProofOnly<i128>,
+  pub readonly whole: ProofOnly<i128>,
+}
+  claim 0 <= @weight <= @whole and keeps_pace(@left, @amount, @weight, @whole)
+  claim @whole == 0 or is_due(@left, @amount, @weight, @whole)
+
+// Those who have drawn took no more than their exact proportion.
+spec fn keeps_pace(left: Int, amount: Int, weight: Int, whole: Int) -> Bool {
+  if amount >= 0 {
+    0 <= left <= amount and left * whole >= amount * weight
+  } else {
+    amount <= left <= 0 and left * whole <= amount * weight
+  }
+}
+
+pub fn Pot.new(amount: i128, weight: i128) -> Pot {
+  require weight >= 0
+  claim result.left == amount and result.amount == amount
+  claim result.weight == weight and result.whole == weight
+
+  Pot { left: amount, weight, amount: proof_only(amount), whole: proof_only(weight) }
+}
 
 // Takes out the part that's due to `weight`. It's rounded toward zero, and the fraction stays in
 // the pot, so whoever draws last empties it.
 pub fn Pot.draw(edit self, weight: i128) -> i128 {
   require 0 < weight <= @weight
   claim result == old @left * weight / old @weight
+  claim is_due(result, @amount, weight, @whole) and @amount == old @amount and @whole == old @whole
   claim @left == old @left - result and @weight == old @weight - weight
   claim if @weight == 0 { @left == 0 }
 
   part = @left.mul_div(weight, @weight, :down) else panic("a part is no more than the whole")
+  proof draws_fairly(part, weight, @left, @weight, @amount, @whole)
   @left -= part
   @weight -= weight
   part
@@ -22,14 +64,13 @@ pub fn spread(amount: i128, weights: [i128]) -> List<i128> {
   require weights.all(weight => weight >= 0)
   claim result.size == weights.size
   claim if weights.any(weight => weight > 0) { result.sum() == amount }
-  claim every i, part in result {
-    if weights[i] == 0 { part == 0 }
-  }
+  claim every i, part in result { is_due(part, amount, weights[i], weights.sum()) }
 
-  var pot = Pot { left: amount, weight: weights.sum() }, parts = List<i128>()
+  var pot = Pot(amount, weights.sum()), parts = List<i128>()
   for at, weight in weights {
     invariant parts.sum() + pot.left == amount and pot.weight == weights[at..].sum()
-    invariant if pot.weight == 0 and weights.sum() > 0 { pot.left == 0 }
+    invariant pot.amount == amount and pot.whole == weights.sum() and parts.size == at
+    invariant every i, part in parts { is_due(part, amount, weights[i], weights.sum()) }
 
     parts.push(if weight == 0 { 0 } else { pot.draw(weight) })
   }

@@ -45,7 +45,7 @@ pub fn divide(amount: i128, members: [Member]) -> List<i128> {
     every part in result { part == 0 }
   }
 
-  var whole = Pot { left: amount, weight: load(members) }, pots = List<Pot>()
+  var whole = Pot(amount, load(members)), pots = List<Pot>()
   for at, member in members {
     invariant pots.size == at and pots.sum(pot => pot.left) + whole.left == amount
     invariant whole.weight
@@ -61,7 +61,7 @@ pub fn divide(amount: i128, members: [Member]) -> List<i128> {
       whole.draw(member.weight)
     }
 
-    pots.push(Pot { left: part, weight: max(member.weight, member.held_weight) })
+    pots.push(Pot(part, max(member.weight, member.held_weight)))
   }
 
   pots.map(pot => pot.left)

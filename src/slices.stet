@@ -4,7 +4,7 @@ import ./amounts { Charge, PreciseCosts, billion, from_billionths, to_billionths
 import ./bill { Bill, Reading, is_faster }
 import ./cutting { Piece }
 import ./peak { find_peak }
-import ./pot { spread }
+import ./pot { is_due, spread }
 import ./sharing { divide, nest }
 import ./timeline { Running }
 import ./tree { Node }
@@ -91,6 +91,25 @@ pub spec fn has_peak_in_place(slices: [TimeSlice], readings: [Reading]) -> Bool 
     }
 }
 
+spec fn TimeSlice.micros(self) -> Int { @end.micros() - @start.micros() }
+
+spec fn TimeSlice.peak_micros(self) -> Int {
+  if @is_peak { @micros() } else { 0 }
+}
+
+// Each slice has the standing charge that's due to its length, and each one of the peak has the
+// peak charge that's due to its length.
+pub spec fn are_spread_evenly(slices: [TimeSlice], bill: Bill) -> Bool {
+  metered_time = slices.sum(slice => slice.micros())
+  peak_time = slices.sum(slice => slice.peak_micros())
+  standing = bill.standing_charge * billion
+  peak = bill.peak_charge * billion
+  every slice in slices {
+    is_due(slice.costs.standing.billionths, standing, slice.micros(), metered_time)
+      and is_due(slice.costs.peak.billionths, peak, slice.peak_micros(), peak_time)
+  }
+}
+
 // The standing charge accrues evenly over the metered time, and the peak charge over the peak's.
 pub fn slices_of(pieces: [Piece], bill: Bill, nodes: [Node]) -> List<TimeSlice> {
   proved require every piece in pieces { piece.start < piece.end }
@@ -98,7 +117,7 @@ pub fn slices_of(pieces: [Piece], bill: Bill, nodes: [Node]) -> List<TimeSlice> 
     bill.readings.get(piece.reading) is some(reading) and reading.start < reading.end
   }
 
-  claim has_peak_in_place(result, bill.readings)
+  claim has_peak_in_place(result, bill.readings) and are_spread_evenly(result, bill)
   claim result.size == pieces.size and every at, slice in result { is_made_from(slice, pieces[at]) }
   claim sliced(result, :usage) == pieces.sum(piece => piece.usage)
   claim pieces.is_empty() or sliced(result, :standing) == bill.standing_charge * billion
@@ -111,7 +130,7 @@ pub fn slices_of(pieces: [Piece], bill: Bill, nodes: [Node]) -> List<TimeSlice> 
   standing = spread(to_billionths(bill.standing_charge), lengths)
   peak = spread(to_billionths(bill.peak_charge), peak_lengths)
 
-  List.filled_by(pieces.size, at => {
+  slices = List.filled_by(pieces.size, at => {
     piece = pieces[at]
     costs = from_billionths(piece.usage, standing[at], peak[at])
     TimeSlice {
@@ -123,6 +142,10 @@ pub fn slices_of(pieces: [Piece], bill: Bill, nodes: [Node]) -> List<TimeSlice> 
       shares: shares_of(costs, piece.running, nodes),
     }
   })
+
+  prove slices.sum(slice => slice.micros()) == lengths.sum()
+  prove slices.sum(slice => slice.peak_micros()) == peak_lengths.sum()
+  slices
 }
 
 fn shares_of(costs: PreciseCosts, running: [Running], nodes: [Node]) -> List<Share> {
