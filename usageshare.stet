@@ -9,6 +9,7 @@ pub module
 import ./src/amounts
 import ./src/bill as input
 import ./src/cutting { cut, is_part_of }
+import ./src/nesting { can_share }
 import ./src/rounding { is_rounded }
 import ./src/rules
 import ./src/slices as slicing
@@ -120,6 +121,11 @@ pub fn attribute(bill: Bill, spans: [Span]) -> Report fails Problem {
   // The peak charge only falls where the meter ran fastest.
   claim if succeeds { slicing.has_peak_in_place(result.slices, bill.readings) }
 
+  // Where it ran that fast, the peak is wherever the most weight was running.
+  claim if succeeds {
+    slicing.are_busiest_marked(result.slices, bill.readings, nodes_of(result.activities))
+  }
+
   readings = input.in_time_order(bill.readings)
   input.check_charges(bill)
   input.check_spans(spans)
@@ -127,6 +133,10 @@ pub fn attribute(bill: Bill, spans: [Span]) -> Report fails Problem {
   nodes = tree_of(owners_of(spans))
   changes = changes_of(spans, nodes)
   pieces = cut(readings, changes)
+  prove every piece in pieces { can_share(piece.running, nodes) } by {
+    rules.running_can_share(piece, changes, nodes, spans)
+  }
+
   slices = slicing.slices_of(pieces, bill, nodes)
   proof rules.slices_cover_once(slices, pieces, bill.readings)
   summing.Totals { metered, idle, activities } = summing.totals_of(slices, nodes)

@@ -2,10 +2,11 @@
 
 import ./bill { Reading, Span, weight_at }
 import ./cutting { Piece, are_in_order, covers }
+import ./nesting { can_share }
 import ./slices { TimeSlice, is_made_from }
 import ./timeline { Change, follows, weight_after }
 import ./totals { Activity }
-import ./tree { Node }
+import ./tree { Node, is_sorted_by_path }
 
 // The slices are in order and don't overlap, and no metered moment is left out.
 pub spec fn cover_once(slices: [TimeSlice], readings: [Reading]) -> Bool {
@@ -55,6 +56,13 @@ pub spec fn has_all_those_running(slice: TimeSlice, activities: [Activity], span
       }
     }
   }
+}
+
+// Spans with no negative weights leave a positive one to each activity that's running.
+pub proof fn running_can_share(piece: Piece, changes: [Change], nodes: [Node], spans: [Span]) {
+  require piece.is_steady(changes), follows(changes, spans, nodes), is_sorted_by_path(nodes)
+  require every span in spans { span.weight >= 0 }
+  claim can_share(piece.running, nodes)
 }
 
 // A slice has the right shares if its piece was cut by the spans' changes.

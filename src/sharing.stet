@@ -3,26 +3,50 @@
 // The outermost activities divide the slice by weight. A nested one then takes its weight out of
 // the nearest running activity that it's inside, so nesting never changes what outsiders bear.
 
+part lemmas/sharing
+
+import ./nesting { can_share, is_held_by, is_outermost, outermost_weight, runs_within }
 import ./pot { Pot }
 import ./timeline { Running }
-import ./tree { Node }
+import ./tree { Node, nested_come_next }
 
 // A running activity. `holder` is the position of the earlier member that it takes its share from,
 // and `held_weight` is the weight of all those that take theirs from it.
 pub data Member { weight: i128, holder: Size?, held_weight: i128 }
 
-// Returns a member for each running activity. They have to be in the tree's order.
-pub fn nest(running: [Running], nodes: [Node]) -> List<Member> {
-  claim result.size == running.size
+spec fn outer_weight(members: [Member]) -> Int {
+  members.sum(member => if member.holder is none { member.weight } else { 0 })
+}
 
+pub spec fn are_members_for(members: [Member], running: [Running], nodes: [Node]) -> Bool {
+  members.size == running.size and every at, member in members {
+    member.weight == running[at].weight and is_nearest(running, nodes, at, member.holder)
+  }
+}
+
+// Returns a member for each running activity.
+pub fn nest(running: [Running], nodes: [Node]) -> List<Member> {
+  proved require can_share(running, nodes)
+  claim are_members_for(result, running, nodes)
+
+  proof come_in_runs(running, nodes)
   var members = List<Member>(), holder: Size? = none
   for at, each in running {
+    invariant members.size == at and after(holder) == at
+    invariant every i, member in members {
+      member.weight == running[i].weight and is_nearest(running, nodes, i, member.holder)
+    }
+
     // Whatever holds this one is either the one before it, or holds that one too.
     path = nodes[each.activity].path
     while holder is some(outer) and not path.starts_with(nodes[running[outer].activity].path) {
+      invariant after(holder) <= at and is_free_from(running, nodes, at, after(holder))
+      decreases after(holder)
+
       holder = members[outer].holder
     }
 
+    prove is_nearest(running, nodes, at, holder)
     if holder is some(outer) { members[outer].held_weight += each.weight }
     members.push(Member { weight: each.weight, holder, held_weight: 0 })
     holder = at
@@ -33,6 +57,8 @@ pub fn nest(running: [Running], nodes: [Node]) -> List<Member> {
 
 // Returns the weight on the resource, which leaves out what's nested in something else.
 pub fn load(members: [Member]) -> i128 {
+  claim result == outer_weight(members)
+
   members.sum(member => if member.holder is none { member.weight } else { 0 })
 }
 

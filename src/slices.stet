@@ -3,7 +3,8 @@
 import ./amounts { Charge, PreciseCosts, billion, from_billionths, to_billionths }
 import ./bill { Bill, Reading, is_faster }
 import ./cutting { Piece }
-import ./peak { find_peak }
+import ./nesting { can_share, outermost_weight }
+import ./peak { find_peak, is_busier }
 import ./pot { is_due, spread }
 import ./sharing { divide, nest }
 import ./timeline { Running }
@@ -60,10 +61,13 @@ pub spec fn left_idle(slices: [TimeSlice], charge: Charge) -> Int {
   slices.sum(slice => if slice.shares.is_empty() { slice.costs.of(charge).billionths } else { 0 })
 }
 
+// Who has these shares, and with what weight.
+pub spec fn running_of(shares: [Share]) -> [Running] {
+  shares.map(share => Running { activity: share.activity, weight: share.weight })
+}
+
 pub spec fn is_for(shares: [Share], running: [Running]) -> Bool {
-  shares.size == running.size and every i, share in shares {
-    share.activity == running[i].activity and share.weight == running[i].weight
-  }
+  identical(running_of(shares), running)
 }
 
 pub spec fn is_made_from(slice: TimeSlice, piece: Piece) -> Bool {
@@ -89,6 +93,20 @@ pub spec fn has_peak_in_place(slices: [TimeSlice], readings: [Reading]) -> Bool 
           and every share in slice.shares { share.costs.peak.billionths == 0 }
       }
     }
+}
+
+// A slice is marked as the peak just when no other is busier.
+pub spec fn are_busiest_marked(slices: [TimeSlice], readings: [Reading], nodes: [Node]) -> Bool {
+  (every slice in slices { slice.reading < readings.size }) and every slice in slices {
+    slice.is_peak == not slices.any(
+      other => is_busier(
+        readings[other.reading],
+        outermost_weight(running_of(other.shares), nodes),
+        readings[slice.reading],
+        outermost_weight(running_of(slice.shares), nodes),
+      )
+    )
+  }
 }
 
 spec fn TimeSlice.micros(self) -> Int { @end.micros() - @start.micros() }
@@ -117,6 +135,8 @@ pub fn slices_of(pieces: [Piece], bill: Bill, nodes: [Node]) -> List<TimeSlice> 
     bill.readings.get(piece.reading) is some(reading) and reading.start < reading.end
   }
 
+  proved require every piece in pieces { can_share(piece.running, nodes) }
+  claim are_busiest_marked(result, bill.readings, nodes)
   claim has_peak_in_place(result, bill.readings) and are_spread_evenly(result, bill)
   claim result.size == pieces.size and every at, slice in result { is_made_from(slice, pieces[at]) }
   claim sliced(result, :usage) == pieces.sum(piece => piece.usage)
@@ -149,6 +169,7 @@ pub fn slices_of(pieces: [Piece], bill: Bill, nodes: [Node]) -> List<TimeSlice> 
 }
 
 fn shares_of(costs: PreciseCosts, running: [Running], nodes: [Node]) -> List<Share> {
+  proved require can_share(running, nodes)
   claim is_shared_out(costs, result) and is_for(result, running)
   claim if costs.peak.billionths == 0 {
     every share in result { share.costs.peak.billionths == 0 }

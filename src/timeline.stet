@@ -103,11 +103,18 @@ fn net_changes(edges: [Change]) -> List<Change> {
 // An activity that's running, and the weight of all its spans at that moment.
 pub data Running { activity: Size, weight: i128 }
 
-// The list has each activity whose weight isn't 0 at this moment, with that weight.
+pub spec fn is_ascending(running: [Running]) -> Bool {
+  every j in 0..running.size {
+    every i in 0..j { running[i].activity < running[j].activity }
+  }
+}
+
+// The list has each activity whose weight isn't 0 at this moment, with that weight, in order.
 pub spec fn is_running_at(running: [Running], changes: [Change], moment: Moment) -> Bool {
-  (every each in running {
-    each.weight != 0 and each.weight == weight_after(changes, each.activity, moment)
-  })
+  is_ascending(running)
+    and (every each in running {
+      each.weight != 0 and each.weight == weight_after(changes, each.activity, moment)
+    })
     and every activity: Size {
       weight_after(changes, activity, moment) == 0 or running.any(each => each.activity == activity)
     }
@@ -174,6 +181,7 @@ pub fn Sweep.advance_to(edit self, moment: Moment) -> List<Running> {
 
 fn running_in(weights: SortedMap<Size, i128>) -> List<Running> {
   proved require weights.is_valid()
+  claim is_ascending(result)
   claim every each in result { weights.get(each.activity) == each.weight }
   claim every activity: Size {
     weights.get(activity) is none or result.any(each => each.activity == activity)

@@ -28,6 +28,29 @@ pub spec fn is_well_formed(nodes: [Node]) -> Bool {
   is_sorted_by_path(nodes) and has_right_parents(nodes)
 }
 
+// The activity `inner` is `outer`, or is nested in it at any depth.
+pub spec fn is_within(nodes: [Node], inner: Int, outer: Int) -> Bool {
+  0 <= inner < nodes.size
+    and 0 <= outer < nodes.size
+    and nodes[outer].path.is_prefix_of(nodes[inner].path)
+}
+
+// Sorting puts all that's nested in an activity just after it.
+pub proof fn nested_come_next(nodes: [Node], inner: Int, outer: Int) {
+  require is_sorted_by_path(nodes), is_within(nodes, inner, outer)
+  claim outer <= inner and every between in outer..inner { is_within(nodes, between, outer) }
+
+  prove nodes[outer].path <= nodes[inner].path
+  prove every between in outer..inner { is_within(nodes, between, outer) } by {
+    shares_prefix(nodes[outer].path, nodes[between].path, nodes[inner].path)
+  }
+}
+
+proof fn shares_prefix(prefix: [Text], between: [Text], longer: [Text]) {
+  require prefix.is_prefix_of(longer), prefix <= between, between <= longer
+  claim prefix.is_prefix_of(between)
+}
+
 // Every owner has a node, and every node is an owner or has one nested in it.
 pub spec fn is_tree_for(nodes: [Node], spans: [Span]) -> Bool {
   (every span in spans { nodes.any(node => node.path == span.owner) })
