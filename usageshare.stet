@@ -103,6 +103,13 @@ pub fn attribute(bill: Bill, spans: [Span]) -> Report fails Problem {
     }
   }
 
+  // The shares follow the weights, and a nested activity takes its weight out of its parent's.
+  claim if succeeds {
+    every slice in result.slices {
+      slicing.follows_weights(slice.costs, slice.shares, nodes_of(result.activities))
+    }
+  }
+
   // Each metered moment is in exactly one slice, and the slices are in order.
   claim if succeeds { rules.cover_once(result.slices, bill.readings) }
 

@@ -1,6 +1,7 @@
 // Says who is inside whom among the activities that are running, by their paths alone. It's only
 // for claims, and shares no code with what works that out.
 
+import ./pot { is_due }
 import ./timeline { Running, is_ascending }
 import ./tree { Node, is_sorted_by_path, is_within }
 
@@ -35,4 +36,45 @@ pub spec fn is_held_by(running: [Running], nodes: [Node], inner: Int, outer: Int
 pub spec fn outermost_weight(running: [Running], nodes: [Node]) -> Int {
   range_list(0, running.size)
     .sum(at => if is_outermost(running, nodes, at) { running[at].weight } else { 0 })
+}
+
+pub spec fn held_weight(running: [Running], nodes: [Node], outer: Int) -> Int {
+  range_list(0, running.size)
+    .sum(inner => if is_held_by(running, nodes, inner, outer) { running[inner].weight } else { 0 })
+}
+
+// The part of the one at `outer`, with the parts of all those that are nested in it.
+pub spec fn with_nested(parts: [Int], running: [Running], nodes: [Node], outer: Int) -> Int {
+  range_list(0, parts.size)
+    .sum(inner => if runs_within(running, nodes, inner, outer) { parts[inner] } else { 0 })
+}
+
+// The outermost activities divide the amount by weight. What each gets is then divided by weight
+// among those that it holds, and it keeps the part for any weight of its own that they leave.
+pub spec fn is_divided(amount: Int, parts: [Int], running: [Running], nodes: [Node]) -> Bool {
+  parts.size == running.size
+    and every at in 0..running.size { has_its_due(amount, parts, running, nodes, at) }
+}
+
+pub spec fn has_its_due(
+  amount: Int,
+  parts: [Int],
+  running: [Running],
+  nodes: [Node],
+  at: Int,
+) -> Bool {
+  require 0 <= at < running.size and parts.size == running.size
+
+  gross = with_nested(parts, running, nodes, at)
+  held = held_weight(running, nodes, at)
+  whole = max(running[at].weight, held)
+  (if is_outermost(running, nodes, at) {
+    is_due(gross, amount, running[at].weight, outermost_weight(running, nodes))
+  })
+    and (every inner in 0..running.size {
+      if is_held_by(running, nodes, inner, at) {
+        is_due(with_nested(parts, running, nodes, inner), gross, running[inner].weight, whole)
+      }
+    })
+    and is_due(parts[at], gross, whole - held, whole)
 }

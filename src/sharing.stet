@@ -5,14 +5,33 @@
 
 part lemmas/sharing
 
-import ./nesting { can_share, is_held_by, is_outermost, outermost_weight, runs_within }
-import ./pot { Pot }
+import ./nesting {
+  can_share, has_its_due, held_weight, is_divided, is_held_by, is_outermost, outermost_weight,
+  runs_within, with_nested,
+}
+import ./pot { Pot, is_due }
+import ./subtrees {
+  are_totals, children_sum, is_under, one_more_child, subtree_sum, total_is_subtree_sum,
+}
 import ./timeline { Running }
 import ./tree { Node, nested_come_next }
 
 // A running activity. `holder` is the position of the earlier member that it takes its share from,
 // and `held_weight` is the weight of all those that take theirs from it.
 pub data Member { weight: i128, holder: Size?, held_weight: i128 }
+
+// The weight of the members that have this holder.
+spec fn weight_under(members: [Member], holder: Int) -> Int {
+  members.sum(member => if member.holder == holder { member.weight } else { 0 })
+}
+
+pub spec fn are_nested(members: [Member]) -> Bool {
+  every at, member in members {
+    member.weight > 0
+      and after(member.holder) <= at
+      and member.held_weight == weight_under(members, at)
+  }
+}
 
 spec fn outer_weight(members: [Member]) -> Int {
   members.sum(member => if member.holder is none { member.weight } else { 0 })
@@ -27,12 +46,13 @@ pub spec fn are_members_for(members: [Member], running: [Running], nodes: [Node]
 // Returns a member for each running activity.
 pub fn nest(running: [Running], nodes: [Node]) -> List<Member> {
   proved require can_share(running, nodes)
-  claim are_members_for(result, running, nodes)
+  claim are_members_for(result, running, nodes) and are_nested(result)
 
   proof come_in_runs(running, nodes)
   var members = List<Member>(), holder: Size? = none
   for at, each in running {
     invariant members.size == at and after(holder) == at
+    invariant are_nested(members)
     invariant every i, member in members {
       member.weight == running[i].weight and is_nearest(running, nodes, i, member.holder)
     }
@@ -47,6 +67,7 @@ pub fn nest(running: [Running], nodes: [Node]) -> List<Member> {
     }
 
     prove is_nearest(running, nodes, at, holder)
+    prove weight_under(members, at) == 0
     if holder is some(outer) { members[outer].held_weight += each.weight }
     members.push(Member { weight: each.weight, holder, held_weight: 0 })
     holder = at
@@ -65,22 +86,27 @@ pub fn load(members: [Member]) -> i128 {
 // Returns what each member keeps of the amount. If those that it holds outweigh it, they divide
 // all of its share.
 pub fn divide(amount: i128, members: [Member]) -> List<i128> {
-  claim result.size == members.size
+  proved require are_nested(members)
+  claim result.size == members.size and follows_members(amount, result, members)
   claim if not members.is_empty() { result.sum() == amount }
-  claim if amount == 0 {
-    every part in result { part == 0 }
-  }
+  claim every part in result { min(amount, 0) <= part <= max(amount, 0) }
 
   var whole = Pot(amount, load(members)), pots = List<Pot>()
   for at, member in members {
     invariant pots.size == at and pots.sum(pot => pot.left) + whole.left == amount
-    invariant whole.weight
-      == members[at..].sum(each => if each.holder is none { each.weight } else { 0 })
-    invariant if at > 0 and whole.weight == 0 { whole.left == 0 }
-    invariant if amount == 0 {
-      whole.left == 0 and every pot in pots { pot.left == 0 }
+    invariant whole.amount == amount and whole.whole == outer_weight(members)
+    invariant whole.weight == outer_weight(members[at..])
+    invariant every pot in pots { min(amount, 0) <= pot.amount <= max(amount, 0) }
+    invariant are_drawn(pots, amount, members)
+    invariant every i, pot in pots { pot.weight == pot.whole - weight_under(members[..at], i) }
+    invariant every i, pot in pots { pot.amount == pot.left + drawn_from(pots, members, i) }
+
+    prove if member.holder is some(holder) {
+      weight_under(members[..at], holder) + member.weight <= weight_under(members, holder)
     }
 
+    prove weight_under(members[..at], at) == 0 and drawn_from(pots, members, at) == 0
+    spec before = pots
     part = if member.holder is some(holder) {
       pots[holder].draw(member.weight)
     } else {
@@ -88,7 +114,17 @@ pub fn divide(amount: i128, members: [Member]) -> List<i128> {
     }
 
     pots.push(Pot(part, max(member.weight, member.held_weight)))
+    prove amounts_in(pots) == amounts_in(before) + [part]
+    prove every i in 0..=at {
+      drawn_from(pots, members, i)
+        == drawn_from(before, members, i) + if member.holder == i { part } else { 0 }
+    } by {
+      one_more_child(amounts_in(before), part, holders(members), i)
+    }
   }
 
-  pots.map(pot => pot.left)
+  parts = pots.map(pot => pot.left)
+  prove members.is_empty() or whole.whole > 0
+  proof pots_follow_members(pots, parts, amount, members)
+  parts
 }

@@ -3,10 +3,10 @@
 import ./amounts { Charge, PreciseCosts, billion, from_billionths, to_billionths }
 import ./bill { Bill, Reading, is_faster }
 import ./cutting { Piece }
-import ./nesting { can_share, outermost_weight }
+import ./nesting { can_share, is_divided, outermost_weight }
 import ./peak { find_peak, is_busier }
 import ./pot { is_due, spread }
-import ./sharing { divide, nest }
+import ./sharing { divide, follows_paths, nest }
 import ./timeline { Running }
 import ./tree { Node }
 
@@ -64,6 +64,17 @@ pub spec fn left_idle(slices: [TimeSlice], charge: Charge) -> Int {
 // Who has these shares, and with what weight.
 pub spec fn running_of(shares: [Share]) -> [Running] {
   shares.map(share => Running { activity: share.activity, weight: share.weight })
+}
+
+pub spec fn parts_of(shares: [Share], charge: Charge) -> [Int] {
+  shares.map(share => Int(share.costs.of(charge).billionths))
+}
+
+// Each charge is divided among the shares by their weights and their nesting.
+pub spec fn follows_weights(costs: PreciseCosts, shares: [Share], nodes: [Node]) -> Bool {
+  every charge: Charge {
+    is_divided(costs.of(charge).billionths, parts_of(shares, charge), running_of(shares), nodes)
+  }
 }
 
 pub spec fn is_for(shares: [Share], running: [Running]) -> Bool {
@@ -143,6 +154,7 @@ pub fn slices_of(pieces: [Piece], bill: Bill, nodes: [Node]) -> List<TimeSlice> 
   claim pieces.is_empty() or sliced(result, :standing) == bill.standing_charge * billion
   claim pieces.is_empty() or sliced(result, :peak) == bill.peak_charge * billion
   claim every slice in result { is_shared_out(slice.costs, slice.shares) }
+  claim every slice in result { follows_weights(slice.costs, slice.shares, nodes) }
 
   lengths = pieces.map(piece => i128(piece.micros()))
   is_peak = find_peak(pieces, bill.readings, nodes)
@@ -171,6 +183,7 @@ pub fn slices_of(pieces: [Piece], bill: Bill, nodes: [Node]) -> List<TimeSlice> 
 fn shares_of(costs: PreciseCosts, running: [Running], nodes: [Node]) -> List<Share> {
   proved require can_share(running, nodes)
   claim is_shared_out(costs, result) and is_for(result, running)
+  claim follows_weights(costs, result, nodes)
   claim if costs.peak.billionths == 0 {
     every share in result { share.costs.peak.billionths == 0 }
   }
@@ -179,9 +192,21 @@ fn shares_of(costs: PreciseCosts, running: [Running], nodes: [Node]) -> List<Sha
   usage = divide(costs.usage.billionths, members)
   standing = divide(costs.standing.billionths, members)
   peak = divide(costs.peak.billionths, members)
-  List.filled_by(running.size, at => Share {
+  shares = List.filled_by(running.size, at => Share {
     activity: running[at].activity,
     weight: running[at].weight,
     costs: from_billionths(usage[at], standing[at], peak[at]),
   })
+
+  prove is_for(shares, running)
+  prove parts_of(shares, :usage) == usage
+  prove parts_of(shares, :standing) == standing
+  prove parts_of(shares, :peak) == peak
+  prove every charge: Charge {
+    is_divided(costs.of(charge).billionths, parts_of(shares, charge), running, nodes)
+  } by {
+    follows_paths(costs.of(charge).billionths, parts_of(shares, charge), members, running, nodes)
+  }
+
+  shares
 }

@@ -66,3 +66,114 @@ pub proof fn load_is_outermost(members: [Member], running: [Running], nodes: [No
     nearest_holds(running, nodes, at, member.holder)
   }
 }
+
+spec fn holders(members: [Member]) -> [Int] { members.map(member => after(member.holder) - 1) }
+
+spec fn amounts_in(pots: [Pot]) -> [Int] { pots.map(pot => Int(pot.amount)) }
+
+spec fn drawn_from(pots: [Pot], members: [Member], holder: Int) -> Int {
+  children_sum(amounts_in(pots), holders(members), holder)
+}
+
+spec fn Member.whole(self) -> Int { max(@weight, @held_weight) }
+
+// Each pot was filled with what's due to its member, from its holder's pot or else from the amount.
+spec fn are_drawn(pots: [Pot], amount: Int, members: [Member]) -> Bool {
+  pots.size <= members.size and every at, pot in pots {
+    pot.whole == members[at].whole()
+      and if members[at].holder is some(holder) {
+        holder < at
+          and is_due(pot.amount, pots[holder].amount, members[at].weight, members[holder].whole())
+      } else {
+        is_due(pot.amount, amount, members[at].weight, outer_weight(members))
+      }
+  }
+}
+
+// This is `is_divided`, by the members' holders in place of their paths.
+pub spec fn follows_members(amount: Int, parts: [Int], members: [Member]) -> Bool {
+  parts.size == members.size and every at, member in members {
+    gross = subtree_sum(parts, holders(members), at)
+    is_due(parts[at], gross, member.whole() - member.held_weight, member.whole())
+      and if member.holder is some(holder) {
+        holder < at
+          and is_due(
+            gross,
+            subtree_sum(parts, holders(members), holder),
+            member.weight,
+            members[holder].whole(),
+          )
+      } else {
+        is_due(gross, amount, member.weight, outer_weight(members))
+      }
+  }
+}
+
+proof fn pots_follow_members(pots: [Pot], parts: [Int], amount: Int, members: [Member]) {
+  require are_nested(members), are_drawn(pots, amount, members)
+  require pots.size == members.size, parts.size == members.size
+  require every at, pot in pots {
+    parts[at] == pot.left
+      and pot.weight == pot.whole - members[at].held_weight
+      and pot.amount == pot.left + drawn_from(pots, members, at)
+  }
+
+  claim follows_members(amount, parts, members)
+
+  prove every at, pot in pots { pot.amount == subtree_sum(parts, holders(members), at) } by {
+    total_is_subtree_sum(amounts_in(pots), parts, holders(members), at)
+  }
+}
+
+// Following the holders up from a member reaches just those that its path is inside.
+proof fn under_is_within(
+  members: [Member],
+  running: [Running],
+  nodes: [Node],
+  inner: Int,
+  outer: Int,
+) {
+  require is_in_runs(running, nodes), are_members_for(members, running, nodes)
+  require 0 <= inner < members.size, 0 <= outer < members.size
+  decreases inner
+  claim is_under(holders(members), inner, outer) == runs_within(running, nodes, inner, outer)
+
+  if members[inner].holder is some(holder) {
+    under_is_within(members, running, nodes, holder, outer)
+  }
+}
+
+pub proof fn follows_paths(
+  amount: Int,
+  parts: [Int],
+  members: [Member],
+  running: [Running],
+  nodes: [Node],
+) {
+  require can_share(running, nodes), are_members_for(members, running, nodes), are_nested(members)
+  require follows_members(amount, parts, members)
+  claim is_divided(amount, parts, running, nodes)
+
+  come_in_runs(running, nodes)
+  load_is_outermost(members, running, nodes)
+  prove every at, member in members {
+    is_outermost(running, nodes, at) == (member.holder is none) and every outer in 0..running.size {
+      is_held_by(running, nodes, at, outer) == (member.holder == outer)
+    }
+  } by {
+    nearest_holds(running, nodes, at, member.holder)
+  }
+
+  prove every at, member in members { member.held_weight == held_weight(running, nodes, at) }
+  prove every at in 0..members.size {
+    subtree_sum(parts, holders(members), at) == with_nested(parts, running, nodes, at)
+  } by {
+    prove every inner in 0..members.size {
+      is_under(holders(members), inner, at) == runs_within(running, nodes, inner, at)
+    } by {
+      under_is_within(members, running, nodes, inner, at)
+    }
+  }
+
+  prove every at in 0..running.size { has_its_due(amount, parts, running, nodes, at) }
+}
