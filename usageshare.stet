@@ -91,6 +91,18 @@ pub fn attribute(bill: Bill, spans: [Span]) -> Report fails Problem {
     }
   }
 
+  // So is its total, from its own slices and those of all that's nested in it.
+  claim if succeeds {
+    every charge: Charge {
+      every at, activity in result.activities {
+        is_rounded(
+          activity.total.of(charge),
+          slicing.borne_within(result.slices, nodes_of(result.activities), at, charge),
+        )
+      }
+    }
+  }
+
   // Each slice is shared out in full, among exactly those who were running.
   claim if succeeds {
     every slice in result.slices { slicing.is_shared_out(slice.costs, slice.shares) }

@@ -3,6 +3,7 @@
 part lemmas/rounding
 
 import ./amounts { billion }
+import ./subtrees { are_totals, children_sum, has_parent, subtree_sum, total_is_subtree_sum }
 
 // The whole units are the billionths rounded up or down, and are exact if those are whole.
 pub spec fn is_rounded(whole: Int, billionths: Int) -> Bool {
@@ -96,11 +97,13 @@ pub fn round_tree(amounts: [i128], parents: [Size]) -> List<Tally> {
   claim result[0].total * billion == amounts.sum()
   claim result.sum(tally => tally.own) == result[0].total
   claim every node, tally in result { is_rounded(tally.own, amounts[node]) }
+  claim every node, tally in result { is_rounded(tally.total, subtree_sum(amounts, parents, node)) }
   claim every node in 0..result.size { adds_up(result, parents, node) }
 
   families = families_of(parents)
   precise = add_up(amounts, families, parents)
   proof root_has_everything(precise, parents)
+  proof totals_are_subtrees(precise, amounts, parents)
   var tallies = List.filled(amounts.size, Tally { own: 0, total: 0 })
   tallies[0].total = precise[0].total / billion
   for node, family in families {

@@ -8,7 +8,7 @@ import ./peak { find_peak, is_busier }
 import ./pot { is_due, spread }
 import ./sharing { divide, follows_paths, nest }
 import ./timeline { Running }
-import ./tree { Node }
+import ./tree { Node, is_within }
 
 // What one activity bears of a slice, not counting those nested in it.
 pub data Share {
@@ -55,6 +55,19 @@ pub spec fn share_of(shares: [Share], activity: Int, charge: Charge) -> Int {
 
 pub spec fn borne(slices: [TimeSlice], activity: Int, charge: Charge) -> Int {
   slices.sum(slice => share_of(slice.shares, activity, charge))
+}
+
+// The same two, with all that's nested in the activity.
+pub spec fn share_within(shares: [Share], nodes: [Node], activity: Int, charge: Charge) -> Int {
+  shares.sum(share => if is_within(nodes, share.activity, activity) {
+    share.costs.of(charge).billionths
+  } else {
+    0
+  })
+}
+
+pub spec fn borne_within(slices: [TimeSlice], nodes: [Node], activity: Int, charge: Charge) -> Int {
+  slices.sum(slice => share_within(slice.shares, nodes, activity, charge))
 }
 
 pub spec fn left_idle(slices: [TimeSlice], charge: Charge) -> Int {

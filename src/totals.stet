@@ -4,8 +4,11 @@ part lemmas/totals
 
 import ./amounts { Charge, Costs, billion }
 import ./rounding { Tally, adds_up, children, is_rounded, is_tree, round_tree }
-import ./slices { Share, TimeSlice, borne, is_shared_out, left_idle, share_of, sliced }
-import ./tree { Node, has_right_parents }
+import ./slices {
+  Share, TimeSlice, borne, borne_within, share_within, is_shared_out, left_idle, share_of, sliced,
+}
+import ./subtrees { is_under, subtree_sum }
+import ./tree { Node, has_right_parents, is_well_formed, is_within, within_by_parent }
 
 pub data Activity {
   path: List<Text>,
@@ -38,7 +41,7 @@ pub spec fn rolls_up(activities: [Activity], charge: Charge) -> Bool {
 const root = 0
 
 pub fn totals_of(slices: [TimeSlice], nodes: [Node]) -> Totals {
-  proved require has_right_parents(nodes)
+  proved require is_well_formed(nodes)
   proved require every slice in slices { is_shared_out(slice.costs, slice.shares) }
   proved require every charge: Charge { sliced(slices, charge) % billion == 0 }
   claim every charge: Charge {
@@ -63,15 +66,16 @@ pub fn totals_of(slices: [TimeSlice], nodes: [Node]) -> Totals {
   claim every charge: Charge {
     every at, activity in result.activities {
       is_rounded(activity.own.of(charge), borne(slices, at, charge))
+        and is_rounded(activity.total.of(charge), borne_within(slices, nodes, at, charge))
     }
   }
 
   claim every charge: Charge { rolls_up(result.activities, charge) }
 
   parents = parents_of(nodes)
-  usage = round_tree(amounts_of(slices, :usage, nodes.size), parents)
-  standing = round_tree(amounts_of(slices, :standing, nodes.size), parents)
-  peak = round_tree(amounts_of(slices, :peak, nodes.size), parents)
+  usage = tallies_of(slices, :usage, parents, nodes)
+  standing = tallies_of(slices, :standing, parents, nodes)
+  peak = tallies_of(slices, :peak, parents, nodes)
   activities = List.filled_by(nodes.size, at => Activity {
     path: nodes[at].path,
     parent: nodes[at].parent,
@@ -89,12 +93,40 @@ pub fn totals_of(slices: [TimeSlice], nodes: [Node]) -> Totals {
   }
 }
 
-fn parents_of(nodes: [Node]) -> List<Size> {
-  claim result.size == nodes.size + 1
-  claim if has_right_parents(nodes) { is_tree(result) }
-  claim every at, node in nodes {
-    result[at + 1] == if node.parent is some(parent) { parent + 1 } else { root }
+// Returns each node's figures for one charge, in whole units.
+fn tallies_of(slices: [TimeSlice], charge: Charge, parents: [Size], nodes: [Node]) -> List<Tally> {
+  proved require is_well_formed(nodes) and are_parents_of(parents, nodes)
+  proved require every slice in slices { is_shared_out(slice.costs, slice.shares) }
+  proved require sliced(slices, charge) % billion == 0
+  claim result.size == parents.size
+    and every node in 0..result.size { adds_up(result, parents, node) }
+  claim result[root].total * billion == sliced(slices, charge)
+  claim result.sum(tally => tally.own) == result[root].total
+  claim is_rounded(result[root].own, left_idle(slices, charge))
+  claim every at in 0..nodes.size {
+    is_rounded(result[at + 1].own, borne(slices, at, charge))
+      and is_rounded(result[at + 1].total, borne_within(slices, nodes, at, charge))
   }
+
+  amounts = amounts_of(slices, charge, nodes.size)
+  prove every at in 0..nodes.size {
+    subtree_sum(amounts, parents, at + 1) == borne_within(slices, nodes, at, charge)
+  } by {
+    subtree_is_borne_within(amounts, parents, slices, nodes, at, charge)
+  }
+
+  round_tree(amounts, parents)
+}
+
+spec fn are_parents_of(parents: [Size], nodes: [Node]) -> Bool {
+  parents.size == nodes.size + 1 and is_tree(parents) and every at, node in nodes {
+    parents[at + 1] == if node.parent is some(parent) { parent + 1 } else { root }
+  }
+}
+
+fn parents_of(nodes: [Node]) -> List<Size> {
+  proved require has_right_parents(nodes)
+  claim are_parents_of(result, nodes)
 
   [Size(root)]
     + nodes.map(node => Size(if node.parent is some(parent) { parent + 1 } else { root }))

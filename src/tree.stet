@@ -46,6 +46,13 @@ pub proof fn nested_come_next(nodes: [Node], inner: Int, outer: Int) {
   }
 }
 
+// An activity is inside just those that its parent is inside, and itself.
+pub proof fn within_by_parent(nodes: [Node], inner: Int, outer: Int) {
+  require is_well_formed(nodes), 0 <= inner < nodes.size, 0 <= outer < nodes.size
+  claim is_within(nodes, inner, outer)
+    == (inner == outer or (nodes[inner].parent is some(parent) and is_within(nodes, parent, outer)))
+}
+
 proof fn shares_prefix(prefix: [Text], between: [Text], longer: [Text]) {
   require prefix.is_prefix_of(longer), prefix <= between, between <= longer
   claim prefix.is_prefix_of(between)

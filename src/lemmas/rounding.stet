@@ -22,3 +22,36 @@ proof fn families_so_far(tallies: [Tally], parents: [Size], count: Int) {
 
   if count > 0 { families_so_far(tallies, parents, count - 1) }
 }
+
+// If every node adds up, each total is the sum of all that's under it.
+proof fn totals_are_subtrees(tallies: [Tally], amounts: [i128], parents: [Size]) {
+  require is_tree(parents), every node in 0..parents.size { adds_up(tallies, parents, node) }
+  require amounts.size == tallies.size, every node, tally in tallies { tally.own == amounts[node] }
+  claim every node, tally in tallies { tally.total == subtree_sum(amounts, parents, node) }
+
+  spec totals = tallies.map(tally => Int(tally.total))
+  prove every node in 0..totals.size {
+    totals[node] == amounts[node] + children_sum(totals, parents, node)
+  } by {
+    prove adds_up(tallies, parents, node)
+    children_are_summed(totals, parents, node)
+    sum_same(children(parents, node), child => tallies[child].total, child => totals[child])
+  }
+
+  prove every node, tally in tallies { tally.total == subtree_sum(amounts, parents, node) } by {
+    total_is_subtree_sum(totals, amounts, parents, node)
+  }
+}
+
+proof fn children_are_summed(totals: [Int], parents: [Size], node: Int) {
+  require is_tree(parents), totals.size == parents.size
+  claim children(parents, node).sum(child => totals[child]) == children_sum(totals, parents, node)
+
+  filter_sum(range_list(1, parents.size), child => parents[child] == node, child => totals[child])
+  prove range_list(0, parents.size) == [0] + range_list(1, parents.size)
+  sum_same(
+    range_list(1, parents.size),
+    child => if parents[child] == node { totals[child] } else { 0 },
+    child => if has_parent(parents, child) and parents[child] == node { totals[child] } else { 0 },
+  )
+}

@@ -32,3 +32,80 @@ proof fn has_tallies(activities: [Activity], tallies: [Tally], parents: [Size], 
       == activities.map(child => if child.parent == at { child.total.of(charge) } else { 0 })
   }
 }
+
+// Going up by the parents reaches just the activities that the path is inside.
+proof fn under_is_within(parents: [Size], nodes: [Node], inner: Int, outer: Int) {
+  require is_well_formed(nodes), are_parents_of(parents, nodes)
+  require 0 <= inner < nodes.size, 0 <= outer < nodes.size
+  decreases inner
+  claim is_under(parents, inner + 1, outer + 1) == is_within(nodes, inner, outer)
+
+  within_by_parent(nodes, inner, outer)
+  if nodes[inner].parent is some(parent) { under_is_within(parents, nodes, parent, outer) }
+}
+
+proof fn subtree_is_borne_within(
+  amounts: [i128],
+  parents: [Size],
+  slices: [TimeSlice],
+  nodes: [Node],
+  outer: Int,
+  charge: Charge,
+) {
+  require is_well_formed(nodes), are_parents_of(parents, nodes), 0 <= outer < nodes.size
+  require amounts.size == parents.size
+  require every at in 0..nodes.size { amounts[at + 1] == borne(slices, at, charge) }
+  claim subtree_sum(amounts, parents, outer + 1) == borne_within(slices, nodes, outer, charge)
+
+  prove every at in 0..nodes.size {
+    is_under(parents, at + 1, outer + 1) == is_within(nodes, at, outer)
+  } by {
+    under_is_within(parents, nodes, at, outer)
+  }
+
+  borne_by_each(slices, nodes, outer, charge)
+  prove range_list(1, amounts.size)
+      .map(node => if is_under(parents, node, outer + 1) { Int(amounts[node]) } else { 0 })
+    == range_list(0, nodes.size)
+      .map(at => if is_within(nodes, at, outer) { borne(slices, at, charge) } else { 0 })
+  prove subtree_sum(amounts, parents, outer + 1)
+    == range_list(1, amounts.size)
+      .sum(node => if is_under(parents, node, outer + 1) { Int(amounts[node]) } else { 0 })
+}
+
+// Adding up one activity at a time gives the same as adding up one slice at a time.
+proof fn borne_by_each(slices: [TimeSlice], nodes: [Node], outer: Int, charge: Charge) {
+  decreases slices.size
+  claim borne_within(slices, nodes, outer, charge) == range_list(0, nodes.size).sum(at => {
+    if is_within(nodes, at, outer) { borne(slices, at, charge) } else { 0 }
+  })
+
+  if slices.last() is some(last) {
+    spec earlier = slices[..slices.size - 1]
+    borne_by_each(earlier, nodes, outer, charge)
+    share_of_each(last.shares, nodes, outer, charge)
+    prove every at in 0..nodes.size {
+      borne(slices, at, charge) == borne(earlier, at, charge) + share_of(last.shares, at, charge)
+    }
+  }
+}
+
+proof fn share_of_each(shares: [Share], nodes: [Node], outer: Int, charge: Charge) {
+  decreases shares.size
+  claim share_within(shares, nodes, outer, charge) == range_list(0, nodes.size).sum(at => {
+    if is_within(nodes, at, outer) { share_of(shares, at, charge) } else { 0 }
+  })
+
+  if shares.last() is some(last) {
+    spec earlier = shares[..shares.size - 1]
+    share_of_each(earlier, nodes, outer, charge)
+    if last.activity < nodes.size {
+      sum_differs_at(
+        range_list(0, nodes.size),
+        last.activity,
+        at => if is_within(nodes, at, outer) { share_of(shares, at, charge) } else { 0 },
+        at => if is_within(nodes, at, outer) { share_of(earlier, at, charge) } else { 0 },
+      )
+    }
+  }
+}
