@@ -1,8 +1,11 @@
 // Laws about whole calls. The package's users can't import this file.
 
 import ./src/bill { are_valid_spans, weight_at }
+import ./src/rounding { is_rounded }
 import ./src/rules { has_only_those_running }
 import ./src/slices { borne, share_of }
+import ./src/statements { lines_add_up }
+import ./src/totals { nodes_of }
 import ./src/timeline { changes_of, reduced_changes_are_unique, weight_after }
 import ./src/tree { owners_of, tree_of }
 import ./usageshare { Activity, Bill, Charge, Reading, Span, TimeSlice, attribute }
@@ -97,4 +100,28 @@ proof fn has_no_share(
   }
 
   claim every share in slice.shares { share.activity != at }
+}
+
+// Every activity has a statement, and its figures are less than a unit from the sums of the lines.
+pub proof fn statements_explain_figures(bill: Bill, spans: [Span], at: Size, charge: Charge) {
+  claim if attribute(bill, spans) returns report and report.activities.get(at) is some(activity) {
+    if report.statement(activity.path) returns found {
+      found is some(lines)
+        and is_rounded(activity.own.of(charge), lines.sum(line => line.own.of(charge).billionths))
+        and is_rounded(
+          activity.total.of(charge),
+          lines.sum(line => line.total.of(charge).billionths),
+        )
+    }
+  }
+
+  claim if attribute(bill, spans) returns report and report.idle_statement() returns lines {
+    is_rounded(report.idle.of(charge), lines.sum(line => line.own.of(charge).billionths))
+  }
+
+  if attribute(bill, spans) returns report and report.activities.get(at) is some(activity) {
+    if report.statement(activity.path) returns some(lines) {
+      lines_add_up(lines, report.slices, nodes_of(report.activities), at, charge)
+    }
+  }
 }

@@ -16,7 +16,9 @@ import ./src/slices as slicing
 import ./src/statements
 import ./src/timeline { changes_of }
 import ./src/totals as summing { nodes_of }
-import ./src/tree { is_tree_for, is_well_formed, owners_of, tree_of }
+import ./src/tree {
+  Node, is_tree_for, is_well_formed, is_within, nested_come_next, owners_of, tree_of,
+}
 
 pub type Bill = input.Bill
 pub type Reading = input.Reading
@@ -44,6 +46,11 @@ pub type Report {
   pub readonly slices: List<TimeSlice>,
   slices_by_activity: List<List<Size>>,
 }
+  claim is_well_formed(nodes_of(@activities))
+  claim every slice in @slices {
+    can_share(slicing.running_of(slice.shares), nodes_of(@activities))
+  }
+  claim statements.is_index(@slices_by_activity, @slices, nodes_of(@activities))
 
 pub Report is Equal
 
@@ -171,20 +178,72 @@ pub fn attribute(bill: Bill, spans: [Span]) -> Report fails Problem {
 }
 
 // Returns the activity or parent with this path, or none if no span named it.
-pub fn Report.activity(self, path: [Text]) -> read Activity? { @activities[try @position_of(path)] }
+pub fn Report.activity(self, path: [Text]) -> read Activity? {
+  claim (result is none) == not @activities.any(activity => activity.path == path)
+  claim if result is some(found) { found.path == path and @activities.has(found) }
+
+  @activities[try @position_of(path)]
+}
 
 // Returns the slices behind an activity's figures, in order, or none if no span named it. Its `own`
 // and `total` are the sums of the lines' ones, with each charge rounded up or down to a whole unit.
 pub fn Report.statement(self, path: [Text]) -> List<Line>? {
+  claim (result is none) == not @activities.any(activity => activity.path == path)
+  claim if result is some(lines) {
+    every at, activity in @activities {
+      if activity.path == path {
+        statements.is_statement(lines, @slices, nodes_of(@activities), at)
+      }
+    }
+  }
+
   activity = try @position_of(path)
-  end = activity + @activities[activity..].partition_point(each => each.path.starts_with(path))
-  @slices_by_activity[activity].map(at => statements.activity_line(@slices, at, activity, end))
+  end = @end_of_nested(activity)
+  nodes: ProofOnly<List<Node>> = proof_only(nodes_of(@activities))
+  prove @slices_by_activity[activity].map(at => Int(at))
+    == statements.slices_behind(@slices, nodes, activity)
+  prove every i, at in @slices_by_activity[activity] {
+    at == statements.slices_behind(@slices, nodes, activity)[i] and at < @slices.size
+  }
+
+  @slices_by_activity[activity].map(at => {
+    statements.activity_line(@slices, at, activity, end, nodes)
+  })
 }
 
 // Returns the slices behind the idle share, in order.
-pub fn Report.idle_statement(self) -> List<Line> { statements.idle_lines(@slices) }
+pub fn Report.idle_statement(self) -> List<Line> {
+  claim statements.is_idle_statement(result, @slices)
+
+  statements.idle_lines(@slices)
+}
 
 fn Report.position_of(self, path: [Text]) -> Size? {
+  claim if result is some(at) { at < @activities.size }
+  claim every at, activity in @activities { (activity.path == path) == (result == at) }
+
+  prove every at, activity in @activities { activity.path == nodes_of(@activities)[at].path }
   at = @activities.partition_point(activity => activity.path[..] < path)
   if at < @activities.size and @activities[at].path == path { at } else { none }
+}
+
+// Returns the position after the last activity that's nested in this one.
+fn Report.end_of_nested(self, outer: Size) -> Size {
+  proved require outer < @activities.size
+  claim outer < result and every at in 0..@activities.size {
+    is_within(nodes_of(@activities), at, outer) == (outer <= at < result)
+  }
+
+  path = @activities[outer].path
+  spec nodes = nodes_of(@activities)
+  prove every at, each in @activities { each.path.starts_with(path) == is_within(nodes, at, outer) }
+  prove every at in 0..nodes.size {
+    if is_within(nodes, at, outer) {
+      outer <= at and every between in outer..at { is_within(nodes, between, outer) }
+    }
+  } by {
+    nested_come_next(nodes, at, outer)
+  }
+
+  outer + @activities[outer..].partition_point(each => each.path.starts_with(path))
 }

@@ -1,8 +1,13 @@
 // Finds the slices behind a figure.
 
-import ./amounts { PreciseCosts }
-import ./slices { TimeSlice }
-import ./tree { Node }
+part lemmas/statements
+
+import ./amounts { Charge, PreciseCosts }
+import ./nesting { can_share }
+import ./slices {
+  Share, TimeSlice, borne, borne_within, left_idle, running_of, share_of, share_within,
+}
+import ./tree { Node, is_well_formed, is_within, within_by_parent }
 
 // What one slice adds to an activity's figures, or to the idle share.
 pub data Line {
@@ -15,41 +20,181 @@ pub data Line {
   total: PreciseCosts,
 }
 
+// The activity, or something nested in it, has one of these shares.
+pub spec fn ran_within(shares: [Share], nodes: [Node], activity: Int) -> Bool {
+  shares.any(share => is_within(nodes, share.activity, activity))
+}
+
+// The positions of the slices in which that's so, in order.
+pub spec fn slices_behind(slices: [TimeSlice], nodes: [Node], activity: Int) -> [Int] {
+  range_list(0, slices.size).filter(at => ran_within(slices[at].shares, nodes, activity))
+}
+
+pub spec fn is_line_for(line: Line, slices: [TimeSlice], nodes: [Node], activity: Int) -> Bool {
+  slices.get(line.slice) is some(slice)
+    and line.start == slice.start
+    and line.end == slice.end
+    and every charge: Charge {
+      line.own.of(charge).billionths == share_of(slice.shares, activity, charge)
+        and line.total.of(charge).billionths == share_within(slice.shares, nodes, activity, charge)
+    }
+}
+
+// There's one line for each slice behind the activity's figures, with its times and amounts.
+pub spec fn is_statement(lines: [Line], slices: [TimeSlice], nodes: [Node], activity: Int) -> Bool {
+  lines.map(line => Int(line.slice)) == slices_behind(slices, nodes, activity)
+    and every line in lines { is_line_for(line, slices, nodes, activity) }
+}
+
+// There's one line for each slice that nobody has a share of, with its times and all of its costs.
+pub spec fn is_idle_statement(lines: [Line], slices: [TimeSlice]) -> Bool {
+  lines.map(line => Int(line.slice))
+      == range_list(0, slices.size).filter(at => slices[at].shares.is_empty())
+    and every line in lines {
+      slices.get(line.slice) is some(slice)
+        and line.start == slice.start
+        and line.end == slice.end
+        and line.own == slice.costs
+        and line.total == slice.costs
+    }
+}
+
+pub spec fn is_index(index: [List<Size>], slices: [TimeSlice], nodes: [Node]) -> Bool {
+  index.size == nodes.size and every activity, positions in index {
+    positions.map(at => Int(at)) == slices_behind(slices, nodes, activity)
+  }
+}
+
 // Returns, for each activity, the slices in which it or anything nested in it was running. Without
 // this, listing every activity's lines would read all of the slices for each.
 pub fn index_slices(slices: [TimeSlice], nodes: [Node]) -> List<List<Size>> {
+  proved require is_well_formed(nodes)
+  proved require every slice in slices { can_share(running_of(slice.shares), nodes) }
+  claim is_index(result, slices, nodes)
+
   var index = List.filled(nodes.size, List<Size>())
   for at, slice in slices {
-    for share in slice.shares {
-      var next: Size? = share.activity
-      while next is some(activity) and index[activity].last() != at {
-        decreases if next is some(number) { number + 1 } else { 0 }
+    invariant is_index(index, slices[..at], nodes)
+    invariant every positions in index {
+      positions.last() is none or positions[positions.size - 1] < at
+    }
 
-        index[activity].push(at)
-        next = nodes[activity].parent
-      }
+    spec before = index
+    prove every i, share in slice.shares { share.activity == running_of(slice.shares)[i].activity }
+    index_shares(edit index, at, slice.shares, nodes)
+    prove every activity, positions in index {
+      positions.map(each => Int(each)) == slices_behind(slices[..at + 1], nodes, activity)
+    } by {
+      one_more_slice(slices, at, nodes, activity)
+      prove before[activity].map(each => Int(each)) == slices_behind(slices[..at], nodes, activity)
     }
   }
 
   index
 }
 
+// Lists the slice at `at` under each activity that has a share of it, and under all their parents.
+fn index_shares(edit index: [List<Size>], at: Size, shares: [Share], nodes: [Node]) {
+  proved require is_well_formed(nodes) and index.size == nodes.size
+  proved require every share in shares { share.activity < nodes.size }
+  proved require every positions in index { positions.last() != at }
+  claim every activity, positions in index {
+    is_extended(positions, (old index)[activity], at, ran_within(shares, nodes, activity))
+  }
+
+  for done, share in shares {
+    invariant every activity, positions in index {
+      is_extended(positions, (old index)[activity], at, ran_within(shares[..done], nodes, activity))
+    }
+
+    var next: Size? = share.activity
+    while next is some(activity) and index[activity].last() != at {
+      invariant if next is some(above) { is_within(nodes, share.activity, above) }
+      invariant every outer, positions in index {
+        is_extended(
+          positions,
+          (old index)[outer],
+          at,
+          ran_within(shares[..done], nodes, outer) or is_passed(nodes, share.activity, next, outer),
+        )
+      }
+
+      decreases if next is some(number) { number + 1 } else { 0 }
+
+      proof passes_one_more(nodes, share.activity, activity)
+      index[activity].push(at)
+      next = nodes[activity].parent
+    }
+
+    prove every outer in 0..nodes.size {
+      ran_within(shares[..done + 1], nodes, outer)
+        == (ran_within(shares[..done], nodes, outer)
+          or is_passed(nodes, share.activity, next, outer))
+    } by {
+      prove if next is some(above) { ran_within(shares[..done], nodes, above) }
+      rest_are_listed(shares, done, nodes, next, outer)
+    }
+  }
+}
+
 // Returns an activity's line for the slice at `at`. Those nested in it are numbered up to `end`.
-pub fn activity_line(slices: [TimeSlice], at: Size, activity: Size, end: Size) -> Line {
+pub fn activity_line(
+  slices: [TimeSlice],
+  at: Size,
+  activity: Size,
+  end: Size,
+  nodes: ProofOnly<List<Node>>,
+) -> Line {
+  proved require at < slices.size and can_share(running_of(slices[at].shares), nodes)
+  proved require activity < end and every other in 0..nodes.size {
+    is_within(nodes, other, activity) == (activity <= other < end)
+  }
+
+  claim result.slice == at and is_line_for(result, slices, nodes, activity)
+
   slice = slices[at]
-  var own = PreciseCosts {}, total = PreciseCosts {}
-  for share in slice.shares[slice.shares.partition_point(share => share.activity < activity)..] {
-    if share.activity >= end { break }
+  shares = slice.shares
+  prove every i, share in shares { share.activity == running_of(shares)[i].activity }
+  first = shares.partition_point(share => share.activity < activity)
+  prove every share in shares[..first] { share.activity < activity }
+  var own = PreciseCosts {}, total = PreciseCosts {}, next = first
+  while next < shares.size and shares[next].activity < end {
+    invariant first <= next <= shares.size
+    invariant every charge: Charge {
+      own.of(charge).billionths == share_of(shares[..next], activity, charge)
+        and total.of(charge).billionths == share_within(shares[..next], nodes, activity, charge)
+    }
+
+    share = shares[next]
+    prove if share.activity == activity { next == first }
     if share.activity == activity { own = share.costs }
     total = total.plus(share.costs)
+    next += 1
+  }
+
+  prove every share in shares[next..] { share.activity >= end }
+  prove every charge: Charge {
+    share_of(shares[next..], activity, charge) == 0
+      and share_within(shares[next..], nodes, activity, charge) == 0
   }
 
   Line { slice: at, start: slice.start, end: slice.end, own, total }
 }
 
 pub fn idle_lines(slices: [TimeSlice]) -> List<Line> {
+  claim is_idle_statement(result, slices)
+  claim every charge: Charge {
+    result.sum(line => line.own.of(charge).billionths) == left_idle(slices, charge)
+  }
+
   var lines = List<Line>()
   for at, slice in slices {
+    invariant lines.map(line => Int(line.slice))
+      == range_list(0, at).filter(i => slices[i].shares.is_empty())
+    invariant every charge: Charge {
+      lines.sum(line => line.own.of(charge).billionths) == left_idle(slices[..at], charge)
+    }
+
     if not slice.is_idle() { continue }
     lines.push(Line {
       slice: at,
