@@ -6,6 +6,8 @@
 
 pub module
 
+must terminate
+
 import ./src/amounts
 import ./src/bill as input
 import ./src/cutting { cut, is_part_of }

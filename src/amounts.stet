@@ -2,6 +2,8 @@
 
 pub const billion = 1_000_000_000
 
+pub spec fn magnitude(amount: Int) -> Int { max(amount, -amount) }
+
 // The three things that a bill charges for. They're kept apart all the way through.
 pub type Charge = usage | standing | peak
 

@@ -1,5 +1,7 @@
 // What the caller supplies, and the reasons that it may be refused.
 
+import ./amounts { magnitude }
+
 // What the meter recorded from `start` up to, but not including, `end`.
 pub data Reading {
   start: Moment,
@@ -92,8 +94,6 @@ pub spec fn is_first_fault(problem: Problem, bill: Bill, spans: [Span]) -> Bool 
     :negative_weight(at) => has_good_bill and spans.get(at) is some(bad) and bad.weight < 0
   }
 }
-
-spec fn magnitude(amount: Int) -> Int { max(amount, -amount) }
 
 // The weight of all of an owner's spans that cover this moment.
 pub spec fn weight_at(spans: [Span], owner: [Text], moment: Moment) -> Int {

@@ -2,7 +2,8 @@
 
 import ./amounts { billion, to_billionths }
 import ./bill { Numbered, Reading }
-import ./timeline { Change, Running, Sweep, is_reduced, is_running_at }
+import ./pot { proportion }
+import ./timeline { Change, Running, Sweep, is_reduced, is_running_at, most_weight, swing }
 
 // A part of one reading, during which nobody's weight changes. `usage` is in billionths.
 pub data Piece { start: Moment, end: Moment, reading: Size, usage: i128, running: List<Running> }
@@ -24,6 +25,7 @@ pub spec fn Piece.is_steady(self, changes: [Change]) -> Bool {
 
 pub spec fn Piece.is_cut_from(self, numbered: Numbered, changes: [Change]) -> Bool {
   @reading == numbered.position
+    and min(numbered.reading.cost * billion, 0) <= @usage <= max(numbered.reading.cost * billion, 0)
     and is_part_of(numbered.reading, @start, @end, @usage)
     and @is_steady(changes)
 }
@@ -48,7 +50,7 @@ pub fn cut(readings: [Numbered], changes: [Change]) -> List<Piece> {
     readings[i - 1].reading.end <= readings[i].reading.start
   }
 
-  proved require is_reduced(changes)
+  proved require is_reduced(changes) and swing(changes) <= most_weight
   claim result.sum(piece => piece.usage) == readings.sum(each => each.reading.cost) * billion
   claim result.size >= readings.size
   claim every piece in result {
@@ -105,6 +107,7 @@ fn usage_between(reading: Reading, start: Moment, end: Moment) -> i128 {
   proved require reading.start <= start < end <= reading.end
   claim result == exactly_accrued(reading, end) - exactly_accrued(reading, start)
   claim is_part_of(reading, start, end, result)
+  claim min(reading.cost * billion, 0) <= result <= max(reading.cost * billion, 0)
 
   accrued(reading, end) - accrued(reading, start)
 }
@@ -113,9 +116,7 @@ fn accrued(reading: Reading, until: Moment) -> i128 {
   proved require reading.start <= until <= reading.end and reading.start < reading.end
   claim result == exactly_accrued(reading, until)
 
-  to_billionths(reading.cost)
-      .mul_div(until.micros() - reading.start.micros(), reading.micros(), :down)
-    else panic("a part is no more than the whole")
+  proportion(to_billionths(reading.cost), until.micros() - reading.start.micros(), reading.micros())
 }
 
 spec fn exactly_accrued(reading: Reading, until: Moment) -> Int {

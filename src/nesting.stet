@@ -2,13 +2,14 @@
 // for claims, and shares no code with what works that out.
 
 import ./pot { is_due }
-import ./timeline { Running, is_ascending }
+import ./timeline { Running, is_ascending, is_in_range }
 import ./tree { Node, is_sorted_by_path, is_within }
 
 // Each is in the tree, has some weight, and is listed once, in the tree's order.
 pub spec fn can_share(running: [Running], nodes: [Node]) -> Bool {
   is_sorted_by_path(nodes)
     and is_ascending(running)
+    and is_in_range(running)
     and every each in running { each.activity < nodes.size and each.weight > 0 }
 }
 

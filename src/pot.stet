@@ -15,6 +15,16 @@ pub spec fn is_due(part: Int, amount: Int, weight: Int, whole: Int) -> Bool {
   }
 }
 
+// Returns `part / whole` of the amount, rounded toward zero.
+pub fn proportion(amount: i128, part: i128, whole: i128) -> i128 {
+  proved require amount > i128.min_value() and 0 <= part <= whole and whole > 0
+  claim result == amount * part / whole
+
+  // `mul_div` only promises an answer for an amount that isn't negative.
+  unsigned = amount.abs().mul_div(part, whole, :down) else never
+  if amount < 0 { -unsigned } else { unsigned }
+}
+
 // An amount that's still to be handed out, and the weight of those who have yet to draw on it.
 pub type Pot {
   pub readonly left: i128,
@@ -23,6 +33,7 @@ pub type Pot {
   pub readonly amount: ProofOnly<i128>,
   pub readonly whole: ProofOnly<i128>,
 }
+  claim @amount > i128.min_value()
   claim 0 <= @weight <= @whole and keeps_pace(@left, @amount, @weight, @whole)
   claim @whole == 0 or is_due(@left, @amount, @weight, @whole)
 
@@ -36,7 +47,7 @@ spec fn keeps_pace(left: Int, amount: Int, weight: Int, whole: Int) -> Bool {
 }
 
 pub fn Pot.new(amount: i128, weight: i128) -> Pot {
-  require weight >= 0
+  proved require amount > i128.min_value() and weight >= 0
   claim result.left == amount and result.amount == amount
   claim result.weight == weight and result.whole == weight
 
@@ -52,7 +63,7 @@ pub fn Pot.draw(edit self, weight: i128) -> i128 {
   claim @left == old @left - result and @weight == old @weight - weight
   claim if @weight == 0 { @left == 0 }
 
-  part = @left.mul_div(weight, @weight, :down) else panic("a part is no more than the whole")
+  part = proportion(@left, weight, @weight)
   proof draws_fairly(part, weight, @left, @weight, @amount, @whole)
   @left -= part
   @weight -= weight
@@ -61,7 +72,8 @@ pub fn Pot.draw(edit self, weight: i128) -> i128 {
 
 // Returns a part of the amount for each weight.
 pub fn spread(amount: i128, weights: [i128]) -> List<i128> {
-  require weights.all(weight => weight >= 0)
+  proved require amount > i128.min_value()
+  proved require weights.all(weight => weight >= 0) and weights.sum() <= i128.max_value()
   claim result.size == weights.size
   claim if weights.any(weight => weight > 0) { result.sum() == amount }
   claim every i, part in result { is_due(part, amount, weights[i], weights.sum()) }

@@ -5,6 +5,7 @@
 
 part lemmas/sharing
 
+import ./amounts { magnitude }
 import ./nesting {
   can_share, has_its_due, held_weight, is_divided, is_held_by, is_outermost, outermost_weight,
   runs_within, with_nested,
@@ -13,7 +14,7 @@ import ./pot { Pot, is_due }
 import ./subtrees {
   are_totals, children_sum, is_under, one_more_child, subtree_sum, total_is_subtree_sum,
 }
-import ./timeline { Running }
+import ./timeline { Running, most_weight }
 import ./tree { Node, nested_come_next }
 
 // A running activity. `holder` is the position of the earlier member that it takes its share from,
@@ -26,7 +27,7 @@ spec fn weight_under(members: [Member], holder: Int) -> Int {
 }
 
 pub spec fn are_nested(members: [Member]) -> Bool {
-  every at, member in members {
+  members.sum(member => member.weight) <= most_weight and every at, member in members {
     member.weight > 0
       and after(member.holder) <= at
       and member.held_weight == weight_under(members, at)
@@ -53,6 +54,8 @@ pub fn nest(running: [Running], nodes: [Node]) -> List<Member> {
   for at, each in running {
     invariant members.size == at and after(holder) == at
     invariant are_nested(members)
+    invariant members.sum(member => member.weight)
+      == running[..at].sum(done => magnitude(done.weight))
     invariant every i, member in members {
       member.weight == running[i].weight and is_nearest(running, nodes, i, member.holder)
     }
@@ -68,6 +71,11 @@ pub fn nest(running: [Running], nodes: [Node]) -> List<Member> {
 
     prove is_nearest(running, nodes, at, holder)
     prove weight_under(members, at) == 0
+    prove members.sum(member => member.weight) + each.weight <= most_weight
+    prove if holder is some(outer) {
+      weight_under(members, outer) <= members.sum(member => member.weight)
+    }
+
     if holder is some(outer) { members[outer].held_weight += each.weight }
     members.push(Member { weight: each.weight, holder, held_weight: 0 })
     holder = at
@@ -78,15 +86,17 @@ pub fn nest(running: [Running], nodes: [Node]) -> List<Member> {
 
 // Returns the weight on the resource, which leaves out what's nested in something else.
 pub fn load(members: [Member]) -> i128 {
+  proved require are_nested(members)
   claim result == outer_weight(members)
 
+  prove outer_weight(members) <= most_weight
   members.sum(member => if member.holder is none { member.weight } else { 0 })
 }
 
 // Returns what each member keeps of the amount. If those that it holds outweigh it, they divide
 // all of its share.
 pub fn divide(amount: i128, members: [Member]) -> List<i128> {
-  proved require are_nested(members)
+  proved require amount > i128.min_value() and are_nested(members)
   claim result.size == members.size and follows_members(amount, result, members)
   claim if not members.is_empty() { result.sum() == amount }
   claim every part in result { min(amount, 0) <= part <= max(amount, 0) }

@@ -154,7 +154,10 @@ pub spec fn are_spread_evenly(slices: [TimeSlice], bill: Bill) -> Bool {
 
 // The standing charge accrues evenly over the metered time, and the peak charge over the peak's.
 pub fn slices_of(pieces: [Piece], bill: Bill, nodes: [Node]) -> List<TimeSlice> {
-  proved require every piece in pieces { piece.start < piece.end }
+  proved require every piece in pieces {
+    piece.start < piece.end and piece.usage > i128.min_value()
+  }
+
   proved require every piece in pieces {
     bill.readings.get(piece.reading) is some(reading) and reading.start < reading.end
   }
@@ -172,6 +175,8 @@ pub fn slices_of(pieces: [Piece], bill: Bill, nodes: [Node]) -> List<TimeSlice> 
   lengths = pieces.map(piece => i128(piece.micros()))
   is_peak = find_peak(pieces, bill.readings, nodes)
   peak_lengths = List.filled_by(pieces.size, at => if is_peak[at] { lengths[at] } else { 0 })
+  proof sum_bounds(lengths, length => length, 0, 1 << 61)
+  proof sum_bounds(peak_lengths, length => length, 0, 1 << 61)
   standing = spread(to_billionths(bill.standing_charge), lengths)
   peak = spread(to_billionths(bill.peak_charge), peak_lengths)
 
@@ -188,6 +193,8 @@ pub fn slices_of(pieces: [Piece], bill: Bill, nodes: [Node]) -> List<TimeSlice> 
     }
   })
 
+  prove slices.map(slice => slice.micros()) == lengths
+  prove slices.map(slice => slice.peak_micros()) == peak_lengths
   prove slices.sum(slice => slice.micros()) == lengths.sum()
   prove slices.sum(slice => slice.peak_micros()) == peak_lengths.sum()
   slices
@@ -195,6 +202,7 @@ pub fn slices_of(pieces: [Piece], bill: Bill, nodes: [Node]) -> List<TimeSlice> 
 
 fn shares_of(costs: PreciseCosts, running: [Running], nodes: [Node]) -> List<Share> {
   proved require can_share(running, nodes)
+  proved require every charge: Charge { costs.of(charge).billionths > i128.min_value() }
   claim is_shared_out(costs, result) and is_for(result, running)
   claim follows_weights(costs, result, nodes)
   claim if costs.peak.billionths == 0 {

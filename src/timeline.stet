@@ -4,6 +4,7 @@ part lemmas/timeline
 
 import sorted { SortedMap }
 
+import ./amounts { magnitude }
 import ./bill { Span, are_valid_spans, weight_at }
 import ./tree { Node, is_sorted_by_path, is_tree_for, number_of }
 
@@ -13,6 +14,13 @@ pub data Change { at: Moment, activity: Size, step: i128 }
 fn Change.is_before(self, other: Change) -> Bool {
   @at < other.at or (@at == other.at and @activity < other.activity)
 }
+
+// No sum of weights is larger. A list has room for 2^48 spans, and each raises a weight by less
+// than 2^63 and then lowers it again.
+pub const most_weight: i128 = 1 << 112
+
+// How far these changes move the weights in all, whether up or down.
+pub spec fn swing(changes: [Change]) -> Int { changes.sum(change => magnitude(change.step)) }
 
 // An activity's weight, once the changes up to and including this moment have been made.
 pub spec fn weight_after(changes: [Change], activity: Int, moment: Moment) -> Int {
@@ -44,7 +52,7 @@ pub spec fn is_reduced(changes: [Change]) -> Bool {
 pub fn changes_of(spans: [Span], nodes: [Node]) -> List<Change> {
   proved require are_valid_spans(spans) and is_sorted_by_path(nodes) and is_tree_for(nodes, spans)
   claim is_reduced(result)
-  claim follows(result, spans, nodes)
+  claim follows(result, spans, nodes) and swing(result) <= most_weight
 
   var edges = edges_of(spans, nodes)
   edges.sort_with((a, b) => a.is_before(b))
@@ -54,11 +62,12 @@ pub fn changes_of(spans: [Span], nodes: [Node]) -> List<Change> {
 
 fn edges_of(spans: [Span], nodes: [Node]) -> List<Change> {
   proved require are_valid_spans(spans) and is_sorted_by_path(nodes) and is_tree_for(nodes, spans)
-  claim follows(result, spans, nodes)
+  claim follows(result, spans, nodes) and swing(result) <= most_weight
 
   var edges = List<Change>()
   for at, span in spans {
     invariant follows(edges, spans[..at], nodes)
+    invariant swing(edges) <= at * (1 << 64)
 
     activity = number_of(nodes, span.owner)
     edges.push(Change { at: span.start, activity, step: span.weight })
@@ -74,7 +83,8 @@ fn net_changes(edges: [Change]) -> List<Change> {
     every i in 0..j { not edges[j].is_before(edges[i]) }
   }
 
-  claim is_reduced(result)
+  proved require swing(edges) <= most_weight
+  claim is_reduced(result) and swing(result) <= most_weight
   claim every change in result { edges.any(edge => edge.activity == change.activity) }
   claim every activity: Size {
     every moment: Moment {
@@ -88,8 +98,12 @@ fn net_changes(edges: [Change]) -> List<Change> {
       edges[..at].any(done => done.activity == change.activity and done.at == change.at)
     }
 
+    invariant swing(changes) <= swing(edges[..at])
+
+    prove swing(changes) + magnitude(edge.step) <= most_weight
     var change = edge
     if changes.last() is some(last) and not last.is_before(edge) {
+      prove magnitude(last.step) <= swing(changes)
       change.step += last.step
       _ = changes.pop()
     }
@@ -109,9 +123,14 @@ pub spec fn is_ascending(running: [Running]) -> Bool {
   }
 }
 
+pub spec fn is_in_range(running: [Running]) -> Bool {
+  running.sum(each => magnitude(each.weight)) <= most_weight
+}
+
 // The list has each activity whose weight isn't 0 at this moment, with that weight, in order.
 pub spec fn is_running_at(running: [Running], changes: [Change], moment: Moment) -> Bool {
   is_ascending(running)
+    and is_in_range(running)
     and (every each in running {
       each.weight != 0 and each.weight == weight_after(changes, each.activity, moment)
     })
@@ -124,6 +143,12 @@ pub spec fn is_running_at(running: [Running], changes: [Change], moment: Moment)
 pub type Sweep { pub readonly changes: [Change], done: Size, weights: SortedMap<Size, i128> }
   claim is_reduced(@changes) and @done <= @changes.size and @weights.is_valid()
   claim every activity: Size { has_weight(@weights, activity, @changes[..@done]) }
+  claim swing(@changes) <= most_weight
+  claim weight_kept(@weights) <= swing(@changes[..@done])
+
+spec fn weight_kept(weights: SortedMap<Size, i128>) -> Int {
+  weights.entries().sum(entry => magnitude(entry.value))
+}
 
 spec fn has_weight(weights: SortedMap<Size, i128>, activity: Size, made: [Change]) -> Bool {
   weight = made.sum(change => if change.activity == activity { change.step } else { 0 })
@@ -136,7 +161,7 @@ pub spec fn Sweep.is_not_past(self, moment: Moment) -> Bool {
 }
 
 pub fn Sweep.new(changes: [Change]) -> Sweep {
-  proved require is_reduced(changes)
+  proved require is_reduced(changes) and swing(changes) <= most_weight
   claim result.changes == changes and every moment: Moment { result.is_not_past(moment) }
 
   Sweep { changes, done: 0, weights: SortedMap.new() }
@@ -156,7 +181,10 @@ pub fn Sweep.advance_to(edit self, moment: Moment) -> List<Running> {
   while @changes.get(@done) is some(change) and change.at <= moment {
     invariant every made in @changes[..@done] { made.at <= moment }
     invariant every activity: Size { has_weight(@weights, activity, @changes[..@done]) }
+    invariant weight_kept(@weights) <= swing(@changes[..@done])
 
+    prove weight_kept(@weights) + magnitude(change.step) <= most_weight
+    prove magnitude(@weights.get(change.activity) else 0) <= weight_kept(@weights)
     weight = (@weights.get(change.activity) else 0) + change.step
     _ = if weight == 0 {
       @weights.remove(change.activity)
@@ -180,8 +208,8 @@ pub fn Sweep.advance_to(edit self, moment: Moment) -> List<Running> {
 }
 
 fn running_in(weights: SortedMap<Size, i128>) -> List<Running> {
-  proved require weights.is_valid()
-  claim is_ascending(result)
+  proved require weights.is_valid() and weight_kept(weights) <= most_weight
+  claim is_ascending(result) and is_in_range(result)
   claim every each in result { weights.get(each.activity) == each.weight }
   claim every activity: Size {
     weights.get(activity) is none or result.any(each => each.activity == activity)
