@@ -2,6 +2,9 @@
 
 pub const billion = 1_000_000_000
 
+// A bill is refused if its costs, ignoring their signs, come to more billionths than this.
+pub const most_cost: i128 = i128(Int.max_value()) * billion
+
 pub spec fn magnitude(amount: Int) -> Int { max(amount, -amount) }
 
 // The three things that a bill charges for. They're kept apart all the way through.

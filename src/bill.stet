@@ -141,6 +141,11 @@ pub fn in_time_order(readings: [Reading]) -> List<Numbered> fails Problem {
   }
 
   claim if succeeds {
+    result.sum(each => magnitude(each.reading.cost))
+      == readings.sum(reading => magnitude(reading.cost))
+  }
+
+  claim if succeeds {
     every each in result { readings.get(each.position) == each.reading }
   }
 

@@ -1,6 +1,6 @@
 // Cuts the metered time wherever a reading ends or a weight changes.
 
-import ./amounts { billion, to_billionths }
+import ./amounts { billion, magnitude, to_billionths }
 import ./bill { Numbered, Reading }
 import ./pot { proportion }
 import ./timeline { Change, Running, Sweep, is_reduced, is_running_at, most_weight, swing }
@@ -52,6 +52,8 @@ pub fn cut(readings: [Numbered], changes: [Change]) -> List<Piece> {
 
   proved require is_reduced(changes) and swing(changes) <= most_weight
   claim result.sum(piece => piece.usage) == readings.sum(each => each.reading.cost) * billion
+  claim result.sum(piece => magnitude(piece.usage))
+    == readings.sum(each => magnitude(each.reading.cost)) * billion
   claim result.size >= readings.size
   claim every piece in result {
     any each in readings { piece.is_cut_from(each, changes) }
@@ -64,6 +66,8 @@ pub fn cut(readings: [Numbered], changes: [Change]) -> List<Piece> {
   for at, each in readings {
     invariant pieces.sum(piece => piece.usage)
       == readings[..at].sum(done => done.reading.cost) * billion
+    invariant pieces.sum(piece => magnitude(piece.usage))
+      == readings[..at].sum(done => magnitude(done.reading.cost)) * billion
     invariant are_in_order(pieces)
     invariant every piece in pieces { at > 0 and piece.end <= readings[at - 1].reading.end }
     invariant every done in readings[..at] { covers(pieces, done.reading.start, done.reading.end) }
@@ -79,6 +83,7 @@ fn cut_reading(numbered: Numbered, edit sweep: Sweep) -> List<Piece> {
   proved require sweep.is_not_past(numbered.reading.start)
   claim sweep.changes == old sweep.changes and sweep.is_not_past(numbered.reading.end)
   claim result.size > 0 and result.sum(piece => piece.usage) == numbered.reading.cost * billion
+  claim result.sum(piece => magnitude(piece.usage)) == magnitude(numbered.reading.cost) * billion
   claim every piece in result { piece.is_cut_from(numbered, sweep.changes) }
   claim are_in_order(result) and covers(result, numbered.reading.start, numbered.reading.end)
 
@@ -89,6 +94,13 @@ fn cut_reading(numbered: Numbered, edit sweep: Sweep) -> List<Piece> {
     invariant pieces.sum(piece => piece.usage) == exactly_accrued(reading, start)
     invariant are_in_order(pieces) and covers(pieces, reading.start, start)
     invariant every piece in pieces { piece.end <= start }
+    invariant pieces.sum(piece => magnitude(piece.usage))
+      == if reading.cost < 0 {
+        -pieces.sum(piece => piece.usage)
+      } else {
+        pieces.sum(piece => piece.usage)
+      }
+
     decreases reading.end.micros() - start.micros()
 
     running = sweep.advance_to(start)

@@ -2,6 +2,8 @@
 
 part lemmas/pot
 
+import ./amounts { magnitude }
+
 // `part` is the piece of `amount` that's due to `weight`, out of `whole`. It has the amount's sign,
 // and is less than 1 short of the exact proportion. So if all the parts add up to the amount, those
 // that are over can only have the fractions that the others are short of.
@@ -76,6 +78,7 @@ pub fn spread(amount: i128, weights: [i128]) -> List<i128> {
   proved require weights.all(weight => weight >= 0) and weights.sum() <= i128.max_value()
   claim result.size == weights.size
   claim if weights.any(weight => weight > 0) { result.sum() == amount }
+  claim result.sum(part => magnitude(part)) <= magnitude(amount)
   claim every i, part in result { is_due(part, amount, weights[i], weights.sum()) }
 
   var pot = Pot(amount, weights.sum()), parts = List<i128>()
@@ -87,5 +90,6 @@ pub fn spread(amount: i128, weights: [i128]) -> List<i128> {
     parts.push(if weight == 0 { 0 } else { pot.draw(weight) })
   }
 
+  proof same_sign_sum(parts, amount)
   parts
 }

@@ -2,7 +2,7 @@
 
 part lemmas/rounding
 
-import ./amounts { billion }
+import ./amounts { billion, magnitude, most_cost }
 import ./subtrees { are_totals, children_sum, has_parent, subtree_sum, total_is_subtree_sum }
 
 // The whole units are the billionths rounded up or down, and are exact if those are whole.
@@ -14,10 +14,18 @@ pub spec fn is_rounded(whole: Int, billionths: Int) -> Bool {
 // down. Those with the largest fractions go up, and the earlier of two that tie.
 fn round_parts(total: i128, parts: [i128]) -> List<i128> {
   proved require is_rounded(total, parts.sum())
+  proved require every part in parts { magnitude(part) <= most_cost }
   claim result.size == parts.size and result.sum() == total
   claim every i, whole in result { is_rounded(whole, parts[i]) }
 
   var wholes = parts.map(part => part.floor_div(billion))
+  prove every whole in wholes { -(1 << 63) <= whole <= 1 << 63 }
+  prove every count in 0..=wholes.size { -(1 << 112) <= wholes[..count].sum() <= 1 << 112 } by {
+    sum_bounds(wholes[..count], whole => whole, -(1 << 63), 1 << 63)
+  }
+
+  proof sum_bounds(parts, part => part, -most_cost, most_cost)
+  prove -(1 << 112) <= wholes.sum() <= 1 << 112 and -(1 << 112) <= total <= 1 << 112
   fractions = parts.map(part => Int(part.floor_mod(billion)))
   raised = largest(fractions, Int(total - wholes.sum()))
   for done, at in raised {
@@ -86,13 +94,27 @@ pub spec fn adds_up(tallies: [Tally], parents: [Size], node: Int) -> Bool {
       == tallies[node].own + children(parents, node).sum(child => tallies[child].total)
 }
 
+pub spec fn unsigned_sum(amounts: [i128]) -> Int { amounts.sum(amount => magnitude(amount)) }
+
+// Neither figure is more than this many billionths, rounded up, whatever its sign.
+pub spec fn is_bounded(tally: Tally, most: Int) -> Bool {
+  max(magnitude(tally.own), magnitude(tally.total)) * billion < most + billion
+}
+
+spec fn are_at_most(precise: [Tally], most: Int) -> Bool {
+  every tally in precise {
+    magnitude(tally.own) <= most and magnitude(tally.total) <= most
+  }
+}
+
 // Rounds a tree's own amounts, which add up to a whole number of units.
 //
 // It works from the root down, so that a parent's total is as close as a leaf's. Rounding all the
 // leaves in one list would let a parent of many small ones gain or lose a unit for each.
 pub fn round_tree(amounts: [i128], parents: [Size]) -> List<Tally> {
   proved require is_tree(parents) and amounts.size == parents.size
-  proved require amounts.sum() % billion == 0
+  proved require amounts.sum() % billion == 0 and unsigned_sum(amounts) <= most_cost
+  claim every tally in result { is_bounded(tally, unsigned_sum(amounts)) }
   claim result.size == amounts.size
   claim result[0].total * billion == amounts.sum()
   claim result.sum(tally => tally.own) == result[0].total
@@ -134,6 +156,7 @@ fn round_family(
     and adds_up(precise, parents, node)
   proved require family.map(child => Int(child)) == children(parents, node)
   proved require is_rounded(tallies[node].total, precise[node].total)
+  proved require are_at_most(precise, most_cost)
   claim adds_up(tallies, parents, node) and is_rounded(tallies[node].own, precise[node].own)
   claim every i, tally in tallies { i == node or tally.own == (old tallies)[i].own }
   claim every i, tally in tallies {
@@ -162,6 +185,7 @@ fn round_family(
 
 // Returns each node's children.
 fn families_of(parents: [Size]) -> List<List<Size>> {
+  proved require is_tree(parents)
   claim result.size == parents.size
   claim every node, family in result { family.map(child => Int(child)) == children(parents, node) }
 
@@ -183,20 +207,45 @@ fn add_up(amounts: [i128], families: [List<Size>], parents: [Size]) -> List<Tall
     family.map(child => Int(child)) == children(parents, node)
   }
 
-  claim result.size == amounts.size
+  proved require unsigned_sum(amounts) <= most_cost
+  claim result.size == amounts.size and are_at_most(result, unsigned_sum(amounts))
   claim every node, tally in result { tally.own == amounts[node] }
   claim every node in 0..result.size { adds_up(result, parents, node) }
 
   var tallies = amounts.map(own => Tally { own, total: own })
   for node in reverse 0..amounts.size {
     invariant every i in node..tallies.size { adds_up(tallies, parents, i) }
+    invariant waiting(tallies, parents, node) <= unsigned_sum(amounts[node..])
+    invariant are_at_most(tallies, unsigned_sum(amounts))
 
     spec before = tallies
-    tallies[node].total = amounts[node] + families[node].sum(child => tallies[child].total)
+    proof children_are_waiting(tallies, parents, node, families[node])
+    prove magnitude(amounts[node]) + unsigned_sum(amounts[node + 1..]) <= unsigned_sum(amounts)
+    tallies[node].total = with_children(amounts[node], families[node], tallies)
+    proof waits_for_its_parent(before, tallies, parents, node)
     prove every i in node..tallies.size { adds_up(tallies, parents, i) } by {
       sum_same(children(parents, i), child => tallies[child].total, child => before[child].total)
     }
   }
 
   tallies
+}
+
+fn with_children(own: i128, family: [Size], tallies: [Tally]) -> i128 {
+  proved require every child in family { child < tallies.size }
+  proved require magnitude(own) + unsigned_totals(family, tallies) <= most_cost
+  claim result == own + family.sum(child => tallies[child].total)
+  claim magnitude(result) <= magnitude(own) + unsigned_totals(family, tallies)
+
+  var total = own
+  for at, child in family {
+    invariant total == own + family[..at].sum(done => tallies[done].total)
+    invariant magnitude(total) <= magnitude(own) + unsigned_totals(family[..at], tallies)
+
+    prove unsigned_totals(family[..at], tallies) + magnitude(tallies[child].total)
+      <= unsigned_totals(family, tallies)
+    total += tallies[child].total
+  }
+
+  total
 }

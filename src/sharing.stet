@@ -10,7 +10,7 @@ import ./nesting {
   can_share, has_its_due, held_weight, is_divided, is_held_by, is_outermost, outermost_weight,
   runs_within, with_nested,
 }
-import ./pot { Pot, is_due }
+import ./pot { Pot, is_due, same_sign_sum }
 import ./subtrees {
   are_totals, children_sum, is_under, one_more_child, subtree_sum, total_is_subtree_sum,
 }
@@ -99,6 +99,7 @@ pub fn divide(amount: i128, members: [Member]) -> List<i128> {
   proved require amount > i128.min_value() and are_nested(members)
   claim result.size == members.size and follows_members(amount, result, members)
   claim if not members.is_empty() { result.sum() == amount }
+  claim result.sum(part => magnitude(part)) <= magnitude(amount)
   claim every part in result { min(amount, 0) <= part <= max(amount, 0) }
 
   var whole = Pot(amount, load(members)), pots = List<Pot>()
@@ -135,6 +136,7 @@ pub fn divide(amount: i128, members: [Member]) -> List<i128> {
 
   parts = pots.map(pot => pot.left)
   prove members.is_empty() or whole.whole > 0
+  proof same_sign_sum(parts, amount)
   proof pots_follow_members(pots, parts, amount, members)
   parts
 }

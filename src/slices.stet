@@ -1,6 +1,6 @@
 // Puts all three charges on the pieces of time, and divides each among those who were running.
 
-import ./amounts { Charge, PreciseCosts, billion, from_billionths, to_billionths }
+import ./amounts { Charge, PreciseCosts, billion, from_billionths, magnitude, to_billionths }
 import ./bill { Bill, Reading, is_faster }
 import ./cutting { Piece }
 import ./nesting { can_share, is_divided, outermost_weight }
@@ -42,6 +42,22 @@ pub spec fn is_shared_out(costs: PreciseCosts, shares: [Share]) -> Bool {
 
 pub spec fn sliced(slices: [TimeSlice], charge: Charge) -> Int {
   slices.sum(slice => slice.costs.of(charge).billionths)
+}
+
+// The same, ignoring signs.
+pub spec fn unsigned(slices: [TimeSlice], charge: Charge) -> Int {
+  slices.sum(slice => magnitude(slice.costs.of(charge).billionths))
+}
+
+pub spec fn unsigned_shares(shares: [Share], charge: Charge) -> Int {
+  shares.sum(share => magnitude(share.costs.of(charge).billionths))
+}
+
+// No share is swollen by another of the opposite sign.
+pub spec fn has_no_offsets(costs: PreciseCosts, shares: [Share]) -> Bool {
+  every charge: Charge {
+    unsigned_shares(shares, charge) <= magnitude(costs.of(charge).billionths)
+  }
 }
 
 // What an activity bears of one charge in these shares, in billionths.
@@ -170,6 +186,10 @@ pub fn slices_of(pieces: [Piece], bill: Bill, nodes: [Node]) -> List<TimeSlice> 
   claim pieces.is_empty() or sliced(result, :standing) == bill.standing_charge * billion
   claim pieces.is_empty() or sliced(result, :peak) == bill.peak_charge * billion
   claim every slice in result { is_shared_out(slice.costs, slice.shares) }
+  claim every slice in result { has_no_offsets(slice.costs, slice.shares) }
+  claim unsigned(result, :usage) == pieces.sum(piece => magnitude(piece.usage))
+  claim unsigned(result, :standing) <= magnitude(bill.standing_charge) * billion
+  claim unsigned(result, :peak) <= magnitude(bill.peak_charge) * billion
   claim every slice in result { follows_weights(slice.costs, slice.shares, nodes) }
 
   lengths = pieces.map(piece => i128(piece.micros()))
@@ -204,7 +224,7 @@ fn shares_of(costs: PreciseCosts, running: [Running], nodes: [Node]) -> List<Sha
   proved require can_share(running, nodes)
   proved require every charge: Charge { costs.of(charge).billionths > i128.min_value() }
   claim is_shared_out(costs, result) and is_for(result, running)
-  claim follows_weights(costs, result, nodes)
+  claim follows_weights(costs, result, nodes) and has_no_offsets(costs, result)
   claim if costs.peak.billionths == 0 {
     every share in result { share.costs.peak.billionths == 0 }
   }

@@ -2,10 +2,13 @@
 
 part lemmas/totals
 
-import ./amounts { Charge, Costs, billion }
-import ./rounding { Tally, adds_up, children, is_rounded, is_tree, round_tree }
+import ./amounts { Charge, Costs, billion, magnitude, most_cost }
+import ./rounding {
+  Tally, adds_up, children, is_bounded, is_rounded, is_tree, round_tree, unsigned_sum,
+}
 import ./slices {
-  Share, TimeSlice, borne, borne_within, share_within, is_shared_out, left_idle, share_of, sliced,
+  Share, TimeSlice, borne, borne_within, has_no_offsets, unsigned, unsigned_shares, share_within,
+  is_shared_out, left_idle, share_of, sliced,
 }
 import ./subtrees { is_under, subtree_sum }
 import ./tree { Node, has_right_parents, is_well_formed, is_within, within_by_parent }
@@ -40,9 +43,26 @@ pub spec fn rolls_up(activities: [Activity], charge: Charge) -> Bool {
 // total is what was metered, and activity n is node n + 1.
 const root = 0
 
+// Each slice is shared out among these activities, and isn't swollen by it.
+pub spec fn are_shared_among(slices: [TimeSlice], activity_count: Int) -> Bool {
+  every slice in slices {
+    is_shared_out(slice.costs, slice.shares)
+      and has_no_offsets(slice.costs, slice.shares)
+      and every share in slice.shares { share.activity < activity_count }
+  }
+}
+
+// No charge is more than its slices come to, ignoring signs and rounding up.
+pub spec fn is_no_larger(costs: Costs, slices: [TimeSlice]) -> Bool {
+  every charge: Charge {
+    magnitude(costs.of(charge)) * billion < unsigned(slices, charge) + billion
+  }
+}
+
 pub fn totals_of(slices: [TimeSlice], nodes: [Node]) -> Totals {
   proved require is_well_formed(nodes)
-  proved require every slice in slices { is_shared_out(slice.costs, slice.shares) }
+  proved require are_shared_among(slices, nodes.size)
+  proved require every charge: Charge { unsigned(slices, charge) <= most_cost }
   proved require every charge: Charge { sliced(slices, charge) % billion == 0 }
   claim every charge: Charge {
     result.metered.of(charge) * billion == sliced(slices, charge)
@@ -71,6 +91,10 @@ pub fn totals_of(slices: [TimeSlice], nodes: [Node]) -> Totals {
   }
 
   claim every charge: Charge { rolls_up(result.activities, charge) }
+  claim is_no_larger(result.metered, slices) and is_no_larger(result.idle, slices)
+  claim every activity in result.activities {
+    is_no_larger(activity.own, slices) and is_no_larger(activity.total, slices)
+  }
 
   parents = parents_of(nodes)
   usage = tallies_of(slices, :usage, parents, nodes)
@@ -96,10 +120,11 @@ pub fn totals_of(slices: [TimeSlice], nodes: [Node]) -> Totals {
 // Returns each node's figures for one charge, in whole units.
 fn tallies_of(slices: [TimeSlice], charge: Charge, parents: [Size], nodes: [Node]) -> List<Tally> {
   proved require is_well_formed(nodes) and are_parents_of(parents, nodes)
-  proved require every slice in slices { is_shared_out(slice.costs, slice.shares) }
+  proved require are_shared_among(slices, nodes.size) and unsigned(slices, charge) <= most_cost
   proved require sliced(slices, charge) % billion == 0
   claim result.size == parents.size
     and every node in 0..result.size { adds_up(result, parents, node) }
+  claim every tally in result { is_bounded(tally, unsigned(slices, charge)) }
   claim result[root].total * billion == sliced(slices, charge)
   claim result.sum(tally => tally.own) == result[root].total
   claim is_rounded(result[root].own, left_idle(slices, charge))
@@ -134,7 +159,8 @@ fn parents_of(nodes: [Node]) -> List<Size> {
 
 // Returns what each node bears of one charge, in billionths.
 fn amounts_of(slices: [TimeSlice], charge: Charge, activity_count: Size) -> List<i128> {
-  proved require every slice in slices { is_shared_out(slice.costs, slice.shares) }
+  proved require are_shared_among(slices, activity_count) and unsigned(slices, charge) <= most_cost
+  claim unsigned_sum(result) <= unsigned(slices, charge)
   claim result.size == activity_count + 1 and result.sum() == sliced(slices, charge)
   claim result[root] == left_idle(slices, charge)
   claim every activity in 0..activity_count {
@@ -145,7 +171,10 @@ fn amounts_of(slices: [TimeSlice], charge: Charge, activity_count: Size) -> List
   for at, slice in slices {
     invariant amounts.size == activity_count + 1 and amounts.sum() == sliced(slices[..at], charge)
     invariant amounts[root] == left_idle(slices[..at], charge)
+    invariant unsigned_sum(amounts) <= unsigned(slices[..at], charge)
 
+    prove unsigned_sum(amounts) + magnitude(slice.costs.of(charge).billionths) <= most_cost
+    prove magnitude(amounts[root]) <= unsigned_sum(amounts)
     if slice.is_idle() { amounts[root] += slice.costs.of(charge).billionths }
     add_shares(edit amounts, slice.shares, charge)
   }
@@ -154,22 +183,38 @@ fn amounts_of(slices: [TimeSlice], charge: Charge, activity_count: Size) -> List
 }
 
 fn add_shares(edit amounts: [i128], shares: [Share], charge: Charge) {
+  proved require every share in shares { share.activity + 1 < amounts.size }
+  proved require unsigned_sum(amounts) + unsigned_shares(shares, charge) <= most_cost
+  claim unsigned_sum(amounts) <= unsigned_sum(old amounts) + unsigned_shares(shares, charge)
   claim amounts.sum()
     == (old amounts).sum() + shares.sum(share => share.costs.of(charge).billionths)
   claim every node, amount in amounts {
     amount == (old amounts)[node] + share_of(shares, node - 1, charge)
   }
 
-  for share in shares {
+  for at, share in shares {
+    invariant unsigned_sum(amounts)
+      <= unsigned_sum(old amounts) + unsigned_shares(shares[..at], charge)
+
+    prove unsigned_sum(amounts) + magnitude(share.costs.of(charge).billionths) <= most_cost
+    prove magnitude(amounts[share.activity + 1]) <= unsigned_sum(amounts)
     amounts[share.activity + 1] += share.costs.of(charge).billionths
   }
 }
 
 // These fit, since a bill is refused if its costs could add up to more than an Int.
 fn own_costs(usage: Tally, standing: Tally, peak: Tally) -> Costs {
+  proved require is_bounded(usage, most_cost)
+    and is_bounded(standing, most_cost)
+    and is_bounded(peak, most_cost)
+
   Costs { usage: Int(usage.own), standing: Int(standing.own), peak: Int(peak.own) }
 }
 
 fn total_costs(usage: Tally, standing: Tally, peak: Tally) -> Costs {
+  proved require is_bounded(usage, most_cost)
+    and is_bounded(standing, most_cost)
+    and is_bounded(peak, most_cost)
+
   Costs { usage: Int(usage.total), standing: Int(standing.total), peak: Int(peak.total) }
 }

@@ -36,3 +36,15 @@ proof fn rounds_down_fairly(
   mul_monotonic(part * weight, left * drawn, whole)
   prove ((left - part) * whole - amount * (weight - drawn)) * weight >= 0
 }
+
+// Parts with the amount's sign can't cancel each other out.
+pub proof fn same_sign_sum(parts: [Int], amount: Int) {
+  require every part in parts { min(amount, 0) <= part <= max(amount, 0) }
+  claim parts.sum(part => magnitude(part)) == magnitude(parts.sum())
+
+  if amount < 0 {
+    sum_scaled(parts, -1, part => part, part => magnitude(part))
+  } else {
+    sum_same(parts, part => part, part => magnitude(part))
+  }
+}

@@ -55,3 +55,58 @@ proof fn children_are_summed(totals: [Int], parents: [Size], node: Int) {
     child => if has_parent(parents, child) and parents[child] == node { totals[child] } else { 0 },
   )
 }
+
+spec fn unsigned_total(tallies: [Tally], node: Int) -> Int {
+  if 0 <= node < tallies.size { magnitude(tallies[node].total) } else { 0 }
+}
+
+spec fn unsigned_totals(family: [Size], tallies: [Tally]) -> Int {
+  family.sum(child => unsigned_total(tallies, child))
+}
+
+// The totals, ignoring signs, of the nodes from `first` on whose parents are before `bound`.
+spec fn held_back(tallies: [Tally], parents: [Size], first: Int, bound: Int) -> Int {
+  range_list(1, parents.size).sum(node => {
+    if node >= first and parents[node] < bound { unsigned_total(tallies, node) } else { 0 }
+  })
+}
+
+// Once the nodes from `done` on are added up, these totals have yet to go into their parents'.
+spec fn waiting(tallies: [Tally], parents: [Size], done: Int) -> Int {
+  held_back(tallies, parents, done, done)
+}
+
+proof fn children_are_waiting(tallies: [Tally], parents: [Size], node: Int, family: [Size]) {
+  require is_tree(parents), tallies.size == parents.size
+  require family.map(child => Int(child)) == children(parents, node)
+  claim every child in family { child < tallies.size }
+  claim held_back(tallies, parents, node + 1, node) >= 0
+  claim waiting(tallies, parents, node + 1)
+    == held_back(tallies, parents, node + 1, node) + unsigned_totals(family, tallies)
+
+  prove every k in 0..family.size { children(parents, node)[k] == family[k] }
+  prove unsigned_totals(family, tallies)
+    == children(parents, node).sum(child => unsigned_total(tallies, child))
+
+  filter_sum(
+    range_list(1, parents.size),
+    child => parents[child] == node,
+    child => unsigned_total(tallies, child),
+  )
+}
+
+proof fn waits_for_its_parent(before: [Tally], after: [Tally], parents: [Size], node: Int) {
+  require before.size == parents.size, after.size == parents.size, 0 <= node < parents.size
+  require every i in node + 1..after.size { after[i] == before[i] }
+  claim waiting(after, parents, node)
+    <= held_back(before, parents, node + 1, node) + magnitude(after[node].total)
+
+  if node > 0 {
+    sum_differs_at(
+      range_list(1, parents.size),
+      node - 1,
+      i => if i >= node and parents[i] < node { unsigned_total(after, i) } else { 0 },
+      i => if i >= node + 1 and parents[i] < node { unsigned_total(before, i) } else { 0 },
+    )
+  }
+}
