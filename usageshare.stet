@@ -6,6 +6,8 @@
 
 pub module
 
+// This isn't `must not panic` only because a SortedMap panics at 2^48 entries.
+must only panic explicitly
 must terminate
 
 import ./src/amounts
@@ -52,6 +54,7 @@ pub type Report {
   claim every slice in @slices {
     can_share(slicing.running_of(slice.shares), nodes_of(@activities))
   }
+  claim slicing.can_add_shares(@slices)
   claim statements.is_index(@slices_by_activity, @slices, nodes_of(@activities))
 
 pub Report is Equal
@@ -78,6 +81,15 @@ pub fn attribute(bill: Bill, spans: [Span]) -> Report fails Problem {
       result.activities.sum(activity => activity.own.of(charge)) + result.idle.of(charge)
         == result.metered.of(charge)
     }
+  }
+
+  // Any figure's three charges can be added together without overflow.
+  claim if succeeds {
+    amounts.can_sum(result.metered)
+      and amounts.can_sum(result.idle)
+      and every activity in result.activities {
+        amounts.can_sum(activity.own) and amounts.can_sum(activity.total)
+      }
   }
 
   // The activities are the owners and their parents, in order, and each `parent` matches its path.
@@ -166,16 +178,11 @@ pub fn attribute(bill: Bill, spans: [Span]) -> Report fails Problem {
   }
 
   slices = slicing.slices_of(pieces, bill, nodes)
+  proof slicing.shares_can_be_added(slices)
   proof rules.slices_cover_once(slices, pieces, bill.readings)
   summing.Totals { metered, idle, activities } = summing.totals_of(slices, nodes)
   slices_by_activity = statements.index_slices(slices, nodes)
-  prove every at, slice in slices {
-    rules.has_only_those_running(slice, activities, spans)
-      and rules.has_all_those_running(slice, activities, spans)
-  } by {
-    rules.shares_follow_spans(slice, pieces[at], changes, nodes, activities, spans)
-  }
-
+  proof rules.all_follow_spans(slices, pieces, changes, nodes, activities, spans)
   Report { metered, idle, activities, slices, slices_by_activity }
 }
 

@@ -21,8 +21,17 @@ pub fn Costs.of(self, charge: Charge) -> Int {
   }
 }
 
-// Returns the three charges together.
-pub fn Costs.sum(self) -> Int { @usage + @standing + @peak }
+// Returns the three charges together. They have to fit in an Int, as a report's always do.
+pub fn Costs.sum(self) -> Int {
+  require Int.min_value() <= @usage + @standing + @peak <= Int.max_value()
+  claim result == @usage + @standing + @peak
+
+  Int(i128(@usage) + @standing + @peak)
+}
+
+pub spec fn can_sum(costs: Costs) -> Bool {
+  Int.min_value() <= costs.usage + costs.standing + costs.peak <= Int.max_value()
+}
 
 // An amount that needn't be whole. It prints in units, as in 33.333333333 or 12.5.
 pub data Precise { billionths: i128 = 0 }
@@ -59,16 +68,29 @@ pub fn PreciseCosts.of(self, charge: Charge) -> Precise {
 
 // Returns the three charges together.
 pub fn PreciseCosts.sum(self) -> Precise {
+  require @usage.billionths.checked_add(@standing.billionths) is some(both)
+    and can_add(both, @peak.billionths)
+  claim result.billionths == @usage.billionths + @standing.billionths + @peak.billionths
+
   Precise { billionths: @usage.billionths + @standing.billionths + @peak.billionths }
 }
 
 pub fn PreciseCosts.plus(self, other: PreciseCosts) -> PreciseCosts {
+  require can_add(@usage.billionths, other.usage.billionths)
+  require can_add(@standing.billionths, other.standing.billionths)
+  require can_add(@peak.billionths, other.peak.billionths)
+  claim every charge: Charge {
+    result.of(charge).billionths == @of(charge).billionths + other.of(charge).billionths
+  }
+
   from_billionths(
     @usage.billionths + other.usage.billionths,
     @standing.billionths + other.standing.billionths,
     @peak.billionths + other.peak.billionths,
   )
 }
+
+fn can_add(a: i128, b: i128) -> Bool { a.checked_add(b) is not none }
 
 pub fn from_billionths(usage: i128, standing: i128, peak: i128) -> PreciseCosts {
   PreciseCosts {

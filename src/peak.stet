@@ -23,6 +23,26 @@ pub spec fn is_busier(a: Reading, load_in_a: Int, b: Reading, load_in_b: Int) ->
   is_faster(a, b) or (not is_faster(b, a) and load_in_a > load_in_b)
 }
 
+pub spec fn marks_busiest(
+  marks: [Bool],
+  pieces: [Piece],
+  readings: [Reading],
+  nodes: [Node],
+) -> Bool {
+  marks.size == pieces.size
+    and (every piece in pieces { piece.reading < readings.size })
+    and every at, piece in pieces {
+      marks[at] == not pieces.any(
+        other => is_busier(
+          readings[other.reading],
+          outermost_weight(other.running, nodes),
+          readings[piece.reading],
+          outermost_weight(piece.running, nodes),
+        )
+      )
+    }
+}
+
 // Says of each piece whether it's the busiest. All that tie are.
 pub fn find_peak(pieces: [Piece], readings: [Reading], nodes: [Node]) -> List<Bool> {
   proved require every piece in pieces {
@@ -30,17 +50,7 @@ pub fn find_peak(pieces: [Piece], readings: [Reading], nodes: [Node]) -> List<Bo
   }
 
   proved require every piece in pieces { can_share(piece.running, nodes) }
-  claim result.size == pieces.size and (pieces.is_empty() or result.has(true))
-  claim every at, piece in pieces {
-    result[at] == not pieces.any(
-      other => is_busier(
-        readings[other.reading],
-        outermost_weight(other.running, nodes),
-        readings[piece.reading],
-        outermost_weight(piece.running, nodes),
-      )
-    )
-  }
+  claim marks_busiest(result, pieces, readings, nodes) and (pieces.is_empty() or result.has(true))
 
   busiest(pieces.map(piece => pressure_of(readings[piece.reading], piece.running, nodes)))
 }

@@ -19,24 +19,33 @@ fn round_parts(total: i128, parts: [i128]) -> List<i128> {
   claim every i, whole in result { is_rounded(whole, parts[i]) }
 
   var wholes = parts.map(part => part.floor_div(billion))
-  prove every whole in wholes { -(1 << 63) <= whole <= 1 << 63 }
-  prove every count in 0..=wholes.size { -(1 << 112) <= wholes[..count].sum() <= 1 << 112 } by {
-    sum_bounds(wholes[..count], whole => whole, -(1 << 63), 1 << 63)
-  }
-
-  proof sum_bounds(parts, part => part, -most_cost, most_cost)
-  prove -(1 << 112) <= wholes.sum() <= 1 << 112 and -(1 << 112) <= total <= 1 << 112
   fractions = parts.map(part => Int(part.floor_mod(billion)))
-  raised = largest(fractions, Int(total - wholes.sum()))
+  proof sum_bounds(parts, part => part, -most_cost, most_cost)
+  raised = largest(fractions, Int(shortfall(total, wholes)))
   for done, at in raised {
     invariant wholes.size == parts.size and wholes.sum() + raised.size - done == total
     invariant every i, whole in wholes { is_rounded(whole, parts[i]) }
     invariant every later in raised[done..] { wholes[later] == parts[later].floor_div(billion) }
 
-    wholes[at] += 1
+    wholes[at] = parts[at].floor_div(billion) + 1
   }
 
   wholes
+}
+
+fn shortfall(total: i128, wholes: [i128]) -> i128 {
+  proved require magnitude(total) <= 1 << 112
+    and every whole in wholes { magnitude(whole) <= 1 << 63 }
+  claim result == total - wholes.sum()
+
+  var left = total
+  for at, whole in wholes {
+    invariant left == total - wholes[..at].sum() and magnitude(left - total) <= at * (1 << 63)
+
+    left -= whole
+  }
+
+  left
 }
 
 // Returns the positions of the largest fractions. If they add up to more than `count - 1` units,

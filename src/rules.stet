@@ -1,12 +1,12 @@
 // The terms in which `attribute` states who may be charged for a slice.
 
-import ./bill { Reading, Span, weight_at }
+import ./bill { Reading, Span, are_valid_spans, weight_at }
 import ./cutting { Piece, are_in_order, covers }
 import ./nesting { can_share }
 import ./slices { TimeSlice, is_made_from }
 import ./timeline { Change, follows, weight_after }
 import ./totals { Activity }
-import ./tree { Node, is_sorted_by_path }
+import ./tree { Node, is_sorted_by_path, is_tree_for }
 
 // The slices are in order and don't overlap, and no metered moment is left out.
 pub spec fn cover_once(slices: [TimeSlice], readings: [Reading]) -> Bool {
@@ -66,7 +66,7 @@ pub proof fn running_can_share(piece: Piece, changes: [Change], nodes: [Node], s
 }
 
 // A slice has the right shares if its piece was cut by the spans' changes.
-pub proof fn shares_follow_spans(
+proof fn shares_follow_spans(
   slice: TimeSlice,
   piece: Piece,
   changes: [Change],
@@ -99,5 +99,31 @@ pub proof fn shares_follow_spans(
         share.activity < activities.size and activities[share.activity].path == span.owner
       }
     }
+  }
+}
+
+pub proof fn all_follow_spans(
+  slices: [TimeSlice],
+  pieces: [Piece],
+  changes: [Change],
+  nodes: [Node],
+  activities: [Activity],
+  spans: [Span],
+) {
+  require slices.size == pieces.size, every at, slice in slices { is_made_from(slice, pieces[at]) }
+  require every piece in pieces { piece.is_steady(changes) }
+  require are_valid_spans(spans), is_tree_for(nodes, spans), follows(changes, spans, nodes)
+  require activities.size == nodes.size,
+    every at, activity in activities { activity.path == nodes[at].path }
+  claim every slice in slices {
+    has_only_those_running(slice, activities, spans)
+      and has_all_those_running(slice, activities, spans)
+  }
+
+  prove every at, slice in slices {
+    has_only_those_running(slice, activities, spans)
+      and has_all_those_running(slice, activities, spans)
+  } by {
+    shares_follow_spans(slice, pieces[at], changes, nodes, activities, spans)
   }
 }

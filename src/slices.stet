@@ -1,10 +1,12 @@
 // Puts all three charges on the pieces of time, and divides each among those who were running.
 
-import ./amounts { Charge, PreciseCosts, billion, from_billionths, magnitude, to_billionths }
+import ./amounts {
+  Charge, PreciseCosts, billion, from_billionths, magnitude, most_cost, to_billionths,
+}
 import ./bill { Bill, Reading, is_faster }
 import ./cutting { Piece }
 import ./nesting { can_share, is_divided, outermost_weight }
-import ./peak { find_peak, is_busier }
+import ./peak { find_peak, is_busier, marks_busiest }
 import ./pot { is_due, spread }
 import ./sharing { divide, follows_paths, nest }
 import ./timeline { Running }
@@ -60,6 +62,33 @@ pub spec fn has_no_offsets(costs: PreciseCosts, shares: [Share]) -> Bool {
   }
 }
 
+// Each slice is shared out among these activities, and isn't swollen by it.
+pub spec fn are_shared_among(slices: [TimeSlice], activity_count: Int) -> Bool {
+  every slice in slices {
+    is_shared_out(slice.costs, slice.shares)
+      and has_no_offsets(slice.costs, slice.shares)
+      and every share in slice.shares { share.activity < activity_count }
+  }
+}
+
+pub spec fn can_add_shares(slices: [TimeSlice]) -> Bool {
+  every slice in slices {
+    every charge: Charge { unsigned_shares(slice.shares, charge) <= most_cost }
+  }
+}
+
+pub proof fn shares_can_be_added(slices: [TimeSlice]) {
+  require every slice in slices { has_no_offsets(slice.costs, slice.shares) }
+  require every charge: Charge { unsigned(slices, charge) <= most_cost }
+  claim can_add_shares(slices)
+
+  prove every slice in slices {
+    every charge: Charge {
+      magnitude(slice.costs.of(charge).billionths) <= unsigned(slices, charge)
+    }
+  }
+}
+
 // What an activity bears of one charge in these shares, in billionths.
 pub spec fn share_of(shares: [Share], activity: Int, charge: Charge) -> Int {
   shares.sum(share => if share.activity == activity {
@@ -101,6 +130,8 @@ pub spec fn parts_of(shares: [Share], charge: Charge) -> [Int] {
 
 // Each charge is divided among the shares by their weights and their nesting.
 pub spec fn follows_weights(costs: PreciseCosts, shares: [Share], nodes: [Node]) -> Bool {
+  opaque
+
   every charge: Charge {
     is_divided(costs.of(charge).billionths, parts_of(shares, charge), running_of(shares), nodes)
   }
@@ -185,8 +216,8 @@ pub fn slices_of(pieces: [Piece], bill: Bill, nodes: [Node]) -> List<TimeSlice> 
   claim sliced(result, :usage) == pieces.sum(piece => piece.usage)
   claim pieces.is_empty() or sliced(result, :standing) == bill.standing_charge * billion
   claim pieces.is_empty() or sliced(result, :peak) == bill.peak_charge * billion
-  claim every slice in result { is_shared_out(slice.costs, slice.shares) }
-  claim every slice in result { has_no_offsets(slice.costs, slice.shares) }
+  claim are_shared_among(result, nodes.size)
+  claim every slice in result { can_share(running_of(slice.shares), nodes) }
   claim unsigned(result, :usage) == pieces.sum(piece => magnitude(piece.usage))
   claim unsigned(result, :standing) <= magnitude(bill.standing_charge) * billion
   claim unsigned(result, :peak) <= magnitude(bill.peak_charge) * billion
@@ -195,10 +226,8 @@ pub fn slices_of(pieces: [Piece], bill: Bill, nodes: [Node]) -> List<TimeSlice> 
   lengths = pieces.map(piece => i128(piece.micros()))
   is_peak = find_peak(pieces, bill.readings, nodes)
   peak_lengths = List.filled_by(pieces.size, at => if is_peak[at] { lengths[at] } else { 0 })
-  proof sum_bounds(lengths, length => length, 0, 1 << 61)
-  proof sum_bounds(peak_lengths, length => length, 0, 1 << 61)
-  standing = spread(to_billionths(bill.standing_charge), lengths)
-  peak = spread(to_billionths(bill.peak_charge), peak_lengths)
+  standing = spread_over(bill.standing_charge, lengths)
+  peak = spread_over(bill.peak_charge, peak_lengths)
 
   slices = List.filled_by(pieces.size, at => {
     piece = pieces[at]
@@ -213,6 +242,11 @@ pub fn slices_of(pieces: [Piece], bill: Bill, nodes: [Node]) -> List<TimeSlice> 
     }
   })
 
+  prove every at, slice in slices {
+    is_made_from(slice, pieces[at]) and slice.is_peak == is_peak[at]
+  }
+
+  proof marks_are_kept(slices, pieces, is_peak, bill.readings, nodes)
   prove slices.map(slice => slice.micros()) == lengths
   prove slices.map(slice => slice.peak_micros()) == peak_lengths
   prove slices.sum(slice => slice.micros()) == lengths.sum()
@@ -220,10 +254,39 @@ pub fn slices_of(pieces: [Piece], bill: Bill, nodes: [Node]) -> List<TimeSlice> 
   slices
 }
 
+proof fn marks_are_kept(
+  slices: [TimeSlice],
+  pieces: [Piece],
+  is_peak: [Bool],
+  readings: [Reading],
+  nodes: [Node],
+) {
+  require slices.size == pieces.size, marks_busiest(is_peak, pieces, readings, nodes)
+  require every at, slice in slices {
+    is_made_from(slice, pieces[at]) and slice.is_peak == is_peak[at]
+  }
+
+  claim are_busiest_marked(slices, readings, nodes)
+}
+
+// Returns the billionths of a charge that fall in each length of time.
+fn spread_over(charge: Int, lengths: [i128]) -> List<i128> {
+  proved require every length in lengths { 0 <= length <= 1 << 61 }
+  claim result.size == lengths.size
+  claim if lengths.any(length => length > 0) { result.sum() == charge * billion }
+  claim result.sum(part => magnitude(part)) <= magnitude(charge) * billion
+  claim every part in result { magnitude(part) <= magnitude(charge) * billion }
+  claim every at, part in result { is_due(part, charge * billion, lengths[at], lengths.sum()) }
+
+  proof sum_bounds(lengths, length => length, 0, 1 << 61)
+  spread(to_billionths(charge), lengths)
+}
+
 fn shares_of(costs: PreciseCosts, running: [Running], nodes: [Node]) -> List<Share> {
   proved require can_share(running, nodes)
   proved require every charge: Charge { costs.of(charge).billionths > i128.min_value() }
   claim is_shared_out(costs, result) and is_for(result, running)
+  claim every share in result { share.activity < nodes.size }
   claim follows_weights(costs, result, nodes) and has_no_offsets(costs, result)
   claim if costs.peak.billionths == 0 {
     every share in result { share.costs.peak.billionths == 0 }

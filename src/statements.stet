@@ -2,10 +2,11 @@
 
 part lemmas/statements
 
-import ./amounts { Charge, PreciseCosts }
+import ./amounts { Charge, PreciseCosts, magnitude, most_cost }
 import ./nesting { can_share }
 import ./slices {
-  Share, TimeSlice, borne, borne_within, left_idle, running_of, share_of, share_within,
+  Share, TimeSlice, borne, borne_within, left_idle, running_of, unsigned_shares, share_of,
+  share_within,
 }
 import ./tree { Node, is_well_formed, is_within, within_by_parent }
 
@@ -150,6 +151,7 @@ pub fn activity_line(
     is_within(nodes, other, activity) == (activity <= other < end)
   }
 
+  proved require every charge: Charge { unsigned_shares(slices[at].shares, charge) <= most_cost }
   claim result.slice == at and is_line_for(result, slices, nodes, activity)
 
   slice = slices[at]
@@ -165,7 +167,23 @@ pub fn activity_line(
         and total.of(charge).billionths == share_within(shares[..next], nodes, activity, charge)
     }
 
+    invariant every charge: Charge {
+      magnitude(total.of(charge).billionths) <= unsigned_shares(shares[..next], charge)
+    }
+
     share = shares[next]
+    prove every charge: Charge {
+      magnitude(total.of(charge).billionths) + magnitude(share.costs.of(charge).billionths)
+        <= most_cost
+    }
+
+    prove magnitude(total.of(:usage).billionths) + magnitude(share.costs.of(:usage).billionths)
+      <= most_cost
+    prove magnitude(total.of(:standing).billionths)
+        + magnitude(share.costs.of(:standing).billionths)
+      <= most_cost
+    prove magnitude(total.of(:peak).billionths) + magnitude(share.costs.of(:peak).billionths)
+      <= most_cost
     prove if share.activity == activity { next == first }
     if share.activity == activity { own = share.costs }
     total = total.plus(share.costs)

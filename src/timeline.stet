@@ -100,6 +100,13 @@ fn net_changes(edges: [Change]) -> List<Change> {
 
     invariant swing(changes) <= swing(edges[..at])
 
+    // Without this, the proof needs a long search, which an importer has to repeat.
+    invariant every activity: Size {
+      every moment: Moment {
+        weight_after(changes, activity, moment) == weight_after(edges[..at], activity, moment)
+      }
+    }
+
     prove swing(changes) + magnitude(edge.step) <= most_weight
     var change = edge
     if changes.last() is some(last) and not last.is_before(edge) {

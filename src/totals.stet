@@ -7,8 +7,8 @@ import ./rounding {
   Tally, adds_up, children, is_bounded, is_rounded, is_tree, round_tree, unsigned_sum,
 }
 import ./slices {
-  Share, TimeSlice, borne, borne_within, has_no_offsets, unsigned, unsigned_shares, share_within,
-  is_shared_out, left_idle, share_of, sliced,
+  Share, TimeSlice, are_shared_among, borne, borne_within, has_no_offsets, unsigned,
+  unsigned_shares, share_within, is_shared_out, left_idle, share_of, sliced,
 }
 import ./subtrees { is_under, subtree_sum }
 import ./tree { Node, has_right_parents, is_well_formed, is_within, within_by_parent }
@@ -42,15 +42,6 @@ pub spec fn rolls_up(activities: [Activity], charge: Charge) -> Bool {
 // For rounding, the resource itself is the root of the tree. Its own amount is the idle share, its
 // total is what was metered, and activity n is node n + 1.
 const root = 0
-
-// Each slice is shared out among these activities, and isn't swollen by it.
-pub spec fn are_shared_among(slices: [TimeSlice], activity_count: Int) -> Bool {
-  every slice in slices {
-    is_shared_out(slice.costs, slice.shares)
-      and has_no_offsets(slice.costs, slice.shares)
-      and every share in slice.shares { share.activity < activity_count }
-  }
-}
 
 // No charge is more than its slices come to, ignoring signs and rounding up.
 pub spec fn is_no_larger(costs: Costs, slices: [TimeSlice]) -> Bool {
