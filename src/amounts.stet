@@ -40,13 +40,8 @@ pub Precise is Shown {
   fn text(self) -> Text {
     sign = if @billionths < 0 { "-" } else { "" }
     units = (@billionths / billion).abs()
-    var fraction = Int(@billionths % billion).abs().zero_pad(9)
-    while fraction.ends_with("0") {
-      decreases fraction.size
-
-      _ = fraction.pop()
-    }
-
+    digits = Int(@billionths % billion).abs().zero_pad(9)
+    fraction = digits.trim_end_chars("0")
     if fraction.is_empty() { "{sign}{units}" } else { "{sign}{units}.{fraction}" }
   }
 }

@@ -54,6 +54,9 @@ pub fn nest(running: [Running], nodes: [Node]) -> List<Member> {
   for at, each in running {
     invariant members.size == at and after(holder) == at
     invariant are_nested(members)
+
+    // This shows even a quick check, such as an importer's, that the loop below ends.
+    invariant every i in 0..members.size { (members[i].holder else -1) < i }
     invariant members.sum(member => member.weight)
       == running[..at].sum(done => magnitude(done.weight))
     invariant every i, member in members {
@@ -64,7 +67,7 @@ pub fn nest(running: [Running], nodes: [Node]) -> List<Member> {
     path = nodes[each.activity].path
     while holder is some(outer) and not path.starts_with(nodes[running[outer].activity].path) {
       invariant after(holder) <= at and is_free_from(running, nodes, at, after(holder))
-      decreases after(holder)
+      decreases if holder is some(number) { number + 1 } else { 0 }
 
       holder = members[outer].holder
     }

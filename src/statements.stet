@@ -124,7 +124,7 @@ fn index_shares(edit index: [List<Size>], at: Size, shares: [Share], nodes: [Nod
 
       proof passes_one_more(nodes, share.activity, activity)
       index[activity].push(at)
-      next = nodes[activity].parent
+      next = parent_of(nodes[activity], activity)
     }
 
     prove every outer in 0..nodes.size {
@@ -136,6 +136,13 @@ fn index_shares(edit index: [List<Size>], at: Size, shares: [Share], nodes: [Nod
       rest_are_listed(shares, done, nodes, next, outer)
     }
   }
+}
+
+// The `require` shows even a quick check, such as an importer's, that a climb up the tree ends.
+fn parent_of(node: Node, position: Size) -> Size? {
+  require (node.parent else -1) < position
+
+  node.parent
 }
 
 // Returns an activity's line for the slice at `at`. Those nested in it are numbered up to `end`.
