@@ -188,6 +188,7 @@ pub fn attribute(bill: Bill, spans: [Span]) -> Report fails Problem {
 
 // Returns the activity or parent with this path, or none if no span named it.
 pub fn Report.activity(self, path: [Text]) -> read Activity? {
+  claim never panics
   claim (result is none) == not @activities.any(activity => activity.path == path)
   claim if result is some(found) { found.path == path and @activities.has(found) }
 
@@ -197,6 +198,7 @@ pub fn Report.activity(self, path: [Text]) -> read Activity? {
 // Returns the slices behind an activity's figures, in order, or none if no span named it. Its `own`
 // and `total` are the sums of the lines' ones, with each charge rounded up or down to a whole unit.
 pub fn Report.statement(self, path: [Text]) -> List<Line>? {
+  claim never panics
   claim (result is none) == not @activities.any(activity => activity.path == path)
   claim if result is some(lines) {
     every at, activity in @activities {
@@ -222,6 +224,7 @@ pub fn Report.statement(self, path: [Text]) -> List<Line>? {
 
 // Returns the slices behind the idle share, in order.
 pub fn Report.idle_statement(self) -> List<Line> {
+  claim never panics
   claim statements.is_idle_statement(result, @slices)
 
   statements.idle_lines(@slices)

@@ -105,6 +105,7 @@ pub spec fn weight_at(spans: [Span], owner: [Text], moment: Moment) -> Int {
 }
 
 pub fn check_spans(spans: [Span]) fails Problem {
+  claim never panics
   claim succeeds == are_valid_spans(spans)
 
   for at, span in spans {
@@ -117,6 +118,7 @@ pub fn check_spans(spans: [Span]) fails Problem {
 // Checks that the charges have some time to fall in, and that any total of costs fits in an Int.
 // Signs are ignored, since one activity may bear all of the charges and another all of the credits.
 pub fn check_charges(bill: Bill) fails Problem {
+  claim never panics
   claim succeeds == has_valid_charges(bill)
 
   has_charge = bill.standing_charge != 0 or bill.peak_charge != 0
@@ -133,6 +135,7 @@ pub data Numbered { position: Size, reading: Reading }
 // Returns the readings from earliest to latest. Gaps are allowed, but an overlap would charge for
 // the same time twice.
 pub fn in_time_order(readings: [Reading]) -> List<Numbered> fails Problem {
+  claim never panics
   claim succeeds == are_valid_readings(readings)
   claim if succeeds {
     result.size == readings.size

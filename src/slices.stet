@@ -210,6 +210,7 @@ pub fn slices_of(pieces: [Piece], bill: Bill, nodes: [Node]) -> List<TimeSlice> 
   }
 
   proved require every piece in pieces { can_share(piece.running, nodes) }
+  claim never panics
   claim are_busiest_marked(result, bill.readings, nodes)
   claim has_peak_in_place(result, bill.readings) and are_spread_evenly(result, bill)
   claim result.size == pieces.size and every at, slice in result { is_made_from(slice, pieces[at]) }

@@ -71,6 +71,7 @@ pub spec fn is_index(index: [List<Size>], slices: [TimeSlice], nodes: [Node]) ->
 pub fn index_slices(slices: [TimeSlice], nodes: [Node]) -> List<List<Size>> {
   proved require is_well_formed(nodes)
   proved require every slice in slices { can_share(running_of(slice.shares), nodes) }
+  claim never panics
   claim is_index(result, slices, nodes)
 
   var index = List.filled(nodes.size, List<Size>())

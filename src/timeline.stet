@@ -51,6 +51,7 @@ pub spec fn is_reduced(changes: [Change]) -> Bool {
 // weight, the two cancel out, so nothing after this can tell that there was a cut.
 pub fn changes_of(spans: [Span], nodes: [Node]) -> List<Change> {
   proved require are_valid_spans(spans) and is_sorted_by_path(nodes) and is_tree_for(nodes, spans)
+  claim never panics
   claim is_reduced(result)
   claim follows(result, spans, nodes) and swing(result) <= most_weight
 

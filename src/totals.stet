@@ -55,6 +55,7 @@ pub fn totals_of(slices: [TimeSlice], nodes: [Node]) -> Totals {
   proved require are_shared_among(slices, nodes.size)
   proved require every charge: Charge { unsigned(slices, charge) <= most_cost }
   proved require every charge: Charge { sliced(slices, charge) % billion == 0 }
+  claim never panics
   claim every charge: Charge {
     result.metered.of(charge) * billion == sliced(slices, charge)
   }

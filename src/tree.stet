@@ -66,6 +66,7 @@ pub spec fn is_tree_for(nodes: [Node], spans: [Span]) -> Bool {
 
 // Returns each owner once, in order.
 pub fn owners_of(spans: [Span]) -> List<List<Text>> {
+  claim never panics
   claim result.strictly_sorted((a, b) => a < b)
   claim every owner in result { spans.any(span => span.owner == owner) }
   claim every span in spans { result.has(span.owner) }
@@ -99,6 +100,7 @@ fn once_each(take paths: List<List<Text>>) -> List<List<Text>> {
 
 // Returns a node for each owner and for each of its parents, even one that has no span.
 pub fn tree_of(owners: [List<Text>]) -> List<Node> {
+  claim never panics
   claim is_well_formed(result)
   claim every owner in owners { owner.is_empty() or result.any(node => node.path == owner) }
   claim every node in result { owners.any(owner => node.path.is_prefix_of(owner)) }
