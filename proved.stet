@@ -3,7 +3,7 @@
 import ./src/bill { are_valid_spans, weight_at }
 import ./src/rounding { is_rounded }
 import ./src/rules { has_only_those_running }
-import ./src/slices { borne, share_of }
+import ./src/slices { borne, has_peak_in_place, share_of }
 import ./src/statements { lines_add_up }
 import ./src/totals { nodes_of }
 import ./src/timeline { changes_of, reduced_changes_are_unique, weight_after }
@@ -100,6 +100,33 @@ proof fn has_no_share(
   }
 
   claim every share in slice.shares { share.activity != at }
+}
+
+// An activity that wasn't running at the busiest moment pays none of the peak charge, even by
+// rounding.
+pub proof fn only_those_present_pay_the_peak(bill: Bill, spans: [Span], at: Size) {
+  claim if attribute(bill, spans) returns report and report.activities.get(at) is some(activity) {
+    activity.own.peak == 0 or report.slices.any(slice => {
+      slice.is_peak and slice.shares.any(share => share.activity == at)
+    })
+  }
+
+  if attribute(bill, spans) returns report and report.activities.get(at) is some(activity) {
+    prove is_rounded(activity.own.of(:peak), borne(report.slices, at, :peak))
+    bears_only_peak_slices(report.slices, bill.readings, at)
+  }
+}
+
+proof fn bears_only_peak_slices(slices: [TimeSlice], readings: [Reading], at: Int) {
+  require has_peak_in_place(slices, readings)
+  claim borne(slices, at, :peak) == 0 or slices.any(slice => {
+    slice.is_peak and slice.shares.any(share => share.activity == at)
+  })
+
+  prove every slice in slices {
+    share_of(slice.shares, at, :peak) == 0
+      or (slice.is_peak and slice.shares.any(share => share.activity == at))
+  }
 }
 
 // Every activity has a statement, and its figures are less than a unit from the sums of the lines.
