@@ -112,7 +112,6 @@ pub proof fn only_those_present_pay_the_peak(bill: Bill, spans: [Span], at: Size
   }
 
   if attribute(bill, spans) returns report and report.activities.get(at) is some(activity) {
-    prove is_rounded(activity.own.of(:peak), borne(report.slices, at, :peak))
     bears_only_peak_slices(report.slices, bill.readings, at)
   }
 }
@@ -122,11 +121,6 @@ proof fn bears_only_peak_slices(slices: [TimeSlice], readings: [Reading], at: In
   claim borne(slices, at, :peak) == 0 or slices.any(slice => {
     slice.is_peak and slice.shares.any(share => share.activity == at)
   })
-
-  prove every slice in slices {
-    share_of(slice.shares, at, :peak) == 0
-      or (slice.is_peak and slice.shares.any(share => share.activity == at))
-  }
 }
 
 // Every activity has a statement, and its figures are less than a unit from the sums of the lines.

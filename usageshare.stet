@@ -178,6 +178,12 @@ pub fn attribute(bill: Bill, spans: [Span]) -> Report fails Problem {
   }
 
   slices = slicing.slices_of(pieces, bill, nodes)
+
+  // The limit on the bill is what keeps every later sum in range.
+  prove slicing.unsigned(slices, :usage)
+      + slicing.unsigned(slices, :standing)
+      + slicing.unsigned(slices, :peak)
+    <= amounts.most_cost
   proof slicing.shares_can_be_added(slices)
   proof rules.slices_cover_once(slices, pieces, bill.readings)
   summing.Totals { metered, idle, activities } = summing.totals_of(slices, nodes)
@@ -211,8 +217,6 @@ pub fn Report.statement(self, path: [Text]) -> List<Line>? {
   activity = try @position_of(path)
   end = @end_of_nested(activity)
   nodes: ProofOnly<List<Node>> = proof_only(nodes_of(@activities))
-  prove @slices_by_activity[activity].map(at => Int(at))
-    == statements.slices_behind(@slices, nodes, activity)
   prove every i, at in @slices_by_activity[activity] {
     at == statements.slices_behind(@slices, nodes, activity)[i] and at < @slices.size
   }

@@ -167,9 +167,6 @@ pub fn in_time_order(readings: [Reading]) -> List<Numbered> fails Problem {
   var ordered =
     List.filled_by(readings.size, at => Numbered { position: at, reading: readings[at] })
   ordered.sort_by(each => each.reading.start)
-  prove every j in 0..ordered.size {
-    every i in 0..j { ordered[i].position != ordered[j].position }
-  }
 
   for i in 1..ordered.size {
     if ordered[i].reading.start < ordered[i - 1].reading.end {

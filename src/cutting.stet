@@ -68,9 +68,7 @@ pub fn cut(readings: [Numbered], changes: [Change]) -> List<Piece> {
       == readings[..at].sum(done => done.reading.cost) * billion
     invariant pieces.sum(piece => magnitude(piece.usage))
       == readings[..at].sum(done => magnitude(done.reading.cost)) * billion
-    invariant are_in_order(pieces)
     invariant every piece in pieces { at > 0 and piece.end <= readings[at - 1].reading.end }
-    invariant every done in readings[..at] { covers(pieces, done.reading.start, done.reading.end) }
 
     pieces.append(cut_reading(each, edit sweep))
   }

@@ -223,9 +223,7 @@ fn add_up(amounts: [i128], families: [List<Size>], parents: [Size]) -> List<Tall
 
   var tallies = amounts.map(own => Tally { own, total: own })
   for node in reverse 0..amounts.size {
-    invariant every i in node..tallies.size { adds_up(tallies, parents, i) }
     invariant waiting(tallies, parents, node) <= unsigned_sum(amounts[node..])
-    invariant are_at_most(tallies, unsigned_sum(amounts))
 
     spec before = tallies
     proof children_are_waiting(tallies, parents, node, families[node])
@@ -248,11 +246,8 @@ fn with_children(own: i128, family: [Size], tallies: [Tally]) -> i128 {
 
   var total = own
   for at, child in family {
-    invariant total == own + family[..at].sum(done => tallies[done].total)
     invariant magnitude(total) <= magnitude(own) + unsigned_totals(family[..at], tallies)
 
-    prove unsigned_totals(family[..at], tallies) + magnitude(tallies[child].total)
-      <= unsigned_totals(family, tallies)
     total += tallies[child].total
   }
 

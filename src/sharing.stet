@@ -49,6 +49,7 @@ pub fn nest(running: [Running], nodes: [Node]) -> List<Member> {
   proved require can_share(running, nodes)
   claim are_members_for(result, running, nodes) and are_nested(result)
 
+  // Those inside an activity come just after it, so a holder that's been passed never comes back.
   proof come_in_runs(running, nodes)
   var members = List<Member>(), holder: Size? = none
   for at, each in running {
@@ -72,7 +73,6 @@ pub fn nest(running: [Running], nodes: [Node]) -> List<Member> {
       holder = members[outer].holder
     }
 
-    prove is_nearest(running, nodes, at, holder)
     prove weight_under(members, at) == 0
     prove members.sum(member => member.weight) + each.weight <= most_weight
     prove if holder is some(outer) {

@@ -1,5 +1,7 @@
 // Puts all three charges on the pieces of time, and divides each among those who were running.
 
+part lemmas/slices
+
 import ./amounts {
   Charge, PreciseCosts, billion, from_billionths, magnitude, most_cost, to_billionths,
 }
@@ -74,18 +76,6 @@ pub spec fn are_shared_among(slices: [TimeSlice], activity_count: Int) -> Bool {
 pub spec fn can_add_shares(slices: [TimeSlice]) -> Bool {
   every slice in slices {
     every charge: Charge { unsigned_shares(slice.shares, charge) <= most_cost }
-  }
-}
-
-pub proof fn shares_can_be_added(slices: [TimeSlice]) {
-  require every slice in slices { has_no_offsets(slice.costs, slice.shares) }
-  require every charge: Charge { unsigned(slices, charge) <= most_cost }
-  claim can_add_shares(slices)
-
-  prove every slice in slices {
-    every charge: Charge {
-      magnitude(slice.costs.of(charge).billionths) <= unsigned(slices, charge)
-    }
   }
 }
 
@@ -243,31 +233,12 @@ pub fn slices_of(pieces: [Piece], bill: Bill, nodes: [Node]) -> List<TimeSlice> 
     }
   })
 
-  prove every at, slice in slices {
-    is_made_from(slice, pieces[at]) and slice.is_peak == is_peak[at]
-  }
-
   proof marks_are_kept(slices, pieces, is_peak, bill.readings, nodes)
   prove slices.map(slice => slice.micros()) == lengths
   prove slices.map(slice => slice.peak_micros()) == peak_lengths
   prove slices.sum(slice => slice.micros()) == lengths.sum()
   prove slices.sum(slice => slice.peak_micros()) == peak_lengths.sum()
   slices
-}
-
-proof fn marks_are_kept(
-  slices: [TimeSlice],
-  pieces: [Piece],
-  is_peak: [Bool],
-  readings: [Reading],
-  nodes: [Node],
-) {
-  require slices.size == pieces.size, marks_busiest(is_peak, pieces, readings, nodes)
-  require every at, slice in slices {
-    is_made_from(slice, pieces[at]) and slice.is_peak == is_peak[at]
-  }
-
-  claim are_busiest_marked(slices, readings, nodes)
 }
 
 // Returns the billionths of a charge that fall in each length of time.
@@ -303,7 +274,6 @@ fn shares_of(costs: PreciseCosts, running: [Running], nodes: [Node]) -> List<Sha
     costs: from_billionths(usage[at], standing[at], peak[at]),
   })
 
-  prove is_for(shares, running)
   prove parts_of(shares, :usage) == usage
   prove parts_of(shares, :standing) == standing
   prove parts_of(shares, :peak) == peak

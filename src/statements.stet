@@ -105,13 +105,8 @@ fn index_shares(edit index: [List<Size>], at: Size, shares: [Share], nodes: [Nod
   }
 
   for done, share in shares {
-    invariant every activity, positions in index {
-      is_extended(positions, (old index)[activity], at, ran_within(shares[..done], nodes, activity))
-    }
-
     var next: Size? = share.activity
     while next is some(activity) and index[activity].last() != at {
-      invariant if next is some(above) { is_within(nodes, share.activity, above) }
       invariant every outer, positions in index {
         is_extended(
           positions,
@@ -133,8 +128,9 @@ fn index_shares(edit index: [List<Size>], at: Size, shares: [Share], nodes: [Nod
         == (ran_within(shares[..done], nodes, outer)
           or is_passed(nodes, share.activity, next, outer))
     } by {
+      // A climb can stop at an activity that an earlier share reached, since that went on to the
+      // top.
       prove if next is some(above) { ran_within(shares[..done], nodes, above) }
-      rest_are_listed(shares, done, nodes, next, outer)
     }
   }
 }
@@ -215,12 +211,6 @@ pub fn idle_lines(slices: [TimeSlice]) -> List<Line> {
 
   var lines = List<Line>()
   for at, slice in slices {
-    invariant lines.map(line => Int(line.slice))
-      == range_list(0, at).filter(i => slices[i].shares.is_empty())
-    invariant every charge: Charge {
-      lines.sum(line => line.own.of(charge).billionths) == left_idle(slices[..at], charge)
-    }
-
     if not slice.is_idle() { continue }
     lines.push(Line {
       slice: at,

@@ -187,11 +187,9 @@ pub fn Sweep.advance_to(edit self, moment: Moment) -> List<Running> {
   }
 
   while @changes.get(@done) is some(change) and change.at <= moment {
-    invariant every made in @changes[..@done] { made.at <= moment }
     invariant every activity: Size { has_weight(@weights, activity, @changes[..@done]) }
     invariant weight_kept(@weights) <= swing(@changes[..@done])
 
-    prove weight_kept(@weights) + magnitude(change.step) <= most_weight
     prove magnitude(@weights.get(change.activity) else 0) <= weight_kept(@weights)
     weight = (@weights.get(change.activity) else 0) + change.step
     _ = if weight == 0 {

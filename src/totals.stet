@@ -188,7 +188,6 @@ fn add_shares(edit amounts: [i128], shares: [Share], charge: Charge) {
     invariant unsigned_sum(amounts)
       <= unsigned_sum(old amounts) + unsigned_shares(shares[..at], charge)
 
-    prove unsigned_sum(amounts) + magnitude(share.costs.of(charge).billionths) <= most_cost
     prove magnitude(amounts[share.activity + 1]) <= unsigned_sum(amounts)
     amounts[share.activity + 1] += share.costs.of(charge).billionths
   }

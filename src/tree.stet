@@ -39,11 +39,6 @@ pub spec fn is_within(nodes: [Node], inner: Int, outer: Int) -> Bool {
 pub proof fn nested_come_next(nodes: [Node], inner: Int, outer: Int) {
   require is_sorted_by_path(nodes), is_within(nodes, inner, outer)
   claim outer <= inner and every between in outer..inner { is_within(nodes, between, outer) }
-
-  prove nodes[outer].path <= nodes[inner].path
-  prove every between in outer..inner { is_within(nodes, between, outer) } by {
-    shares_prefix(nodes[outer].path, nodes[between].path, nodes[inner].path)
-  }
 }
 
 // An activity is inside just those that its parent is inside, and itself.
@@ -51,11 +46,6 @@ pub proof fn within_by_parent(nodes: [Node], inner: Int, outer: Int) {
   require is_well_formed(nodes), 0 <= inner < nodes.size, 0 <= outer < nodes.size
   claim is_within(nodes, inner, outer)
     == (inner == outer or (nodes[inner].parent is some(parent) and is_within(nodes, parent, outer)))
-}
-
-proof fn shares_prefix(prefix: [Text], between: [Text], longer: [Text]) {
-  require prefix.is_prefix_of(longer), prefix <= between, between <= longer
-  claim prefix.is_prefix_of(between)
 }
 
 // Every owner has a node, and every node is an owner or has one nested in it.
@@ -109,7 +99,6 @@ pub fn tree_of(owners: [List<Text>]) -> List<Node> {
   var nodes = List<Node>()
   for at, path in paths {
     invariant nodes.size == at and every i, node in nodes { node.path == paths[i] }
-    invariant has_right_parents(nodes)
 
     prove if path.size > 1 { nodes.any(node => node.path == path[..path.size - 1]) } by {
       prove paths.has(path[..path.size - 1])
@@ -134,37 +123,18 @@ fn prefixes_of(owners: [List<Text>]) -> List<List<Text>> {
 
   var paths = List<List<Text>>()
   for at, owner in owners {
-    invariant every done in owners[..at] { done.is_empty() or paths.has(done) }
     invariant if at > 0 {
       every depth in 1..=owners[at - 1].size { paths.has(owners[at - 1][..depth]) }
     }
 
-    invariant every path in paths {
-      path.size > 0 and owners.any(each => path.is_prefix_of(each))
-    }
-
-    invariant every path in paths { path.size == 1 or paths.has(path[..path.size - 1]) }
-
     // Skipping the parents that the last owner added keeps deep nesting from filling the memory.
     known = if at == 0 { 0 } else { owner.common_prefix(owners[at - 1]).size }
-    prove every depth in 1..=known { paths.has(owner[..depth]) } by {
-      prove owner[..depth] == owners[at - 1][..depth]
-    }
 
     for last in known..owner.size {
-      invariant every done in owners[..at] { done.is_empty() or paths.has(done) }
       invariant every depth in 1..=last { paths.has(owner[..depth]) }
-      invariant every path in paths {
-        path.size > 0 and owners.any(each => path.is_prefix_of(each))
-      }
 
-      invariant every path in paths { path.size == 1 or paths.has(path[..path.size - 1]) }
-
-      prove owner[..last + 1][..last] == owner[..last]
       paths.push(copy owner[..last + 1])
     }
-
-    prove owner[..owner.size] == owner
   }
 
   paths

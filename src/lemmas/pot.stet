@@ -30,21 +30,10 @@ proof fn rounds_down_fairly(
   claim (left - part) * whole >= amount * (weight - drawn)
 
   mul_monotonic(amount * weight, left * whole, drawn)
-  mul_monotonic(left * drawn + 1, (part + 1) * weight, whole)
-  prove ((part + 1) * whole - amount * drawn) * weight > 0
-  mul_monotonic(amount * weight, left * whole, weight - drawn)
-  mul_monotonic(part * weight, left * drawn, whole)
-  prove ((left - part) * whole - amount * (weight - drawn)) * weight >= 0
 }
 
 // Parts with the amount's sign can't cancel each other out.
 pub proof fn same_sign_sum(parts: [Int], amount: Int) {
   require every part in parts { min(amount, 0) <= part <= max(amount, 0) }
   claim parts.sum(part => magnitude(part)) == magnitude(parts.sum())
-
-  if amount < 0 {
-    sum_scaled(parts, -1, part => part, part => magnitude(part))
-  } else {
-    sum_same(parts, part => part, part => magnitude(part))
-  }
 }

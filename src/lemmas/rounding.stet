@@ -33,9 +33,7 @@ proof fn totals_are_subtrees(tallies: [Tally], amounts: [i128], parents: [Size])
   prove every node in 0..totals.size {
     totals[node] == amounts[node] + children_sum(totals, parents, node)
   } by {
-    prove adds_up(tallies, parents, node)
     children_are_summed(totals, parents, node)
-    sum_same(children(parents, node), child => tallies[child].total, child => totals[child])
   }
 
   prove every node, tally in tallies { tally.total == subtree_sum(amounts, parents, node) } by {
@@ -84,7 +82,6 @@ proof fn children_are_waiting(tallies: [Tally], parents: [Size], node: Int, fami
   claim waiting(tallies, parents, node + 1)
     == held_back(tallies, parents, node + 1, node) + unsigned_totals(family, tallies)
 
-  prove every k in 0..family.size { children(parents, node)[k] == family[k] }
   prove unsigned_totals(family, tallies)
     == children(parents, node).sum(child => unsigned_total(tallies, child))
 

@@ -32,17 +32,6 @@ spec fn is_in_runs(running: [Running], nodes: [Node]) -> Bool {
 proof fn come_in_runs(running: [Running], nodes: [Node]) {
   require can_share(running, nodes)
   claim is_in_runs(running, nodes)
-
-  prove every inner in 0..running.size {
-    every outer in 0..running.size {
-      if runs_within(running, nodes, inner, outer) {
-        outer <= inner
-          and every between in outer..inner { runs_within(running, nodes, between, outer) }
-      }
-    }
-  } by {
-    nested_come_next(nodes, running[inner].activity, running[outer].activity)
-  }
 }
 
 proof fn nearest_holds(running: [Running], nodes: [Node], inner: Int, holder: Size?) {
@@ -59,12 +48,7 @@ pub proof fn load_is_outermost(members: [Member], running: [Running], nodes: [No
   require can_share(running, nodes), are_members_for(members, running, nodes)
   claim outer_weight(members) == outermost_weight(running, nodes)
 
-  come_in_runs(running, nodes)
-  prove every at, member in members {
-    is_outermost(running, nodes, at) == (member.holder is none)
-  } by {
-    nearest_holds(running, nodes, at, member.holder)
-  }
+  prove every at, member in members { is_outermost(running, nodes, at) == (member.holder is none) }
 }
 
 spec fn holders(members: [Member]) -> [Int] { members.map(member => after(member.holder) - 1) }

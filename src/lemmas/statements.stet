@@ -16,18 +16,7 @@ proof fn passes_one_more(nodes: [Node], start: Int, next: Size) {
   claim every outer in 0..nodes.size {
     is_passed(nodes, start, nodes[next].parent, outer)
       == (outer == next or is_passed(nodes, start, next, outer))
-  } by {
-    within_by_parent(nodes, next, outer)
   }
-}
-
-// A climb can stop at an activity that an earlier share reached, since that went on to the top.
-proof fn rest_are_listed(shares: [Share], done: Int, nodes: [Node], next: Size?, outer: Int) {
-  require 0 <= done < shares.size
-  require if next is some(above) { ran_within(shares[..done], nodes, above) }
-  claim ran_within(shares[..done + 1], nodes, outer)
-    == (ran_within(shares[..done], nodes, outer)
-      or is_passed(nodes, shares[done].activity, next, outer))
 }
 
 proof fn one_more_slice(slices: [TimeSlice], at: Int, nodes: [Node], activity: Int) {
@@ -55,12 +44,6 @@ pub proof fn lines_add_up(
   claim lines.sum(line => line.own.of(charge).billionths) == borne(slices, activity, charge)
   claim lines.sum(line => line.total.of(charge).billionths)
     == borne_within(slices, nodes, activity, charge)
-
-  prove every slice in slices {
-    ran_within(slice.shares, nodes, activity)
-      or (share_of(slice.shares, activity, charge) == 0
-        and share_within(slice.shares, nodes, activity, charge) == 0)
-  }
 
   sum_of_lines(
     lines,
@@ -107,10 +90,4 @@ proof fn sum_of_lines(
   )
   prove lines.map(in_line)
     == slices_behind(slices, nodes, activity).map(at => amounts.get(at) else 0)
-  prove amounts
-    == range_list(0, slices.size).map(at => if ran_within(slices[at].shares, nodes, activity) {
-      amounts.get(at) else 0
-    } else {
-      0
-    })
 }

@@ -40,6 +40,7 @@ proof fn under_is_within(parents: [Size], nodes: [Node], inner: Int, outer: Int)
   decreases inner
   claim is_under(parents, inner + 1, outer + 1) == is_within(nodes, inner, outer)
 
+  // Both sides take the same step, from an activity to its parent.
   within_by_parent(nodes, inner, outer)
   if nodes[inner].parent is some(parent) { under_is_within(parents, nodes, parent, outer) }
 }
@@ -64,10 +65,6 @@ proof fn subtree_is_borne_within(
   }
 
   borne_by_each(slices, nodes, outer, charge)
-  prove range_list(1, amounts.size)
-      .map(node => if is_under(parents, node, outer + 1) { Int(amounts[node]) } else { 0 })
-    == range_list(0, nodes.size)
-      .map(at => if is_within(nodes, at, outer) { borne(slices, at, charge) } else { 0 })
   prove subtree_sum(amounts, parents, outer + 1)
     == range_list(1, amounts.size)
       .sum(node => if is_under(parents, node, outer + 1) { Int(amounts[node]) } else { 0 })
@@ -84,9 +81,6 @@ proof fn borne_by_each(slices: [TimeSlice], nodes: [Node], outer: Int, charge: C
     spec earlier = slices[..slices.size - 1]
     borne_by_each(earlier, nodes, outer, charge)
     share_of_each(last.shares, nodes, outer, charge)
-    prove every at in 0..nodes.size {
-      borne(slices, at, charge) == borne(earlier, at, charge) + share_of(last.shares, at, charge)
-    }
   }
 }
 
