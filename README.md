@@ -79,26 +79,60 @@ minute with 150,000 spans, about 12 running at a time, takes about a second and 
 
 ## What's proved
 
-These hold for every call that returns. The claims are on `attribute`, and in proved.stet.
+The claims are in usageshare.stet and proved.stet. They take std's own claims on trust.
 
+**The figures**
 - The activities' own costs and the idle share add up exactly to the bill, for each charge.
-- A parent's total is its own cost plus the totals of the activities that name it as `parent`.
-- An activity has a share of a slice only if it had a span at every moment of it, and a slice's usage
-  is its own time's part of its reading, to a billionth. An activity that never ran in the metered
-  time has no cost of its own.
-- Everyone who was running has a share, and a slice's shares add up to it unless it's idle.
-- The idle share and each activity's own cost are less than one unit from their slices, in each charge.
+- The activities are just the owners and their parents, sorted by path. Each one's `parent` has the
+  same path without the last name, and its `total` is its own cost plus its children's totals.
+- The idle share, and each activity's `own` and `total`, are less than one unit from the slices
+  behind them, in each charge.
+- An activity that never ran in the metered time has no cost of its own. One that had no share of
+  a peak slice has no peak charge of its own.
 - Cutting a span in two changes nothing in the report. Nor does any other way of writing the spans
   that names the same owners and gives each the same weight at every moment.
-- Only the slices marked `is_peak` have a peak charge, and the meter ran no faster in any other slice.
-- Input is refused for the reasons above, and for no other.
+
+**The slices**
+- They're in order, each is inside its reading, and each metered moment is in exactly one.
+- A slice's usage is its own time's part of its reading, to a billionth.
+- The standing charge is divided among the slices by their length.
+- A slice is marked `is_peak` just when no other has a faster reading, or one as fast with more
+  weight running, not counting nested weight. The peak charge is divided among those by their length.
+- An activity has a share of a slice only if it had a span at every moment of it. Everyone who was
+  running has one, with the weight of their spans, and the shares add up to the slice unless it's idle.
+- The outermost running activities divide a slice by weight. Each one's part is divided again, by
+  weight, among the nearest running activities inside it, and it keeps the part for any weight of
+  its own that they leave.
+
+"Divided" means that the parts add up exactly, each has the amount's sign, and none is as much as a
+billionth short of its exact proportion. One may be over, by what the others are short.
+
+**Lookups and refusals**
+- `activity` and `statement` return none just when no activity has that path.
+- A statement has one line, in order, for each slice in which the activity or anything inside it
+  ran, with that slice's times and amounts. The idle statement has one for each idle slice. The
+  figures are less than one unit from the sums of their lines, in each charge.
+- Input is refused for the reasons above, and for no other. The `Problem` names a fault that's
+  really there: the readings' first, then the charges', then the spans'.
+
+**Panics**
+- Every loop ends, and no index, sum or conversion in the package can fail. It has no call of `panic`.
+- Cutting time into slices uses a `SortedMap`, whose own code isn't proved free of panics. It has
+  one, at 2^48 entries, which is the one that `stet add` mentions. Running out of memory isn't
+  ruled out either.
+- `sum()` and `plus()` require their answer to fit, and check that at run time. It's proved that
+  `sum()` fits for each `Costs` in a report.
+
+`stet add` proves the guards again, which takes up to a minute the first time. slow/import.sh tries
+that, and isn't part of the gate.
 
 ## What's only tested
 
-Tests compare generated bills with a model that works out one second at a time. They cover that
-shares follow the weights and the nesting, that `parent` matches the path, that the slices cover each
-metered moment once, how the standing and peak charges are spread over time, which slice of the
-fastest reading is the peak, that a parent's total is within a unit of its lines, and the lookups
-and statements.
-
-Indexes and overflow are checked at run time. Tests try the largest costs, times and weights.
+- Which figure gets an odd unit or an odd billionth.
+- That time is cut only where a reading or a weight changes.
+- How a `Precise` and a `Problem` are printed.
+- That the small shortfalls stay small over a whole bill. Generated bills are compared with a model
+  in exact fractions, and each figure's lines have to match it to a millionth. Those bills have times
+  down to a microsecond, negative use, huge costs and weights, and names in any script.
+- That large input works. test/large.stet attributes a busy month and a deep stack, but sets no
+  limit on time or memory.
