@@ -139,3 +139,11 @@ test "thirds don't tie, since the last of them has the odd billionth" {
   report = attribute(Bill { readings: [reading(0, 1, 100)] }, spans)
   expect report.activities.map(activity => activity.own.usage) == [33, 33, 34]
 }
+
+test "a credit's odd unit goes to the one who would have paid it" {
+  refund = Bill { readings: [reading(0, 2, -101)] }
+  report = attribute(refund, [span("b", 0, 2), span("a", 0, 2)])
+  expect report.own("a").usage == -51 and report.own("b").usage == -50
+  expect attribute(refund, [span("a", 0, 1)]).idle.usage == -51
+  expect attribute(refund, [span("a", 0, 2), span("a/x", 0, 1)]).own("a").usage == -51
+}
