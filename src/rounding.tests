@@ -6,6 +6,14 @@ test "the largest fractions go up" {
   expect round_parts(-4, hundredths([-110, 0, -290])) == [-1, 0, -3]
 }
 
+// Quarters often tie, and do so between costs and credits too.
+test "parts with the opposite signs are rounded the opposite way" (quarters: List<i8>) {
+  parts = hundredths(quarters.map(count => Int(count) * 25))
+  total = (parts.sum() + each(0, billion - 1)).floor_div(billion)
+  expect round_parts(-total, parts.map(part => -part))
+    == round_parts(total, parts).map(whole => -whole)
+}
+
 test "a parent of many small children isn't rounded many times" {
   amounts = hundredths([0, 0, 0] + List.filled(100, 40) + List.filled(100, 60))
   parents = [Size(0), 0, 0] + List.filled(100, Size(1)) + List.filled(100, Size(2))

@@ -1,6 +1,7 @@
 // The rules in NOTES.md, and other changes to the input that should do nobody any harm.
 
-import usageshare { Bill, Charge, Costs, Span, attribute }
+import usageshare { Bill, Charge, Costs, Reading, Report, Span, attribute }
+import ./wide_worlds { wide_world }
 import ./worlds { World }
 
 test "attributed and idle amounts add up to the bill" (world: World) {
@@ -69,6 +70,30 @@ test "describing a step of a span changes no outermost total" (world: World, wei
       expect Charge.all.all(charge => (total.of(charge) - activity.total.of(charge)).abs() <= 1)
     }
   }
+}
+
+fn figures(report: Report) -> List<Int> {
+  costs = [report.idle] + report.activities.flat_map(activity => [activity.own, activity.total])
+  costs.flat_map(each => Charge.all.map(charge => each.of(charge)))
+}
+
+fn expect_refund_cancels(bill: Bill, spans: [Span]) {
+  refund = Bill {
+    readings: bill.readings.map(reading => Reading { ..reading, cost: -reading.cost }),
+    standing_charge: -bill.standing_charge,
+    peak_charge: -bill.peak_charge,
+  }
+
+  expect figures(attribute(refund, spans)) == figures(attribute(bill, spans)).map(paid => -paid)
+}
+
+test "refunding a bill gives everyone back just what they paid" (world: World) {
+  expect_refund_cancels(world.bill(), world.spans())
+}
+
+test "a refund cancels a bill with odd times, amounts and names" (seed: u64) {
+  (bill, spans) = wide_world(seed)
+  expect_refund_cancels(bill, spans)
 }
 
 test "any input at all is attributed or refused" (bill: Bill, spans: List<Span>) {
