@@ -20,11 +20,12 @@
 5. Rounding doesn't pile up on me: for each charge, my total is less than one unit from the slices
    behind it.
 6. A parent's total is its own cost plus its children's totals, so nothing is counted twice.
+7. A refund, which is the same bill with every cost's sign reversed, gives me back just what I paid.
 
 ## Other rules
 - When fractions tie for an odd unit, the idle share or a parent's own cost gets it first, and then
-  the activity whose path sorts first. They're compared in billionths, and an odd billionth goes
-  last, so three equal jobs that share 100 bear 33, 33 and 34.
+  the activity whose path sorts first, whether it's a unit of cost or of credit. They're compared in
+  billionths, and an odd billionth goes last, so three equal jobs that share 100 bear 33, 33 and 34.
 - A reading's `used` may be negative, as when power is exported, and is then a lower rate than 0.
 - Names are compared byte for byte, and may hold any characters. The same name under two parents is
   two activities.

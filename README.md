@@ -128,7 +128,8 @@ that, and isn't part of the gate.
 
 ## What's only tested
 
-- Which figure gets an odd unit or an odd billionth.
+- Which figure gets an odd unit or an odd billionth, and so that refunding a bill gives everyone back
+  just what they paid.
 - That time is cut only where a reading or a weight changes.
 - How a `Precise` and a `Problem` are printed.
 - That the small shortfalls stay small over a whole bill. Generated bills are compared with a model

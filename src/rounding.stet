@@ -11,7 +11,8 @@ pub spec fn is_rounded(whole: Int, billionths: Int) -> Bool {
 }
 
 // Rounds each part up or down so that they come to `total`, which has to be their sum rounded up or
-// down. Those with the largest fractions go up, and the earlier of two that tie.
+// down. Those with the largest fractions go up. Of two that tie, the earlier goes away from zero,
+// so credits are rounded just as the same costs would be.
 fn round_parts(total: i128, parts: [i128]) -> List<i128> {
   proved require is_rounded(total, parts.sum())
   proved require every part in parts { magnitude(part) <= most_cost }
@@ -21,7 +22,7 @@ fn round_parts(total: i128, parts: [i128]) -> List<i128> {
   var wholes = parts.map(part => part.floor_div(billion))
   fractions = parts.map(part => Int(part.floor_mod(billion)))
   proof sum_bounds(parts, part => part, -most_cost, most_cost)
-  raised = largest(fractions, Int(shortfall(total, wholes)))
+  raised = largest(fractions, parts, Int(shortfall(total, wholes)))
   for done, at in raised {
     invariant wholes.size == parts.size and wholes.sum() + raised.size - done == total
     invariant every i, whole in wholes { is_rounded(whole, parts[i]) }
@@ -48,9 +49,10 @@ fn shortfall(total: i128, wholes: [i128]) -> i128 {
   left
 }
 
-// Returns the positions of the largest fractions. If they add up to more than `count - 1` units,
-// then at least `count` of them aren't 0, so an amount that's already whole is never rounded up.
-fn largest(fractions: [Int], count: Int) -> List<Size> {
+// Returns the positions of the parts' largest fractions. If they add up to more than `count - 1`
+// units, then at least `count` of them aren't 0, so a part that's whole is never rounded up.
+fn largest(fractions: [Int], parts: [i128], count: Int) -> List<Size> {
+  proved require fractions.size == parts.size
   proved require every fraction in fractions { 0 <= fraction < billion }
   proved require is_rounded(count, fractions.sum())
   claim result.size == count
@@ -61,7 +63,9 @@ fn largest(fractions: [Int], count: Int) -> List<Size> {
 
   var order = List.filled_by(fractions.size, at => Size(at))
   prove order.sum(at => fractions[at]) == fractions.sum()
-  order.sort_by_int(at => -fractions[at])
+
+  // Going up takes a credit toward zero, so in a tie the credits come last, and in reverse.
+  order.sort_by(at => (-fractions[at], if parts[at] < 0 { parts.size - at } else { 0 }))
   prove if count > 0 { fractions[order[count - 1]] > 0 } by {
     if count > 0 and fractions[order[count - 1]] <= 0 {
       sum_bounds(order[..count - 1], at => fractions[at], 0, billion)
