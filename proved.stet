@@ -3,7 +3,7 @@
 import ./src/bill { are_valid_spans, weight_at }
 import ./src/rounding { is_rounded }
 import ./src/rules { has_only_those_running }
-import ./src/slices { borne, has_peak_in_place, share_of }
+import ./src/slices { borne, has_peak_in_place, running_of, share_of }
 import ./src/statements { lines_add_up }
 import ./src/totals { nodes_of }
 import ./src/timeline { changes_of, reduced_changes_are_unique, weight_after }
@@ -63,12 +63,15 @@ pub proof fn only_history_matters(bill: Bill, a: [Span], b: [Span]) {
   }
 }
 
+// The span has some weight, for some of the reading's time.
+pub spec fn runs_in(span: Span, reading: Reading) -> Bool {
+  span.weight > 0 and max(span.start, reading.start) < min(span.end, reading.end)
+}
+
 // An activity that never ran in the metered time isn't charged at all, even by rounding.
 pub proof fn the_absent_pay_nothing(bill: Bill, spans: [Span], owner: List<Text>, charge: Charge) {
   require every span in spans {
-    every reading in bill.readings {
-      span.owner != owner or span.end <= reading.start or reading.end <= span.start
-    }
+    every reading in bill.readings { span.owner != owner or not runs_in(span, reading) }
   }
 
   claim if attribute(bill, spans) returns report {
@@ -80,6 +83,7 @@ pub proof fn the_absent_pay_nothing(bill: Bill, spans: [Span], owner: List<Text>
       if activity.path == owner { activity.own.of(charge) == 0 }
     } by {
       prove every slice in report.slices { share_of(slice.shares, at, charge) == 0 } by {
+        prove every i, share in slice.shares { share.weight == running_of(slice.shares)[i].weight }
         has_no_share(slice, bill.readings[slice.reading], report.activities, at, spans)
       }
     }
@@ -95,11 +99,14 @@ proof fn has_no_share(
 ) {
   require 0 <= at < activities.size, reading.start <= slice.start < slice.end <= reading.end
   require has_only_those_running(slice, activities, spans)
+  require every share in slice.shares { share.weight > 0 }
   require every span in spans {
-    span.owner != activities[at].path or span.end <= reading.start or reading.end <= span.start
+    span.owner != activities[at].path or not runs_in(span, reading)
   }
 
   claim every share in slice.shares { share.activity != at }
+
+  prove weight_at(spans, activities[at].path, slice.start) <= 0
 }
 
 // An activity that wasn't running at the busiest moment pays none of the peak charge, even by
