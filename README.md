@@ -82,7 +82,8 @@ minute with 150,000 spans, about 12 running at a time, takes about a second and 
 The claims are in usageshare.stet and proved.stet. They take std's own claims on trust.
 
 **The figures**
-- The activities' own costs and the idle share add up exactly to the bill, for each charge.
+- The activities' own costs and the idle share add up exactly to the bill, for each charge. So do the
+  slices.
 - The activities are just the owners and their parents, sorted by path. Each one's `parent` has the
   same path without the last name, and its `total` is its own cost plus its children's totals.
 - The idle share, and each activity's `own` and `total`, are less than one unit from the slices

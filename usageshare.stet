@@ -83,6 +83,13 @@ pub fn attribute(bill: Bill, spans: [Span]) -> Report fails Problem {
     }
   }
 
+  // So do the slices, to the billionth.
+  claim if succeeds {
+    every charge: Charge {
+      slicing.sliced(result.slices, charge) == result.metered.of(charge) * amounts.billion
+    }
+  }
+
   // Any figure's three charges can be added together without overflow.
   claim if succeeds {
     amounts.can_sum(result.metered)
