@@ -67,15 +67,18 @@ demo/main.stet prints a fuller table, and one activity's slices. Build it with
   `build` would bear. Children that outweigh their parent divide all of its share, and no more. A
   parent that isn't running is passed over, so `["team", "job"]` needs no span for `["team"]`.
 - **Rounding.** Costs are whole numbers of a unit that you choose. Slices are kept in billionths of
-  it, and the totals are rounded once, with the odd units going to the largest fractions. So a
-  total may differ from the sum of its lines, by less than one unit in each of the three charges.
+  it, and the totals are rounded once, from the outermost inward. At each level, the odd units go to
+  the largest fractions. So a total may differ from the sum of its lines, by less than one unit in
+  each of the three charges.
 
 `attribute` fails with a `Problem` if readings overlap or take no time, if a span has no owner, ends
 before it starts or has a negative weight, if there's a charge but no reading, or if the costs,
 ignoring their signs, add up to more than an Int holds.
 
 The report keeps about 100 bytes for each running activity in each slice. A month of readings by the
-minute with 150,000 spans, about 12 running at a time, takes about a second and 400 MB.
+minute with 150,000 spans, about 12 running at a time, takes about a second and 400 MB. That grows
+with the square of how many overlap: 8,000 jobs that start together and end one by one take 3.4 GB.
+Time grows with the cube of the nesting: a stack of 1,000 calls takes a second, and 2,000 take 14.
 
 ## What's proved
 
@@ -135,6 +138,7 @@ that, and isn't part of the gate.
 - How a `Precise` and a `Problem` are printed.
 - That the small shortfalls stay small over a whole bill. Generated bills are compared with a model
   in exact fractions, and each figure's lines have to match it to a millionth. Those bills have times
-  down to a microsecond, negative use, huge costs and weights, and names in any script.
+  down to a microsecond, negative use, huge costs and weights, and names in any script. But they're
+  small. Each share can add a billionth, so a bill with 43 million has been off by 0.04 of a unit.
 - That large input works. test/large.stet attributes a busy month and a deep stack, but sets no
   limit on time or memory.
