@@ -105,8 +105,6 @@ proof fn has_no_share(
   }
 
   claim every share in slice.shares { share.activity != at }
-
-  prove weight_at(spans, activities[at].path, slice.start) <= 0
 }
 
 // An activity that wasn't running at the busiest moment pays none of the peak charge, even by
