@@ -1,32 +1,16 @@
 # Notes
 
 ## Open questions about the spec
-- **What is "the busiest moment"?** A meter only gives an average for each interval. We take the
-  reading with the highest rate of use, and within it the slice with the most weight running. A
-  job that ran in that reading, but not in that slice, bears none of the peak charge. So two jobs of
-  weight 5 that overlap for a microsecond bear it all, and one of weight 8 that ran for half of the
-  reading bears none. The alternative is to share it over the whole reading.
-- **Does a nested span add to its parent's weight, or take from it?** We take from it, so a job
-  doesn't pay more for describing its steps, apart from rounding (below). But then a parent's weight
-  caps its children's. Beside a job of weight 1, one of weight 8 bears 800 of 900, and only 450 once
-  its team has a span with the default weight. The alternative is to let the children's weight count
-  where it's the larger.
-- **Who bears the standing charge for idle time?** We leave it in the idle share, as a figure of
-  its own, and don't pass it on to the activities.
-- **Is a boundary where nothing changes a boundary?** We don't cut time where one span ends and
-  the next carries on with the same owner and weight, since rounding could then change a total.
-- **Are billionths exact enough?** We take them to be, since exact fractions can grow without limit.
-  It shows in two ways:
-  - A new boundary can tip a tie. Two equal jobs that share 101 bear 51 and 50, but 50 and 51 if the
-    second describes its middle third as a step.
-  - The billionths that others are short go to the last path, and pile up over millions of shares.
-    Over a month by the minute at a cost of 1 each, beside 1,000 jobs of weight 1, a job of weight
-    41,683,035 bears 43,200 where its exact share is 43,198.96.
-- **How many activities may run at once, and how deeply may they nest?** We set no limit, and keep
-  every share of every slice, so a large enough input runs out of memory. README.md has the sizes.
-  The alternative is to work out a slice's shares only when they're asked for.
+- **May the machine be given beside the bill, and not in it?** Programs that give no machine must
+  compile unchanged. A new case of `Problem` would break any that matches on every case, and a new
+  field of `Bill` or `TimeSlice` any that takes one apart in full. So a bill is given its machine by
+  a second call, `attribute_on(machine, bill, spans)`, a bad machine is a `MachineProblem`, and a
+  slice's idle part is a method. The alternative is a `machine` field and three more cases of
+  `Problem`, which is tidier but breaks those programs.
 
 ## Rules that must always hold
+Rules 1 to 7 hold with a machine and without.
+
 1. Nothing is lost or made up: what the activities bear and the idle share add up exactly to the
    metered total, for usage, the standing charge and the peak charge alike.
 2. I bear no usage cost for time outside my spans.
@@ -36,8 +20,25 @@
    behind it.
 6. A parent's total is its own cost plus its children's totals, so nothing is counted twice.
 7. A refund, which is the same bill with every cost's sign reversed, gives me back just what I paid.
+8. With a machine, in a reading with positive use, I never bear more usage than my weight's part of
+   the full draw would cost while I ran, at that reading's price, apart from rounding. That holds
+   whoever else runs or doesn't. Where the price is negative, it limits my credit in the same way.
+9. Without a machine, every figure is as it was before there were machines, and a program that gives
+   none compiles unchanged.
 
 ## Other rules
+- The peak charge falls on the busiest slice, however short, and not on its whole reading. Two jobs
+  of weight 5 that overlap for a microsecond bear it all, and one of weight 8 that ran for half of
+  the reading bears none. Weight beyond a machine's capacity counts toward which slice that is.
+- A parent's weight caps its children's. Beside a job of weight 1, one of weight 8 bears 800 of 900,
+  and only 450 once its team has a span with the default weight.
+- Idle time's standing charge stays in the idle share, and isn't passed on to the activities.
+- Time is cut only at a change, so not where one span ends and the next carries on with the same
+  owner and weight.
+- With a machine, what those running bear together is rounded toward zero, to a billionth, and the
+  idle part has the rest. A full slice has no idle part at all, unless some use is unexplained.
+- The unexplained cost is rounded to the nearest unit, with a half going away from zero. Unexplained
+  credits count against it.
 - When fractions tie for an odd unit, the idle share or a parent's own cost gets it first, and then
   the activity whose path sorts first, whether it's a unit of cost or of credit. They're compared in
   billionths, and an odd billionth goes last, so three equal jobs that share 100 bear 33, 33 and 34.
@@ -48,4 +49,14 @@
   cost of its own.
 - If nothing was running in the reading with the highest rate, the peak charge is idle.
 - If the input has several faults, one is reported: the readings' first, then the charges', then the
-  spans'.
+  machine's, then the spans'. A machine is checked even if there are no readings.
+
+### Limits
+- Amounts are kept in billionths, and not as exact fractions. It shows in two ways:
+  - A new boundary can tip a tie. Two equal jobs that share 101 bear 51 and 50, but 50 and 51 if the
+    second describes its middle third as a step.
+  - The billionths that others are short go to the last path, and pile up over millions of shares.
+    Over a month by the minute at a cost of 1 each, beside 1,000 jobs of weight 1, a job of weight
+    41,683,035 bears 43,200 where its exact share is 43,198.96.
+- Nothing limits how many activities run at once, or how deeply they nest. Every share of every
+  slice is kept, so a large enough input runs out of memory. README.md has the sizes.
