@@ -35,7 +35,49 @@ pub data TimeSlice {
   shares: List<Share>,
 }
 
+// Says whether nobody was running.
 pub fn TimeSlice.is_idle(self) -> Bool { @shares.is_empty() }
+
+// Returns the part that nobody bears, which with the shares adds up to the costs. It has to fit in
+// an i128, as a report's always does.
+pub fn TimeSlice.idle(self) -> PreciseCosts {
+  require unshared(self, :usage) is not none
+  require unshared(self, :standing) is not none
+  require unshared(self, :peak) is not none
+  claim every charge: Charge { result.of(charge).billionths == idle_of(self, charge) }
+
+  from_billionths(
+    unshared(self, :usage) else never,
+    unshared(self, :standing) else never,
+    unshared(self, :peak) else never,
+  )
+}
+
+// Returns what the shares leave of one charge, or none if that overflows.
+pub fn unshared(slice: TimeSlice, charge: Charge) -> i128? {
+  claim if result is some(left) { left == idle_of(slice, charge) }
+  claim if is_in_bounds(slice, charge) { result is not none }
+
+  var left = slice.costs.of(charge).billionths
+  for at, share in slice.shares {
+    invariant left == slice.costs.of(charge).billionths - shared(slice.shares[..at], charge)
+    invariant magnitude(shared(slice.shares[..at], charge))
+      <= unsigned_shares(slice.shares[..at], charge)
+
+    left = try left.checked_sub(share.costs.of(charge).billionths)
+  }
+
+  left
+}
+
+// What those running bear together, and what they leave, in billionths.
+pub spec fn shared(shares: [Share], charge: Charge) -> Int {
+  shares.sum(share => share.costs.of(charge).billionths)
+}
+
+pub spec fn idle_of(slice: TimeSlice, charge: Charge) -> Int {
+  slice.costs.of(charge).billionths - shared(slice.shares, charge)
+}
 
 // The shares add up to the costs, unless nobody was running.
 pub spec fn is_shared_out(costs: PreciseCosts, shares: [Share]) -> Bool {
@@ -57,25 +99,29 @@ pub spec fn unsigned_shares(shares: [Share], charge: Charge) -> Int {
   shares.sum(share => magnitude(share.costs.of(charge).billionths))
 }
 
-// No share is swollen by another of the opposite sign.
-pub spec fn has_no_offsets(costs: PreciseCosts, shares: [Share]) -> Bool {
+// No share is swollen by another of the opposite sign, or by an idle part of the opposite sign.
+pub spec fn has_no_offsets(slice: TimeSlice) -> Bool {
   every charge: Charge {
-    unsigned_shares(shares, charge) <= magnitude(costs.of(charge).billionths)
+    unsigned_shares(slice.shares, charge) + magnitude(idle_of(slice, charge))
+      <= magnitude(slice.costs.of(charge).billionths)
   }
 }
 
-// Each slice is shared out among these activities, and isn't swollen by it.
+// Each slice is shared among these activities and the idle share, and isn't swollen by it.
 pub spec fn are_shared_among(slices: [TimeSlice], activity_count: Int) -> Bool {
   every slice in slices {
-    is_shared_out(slice.costs, slice.shares)
-      and has_no_offsets(slice.costs, slice.shares)
-      and every share in slice.shares { share.activity < activity_count }
+    has_no_offsets(slice) and every share in slice.shares { share.activity < activity_count }
   }
+}
+
+pub spec fn is_in_bounds(slice: TimeSlice, charge: Charge) -> Bool {
+  magnitude(slice.costs.of(charge).billionths) <= most_cost
+    and unsigned_shares(slice.shares, charge) <= most_cost
 }
 
 pub spec fn can_add_shares(slices: [TimeSlice]) -> Bool {
   every slice in slices {
-    every charge: Charge { unsigned_shares(slice.shares, charge) <= most_cost }
+    every charge: Charge { is_in_bounds(slice, charge) }
   }
 }
 
@@ -106,7 +152,7 @@ pub spec fn borne_within(slices: [TimeSlice], nodes: [Node], activity: Int, char
 }
 
 pub spec fn left_idle(slices: [TimeSlice], charge: Charge) -> Int {
-  slices.sum(slice => if slice.shares.is_empty() { slice.costs.of(charge).billionths } else { 0 })
+  slices.sum(slice => idle_of(slice, charge))
 }
 
 // Who has these shares, and with what weight.
@@ -208,6 +254,7 @@ pub fn slices_of(pieces: [Piece], bill: Bill, nodes: [Node]) -> List<TimeSlice> 
   claim pieces.is_empty() or sliced(result, :standing) == bill.standing_charge * billion
   claim pieces.is_empty() or sliced(result, :peak) == bill.peak_charge * billion
   claim are_shared_among(result, nodes.size)
+  claim every slice in result { is_shared_out(slice.costs, slice.shares) }
   claim every slice in result { can_share(running_of(slice.shares), nodes) }
   claim unsigned(result, :usage) == pieces.sum(piece => magnitude(piece.usage))
   claim unsigned(result, :standing) <= magnitude(bill.standing_charge) * billion
@@ -259,7 +306,11 @@ fn shares_of(costs: PreciseCosts, running: [Running], nodes: [Node]) -> List<Sha
   proved require every charge: Charge { costs.of(charge).billionths > i128.min_value() }
   claim is_shared_out(costs, result) and is_for(result, running)
   claim every share in result { share.activity < nodes.size }
-  claim follows_weights(costs, result, nodes) and has_no_offsets(costs, result)
+  claim follows_weights(costs, result, nodes)
+  claim every charge: Charge {
+    unsigned_shares(result, charge) <= magnitude(costs.of(charge).billionths)
+  }
+
   claim if costs.peak.billionths == 0 {
     every share in result { share.costs.peak.billionths == 0 }
   }

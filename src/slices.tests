@@ -1,7 +1,7 @@
 import ./amounts { Charge }
 import ./bill { Span, in_time_order }
 import ./cutting { cut }
-import ./helpers { reading, span }
+import ./helpers { reading, second, span }
 import ./timeline { changes_of }
 import ./tree { owners_of, tree_of }
 
@@ -36,4 +36,18 @@ test "slices that tie for the peak share it by their length" {
 test "a peak when nobody was running is idle" {
   bill = Bill { readings: [reading(0, 10, 1), reading(10, 20, 2)], peak_charge: 100 }
   expect divided(bill, [span("a", 0, 10)], :peak) == ["0 [0]", "100 []"]
+}
+
+test "a slice's idle part is what its shares leave" {
+  slice = TimeSlice {
+    start: second(0),
+    end: second(1),
+    reading: 0,
+    is_peak: true,
+    costs: from_billionths(10, -20, 30),
+    shares: List.filled(2, Share { activity: 0, weight: 1, costs: from_billionths(1, -4, 15) }),
+  }
+
+  expect slice.idle() == from_billionths(8, -12, 0)
+  expect TimeSlice { ..slice, shares: [] }.idle() == slice.costs
 }

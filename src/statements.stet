@@ -5,8 +5,8 @@ part lemmas/statements
 import ./amounts { Charge, PreciseCosts, magnitude, most_cost }
 import ./nesting { can_share }
 import ./slices {
-  Share, TimeSlice, borne, borne_within, left_idle, running_of, unsigned_shares, share_of,
-  share_within,
+  Share, TimeSlice, borne, borne_within, can_add_shares, idle_of, left_idle, running_of,
+  unsigned_shares, share_of, share_within,
 }
 import ./tree { Node, is_well_formed, is_within, within_by_parent }
 
@@ -47,16 +47,21 @@ pub spec fn is_statement(lines: [Line], slices: [TimeSlice], nodes: [Node], acti
     and every line in lines { is_line_for(line, slices, nodes, activity) }
 }
 
-// There's one line for each slice that nobody has a share of, with its times and all of its costs.
+// Nobody ran in the slice, or its idle part isn't zero.
+pub spec fn is_behind_idle(slice: TimeSlice) -> Bool {
+  slice.shares.is_empty() or any charge: Charge { idle_of(slice, charge) != 0 }
+}
+
+// There's one line for each such slice, with its times and its idle part.
 pub spec fn is_idle_statement(lines: [Line], slices: [TimeSlice]) -> Bool {
   lines.map(line => Int(line.slice))
-      == range_list(0, slices.size).filter(at => slices[at].shares.is_empty())
+      == range_list(0, slices.size).filter(at => is_behind_idle(slices[at]))
     and every line in lines {
       slices.get(line.slice) is some(slice)
         and line.start == slice.start
         and line.end == slice.end
-        and line.own == slice.costs
-        and line.total == slice.costs
+        and line.total == line.own
+        and every charge: Charge { line.own.of(charge).billionths == idle_of(slice, charge) }
     }
 }
 
@@ -204,6 +209,7 @@ pub fn activity_line(
 }
 
 pub fn idle_lines(slices: [TimeSlice]) -> List<Line> {
+  proved require can_add_shares(slices)
   claim is_idle_statement(result, slices)
   claim every charge: Charge {
     result.sum(line => line.own.of(charge).billionths) == left_idle(slices, charge)
@@ -211,14 +217,9 @@ pub fn idle_lines(slices: [TimeSlice]) -> List<Line> {
 
   var lines = List<Line>()
   for at, slice in slices {
-    if not slice.is_idle() { continue }
-    lines.push(Line {
-      slice: at,
-      start: slice.start,
-      end: slice.end,
-      own: slice.costs,
-      total: slice.costs,
-    })
+    idle = slice.idle()
+    if not slice.is_idle() and idle == PreciseCosts {} { continue }
+    lines.push(Line { slice: at, start: slice.start, end: slice.end, own: idle, total: idle })
   }
 
   lines

@@ -8,7 +8,7 @@ import ./rounding {
 }
 import ./slices {
   Share, TimeSlice, are_shared_among, borne, borne_within, has_no_offsets, unsigned,
-  unsigned_shares, share_within, is_shared_out, left_idle, share_of, sliced,
+  unsigned_shares, share_within, left_idle, share_of, sliced, unshared,
 }
 import ./subtrees { is_under, subtree_sum }
 import ./tree { Node, has_right_parents, is_well_formed, is_within, within_by_parent }
@@ -167,7 +167,7 @@ fn amounts_of(slices: [TimeSlice], charge: Charge, activity_count: Size) -> List
 
     prove unsigned_sum(amounts) + magnitude(slice.costs.of(charge).billionths) <= most_cost
     prove magnitude(amounts[root]) <= unsigned_sum(amounts)
-    if slice.is_idle() { amounts[root] += slice.costs.of(charge).billionths }
+    amounts[root] += (unshared(slice, charge) else never)
     add_shares(edit amounts, slice.shares, charge)
   }
 

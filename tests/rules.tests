@@ -1,6 +1,6 @@
 // The rules in NOTES.md, and other changes to the input that should do nobody any harm.
 
-import usageshare { Bill, Charge, Costs, Reading, Report, Span, attribute }
+import usageshare { Bill, Charge, Costs, PreciseCosts, Reading, Report, Span, attribute }
 import ./wide_worlds { wide_world }
 import ./worlds { World }
 
@@ -19,6 +19,12 @@ test "attributed and idle amounts add up to the bill" (world: World) {
       below = children.sum(child => child.total.of(charge))
       expect parent.total.of(charge) == parent.own.of(charge) + below
     }
+  }
+}
+
+test "without a machine, a slice is idle only if nobody ran, and then wholly" (world: World) {
+  for slice in attribute(world.bill(), world.spans()).slices {
+    expect slice.idle() == if slice.shares.is_empty() { slice.costs } else { PreciseCosts {} }
   }
 }
 
