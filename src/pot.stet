@@ -93,3 +93,21 @@ pub fn spread(amount: i128, weights: [i128]) -> List<i128> {
   proof same_sign_sum(parts, amount)
   parts
 }
+
+// Returns a part of the amount for each weight, as the differences between running totals. Unlike
+// `spread`, this doesn't leave all the fractions to the last, so each part is within 1 either way.
+pub fn accrue(amount: i128, weights: [i128]) -> List<i128> {
+  proved require amount > i128.min_value()
+  proved require weights.all(weight => weight >= 0) and weights.sum() <= i128.max_value()
+
+  whole = weights.sum()
+  var parts = List<i128>(), weight_so_far = i128(0), so_far = i128(0)
+  for weight in weights {
+    weight_so_far += weight
+    next = if weight == 0 { so_far } else { proportion(amount, weight_so_far, whole) }
+    parts.push(next - so_far)
+    so_far = next
+  }
+
+  parts
+}

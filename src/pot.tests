@@ -19,3 +19,11 @@ test "the parts add up, and each is close to its proportion" (amount: Int, other
     expect (part - i128(amount) * weights[i] / weights.sum()).abs() <= weights.size
   }
 }
+
+test accrue {
+  100, [1, 3]       => [25, 75]
+  10, [1, 1, 1, 1]  => [2, 3, 2, 3]
+  -10, [1, 1, 1, 1] => [-2, -3, -2, -3]
+  7, [0, 2, 0]      => [0, 7, 0]
+  0, [0, 0]         => [0, 0]
+}

@@ -1,0 +1,75 @@
+// Divides one reading's cost between those who held the machine and the idle share.
+//
+// A slice's fill is the weight that it holds over the capacity. To keep to whole numbers, fills and
+// busy times are multiplied by the capacity here.
+
+import ./amounts { to_billionths }
+import ./bill { Reading }
+import ./machine { Machine, is_valid_machine }
+import ./pot { accrue, proportion }
+
+const micros_in_hour = 3_600_000_000
+
+// Some of a reading's time, and how much of the capacity was held all through it.
+pub data Stretch { micros: Int, held: Int }
+
+// A cost in three parts: what those running bear, the resting cost of the capacity that nobody
+// held, and what's unexplained. The last two are idle.
+pub data Split { borne: i128, spare: i128, unexplained: i128 }
+
+// The stretches make up the reading, and none holds more than there is.
+pub spec fn make_up(stretches: [Stretch], reading: Reading, machine: Machine) -> Bool {
+  reading.start < reading.end
+    and stretches.sum(each => each.micros) == reading.end.micros() - reading.start.micros()
+    and every each in stretches { each.micros > 0 and 0 <= each.held <= machine.capacity }
+}
+
+// Returns each stretch's part of the reading's cost, in billionths.
+pub fn apportion(reading: Reading, stretches: [Stretch], machine: Machine) -> List<Split> {
+  proved require is_valid_machine(machine) and make_up(stretches, reading, machine)
+
+  lengths = stretches.map(each => i128(each.micros))
+  busy = stretches.map(each => i128(each.micros) * each.held)
+  free = stretches.map(each => i128(each.micros) * (machine.capacity - each.held))
+  cost = split_cost(reading, busy.sum(), machine)
+
+  // Those running bear resting cost by length times fill, just as they do working cost.
+  borne = accrue(cost.borne, busy)
+  spare = accrue(cost.spare, free)
+  unexplained = accrue(cost.unexplained, lengths)
+  List.filled_by(stretches.size, at => {
+    Split { borne: borne[at], spare: spare[at], unexplained: unexplained[at] }
+  })
+}
+
+// Rounding running totals, and not each part, means that a part which should be 0 gets no odd
+// billionth. One would put a slice on the idle statement, or charge a slice in which nobody ran.
+fn split_cost(reading: Reading, busy: i128, machine: Machine) -> Split {
+  proved require is_valid_machine(machine) and reading.start < reading.end
+  proved require 0 <= busy <= reading.micros() * machine.capacity
+
+  use = split_use(reading, busy, machine)
+  whole = use.borne + use.spare + use.unexplained
+  cost = to_billionths(reading.cost)
+  borne = proportion(cost, use.borne, whole)
+  explained = proportion(cost, use.borne + use.spare, whole)
+  Split { borne, spare: explained - borne, unexplained: cost - explained }
+}
+
+// Returns three numbers that are in the same proportions as the parts of the reading's use.
+fn split_use(reading: Reading, busy: i128, machine: Machine) -> Split {
+  proved require is_valid_machine(machine) and reading.start < reading.end
+  proved require 0 <= busy <= reading.micros() * machine.capacity
+
+  free = i128(reading.micros()) * machine.capacity - busy
+  used = i128(reading.used) * micros_in_hour
+  is_all_resting = used <= i128(machine.resting_draw) * reading.micros()
+  if is_all_resting { return Split { borne: busy, spare: free, unexplained: 0 } }
+
+  // What's free uses the resting draw, and what's held uses the rest, up to the full draw. A limit
+  // that's too large for an i128 is more than was used.
+  spare = free * machine.resting_draw
+  rest = used * machine.capacity - spare
+  borne = if busy.checked_mul(machine.full_draw) is some(most) { min(rest, most) } else { rest }
+  Split { borne, spare, unexplained: rest - borne }
+}
