@@ -3,6 +3,8 @@
 //     report = attribute(Bill { readings, standing_charge: 50, peak_charge: 200 }, spans)
 //     for activity in report.activities { Console.print("{activity.path}: {activity.own.sum()}") }
 //     Console.print("idle: {report.idle.sum()}")
+//
+// To charge only for the part of the machine that was held, call `attribute_on` with a Machine.
 
 pub module
 
@@ -12,7 +14,8 @@ must terminate
 
 import ./src/amounts
 import ./src/bill as input
-import ./src/cutting { cut, is_part_of }
+import ./src/cutting { cut, is_part_of, unexplained_in }
+import ./src/machine as machines
 import ./src/nesting { can_share }
 import ./src/rounding { is_rounded }
 import ./src/rules
@@ -28,6 +31,8 @@ pub type Bill = input.Bill
 pub type Reading = input.Reading
 pub type Span = input.Span
 pub type Problem = input.Problem
+pub type Machine = machines.Machine
+pub type MachineProblem = machines.MachineProblem
 
 pub type Charge = amounts.Charge
 pub type Costs = amounts.Costs
@@ -42,8 +47,11 @@ pub type Line = statements.Line
 pub type Report {
   // The whole bill.
   pub readonly metered: Costs,
-  // What fell in the time when nothing was running.
+  // What fell in the time when nothing was running, or on the part of a machine that nobody held.
   pub readonly idle: Costs,
+  // How much of the idle usage a machine's draws don't explain, to within a unit. Without one,
+  // it's 0.
+  pub readonly unexplained: Int,
   // Every owner and parent, sorted by path, so that each comes just before those nested in it.
   pub readonly activities: List<Activity>,
   // All of the metered time, in order.
@@ -68,6 +76,30 @@ pub fn attribute(bill: Bill, spans: [Span]) -> Report fails Problem {
       and input.are_valid_spans(spans))
 
   claim if fails problem { input.is_first_fault(problem, bill, spans) }
+
+  // So all that `attribute_on` claims holds here too.
+  claim if succeeds { result == attribute_on(none, bill, spans) }
+
+  attribute_on(none, bill, spans) catch MachineProblem(_) { never }
+}
+
+// Divides a machine's bill. Those running bear the cost of the part of it that they held, and the
+// rest is idle. With no machine, they bear all of it, as in `attribute`.
+pub fn attribute_on(machine: Machine?, bill: Bill, spans: [Span]) -> Report
+    fails Problem | MachineProblem {
+  // Only bad input is refused.
+  spec has_good_bill = input.are_valid_readings(bill.readings) and input.has_valid_charges(bill)
+  spec has_good_machine = if machine is some(given) { machines.is_valid_machine(given) }
+  claim succeeds == (has_good_bill and has_good_machine and input.are_valid_spans(spans))
+
+  // The machine's faults come after the bill's, and before the spans'.
+  claim if fails Problem(problem) {
+    input.is_first_fault(problem, bill, spans) and (has_good_machine or not has_good_bill)
+  }
+
+  claim if fails MachineProblem(problem) {
+    has_good_bill and machine is some(given) and machines.is_first_fault_of(problem, given)
+  }
 
   // The attributed and idle amounts add up exactly to the bill, for each charge.
   claim if succeeds {
@@ -131,11 +163,13 @@ pub fn attribute(bill: Bill, spans: [Span]) -> Report fails Problem {
     }
   }
 
-  // Each slice is shared out in full, among exactly those who were running.
-  claim if succeeds {
-    every slice in result.slices { slicing.is_shared_out(slice.costs, slice.shares) }
+  // Without a machine, each slice is shared out in full, and nothing is unexplained.
+  claim if succeeds and machine is none {
+    result.unexplained == 0
+      and every slice in result.slices { slicing.is_shared_out(slice.costs, slice.shares) }
   }
 
+  // The shares go to exactly those who were running.
   claim if succeeds {
     every slice in result.slices {
       rules.has_only_those_running(slice, result.activities, spans)
@@ -146,15 +180,15 @@ pub fn attribute(bill: Bill, spans: [Span]) -> Report fails Problem {
   // The shares follow the weights, and a nested activity takes its weight out of its parent's.
   claim if succeeds {
     every slice in result.slices {
-      slicing.follows_weights(slice.costs, slice.shares, nodes_of(result.activities))
+      slicing.follows_weights(slice.shares, nodes_of(result.activities))
     }
   }
 
   // Each metered moment is in exactly one slice, and the slices are in order.
   claim if succeeds { rules.cover_once(result.slices, bill.readings) }
 
-  // A slice only has the usage for its own time.
-  claim if succeeds {
+  // Without a machine, a slice only has the usage for its own time.
+  claim if succeeds and machine is none {
     every slice in result.slices {
       bill.readings.get(slice.reading) is some(reading)
         and is_part_of(reading, slice.start, slice.end, slice.costs.usage.billionths)
@@ -175,16 +209,17 @@ pub fn attribute(bill: Bill, spans: [Span]) -> Report fails Problem {
 
   readings = input.in_time_order(bill.readings)
   input.check_charges(bill)
+  if machine is some(given) { machines.check_machine(given) }
   input.check_spans(spans)
 
   nodes = tree_of(owners_of(spans))
   changes = changes_of(spans, nodes)
-  pieces = cut(readings, changes)
+  pieces = cut(readings, changes, nodes, machine)
   prove every piece in pieces { can_share(piece.running, nodes) } by {
     rules.running_can_share(piece, changes, nodes, spans)
   }
 
-  slices = slicing.slices_of(pieces, bill, nodes)
+  slices = slicing.slices_of(pieces, bill, nodes, machine)
 
   // The limit on the bill is what keeps every later sum in range.
   prove slicing.unsigned(slices, :usage)
@@ -196,7 +231,14 @@ pub fn attribute(bill: Bill, spans: [Span]) -> Report fails Problem {
   summing.Totals { metered, idle, activities } = summing.totals_of(slices, nodes)
   slices_by_activity = statements.index_slices(slices, nodes)
   proof rules.all_follow_spans(slices, pieces, changes, nodes, activities, spans)
-  Report { metered, idle, activities, slices, slices_by_activity }
+  Report {
+    metered,
+    idle,
+    unexplained: unexplained_in(pieces),
+    activities,
+    slices,
+    slices_by_activity,
+  }
 }
 
 // Returns the activity or parent with this path, or none if no span named it.
@@ -233,7 +275,8 @@ pub fn Report.statement(self, path: [Text]) -> List<Line>? {
   })
 }
 
-// Returns the slices behind the idle share, in order.
+// Returns the slices behind the idle share, in order. They're those in which nobody ran, and any
+// other whose idle part isn't zero.
 pub fn Report.idle_statement(self) -> List<Line> {
   claim never panics
   claim statements.is_idle_statement(result, @slices)

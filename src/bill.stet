@@ -6,7 +6,8 @@ import ./amounts { magnitude }
 pub data Reading {
   start: Moment,
   end: Moment,
-  // How much was used, in any unit, such as watt-hours. It only decides where the peak is.
+  // How much was used, in any unit, such as watt-hours. It decides where the peak is, and
+  // how much of the cost a machine's draws explain.
   used: Int,
   // What that use cost, in whole units such as cents. A credit is negative.
   cost: Int,

@@ -2,11 +2,26 @@
 
 import ./amounts { billion, magnitude, to_billionths }
 import ./bill { Numbered, Reading }
+import ./holding { Stretch, apportion }
+import ./machine { Machine }
 import ./pot { proportion }
+import ./sharing { load, nest }
 import ./timeline { Change, Running, Sweep, is_reduced, is_running_at, most_weight, swing }
+import ./tree { Node }
 
-// A part of one reading, during which nobody's weight changes. `usage` is in billionths.
-pub data Piece { start: Moment, end: Moment, reading: Size, usage: i128, running: List<Running> }
+// A part of one reading, during which nobody's weight changes. Its costs are in billionths.
+pub data Piece {
+  start: Moment,
+  end: Moment,
+  reading: Size,
+  usage: i128,
+  running: List<Running>,
+  // With a machine, these are how much of its capacity is held, the usage that those running don't
+  // bear, and how much of that is unexplained.
+  held: Int = 0,
+  idle: i128 = 0,
+  unexplained: i128 = 0,
+}
 
 pub fn Piece.micros(self) -> Int { @end.micros() - @start.micros() }
 
@@ -44,7 +59,12 @@ pub spec fn covers(pieces: [Piece], start: Moment, end: Moment) -> Bool {
 }
 
 // Returns the pieces in order.
-pub fn cut(readings: [Numbered], changes: [Change]) -> List<Piece> {
+pub fn cut(
+  readings: [Numbered],
+  changes: [Change],
+  nodes: [Node],
+  machine: Machine?,
+) -> List<Piece> {
   proved require every each in readings { each.reading.start < each.reading.end }
   proved require every i in 1..readings.size {
     readings[i - 1].reading.end <= readings[i].reading.start
@@ -70,10 +90,38 @@ pub fn cut(readings: [Numbered], changes: [Change]) -> List<Piece> {
       == readings[..at].sum(done => magnitude(done.reading.cost)) * billion
     invariant every piece in pieces { at > 0 and piece.end <= readings[at - 1].reading.end }
 
-    pieces.append(cut_reading(each, edit sweep))
+    even = cut_reading(each, edit sweep)
+    pieces.append(
+      if machine is some(given) { by_fill(even, each.reading, nodes, given) } else { even }
+    )
   }
 
   pieces
+}
+
+// Returns one reading's pieces with its cost laid out by how full the machine was, and not evenly.
+fn by_fill(pieces: [Piece], reading: Reading, nodes: [Node], machine: Machine) -> List<Piece> {
+  stretches = pieces.map(piece => {
+    Stretch { micros: piece.micros(), held: held_by(piece.running, nodes, machine) }
+  })
+
+  splits = apportion(reading, stretches, machine)
+  List.filled_by(pieces.size, at => {
+    split = splits[at]
+    idle = split.spare + split.unexplained
+    held = stretches[at].held
+    Piece { ..pieces[at], usage: split.borne + idle, held, idle, unexplained: split.unexplained }
+  })
+}
+
+fn held_by(running: [Running], nodes: [Node], machine: Machine) -> Int {
+  Int(min(load(nest(running, nodes)), machine.capacity))
+}
+
+// Returns the unexplained cost, to the nearest unit.
+pub fn unexplained_in(pieces: [Piece]) -> Int {
+  billionths = pieces.sum(piece => piece.unexplained)
+  Int(billionths.div_round(billion, :half_up) else never)
 }
 
 fn cut_reading(numbered: Numbered, edit sweep: Sweep) -> List<Piece> {

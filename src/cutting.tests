@@ -6,7 +6,7 @@ import ./tree { owners_of, tree_of }
 
 fn pieces(readings: [Reading], spans: [Span]) -> List<Text> {
   nodes = tree_of(owners_of(spans))
-  cut(in_time_order(readings), changes_of(spans, nodes)).map(piece => {
+  cut(in_time_order(readings), changes_of(spans, nodes), nodes, none).map(piece => {
     names = piece.running.map(each => nodes[each.activity].path.join("/")).join(" ")
     usage = Precise { billionths: piece.usage }
     "{piece.start.seconds()}..{piece.end.seconds()} #{piece.reading} {usage} [{names}]"

@@ -6,7 +6,7 @@ import ./tree { owners_of, tree_of }
 
 fn peak_times(readings: [Reading], spans: [Span]) -> List<(Int, Int)> {
   nodes = tree_of(owners_of(spans))
-  pieces = cut(in_time_order(readings), changes_of(spans, nodes))
+  pieces = cut(in_time_order(readings), changes_of(spans, nodes), nodes, none)
   var times = List<(Int, Int)>()
   for at, is_peak in find_peak(pieces, readings, nodes) {
     if is_peak {

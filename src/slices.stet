@@ -7,9 +7,10 @@ import ./amounts {
 }
 import ./bill { Bill, Reading, is_faster }
 import ./cutting { Piece }
+import ./machine { Machine }
 import ./nesting { can_share, is_divided, outermost_weight }
 import ./peak { find_peak, is_busier, marks_busiest }
-import ./pot { is_due, spread }
+import ./pot { is_due, proportion, spread }
 import ./sharing { divide, follows_paths, nest }
 import ./timeline { Running }
 import ./tree { Node, is_within }
@@ -164,12 +165,12 @@ pub spec fn parts_of(shares: [Share], charge: Charge) -> [Int] {
   shares.map(share => Int(share.costs.of(charge).billionths))
 }
 
-// Each charge is divided among the shares by their weights and their nesting.
-pub spec fn follows_weights(costs: PreciseCosts, shares: [Share], nodes: [Node]) -> Bool {
+// What those running bear of each charge is divided by their weights and their nesting.
+pub spec fn follows_weights(shares: [Share], nodes: [Node]) -> Bool {
   opaque
 
   every charge: Charge {
-    is_divided(costs.of(charge).billionths, parts_of(shares, charge), running_of(shares), nodes)
+    is_divided(shared(shares, charge), parts_of(shares, charge), running_of(shares), nodes)
   }
 }
 
@@ -236,7 +237,7 @@ pub spec fn are_spread_evenly(slices: [TimeSlice], bill: Bill) -> Bool {
 }
 
 // The standing charge accrues evenly over the metered time, and the peak charge over the peak's.
-pub fn slices_of(pieces: [Piece], bill: Bill, nodes: [Node]) -> List<TimeSlice> {
+pub fn slices_of(pieces: [Piece], bill: Bill, nodes: [Node], machine: Machine?) -> List<TimeSlice> {
   proved require every piece in pieces {
     piece.start < piece.end and piece.usage > i128.min_value()
   }
@@ -254,12 +255,15 @@ pub fn slices_of(pieces: [Piece], bill: Bill, nodes: [Node]) -> List<TimeSlice> 
   claim pieces.is_empty() or sliced(result, :standing) == bill.standing_charge * billion
   claim pieces.is_empty() or sliced(result, :peak) == bill.peak_charge * billion
   claim are_shared_among(result, nodes.size)
-  claim every slice in result { is_shared_out(slice.costs, slice.shares) }
+  claim if machine is none {
+    every slice in result { is_shared_out(slice.costs, slice.shares) }
+  }
+
   claim every slice in result { can_share(running_of(slice.shares), nodes) }
   claim unsigned(result, :usage) == pieces.sum(piece => magnitude(piece.usage))
   claim unsigned(result, :standing) <= magnitude(bill.standing_charge) * billion
   claim unsigned(result, :peak) <= magnitude(bill.peak_charge) * billion
-  claim every slice in result { follows_weights(slice.costs, slice.shares, nodes) }
+  claim every slice in result { follows_weights(slice.shares, nodes) }
 
   lengths = pieces.map(piece => i128(piece.micros()))
   is_peak = find_peak(pieces, bill.readings, nodes)
@@ -276,7 +280,7 @@ pub fn slices_of(pieces: [Piece], bill: Bill, nodes: [Node]) -> List<TimeSlice> 
       reading: piece.reading,
       is_peak: is_peak[at],
       costs,
-      shares: shares_of(costs, piece.running, nodes),
+      shares: shares_of(borne_in(piece, costs, machine), piece.running, nodes),
     }
   })
 
@@ -286,6 +290,16 @@ pub fn slices_of(pieces: [Piece], bill: Bill, nodes: [Node]) -> List<TimeSlice> 
   prove slices.sum(slice => slice.micros()) == lengths.sum()
   prove slices.sum(slice => slice.peak_micros()) == peak_lengths.sum()
   slices
+}
+
+// Returns how much of a piece's costs falls on whoever is running in it.
+fn borne_in(piece: Piece, costs: PreciseCosts, machine: Machine?) -> PreciseCosts {
+  given = machine else return costs
+  from_billionths(
+    piece.usage - piece.idle,
+    proportion(costs.standing.billionths, piece.held, given.capacity),
+    costs.peak.billionths,
+  )
 }
 
 // Returns the billionths of a charge that fall in each length of time.
@@ -306,7 +320,7 @@ fn shares_of(costs: PreciseCosts, running: [Running], nodes: [Node]) -> List<Sha
   proved require every charge: Charge { costs.of(charge).billionths > i128.min_value() }
   claim is_shared_out(costs, result) and is_for(result, running)
   claim every share in result { share.activity < nodes.size }
-  claim follows_weights(costs, result, nodes)
+  claim follows_weights(result, nodes)
   claim every charge: Charge {
     unsigned_shares(result, charge) <= magnitude(costs.of(charge).billionths)
   }

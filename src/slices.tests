@@ -8,8 +8,8 @@ import ./tree { owners_of, tree_of }
 // Describes each slice's part of one charge, and then its shares.
 fn divided(bill: Bill, spans: [Span], charge: Charge) -> List<Text> {
   nodes = tree_of(owners_of(spans))
-  pieces = cut(in_time_order(bill.readings), changes_of(spans, nodes))
-  slices_of(pieces, bill, nodes).map(slice => {
+  pieces = cut(in_time_order(bill.readings), changes_of(spans, nodes), nodes, none)
+  slices_of(pieces, bill, nodes, none).map(slice => {
     shares = slice.shares.map(share => "{share.costs.of(charge)}").join(" ")
     "{slice.costs.of(charge)} [{shares}]"
   })
