@@ -31,6 +31,15 @@ pub fn Fraction.times(self, other: Fraction) -> Fraction {
   reduced(@over.mul(other.over), @under.mul(other.under))
 }
 
+// `other` has to be positive.
+pub fn Fraction.per(self, other: Fraction) -> Fraction {
+  reduced(@over.mul(other.under), @under.mul(other.over))
+}
+
+pub fn Fraction.at_most(self, most: Fraction) -> Fraction {
+  if most.is_below(self) { most } else { self }
+}
+
 pub fn Fraction.is_below(self, other: Fraction) -> Bool {
   @over.mul(other.under).compare(other.over.mul(@under)) < 0
 }
@@ -41,3 +50,4 @@ pub fn Fraction.distance_to(self, other: Fraction) -> Fraction {
 
 expect fraction(1, 6).plus(fraction(1, 3)) == fraction(2, 4)
 expect fraction(-2, 3).times(fraction(3, 4)).distance_to(fraction(1)) == fraction(3, 2)
+expect fraction(-2, 3).per(fraction(4, 3)).at_most(fraction(1)) == fraction(-1, 2)

@@ -1,9 +1,9 @@
 // Compares the package with a slow model, which cuts time at every moment that the input names,
 // works in exact fractions, and calls none of the package's code.
 
-import usageshare { Bill, Charge, Line, Reading, Span, attribute }
+import usageshare { Bill, Charge, Line, Machine, Reading, Span, attribute_on }
 import ./fractions { Fraction, fraction }
-import ./wide_worlds { wide_world }
+import ./wide_worlds { wide_machine, wide_world }
 import ./worlds { World }
 
 // The spans at one moment. The empty path stands for the resource itself.
@@ -78,21 +78,92 @@ fn peak_ticks(ticks: [Tick]) -> List<Tick> {
   highest.filter(tick => loads.all(load => load <= tick.scene.inner_weight([])))
 }
 
+fn Tick.hours(self) -> Fraction { fraction(@micros(), 3_600_000_000) }
+
+fn Tick.fill(self, machine: Machine) -> Fraction {
+  fraction(@scene.inner_weight([]), machine.capacity).at_most(fraction(1))
+}
+
+// A reading's length and busy time, in hours, and the three parts of its cost.
+data Parts {
+  length: Fraction,
+  busy: Fraction,
+  resting: Fraction,
+  working: Fraction,
+  unexplained: Fraction,
+}
+
+fn parts_of(reading: Reading, ticks: [Tick], machine: Machine) -> Parts {
+  var length = fraction(0), busy = fraction(0)
+  for tick in ticks.filter(each => each.reading == reading) {
+    length = length.plus(tick.hours())
+    busy = busy.plus(tick.hours().times(tick.fill(machine)))
+  }
+
+  (used, cost) = (fraction(reading.used), fraction(reading.cost))
+  if reading.used <= 0 {
+    return Parts { length, busy, resting: cost, working: fraction(0), unexplained: fraction(0) }
+  }
+
+  resting = used.at_most(fraction(machine.resting_draw).times(length))
+  working =
+    used.minus(resting).at_most(fraction(machine.full_draw - machine.resting_draw).times(busy))
+  price = cost.per(used)
+  Parts {
+    length,
+    busy,
+    resting: resting.times(price),
+    working: working.times(price),
+    unexplained: used.minus(resting).minus(working).times(price),
+  }
+}
+
+// A tick's part of a charge, and how much of that falls on whoever is running.
+data Due { cost: Fraction, borne: Fraction }
+
+fn Tick.usage_on(self, machine: Machine, ticks: [Tick]) -> Due {
+  parts = parts_of(@reading, ticks, machine)
+  fill = @fill(machine)
+  evenly = @hours().per(parts.length)
+  by_fill = if fill == fraction(0) { fill } else { @hours().times(fill).per(parts.busy) }
+  (resting, working) = (parts.resting.times(evenly), parts.working.times(by_fill))
+  Due {
+    cost: resting.plus(working).plus(parts.unexplained.times(evenly)),
+    borne: resting.times(fill).plus(working),
+  }
+}
+
+fn Tick.due(self, even: Fraction, charge: Charge, machine: Machine?, ticks: [Tick]) -> Due {
+  given = machine else return Due { cost: even, borne: even }
+  match charge {
+    :usage => @usage_on(given, ticks)
+    :standing => Due { cost: even, borne: even.times(@fill(given)) }
+    :peak => Due { cost: even, borne: even }
+  }
+}
+
 // Returns what each path bears itself of one charge. The empty path has the idle share.
-fn model_own(bill: Bill, ticks: [Tick], charge: Charge) -> Map<List<Text>, Fraction> {
+fn model_own(
+  machine: Machine?,
+  bill: Bill,
+  ticks: [Tick],
+  charge: Charge,
+) -> Map<List<Text>, Fraction> {
   charged = if charge is :peak { peak_ticks(ticks) } else { copy ticks }
   charged_time = charged.sum(tick => tick.micros())
   var amounts = Map<List<Text>, Fraction>()
   for tick in charged {
-    cost = fraction(tick.micros()).times(match charge {
+    even = fraction(tick.micros()).times(match charge {
       :usage => tick.per_micro(tick.reading.cost)
       :standing => fraction(bill.standing_charge, charged_time)
       :peak => fraction(bill.peak_charge, charged_time)
     })
 
+    Due { cost, borne } = tick.due(even, charge, machine, ticks)
     for who in tick.scene.running + [List<Text>()] {
       edit amount = amounts.get_or_insert(who, fraction(0))
-      amount = amount.plus(cost.times(tick.scene.net(who)))
+      amount = amount.plus(borne.times(tick.scene.net(who)))
+      if who.is_empty() { amount = amount.plus(cost.minus(borne)) }
     }
   }
 
@@ -118,12 +189,12 @@ fn own_sum(lines: [Line], charge: Charge) -> i128 {
   lines.sum(line => line.own.of(charge).billionths)
 }
 
-fn expect_figures_match(bill: Bill, spans: [Span]) {
-  report = attribute(bill, spans)
+fn expect_figures_match(machine: Machine?, bill: Bill, spans: [Span]) {
+  report = attribute_on(machine, bill, spans)
   ticks = ticks_of(bill, spans)
   expect spans.all(span => report.activity(span.owner) is not none)
   for charge in Charge.all {
-    amounts = model_own(bill, ticks, charge)
+    amounts = model_own(machine, bill, ticks, charge)
     idle = amounts.get(List<Text>()) else fraction(0)
     expect_matches(report.idle.of(charge), own_sum(report.idle_statement(), charge), idle)
     for activity in report.activities {
@@ -136,8 +207,8 @@ fn expect_figures_match(bill: Bill, spans: [Span]) {
   }
 }
 
-fn expect_slices_match(bill: Bill, spans: [Span]) {
-  report = attribute(bill, spans)
+fn expect_slices_match(machine: Machine?, bill: Bill, spans: [Span]) {
+  report = attribute_on(machine, bill, spans)
   ticks = ticks_of(bill, spans)
   peak = peak_ticks(ticks).map(tick => tick.start)
   expect report.slices.sum(slice => slice.end.micros() - slice.start.micros())
@@ -163,20 +234,76 @@ fn expect_slices_match(bill: Bill, spans: [Span]) {
   for at in 1..states.size { expect states[at - 1] != states[at] }
 }
 
+// Each slice's usage and idle part match to a few billionths, and the idle statement has just the
+// slices that it should.
+fn expect_idle_parts_match(machine: Machine, bill: Bill, spans: [Span]) {
+  report = attribute_on(machine, bill, spans)
+  ticks = ticks_of(bill, spans)
+  lines = report.idle_statement()
+  for at, slice in report.slices {
+    inside = ticks.filter(tick => slice.start <= tick.start < slice.end)
+    var cost = fraction(0), idle = fraction(0)
+    for tick in inside {
+      due = tick.usage_on(machine, ticks)
+      (cost, idle) = (cost.plus(due.cost), idle.plus(due.cost.minus(due.borne)))
+    }
+
+    expect_close(slice.costs.usage.billionths, cost)
+    expect_close(slice.idle().usage.billionths, idle)
+    if inside[0].fill(machine) == fraction(1) { expect slice.idle().standing.billionths == 0 }
+    has_line = slice.is_idle() or Charge.all.any(charge => slice.idle().of(charge).billionths != 0)
+    expect lines.filter(line => line.slice == at).map(line => (line.own, line.total))
+      == List.filled(if has_line { 1 } else { 0 }, (slice.idle(), slice.idle()))
+  }
+
+  var unexplained = fraction(0)
+  for reading in bill.readings {
+    unexplained = unexplained.plus(parts_of(reading, ticks, machine).unexplained)
+  }
+
+  expect fraction(report.unexplained).distance_to(unexplained).is_below(fraction(501, 1000))
+}
+
+// An amount that should be 0 is exactly that.
+fn expect_close(billionths: i128, exact: Fraction) {
+  if exact == fraction(0) { expect billionths == 0 }
+  expect fraction(billionths)
+    .distance_to(exact.times(fraction(1_000_000_000)))
+    .is_below(fraction(5))
+}
+
 test "every figure, and the lines behind it, match the model" (world: World) {
-  expect_figures_match(world.bill(), world.spans())
+  expect_figures_match(none, world.bill(), world.spans())
 }
 
 test "each metered moment is in one slice, which has those who were running" (world: World) {
-  expect_slices_match(world.bill(), world.spans())
+  expect_slices_match(none, world.bill(), world.spans())
 }
 
 test "the figures match the model for odd times, amounts and names" (seed: u64) {
   (bill, spans) = wide_world(seed)
-  expect_figures_match(bill, spans)
+  expect_figures_match(none, bill, spans)
 }
 
 test "the slices match the model for odd times, amounts and names" (seed: u64) {
   (bill, spans) = wide_world(seed)
-  expect_slices_match(bill, spans)
+  expect_slices_match(none, bill, spans)
+}
+
+test "with a machine, the figures, slices and idle parts match the model" (world: World) {
+  expect_figures_match(world.machine(), world.bill(), world.spans())
+  expect_slices_match(world.machine(), world.bill(), world.spans())
+  expect_idle_parts_match(world.machine(), world.bill(), world.spans())
+}
+
+test "with a machine, the figures match the model for odd times, amounts and names" (seed: u64) {
+  (bill, spans) = wide_world(seed)
+  expect_figures_match(wide_machine(seed, bill), bill, spans)
+}
+
+test "with a machine, the slices match the model for odd times, amounts and names" (seed: u64) {
+  (bill, spans) = wide_world(seed)
+  machine = wide_machine(seed, bill)
+  expect_slices_match(machine, bill, spans)
+  expect_idle_parts_match(machine, bill, spans)
 }

@@ -3,7 +3,7 @@
 // share a few moments, so that they overlap, nest and tie.
 
 import random
-import usageshare { Bill, Reading, Span }
+import usageshare { Bill, Machine, Reading, Span }
 
 // These differ in case, in how an accent is written, and in where a slash is. The last two sort one
 // way by their bytes, and the other way in UTF-16.
@@ -101,4 +101,19 @@ pub fn wide_world(seed: u64) -> (Bill, List<Span>) {
   moments = draw_moments(edit rng)
   bill = draw_bill(edit rng, moments)
   (bill, draw_spans(edit rng, moments))
+}
+
+// Half of the time this is near some reading's own rate, since few others would split its use.
+fn draw_hourly(edit rng: random.Rng, bill: Bill) -> Int {
+  if rng.below(2) == 0 { return amount(edit rng, 5, Int.max_value()) }
+  reading = bill.readings[rng.below(bill.readings.size)]
+  rate = i128(reading.used).abs() * 3_600_000_000 / reading.micros()
+  Int(min(rate * rng.below(9) / 4, Int.max_value()))
+}
+
+pub fn wide_machine(seed: u64, bill: Bill) -> Machine {
+  var rng = random.new(~seed)
+  (a, b) = (draw_hourly(edit rng, bill), draw_hourly(edit rng, bill))
+  capacity = 1 + amount(edit rng, 12, 999_999_999)
+  Machine { capacity, resting_draw: min(a, b), full_draw: max(a, b) }
 }

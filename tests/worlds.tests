@@ -1,6 +1,6 @@
 // Generated bills and spans, on so few names and seconds that they often overlap, nest and tie.
 
-import usageshare { Bill, Reading, Span }
+import usageshare { Bill, Machine, Reading, Span }
 import ../src/helpers { path, second }
 
 const owners: List<Text> = ["a", "a/x", "a/x/k", "a/y", "ab", "b", "b/x", "c/z/k"]
@@ -9,6 +9,7 @@ type Upto<n> = Int where 0 <= it <= n
 
 pub data DrawnReading { gap: Upto<1>, extra_length: Upto<4>, used: Upto<4>, cost: i16 }
 pub data DrawnSpan { owner: Upto<7>, start: Upto<12>, length: Upto<14>, weight: Upto<4> }
+pub data DrawnMachine { extra_capacity: Upto<7>, resting: Upto<6>, working: Upto<12> }
 
 pub data World {
   first_reading: DrawnReading,
@@ -16,6 +17,7 @@ pub data World {
   drawn_spans: List<DrawnSpan>,
   standing_charge: i16,
   peak_charge: i16,
+  drawn_machine: DrawnMachine,
 } where later_readings.size <= 3 and drawn_spans.size <= 10
 
 // The readings come latest first, so that they have to be sorted.
@@ -46,4 +48,13 @@ pub fn World.spans(self) -> List<Span> {
     end: second(drawn.start + drawn.length),
     weight: drawn.weight,
   })
+}
+
+// The draws are in sixths of a unit a second, so readings fall below, between and above them.
+pub fn World.machine(self) -> Machine {
+  Machine {
+    capacity: 1 + @drawn_machine.extra_capacity,
+    resting_draw: @drawn_machine.resting * 600,
+    full_draw: (@drawn_machine.resting + @drawn_machine.working) * 600,
+  }
 }
