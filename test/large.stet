@@ -1,18 +1,20 @@
 // Attributes large inputs, and checks that the figures still add up.
 
 import random
-import usageshare { Bill, Reading, Span, attribute }
+import usageshare { Bill, Machine, Reading, Span, attribute_on }
 
 const minutes = 30 * 24 * 60
 const job_count = 50_000
 
 fn main() {
-  busy_month()
-  deep_stack()
+  busy_month(none)
+  deep_stack(none)
+  busy_month(Machine { capacity: 32, resting_draw: 12_000, full_draw: 54_000 })
+  deep_stack(Machine { capacity: 1, resting_draw: 2, full_draw: 6 })
 }
 
 // Each call is inside the last, and starts a second later and ends a second sooner.
-fn deep_stack() {
+fn deep_stack(machine: Machine?) {
   depth = 300
   start = Moment.epoch()
   end = start + 2 * depth * 1s
@@ -22,14 +24,18 @@ fn deep_stack() {
     spans.push(Span { owner, start: start + level * 1s, end: end - level * 1s })
   }
 
-  report = attribute(Bill { readings: [Reading { start, end, used: 1, cost: 2 * depth }] }, spans)
+  report = attribute_on(
+    machine,
+    Bill { readings: [Reading { start, end, used: 1, cost: 2 * depth }] },
+    spans,
+  )
   if report.activities.size != depth or report.activities.any(call => call.own.usage != 2) {
     panic("each call should bear just the two seconds when it was innermost")
   }
 }
 
 // A reading each minute, and 50,000 jobs of two steps each, in 20 teams.
-fn busy_month() {
+fn busy_month(machine: Machine?) {
   var rng = random.new(1)
   readings = List.filled_by(minutes, minute => {
     start = Moment.epoch() + minute * 1m
@@ -48,7 +54,8 @@ fn busy_month() {
   }
 
   began = Clock.monotonic()
-  report = attribute(Bill { readings, standing_charge: 3000, peak_charge: 12_000 }, spans)
+  report =
+    attribute_on(machine, Bill { readings, standing_charge: 3000, peak_charge: 12_000 }, spans)
   shares = report.slices.sum(slice => slice.shares.size)
   Console.print("{report.slices.size} slices and {shares} shares in {Clock.monotonic() - began}")
 
@@ -62,6 +69,11 @@ fn busy_month() {
     if (in_lines - i128(activity.total.usage) * 1_000_000_000).abs() >= 1_000_000_000 {
       panic("a total is a unit or more from its lines")
     }
+  }
+
+  in_idle_lines = report.idle_statement().sum(line => line.own.usage.billionths)
+  if (in_idle_lines - i128(report.idle.usage) * 1_000_000_000).abs() >= 1_000_000_000 {
+    panic("the idle share is a unit or more from its lines")
   }
 
   Console.print("{report.activities.size} statements by {Clock.monotonic() - began}")

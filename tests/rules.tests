@@ -1,12 +1,21 @@
 // The rules in NOTES.md, and other changes to the input that should do nobody any harm.
 
-import usageshare { Bill, Charge, Costs, PreciseCosts, Reading, Report, Span, attribute }
-import ./wide_worlds { wide_world }
+import usageshare {
+  Bill, Charge, Costs, Machine, PreciseCosts, Reading, Report, Span, attribute, attribute_on,
+}
+import ./fractions { fraction }
+import ./wide_worlds { wide_machine, wide_world }
 import ./worlds { World }
 
+// A test that calls this runs once each way.
+fn with_or_without(machine: Machine) -> Machine? {
+  if each(false, true) { machine } else { none }
+}
+
 test "attributed and idle amounts add up to the bill" (world: World) {
+  machine = with_or_without(world.machine())
   bill = world.bill()
-  report = attribute(bill, world.spans())
+  report = attribute_on(machine, bill, world.spans())
   usage = bill.readings.sum(reading => reading.cost)
   expect report.metered == Costs { usage, standing: bill.standing_charge, peak: bill.peak_charge }
   outermost = report.activities.filter(activity => activity.parent is none)
@@ -29,6 +38,7 @@ test "without a machine, a slice is idle only if nobody ran, and then wholly" (w
 }
 
 test "an activity bears no usage from readings that it didn't run in" (world: World) {
+  machine = with_or_without(world.machine())
   spans = world.spans()
   for span in spans {
     mine = spans.filter(other => other.owner == span.owner)
@@ -39,36 +49,42 @@ test "an activity bears no usage from readings that it didn't run in" (world: Wo
       }
     }
 
-    expect attribute(bill, spans).activity(span.owner)?.own.usage == 0
+    expect attribute_on(machine, bill, spans).activity(span.owner)?.own.usage == 0
   }
 }
 
 test "cutting a span anywhere changes nothing" (world: World, part: u8) {
+  machine = with_or_without(world.machine())
   spans = world.spans()
-  whole = attribute(world.bill(), spans)
+  whole = attribute_on(machine, world.bill(), spans)
   for at, span in spans {
     middle = span.start + (span.end - span.start) * part / 255
     var cut = copy spans
     cut[at].end = middle
     cut.push(Span { ..span, start: middle })
-    expect attribute(world.bill(), cut) == whole
+    expect attribute_on(machine, world.bill(), cut) == whole
   }
 }
 
 test "the order of the input changes no figure" (world: World) {
+  machine = with_or_without(world.machine())
   bill = world.bill()
-  report = attribute(bill, world.spans())
-  reversed =
-    attribute(Bill { ..bill, readings: bill.readings.reversed() }, world.spans().reversed())
+  report = attribute_on(machine, bill, world.spans())
+  reversed = attribute_on(
+    machine,
+    Bill { ..bill, readings: bill.readings.reversed() },
+    world.spans().reversed(),
+  )
   expect reversed.activities == report.activities and reversed.idle == report.idle
 }
 
 test "describing a step of a span changes no outermost total" (world: World, weight: u8) {
+  machine = with_or_without(world.machine())
   spans = world.spans()
-  plain = attribute(world.bill(), spans)
+  plain = attribute_on(machine, world.bill(), spans)
   for span in spans.filter(each => each.weight > 0) {
     step = Span { ..span, owner: span.owner + ["step"], weight }
-    detailed = attribute(world.bill(), spans + [step])
+    detailed = attribute_on(machine, world.bill(), spans + [step])
     for activity in plain.activities.filter(each => each.parent is none) {
       total = detailed.activity(activity.path)?.total else panic("it still has its spans")
 
@@ -80,30 +96,66 @@ test "describing a step of a span changes no outermost total" (world: World, wei
 
 fn figures(report: Report) -> List<Int> {
   costs = [report.idle] + report.activities.flat_map(activity => [activity.own, activity.total])
-  costs.flat_map(each => Charge.all.map(charge => each.of(charge)))
+  costs.flat_map(each => Charge.all.map(charge => each.of(charge))) + [report.unexplained]
 }
 
-fn expect_refund_cancels(bill: Bill, spans: [Span]) {
+fn expect_refund_cancels(machine: Machine?, bill: Bill, spans: [Span]) {
   refund = Bill {
     readings: bill.readings.map(reading => Reading { ..reading, cost: -reading.cost }),
     standing_charge: -bill.standing_charge,
     peak_charge: -bill.peak_charge,
   }
 
-  expect figures(attribute(refund, spans)) == figures(attribute(bill, spans)).map(paid => -paid)
+  expect figures(attribute_on(machine, refund, spans))
+    == figures(attribute_on(machine, bill, spans)).map(paid => -paid)
 }
 
 test "refunding a bill gives everyone back just what they paid" (world: World) {
-  expect_refund_cancels(world.bill(), world.spans())
+  machine = with_or_without(world.machine())
+  expect_refund_cancels(machine, world.bill(), world.spans())
 }
 
 test "a refund cancels a bill with odd times, amounts and names" (seed: u64) {
   (bill, spans) = wide_world(seed)
-  expect_refund_cancels(bill, spans)
+  expect_refund_cancels(with_or_without(wide_machine(seed, bill)), bill, spans)
 }
 
-test "any input at all is attributed or refused" (bill: Bill, spans: List<Span>) {
-  report = attribute(bill, spans) catch _ { return }
+// Each reading is billed alone, so that an activity's figure is for just that reading.
+fn expect_full_draw_is_limit(machine: Machine, bill: Bill, spans: [Span]) {
+  for reading in bill.readings.filter(each => each.used > 0) {
+    price = fraction(reading.cost.abs(), reading.used)
+    for activity in attribute_on(machine, Bill { readings: [reading] }, spans).activities {
+      var limit = fraction(1)  // This allows for rounding.
+      for span in spans.filter(each => each.owner == activity.path) {
+        micros = min(span.end, reading.end).micros() - max(span.start, reading.start).micros()
+        hourly = fraction(span.weight, machine.capacity).times(fraction(machine.full_draw))
+        limit = limit.plus(hourly.times(fraction(max(micros, 0), 3_600_000_000)).times(price))
+      }
+
+      expect fraction(activity.own.usage.abs()).is_below(limit)
+    }
+  }
+}
+
+test "nobody bears more than their weight's part of the full draw" (world: World) {
+  expect_full_draw_is_limit(world.machine(), world.bill(), world.spans())
+}
+
+test "the full draw is the limit for odd times, amounts and names" (seed: u64) {
+  (bill, spans) = wide_world(seed)
+  expect_full_draw_is_limit(wide_machine(seed, bill), bill, spans)
+}
+
+test "a machine doesn't move the peak charge" (world: World) {
+  plain = attribute(world.bill(), world.spans())
+  report = attribute_on(world.machine(), world.bill(), world.spans())
+  expect report.activities.map(each => each.own.peak) == plain.activities.map(each => each.own.peak)
+  expect report.idle.peak == plain.idle.peak
+}
+
+test "any input at all is attributed or refused" (bill: Bill, spans: List<Span>, given: Machine) {
+  machine = with_or_without(given)
+  report = attribute_on(machine, bill, spans) catch _ { return }
   expect report.activities.sum(activity => i128(activity.own.sum())) + report.idle.sum()
     == report.metered.sum()
 }
