@@ -1,4 +1,4 @@
-// Laws about whole calls. The package's users can't import this file.
+// Laws about whole calls, with a machine or without. The package's users can't import this file.
 
 import ./src/bill { are_valid_spans, weight_at }
 import ./src/rounding { is_rounded }
@@ -8,7 +8,7 @@ import ./src/statements { lines_add_up }
 import ./src/totals { nodes_of }
 import ./src/timeline { changes_of, reduced_changes_are_unique, weight_after }
 import ./src/tree { owners_of, tree_of }
-import ./usageshare { Activity, Bill, Charge, Reading, Span, TimeSlice, attribute }
+import ./usageshare { Activity, Bill, Charge, Machine, Reading, Span, TimeSlice, attribute_on }
 
 // `cut` is `spans`, with the one at `at` replaced by two that adjoin at `middle`.
 pub spec fn is_cut(spans: [Span], at: Int, middle: Moment, cut: [Span]) -> Bool {
@@ -22,6 +22,7 @@ pub spec fn is_cut(spans: [Span], at: Int, middle: Moment, cut: [Span]) -> Bool 
 
 // Cutting a span in two changes nothing in the report, and never gets good input refused.
 pub proof fn cutting_changes_nothing(
+  machine: Machine?,
   bill: Bill,
   spans: [Span],
   at: Size,
@@ -29,15 +30,19 @@ pub proof fn cutting_changes_nothing(
   cut: [Span],
 ) {
   require is_cut(spans, at, middle, cut)
-  claim if attribute(bill, spans) succeeds { not (attribute(bill, cut) fails) }
-  claim if attribute(bill, spans) returns whole and attribute(bill, cut) returns halved {
+  claim if attribute_on(machine, bill, spans) succeeds {
+    not (attribute_on(machine, bill, cut) fails)
+  }
+
+  claim if attribute_on(machine, bill, spans) returns whole
+      and attribute_on(machine, bill, cut) returns halved {
     whole == halved
   }
 
   // At any moment that the span covered, exactly one of its halves does.
   prove is_same_history(spans, cut)
 
-  only_history_matters(bill, spans, cut)
+  only_history_matters(machine, bill, spans, cut)
 }
 
 // The two lists name the same owners, and give each the same weight at every moment.
@@ -50,13 +55,14 @@ pub spec fn is_same_history(a: [Span], b: [Span]) -> Bool {
 }
 
 // Nor does it matter how else the spans are cut, joined or ordered.
-pub proof fn only_history_matters(bill: Bill, a: [Span], b: [Span]) {
+pub proof fn only_history_matters(machine: Machine?, bill: Bill, a: [Span], b: [Span]) {
   require is_same_history(a, b)
-  claim if attribute(bill, a) returns first and attribute(bill, b) returns second {
+  claim if attribute_on(machine, bill, a) returns first
+      and attribute_on(machine, bill, b) returns second {
     first == second
   }
 
-  if attribute(bill, a) returns _ and attribute(bill, b) returns _ {
+  if attribute_on(machine, bill, a) returns _ and attribute_on(machine, bill, b) returns _ {
     same_members_sorted(owners_of(a), owners_of(b), (x, y) => x < y)
     spec nodes = tree_of(owners_of(a))
     reduced_changes_are_unique(changes_of(a, nodes), changes_of(b, nodes))
@@ -69,16 +75,22 @@ pub spec fn runs_in(span: Span, reading: Reading) -> Bool {
 }
 
 // An activity that never ran in the metered time isn't charged at all, even by rounding.
-pub proof fn the_absent_pay_nothing(bill: Bill, spans: [Span], owner: List<Text>, charge: Charge) {
+pub proof fn the_absent_pay_nothing(
+  machine: Machine?,
+  bill: Bill,
+  spans: [Span],
+  owner: List<Text>,
+  charge: Charge,
+) {
   require every span in spans {
     every reading in bill.readings { span.owner != owner or not runs_in(span, reading) }
   }
 
-  claim if attribute(bill, spans) returns report {
+  claim if attribute_on(machine, bill, spans) returns report {
     every activity in report.activities { activity.path != owner or activity.own.of(charge) == 0 }
   }
 
-  if attribute(bill, spans) returns report {
+  if attribute_on(machine, bill, spans) returns report {
     prove every at, activity in report.activities {
       if activity.path == owner { activity.own.of(charge) == 0 }
     } by {
@@ -109,14 +121,21 @@ proof fn has_no_share(
 
 // An activity that wasn't running at the busiest moment pays none of the peak charge, even by
 // rounding.
-pub proof fn only_those_present_pay_the_peak(bill: Bill, spans: [Span], at: Size) {
-  claim if attribute(bill, spans) returns report and report.activities.get(at) is some(activity) {
+pub proof fn only_those_present_pay_the_peak(
+  machine: Machine?,
+  bill: Bill,
+  spans: [Span],
+  at: Size,
+) {
+  claim if attribute_on(machine, bill, spans) returns report
+      and report.activities.get(at) is some(activity) {
     activity.own.peak == 0 or report.slices.any(slice => {
       slice.is_peak and slice.shares.any(share => share.activity == at)
     })
   }
 
-  if attribute(bill, spans) returns report and report.activities.get(at) is some(activity) {
+  if attribute_on(machine, bill, spans) returns report
+      and report.activities.get(at) is some(activity) {
     bears_only_peak_slices(report.slices, bill.readings, at)
   }
 }
@@ -129,8 +148,15 @@ proof fn bears_only_peak_slices(slices: [TimeSlice], readings: [Reading], at: In
 }
 
 // Every activity has a statement, and its figures are less than a unit from the sums of the lines.
-pub proof fn statements_explain_figures(bill: Bill, spans: [Span], at: Size, charge: Charge) {
-  claim if attribute(bill, spans) returns report and report.activities.get(at) is some(activity) {
+pub proof fn statements_explain_figures(
+  machine: Machine?,
+  bill: Bill,
+  spans: [Span],
+  at: Size,
+  charge: Charge,
+) {
+  claim if attribute_on(machine, bill, spans) returns report
+      and report.activities.get(at) is some(activity) {
     if report.statement(activity.path) returns found {
       found is some(lines)
         and is_rounded(activity.own.of(charge), lines.sum(line => line.own.of(charge).billionths))
@@ -141,11 +167,13 @@ pub proof fn statements_explain_figures(bill: Bill, spans: [Span], at: Size, cha
     }
   }
 
-  claim if attribute(bill, spans) returns report and report.idle_statement() returns lines {
+  claim if attribute_on(machine, bill, spans) returns report
+      and report.idle_statement() returns lines {
     is_rounded(report.idle.of(charge), lines.sum(line => line.own.of(charge).billionths))
   }
 
-  if attribute(bill, spans) returns report and report.activities.get(at) is some(activity) {
+  if attribute_on(machine, bill, spans) returns report
+      and report.activities.get(at) is some(activity) {
     if report.statement(activity.path) returns some(lines) {
       lines_add_up(lines, report.slices, nodes_of(report.activities), at, charge)
     }

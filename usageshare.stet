@@ -14,7 +14,7 @@ must terminate
 
 import ./src/amounts
 import ./src/bill as input
-import ./src/cutting { cut, is_part_of, unexplained_in }
+import ./src/cutting { cut, is_part_of, running_can_share, unexplained_in }
 import ./src/machine as machines
 import ./src/nesting { can_share }
 import ./src/rounding { is_rounded }
@@ -169,6 +169,13 @@ pub fn attribute_on(machine: Machine?, bill: Bill, spans: [Span]) -> Report
       and every slice in result.slices { slicing.is_shared_out(slice.costs, slice.shares) }
   }
 
+  // With one or without, those running bear no more than the slice, and all of its peak charge.
+  claim if succeeds {
+    every slice in result.slices {
+      slicing.has_no_offsets(slice) and slicing.has_peak_shared_out(slice)
+    }
+  }
+
   // The shares go to exactly those who were running.
   claim if succeeds {
     every slice in result.slices {
@@ -186,6 +193,13 @@ pub fn attribute_on(machine: Machine?, bill: Bill, spans: [Span]) -> Report
 
   // Each metered moment is in exactly one slice, and the slices are in order.
   claim if succeeds { rules.cover_once(result.slices, bill.readings) }
+
+  claim if succeeds {
+    every slice in result.slices {
+      bill.readings.get(slice.reading) is some(reading)
+        and reading.start <= slice.start < slice.end <= reading.end
+    }
+  }
 
   // Without a machine, a slice only has the usage for its own time.
   claim if succeeds and machine is none {
@@ -214,9 +228,10 @@ pub fn attribute_on(machine: Machine?, bill: Bill, spans: [Span]) -> Report
 
   nodes = tree_of(owners_of(spans))
   changes = changes_of(spans, nodes)
+  proof rules.weights_are_positive(changes, nodes, spans)
   pieces = cut(readings, changes, nodes, machine)
   prove every piece in pieces { can_share(piece.running, nodes) } by {
-    rules.running_can_share(piece, changes, nodes, spans)
+    running_can_share(piece, changes, nodes)
   }
 
   slices = slicing.slices_of(pieces, bill, nodes, machine)

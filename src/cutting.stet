@@ -1,13 +1,16 @@
 // Cuts the metered time wherever a reading ends or a weight changes.
 
-import ./amounts { billion, magnitude, to_billionths }
+import ./amounts { billion, magnitude, most_cost, to_billionths }
 import ./bill { Numbered, Reading }
-import ./holding { Stretch, apportion }
-import ./machine { Machine }
-import ./pot { proportion }
-import ./sharing { load, nest }
-import ./timeline { Change, Running, Sweep, is_reduced, is_running_at, most_weight, swing }
-import ./tree { Node }
+import ./holding { Stretch, apportion, make_up }
+import ./machine { Machine, is_valid_machine }
+import ./nesting { can_share, outermost_weight }
+import ./pot { proportion, same_sign_sum }
+import ./sharing { load, load_is_outermost, nest }
+import ./timeline {
+  Change, Running, Sweep, is_reduced, is_running_at, most_weight, swing, weight_after,
+}
+import ./tree { Node, is_sorted_by_path }
 
 // A part of one reading, during which nobody's weight changes. Its costs are in billionths.
 pub data Piece {
@@ -41,8 +44,36 @@ pub spec fn Piece.is_steady(self, changes: [Change]) -> Bool {
 pub spec fn Piece.is_cut_from(self, numbered: Numbered, changes: [Change]) -> Bool {
   @reading == numbered.position
     and min(numbered.reading.cost * billion, 0) <= @usage <= max(numbered.reading.cost * billion, 0)
-    and is_part_of(numbered.reading, @start, @end, @usage)
+    and numbered.reading.start <= @start < @end <= numbered.reading.end
     and @is_steady(changes)
+}
+
+// Its usage is its own time's part of the reading, and all falls on whoever is running.
+pub spec fn Piece.is_even(self, reading: Reading) -> Bool {
+  is_part_of(reading, @start, @end, @usage) and @idle == 0 and @unexplained == 0
+}
+
+// The idle usage is a part of the usage, and what's unexplained is a part of that.
+pub spec fn Piece.has_parts(self) -> Bool {
+  min(@usage, 0) <= @idle <= max(@usage, 0) and min(@idle, 0) <= @unexplained <= max(@idle, 0)
+}
+
+pub spec fn Piece.fills(self, machine: Machine, nodes: [Node]) -> Bool {
+  0 <= @held == min(outermost_weight(@running, nodes), machine.capacity)
+}
+
+// Whoever these changes leave running, at any moment, can share a piece.
+pub spec fn can_always_share(changes: [Change], nodes: [Node]) -> Bool {
+  is_sorted_by_path(nodes)
+    and (every change in changes { change.activity < nodes.size })
+    and every activity: Size {
+      every moment: Moment { weight_after(changes, activity, moment) >= 0 }
+    }
+}
+
+pub proof fn running_can_share(piece: Piece, changes: [Change], nodes: [Node]) {
+  require piece.is_steady(changes), can_always_share(changes, nodes)
+  claim can_share(piece.running, nodes)
 }
 
 pub spec fn are_in_order(pieces: [Piece]) -> Bool {
@@ -71,12 +102,21 @@ pub fn cut(
   }
 
   proved require is_reduced(changes) and swing(changes) <= most_weight
+  proved require can_always_share(changes, nodes)
+  proved require if machine is some(given) { is_valid_machine(given) }
   claim result.sum(piece => piece.usage) == readings.sum(each => each.reading.cost) * billion
   claim result.sum(piece => magnitude(piece.usage))
     == readings.sum(each => magnitude(each.reading.cost)) * billion
   claim result.size >= readings.size
   claim every piece in result {
-    any each in readings { piece.is_cut_from(each, changes) }
+    any each in readings {
+      piece.is_cut_from(each, changes) and (machine is not none or piece.is_even(each.reading))
+    }
+  }
+
+  claim every piece in result { piece.has_parts() }
+  claim if machine is some(given) {
+    every piece in result { piece.fills(given, nodes) }
   }
 
   claim are_in_order(result)
@@ -90,37 +130,109 @@ pub fn cut(
       == readings[..at].sum(done => magnitude(done.reading.cost)) * billion
     invariant every piece in pieces { at > 0 and piece.end <= readings[at - 1].reading.end }
 
-    even = cut_reading(each, edit sweep)
-    pieces.append(
-      if machine is some(given) { by_fill(even, each.reading, nodes, given) } else { even }
-    )
+    pieces.append(pieces_of(each, edit sweep, nodes, machine))
   }
 
   pieces
 }
 
+fn pieces_of(
+  numbered: Numbered,
+  edit sweep: Sweep,
+  nodes: [Node],
+  machine: Machine?,
+) -> List<Piece> {
+  proved require numbered.reading.start < numbered.reading.end
+  proved require sweep.is_not_past(numbered.reading.start)
+    and can_always_share(sweep.changes, nodes)
+  proved require if machine is some(given) { is_valid_machine(given) }
+  claim sweep.changes == old sweep.changes and sweep.is_not_past(numbered.reading.end)
+  claim result.size > 0 and result.sum(piece => piece.usage) == numbered.reading.cost * billion
+  claim result.sum(piece => magnitude(piece.usage)) == magnitude(numbered.reading.cost) * billion
+  claim every piece in result {
+    piece.is_cut_from(numbered, sweep.changes) and piece.has_parts()
+  }
+
+  claim are_in_order(result) and covers(result, numbered.reading.start, numbered.reading.end)
+  claim every piece in result {
+    if machine is some(given) { piece.fills(given, nodes) } else { piece.is_even(numbered.reading) }
+  }
+
+  even = cut_reading(numbered, edit sweep)
+  given = machine else return even
+  prove every piece in even { can_share(piece.running, nodes) } by {
+    running_can_share(piece, sweep.changes, nodes)
+  }
+
+  by_fill(even, numbered.reading, nodes, given)
+}
+
+spec fn Piece.is_same_cut(self, other: Piece) -> Bool {
+  @start == other.start
+    and @end == other.end
+    and @reading == other.reading
+    and identical(@running, other.running)
+}
+
 // Returns one reading's pieces with its cost laid out by how full the machine was, and not evenly.
 fn by_fill(pieces: [Piece], reading: Reading, nodes: [Node], machine: Machine) -> List<Piece> {
+  proved require is_valid_machine(machine) and reading.start < reading.end
+  proved require pieces.sum(piece => piece.micros()) == reading.micros()
+  proved require every piece in pieces {
+    piece.start < piece.end and can_share(piece.running, nodes)
+  }
+
+  claim result.size == pieces.size and every at, piece in result { piece.is_same_cut(pieces[at]) }
+  claim result.sum(piece => piece.usage) == reading.cost * billion
+  claim result.sum(piece => magnitude(piece.usage)) == magnitude(reading.cost) * billion
+  claim every piece in result {
+    min(reading.cost * billion, 0) <= piece.usage <= max(reading.cost * billion, 0)
+      and piece.has_parts()
+      and piece.fills(machine, nodes)
+  }
+
   stretches = pieces.map(piece => {
     Stretch { micros: piece.micros(), held: held_by(piece.running, nodes, machine) }
   })
 
   splits = apportion(reading, stretches, machine)
-  List.filled_by(pieces.size, at => {
+  filled = List.filled_by(pieces.size, at => {
     split = splits[at]
     idle = split.spare + split.unexplained
     held = stretches[at].held
     Piece { ..pieces[at], usage: split.borne + idle, held, idle, unexplained: split.unexplained }
   })
+
+  prove filled.sum(piece => piece.usage) == splits.sum(split => split.sum())
+  proof same_sign_sum(filled.map(piece => Int(piece.usage)), reading.cost * billion)
+  filled
 }
 
 fn held_by(running: [Running], nodes: [Node], machine: Machine) -> Int {
-  Int(min(load(nest(running, nodes)), machine.capacity))
+  proved require can_share(running, nodes) and machine.capacity > 0
+  claim 0 <= result == min(outermost_weight(running, nodes), machine.capacity)
+
+  members = nest(running, nodes)
+  proof load_is_outermost(members, running, nodes)
+  Int(min(load(members), machine.capacity))
 }
 
 // Returns the unexplained cost, to the nearest unit.
 pub fn unexplained_in(pieces: [Piece]) -> Int {
-  billionths = pieces.sum(piece => piece.unexplained)
+  proved require every piece in pieces { piece.has_parts() }
+  proved require pieces.sum(piece => magnitude(piece.usage)) <= most_cost
+  claim never panics
+  claim if pieces.all(piece => piece.unexplained == 0) { result == 0 }
+
+  var billionths = i128(0)
+  for at, piece in pieces {
+    invariant billionths == pieces[..at].sum(done => done.unexplained)
+    invariant magnitude(billionths) <= pieces[..at].sum(done => magnitude(done.usage))
+
+    prove magnitude(billionths) + magnitude(piece.unexplained) <= most_cost
+    billionths += piece.unexplained
+  }
+
   Int(billionths.div_round(billion, :half_up) else never)
 }
 
@@ -131,6 +243,8 @@ fn cut_reading(numbered: Numbered, edit sweep: Sweep) -> List<Piece> {
   claim result.size > 0 and result.sum(piece => piece.usage) == numbered.reading.cost * billion
   claim result.sum(piece => magnitude(piece.usage)) == magnitude(numbered.reading.cost) * billion
   claim every piece in result { piece.is_cut_from(numbered, sweep.changes) }
+  claim every piece in result { piece.is_even(numbered.reading) }
+  claim result.sum(piece => piece.micros()) == numbered.reading.micros()
   claim are_in_order(result) and covers(result, numbered.reading.start, numbered.reading.end)
 
   reading = numbered.reading
@@ -138,6 +252,7 @@ fn cut_reading(numbered: Numbered, edit sweep: Sweep) -> List<Piece> {
   while start < reading.end {
     invariant reading.start <= start <= reading.end and (start == reading.start or pieces.size > 0)
     invariant pieces.sum(piece => piece.usage) == exactly_accrued(reading, start)
+    invariant pieces.sum(piece => piece.micros()) == start.micros() - reading.start.micros()
     invariant are_in_order(pieces) and covers(pieces, reading.start, start)
     invariant every piece in pieces { piece.end <= start }
     invariant pieces.sum(piece => magnitude(piece.usage))

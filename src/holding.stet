@@ -3,7 +3,9 @@
 // A slice's fill is the weight that it holds over the capacity. To keep to whole numbers, fills and
 // busy times are multiplied by the capacity here.
 
-import ./amounts { to_billionths }
+part lemmas/holding
+
+import ./amounts { billion, magnitude, to_billionths }
 import ./bill { Reading }
 import ./machine { Machine, is_valid_machine }
 import ./pot { accrue, proportion }
@@ -17,6 +19,17 @@ pub data Stretch { micros: Int, held: Int }
 // held, and what's unexplained. The last two are idle.
 pub data Split { borne: i128, spare: i128, unexplained: i128 }
 
+pub spec fn Split.sum(self) -> Int { @borne + @spare + @unexplained }
+
+// No part has the opposite sign to this amount.
+pub spec fn Split.has_sign_of(self, amount: Int) -> Bool {
+  if amount < 0 {
+    max(@borne, max(@spare, @unexplained)) <= 0
+  } else {
+    min(@borne, min(@spare, @unexplained)) >= 0
+  }
+}
+
 // The stretches make up the reading, and none holds more than there is.
 pub spec fn make_up(stretches: [Stretch], reading: Reading, machine: Machine) -> Bool {
   reading.start < reading.end
@@ -27,19 +40,32 @@ pub spec fn make_up(stretches: [Stretch], reading: Reading, machine: Machine) ->
 // Returns each stretch's part of the reading's cost, in billionths.
 pub fn apportion(reading: Reading, stretches: [Stretch], machine: Machine) -> List<Split> {
   proved require is_valid_machine(machine) and make_up(stretches, reading, machine)
+  claim result.size == stretches.size and result.sum(split => split.sum()) == reading.cost * billion
+  claim every split in result {
+    split.has_sign_of(reading.cost) and magnitude(split.sum()) <= magnitude(reading.cost) * billion
+  }
 
+  prove every each in stretches { each.micros <= reading.micros() <= 1 << 60 }
   lengths = stretches.map(each => i128(each.micros))
   busy = stretches.map(each => i128(each.micros) * each.held)
   free = stretches.map(each => i128(each.micros) * (machine.capacity - each.held))
+  proof fill_the_reading(stretches, machine.capacity)
+  prove lengths.sum() == reading.micros() and busy.sum() >= 0 and free.sum() >= 0
+  prove busy.sum() + free.sum() == reading.micros() * machine.capacity <= 1 << 90
   cost = split_cost(reading, busy.sum(), machine)
 
   // Those running bear resting cost by length times fill, just as they do working cost.
   borne = accrue(cost.borne, busy)
   spare = accrue(cost.spare, free)
   unexplained = accrue(cost.unexplained, lengths)
-  List.filled_by(stretches.size, at => {
+  splits = List.filled_by(stretches.size, at => {
     Split { borne: borne[at], spare: spare[at], unexplained: unexplained[at] }
   })
+
+  prove splits.sum(split => split.borne) == borne.sum()
+  prove splits.sum(split => split.spare) == spare.sum()
+  prove splits.sum(split => split.unexplained) == unexplained.sum()
+  splits
 }
 
 // Rounding running totals, and not each part, means that a part which should be 0 gets no odd
@@ -47,6 +73,9 @@ pub fn apportion(reading: Reading, stretches: [Stretch], machine: Machine) -> Li
 fn split_cost(reading: Reading, busy: i128, machine: Machine) -> Split {
   proved require is_valid_machine(machine) and reading.start < reading.end
   proved require 0 <= busy <= reading.micros() * machine.capacity
+  claim result.sum() == reading.cost * billion and result.has_sign_of(reading.cost)
+  claim if busy == 0 { result.borne == 0 }
+  claim if busy == reading.micros() * machine.capacity { result.spare == 0 }
 
   use = split_use(reading, busy, machine)
   whole = use.borne + use.spare + use.unexplained
@@ -60,6 +89,9 @@ fn split_cost(reading: Reading, busy: i128, machine: Machine) -> Split {
 fn split_use(reading: Reading, busy: i128, machine: Machine) -> Split {
   proved require is_valid_machine(machine) and reading.start < reading.end
   proved require 0 <= busy <= reading.micros() * machine.capacity
+  claim result.has_sign_of(1) and 0 < result.sum() <= 1 << 126
+  claim if busy == 0 { result.borne == 0 }
+  claim if busy == reading.micros() * machine.capacity { result.spare == 0 }
 
   free = i128(reading.micros()) * machine.capacity - busy
   used = i128(reading.used) * micros_in_hour

@@ -94,15 +94,29 @@ pub fn spread(amount: i128, weights: [i128]) -> List<i128> {
   parts
 }
 
+// `part` has the amount's sign, and is less than 1 from `weight / whole` of it, either way.
+pub spec fn is_accrued(part: Int, amount: Int, weight: Int, whole: Int) -> Bool {
+  min(amount, 0) <= part <= max(amount, 0)
+    and if weight == 0 { part == 0 } else { -whole < part * whole - amount * weight < whole }
+}
+
 // Returns a part of the amount for each weight, as the differences between running totals. Unlike
 // `spread`, this doesn't leave all the fractions to the last, so each part is within 1 either way.
 pub fn accrue(amount: i128, weights: [i128]) -> List<i128> {
   proved require amount > i128.min_value()
   proved require weights.all(weight => weight >= 0) and weights.sum() <= i128.max_value()
+  claim result.size == weights.size and result.sum() == if weights.sum() > 0 { amount } else { 0 }
+  claim every i, part in result { is_accrued(part, amount, weights[i], weights.sum()) }
 
   whole = weights.sum()
   var parts = List<i128>(), weight_so_far = i128(0), so_far = i128(0)
-  for weight in weights {
+  for at, weight in weights {
+    invariant parts.size == at and parts.sum() == so_far and weight_so_far == weights[..at].sum()
+    invariant so_far == if weight_so_far == 0 { 0 } else { amount * weight_so_far / whole }
+    invariant every i, part in parts { is_accrued(part, amount, weights[i], whole) }
+
+    prove 0 <= weight_so_far and weight_so_far + weight <= whole
+    proof accrues_fairly(amount, weight_so_far, weight, whole)
     weight_so_far += weight
     next = if weight == 0 { so_far } else { proportion(amount, weight_so_far, whole) }
     parts.push(next - so_far)

@@ -1,8 +1,7 @@
 // The terms in which `attribute` states who may be charged for a slice.
 
 import ./bill { Reading, Span, are_valid_spans, weight_at }
-import ./cutting { Piece, are_in_order, covers }
-import ./nesting { can_share }
+import ./cutting { Piece, are_in_order, can_always_share, covers }
 import ./slices { TimeSlice, is_made_from }
 import ./timeline { Change, follows, weight_after }
 import ./totals { Activity }
@@ -59,10 +58,10 @@ pub spec fn has_all_those_running(slice: TimeSlice, activities: [Activity], span
 }
 
 // Spans with no negative weights leave a positive one to each activity that's running.
-pub proof fn running_can_share(piece: Piece, changes: [Change], nodes: [Node], spans: [Span]) {
-  require piece.is_steady(changes), follows(changes, spans, nodes), is_sorted_by_path(nodes)
+pub proof fn weights_are_positive(changes: [Change], nodes: [Node], spans: [Span]) {
+  require follows(changes, spans, nodes), is_sorted_by_path(nodes)
   require every span in spans { span.weight >= 0 }
-  claim can_share(piece.running, nodes)
+  claim can_always_share(changes, nodes)
 }
 
 // A slice has the right shares if its piece was cut by the spans' changes.

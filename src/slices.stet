@@ -42,19 +42,28 @@ pub fn TimeSlice.is_idle(self) -> Bool { @shares.is_empty() }
 // Returns the part that nobody bears, which with the shares adds up to the costs. It has to fit in
 // an i128, as a report's always does.
 pub fn TimeSlice.idle(self) -> PreciseCosts {
-  require unshared(self, :usage) is not none
-  require unshared(self, :standing) is not none
-  require unshared(self, :peak) is not none
+  require idle_part(self) is not none
   claim every charge: Charge { result.of(charge).billionths == idle_of(self, charge) }
 
+  idle_part(self) else never
+}
+
+// Returns what the shares leave, or none if that overflows.
+pub fn idle_part(slice: TimeSlice) -> PreciseCosts? {
+  claim if result is some(idle) {
+    every charge: Charge { idle.of(charge).billionths == idle_of(slice, charge) }
+  }
+
+  claim if every charge: Charge { is_in_bounds(slice, charge) } { result is not none }
+
   from_billionths(
-    unshared(self, :usage) else never,
-    unshared(self, :standing) else never,
-    unshared(self, :peak) else never,
+    try unshared(slice, :usage),
+    try unshared(slice, :standing),
+    try unshared(slice, :peak),
   )
 }
 
-// Returns what the shares leave of one charge, or none if that overflows.
+// The same, for one charge.
 pub fn unshared(slice: TimeSlice, charge: Charge) -> i128? {
   claim if result is some(left) { left == idle_of(slice, charge) }
   claim if is_in_bounds(slice, charge) { result is not none }
@@ -85,6 +94,10 @@ pub spec fn is_shared_out(costs: PreciseCosts, shares: [Share]) -> Bool {
   shares.is_empty() or every charge: Charge {
     shares.sum(share => share.costs.of(charge).billionths) == costs.of(charge).billionths
   }
+}
+
+pub spec fn has_peak_shared_out(slice: TimeSlice) -> Bool {
+  slice.shares.is_empty() or idle_of(slice, :peak) == 0
 }
 
 pub spec fn sliced(slices: [TimeSlice], charge: Charge) -> Int {
@@ -246,7 +259,11 @@ pub fn slices_of(pieces: [Piece], bill: Bill, nodes: [Node], machine: Machine?) 
     bill.readings.get(piece.reading) is some(reading) and reading.start < reading.end
   }
 
-  proved require every piece in pieces { can_share(piece.running, nodes) }
+  proved require every piece in pieces { can_share(piece.running, nodes) and piece.has_parts() }
+  proved require if machine is some(given) {
+    given.capacity > 0 and every piece in pieces { piece.fills(given, nodes) }
+  }
+
   claim never panics
   claim are_busiest_marked(result, bill.readings, nodes)
   claim has_peak_in_place(result, bill.readings) and are_spread_evenly(result, bill)
@@ -255,6 +272,7 @@ pub fn slices_of(pieces: [Piece], bill: Bill, nodes: [Node], machine: Machine?) 
   claim pieces.is_empty() or sliced(result, :standing) == bill.standing_charge * billion
   claim pieces.is_empty() or sliced(result, :peak) == bill.peak_charge * billion
   claim are_shared_among(result, nodes.size)
+  claim every slice in result { has_peak_shared_out(slice) }
   claim if machine is none {
     every slice in result { is_shared_out(slice.costs, slice.shares) }
   }
@@ -294,6 +312,18 @@ pub fn slices_of(pieces: [Piece], bill: Bill, nodes: [Node], machine: Machine?) 
 
 // Returns how much of a piece's costs falls on whoever is running in it.
 fn borne_in(piece: Piece, costs: PreciseCosts, machine: Machine?) -> PreciseCosts {
+  proved require piece.has_parts() and costs.usage.billionths == piece.usage
+  proved require costs.standing.billionths > i128.min_value()
+  proved require if machine is some(given) {
+    0 <= piece.held <= given.capacity and given.capacity > 0
+  }
+
+  claim result.peak == costs.peak and (machine is not none or result == costs)
+  claim every charge: Charge {
+    whole = costs.of(charge).billionths
+    min(whole, 0) <= result.of(charge).billionths <= max(whole, 0)
+  }
+
   given = machine else return costs
   from_billionths(
     piece.usage - piece.idle,

@@ -5,7 +5,7 @@ part lemmas/statements
 import ./amounts { Charge, PreciseCosts, magnitude, most_cost }
 import ./nesting { can_share }
 import ./slices {
-  Share, TimeSlice, borne, borne_within, can_add_shares, idle_of, left_idle, running_of,
+  Share, TimeSlice, borne, borne_within, can_add_shares, idle_of, idle_part, left_idle, running_of,
   unsigned_shares, share_of, share_within,
 }
 import ./tree { Node, is_well_formed, is_within, within_by_parent }
@@ -217,7 +217,7 @@ pub fn idle_lines(slices: [TimeSlice]) -> List<Line> {
 
   var lines = List<Line>()
   for at, slice in slices {
-    idle = slice.idle()
+    idle = idle_part(slice) else never
     if not slice.is_idle() and idle == PreciseCosts {} { continue }
     lines.push(Line { slice: at, start: slice.start, end: slice.end, own: idle, total: idle })
   }

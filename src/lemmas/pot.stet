@@ -37,3 +37,10 @@ pub proof fn same_sign_sum(parts: [Int], amount: Int) {
   require every part in parts { min(amount, 0) <= part <= max(amount, 0) }
   claim parts.sum(part => magnitude(part)) == magnitude(parts.sum())
 }
+
+proof fn accrues_fairly(amount: Int, before: Int, weight: Int, whole: Int) {
+  require 0 <= before, 0 <= weight, before + weight <= whole
+  claim if weight > 0 {
+    is_accrued(amount * (before + weight) / whole - amount * before / whole, amount, weight, whole)
+  }
+}
