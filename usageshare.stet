@@ -209,6 +209,19 @@ pub fn attribute_on(machine: Machine?, bill: Bill, spans: [Span]) -> Report
     }
   }
 
+  // With one, its usage and the idle part of that follow from the draws and from how full it is.
+  claim if succeeds and machine is some(given) {
+    every reading in bill.readings {
+      rules.has_usage_by_draws(result.slices, reading, nodes_of(result.activities), given)
+    }
+  }
+
+  claim if succeeds and machine is some(given) {
+    every slice in result.slices {
+      rules.has_standing_by_fill(slice, nodes_of(result.activities), given)
+    }
+  }
+
   // The standing charge is spread evenly over the metered time, and the peak charge over the
   // peak's.
   claim if succeeds { slicing.are_spread_evenly(result.slices, bill) }
@@ -243,6 +256,10 @@ pub fn attribute_on(machine: Machine?, bill: Bill, spans: [Span]) -> Report
     <= amounts.most_cost
   proof slicing.shares_can_be_added(slices)
   proof rules.slices_cover_once(slices, pieces, bill.readings)
+  proof if machine is some(given) {
+    rules.slices_follow_machine(slices, pieces, bill.readings, nodes, given)
+  }
+
   summing.Totals { metered, idle, activities } = summing.totals_of(slices, nodes)
   slices_by_activity = statements.index_slices(slices, nodes)
   proof rules.all_follow_spans(slices, pieces, changes, nodes, activities, spans)

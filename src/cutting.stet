@@ -1,8 +1,11 @@
 // Cuts the metered time wherever a reading ends or a weight changes.
 
+part lemmas/cutting
+
 import ./amounts { billion, magnitude, most_cost, to_billionths }
 import ./bill { Numbered, Reading }
-import ./holding { Stretch, apportion, make_up }
+import ./draws { Usage, follows_draws }
+import ./holding { Split, Stretch, apportion, busy_time, usage_of }
 import ./machine { Machine, is_valid_machine }
 import ./nesting { can_share, outermost_weight }
 import ./pot { proportion, same_sign_sum }
@@ -60,6 +63,30 @@ pub spec fn Piece.has_parts(self) -> Bool {
 
 pub spec fn Piece.fills(self, machine: Machine, nodes: [Node]) -> Bool {
   0 <= @held == min(outermost_weight(@running, nodes), machine.capacity)
+    and (@held > 0 or @idle == @usage)
+}
+
+pub spec fn Piece.divided(self) -> Usage {
+  Usage { micros: @end.micros() - @start.micros(), held: @held, borne: @usage - @idle, idle: @idle }
+}
+
+pub spec fn Piece.is_in(self, reading: Reading) -> Bool { reading.start <= @start < reading.end }
+
+pub spec fn busy_in(pieces: [Piece], reading: Reading) -> Int {
+  pieces.sum(piece => if piece.is_in(reading) {
+    (piece.end.micros() - piece.start.micros()) * piece.held
+  } else {
+    0
+  })
+}
+
+// The reading's pieces have the usage that the machine's draws give them.
+pub spec fn are_drawn(pieces: [Piece], reading: Reading, machine: Machine) -> Bool {
+  every piece in pieces {
+    if piece.is_in(reading) {
+      follows_draws(piece.divided(), reading, busy_in(pieces, reading), machine)
+    }
+  }
 }
 
 // Whoever these changes leave running, at any moment, can share a piece.
@@ -116,7 +143,8 @@ pub fn cut(
 
   claim every piece in result { piece.has_parts() }
   claim if machine is some(given) {
-    every piece in result { piece.fills(given, nodes) }
+    (every piece in result { piece.fills(given, nodes) })
+      and every each in readings { are_drawn(result, each.reading, given) }
   }
 
   claim are_in_order(result)
@@ -129,8 +157,19 @@ pub fn cut(
     invariant pieces.sum(piece => magnitude(piece.usage))
       == readings[..at].sum(done => magnitude(done.reading.cost)) * billion
     invariant every piece in pieces { at > 0 and piece.end <= readings[at - 1].reading.end }
+    invariant if machine is some(given) {
+      every done in readings[..at] { are_drawn(pieces, done.reading, given) }
+    }
 
-    pieces.append(pieces_of(each, edit sweep, nodes, machine))
+    more = pieces_of(each, edit sweep, nodes, machine)
+    prove every done in readings[..at] { done.reading.end <= each.reading.start }
+    prove if machine is some(given) {
+      every done in readings[..at + 1] { are_drawn(pieces + more, done.reading, given) }
+    } by {
+      if machine is some(given) { stay_drawn(pieces, more, readings[..at], each, given) }
+    }
+
+    pieces.append(more)
   }
 
   pieces
@@ -158,6 +197,8 @@ fn pieces_of(
     if machine is some(given) { piece.fills(given, nodes) } else { piece.is_even(numbered.reading) }
   }
 
+  claim if machine is some(given) { are_drawn(result, numbered.reading, given) }
+
   even = cut_reading(numbered, edit sweep)
   given = machine else return even
   prove every piece in even { can_share(piece.running, nodes) } by {
@@ -179,7 +220,7 @@ fn by_fill(pieces: [Piece], reading: Reading, nodes: [Node], machine: Machine) -
   proved require is_valid_machine(machine) and reading.start < reading.end
   proved require pieces.sum(piece => piece.micros()) == reading.micros()
   proved require every piece in pieces {
-    piece.start < piece.end and can_share(piece.running, nodes)
+    piece.start < piece.end and piece.is_in(reading) and can_share(piece.running, nodes)
   }
 
   claim result.size == pieces.size and every at, piece in result { piece.is_same_cut(pieces[at]) }
@@ -190,6 +231,8 @@ fn by_fill(pieces: [Piece], reading: Reading, nodes: [Node], machine: Machine) -
       and piece.has_parts()
       and piece.fills(machine, nodes)
   }
+
+  claim are_drawn(result, reading, machine)
 
   stretches = pieces.map(piece => {
     Stretch { micros: piece.micros(), held: held_by(piece.running, nodes, machine) }
@@ -205,6 +248,7 @@ fn by_fill(pieces: [Piece], reading: Reading, nodes: [Node], machine: Machine) -
 
   prove filled.sum(piece => piece.usage) == splits.sum(split => split.sum())
   proof same_sign_sum(filled.map(piece => Int(piece.usage)), reading.cost * billion)
+  proof are_apportioned(filled, stretches, splits, reading, machine)
   filled
 }
 

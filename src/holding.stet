@@ -7,8 +7,9 @@ part lemmas/holding
 
 import ./amounts { billion, magnitude, to_billionths }
 import ./bill { Reading }
+import ./draws { Usage, Uses, follows_draws, is_near, length_of, uses_of }
 import ./machine { Machine, is_valid_machine }
-import ./pot { accrue, proportion }
+import ./pot { accrue, is_accrued, proportion }
 
 const micros_in_hour = 3_600_000_000
 
@@ -37,12 +38,30 @@ pub spec fn make_up(stretches: [Stretch], reading: Reading, machine: Machine) ->
     and every each in stretches { each.micros > 0 and 0 <= each.held <= machine.capacity }
 }
 
+pub spec fn busy_time(stretches: [Stretch]) -> Int {
+  stretches.sum(each => each.micros * each.held)
+}
+
+pub spec fn usage_of(stretch: Stretch, split: Split) -> Usage {
+  Usage {
+    micros: stretch.micros,
+    held: stretch.held,
+    borne: split.borne,
+    idle: split.spare + split.unexplained,
+  }
+}
+
 // Returns each stretch's part of the reading's cost, in billionths.
 pub fn apportion(reading: Reading, stretches: [Stretch], machine: Machine) -> List<Split> {
   proved require is_valid_machine(machine) and make_up(stretches, reading, machine)
   claim result.size == stretches.size and result.sum(split => split.sum()) == reading.cost * billion
   claim every split in result {
     split.has_sign_of(reading.cost) and magnitude(split.sum()) <= magnitude(reading.cost) * billion
+  }
+
+  claim every at, split in result { stretches[at].held > 0 or split.borne == 0 }
+  claim every at, split in result {
+    follows_draws(usage_of(stretches[at], split), reading, busy_time(stretches), machine)
   }
 
   prove every each in stretches { each.micros <= reading.micros() <= 1 << 60 }
@@ -65,6 +84,14 @@ pub fn apportion(reading: Reading, stretches: [Stretch], machine: Machine) -> Li
   prove splits.sum(split => split.borne) == borne.sum()
   prove splits.sum(split => split.spare) == spare.sum()
   prove splits.sum(split => split.unexplained) == unexplained.sum()
+  prove busy.sum() == busy_time(stretches)
+  prove every at, split in splits {
+    follows_draws(usage_of(stretches[at], split), reading, busy_time(stretches), machine)
+  } by {
+    prove busy[at] <= busy.sum() and free[at] <= free.sum()
+    stretch_follows_draws(stretches[at], split, cost, reading, busy_time(stretches), machine)
+  }
+
   splits
 }
 
@@ -76,13 +103,16 @@ fn split_cost(reading: Reading, busy: i128, machine: Machine) -> Split {
   claim result.sum() == reading.cost * billion and result.has_sign_of(reading.cost)
   claim if busy == 0 { result.borne == 0 }
   claim if busy == reading.micros() * machine.capacity { result.spare == 0 }
+  claim is_split_of(result, reading, busy, machine)
 
   use = split_use(reading, busy, machine)
   whole = use.borne + use.spare + use.unexplained
   cost = to_billionths(reading.cost)
   borne = proportion(cost, use.borne, whole)
   explained = proportion(cost, use.borne + use.spare, whole)
-  Split { borne, spare: explained - borne, unexplained: cost - explained }
+  split = Split { borne, spare: explained - borne, unexplained: cost - explained }
+  proof cost_follows_use(split, use, reading, busy, machine)
+  split
 }
 
 // Returns three numbers that are in the same proportions as the parts of the reading's use.
@@ -92,6 +122,12 @@ fn split_use(reading: Reading, busy: i128, machine: Machine) -> Split {
   claim result.has_sign_of(1) and 0 < result.sum() <= 1 << 126
   claim if busy == 0 { result.borne == 0 }
   claim if busy == reading.micros() * machine.capacity { result.spare == 0 }
+  claim is_like(
+    result,
+    uses_of(reading, busy, machine),
+    busy,
+    length_of(reading) * machine.capacity,
+  )
 
   free = i128(reading.micros()) * machine.capacity - busy
   used = i128(reading.used) * micros_in_hour
@@ -103,5 +139,11 @@ fn split_use(reading: Reading, busy: i128, machine: Machine) -> Split {
   spare = free * machine.resting_draw
   rest = used * machine.capacity - spare
   borne = if busy.checked_mul(machine.full_draw) is some(most) { min(rest, most) } else { rest }
-  Split { borne, spare, unexplained: rest - borne }
+  split = Split { borne, spare, unexplained: rest - borne }
+  spec uses = uses_of(reading, busy, machine)
+  spec room = length_of(reading) * machine.capacity
+  prove uses.resting == machine.resting_draw * room and uses.whole() == split.sum()
+  prove borne == machine.resting_draw * busy + uses.working
+  proof rests_in_full(split, uses, machine.resting_draw, busy, room)
+  split
 }

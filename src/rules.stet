@@ -1,8 +1,11 @@
 // The terms in which `attribute` states who may be charged for a slice.
 
 import ./bill { Reading, Span, are_valid_spans, weight_at }
-import ./cutting { Piece, are_in_order, can_always_share, covers }
-import ./slices { TimeSlice, is_made_from }
+import ./cutting { Piece, are_drawn, are_in_order, busy_in, can_always_share, covers }
+import ./draws { Usage, follows_draws }
+import ./machine { Machine }
+import ./nesting { outermost_weight }
+import ./slices { TimeSlice, bears_its_fill, idle_of, is_made_from, running_of, shared }
 import ./timeline { Change, follows, weight_after }
 import ./totals { Activity }
 import ./tree { Node, is_sorted_by_path, is_tree_for }
@@ -124,5 +127,78 @@ pub proof fn all_follow_spans(
       and has_all_those_running(slice, activities, spans)
   } by {
     shares_follow_spans(slice, pieces[at], changes, nodes, activities, spans)
+  }
+}
+
+// The slice's fill, times the capacity.
+pub spec fn held_in(slice: TimeSlice, nodes: [Node], machine: Machine) -> Int {
+  min(outermost_weight(running_of(slice.shares), nodes), machine.capacity)
+}
+
+pub spec fn usage_in(slice: TimeSlice, nodes: [Node], machine: Machine) -> Usage {
+  Usage {
+    micros: slice.end.micros() - slice.start.micros(),
+    held: held_in(slice, nodes, machine),
+    borne: shared(slice.shares, :usage),
+    idle: idle_of(slice, :usage),
+  }
+}
+
+// The reading's busy time, times the capacity.
+pub spec fn busy_time(
+  slices: [TimeSlice],
+  reading: Reading,
+  nodes: [Node],
+  machine: Machine,
+) -> Int {
+  slices.sum(slice => if reading.start <= slice.start < reading.end {
+    (slice.end.micros() - slice.start.micros()) * held_in(slice, nodes, machine)
+  } else {
+    0
+  })
+}
+
+// Each of the reading's slices has the usage that the machine's draws give it.
+pub spec fn has_usage_by_draws(
+  slices: [TimeSlice],
+  reading: Reading,
+  nodes: [Node],
+  machine: Machine,
+) -> Bool {
+  busy = busy_time(slices, reading, nodes, machine)
+  every slice in slices {
+    if reading.start <= slice.start < reading.end {
+      follows_draws(usage_in(slice, nodes, machine), reading, busy, machine)
+    }
+  }
+}
+
+// Those running bear the fill's fraction of the standing charge, rounded toward zero.
+pub spec fn has_standing_by_fill(slice: TimeSlice, nodes: [Node], machine: Machine) -> Bool {
+  machine.capacity > 0
+    and shared(slice.shares, :standing)
+      == slice.costs.standing.billionths * held_in(slice, nodes, machine) / machine.capacity
+}
+
+pub proof fn slices_follow_machine(
+  slices: [TimeSlice],
+  pieces: [Piece],
+  readings: [Reading],
+  nodes: [Node],
+  machine: Machine,
+) {
+  require slices.size == pieces.size, every piece in pieces { piece.fills(machine, nodes) }
+  require every at, slice in slices {
+    is_made_from(slice, pieces[at]) and bears_its_fill(slice, pieces[at], machine)
+  }
+
+  require every reading in readings { are_drawn(pieces, reading, machine) }
+  claim every reading in readings { has_usage_by_draws(slices, reading, nodes, machine) }
+  claim every slice in slices { has_standing_by_fill(slice, nodes, machine) }
+
+  prove every at, slice in slices { held_in(slice, nodes, machine) == pieces[at].held }
+  prove every at, slice in slices { usage_in(slice, nodes, machine) == pieces[at].divided() }
+  prove every reading in readings {
+    busy_time(slices, reading, nodes, machine) == busy_in(pieces, reading)
   }
 }

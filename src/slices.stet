@@ -199,6 +199,14 @@ pub spec fn is_made_from(slice: TimeSlice, piece: Piece) -> Bool {
     and is_for(slice.shares, piece.running)
 }
 
+// Those running bear the usage that isn't idle, and the fill's fraction of the standing charge.
+pub spec fn bears_its_fill(slice: TimeSlice, piece: Piece, machine: Machine) -> Bool {
+  machine.capacity > 0
+    and shared(slice.shares, :usage) == piece.usage - piece.idle
+    and shared(slice.shares, :standing)
+      == slice.costs.standing.billionths * piece.held / machine.capacity
+}
+
 // Only shares of a slice that's marked as the peak have a peak charge, and the meter was running no
 // faster in any other slice. There is such a slice, unless there are none at all.
 pub spec fn has_peak_in_place(slices: [TimeSlice], readings: [Reading]) -> Bool {
@@ -273,6 +281,10 @@ pub fn slices_of(pieces: [Piece], bill: Bill, nodes: [Node], machine: Machine?) 
   claim pieces.is_empty() or sliced(result, :peak) == bill.peak_charge * billion
   claim are_shared_among(result, nodes.size)
   claim every slice in result { has_peak_shared_out(slice) }
+  claim if machine is some(given) {
+    every at, slice in result { bears_its_fill(slice, pieces[at], given) }
+  }
+
   claim if machine is none {
     every slice in result { is_shared_out(slice.costs, slice.shares) }
   }
@@ -302,6 +314,10 @@ pub fn slices_of(pieces: [Piece], bill: Bill, nodes: [Node], machine: Machine?) 
     }
   })
 
+  prove every piece in pieces {
+    if piece.running.is_empty() { outermost_weight(piece.running, nodes) == 0 }
+  }
+
   proof marks_are_kept(slices, pieces, is_peak, bill.readings, nodes)
   prove slices.map(slice => slice.micros()) == lengths
   prove slices.map(slice => slice.peak_micros()) == peak_lengths
@@ -316,6 +332,11 @@ fn borne_in(piece: Piece, costs: PreciseCosts, machine: Machine?) -> PreciseCost
   proved require costs.standing.billionths > i128.min_value()
   proved require if machine is some(given) {
     0 <= piece.held <= given.capacity and given.capacity > 0
+  }
+
+  claim if machine is some(given) {
+    result.usage.billionths == piece.usage - piece.idle
+      and result.standing.billionths == costs.standing.billionths * piece.held / given.capacity
   }
 
   claim result.peak == costs.peak and (machine is not none or result == costs)

@@ -6,3 +6,174 @@ proof fn fill_the_reading(stretches: [Stretch], capacity: Int) {
       + stretches.sum(each => each.micros * (capacity - each.held))
     == stretches.sum(each => each.micros) * capacity
 }
+
+// The split is in the same proportions as the uses, once the resting use is divided by the fill.
+spec fn is_like(split: Split, uses: Uses, busy: Int, room: Int) -> Bool {
+  uses.whole() > 0
+    and split.borne * (uses.whole() * room)
+      == (uses.resting * busy + uses.working * room) * split.sum()
+    and split.spare * (uses.whole() * room) == uses.resting * (room - busy) * split.sum()
+    and split.unexplained * uses.whole() == uses.unexplained * split.sum()
+}
+
+// Once the use is more than the resting draw, the split is just the uses, grouped another way.
+proof fn rests_in_full(split: Split, uses: Uses, draw: Int, busy: Int, room: Int) {
+  require uses.resting == draw * room, uses.whole() == split.sum(), split.sum() > 0
+  require split.borne == draw * busy + uses.working, split.spare == draw * (room - busy)
+  claim is_like(split, uses, busy, room)
+}
+
+// Each part of the reading's cost is less than a billionth from its exact value.
+spec fn is_split_of(split: Split, reading: Reading, busy: Int, machine: Machine) -> Bool {
+  uses = uses_of(reading, busy, machine)
+  room = length_of(reading) * machine.capacity
+  cost = reading.cost * billion
+  uses.whole() > 0
+    and is_near(
+      split.borne,
+      cost * (uses.resting * busy + uses.working * room),
+      uses.whole() * room,
+      1,
+    )
+    and is_near(split.spare, cost * uses.resting * (room - busy), uses.whole() * room, 1)
+    and is_near(split.unexplained, cost * uses.unexplained, uses.whole(), 1)
+}
+
+proof fn cost_follows_use(split: Split, use: Split, reading: Reading, busy: Int, machine: Machine) {
+  require reading.start < reading.end, machine.capacity > 0, use.has_sign_of(1), use.sum() > 0
+  require is_like(use, uses_of(reading, busy, machine), busy, length_of(reading) * machine.capacity)
+  require split.sum() == reading.cost * billion
+  require split.borne == reading.cost * billion * use.borne / use.sum()
+  require split.borne + split.spare == reading.cost * billion * (use.borne + use.spare) / use.sum()
+  claim is_split_of(split, reading, busy, machine)
+
+  spec uses = uses_of(reading, busy, machine)
+  spec room = length_of(reading) * machine.capacity
+  spec cost = reading.cost * billion
+  prove is_near(split.borne, cost * use.borne, use.sum(), 1)
+  prove is_near(split.spare, cost * use.spare, use.sum(), 1)
+  prove is_near(split.unexplained, cost * use.unexplained, use.sum(), 1)
+  prove uses.whole() * room > 0
+  same_fraction(
+    split.borne,
+    cost,
+    use.borne,
+    use.sum(),
+    uses.resting * busy + uses.working * room,
+    uses.whole() * room,
+    1,
+  )
+  same_fraction(
+    split.spare,
+    cost,
+    use.spare,
+    use.sum(),
+    uses.resting * (room - busy),
+    uses.whole() * room,
+    1,
+  )
+  same_fraction(
+    split.unexplained,
+    cost,
+    use.unexplained,
+    use.sum(),
+    uses.unexplained,
+    uses.whole(),
+    1,
+  )
+}
+
+// What's near `a / b` of the cost is as near `c / d` of it, if those are equal.
+proof fn same_fraction(amount: Int, cost: Int, a: Int, b: Int, c: Int, d: Int, slack: Int) {
+  require b > 0, d > 0, a * d == c * b, is_near(amount, cost * a, b, slack)
+  claim is_near(amount, cost * c, d, slack)
+
+  prove (amount * b - cost * a) * d == (amount * d - cost * c) * b
+}
+
+// Rounding a second time adds less than one more billionth.
+proof fn rounded_twice(part: Int, amount: Int, over: Int, under: Int, weight: Int, whole: Int) {
+  require under > 0, 0 <= weight <= whole, whole > 0
+  require is_near(amount, over, under, 1), is_accrued(part, amount, weight, whole)
+  claim is_near(part, over * weight, under * whole, 2)
+
+  prove -whole * under < (part * whole - amount * weight) * under < whole * under
+  prove -under * whole <= (amount * under - over) * weight <= under * whole
+}
+
+proof fn stretch_follows_draws(
+  stretch: Stretch,
+  part: Split,
+  split: Split,
+  reading: Reading,
+  busy: Int,
+  machine: Machine,
+) {
+  spec length = length_of(reading)
+  spec room = length * machine.capacity
+  spec free = machine.capacity - stretch.held
+
+  require machine.capacity > 0, 0 < stretch.micros <= length, 0 <= stretch.held <= machine.capacity
+  require stretch.micros * stretch.held <= busy, stretch.micros * free <= room - busy
+  require is_split_of(split, reading, busy, machine)
+  require is_accrued(part.borne, split.borne, stretch.micros * stretch.held, busy)
+  require is_accrued(part.spare, split.spare, stretch.micros * free, room - busy)
+  require is_accrued(part.unexplained, split.unexplained, stretch.micros, length)
+
+  claim follows_draws(usage_of(stretch, part), reading, busy, machine)
+
+  spec uses = uses_of(reading, busy, machine)
+  spec cost = reading.cost * billion
+  spec under = uses.whole() * room
+  prove under > 0
+  if stretch.held > 0 {
+    rounded_twice(
+      part.borne,
+      split.borne,
+      cost * (uses.resting * busy + uses.working * room),
+      under,
+      stretch.micros * stretch.held,
+      busy,
+    )
+  }
+
+  if free > 0 {
+    rounded_twice(
+      part.spare,
+      split.spare,
+      cost * uses.resting * (room - busy),
+      under,
+      stretch.micros * free,
+      room - busy,
+    )
+    same_fraction(
+      part.spare,
+      cost,
+      uses.resting * (room - busy) * stretch.micros * free,
+      under * (room - busy),
+      stretch.micros * uses.resting * free,
+      under,
+      2,
+    )
+  }
+
+  prove is_near(part.spare, cost * stretch.micros * uses.resting * free, under, 2)
+  rounded_twice(
+    part.unexplained,
+    split.unexplained,
+    cost * uses.unexplained,
+    uses.whole(),
+    stretch.micros,
+    length,
+  )
+  same_fraction(
+    part.unexplained,
+    cost,
+    uses.unexplained * stretch.micros,
+    uses.whole() * length,
+    stretch.micros * uses.unexplained * machine.capacity,
+    under,
+    2,
+  )
+  prove if uses.unexplained == 0 { split.unexplained == 0 }
+}

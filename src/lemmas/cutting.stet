@@ -1,0 +1,53 @@
+part of cutting
+
+// A later reading's pieces add nothing to an earlier one's busy time, nor the other way round.
+proof fn stay_drawn(
+  pieces: [Piece],
+  more: [Piece],
+  earlier: [Numbered],
+  next: Numbered,
+  machine: Machine,
+) {
+  require every piece in pieces { piece.start < next.reading.start }
+  require every piece in more { piece.is_in(next.reading) }
+  require are_drawn(more, next.reading, machine)
+  require every done in earlier {
+    done.reading.end <= next.reading.start and are_drawn(pieces, done.reading, machine)
+  }
+
+  claim are_drawn(pieces + more, next.reading, machine)
+  claim every done in earlier { are_drawn(pieces + more, done.reading, machine) }
+
+  prove busy_in(pieces + more, next.reading) == busy_in(more, next.reading)
+  prove every done in earlier {
+    busy_in(pieces + more, done.reading) == busy_in(pieces, done.reading)
+  }
+}
+
+// What's true of the stretches is true of the pieces that were made from them.
+proof fn are_apportioned(
+  pieces: [Piece],
+  stretches: [Stretch],
+  splits: [Split],
+  reading: Reading,
+  machine: Machine,
+) {
+  require stretches.size == pieces.size, splits.size == pieces.size
+  require every at, piece in pieces {
+    piece.is_in(reading) and piece.divided() == usage_of(stretches[at], splits[at])
+  }
+
+  require every at, split in splits {
+    follows_draws(usage_of(stretches[at], split), reading, busy_time(stretches), machine)
+  }
+
+  claim are_drawn(pieces, reading, machine)
+
+  prove pieces.map(piece => if piece.is_in(reading) {
+    (piece.end.micros() - piece.start.micros()) * piece.held
+  } else {
+    0
+  }) == stretches.map(each => each.micros * each.held)
+
+  prove busy_in(pieces, reading) == busy_time(stretches)
+}
