@@ -1,13 +1,23 @@
 // Laws about whole calls, with a machine or without. The package's users can't import this file.
 
+part src/lemmas/proved
+
+import ./src/amounts { billion, magnitude }
 import ./src/bill { are_valid_spans, weight_at }
+import ./src/draws { Usage, follows_draws, is_near, length_of, uses_of }
+import ./src/machine { is_valid_machine }
+import ./src/nesting { outermost_weight }
 import ./src/rounding { is_rounded }
-import ./src/rules { has_only_those_running }
-import ./src/slices { borne, has_peak_in_place, running_of, share_of }
+import ./src/rules { busy_time, has_only_those_running, has_usage_by_draws, usage_in }
+import ./src/sharing { is_at_most, scales_down }
+import ./src/slices {
+  borne, has_no_offsets, has_peak_in_place, keep_to_weights, running_of, share_of, shared,
+  unsigned_shares,
+}
 import ./src/statements { lines_add_up }
 import ./src/totals { nodes_of }
 import ./src/timeline { changes_of, reduced_changes_are_unique, weight_after }
-import ./src/tree { owners_of, tree_of }
+import ./src/tree { Node, owners_of, tree_of }
 import ./usageshare { Activity, Bill, Charge, Machine, Reading, Span, TimeSlice, attribute_on }
 
 // `cut` is `spans`, with the one at `at` replaced by two that adjoin at `middle`.
@@ -145,6 +155,64 @@ proof fn bears_only_peak_slices(slices: [TimeSlice], readings: [Reading], at: In
   claim borne(slices, at, :peak) == 0 or slices.any(slice => {
     slice.is_peak and slice.shares.any(share => share.activity == at)
   })
+}
+
+// Ignoring signs, these billionths are no more than `weight`'s part of the full draw would cost for
+// this many microseconds, at the reading's price.
+pub spec fn is_within_full_draw(
+  billionths: Int,
+  weight: Int,
+  micros: Int,
+  reading: Reading,
+  machine: Machine,
+) -> Bool {
+  billionths * reading.used * machine.capacity * 3_600_000_000
+    <= magnitude(reading.cost) * billion * weight * machine.full_draw * micros
+}
+
+// Whoever else is running, nobody's share of a slice has more usage than that, or more credit.
+// Rounding may add two billionths, and one for each share.
+pub spec fn keeps_to_full_draw(slice: TimeSlice, reading: Reading, machine: Machine) -> Bool {
+  every share in slice.shares {
+    usage = magnitude(share.costs.usage.billionths) - 2 - slice.shares.size
+    is_within_full_draw(
+      usage,
+      share.weight,
+      slice.end.micros() - slice.start.micros(),
+      reading,
+      machine,
+    )
+  }
+}
+
+// That holds all through each reading with positive use.
+pub proof fn nobody_bears_more_than_they_could_draw(
+  machine: Machine,
+  bill: Bill,
+  spans: [Span],
+  at: Size,
+) {
+  claim if attribute_on(machine, bill, spans) returns report
+      and report.slices.get(at) is some(slice) {
+    bill.readings.get(slice.reading) is some(reading)
+      and (reading.used <= 0 or keeps_to_full_draw(slice, reading, machine))
+  }
+
+  if attribute_on(machine, bill, spans) returns report and report.slices.get(at) is some(slice) {
+    spec reading = bill.readings[slice.reading]
+    spec nodes = nodes_of(report.activities)
+    prove has_usage_by_draws(report.slices, reading, nodes, machine)
+    prove every i, share in slice.shares { share.weight == running_of(slice.shares)[i].weight }
+    if reading.used > 0 {
+      shares_keep_to_full_draw(
+        slice,
+        reading,
+        busy_time(report.slices, reading, nodes, machine),
+        nodes,
+        machine,
+      )
+    }
+  }
 }
 
 // Every activity has a statement, and its figures are less than a unit from the sums of the lines.

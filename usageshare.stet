@@ -191,6 +191,12 @@ pub fn attribute_on(machine: Machine?, bill: Bill, spans: [Span]) -> Report
     }
   }
 
+  claim if succeeds {
+    every slice in result.slices {
+      slicing.keep_to_weights(slice.shares, nodes_of(result.activities))
+    }
+  }
+
   // Each metered moment is in exactly one slice, and the slices are in order.
   claim if succeeds { rules.cover_once(result.slices, bill.readings) }
 

@@ -96,6 +96,11 @@ pub fn load(members: [Member]) -> i128 {
   members.sum(member => if member.holder is none { member.weight } else { 0 })
 }
 
+// The part is at most `slack` more than `weight / whole` of the amount, ignoring signs.
+pub spec fn is_at_most(part: Int, amount: Int, weight: Int, whole: Int, slack: Int) -> Bool {
+  (magnitude(part) - slack) * whole <= magnitude(amount) * weight
+}
+
 // Returns what each member keeps of the amount. If those that it holds outweigh it, they divide
 // all of its share.
 pub fn divide(amount: i128, members: [Member]) -> List<i128> {
@@ -104,6 +109,9 @@ pub fn divide(amount: i128, members: [Member]) -> List<i128> {
   claim if not members.is_empty() { result.sum() == amount }
   claim result.sum(part => magnitude(part)) <= magnitude(amount)
   claim every part in result { min(amount, 0) <= part <= max(amount, 0) }
+  claim every at, part in result {
+    is_at_most(part, amount, members[at].weight, outer_weight(members), members.size)
+  }
 
   var whole = Pot(amount, load(members)), pots = List<Pot>()
   for at, member in members {
@@ -114,6 +122,10 @@ pub fn divide(amount: i128, members: [Member]) -> List<i128> {
     invariant are_drawn(pots, amount, members)
     invariant every i, pot in pots { pot.weight == pot.whole - weight_under(members[..at], i) }
     invariant every i, pot in pots { pot.amount == pot.left + drawn_from(pots, members, i) }
+    invariant is_at_most(whole.left, amount, whole.weight, outer_weight(members), at)
+    invariant every pot in pots {
+      is_at_most(pot.left, amount, pot.weight, outer_weight(members), at)
+    }
 
     prove if member.holder is some(holder) {
       weight_under(members[..at], holder) + member.weight <= weight_under(members, holder)
@@ -121,6 +133,15 @@ pub fn divide(amount: i128, members: [Member]) -> List<i128> {
 
     prove weight_under(members[..at], at) == 0 and drawn_from(pots, members, at) == 0
     spec before = pots
+    spec source = if member.holder is some(holder) { pots[holder] } else { whole }
+    proof draws_at_most(
+      source.left,
+      source.weight,
+      member.weight,
+      amount,
+      outer_weight(members),
+      at,
+    )
     part = if member.holder is some(holder) {
       pots[holder].draw(member.weight)
     } else {

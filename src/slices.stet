@@ -11,7 +11,7 @@ import ./machine { Machine }
 import ./nesting { can_share, is_divided, outermost_weight }
 import ./peak { find_peak, is_busier, marks_busiest }
 import ./pot { is_due, proportion, spread }
-import ./sharing { divide, follows_paths, nest }
+import ./sharing { divide, follows_paths, is_at_most, load_is_outermost, nest }
 import ./timeline { Running }
 import ./tree { Node, is_within }
 
@@ -187,6 +187,23 @@ pub spec fn follows_weights(shares: [Share], nodes: [Node]) -> Bool {
   }
 }
 
+// However it's nested, no share has more usage than its weight's part of what they all bear, apart
+// from a billionth for each of them.
+pub spec fn keep_to_weights(shares: [Share], nodes: [Node]) -> Bool {
+  opaque
+
+  whole = outermost_weight(running_of(shares), nodes)
+  every share in shares {
+    is_at_most(
+      share.costs.usage.billionths,
+      shared(shares, :usage),
+      share.weight,
+      whole,
+      shares.size,
+    )
+  }
+}
+
 pub spec fn is_for(shares: [Share], running: [Running]) -> Bool {
   identical(running_of(shares), running)
 }
@@ -294,6 +311,7 @@ pub fn slices_of(pieces: [Piece], bill: Bill, nodes: [Node], machine: Machine?) 
   claim unsigned(result, :standing) <= magnitude(bill.standing_charge) * billion
   claim unsigned(result, :peak) <= magnitude(bill.peak_charge) * billion
   claim every slice in result { follows_weights(slice.shares, nodes) }
+  claim every slice in result { keep_to_weights(slice.shares, nodes) }
 
   lengths = pieces.map(piece => i128(piece.micros()))
   is_peak = find_peak(pieces, bill.readings, nodes)
@@ -371,7 +389,7 @@ fn shares_of(costs: PreciseCosts, running: [Running], nodes: [Node]) -> List<Sha
   proved require every charge: Charge { costs.of(charge).billionths > i128.min_value() }
   claim is_shared_out(costs, result) and is_for(result, running)
   claim every share in result { share.activity < nodes.size }
-  claim follows_weights(result, nodes)
+  claim follows_weights(result, nodes) and keep_to_weights(result, nodes)
   claim every charge: Charge {
     unsigned_shares(result, charge) <= magnitude(costs.of(charge).billionths)
   }
@@ -390,6 +408,7 @@ fn shares_of(costs: PreciseCosts, running: [Running], nodes: [Node]) -> List<Sha
     costs: from_billionths(usage[at], standing[at], peak[at]),
   })
 
+  proof load_is_outermost(members, running, nodes)
   prove parts_of(shares, :usage) == usage
   prove parts_of(shares, :standing) == standing
   prove parts_of(shares, :peak) == peak

@@ -161,3 +161,31 @@ pub proof fn follows_paths(
 
   prove every at in 0..running.size { has_its_due(amount, parts, running, nodes, at) }
 }
+
+// A draw takes no more for its weight than the pot had, and leaves at most one more behind.
+proof fn draws_at_most(left: Int, weight: Int, drawn: Int, amount: Int, whole: Int, slack: Int) {
+  require 0 < drawn <= weight,
+    whole >= 0,
+    slack >= 0,
+    is_at_most(left, amount, weight, whole, slack)
+  claim is_at_most(left * drawn / weight, amount, drawn, whole, slack)
+  claim is_at_most(left - left * drawn / weight, amount, weight - drawn, whole, slack + 1)
+
+  spec part = magnitude(left * drawn / weight)
+  spec all = magnitude(left)
+  prove part * weight <= all * drawn < (part + 1) * weight
+  prove magnitude(left - left * drawn / weight) == all - part
+  prove (part - slack) * weight <= (all - slack) * drawn
+  scales_down(part - slack, all - slack, drawn, weight, magnitude(amount), whole)
+  prove (all - part - slack - 1) * weight <= (all - slack) * (weight - drawn)
+  scales_down(all - part - slack - 1, all - slack, weight - drawn, weight, magnitude(amount), whole)
+}
+
+pub proof fn scales_down(part: Int, all: Int, drawn: Int, weight: Int, amount: Int, whole: Int) {
+  require 0 <= drawn, 0 < weight, 0 <= whole
+  require part * weight <= all * drawn, all * whole <= amount * weight
+  claim part * whole <= amount * drawn
+
+  mul_monotonic(part * weight, all * drawn, whole)
+  mul_monotonic(all * whole, amount * weight, drawn)
+}

@@ -1,0 +1,121 @@
+part of proved
+
+proof fn shares_keep_to_full_draw(
+  slice: TimeSlice,
+  reading: Reading,
+  busy: Int,
+  nodes: [Node],
+  machine: Machine,
+) {
+  require is_valid_machine(machine),
+    reading.used > 0,
+    reading.start <= slice.start < slice.end <= reading.end
+  require follows_draws(usage_in(slice, nodes, machine), reading, busy, machine)
+  require has_no_offsets(slice), keep_to_weights(slice.shares, nodes)
+  require every share in slice.shares { share.weight > 0 }
+  claim keeps_to_full_draw(slice, reading, machine)
+
+  spec usage = usage_in(slice, nodes, machine)
+  spec load = outermost_weight(running_of(slice.shares), nodes)
+  prove every each in running_of(slice.shares) { each.weight > 0 }
+  prove load >= 0
+  all_keep_to_full_draw(usage, reading, busy, machine)
+  prove unsigned_shares(slice.shares, :usage) <= magnitude(usage.borne)
+  prove every share in slice.shares {
+    is_within_full_draw(
+      magnitude(share.costs.usage.billionths) - 2 - slice.shares.size,
+      share.weight,
+      usage.micros,
+      reading,
+      machine,
+    )
+  } by {
+    prove magnitude(share.costs.usage.billionths) <= unsigned_shares(slice.shares, :usage)
+    one_keeps_to_full_draw(
+      share.costs.usage.billionths, share.weight, load, slice.shares.size, usage, reading, machine,
+    )
+  }
+}
+
+// Resting and working use together come to no more than the full draw, for the part that's held.
+proof fn all_keep_to_full_draw(usage: Usage, reading: Reading, busy: Int, machine: Machine) {
+  require is_valid_machine(machine), reading.used > 0, reading.start < reading.end
+  require usage.micros > 0, usage.held >= 0, follows_draws(usage, reading, busy, machine)
+  claim is_within_full_draw(magnitude(usage.borne) - 2, usage.held, usage.micros, reading, machine)
+
+  if usage.held > 0 {
+    spec uses = uses_of(reading, busy, machine)
+    spec room = length_of(reading) * machine.capacity
+    spec rate = uses.resting * busy + uses.working * room
+    prove uses.whole() == reading.used * 3_600_000_000 * machine.capacity
+    prove room > 0 and uses.whole() > 0
+    prove uses.whole() * room * busy > 0
+    prove busy > 0
+    prove uses.resting >= 0 and uses.working >= 0
+    mul_monotonic(uses.resting, machine.resting_draw * room, busy)
+    mul_monotonic(uses.working, (machine.full_draw - machine.resting_draw) * busy, room)
+    prove 0 <= rate <= machine.full_draw * room * busy
+    at_highest_rate(
+      usage.borne,
+      reading.cost * billion,
+      usage.micros * usage.held,
+      rate,
+      machine.full_draw,
+      uses.whole(),
+      room * busy,
+    )
+  }
+}
+
+proof fn at_highest_rate(
+  borne: Int,
+  cost: Int,
+  time: Int,
+  rate: Int,
+  draw: Int,
+  used: Int,
+  scale: Int,
+) {
+  require time >= 0, scale > 0, used > 0, 0 <= rate <= draw * scale
+  require is_near(borne, cost * time * rate, used * scale, 2)
+  claim (magnitude(borne) - 2) * used <= magnitude(cost) * time * draw
+
+  mul_nonnegative(time, rate)
+  prove (magnitude(borne) - 2) * used * scale <= magnitude(cost) * time * rate
+  mul_monotonic(rate, draw * scale, magnitude(cost) * time)
+}
+
+proof fn one_keeps_to_full_draw(
+  part: Int,
+  weight: Int,
+  load: Int,
+  slack: Int,
+  usage: Usage,
+  reading: Reading,
+  machine: Machine,
+) {
+  require is_valid_machine(machine), reading.used > 0, usage.micros > 0
+  require weight > 0, 0 <= usage.held <= load, slack >= 0, magnitude(part) <= magnitude(usage.borne)
+  require is_at_most(part, usage.borne, weight, load, slack)
+  require is_within_full_draw(
+    magnitude(usage.borne) - 2,
+    usage.held,
+    usage.micros,
+    reading,
+    machine,
+  )
+  claim is_within_full_draw(magnitude(part) - 2 - slack, weight, usage.micros, reading, machine)
+
+  spec used = reading.used * machine.capacity * 3_600_000_000
+  spec most = magnitude(reading.cost) * billion * machine.full_draw * usage.micros
+  spec (mine, all) = (magnitude(part) - 2 - slack, magnitude(usage.borne) - 2)
+  prove used > 0 and most >= 0
+  mul_monotonic(usage.held, load, most)
+  if weight < load {
+    scales_down(mine, all, weight, load, most, used)
+  } else {
+    // A child may outweigh everything that's outermost, but it can't bear more than they do.
+    mul_monotonic(mine, all, used)
+    mul_monotonic(load, weight, most)
+  }
+}
