@@ -105,7 +105,6 @@ pub proof fn the_absent_pay_nothing(
       if activity.path == owner { activity.own.of(charge) == 0 }
     } by {
       prove every slice in report.slices { share_of(slice.shares, at, charge) == 0 } by {
-        prove every i, share in slice.shares { share.weight == running_of(slice.shares)[i].weight }
         has_no_share(slice, bill.readings[slice.reading], report.activities, at, spans)
       }
     }
@@ -201,7 +200,6 @@ pub proof fn nobody_bears_more_than_they_could_draw(
   if attribute_on(machine, bill, spans) returns report and report.slices.get(at) is some(slice) {
     spec reading = bill.readings[slice.reading]
     spec nodes = nodes_of(report.activities)
-    prove has_usage_by_draws(report.slices, reading, nodes, machine)
     prove every i, share in slice.shares { share.weight == running_of(slice.shares)[i].weight }
     if reading.used > 0 {
       shares_keep_to_full_draw(

@@ -191,6 +191,7 @@ pub fn attribute_on(machine: Machine?, bill: Bill, spans: [Span]) -> Report
     }
   }
 
+  // So nobody's usage is more than their weight's part, apart from rounding.
   claim if succeeds {
     every slice in result.slices {
       slicing.keep_to_weights(slice.shares, nodes_of(result.activities))
@@ -200,6 +201,7 @@ pub fn attribute_on(machine: Machine?, bill: Bill, spans: [Span]) -> Report
   // Each metered moment is in exactly one slice, and the slices are in order.
   claim if succeeds { rules.cover_once(result.slices, bill.readings) }
 
+  // Each is inside its reading.
   claim if succeeds {
     every slice in result.slices {
       bill.readings.get(slice.reading) is some(reading)
@@ -222,6 +224,7 @@ pub fn attribute_on(machine: Machine?, bill: Bill, spans: [Span]) -> Report
     }
   }
 
+  // Those running bear the fill's fraction of its standing charge.
   claim if succeeds and machine is some(given) {
     every slice in result.slices {
       rules.has_standing_by_fill(slice, nodes_of(result.activities), given)
@@ -247,6 +250,8 @@ pub fn attribute_on(machine: Machine?, bill: Bill, spans: [Span]) -> Report
 
   nodes = tree_of(owners_of(spans))
   changes = changes_of(spans, nodes)
+
+  // No span has a negative weight, so everyone who is running has a positive one.
   proof rules.weights_are_positive(changes, nodes, spans)
   pieces = cut(readings, changes, nodes, machine)
   prove every piece in pieces { can_share(piece.running, nodes) } by {

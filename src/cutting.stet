@@ -61,6 +61,7 @@ pub spec fn Piece.has_parts(self) -> Bool {
   min(@usage, 0) <= @idle <= max(@usage, 0) and min(@idle, 0) <= @unexplained <= max(@idle, 0)
 }
 
+// It holds the outermost weight, up to the capacity. If that's none, all of its usage is idle.
 pub spec fn Piece.fills(self, machine: Machine, nodes: [Node]) -> Bool {
   0 <= @held == min(outermost_weight(@running, nodes), machine.capacity)
     and (@held > 0 or @idle == @usage)
@@ -72,6 +73,7 @@ pub spec fn Piece.divided(self) -> Usage {
 
 pub spec fn Piece.is_in(self, reading: Reading) -> Bool { reading.start <= @start < reading.end }
 
+// The reading's busy time, times the capacity.
 pub spec fn busy_in(pieces: [Piece], reading: Reading) -> Int {
   pieces.sum(piece => if piece.is_in(reading) {
     (piece.end.micros() - piece.start.micros()) * piece.held
@@ -154,15 +156,12 @@ pub fn cut(
   for at, each in readings {
     invariant pieces.sum(piece => piece.usage)
       == readings[..at].sum(done => done.reading.cost) * billion
-    invariant pieces.sum(piece => magnitude(piece.usage))
-      == readings[..at].sum(done => magnitude(done.reading.cost)) * billion
     invariant every piece in pieces { at > 0 and piece.end <= readings[at - 1].reading.end }
     invariant if machine is some(given) {
       every done in readings[..at] { are_drawn(pieces, done.reading, given) }
     }
 
     more = pieces_of(each, edit sweep, nodes, machine)
-    prove every done in readings[..at] { done.reading.end <= each.reading.start }
     prove if machine is some(given) {
       every done in readings[..at + 1] { are_drawn(pieces + more, done.reading, given) }
     } by {
@@ -175,6 +174,7 @@ pub fn cut(
   pieces
 }
 
+// Returns one reading's pieces. Without a machine, its cost is spread evenly over them.
 fn pieces_of(
   numbered: Numbered,
   edit sweep: Sweep,
@@ -201,10 +201,6 @@ fn pieces_of(
 
   even = cut_reading(numbered, edit sweep)
   given = machine else return even
-  prove every piece in even { can_share(piece.running, nodes) } by {
-    running_can_share(piece, sweep.changes, nodes)
-  }
-
   by_fill(even, numbered.reading, nodes, given)
 }
 
@@ -270,10 +266,8 @@ pub fn unexplained_in(pieces: [Piece]) -> Int {
 
   var billionths = i128(0)
   for at, piece in pieces {
-    invariant billionths == pieces[..at].sum(done => done.unexplained)
     invariant magnitude(billionths) <= pieces[..at].sum(done => magnitude(done.usage))
 
-    prove magnitude(billionths) + magnitude(piece.unexplained) <= most_cost
     billionths += piece.unexplained
   }
 

@@ -142,8 +142,6 @@ fn split_use(reading: Reading, busy: i128, machine: Machine) -> Split {
   split = Split { borne, spare, unexplained: rest - borne }
   spec uses = uses_of(reading, busy, machine)
   spec room = length_of(reading) * machine.capacity
-  prove uses.resting == machine.resting_draw * room and uses.whole() == split.sum()
-  prove borne == machine.resting_draw * busy + uses.working
   proof rests_in_full(split, uses, machine.resting_draw, busy, room)
   split
 }

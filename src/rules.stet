@@ -196,8 +196,6 @@ pub proof fn slices_follow_machine(
   claim every reading in readings { has_usage_by_draws(slices, reading, nodes, machine) }
   claim every slice in slices { has_standing_by_fill(slice, nodes, machine) }
 
-  prove every at, slice in slices { held_in(slice, nodes, machine) == pieces[at].held }
-  prove every at, slice in slices { usage_in(slice, nodes, machine) == pieces[at].divided() }
   prove every reading in readings {
     busy_time(slices, reading, nodes, machine) == busy_in(pieces, reading)
   }

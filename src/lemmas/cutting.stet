@@ -19,9 +19,6 @@ proof fn stay_drawn(
   claim every done in earlier { are_drawn(pieces + more, done.reading, machine) }
 
   prove busy_in(pieces + more, next.reading) == busy_in(more, next.reading)
-  prove every done in earlier {
-    busy_in(pieces + more, done.reading) == busy_in(pieces, done.reading)
-  }
 }
 
 // What's true of the stretches is true of the pieces that were made from them.
@@ -48,6 +45,4 @@ proof fn are_apportioned(
   } else {
     0
   }) == stretches.map(each => each.micros * each.held)
-
-  prove busy_in(pieces, reading) == busy_time(stretches)
 }

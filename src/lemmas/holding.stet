@@ -50,10 +50,11 @@ proof fn cost_follows_use(split: Split, use: Split, reading: Reading, busy: Int,
   spec uses = uses_of(reading, busy, machine)
   spec room = length_of(reading) * machine.capacity
   spec cost = reading.cost * billion
+
+  // Each part is the difference between two running totals that were rounded the same way.
   prove is_near(split.borne, cost * use.borne, use.sum(), 1)
-  prove is_near(split.spare, cost * use.spare, use.sum(), 1)
-  prove is_near(split.unexplained, cost * use.unexplained, use.sum(), 1)
-  prove uses.whole() * room > 0
+    and is_near(split.spare, cost * use.spare, use.sum(), 1)
+    and is_near(split.unexplained, cost * use.unexplained, use.sum(), 1)
   same_fraction(
     split.borne,
     cost,
@@ -72,23 +73,12 @@ proof fn cost_follows_use(split: Split, use: Split, reading: Reading, busy: Int,
     uses.whole() * room,
     1,
   )
-  same_fraction(
-    split.unexplained,
-    cost,
-    use.unexplained,
-    use.sum(),
-    uses.unexplained,
-    uses.whole(),
-    1,
-  )
 }
 
 // What's near `a / b` of the cost is as near `c / d` of it, if those are equal.
 proof fn same_fraction(amount: Int, cost: Int, a: Int, b: Int, c: Int, d: Int, slack: Int) {
   require b > 0, d > 0, a * d == c * b, is_near(amount, cost * a, b, slack)
   claim is_near(amount, cost * c, d, slack)
-
-  prove (amount * b - cost * a) * d == (amount * d - cost * c) * b
 }
 
 // Rounding a second time adds less than one more billionth.
@@ -96,11 +86,9 @@ proof fn rounded_twice(part: Int, amount: Int, over: Int, under: Int, weight: In
   require under > 0, 0 <= weight <= whole, whole > 0
   require is_near(amount, over, under, 1), is_accrued(part, amount, weight, whole)
   claim is_near(part, over * weight, under * whole, 2)
-
-  prove -whole * under < (part * whole - amount * weight) * under < whole * under
-  prove -under * whole <= (amount * under - over) * weight <= under * whole
 }
 
+// Spreading the three parts over the stretches gives each what the draws say that it should have.
 proof fn stretch_follows_draws(
   stretch: Stretch,
   part: Split,
@@ -125,7 +113,6 @@ proof fn stretch_follows_draws(
   spec uses = uses_of(reading, busy, machine)
   spec cost = reading.cost * billion
   spec under = uses.whole() * room
-  prove under > 0
   if stretch.held > 0 {
     rounded_twice(
       part.borne,
@@ -145,15 +132,6 @@ proof fn stretch_follows_draws(
       under,
       stretch.micros * free,
       room - busy,
-    )
-    same_fraction(
-      part.spare,
-      cost,
-      uses.resting * (room - busy) * stretch.micros * free,
-      under * (room - busy),
-      stretch.micros * uses.resting * free,
-      under,
-      2,
     )
   }
 

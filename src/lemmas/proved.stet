@@ -18,9 +18,7 @@ proof fn shares_keep_to_full_draw(
   spec usage = usage_in(slice, nodes, machine)
   spec load = outermost_weight(running_of(slice.shares), nodes)
   prove every each in running_of(slice.shares) { each.weight > 0 }
-  prove load >= 0
   all_keep_to_full_draw(usage, reading, busy, machine)
-  prove unsigned_shares(slice.shares, :usage) <= magnitude(usage.borne)
   prove every share in slice.shares {
     is_within_full_draw(
       magnitude(share.costs.usage.billionths) - 2 - slice.shares.size,
@@ -48,12 +46,10 @@ proof fn all_keep_to_full_draw(usage: Usage, reading: Reading, busy: Int, machin
     spec room = length_of(reading) * machine.capacity
     spec rate = uses.resting * busy + uses.working * room
     prove uses.whole() == reading.used * 3_600_000_000 * machine.capacity
-    prove room > 0 and uses.whole() > 0
     prove uses.whole() * room * busy > 0
     prove busy > 0
-    prove uses.resting >= 0 and uses.working >= 0
-    mul_monotonic(uses.resting, machine.resting_draw * room, busy)
-    mul_monotonic(uses.working, (machine.full_draw - machine.resting_draw) * busy, room)
+
+    // Resting use is at most the resting draw, and working use at most the rest of the full draw.
     prove 0 <= rate <= machine.full_draw * room * busy
     at_highest_rate(
       usage.borne,
@@ -80,9 +76,7 @@ proof fn at_highest_rate(
   require is_near(borne, cost * time * rate, used * scale, 2)
   claim (magnitude(borne) - 2) * used <= magnitude(cost) * time * draw
 
-  mul_nonnegative(time, rate)
   prove (magnitude(borne) - 2) * used * scale <= magnitude(cost) * time * rate
-  mul_monotonic(rate, draw * scale, magnitude(cost) * time)
 }
 
 proof fn one_keeps_to_full_draw(
@@ -110,12 +104,10 @@ proof fn one_keeps_to_full_draw(
   spec most = magnitude(reading.cost) * billion * machine.full_draw * usage.micros
   spec (mine, all) = (magnitude(part) - 2 - slack, magnitude(usage.borne) - 2)
   prove used > 0 and most >= 0
-  mul_monotonic(usage.held, load, most)
   if weight < load {
     scales_down(mine, all, weight, load, most, used)
   } else {
     // A child may outweigh everything that's outermost, but it can't bear more than they do.
     mul_monotonic(mine, all, used)
-    mul_monotonic(load, weight, most)
   }
 }

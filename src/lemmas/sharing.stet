@@ -171,13 +171,7 @@ proof fn draws_at_most(left: Int, weight: Int, drawn: Int, amount: Int, whole: I
   claim is_at_most(left * drawn / weight, amount, drawn, whole, slack)
   claim is_at_most(left - left * drawn / weight, amount, weight - drawn, whole, slack + 1)
 
-  spec part = magnitude(left * drawn / weight)
-  spec all = magnitude(left)
-  prove part * weight <= all * drawn < (part + 1) * weight
-  prove magnitude(left - left * drawn / weight) == all - part
-  prove (part - slack) * weight <= (all - slack) * drawn
-  scales_down(part - slack, all - slack, drawn, weight, magnitude(amount), whole)
-  prove (all - part - slack - 1) * weight <= (all - slack) * (weight - drawn)
+  spec (part, all) = (magnitude(left * drawn / weight), magnitude(left))
   scales_down(all - part - slack - 1, all - slack, weight - drawn, weight, magnitude(amount), whole)
 }
 
@@ -185,7 +179,4 @@ pub proof fn scales_down(part: Int, all: Int, drawn: Int, weight: Int, amount: I
   require 0 <= drawn, 0 < weight, 0 <= whole
   require part * weight <= all * drawn, all * whole <= amount * weight
   claim part * whole <= amount * drawn
-
-  mul_monotonic(part * weight, all * drawn, whole)
-  mul_monotonic(all * whole, amount * weight, drawn)
 }
