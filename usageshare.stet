@@ -258,6 +258,8 @@ pub fn attribute_on(machine: Machine?, bill: Bill, spans: [Span]) -> Report
     running_can_share(piece, changes, nodes)
   }
 
+  // This comes first so that the pieces can be freed as soon as the slices are made.
+  unexplained = unexplained_in(pieces)
   slices = slicing.slices_of(pieces, bill, nodes, machine)
 
   // The limit on the bill is what keeps every later sum in range.
@@ -274,14 +276,7 @@ pub fn attribute_on(machine: Machine?, bill: Bill, spans: [Span]) -> Report
   summing.Totals { metered, idle, activities } = summing.totals_of(slices, nodes)
   slices_by_activity = statements.index_slices(slices, nodes)
   proof rules.all_follow_spans(slices, pieces, changes, nodes, activities, spans)
-  Report {
-    metered,
-    idle,
-    unexplained: unexplained_in(pieces),
-    activities,
-    slices,
-    slices_by_activity,
-  }
+  Report { metered, idle, unexplained, activities, slices, slices_by_activity }
 }
 
 // Returns the activity or parent with this path, or none if no span named it.
