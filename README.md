@@ -42,15 +42,66 @@ idle: 90, metered: 920
 demo/main.stet prints a fuller table, and one activity's slices. Build it with
 `stet build demo/main.stet -o tmp/demo`, and run `tmp/demo`.
 
+## With a machine
+
+Above, whoever is running bears the whole meter, so a small monitor that never stops would bear every
+quiet night. Give the bill a `Machine`, by calling `attribute_on`, and each activity bears only the
+part of it that it held:
+
+```stet
+import local/usageshare { Bill, Machine, Reading, Span, attribute_on }
+
+fn at(hour: Int) -> Moment { Moment.epoch() + hour * 1h }
+
+fn main() {
+  // It has 10 cores, and uses 200 watt-hours in an hour when empty, and 1,000 when full.
+  machine = Machine { capacity: 10, resting_draw: 200, full_draw: 1000 }
+  readings = [
+    Reading { start: at(0), end: at(8), used: 8000, cost: 800 },
+    Reading { start: at(8), end: at(24), used: 4980, cost: 498 },
+  ]
+
+  spans = [
+    Span { owner: ["train"], start: at(0), end: at(8), weight: 9 },
+    Span { owner: ["monitor"], start: at(0), end: at(24), weight: 1 },
+  ]
+
+  report = attribute_on(machine, Bill { readings, standing_charge: 240 }, spans)
+  for activity in report.activities {
+    Console.print("{activity.path.join("/")}: {activity.own.sum()}")
+  }
+
+  Console.print("idle: {report.idle.sum()}, of which unexplained: {report.unexplained}")
+}
+```
+```text
+monitor: 264
+train: 792
+idle: 482, of which unexplained: 50
+```
+
+**To choose its numbers:**
+- `capacity` is the weight that fills it, in the same unit as your spans' weights, such as cores. For
+  fractions of a core, count both in thousandths.
+- `resting_draw` is what the meter records in an hour with none of your activities running, in the
+  same unit as `used`. If that's watt-hours, it's the machine's watts. Take it from a quiet hour. If
+  it's too low, quiet hours show unexplained cost. If it's too high, the idle share bears some work.
+- `full_draw` is the same for an hour at full capacity. Measure it under your heaviest real work,
+  since it limits what anyone bears. If it's too low, busy hours show unexplained cost. If it's too
+  high, as a power supply's rating usually is, those running pay for things that ran unrecorded.
+
+With good numbers, `unexplained` stays near 0 unless something ran that has no span.
+
 ## The report
 
 | Name | What it is |
 |-|-|
-| `metered`, `idle` | The whole bill, and what fell when nothing was running. Each is a `Costs`, with `usage`, `standing`, `peak` and `sum()` |
+| `metered`, `idle` | The whole bill, and what nobody bears. Each is a `Costs`, with `usage`, `standing`, `peak` and `sum()` |
+| `unexplained` | How much of the idle usage a machine's draws don't explain, to within one unit. Without a machine, it's 0 |
 | `activities` | Every owner and parent, sorted by `path`. Each has its `own` costs, and a `total` that includes all that's nested in it. To bill everyone once, use `own`, or the `total` of those with no `parent` |
 | `activity(path)` | One of those, or none |
-| `statement(path)`, `idle_statement()` | The lines behind a figure: one for each slice, with its times and amounts |
-| `slices` | All the metered time in order. Each has its `costs`, `is_peak`, and a share for each activity that was running |
+| `statement(path)`, `idle_statement()` | The lines behind a figure: one for each slice, with its times and amounts. The idle statement has each slice where nobody ran, or whose idle part isn't zero |
+| `slices` | All the metered time in order. Each has its `costs`, `is_peak`, a share for each activity that was running, and an `idle()` part, which with the shares adds up to its costs. `is_idle()` says that nobody ran |
 
 ## How the bill is divided
 
@@ -71,18 +122,35 @@ demo/main.stet prints a fuller table, and one activity's slices. Build it with
   the largest fractions. So a total may differ from the sum of its lines, by less than one unit in
   each of the three charges.
 
+**A machine** changes how usage is spread, and how much of a slice those running bear:
+- A slice's **fill** is the weight running in it, not counting nested weight, over the capacity, and
+  at most 1. A reading's **busy time** is the sum of its slices' lengths, each times its fill.
+- A reading's use is **resting** up to the resting draw over its length, then **working** up to the
+  full draw less the resting draw over its busy time, and then **unexplained**. Its cost or credit is
+  split in the same proportions, and all three count as usage. If its use isn't positive, it's all
+  resting.
+- Resting cost and the standing charge are spread evenly. Those running bear the fill's fraction of
+  them, and the rest is idle.
+- Working cost is spread by length times fill, and those running bear all of it.
+- Unexplained cost is spread evenly, and is all idle.
+- The peak charge still falls wholly on those present, however empty or overfull the machine is.
+
 `attribute` fails with a `Problem` if readings overlap or take no time, if a span has no owner, ends
 before it starts or has a negative weight, if there's a charge but no reading, or if the costs,
-ignoring their signs, add up to more than an Int holds.
+ignoring their signs, add up to more than an Int holds. `attribute_on` also fails with a
+`MachineProblem` if the capacity isn't from 1 to 1,000,000,000, the resting draw is negative, or the
+full draw is below the resting draw. Its machine may be `none`, and then it's the same as `attribute`.
 
 The report keeps about 100 bytes for each running activity in each slice. A month of readings by the
 minute with 150,000 spans, about 12 running at a time, takes about a second and 400 MB. That grows
 with the square of how many overlap: 8,000 jobs that start together and end one by one take 3.4 GB.
 Time grows with the cube of the nesting: a stack of 1,000 calls takes a second, and 2,000 take 14.
+With a machine, such a stack takes about half as long again, and the other sizes are much the same.
 
 ## What's proved
 
-The claims are in usageshare.stet and proved.stet. They take std's own claims on trust.
+The claims are in usageshare.stet and proved.stet. They take std's own claims on trust, and hold
+with a machine or without, unless they say which.
 
 **The figures**
 - The activities' own costs and the idle share add up exactly to the bill, for each charge. So do the
@@ -98,34 +166,45 @@ The claims are in usageshare.stet and proved.stet. They take std's own claims on
 
 **The slices**
 - They're in order, each is inside its reading, and each metered moment is in exactly one.
-- A slice's usage is its own time's part of its reading, to a billionth.
+- Without a machine, a slice's usage is its own time's part of its reading, to a billionth.
 - The standing charge is divided among the slices by their length.
 - A slice is marked `is_peak` just when no other has a faster reading, or one as fast with more
   weight running, not counting nested weight. The peak charge is divided among those by their length.
 - An activity has a share of a slice only if it had a span at every moment of it. Everyone who was
-  running has one, with the weight of their spans, and the shares add up to the slice unless it's idle.
-- The outermost running activities divide a slice by weight. Each one's part is divided again, by
-  weight, among the nearest running activities inside it, and it keeps the part for any weight of
-  its own that they leave.
+  running has one, with the weight of their spans.
+- The shares and the idle part add up to the slice, and none has the opposite sign. If anyone ran,
+  none of its peak charge is idle. Without a machine, none of it is idle at all, and `unexplained` is 0.
+- The outermost running activities divide the rest of the slice by weight. Each one's part is divided
+  again, by weight, among the nearest running activities inside it, and it keeps the part for any
+  weight of its own that they leave.
 
 "Divided" means that the parts add up exactly, each has the amount's sign, and none is as much as a
 billionth short of its exact proportion. One may be over, by what the others are short.
 
+**With a machine**
+- The usage that those running in a slice bear together is within 2 billionths of what the rules above
+  give, and its idle usage is within 4. A full slice has no idle usage unless some use is unexplained.
+- They bear the fill's fraction of its standing charge, to a billionth.
+- In a reading with positive use, nobody's share of a slice has more usage than their weight's part
+  of the full draw would cost for that time, at that reading's price. A credit is limited in the same
+  way. Rounding may add 2 billionths, and one for each activity that's running.
+
 **Lookups and refusals**
 - `activity` and `statement` return none just when no activity has that path.
 - A statement has one line, in order, for each slice in which the activity or anything inside it
-  ran, with that slice's times and amounts. The idle statement has one for each idle slice. The
-  figures are less than one unit from the sums of their lines, in each charge.
-- Input is refused for the reasons above, and for no other. The `Problem` names a fault that's
-  really there: the readings' first, then the charges', then the spans'.
+  ran, with that slice's times and amounts. The idle statement has one, with the idle part, for each
+  slice where nobody ran or that part isn't zero. The figures are less than one unit from the sums of
+  their lines, in each charge.
+- Input is refused for the reasons above, and for no other. The failure names a fault that's
+  really there: the readings' first, then the charges', the machine's in the order above, and the spans'.
 
 **Panics**
 - Every loop ends, and no index, sum or conversion in the package can fail. It has no call of `panic`.
 - Cutting time into slices uses a `SortedMap`, whose own code isn't proved free of panics. It has
   one, at 2^48 entries, which is the one that `stet add` mentions. Running out of memory isn't
   ruled out either.
-- `sum()` and `plus()` require their answer to fit, and check that at run time. It's proved that
-  `sum()` fits for each `Costs` in a report.
+- `sum()`, `plus()` and `idle()` require their answer to fit, and check that at run time. It's proved that
+  `sum()` fits for each `Costs` in a report, and `idle()` for each slice.
 
 `stet add` proves the guards again, which takes up to a minute the first time. slow/import.sh tries
 that, and isn't part of the gate.
@@ -134,11 +213,13 @@ that, and isn't part of the gate.
 
 - Which figure gets an odd unit or an odd billionth, and so that refunding a bill gives everyone back
   just what they paid.
+- That `unexplained` is the right amount, with a machine.
+- That a program which gives no machine still compiles. test/without_machine.stet is one.
 - That time is cut only where a reading or a weight changes.
-- How a `Precise` and a `Problem` are printed.
+- How a `Precise`, a `Problem` and a `MachineProblem` are printed.
 - That the small shortfalls stay small over a whole bill. Generated bills are compared with a model
   in exact fractions, and each figure's lines have to match it to a millionth. Those bills have times
   down to a microsecond, negative use, huge costs and weights, and names in any script. But they're
   small. Each share can add a billionth, so a bill with 43 million has been off by 0.04 of a unit.
-- That large input works. test/large.stet attributes a busy month and a deep stack, but sets no
-  limit on time or memory.
+- That large input works. test/large.stet attributes a busy month and a deep stack, with a machine
+  and without, but sets no limit on time or memory.
