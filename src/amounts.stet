@@ -85,6 +85,25 @@ pub fn PreciseCosts.plus(self, other: PreciseCosts) -> PreciseCosts {
   )
 }
 
+// Returns the difference in each charge, or none if that overflows.
+pub fn checked_minus(a: PreciseCosts, b: PreciseCosts) -> PreciseCosts? {
+  claim if result is some(left) {
+    every charge: Charge {
+      left.of(charge).billionths == a.of(charge).billionths - b.of(charge).billionths
+    }
+  }
+
+  claim result is not none or any charge: Charge {
+    magnitude(a.of(charge).billionths - b.of(charge).billionths) > i128.max_value()
+  }
+
+  from_billionths(
+    try a.usage.billionths.checked_sub(b.usage.billionths),
+    try a.standing.billionths.checked_sub(b.standing.billionths),
+    try a.peak.billionths.checked_sub(b.peak.billionths),
+  )
+}
+
 fn can_add(a: i128, b: i128) -> Bool { a.checked_add(b) is not none }
 
 pub fn from_billionths(usage: i128, standing: i128, peak: i128) -> PreciseCosts {

@@ -3,7 +3,8 @@
 part lemmas/slices
 
 import ./amounts {
-  Charge, PreciseCosts, billion, from_billionths, magnitude, most_cost, to_billionths,
+  Charge, PreciseCosts, billion, checked_minus, from_billionths, magnitude, most_cost,
+  to_billionths,
 }
 import ./bill { Bill, Reading, is_faster }
 import ./cutting { Piece }
@@ -56,25 +57,18 @@ pub fn idle_part(slice: TimeSlice) -> PreciseCosts? {
 
   claim if every charge: Charge { is_in_bounds(slice, charge) } { result is not none }
 
-  from_billionths(
-    try unshared(slice, :usage),
-    try unshared(slice, :standing),
-    try unshared(slice, :peak),
-  )
-}
-
-// The same, for one charge.
-pub fn unshared(slice: TimeSlice, charge: Charge) -> i128? {
-  claim if result is some(left) { left == idle_of(slice, charge) }
-  claim if is_in_bounds(slice, charge) { result is not none }
-
-  var left = slice.costs.of(charge).billionths
+  var left = slice.costs
   for at, share in slice.shares {
-    invariant left == slice.costs.of(charge).billionths - shared(slice.shares[..at], charge)
-    invariant magnitude(shared(slice.shares[..at], charge))
-      <= unsigned_shares(slice.shares[..at], charge)
+    invariant every charge: Charge {
+      left.of(charge).billionths
+        == slice.costs.of(charge).billionths - shared(slice.shares[..at], charge)
+    }
 
-    left = try left.checked_sub(share.costs.of(charge).billionths)
+    invariant every charge: Charge {
+      magnitude(shared(slice.shares[..at], charge)) <= unsigned_shares(slice.shares[..at], charge)
+    }
+
+    left = try checked_minus(left, share.costs)
   }
 
   left

@@ -8,7 +8,7 @@ import ./rounding {
 }
 import ./slices {
   Share, TimeSlice, are_shared_among, borne, borne_within, has_no_offsets, unsigned,
-  unsigned_shares, share_within, left_idle, share_of, sliced, unshared,
+  unsigned_shares, share_within, left_idle, share_of, sliced, shared,
 }
 import ./subtrees { is_under, subtree_sum }
 import ./tree { Node, has_right_parents, is_well_formed, is_within, within_by_parent }
@@ -167,30 +167,38 @@ fn amounts_of(slices: [TimeSlice], charge: Charge, activity_count: Size) -> List
 
     prove unsigned_sum(amounts) + magnitude(slice.costs.of(charge).billionths) <= most_cost
     prove magnitude(amounts[root]) <= unsigned_sum(amounts)
-    amounts[root] += (unshared(slice, charge) else never)
-    add_shares(edit amounts, slice.shares, charge)
+    idle = slice.costs.of(charge).billionths - add_shares(edit amounts, slice.shares, charge)
+    amounts[root] += idle
   }
 
   amounts
 }
 
-fn add_shares(edit amounts: [i128], shares: [Share], charge: Charge) {
+// Adds each share to its activity's amount, and returns what they come to.
+fn add_shares(edit amounts: [i128], shares: [Share], charge: Charge) -> i128 {
   proved require every share in shares { share.activity + 1 < amounts.size }
   proved require unsigned_sum(amounts) + unsigned_shares(shares, charge) <= most_cost
   claim unsigned_sum(amounts) <= unsigned_sum(old amounts) + unsigned_shares(shares, charge)
+  claim result == shared(shares, charge) and magnitude(result) <= unsigned_shares(shares, charge)
   claim amounts.sum()
     == (old amounts).sum() + shares.sum(share => share.costs.of(charge).billionths)
   claim every node, amount in amounts {
     amount == (old amounts)[node] + share_of(shares, node - 1, charge)
   }
 
+  var added = i128(0)
   for at, share in shares {
+    invariant added == shared(shares[..at], charge)
+    invariant magnitude(added) <= unsigned_shares(shares[..at], charge)
     invariant unsigned_sum(amounts)
       <= unsigned_sum(old amounts) + unsigned_shares(shares[..at], charge)
 
     prove magnitude(amounts[share.activity + 1]) <= unsigned_sum(amounts)
     amounts[share.activity + 1] += share.costs.of(charge).billionths
+    added += share.costs.of(charge).billionths
   }
+
+  added
 }
 
 // These fit, since a bill is refused if its costs could add up to more than an Int.
