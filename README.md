@@ -196,7 +196,8 @@ billionth short of its exact proportion. One may be over, by what the others are
   slice where nobody ran or that part isn't zero. The figures are less than one unit from the sums of
   their lines, in each charge.
 - Input is refused for the reasons above, and for no other. The failure names a fault that's
-  really there: the readings' first, then the charges', the machine's in the order above, and the spans'.
+  really there: the readings' first, then the charges', the machine's in the order above, and the
+  spans'.
 
 **Panics**
 - Every loop ends, and no index, sum or conversion in the package can fail. It has no call of `panic`.
