@@ -1,15 +1,16 @@
 # Notes
 
 ## Open questions about the spec
-- **May the machine be given beside the bill, and not in it?** Programs that give no machine must
-  compile unchanged. A new case of `Problem` would break any that matches on every case, and a new
-  field of `Bill` or `TimeSlice` any that takes one apart in full. So a bill is given its machine by
-  a second call, `attribute_on(machine, bill, spans)`, a bad machine is a `MachineProblem`, and a
-  slice's idle part is a method. The alternative is a `machine` field and three more cases of
-  `Problem`, which is tidier but breaks those programs.
+- **Is a short span a burst if another with the same owner and weight carries on from it?** The
+  ticket says that any short span is one. But then cutting a long job's span into short ones would
+  take the peak charge off it, against rule 3 and SPEC.md. Rule 3 is kept, so such spans are joined
+  before they're measured. Where they overlap, cutting makes 0:00 to 5:10 with 5:00 to 9:00 the same
+  as 0:00 to 9:00 with 5:00 to 5:10, so both must have one answer. They're read the second way, in
+  which the ten seconds are a burst. The alternative is to measure each span as it's written, and
+  give up rule 3 for the peak charge whenever there's a shortest span.
 
 ## Rules that must always hold
-Rules 1 to 7 hold with a machine and without.
+Rules 1 to 7 hold with a machine and without, and rules 1 to 8 with a shortest span and without.
 
 1. Nothing is lost or made up: what the activities bear and the idle share add up exactly to the
    metered total, for usage, the standing charge and the peak charge alike.
@@ -24,12 +25,20 @@ Rules 1 to 7 hold with a machine and without.
    the full draw would cost while I ran, at that reading's price, apart from rounding. That holds
    whoever else runs or doesn't. Where the price is negative, it limits my credit in the same way.
 9. Without a machine, every figure is as it was before there were machines, and a program that gives
-   none compiles unchanged.
+   none compiles unchanged. The same goes for a shortest span, and one of zero is the same as none.
+10. A shortest span changes nobody's usage or standing charge, and nothing of the unexplained cost.
+11. If anyone ran in a reading with the most use per second, none of the peak charge is idle.
 
 ## Other rules
 - The peak charge falls on the busiest slice, however short, and not on its whole reading. Two jobs
   of weight 5 that overlap for a microsecond bear it all, and one of weight 8 that ran for half of
-  the reading bears none. Weight beyond a machine's capacity counts toward which slice that is.
+  the reading bears none. Weight beyond a machine's capacity counts toward which slice that is. A
+  shortest span is a limit on spans and not on slices, so it doesn't change that if all three are long.
+- A span that's shorter than the shortest span is a burst, and its weight doesn't count toward which
+  slice is the busiest. Spans are only joined if they have the same owner and the same weight, so a
+  short one that carries on from a long one with another weight is a burst.
+- Time isn't cut where bursts take over from their owner's longer span with the same weight in all.
+  The weight without bursts then changes inside a slice, which is as busy as its busiest moment.
 - A parent's weight caps its children's. Beside a job of weight 1, one of weight 8 bears 800 of 900,
   and only 450 once its team has a span with the default weight.
 - Idle time's standing charge stays in the idle share, and isn't passed on to the activities.
@@ -49,7 +58,8 @@ Rules 1 to 7 hold with a machine and without.
   cost of its own.
 - If nothing was running in the reading with the highest rate, the peak charge is idle.
 - If the input has several faults, one is reported: the readings' first, then the charges', then the
-  machine's, then the spans'. A machine is checked even if there are no readings.
+  machine's, then a negative shortest span, then the spans'. A machine and a shortest span are checked
+  even if there are no readings.
 
 ### Limits
 - Amounts are kept in billionths, and not as exact fractions. It shows in two ways:
