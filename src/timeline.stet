@@ -55,9 +55,21 @@ pub fn changes_of(spans: [Span], nodes: [Node]) -> List<Change> {
   claim is_reduced(result)
   claim follows(result, spans, nodes) and swing(result) <= most_weight
 
-  var edges = edges_of(spans, nodes)
-  edges.sort_with((a, b) => a.is_before(b))
+  reduced(edges_of(spans, nodes))
+}
 
+// Returns the changes that these edges come to, in order.
+pub fn reduced(take edges: List<Change>) -> List<Change> {
+  proved require swing(edges) <= most_weight
+  claim is_reduced(result) and swing(result) <= most_weight
+  claim every change in result { (old edges).any(edge => edge.activity == change.activity) }
+  claim every activity: Size {
+    every moment: Moment {
+      weight_after(result, activity, moment) == weight_after(old edges, activity, moment)
+    }
+  }
+
+  edges.sort_with((a, b) => a.is_before(b))
   net_changes(edges)
 }
 
