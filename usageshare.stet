@@ -260,7 +260,7 @@ pub fn attribute_on(machine: Machine?, bill: Bill, spans: [Span]) -> Report
 
   // This comes first so that the pieces can be freed as soon as the slices are made.
   unexplained = unexplained_in(pieces)
-  slices = slicing.slices_of(pieces, bill, nodes, machine)
+  slices = slicing.slices_of(pieces, bill, nodes, machine, none)
 
   // The limit on the bill is what keeps every later sum in range.
   prove slicing.unsigned(slices, :usage)

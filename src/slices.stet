@@ -6,7 +6,7 @@ import ./amounts {
   Charge, PreciseCosts, billion, checked_minus, from_billionths, magnitude, most_cost,
   to_billionths,
 }
-import ./bill { Bill, Reading, is_faster }
+import ./bill { Bill, Reading, Span, is_faster }
 import ./cutting { Piece }
 import ./machine { Machine }
 import ./nesting { can_share, is_divided, outermost_weight }
@@ -269,7 +269,13 @@ pub spec fn are_spread_evenly(slices: [TimeSlice], bill: Bill) -> Bool {
 }
 
 // The standing charge accrues evenly over the metered time, and the peak charge over the peak's.
-pub fn slices_of(pieces: [Piece], bill: Bill, nodes: [Node], machine: Machine?) -> List<TimeSlice> {
+pub fn slices_of(
+  pieces: [Piece],
+  bill: Bill,
+  nodes: [Node],
+  machine: Machine?,
+  lasting: List<Span>?,
+) -> List<TimeSlice> {
   proved require every piece in pieces {
     piece.start < piece.end and piece.usage > i128.min_value()
   }
@@ -308,7 +314,7 @@ pub fn slices_of(pieces: [Piece], bill: Bill, nodes: [Node], machine: Machine?) 
   claim every slice in result { keep_to_weights(slice.shares, nodes) }
 
   lengths = pieces.map(piece => i128(piece.micros()))
-  is_peak = find_peak(pieces, bill.readings, nodes)
+  is_peak = find_peak(pieces, bill.readings, nodes, lasting)
   peak_lengths = List.filled_by(pieces.size, at => if is_peak[at] { lengths[at] } else { 0 })
   standing = spread_over(bill.standing_charge, lengths)
   peak = spread_over(bill.peak_charge, peak_lengths)

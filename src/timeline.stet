@@ -6,7 +6,7 @@ import sorted { SortedMap }
 
 import ./amounts { magnitude }
 import ./bill { Span, are_valid_spans, weight_at }
-import ./tree { Node, is_sorted_by_path, is_tree_for, number_of }
+import ./tree { Node, has_owners, is_sorted_by_path, number_of }
 
 // At this moment, an activity's weight goes up by `step`, or down if that's negative.
 pub data Change { at: Moment, activity: Size, step: i128 }
@@ -50,7 +50,7 @@ pub spec fn is_reduced(changes: [Change]) -> Bool {
 // Returns the net changes in order. Where one span takes over from another with the same owner and
 // weight, the two cancel out, so nothing after this can tell that there was a cut.
 pub fn changes_of(spans: [Span], nodes: [Node]) -> List<Change> {
-  proved require are_valid_spans(spans) and is_sorted_by_path(nodes) and is_tree_for(nodes, spans)
+  proved require are_valid_spans(spans) and is_sorted_by_path(nodes) and has_owners(nodes, spans)
   claim never panics
   claim is_reduced(result)
   claim follows(result, spans, nodes) and swing(result) <= most_weight
@@ -74,7 +74,7 @@ pub fn reduced(take edges: List<Change>) -> List<Change> {
 }
 
 fn edges_of(spans: [Span], nodes: [Node]) -> List<Change> {
-  proved require are_valid_spans(spans) and is_sorted_by_path(nodes) and is_tree_for(nodes, spans)
+  proved require are_valid_spans(spans) and is_sorted_by_path(nodes) and has_owners(nodes, spans)
   claim follows(result, spans, nodes) and swing(result) <= most_weight
 
   var edges = List<Change>()

@@ -48,9 +48,13 @@ pub proof fn within_by_parent(nodes: [Node], inner: Int, outer: Int) {
     == (inner == outer or (nodes[inner].parent is some(parent) and is_within(nodes, parent, outer)))
 }
 
+pub spec fn has_owners(nodes: [Node], spans: [Span]) -> Bool {
+  every span in spans { nodes.any(node => node.path == span.owner) }
+}
+
 // Every owner has a node, and every node is an owner or has one nested in it.
 pub spec fn is_tree_for(nodes: [Node], spans: [Span]) -> Bool {
-  (every span in spans { nodes.any(node => node.path == span.owner) })
+  has_owners(nodes, spans)
     and every node in nodes { spans.any(span => node.path.is_prefix_of(span.owner)) }
 }
 
