@@ -4,7 +4,8 @@
 //     for activity in report.activities { Console.print("{activity.path}: {activity.own.sum()}") }
 //     Console.print("idle: {report.idle.sum()}")
 //
-// To charge only for the part of the machine that was held, call `attribute_on` with a Machine.
+// To charge only for the part of the machine that was held, call `attribute_on` with a Machine. To
+// keep bursts from choosing the peak, call `attribute_with`, which also takes a shortest span.
 
 pub module
 
@@ -14,6 +15,7 @@ must terminate
 
 import ./src/amounts
 import ./src/bill as input
+import ./src/bursts
 import ./src/cutting { cut, is_part_of, running_can_share, unexplained_in }
 import ./src/machine as machines
 import ./src/nesting { can_share }
@@ -33,6 +35,7 @@ pub type Span = input.Span
 pub type Problem = input.Problem
 pub type Machine = machines.Machine
 pub type MachineProblem = machines.MachineProblem
+pub type NegativeShortestSpan = bursts.NegativeShortestSpan
 
 pub type Charge = amounts.Charge
 pub type Costs = amounts.Costs
@@ -99,6 +102,40 @@ pub fn attribute_on(machine: Machine?, bill: Bill, spans: [Span]) -> Report
 
   claim if fails MachineProblem(problem) {
     has_good_bill and machine is some(given) and machines.is_first_fault_of(problem, given)
+  }
+
+  // So all that `attribute_with` claims holds here too.
+  claim if succeeds { result == attribute_with(machine, 0s, bill, spans) }
+
+  attribute_with(machine, 0s, bill, spans) catch NegativeShortestSpan(_) { never }
+}
+
+// Divides a bill as `attribute_on` does, but finds the busiest slice as though the bursts weren't
+// running. Those are the spans that are shorter than `shortest_span`, once any that adjoin with the
+// same owner and weight are joined. With 0s there are none.
+pub fn attribute_with(
+  machine: Machine?,
+  shortest_span: Duration,
+  bill: Bill,
+  spans: [Span],
+) -> Report fails Problem | MachineProblem | NegativeShortestSpan {
+  // Only bad input is refused.
+  spec has_good_bill = input.are_valid_readings(bill.readings) and input.has_valid_charges(bill)
+  spec has_good_machine = if machine is some(given) { machines.is_valid_machine(given) }
+  spec has_good_options = has_good_machine and shortest_span >= 0s
+  claim succeeds == (has_good_bill and has_good_options and input.are_valid_spans(spans))
+
+  // The bill's faults come first, then the machine's, the shortest span's and the spans'.
+  claim if fails Problem(problem) {
+    input.is_first_fault(problem, bill, spans) and (has_good_options or not has_good_bill)
+  }
+
+  claim if fails MachineProblem(problem) {
+    has_good_bill and machine is some(given) and machines.is_first_fault_of(problem, given)
+  }
+
+  claim if fails NegativeShortestSpan(_) {
+    has_good_bill and has_good_machine and shortest_span < 0s
   }
 
   // The attributed and idle amounts add up exactly to the bill, for each charge.
@@ -246,6 +283,7 @@ pub fn attribute_on(machine: Machine?, bill: Bill, spans: [Span]) -> Report
   readings = input.in_time_order(bill.readings)
   input.check_charges(bill)
   if machine is some(given) { machines.check_machine(given) }
+  if shortest_span < 0s { fail NegativeShortestSpan {} }
   input.check_spans(spans)
 
   nodes = tree_of(owners_of(spans))
@@ -260,7 +298,13 @@ pub fn attribute_on(machine: Machine?, bill: Bill, spans: [Span]) -> Report
 
   // This comes first so that the pieces can be freed as soon as the slices are made.
   unexplained = unexplained_in(pieces)
-  slices = slicing.slices_of(pieces, bill, nodes, machine, none)
+  lasting: List<Span>? = if shortest_span > 0s {
+    bursts.without_bursts(spans, shortest_span)
+  } else {
+    none
+  }
+
+  slices = slicing.slices_of(pieces, bill, nodes, machine, lasting)
 
   // The limit on the bill is what keeps every later sum in range.
   prove slicing.unsigned(slices, :usage)

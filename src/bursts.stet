@@ -7,6 +7,14 @@
 import ./bill { Span }
 import ./timeline { Change, reduced }
 
+// This isn't a case of Problem or MachineProblem, since that would break programs that match on all
+// of those.
+pub data NegativeShortestSpan {}
+
+pub NegativeShortestSpan is Shown {
+  fn text(self) -> Text { "the shortest span is negative" }
+}
+
 // Spans of one kind can carry on from each other.
 data Kind { owner: List<Text>, weight: Int }
 

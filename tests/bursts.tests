@@ -1,0 +1,132 @@
+// Bills with a shortest span, worked out by hand.
+
+import usageshare {
+  Bill, Costs, Machine, MachineProblem, NegativeShortestSpan, Problem, Report, Span, attribute,
+  attribute_on, attribute_with,
+}
+import ../src/helpers { path, reading, second, span }
+
+const minute = 60
+
+fn quarter_hour() -> Bill {
+  Bill { readings: [reading(0, 15 * minute, 900)], peak_charge: 9000 }
+}
+
+fn by_the_minute(spans: [Span]) -> Report { attribute_with(none, 1m, quarter_hour(), spans) }
+
+fn own(report: Report, name: Str) -> Costs {
+  report.activity(path(name))?.own else panic("no {name}")
+}
+
+// What each activity bears itself of the peak charge, in the order of their paths.
+fn peaks(report: Report) -> List<Int> { report.activities.map(activity => activity.own.peak) }
+
+fn marks(report: Report) -> List<Bool> { report.slices.map(slice => slice.is_peak) }
+
+fn train() -> Span { span("train", 0, 14 * minute, 32) }
+
+fn probe() -> Span { span("probe", 14 * minute, 14 * minute + 1, 33) }
+
+test "a probe doesn't take the peak from the job before it" {
+  report = by_the_minute([train(), probe()])
+  expect own(report, "train") == Costs { usage: 840, peak: 9000 }
+  expect own(report, "probe") == Costs { usage: 1 } and report.idle == Costs { usage: 59 }
+  expect marks(report) == [true, false, false]
+}
+
+test "with a shortest span of zero, or none, the probe bears the peak" {
+  report = attribute_with(none, 0s, quarter_hour(), [train(), probe()])
+  expect own(report, "train") == Costs { usage: 840 }
+  expect own(report, "probe") == Costs { usage: 1, peak: 9000 }
+  expect report.idle == Costs { usage: 59 }
+  expect report == attribute(quarter_hour(), [train(), probe()])
+}
+
+fn with_probe_until(end: Moment) -> Report {
+  burst = Span { owner: ["probe"], start: second(5 * minute), end, weight: 10 }
+  by_the_minute([span("train", 0, 15 * minute, 30), burst])
+}
+
+test "a burst during the peak bears its part" {
+  report = with_probe_until(second(5 * minute + 40))
+  expect marks(report) == [true, true, true] and peaks(report) == [100, 8900]
+}
+
+test "a span that's just long enough isn't a burst" {
+  report = with_probe_until(second(6 * minute))
+  expect marks(report) == [false, true, false] and peaks(report) == [2250, 6750]
+  expect peaks(with_probe_until(second(6 * minute) - 1us)) == [150, 8850]
+}
+
+test "a span's unmetered time counts toward its length" {
+  report = by_the_minute([train(), span("late", 14 * minute + 50, 20 * minute, 33)])
+  expect own(report, "late").peak == 9000 and own(report, "train").peak == 0
+}
+
+test "if only bursts ran, they share the peak by their length" {
+  report = by_the_minute([span("a", 0, 10, 8), span("b", minute, minute + 20)])
+  expect peaks(report) == [3000, 6000] and report.idle.peak == 0
+  expect by_the_minute([]).idle.peak == 9000
+}
+
+test "the meter comes first, even if only a burst ran" {
+  readings = quarter_hour().readings + [reading(15 * minute, 30 * minute, 1000)]
+  spans = [span("train", 0, 15 * minute, 30), span("probe", 20 * minute, 20 * minute + 1)]
+  report = attribute_with(none, 1m, Bill { ..quarter_hour(), readings }, spans)
+  expect own(report, "probe").peak == 9000 and own(report, "train").peak == 0
+}
+
+test "what's nested in a burst counts as it would without it, and the burst fills the machine" {
+  machine = Machine { capacity: 16, resting_draw: 0, full_draw: 7200 }
+  spans = [
+    span("team", 0, 30, 16),
+    span("team/job", 0, 10 * minute, 8),
+    span("other", 10 * minute, 15 * minute, 4),
+  ]
+
+  report = attribute_with(machine, 1m, quarter_hour(), spans)
+  plain = attribute_on(machine, quarter_hour(), spans)
+  expect marks(report) == [true, true, false] and peaks(report) == [0, 225, 8775]
+  expect peaks(plain) == [0, 4500, 4500]
+  for either in [report, plain] {
+    expect either.activities.map(activity => activity.own.usage) == [150, 30, 600]
+    expect either.idle.usage == 120 and either.unexplained == 120
+  }
+}
+
+test "a negative shortest span is refused after the machine's faults, and before the spans'" {
+  bill = each(quarter_hour(), Bill { readings: [] })
+  spans = [each(train(), Span { ..train(), owner: [] })]
+  box = Machine { capacity: 16, resting_draw: 0, full_draw: 7200 }
+  expect attribute_with(none, -1us, bill, spans) fails NegativeShortestSpan(_)
+  expect attribute_with(box, -1us, bill, spans) fails NegativeShortestSpan(_)
+  expect attribute_with(Machine { ..box, capacity: 0 }, -1us, bill, spans) fails MachineProblem(
+    :capacity_out_of_range
+  )
+  expect attribute_with(box, -1us, Bill { readings: [], peak_charge: 1 }, spans) fails Problem(
+    :charge_without_readings
+  )
+}
+
+expect "{NegativeShortestSpan {}}" == "the shortest span is negative"
+
+test "a job that's recorded in short spans still bears the peak" {
+  halves = List.filled_by(28, at => span("train", at * 30, at * 30 + 30, 32))
+  others = [probe(), span("small", 14 * minute, 15 * minute)]
+  report = by_the_minute(halves + others)
+  expect own(report, "train").peak == 9000 and report == by_the_minute([train()] + others)
+}
+
+test "a job's own short span with another weight is a burst" {
+  report = by_the_minute([train(), Span { ..probe(), owner: ["train"] }])
+  expect marks(report) == [true, false, false]
+}
+
+test "the shortest span may be all the time that there is" {
+  start = Moment.checked_from_micros(-(1 << 59)) else panic("that's the first moment")
+  end = Moment.checked_from_micros(1 << 59) else panic("that's the last moment")
+  all_time = Span { owner: ["a", "x"], start, end, weight: Int.max_value() }
+  spans = [all_time, all_time, Span { ..all_time, owner: ["b"], end: second(1) }]
+  expect marks(attribute_with(none, end - start, quarter_hour(), spans)) == [true, true]
+  expect marks(attribute_with(none, 1m, quarter_hour(), spans)) == [true, false]
+}
