@@ -37,3 +37,25 @@ test "spans of one kind that overlap are read as one inside the other" {
 }
 
 expect lasting([]).is_empty()
+
+test "spans that don't touch one of their kind are bursts just by their own length" (
+  drawn: List<(Bool, Bool, u8, u8)>,
+) {
+  var spans = List<Span>()
+  for (is_nested, is_heavy, start, length) in drawn {
+    next = span(
+      if is_nested { "a/x" } else { "a" },
+      start,
+      Int(start) + length % 100,
+      if is_heavy { 2 } else { 1 },
+    )
+    touches = spans.any(other => {
+      kind_of(other) == kind_of(next) and other.start <= next.end and next.start <= other.end
+    })
+
+    if not touches { spans.push(next) }
+  }
+
+  long = spans.filter(span => span.end - span.start >= 60s)
+  expect lasting(spans).size == long.size and long.all(span => lasting(spans).has(span))
+}

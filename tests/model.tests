@@ -1,9 +1,9 @@
 // Compares the package with a slow model, which cuts time at every moment that the input names,
 // works in exact fractions, and calls none of the package's code.
 
-import usageshare { Bill, Charge, Line, Machine, Reading, Span, attribute_on }
+import usageshare { Bill, Charge, Line, Machine, Reading, Span, attribute_on, attribute_with }
 import ./fractions { Fraction, fraction }
-import ./wide_worlds { wide_machine, wide_world }
+import ./wide_worlds { wide_machine, wide_shortest_span, wide_world }
 import ./worlds { World }
 
 // The spans at one moment. The empty path stands for the resource itself.
@@ -45,8 +45,46 @@ fn Scene.net(self, who: [Text]) -> Fraction {
   left
 }
 
-// The metered time between two moments that the input names, with none in between.
-data Tick { start: Moment, end: Moment, reading: Reading, scene: Scene }
+fn count_at(spans: [Span], now: Moment) -> Int { spans.count(span => span.start <= now < span.end) }
+
+// Returns how long it lasts, around this moment, that at least `count` of the spans are running.
+fn time_with(spans: [Span], count: Int, now: Moment) -> Duration {
+  starts =
+    spans.map(span => span.start).filter(at => at <= now and count_at(spans, at - 1us) < count)
+  ends = spans.map(span => span.end).filter(at => at > now and count_at(spans, at) < count)
+  (ends.min() else panic("they end")) - (starts.max() else panic("they start"))
+}
+
+// Returns the scene as though the bursts weren't running. However an owner's spans of one weight
+// are cut, the nth of them lasts for as long as there are n.
+fn scene_without_bursts(spans: [Span], shortest: Duration, now: Moment) -> Scene {
+  var seen = List<Span>(), lasting = List<Span>()
+  for span in scene_at(spans, now).spans {
+    seen.push(span)
+    alike = spans.filter(other => are_alike(span, other))
+    nth = seen.count(other => are_alike(span, other))
+    if time_with(alike, nth, now) >= shortest { lasting.push(span) }
+  }
+
+  scene_at(lasting, now)
+}
+
+fn are_alike(a: Span, b: Span) -> Bool { a.owner == b.owner and a.weight == b.weight }
+
+fn Scene.weights(self) -> List<(List<Text>, i128)> {
+  @running.sorted().map(who => (who, @weight(who)))
+}
+
+// The metered time between two moments that the input names, with none in between. Ticks have the
+// same `slice` until the reading or a weight changes.
+data Tick {
+  start: Moment,
+  end: Moment,
+  reading: Reading,
+  scene: Scene,
+  slice: Int,
+  load_without_bursts: i128,
+}
 
 fn Tick.micros(self) -> Int { @end.micros() - @start.micros() }
 
@@ -54,14 +92,24 @@ fn Tick.per_micro(self, amount: Int) -> Fraction {
   fraction(amount, @reading.end.micros() - @reading.start.micros())
 }
 
-fn ticks_of(bill: Bill, spans: [Span]) -> List<Tick> {
+fn ticks_of(bill: Bill, spans: [Span], shortest: Duration = 0s) -> List<Tick> {
   var moments = Set<Moment>(), ticks = List<Tick>()
   for reading in bill.readings { moments.extend([reading.start, reading.end]) }
   for span in spans { moments.extend([span.start, span.end]) }
   in_order = moments.keys().sorted()
   for at, start in in_order {
     reading = bill.readings.first_where(each => each.start <= start < each.end) else continue
-    ticks.push(Tick { start, end: in_order[at + 1], reading, scene: scene_at(spans, start) })
+    scene = scene_at(spans, start)
+    slice = if ticks.last() is some(last)
+        and last.reading == reading
+        and last.scene.weights() == scene.weights() {
+      last.slice
+    } else {
+      at
+    }
+
+    load_without_bursts = scene_without_bursts(spans, shortest, start).inner_weight([])
+    ticks.push(Tick { start, end: in_order[at + 1], reading, scene, slice, load_without_bursts })
   }
 
   ticks
@@ -74,8 +122,13 @@ fn peak_ticks(ticks: [Tick]) -> List<Tick> {
     not rates.any(rate => mine.is_below(rate))
   })
 
-  loads = highest.map(tick => tick.scene.inner_weight([]))
-  highest.filter(tick => loads.all(load => load <= tick.scene.inner_weight([])))
+  heaviest = highest.filter(tick => {
+    highest.all(other => other.load_without_bursts <= tick.load_without_bursts)
+  })
+
+  occupied = heaviest.filter(tick => not tick.scene.running.is_empty())
+  busiest = if occupied.is_empty() { heaviest } else { occupied }
+  ticks.filter(tick => busiest.any(other => other.slice == tick.slice))
 }
 
 fn Tick.hours(self) -> Fraction { fraction(@micros(), 3_600_000_000) }
@@ -189,9 +242,9 @@ fn own_sum(lines: [Line], charge: Charge) -> i128 {
   lines.sum(line => line.own.of(charge).billionths)
 }
 
-fn expect_figures_match(machine: Machine?, bill: Bill, spans: [Span]) {
-  report = attribute_on(machine, bill, spans)
-  ticks = ticks_of(bill, spans)
+fn expect_figures_match(machine: Machine?, bill: Bill, spans: [Span], shortest: Duration = 0s) {
+  report = attribute_with(machine, shortest, bill, spans)
+  ticks = ticks_of(bill, spans, shortest)
   expect spans.all(span => report.activity(span.owner) is not none)
   for charge in Charge.all {
     amounts = model_own(machine, bill, ticks, charge)
@@ -207,9 +260,9 @@ fn expect_figures_match(machine: Machine?, bill: Bill, spans: [Span]) {
   }
 }
 
-fn expect_slices_match(machine: Machine?, bill: Bill, spans: [Span]) {
-  report = attribute_on(machine, bill, spans)
-  ticks = ticks_of(bill, spans)
+fn expect_slices_match(machine: Machine?, bill: Bill, spans: [Span], shortest: Duration = 0s) {
+  report = attribute_with(machine, shortest, bill, spans)
+  ticks = ticks_of(bill, spans, shortest)
   peak = peak_ticks(ticks).map(tick => tick.start)
   expect report.slices.sum(slice => slice.end.micros() - slice.start.micros())
     == ticks.sum(tick => tick.micros())
@@ -223,7 +276,7 @@ fn expect_slices_match(machine: Machine?, bill: Bill, spans: [Span]) {
     expect bill.readings[slice.reading] == tick.reading
     expect slice.is_peak == peak.has(tick.start)
     expect slice.shares.map(share => (report.activities[share.activity].path, share.weight))
-      == tick.scene.running.sorted().map(who => (who, tick.scene.weight(who)))
+      == tick.scene.weights()
   }
 
   // Time is only cut where the reading or somebody's weight changes.
@@ -306,4 +359,22 @@ test "with a machine, the slices match the model for odd times, amounts and name
   machine = wide_machine(seed, bill)
   expect_slices_match(machine, bill, spans)
   expect_idle_parts_match(machine, bill, spans)
+}
+
+test "with a shortest span, the figures and slices match the model" (world: World) {
+  machine: Machine? = if each(false, true) { world.machine() } else { none }
+  expect_figures_match(machine, world.bill(), world.spans(), world.shortest_span())
+  expect_slices_match(machine, world.bill(), world.spans(), world.shortest_span())
+}
+
+test "with a shortest span, they match for spans that are often alike" (world: World) {
+  expect_figures_match(none, world.bill(), world.alike_spans(), world.shortest_span())
+  expect_slices_match(none, world.bill(), world.alike_spans(), world.shortest_span())
+}
+
+test "with a shortest span, they match for odd times, amounts and names" (seed: u64) {
+  (bill, spans) = wide_world(seed)
+  shortest = wide_shortest_span(seed, spans)
+  expect_figures_match(none, bill, spans, shortest)
+  expect_slices_match(none, bill, spans, shortest)
 }

@@ -117,3 +117,10 @@ pub fn wide_machine(seed: u64, bill: Bill) -> Machine {
   capacity = 1 + amount(edit rng, 12, 999_999_999)
   Machine { capacity, resting_draw: min(a, b), full_draw: max(a, b) }
 }
+
+// This is within a microsecond of some span's own length, if there are any.
+pub fn wide_shortest_span(seed: u64, spans: [Span]) -> Duration {
+  var rng = random.new(seed ^ 1)
+  span = rng.choice(spans) else return 1us
+  (span.end - span.start + (rng.below(3) - 1) * 1us).abs()
+}

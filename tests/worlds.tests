@@ -18,6 +18,7 @@ pub data World {
   standing_charge: i16,
   peak_charge: i16,
   drawn_machine: DrawnMachine,
+  extra_shortest: Upto<9>,
 } where later_readings.size <= 3 and drawn_spans.size <= 10
 
 // The readings come latest first, so that they have to be sorted.
@@ -49,6 +50,14 @@ pub fn World.spans(self) -> List<Span> {
     weight: drawn.weight,
   })
 }
+
+// The same times, on so few owners and weights that spans often carry on from each other.
+pub fn World.alike_spans(self) -> List<Span> {
+  @spans()
+    .map(span => Span { ..span, owner: span.owner.first_items(1), weight: 1 + span.weight % 2 })
+}
+
+pub fn World.shortest_span(self) -> Duration { (1 + @extra_shortest) * 1s }
 
 // The draws are in sixths of a unit a second, so readings fall below, between and above them.
 pub fn World.machine(self) -> Machine {
