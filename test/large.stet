@@ -1,7 +1,7 @@
 // Attributes large inputs, and checks that the figures still add up.
 
 import random
-import usageshare { Bill, Machine, Reading, Span, attribute_on }
+import usageshare { Bill, Machine, Reading, Span, attribute_with }
 
 const minutes = 30 * 24 * 60
 const job_count = 50_000
@@ -11,10 +11,12 @@ fn main() {
   deep_stack(none)
   busy_month(Machine { capacity: 32, resting_draw: 12_000, full_draw: 54_000 })
   deep_stack(Machine { capacity: 1, resting_draw: 2, full_draw: 6 })
+  busy_month(none, 1m)
+  deep_stack(none, 1m)
 }
 
 // Each call is inside the last, and starts a second later and ends a second sooner.
-fn deep_stack(machine: Machine?) {
+fn deep_stack(machine: Machine?, shortest_span: Duration = 0s) {
   depth = 300
   start = Moment.epoch()
   end = start + 2 * depth * 1s
@@ -24,8 +26,9 @@ fn deep_stack(machine: Machine?) {
     spans.push(Span { owner, start: start + level * 1s, end: end - level * 1s })
   }
 
-  report = attribute_on(
+  report = attribute_with(
     machine,
+    shortest_span,
     Bill { readings: [Reading { start, end, used: 1, cost: 2 * depth }] },
     spans,
   )
@@ -35,7 +38,7 @@ fn deep_stack(machine: Machine?) {
 }
 
 // A reading each minute, and 50,000 jobs of two steps each, in 20 teams.
-fn busy_month(machine: Machine?) {
+fn busy_month(machine: Machine?, shortest_span: Duration = 0s) {
   var rng = random.new(1)
   readings = List.filled_by(minutes, minute => {
     start = Moment.epoch() + minute * 1m
@@ -54,8 +57,12 @@ fn busy_month(machine: Machine?) {
   }
 
   began = Clock.monotonic()
-  report =
-    attribute_on(machine, Bill { readings, standing_charge: 3000, peak_charge: 12_000 }, spans)
+  report = attribute_with(
+    machine,
+    shortest_span,
+    Bill { readings, standing_charge: 3000, peak_charge: 12_000 },
+    spans,
+  )
   shares = report.slices.sum(slice => slice.shares.size)
   Console.print("{report.slices.size} slices and {shares} shares in {Clock.monotonic() - began}")
 

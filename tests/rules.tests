@@ -2,9 +2,10 @@
 
 import usageshare {
   Bill, Charge, Costs, Machine, PreciseCosts, Reading, Report, Span, attribute, attribute_on,
+  attribute_with,
 }
 import ./fractions { fraction }
-import ./wide_worlds { wide_machine, wide_world }
+import ./wide_worlds { wide_machine, wide_shortest_span, wide_world }
 import ./worlds { World }
 
 // A test that calls this runs once each way.
@@ -14,8 +15,9 @@ fn with_or_without(machine: Machine) -> Machine? {
 
 test "attributed and idle amounts add up to the bill" (world: World) {
   machine = with_or_without(world.machine())
+  shortest = each(0s, world.shortest_span())
   bill = world.bill()
-  report = attribute_on(machine, bill, world.spans())
+  report = attribute_with(machine, shortest, bill, world.spans())
   usage = bill.readings.sum(reading => reading.cost)
   expect report.metered == Costs { usage, standing: bill.standing_charge, peak: bill.peak_charge }
   outermost = report.activities.filter(activity => activity.parent is none)
@@ -39,6 +41,7 @@ test "without a machine, a slice is idle only if nobody ran, and then wholly" (w
 
 test "an activity bears no usage from readings that it didn't run in" (world: World) {
   machine = with_or_without(world.machine())
+  shortest = each(0s, world.shortest_span())
   spans = world.spans()
   for span in spans {
     mine = spans.filter(other => other.owner == span.owner)
@@ -49,29 +52,32 @@ test "an activity bears no usage from readings that it didn't run in" (world: Wo
       }
     }
 
-    expect attribute_on(machine, bill, spans).activity(span.owner)?.own.usage == 0
+    expect attribute_with(machine, shortest, bill, spans).activity(span.owner)?.own.usage == 0
   }
 }
 
 test "cutting a span anywhere changes nothing" (world: World, part: u8) {
   machine = with_or_without(world.machine())
-  spans = world.spans()
-  whole = attribute_on(machine, world.bill(), spans)
+  shortest = each(0s, world.shortest_span())
+  spans = each(world.spans(), world.alike_spans())
+  whole = attribute_with(machine, shortest, world.bill(), spans)
   for at, span in spans {
     middle = span.start + (span.end - span.start) * part / 255
     var cut = copy spans
     cut[at].end = middle
     cut.push(Span { ..span, start: middle })
-    expect attribute_on(machine, world.bill(), cut) == whole
+    expect attribute_with(machine, shortest, world.bill(), cut) == whole
   }
 }
 
 test "the order of the input changes no figure" (world: World) {
   machine = with_or_without(world.machine())
+  shortest = each(0s, world.shortest_span())
   bill = world.bill()
-  report = attribute_on(machine, bill, world.spans())
-  reversed = attribute_on(
+  report = attribute_with(machine, shortest, bill, world.spans())
+  reversed = attribute_with(
     machine,
+    shortest,
     Bill { ..bill, readings: bill.readings.reversed() },
     world.spans().reversed(),
   )
@@ -80,11 +86,12 @@ test "the order of the input changes no figure" (world: World) {
 
 test "describing a step of a span changes no outermost total" (world: World, weight: u8) {
   machine = with_or_without(world.machine())
+  shortest = each(0s, world.shortest_span())
   spans = world.spans()
-  plain = attribute_on(machine, world.bill(), spans)
+  plain = attribute_with(machine, shortest, world.bill(), spans)
   for span in spans.filter(each => each.weight > 0) {
     step = Span { ..span, owner: span.owner + ["step"], weight }
-    detailed = attribute_on(machine, world.bill(), spans + [step])
+    detailed = attribute_with(machine, shortest, world.bill(), spans + [step])
     for activity in plain.activities.filter(each => each.parent is none) {
       total = detailed.activity(activity.path)?.total else panic("it still has its spans")
 
@@ -94,30 +101,31 @@ test "describing a step of a span changes no outermost total" (world: World, wei
   }
 }
 
-fn figures(report: Report) -> List<Int> {
+fn figures(report: Report, charges: [Charge] = Charge.all) -> List<Int> {
   costs = [report.idle] + report.activities.flat_map(activity => [activity.own, activity.total])
-  costs.flat_map(each => Charge.all.map(charge => each.of(charge))) + [report.unexplained]
+  costs.flat_map(each => charges.map(charge => each.of(charge))) + [report.unexplained]
 }
 
-fn expect_refund_cancels(machine: Machine?, bill: Bill, spans: [Span]) {
+fn expect_refund_cancels(machine: Machine?, shortest: Duration, bill: Bill, spans: [Span]) {
   refund = Bill {
     readings: bill.readings.map(reading => Reading { ..reading, cost: -reading.cost }),
     standing_charge: -bill.standing_charge,
     peak_charge: -bill.peak_charge,
   }
 
-  expect figures(attribute_on(machine, refund, spans))
-    == figures(attribute_on(machine, bill, spans)).map(paid => -paid)
+  expect figures(attribute_with(machine, shortest, refund, spans))
+    == figures(attribute_with(machine, shortest, bill, spans)).map(paid => -paid)
 }
 
 test "refunding a bill gives everyone back just what they paid" (world: World) {
   machine = with_or_without(world.machine())
-  expect_refund_cancels(machine, world.bill(), world.spans())
+  expect_refund_cancels(machine, each(0s, world.shortest_span()), world.bill(), world.spans())
 }
 
 test "a refund cancels a bill with odd times, amounts and names" (seed: u64) {
   (bill, spans) = wide_world(seed)
-  expect_refund_cancels(with_or_without(wide_machine(seed, bill)), bill, spans)
+  shortest = each(0s, wide_shortest_span(seed, spans))
+  expect_refund_cancels(with_or_without(wide_machine(seed, bill)), shortest, bill, spans)
 }
 
 // Each reading is billed alone, so that an activity's figure is for just that reading.
@@ -147,15 +155,61 @@ test "the full draw is the limit for odd times, amounts and names" (seed: u64) {
 }
 
 test "a machine doesn't move the peak charge" (world: World) {
-  plain = attribute(world.bill(), world.spans())
-  report = attribute_on(world.machine(), world.bill(), world.spans())
+  shortest = each(0s, world.shortest_span())
+  plain = attribute_with(none, shortest, world.bill(), world.spans())
+  report = attribute_with(world.machine(), shortest, world.bill(), world.spans())
   expect report.activities.map(each => each.own.peak) == plain.activities.map(each => each.own.peak)
   expect report.idle.peak == plain.idle.peak
 }
 
-test "any input at all is attributed or refused" (bill: Bill, spans: List<Span>, given: Machine) {
+fn expect_only_peak_moves(machine: Machine?, shortest: Duration, bill: Bill, spans: [Span]) {
+  plain = attribute_on(machine, bill, spans)
+  report = attribute_with(machine, shortest, bill, spans)
+  expect figures(report, [:usage, :standing]) == figures(plain, [:usage, :standing])
+  expect report.slices.map(
+    slice => (slice.start, slice.end, slice.costs.usage, slice.costs.standing)
+  ) == plain.slices.map(slice => (slice.start, slice.end, slice.costs.usage, slice.costs.standing))
+}
+
+test "a shortest span changes no usage, standing charge or unexplained cost" (world: World) {
+  machine = with_or_without(world.machine())
+  expect_only_peak_moves(machine, world.shortest_span(), world.bill(), world.spans())
+}
+
+test "a shortest span only moves the peak for odd times, amounts and names" (seed: u64) {
+  (bill, spans) = wide_world(seed)
+  machine = with_or_without(wide_machine(seed, bill))
+  expect_only_peak_moves(machine, wide_shortest_span(seed, spans), bill, spans)
+}
+
+test "if anyone ran in a fastest reading, none of the peak charge is idle" (world: World) {
+  bill = world.bill()
+  fastest = bill.readings.filter(reading => {
+    bill.readings.all(other => other.used * reading.micros() <= reading.used * other.micros())
+  })
+
+  anyone_ran = world.spans().any(span => {
+    span.weight > 0 and fastest.any(each => max(span.start, each.start) < min(span.end, each.end))
+  })
+
+  shortest = each(0s, world.shortest_span(), 1h)
+  report = attribute_with(with_or_without(world.machine()), shortest, bill, world.spans())
+  expect report.idle.peak == if anyone_ran { 0 } else { bill.peak_charge }
+}
+
+test "a shortest span that makes no bursts changes nothing" (world: World) {
+  spans = each(world.spans(), world.alike_spans())
+  expect attribute_with(none, 1s, world.bill(), spans) == attribute(world.bill(), spans)
+}
+
+test "any input at all is attributed or refused" (
+  bill: Bill,
+  spans: List<Span>,
+  given: Machine,
+  shortest: Duration,
+) {
   machine = with_or_without(given)
-  report = attribute_on(machine, bill, spans) catch _ { return }
+  report = attribute_with(machine, each(0s, shortest), bill, spans) catch _ { return }
   expect report.activities.sum(activity => i128(activity.own.sum())) + report.idle.sum()
     == report.metered.sum()
 }
