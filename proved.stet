@@ -1,9 +1,11 @@
-// Laws about whole calls, with a machine or without. The package's users can't import this file.
+// Laws about whole calls, with a machine and a shortest span or without. The package's users can't
+// import this file.
 
 part src/lemmas/proved
 
 import ./src/amounts { billion, magnitude }
 import ./src/bill { are_valid_spans, weight_at }
+import ./src/bursts { have_same_counts, only_counts_matter }
 import ./src/draws { Usage, follows_draws, is_near, length_of, uses_of }
 import ./src/machine { is_valid_machine }
 import ./src/nesting { outermost_weight }
@@ -18,7 +20,9 @@ import ./src/statements { lines_add_up }
 import ./src/totals { nodes_of }
 import ./src/timeline { changes_of, reduced_changes_are_unique, weight_after }
 import ./src/tree { Node, owners_of, tree_of }
-import ./usageshare { Activity, Bill, Charge, Machine, Reading, Span, TimeSlice, attribute_on }
+import ./usageshare {
+  Activity, Bill, Charge, Machine, Reading, Span, TimeSlice, attribute_on, attribute_with,
+}
 
 // `cut` is `spans`, with the one at `at` replaced by two that adjoin at `middle`.
 pub spec fn is_cut(spans: [Span], at: Int, middle: Moment, cut: [Span]) -> Bool {
@@ -33,6 +37,7 @@ pub spec fn is_cut(spans: [Span], at: Int, middle: Moment, cut: [Span]) -> Bool 
 // Cutting a span in two changes nothing in the report, and never gets good input refused.
 pub proof fn cutting_changes_nothing(
   machine: Machine?,
+  shortest: Duration,
   bill: Bill,
   spans: [Span],
   at: Size,
@@ -40,19 +45,19 @@ pub proof fn cutting_changes_nothing(
   cut: [Span],
 ) {
   require is_cut(spans, at, middle, cut)
-  claim if attribute_on(machine, bill, spans) succeeds {
-    not (attribute_on(machine, bill, cut) fails)
+  claim if attribute_with(machine, shortest, bill, spans) succeeds {
+    not (attribute_with(machine, shortest, bill, cut) fails)
   }
 
-  claim if attribute_on(machine, bill, spans) returns whole
-      and attribute_on(machine, bill, cut) returns halved {
+  claim if attribute_with(machine, shortest, bill, spans) returns whole
+      and attribute_with(machine, shortest, bill, cut) returns halved {
     whole == halved
   }
 
   // At any moment that the span covered, exactly one of its halves does.
-  prove is_same_history(spans, cut)
+  prove is_same_history(spans, cut) and have_same_counts(spans, cut)
 
-  only_history_matters(machine, bill, spans, cut)
+  only_history_and_counts_matter(machine, shortest, bill, spans, cut)
 }
 
 // The two lists name the same owners, and give each the same weight at every moment.
@@ -64,7 +69,7 @@ pub spec fn is_same_history(a: [Span], b: [Span]) -> Bool {
     }
 }
 
-// Nor does it matter how else the spans are cut, joined or ordered.
+// Without a shortest span, nor does it matter how else the spans are cut, joined or ordered.
 pub proof fn only_history_matters(machine: Machine?, bill: Bill, a: [Span], b: [Span]) {
   require is_same_history(a, b)
   claim if attribute_on(machine, bill, a) returns first
@@ -72,10 +77,29 @@ pub proof fn only_history_matters(machine: Machine?, bill: Bill, a: [Span], b: [
     first == second
   }
 
-  if attribute_on(machine, bill, a) returns _ and attribute_on(machine, bill, b) returns _ {
+  only_history_and_counts_matter(machine, 0s, bill, a, b)
+}
+
+// With one, each owner also has to have as many spans of each weight at every moment.
+pub proof fn only_history_and_counts_matter(
+  machine: Machine?,
+  shortest: Duration,
+  bill: Bill,
+  a: [Span],
+  b: [Span],
+) {
+  require is_same_history(a, b), shortest == 0s or have_same_counts(a, b)
+  claim if attribute_with(machine, shortest, bill, a) returns first
+      and attribute_with(machine, shortest, bill, b) returns second {
+    first == second
+  }
+
+  if attribute_with(machine, shortest, bill, a) returns _
+      and attribute_with(machine, shortest, bill, b) returns _ {
     same_members_sorted(owners_of(a), owners_of(b), (x, y) => x < y)
     spec nodes = tree_of(owners_of(a))
     reduced_changes_are_unique(changes_of(a, nodes), changes_of(b, nodes))
+    if shortest > 0s { only_counts_matter(a, b, shortest) }
   }
 }
 
@@ -87,6 +111,7 @@ pub spec fn runs_in(span: Span, reading: Reading) -> Bool {
 // An activity that never ran in the metered time isn't charged at all, even by rounding.
 pub proof fn the_absent_pay_nothing(
   machine: Machine?,
+  shortest: Duration,
   bill: Bill,
   spans: [Span],
   owner: List<Text>,
@@ -96,11 +121,11 @@ pub proof fn the_absent_pay_nothing(
     every reading in bill.readings { span.owner != owner or not runs_in(span, reading) }
   }
 
-  claim if attribute_on(machine, bill, spans) returns report {
+  claim if attribute_with(machine, shortest, bill, spans) returns report {
     every activity in report.activities { activity.path != owner or activity.own.of(charge) == 0 }
   }
 
-  if attribute_on(machine, bill, spans) returns report {
+  if attribute_with(machine, shortest, bill, spans) returns report {
     prove every at, activity in report.activities {
       if activity.path == owner { activity.own.of(charge) == 0 }
     } by {
@@ -132,18 +157,19 @@ proof fn has_no_share(
 // rounding.
 pub proof fn only_those_present_pay_the_peak(
   machine: Machine?,
+  shortest: Duration,
   bill: Bill,
   spans: [Span],
   at: Size,
 ) {
-  claim if attribute_on(machine, bill, spans) returns report
+  claim if attribute_with(machine, shortest, bill, spans) returns report
       and report.activities.get(at) is some(activity) {
     activity.own.peak == 0 or report.slices.any(slice => {
       slice.is_peak and slice.shares.any(share => share.activity == at)
     })
   }
 
-  if attribute_on(machine, bill, spans) returns report
+  if attribute_with(machine, shortest, bill, spans) returns report
       and report.activities.get(at) is some(activity) {
     bears_only_peak_slices(report.slices, bill.readings, at)
   }
@@ -187,17 +213,19 @@ pub spec fn keeps_to_full_draw(slice: TimeSlice, reading: Reading, machine: Mach
 // That holds all through each reading with positive use.
 pub proof fn nobody_bears_more_than_they_could_draw(
   machine: Machine,
+  shortest: Duration,
   bill: Bill,
   spans: [Span],
   at: Size,
 ) {
-  claim if attribute_on(machine, bill, spans) returns report
+  claim if attribute_with(machine, shortest, bill, spans) returns report
       and report.slices.get(at) is some(slice) {
     bill.readings.get(slice.reading) is some(reading)
       and (reading.used <= 0 or keeps_to_full_draw(slice, reading, machine))
   }
 
-  if attribute_on(machine, bill, spans) returns report and report.slices.get(at) is some(slice) {
+  if attribute_with(machine, shortest, bill, spans) returns report
+      and report.slices.get(at) is some(slice) {
     spec reading = bill.readings[slice.reading]
     spec nodes = nodes_of(report.activities)
     prove every i, share in slice.shares { share.weight == running_of(slice.shares)[i].weight }
@@ -216,12 +244,13 @@ pub proof fn nobody_bears_more_than_they_could_draw(
 // Every activity has a statement, and its figures are less than a unit from the sums of the lines.
 pub proof fn statements_explain_figures(
   machine: Machine?,
+  shortest: Duration,
   bill: Bill,
   spans: [Span],
   at: Size,
   charge: Charge,
 ) {
-  claim if attribute_on(machine, bill, spans) returns report
+  claim if attribute_with(machine, shortest, bill, spans) returns report
       and report.activities.get(at) is some(activity) {
     if report.statement(activity.path) returns found {
       found is some(lines)
@@ -233,12 +262,12 @@ pub proof fn statements_explain_figures(
     }
   }
 
-  claim if attribute_on(machine, bill, spans) returns report
+  claim if attribute_with(machine, shortest, bill, spans) returns report
       and report.idle_statement() returns lines {
     is_rounded(report.idle.of(charge), lines.sum(line => line.own.of(charge).billionths))
   }
 
-  if attribute_on(machine, bill, spans) returns report
+  if attribute_with(machine, shortest, bill, spans) returns report
       and report.activities.get(at) is some(activity) {
     if report.statement(activity.path) returns some(lines) {
       lines_add_up(lines, report.slices, nodes_of(report.activities), at, charge)

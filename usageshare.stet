@@ -19,6 +19,7 @@ import ./src/bursts
 import ./src/cutting { cut, is_part_of, running_can_share, unexplained_in }
 import ./src/machine as machines
 import ./src/nesting { can_share }
+import ./src/peak { loads_of }
 import ./src/rounding { is_rounded }
 import ./src/rules
 import ./src/slices as slicing
@@ -276,9 +277,22 @@ pub fn attribute_with(
   claim if succeeds { slicing.has_peak_in_place(result.slices, bill.readings) }
 
   // Where it ran that fast, the peak is wherever the most weight was running.
-  claim if succeeds {
+  claim if succeeds and shortest_span == 0s {
     slicing.are_busiest_marked(result.slices, bill.readings, nodes_of(result.activities))
   }
+
+  // With a shortest span, only the weight of what's left without the bursts counts.
+  claim if succeeds and shortest_span > 0s {
+    slicing.are_marked_by_lasting(
+      result.slices,
+      bill.readings,
+      nodes_of(result.activities),
+      bursts.without_bursts(spans, shortest_span),
+    )
+  }
+
+  // Even so, bursts beat nobody.
+  claim if succeeds { slicing.prefers_those_running(result.slices, bill.readings) }
 
   readings = input.in_time_order(bill.readings)
   input.check_charges(bill)
@@ -304,7 +318,10 @@ pub fn attribute_with(
     none
   }
 
-  slices = slicing.slices_of(pieces, bill, nodes, machine, lasting)
+  loads = loads_of(pieces, nodes, lasting)
+  spec given_loads = loads
+  slices = slicing.slices_of(pieces, loads, bill, nodes, machine)
+  proof slicing.marks_are_kept(slices, pieces, given_loads, bill.readings, nodes, lasting)
 
   // The limit on the bill is what keeps every later sum in range.
   prove slicing.unsigned(slices, :usage)

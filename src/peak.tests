@@ -8,7 +8,7 @@ fn peak_times(readings: [Reading], spans: [Span], lasting: List<Span>? = none) -
   nodes = tree_of(owners_of(spans))
   pieces = cut(in_time_order(readings), changes_of(spans, nodes), nodes, none)
   var times = List<(Int, Int)>()
-  for at, is_peak in find_peak(pieces, readings, nodes, lasting) {
+  for at, is_peak in find_peak(pieces, readings, loads_of(pieces, nodes, lasting)) {
     if is_peak {
       times.push((pieces[at].start.seconds(), pieces[at].end.seconds()))
     }

@@ -9,8 +9,8 @@ import ./amounts {
 import ./bill { Bill, Reading, Span, is_faster }
 import ./cutting { Piece }
 import ./machine { Machine }
-import ./nesting { can_share, is_divided, outermost_weight }
-import ./peak { find_peak, is_busier, marks_busiest }
+import ./nesting { can_share, is_divided, is_outermost, load_at, outermost_weight }
+import ./peak { are_loads, find_peak, is_busier, marks_busiest, rank }
 import ./pot { is_due, proportion, spread }
 import ./sharing { divide, follows_paths, is_at_most, load_is_outermost, nest }
 import ./timeline { Running }
@@ -249,6 +249,60 @@ pub spec fn are_busiest_marked(slices: [TimeSlice], readings: [Reading], nodes: 
   }
 }
 
+// No metered moment is busier than this one of the slice, going by the weight of the lasting spans.
+pub spec fn is_busiest_moment(
+  moment: Moment,
+  slice: TimeSlice,
+  slices: [TimeSlice],
+  readings: [Reading],
+  nodes: [Node],
+  lasting: [Span],
+) -> Bool {
+  slice.start <= moment < slice.end and slice.reading < readings.size and every other in slices {
+    other.reading < readings.size and every then: Moment {
+      if other.start <= then < other.end {
+        not is_busier(
+          readings[other.reading],
+          rank(running_of(other.shares), load_at(lasting, nodes, then)),
+          readings[slice.reading],
+          rank(running_of(slice.shares), load_at(lasting, nodes, moment)),
+        )
+      }
+    }
+  }
+}
+
+// A slice is marked as the peak just when it has such a moment.
+pub spec fn are_marked_by_lasting(
+  slices: [TimeSlice],
+  readings: [Reading],
+  nodes: [Node],
+  lasting: [Span],
+) -> Bool {
+  opaque
+
+  every slice in slices {
+    slice.is_peak == any moment: Moment {
+      is_busiest_moment(moment, slice, slices, readings, nodes, lasting)
+    }
+  }
+}
+
+// If nobody ran in a peak slice, the meter was slower wherever anyone did.
+pub spec fn prefers_those_running(slices: [TimeSlice], readings: [Reading]) -> Bool {
+  opaque
+
+  (every slice in slices { slice.reading < readings.size }) and every slice in slices {
+    if slice.is_peak and slice.shares.is_empty() {
+      every other in slices {
+        other.shares.is_empty() or is_faster(readings[slice.reading], readings[other.reading])
+      }
+    }
+  }
+}
+
+pub spec fn marks_of(slices: [TimeSlice]) -> [Bool] { slices.map(slice => slice.is_peak) }
+
 spec fn TimeSlice.micros(self) -> Int { @end.micros() - @start.micros() }
 
 spec fn TimeSlice.peak_micros(self) -> Int {
@@ -271,10 +325,10 @@ pub spec fn are_spread_evenly(slices: [TimeSlice], bill: Bill) -> Bool {
 // The standing charge accrues evenly over the metered time, and the peak charge over the peak's.
 pub fn slices_of(
   pieces: [Piece],
+  take loads: List<i128>,
   bill: Bill,
   nodes: [Node],
   machine: Machine?,
-  lasting: List<Span>?,
 ) -> List<TimeSlice> {
   proved require every piece in pieces {
     piece.start < piece.end and piece.usage > i128.min_value()
@@ -289,8 +343,9 @@ pub fn slices_of(
     given.capacity > 0 and every piece in pieces { piece.fills(given, nodes) }
   }
 
+  proved require loads.size == pieces.size and every load in loads { load >= 0 }
   claim never panics
-  claim are_busiest_marked(result, bill.readings, nodes)
+  claim marks_busiest(marks_of(result), pieces, bill.readings, old loads)
   claim has_peak_in_place(result, bill.readings) and are_spread_evenly(result, bill)
   claim result.size == pieces.size and every at, slice in result { is_made_from(slice, pieces[at]) }
   claim sliced(result, :usage) == pieces.sum(piece => piece.usage)
@@ -314,7 +369,7 @@ pub fn slices_of(
   claim every slice in result { keep_to_weights(slice.shares, nodes) }
 
   lengths = pieces.map(piece => i128(piece.micros()))
-  is_peak = find_peak(pieces, bill.readings, nodes, lasting)
+  is_peak = find_peak(pieces, bill.readings, loads)
   peak_lengths = List.filled_by(pieces.size, at => if is_peak[at] { lengths[at] } else { 0 })
   standing = spread_over(bill.standing_charge, lengths)
   peak = spread_over(bill.peak_charge, peak_lengths)
@@ -336,7 +391,7 @@ pub fn slices_of(
     if piece.running.is_empty() { outermost_weight(piece.running, nodes) == 0 }
   }
 
-  proof marks_are_kept(slices, pieces, is_peak, bill.readings, nodes)
+  prove marks_of(slices) == is_peak
   prove slices.map(slice => slice.micros()) == lengths
   prove slices.map(slice => slice.peak_micros()) == peak_lengths
   prove slices.sum(slice => slice.micros()) == lengths.sum()

@@ -2,6 +2,7 @@ import ./amounts { Charge }
 import ./bill { Span, in_time_order }
 import ./cutting { cut }
 import ./helpers { reading, second, span }
+import ./peak { loads_of }
 import ./timeline { changes_of }
 import ./tree { owners_of, tree_of }
 
@@ -9,7 +10,7 @@ import ./tree { owners_of, tree_of }
 fn divided(bill: Bill, spans: [Span], charge: Charge) -> List<Text> {
   nodes = tree_of(owners_of(spans))
   pieces = cut(in_time_order(bill.readings), changes_of(spans, nodes), nodes, none)
-  slices_of(pieces, bill, nodes, none, none).map(slice => {
+  slices_of(pieces, loads_of(pieces, nodes, none), bill, nodes, none).map(slice => {
     shares = slice.shares.map(share => "{share.costs.of(charge)}").join(" ")
     "{slice.costs.of(charge)} [{shares}]"
   })
