@@ -4,24 +4,29 @@
 part src/lemmas/proved
 
 import ./src/amounts { billion, magnitude }
-import ./src/bill { are_valid_spans, weight_at }
-import ./src/bursts { have_same_counts, only_counts_matter }
+import ./src/bill { are_valid_spans, in_time_order, is_faster, weight_at }
+import ./src/bursts { have_same_counts, only_counts_matter, without_bursts }
+import ./src/cutting
 import ./src/draws { Usage, follows_draws, is_near, length_of, uses_of }
 import ./src/machine { is_valid_machine }
-import ./src/nesting { outermost_weight }
+import ./src/nesting { can_share, outermost_weight }
+import ./src/peak { loads_of }
 import ./src/rounding { is_rounded }
-import ./src/rules { busy_time, has_only_those_running, has_usage_by_draws, usage_in }
+import ./src/rules {
+  busy_time, has_only_those_running, has_usage_by_draws, usage_in, weights_are_positive,
+}
 import ./src/sharing { is_at_most, scales_down }
 import ./src/slices {
-  borne, has_no_offsets, has_peak_in_place, keep_to_weights, running_of, share_of, shared,
+  are_alike_in, slices_agree, borne, has_no_offsets, has_peak_in_place, has_peak_shared_out,
+  idle_of, left_idle, prefers_those_running, keep_to_weights, running_of, share_of, shared,
   unsigned_shares,
 }
 import ./src/statements { lines_add_up }
-import ./src/totals { nodes_of }
+import ./src/totals { Totals, nodes_of, totals_agree }
 import ./src/timeline { changes_of, reduced_changes_are_unique, weight_after }
 import ./src/tree { Node, owners_of, tree_of }
 import ./usageshare {
-  Activity, Bill, Charge, Machine, Reading, Span, TimeSlice, attribute_on, attribute_with,
+  Activity, Bill, Charge, Machine, Reading, Report, Span, TimeSlice, attribute_on, attribute_with,
 }
 
 // `cut` is `spans`, with the one at `at` replaced by two that adjoin at `middle`.
@@ -180,6 +185,70 @@ proof fn bears_only_peak_slices(slices: [TimeSlice], readings: [Reading], at: In
   claim borne(slices, at, :peak) == 0 or slices.any(slice => {
     slice.is_peak and slice.shares.any(share => share.activity == at)
   })
+}
+
+// If anyone ran in a reading with the most use per second, even a burst, none of the peak charge is
+// idle.
+pub proof fn the_peak_is_not_idle_if_anyone_ran(
+  machine: Machine?,
+  shortest: Duration,
+  bill: Bill,
+  spans: [Span],
+  span: Span,
+  reading: Reading,
+) {
+  require spans.has(span), bill.readings.has(reading), runs_in(span, reading)
+  require every other in bill.readings { not is_faster(other, reading) }
+  claim if attribute_with(machine, shortest, bill, spans) returns report { report.idle.peak == 0 }
+
+  if attribute_with(machine, shortest, bill, spans) returns report {
+    spec moment = max(span.start, reading.start)
+    prove report.slices.any(slice => slice.start <= moment < slice.end)
+    prove report.slices.any(
+      slice => not slice.shares.is_empty() and bill.readings.get(slice.reading) == reading
+    )
+    leaves_no_peak_idle(report.slices, bill.readings, reading)
+  }
+}
+
+proof fn leaves_no_peak_idle(slices: [TimeSlice], readings: [Reading], fastest: Reading) {
+  require has_peak_in_place(slices, readings), prefers_those_running(slices, readings)
+  require every slice in slices { has_peak_shared_out(slice) }
+  require every other in readings { not is_faster(other, fastest) }
+  require slices.any(
+    slice => not slice.shares.is_empty() and readings.get(slice.reading) == fastest
+  )
+  claim left_idle(slices, :peak) == 0
+
+  prove every slice in slices { idle_of(slice, :peak) == 0 }
+}
+
+// A shortest span changes nobody's usage or standing charge, and nothing of the unexplained cost.
+pub proof fn only_the_peak_moves(
+  machine: Machine?,
+  shortest: Duration,
+  bill: Bill,
+  spans: [Span],
+  charge: Charge,
+) {
+  require charge is not :peak
+  claim if attribute_with(machine, shortest, bill, spans) returns report
+      and attribute_with(machine, 0s, bill, spans) returns plain {
+    report.unexplained == plain.unexplained
+      and report.idle.of(charge) == plain.idle.of(charge)
+      and report.activities.size == plain.activities.size
+      and every at, activity in report.activities {
+        activity.path == plain.activities[at].path
+          and activity.own.of(charge) == plain.activities[at].own.of(charge)
+          and activity.total.of(charge) == plain.activities[at].total.of(charge)
+      }
+  }
+
+  if attribute_with(machine, shortest, bill, spans) returns report
+      and attribute_with(machine, 0s, bill, spans) returns plain {
+    only_the_loads_differ(machine, shortest, bill, spans, charge)
+    totals_agree(totals_in(report), report.slices, totals_in(plain), plain.slices, charge)
+  }
 }
 
 // Ignoring signs, these billionths are no more than `weight`'s part of the full draw would cost for

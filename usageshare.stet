@@ -201,6 +201,11 @@ pub fn attribute_with(
     }
   }
 
+  // They're worked out from the slices alone.
+  claim if succeeds {
+    summing.are_totals_of(result.idle, result.activities, result.slices)
+  }
+
   // Without a machine, each slice is shared out in full, and nothing is unexplained.
   claim if succeeds and machine is none {
     result.unexplained == 0

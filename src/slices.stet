@@ -172,6 +172,15 @@ pub spec fn parts_of(shares: [Share], charge: Charge) -> [Int] {
   shares.map(share => Int(share.costs.of(charge).billionths))
 }
 
+// The two lists have the same amounts of this charge, slice by slice and share by share.
+pub spec fn are_alike_in(a: [TimeSlice], b: [TimeSlice], charge: Charge) -> Bool {
+  a.size == b.size and every at, slice in a {
+    slice.costs.of(charge) == b[at].costs.of(charge)
+      and identical(running_of(slice.shares), running_of(b[at].shares))
+      and parts_of(slice.shares, charge) == parts_of(b[at].shares, charge)
+  }
+}
+
 // What those running bear of each charge is divided by their weights and their nesting.
 pub spec fn follows_weights(shares: [Share], nodes: [Node]) -> Bool {
   opaque
@@ -322,6 +331,25 @@ pub spec fn are_spread_evenly(slices: [TimeSlice], bill: Bill) -> Bool {
   }
 }
 
+spec fn can_slice(
+  pieces: [Piece],
+  loads: [i128],
+  bill: Bill,
+  nodes: [Node],
+  machine: Machine?,
+) -> Bool {
+  (every piece in pieces { piece.start < piece.end and piece.usage > i128.min_value() })
+    and (every piece in pieces {
+      bill.readings.get(piece.reading) is some(reading) and reading.start < reading.end
+    })
+    and (every piece in pieces { can_share(piece.running, nodes) and piece.has_parts() })
+    and loads.size == pieces.size
+    and (every load in loads { load >= 0 })
+    and if machine is some(given) {
+      given.capacity > 0 and every piece in pieces { piece.fills(given, nodes) }
+    }
+}
+
 // The standing charge accrues evenly over the metered time, and the peak charge over the peak's.
 pub fn slices_of(
   pieces: [Piece],
@@ -330,20 +358,7 @@ pub fn slices_of(
   nodes: [Node],
   machine: Machine?,
 ) -> List<TimeSlice> {
-  proved require every piece in pieces {
-    piece.start < piece.end and piece.usage > i128.min_value()
-  }
-
-  proved require every piece in pieces {
-    bill.readings.get(piece.reading) is some(reading) and reading.start < reading.end
-  }
-
-  proved require every piece in pieces { can_share(piece.running, nodes) and piece.has_parts() }
-  proved require if machine is some(given) {
-    given.capacity > 0 and every piece in pieces { piece.fills(given, nodes) }
-  }
-
-  proved require loads.size == pieces.size and every load in loads { load >= 0 }
+  proved require can_slice(pieces, loads, bill, nodes, machine)
   claim never panics
   claim marks_busiest(marks_of(result), pieces, bill.readings, old loads)
   claim has_peak_in_place(result, bill.readings) and are_spread_evenly(result, bill)
@@ -368,7 +383,18 @@ pub fn slices_of(
   claim every slice in result { follows_weights(slice.shares, nodes) }
   claim every slice in result { keep_to_weights(slice.shares, nodes) }
 
-  lengths = pieces.map(piece => i128(piece.micros()))
+  // Neither the standing charge nor the way that a slice is shared depends on the loads.
+  claim result.map(slice => slice.costs.standing.billionths)
+    == spread_over(bill.standing_charge, lengths_of(pieces))
+  claim every at, slice in result {
+    (every charge: Charge { slice.costs.of(charge).billionths > i128.min_value() })
+      and identical(
+        slice.shares,
+        shares_of(borne_in(pieces[at], slice.costs, machine), pieces[at].running, nodes),
+      )
+  }
+
+  lengths = lengths_of(pieces)
   is_peak = find_peak(pieces, bill.readings, loads)
   peak_lengths = List.filled_by(pieces.size, at => if is_peak[at] { lengths[at] } else { 0 })
   standing = spread_over(bill.standing_charge, lengths)
@@ -398,6 +424,8 @@ pub fn slices_of(
   prove slices.sum(slice => slice.peak_micros()) == peak_lengths.sum()
   slices
 }
+
+fn lengths_of(pieces: [Piece]) -> List<i128> { pieces.map(piece => i128(piece.micros())) }
 
 // Returns how much of a piece's costs falls on whoever is running in it.
 fn borne_in(piece: Piece, costs: PreciseCosts, machine: Machine?) -> PreciseCosts {
@@ -451,6 +479,10 @@ fn shares_of(costs: PreciseCosts, running: [Running], nodes: [Node]) -> List<Sha
 
   claim if costs.peak.billionths == 0 {
     every share in result { share.costs.peak.billionths == 0 }
+  }
+
+  claim every charge: Charge {
+    parts_of(result, charge) == divide(costs.of(charge).billionths, nest(running, nodes))
   }
 
   members = nest(running, nodes)

@@ -7,8 +7,8 @@ import ./rounding {
   Tally, adds_up, children, is_bounded, is_rounded, is_tree, round_tree, unsigned_sum,
 }
 import ./slices {
-  Share, TimeSlice, are_shared_among, borne, borne_within, has_no_offsets, unsigned,
-  unsigned_shares, share_within, left_idle, share_of, sliced, shared,
+  Share, TimeSlice, are_alike_in, parts_of, running_of, are_shared_among, borne, borne_within,
+  has_no_offsets, unsigned, unsigned_shares, share_within, left_idle, share_of, sliced, shared,
 }
 import ./subtrees { is_under, subtree_sum }
 import ./tree { Node, has_right_parents, is_well_formed, is_within, within_by_parent }
@@ -50,6 +50,41 @@ pub spec fn is_no_larger(costs: Costs, slices: [TimeSlice]) -> Bool {
   }
 }
 
+// Each charge's figures are those that `round_tree` gives for its amounts, and for nothing else.
+pub spec fn are_totals_of(idle: Costs, activities: [Activity], slices: [TimeSlice]) -> Bool {
+  opaque
+
+  nodes = nodes_of(activities)
+  is_well_formed(nodes)
+    and parents_of(nodes) returns _
+    and are_shared_among(slices, nodes.size)
+    and every charge: Charge {
+      unsigned(slices, charge) <= most_cost
+        and sliced(slices, charge) % billion == 0
+        and tallies_of(slices, charge, parents_of(nodes), nodes) returns _
+        and have_tallies(
+          idle,
+          activities,
+          tallies_of(slices, charge, parents_of(nodes), nodes),
+          charge,
+        )
+    }
+}
+
+spec fn have_tallies(
+  idle: Costs,
+  activities: [Activity],
+  tallies: [Tally],
+  charge: Charge,
+) -> Bool {
+  tallies.size == activities.size + 1
+    and idle.of(charge) == tallies[root].own
+    and every at, activity in activities {
+      activity.own.of(charge) == tallies[at + 1].own
+        and activity.total.of(charge) == tallies[at + 1].total
+    }
+}
+
 pub fn totals_of(slices: [TimeSlice], nodes: [Node]) -> Totals {
   proved require is_well_formed(nodes)
   proved require are_shared_among(slices, nodes.size)
@@ -87,6 +122,8 @@ pub fn totals_of(slices: [TimeSlice], nodes: [Node]) -> Totals {
   claim every activity in result.activities {
     is_no_larger(activity.own, slices) and is_no_larger(activity.total, slices)
   }
+
+  claim are_totals_of(result.idle, result.activities, slices)
 
   parents = parents_of(nodes)
   usage = tallies_of(slices, :usage, parents, nodes)

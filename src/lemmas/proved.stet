@@ -111,3 +111,42 @@ proof fn one_keeps_to_full_draw(
     mul_monotonic(mine, all, used)
   }
 }
+
+// With a shortest span or without, the slices are made from the same pieces.
+proof fn only_the_loads_differ(
+  machine: Machine?,
+  shortest: Duration,
+  bill: Bill,
+  spans: [Span],
+  charge: Charge,
+) {
+  require charge is not :peak
+  claim if attribute_with(machine, shortest, bill, spans) returns report
+      and attribute_with(machine, 0s, bill, spans) returns plain {
+    are_alike_in(report.slices, plain.slices, charge)
+      and report.unexplained == plain.unexplained
+      and identical(nodes_of(report.activities), nodes_of(plain.activities))
+  }
+
+  if shortest > 0s
+      and attribute_with(machine, shortest, bill, spans) returns report
+      and attribute_with(machine, 0s, bill, spans) returns plain {
+    spec nodes = tree_of(owners_of(spans))
+    spec changes = changes_of(spans, nodes)
+    weights_are_positive(changes, nodes, spans)
+    if in_time_order(bill.readings) returns readings
+        and cutting.cut(readings, changes, nodes, machine) returns pieces {
+      prove every piece in pieces { can_share(piece.running, nodes) } by {
+        cutting.running_can_share(piece, changes, nodes)
+      }
+
+      spec loads = loads_of(pieces, nodes, without_bursts(spans, shortest))
+      slices_agree(pieces, loads, loads_of(pieces, nodes, none), bill, nodes, machine, charge)
+      prove are_alike_in(report.slices, plain.slices, charge)
+    }
+  }
+}
+
+spec fn totals_in(report: Report) -> Totals {
+  Totals { metered: report.metered, idle: report.idle, activities: report.activities }
+}

@@ -38,3 +38,55 @@ proof fn first_is_outermost(running: [Running], nodes: [Node]) {
 
   prove running.is_empty() or is_outermost(running, nodes, 0)
 }
+
+// The loads only decide where the peak charge falls.
+pub proof fn slices_agree(
+  pieces: [Piece],
+  a: List<i128>,
+  b: List<i128>,
+  bill: Bill,
+  nodes: [Node],
+  machine: Machine?,
+  charge: Charge,
+) {
+  require charge is not :peak
+  require can_slice(pieces, a, bill, nodes, machine), can_slice(pieces, b, bill, nodes, machine)
+  claim if slices_of(pieces, a, bill, nodes, machine) returns first
+      and slices_of(pieces, b, bill, nodes, machine) returns second {
+    are_alike_in(first, second, charge)
+  }
+
+  if slices_of(pieces, a, bill, nodes, machine) returns first
+      and slices_of(pieces, b, bill, nodes, machine) returns second {
+    prove first.map(slice => slice.costs.standing.billionths)
+      == second.map(slice => slice.costs.standing.billionths)
+    prove every at, slice in first { slice.costs.of(charge) == second[at].costs.of(charge) }
+    prove every at, slice in first {
+      parts_of(slice.shares, charge) == parts_of(second[at].shares, charge)
+    } by {
+      shares_agree(
+        borne_in(pieces[at], slice.costs, machine),
+        borne_in(pieces[at], second[at].costs, machine),
+        pieces[at].running,
+        nodes,
+        charge,
+      )
+    }
+  }
+}
+
+proof fn shares_agree(
+  a: PreciseCosts,
+  b: PreciseCosts,
+  running: [Running],
+  nodes: [Node],
+  charge: Charge,
+) {
+  require can_share(running, nodes), a.of(charge) == b.of(charge)
+  require every other: Charge {
+    min(a.of(other).billionths, b.of(other).billionths) > i128.min_value()
+  }
+
+  claim parts_of(shares_of(a, running, nodes), charge)
+    == parts_of(shares_of(b, running, nodes), charge)
+}

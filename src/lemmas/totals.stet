@@ -103,3 +103,53 @@ proof fn share_of_each(shares: [Share], nodes: [Node], outer: Int, charge: Charg
     }
   }
 }
+
+// The figures for one charge don't depend on the other two.
+pub proof fn totals_agree(
+  first: Totals,
+  a: [TimeSlice],
+  second: Totals,
+  b: [TimeSlice],
+  charge: Charge,
+) {
+  require are_alike_in(a, b, charge),
+    identical(nodes_of(first.activities), nodes_of(second.activities))
+  require are_totals_of(first.idle, first.activities, a),
+    are_totals_of(second.idle, second.activities, b)
+  claim first.idle.of(charge) == second.idle.of(charge)
+  claim first.activities.size == second.activities.size and every at, activity in first.activities {
+    activity.path == second.activities[at].path
+      and activity.own.of(charge) == second.activities[at].own.of(charge)
+      and activity.total.of(charge) == second.activities[at].total.of(charge)
+  }
+
+  spec nodes = nodes_of(first.activities)
+  prove left_idle(a, charge) == left_idle(b, charge)
+  prove every activity in 0..nodes.size {
+    borne(a, activity, charge) == borne(b, activity, charge)
+  } by {
+    bears_alike(a, b, activity, charge)
+  }
+
+  prove amounts_of(a, charge, nodes.size) == amounts_of(b, charge, nodes.size)
+
+  spec parents = parents_of(nodes)
+  if tallies_of(a, charge, parents, nodes) returns ours
+      and tallies_of(b, charge, parents, nodes) returns theirs {
+    prove ours == theirs
+  }
+}
+
+proof fn bears_alike(a: [TimeSlice], b: [TimeSlice], activity: Int, charge: Charge) {
+  require are_alike_in(a, b, charge)
+  claim borne(a, activity, charge) == borne(b, activity, charge)
+
+  prove every at, slice in a {
+    share_of(slice.shares, activity, charge) == share_of(b[at].shares, activity, charge)
+  } by {
+    prove every i, share in slice.shares {
+      share.activity == running_of(b[at].shares)[i].activity
+        and share.costs.of(charge).billionths == parts_of(b[at].shares, charge)[i]
+    }
+  }
+}
