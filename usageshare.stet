@@ -340,6 +340,15 @@ pub fn attribute_with(
   }
 
   summing.Totals { metered, idle, activities } = summing.totals_of(slices, nodes)
+
+  // Without this, the search for a proof that each `sum()` fits comes near its limit.
+  proof summing.figures_can_be_summed(
+    activities,
+    slices,
+    bill.readings.sum(reading => amounts.magnitude(reading.cost)),
+    amounts.magnitude(bill.standing_charge),
+    amounts.magnitude(bill.peak_charge),
+  )
   slices_by_activity = statements.index_slices(slices, nodes)
   proof rules.all_follow_spans(slices, pieces, changes, nodes, activities, spans)
   Report { metered, idle, unexplained, activities, slices, slices_by_activity }

@@ -2,7 +2,7 @@
 
 part lemmas/totals
 
-import ./amounts { Charge, Costs, billion, magnitude, most_cost }
+import ./amounts { Charge, Costs, billion, can_sum, magnitude, most_cost }
 import ./rounding {
   Tally, adds_up, children, is_bounded, is_rounded, is_tree, round_tree, unsigned_sum,
 }

@@ -104,6 +104,24 @@ proof fn share_of_each(shares: [Share], nodes: [Node], outer: Int, charge: Charg
   }
 }
 
+// No figure is larger than the bill's own charges, ignoring signs, so it fits if they do.
+pub proof fn figures_can_be_summed(
+  activities: [Activity],
+  slices: [TimeSlice],
+  usage: Int,
+  standing: Int,
+  peak: Int,
+) {
+  require usage + standing + peak <= Int.max_value(), unsigned(slices, :usage) <= usage * billion
+  require unsigned(slices, :standing) <= standing * billion,
+    unsigned(slices, :peak) <= peak * billion
+  require every activity in activities {
+    is_no_larger(activity.own, slices) and is_no_larger(activity.total, slices)
+  }
+
+  claim every activity in activities { can_sum(activity.own) and can_sum(activity.total) }
+}
+
 // The figures for one charge don't depend on the other two.
 pub proof fn totals_agree(
   first: Totals,
