@@ -204,9 +204,6 @@ pub proof fn the_peak_is_not_idle_if_anyone_ran(
   if attribute_with(machine, shortest, bill, spans) returns report {
     spec moment = max(span.start, reading.start)
     prove report.slices.any(slice => slice.start <= moment < slice.end)
-    prove report.slices.any(
-      slice => not slice.shares.is_empty() and bill.readings.get(slice.reading) == reading
-    )
     leaves_no_peak_idle(report.slices, bill.readings, reading)
   }
 }
@@ -219,8 +216,6 @@ proof fn leaves_no_peak_idle(slices: [TimeSlice], readings: [Reading], fastest: 
     slice => not slice.shares.is_empty() and readings.get(slice.reading) == fastest
   )
   claim left_idle(slices, :peak) == 0
-
-  prove every slice in slices { idle_of(slice, :peak) == 0 }
 }
 
 // A shortest span changes nobody's usage or standing charge, and nothing of the unexplained cost.

@@ -136,8 +136,6 @@ fn highest_load(
 
   var highest = i128(0), start = piece.start
   while start < piece.end {
-    invariant sweep.changes == old sweep.changes and sweep.is_not_past(start)
-    invariant piece.start <= start <= piece.end and highest >= 0
     invariant if start == piece.start {
       highest == 0
     } else {

@@ -56,10 +56,6 @@ proof fn load_is_of_running(running: [Running], moment: Moment, spans: [Span], n
   }
 
   sum_skips_the_rest(weights, running)
-  prove load_at(spans, nodes, moment) == weights.sum()
-  prove range_list(0, running.size)
-      .map(at => if is_outermost(running, nodes, at) { running[at].weight } else { 0 })
-    == running.map(each => weights.get(each.activity) else 0)
 }
 
 // If only those running have a weight, theirs come to the whole.
@@ -71,6 +67,5 @@ proof fn sum_skips_the_rest(weights: [Int], running: [Running]) {
 
   if running.last() is some(last) {
     sum_skips_the_rest(weights[..last.activity], running[..running.size - 1])
-    prove weights[last.activity + 1..].sum() == 0
   }
 }

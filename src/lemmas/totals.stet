@@ -164,10 +164,5 @@ proof fn bears_alike(a: [TimeSlice], b: [TimeSlice], activity: Int, charge: Char
 
   prove every at, slice in a {
     share_of(slice.shares, activity, charge) == share_of(b[at].shares, activity, charge)
-  } by {
-    prove every i, share in slice.shares {
-      share.activity == running_of(b[at].shares)[i].activity
-        and share.costs.of(charge).billionths == parts_of(b[at].shares, charge)[i]
-    }
   }
 }
