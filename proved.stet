@@ -9,7 +9,7 @@ import ./src/bursts { have_same_counts, only_counts_matter, without_bursts }
 import ./src/cutting
 import ./src/draws { Usage, follows_draws, is_near, length_of, uses_of }
 import ./src/machine { is_valid_machine }
-import ./src/nesting { can_share, outermost_weight }
+import ./src/nesting { outermost_weight }
 import ./src/peak { loads_of }
 import ./src/rounding { is_rounded }
 import ./src/rules {
@@ -17,9 +17,8 @@ import ./src/rules {
 }
 import ./src/sharing { is_at_most, scales_down }
 import ./src/slices {
-  are_alike_in, slices_agree, borne, has_no_offsets, has_peak_in_place, has_peak_shared_out,
-  idle_of, left_idle, prefers_those_running, keep_to_weights, running_of, share_of, shared,
-  unsigned_shares,
+  are_alike_in, borne, has_no_offsets, has_peak_in_place, has_peak_shared_out, keep_to_weights,
+  left_idle, prefers_those_running, running_of, share_of, shared, slices_agree, unsigned_shares,
 }
 import ./src/statements { lines_add_up }
 import ./src/totals { Totals, nodes_of, totals_agree }

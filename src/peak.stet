@@ -2,12 +2,12 @@
 
 part lemmas/peak
 
-import ./bill { Reading, Span, are_valid_spans, weight_at, is_faster }
+import ./bill { Reading, Span, are_valid_spans, is_faster, weight_at }
 import ./cutting { Piece, are_in_order }
-import ./nesting { can_share, is_outermost, is_nested_at, load_at, outermost_weight }
+import ./nesting { can_share, is_nested_at, is_outermost, load_at, outermost_weight }
 import ./sharing { load, load_is_outermost, nest }
 import ./timeline {
-  Running, Sweep, Change, changes_of, follows, is_ascending, is_running_at, weight_after,
+  Change, Running, Sweep, changes_of, follows, is_ascending, is_running_at, weight_after,
 }
 import ./tree { Node, has_owners, is_sorted_by_path }
 
@@ -56,14 +56,16 @@ pub spec fn marks_busiest(
     }
 }
 
-// Says of each piece whether it's the busiest. All that tie are.
-pub fn find_peak(pieces: [Piece], readings: [Reading], loads: [i128]) -> List<Bool> {
+// Says of each piece whether it's the busiest. All that tie are. It takes the loads so that they're
+// freed before the slices are made.
+pub fn find_peak(pieces: [Piece], readings: [Reading], take loads: List<i128>) -> List<Bool> {
   proved require every piece in pieces {
     readings.get(piece.reading) is some(reading) and reading.start < reading.end
   }
 
   proved require loads.size == pieces.size and every load in loads { load >= 0 }
-  claim marks_busiest(result, pieces, readings, loads) and (pieces.is_empty() or result.has(true))
+  claim marks_busiest(result, pieces, readings, old loads)
+    and (pieces.is_empty() or result.has(true))
 
   busiest(List.filled_by(pieces.size, at => {
     piece = pieces[at]
