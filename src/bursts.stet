@@ -118,7 +118,9 @@ fn lasting_spans(counts: [Change], kinds: [Kind], shortest: Duration) -> List<Sp
     proof counted_so_far(counts, at)
     Kind { owner, weight } = kinds[change.activity]
     edit starts = starts_by_kind[change.activity]
-    count = Size(starts.size + change.step)
+
+    // Adding in an i128 would leave a guard that an importer's quick check doesn't prove.
+    count = Size(starts.size + Int(change.step))
     starts.grow_to(count, change.at)
     for start in starts.split_off(count) {
       if change.at - start >= shortest {
