@@ -33,7 +33,7 @@ Rules 1 to 7 hold with a machine and without, and rules 1 to 8 with a shortest s
 - The peak charge falls on the busiest slice, however short, and not on its whole reading. Two jobs
   of weight 5 that overlap for a microsecond bear it all, and one of weight 8 that ran for half of
   the reading bears none. Weight beyond a machine's capacity counts toward which slice that is. A
-  shortest span is a limit on spans and not on slices, so it doesn't change that if all three are long.
+  shortest span measures spans and not slices, so two long jobs that overlap briefly still bear it.
 - A span that's shorter than the shortest span is a burst, and its weight doesn't count toward which
   slice is the busiest. Spans are only joined if they have the same owner and the same weight, so a
   short one that carries on from a long one with another weight is a burst.

@@ -92,6 +92,43 @@ idle: 482, of which unexplained: 50
 
 With good numbers, `unexplained` stays near 0 unless something ran that has no span.
 
+## With a shortest span
+
+The peak charge falls on the busiest slice, however short, so a probe that runs for a second can be
+handed all of it. To prevent that, give a shortest span, by calling `attribute_with`. A span that's
+shorter is a **burst**, and the busiest slice is found as though the bursts weren't running:
+
+```stet
+import local/usageshare { Bill, Reading, Span, attribute_with }
+
+fn at(minute: Int) -> Moment { Moment.epoch() + minute * 1m }
+
+fn main() {
+  readings = [Reading { start: at(0), end: at(15), used: 900, cost: 900 }]
+  spans = [
+    Span { owner: ["train"], start: at(0), end: at(14), weight: 32 },
+    Span { owner: ["probe"], start: at(14), end: at(14) + 1s, weight: 33 },
+  ]
+
+  // There's no machine here, and the shortest span is a minute.
+  report = attribute_with(none, 1m, Bill { readings, peak_charge: 9000 }, spans)
+  for activity in report.activities {
+    Console.print("{activity.path.join("/")}: {activity.own.peak} of the peak")
+  }
+}
+```
+```text
+probe: 0 of the peak
+train: 9000 of the peak
+```
+
+**To choose its length,** take one that's longer than your probes and health checks, and no longer
+than the shortest job that could really move a reading. A minute is a good start for readings of 15
+minutes. If it's too short, a probe can still choose the peak. If it's too long, real work no longer
+counts, and a small job that ran for longer can bear the peak in place of a heavy one. If you record
+a job by sampling, with a new weight each time, keep it no longer than the time between samples, or
+every sample will be a burst. `0s` is the same as giving none.
+
 ## The report
 
 | Name | What it is |
@@ -135,22 +172,33 @@ With good numbers, `unexplained` stays near 0 unless something ran that has no s
 - Unexplained cost is spread evenly, and is all idle.
 - The peak charge still falls wholly on those present, however empty or overfull the machine is.
 
+**A shortest span** only changes where the peak charge falls:
+- A span of just that length isn't a burst. Its whole length counts, even outside the readings.
+- Spans with the same owner and weight that adjoin are measured as one, so cutting a span doesn't make
+  bursts of it. Where such spans overlap, the one that started last is taken to end first.
+- The meter still comes first. Within the fastest readings, the peak is where the most weight is
+  running without the bursts. What's nested in a burst counts as it would without it.
+- Slices in which only bursts ran tie with each other, and beat those in which nobody ran.
+- Time is cut as before, bursts still fill a machine, and a burst in a peak slice bears its share.
+
 `attribute` fails with a `Problem` if readings overlap or take no time, if a span has no owner, ends
 before it starts or has a negative weight, if there's a charge but no reading, or if the costs,
 ignoring their signs, add up to more than an Int holds. `attribute_on` also fails with a
 `MachineProblem` if the capacity isn't from 1 to 1,000,000,000, the resting draw is negative, or the
 full draw is below the resting draw. Its machine may be `none`, and then it's the same as `attribute`.
+`attribute_with` also fails with `NegativeShortestSpan` if the shortest span is negative.
 
 The report keeps about 100 bytes for each running activity in each slice. A month of readings by the
 minute with 150,000 spans, about 12 running at a time, takes about a second and 400 MB. That grows
 with the square of how many overlap: 8,000 jobs that start together and end one by one take 3.4 GB.
 Time grows with the cube of the nesting: a stack of 1,000 calls takes a second, and 2,000 take 14.
 With a machine, such a stack takes about half as long again, and the other sizes are much the same.
+With a shortest span, the month takes about a third as long again, and much the same memory.
 
 ## What's proved
 
 The claims are in usageshare.stet and proved.stet. They take std's own claims on trust, and hold
-with a machine or without, unless they say which.
+with a machine and a shortest span or without, unless they say which.
 
 **The figures**
 - The activities' own costs and the idle share add up exactly to the bill, for each charge. So do the
@@ -162,14 +210,17 @@ with a machine or without, unless they say which.
 - An activity that never ran in the metered time has no cost of its own. One that had no share of
   a peak slice has no peak charge of its own.
 - Cutting a span in two changes nothing in the report. Nor does any other way of writing the spans
-  that names the same owners and gives each the same weight at every moment.
+  that names the same owners and gives each the same weight at every moment. With a shortest span,
+  each owner also has to have the same weights of span, and as many of each at every moment.
 
 **The slices**
 - They're in order, each is inside its reading, and each metered moment is in exactly one.
 - Without a machine, a slice's usage is its own time's part of its reading, to a billionth.
 - The standing charge is divided among the slices by their length.
-- A slice is marked `is_peak` just when no other has a faster reading, or one as fast with more
-  weight running, not counting nested weight. The peak charge is divided among those by their length.
+- Without a shortest span, a slice is marked `is_peak` just when no other has a faster reading, or
+  one as fast with more weight running, not counting nested weight.
+- The peak charge is divided among the marked slices by their length. If anyone ran in a reading with
+  the most use per second, none of it is idle.
 - An activity has a share of a slice only if it had a span at every moment of it. Everyone who was
   running has one, with the weight of their spans.
 - The shares and the idle part add up to the slice, and none has the opposite sign. If anyone ran,
@@ -189,6 +240,14 @@ billionth short of its exact proportion. One may be over, by what the others are
   of the full draw would cost for that time, at that reading's price. A credit is limited in the same
   way. Rounding may add 2 billionths, and one for each activity that's running.
 
+**With a shortest span**
+- Everyone's usage and standing charge, the idle share's too, and `unexplained` are just what they'd
+  be without it. With `0s`, so is the whole report.
+- A slice is marked `is_peak` just when it has a moment that no metered moment beats: by a faster
+  reading, then by anyone running at all, and then by more weight among the spans that were found not
+  to be bursts, not counting nested weight. None of those spans is shorter than the shortest span.
+  That they're the right ones is only tested.
+
 **Lookups and refusals**
 - `activity` and `statement` return none just when no activity has that path.
 - A statement has one line, in order, for each slice in which the activity or anything inside it
@@ -196,8 +255,8 @@ billionth short of its exact proportion. One may be over, by what the others are
   slice where nobody ran or that part isn't zero. The figures are less than one unit from the sums of
   their lines, in each charge.
 - Input is refused for the reasons above, and for no other. The failure names a fault that's
-  really there: the readings' first, then the charges', the machine's in the order above, and the
-  spans'.
+  really there: the readings' first, then the charges', the machine's in the order above, a negative
+  shortest span, and the spans'.
 
 **Panics**
 - Every loop ends, and no index, sum or conversion in the package can fail. It has no call of `panic`.
@@ -215,12 +274,14 @@ that, and isn't part of the gate.
 - Which figure gets an odd unit or an odd billionth, and so that refunding a bill gives everyone back
   just what they paid.
 - That `unexplained` is the right amount, with a machine.
-- That a program which gives no machine still compiles. test/without_machine.stet is one.
+- Which spans are bursts, and how those that adjoin or overlap are joined.
+- That a program which gives no machine, or no shortest span, still compiles.
+  test/without_machine.stet and test/without_shortest_span.stet are two.
 - That time is cut only where a reading or a weight changes.
-- How a `Precise`, a `Problem` and a `MachineProblem` are printed.
+- How a `Precise` and each failure are printed.
 - That the small shortfalls stay small over a whole bill. Generated bills are compared with a model
   in exact fractions, and each figure's lines have to match it to a millionth. Those bills have times
   down to a microsecond, negative use, huge costs and weights, and names in any script. But they're
   small. Each share can add a billionth, so a bill with 43 million has been off by 0.04 of a unit.
-- That large input works. test/large.stet attributes a busy month and a deep stack, with a machine
-  and without, but sets no limit on time or memory.
+- That large input works. test/large.stet attributes a busy month and a deep stack, with a machine,
+  with a shortest span and with neither, but sets no limit on time or memory.
