@@ -209,9 +209,10 @@ with a machine and a shortest span or without, unless they say which.
   behind them, in each charge.
 - An activity that never ran in the metered time has no cost of its own. One that had no share of
   a peak slice has no peak charge of its own.
-- Cutting a span in two changes nothing in the report. Nor does any other way of writing the spans
-  that names the same owners and gives each the same weight at every moment. With a shortest span,
-  each owner also has to have the same weights of span, and as many of each at every moment.
+- Cutting a span in two changes nothing in the report. Nor does reordering the spans, or joining two
+  that adjoin and have the same owner and weight.
+- Without a shortest span, all that matters is which owners are named, and each one's total weight at
+  each moment. So two spans of weight 1 are as good as one of weight 2.
 
 **The slices**
 - They're in order, each is inside its reading, and each metered moment is in exactly one.
@@ -223,14 +224,15 @@ with a machine and a shortest span or without, unless they say which.
   the most use per second, none of it is idle.
 - An activity has a share of a slice only if it had a span at every moment of it. Everyone who was
   running has one, with the weight of their spans.
-- The shares and the idle part add up to the slice, and none has the opposite sign. If anyone ran,
-  none of its peak charge is idle. Without a machine, none of it is idle at all, and `unexplained` is 0.
-- The outermost running activities divide the rest of the slice by weight. Each one's part is divided
-  again, by weight, among the nearest running activities inside it, and it keeps the part for any
-  weight of its own that they leave.
+- The shares and the idle part add up to the slice, and none has the opposite sign.
+- If anyone ran in a slice, those running bear all of its peak charge. Without a machine, they bear
+  the whole slice, and `unexplained` is 0.
+- What they bear is divided by weight among the outermost of them. Each one's part is divided again,
+  by weight, among the nearest running activities inside it. If those weigh less than it does, it
+  keeps the rest.
 
 "Divided" means that the parts add up exactly, each has the amount's sign, and none is as much as a
-billionth short of its exact proportion. One may be over, by what the others are short.
+billionth short of its exact proportion. A part may be over, by what the others are short.
 
 **With a machine**
 - The usage that those running in a slice bear together is within 2 billionths of what the rules above
@@ -243,10 +245,10 @@ billionth short of its exact proportion. One may be over, by what the others are
 **With a shortest span**
 - Everyone's usage and standing charge, the idle share's too, and `unexplained` are just what they'd
   be without it. With `0s`, so is the whole report.
-- A slice is marked `is_peak` just when it has a moment that no metered moment beats: by a faster
-  reading, then by anyone running at all, and then by more weight among the spans that were found not
-  to be bursts, not counting nested weight. None of those spans is shorter than the shortest span.
-  That they're the right ones is only tested.
+- A slice is marked `is_peak` just when it holds a busiest moment. Moments are ranked by their
+  reading's use per second, then by whether anyone ran, and then by the weight running, not counting
+  nested weight or the bursts that were found. Finding the bursts is only tested, so it isn't proved
+  that a probe can't choose the peak, or that a long job always counts.
 
 **Lookups and refusals**
 - `activity` and `statement` return none just when no activity has that path.
@@ -266,7 +268,7 @@ billionth short of its exact proportion. One may be over, by what the others are
 - `sum()`, `plus()` and `idle()` require their answer to fit, and check that at run time. It's proved that
   `sum()` fits for each `Costs` in a report, and `idle()` for each slice.
 
-`stet add` proves the guards again, which takes up to a minute the first time. slow/import.sh tries
+`stet add` proves the guards again, which can take two minutes the first time. slow/import.sh tries
 that, and isn't part of the gate.
 
 ## What's only tested
@@ -279,9 +281,10 @@ that, and isn't part of the gate.
   test/without_machine.stet and test/without_shortest_span.stet are two.
 - That time is cut only where a reading or a weight changes.
 - How a `Precise` and each failure are printed.
-- That the small shortfalls stay small over a whole bill. Generated bills are compared with a model
-  in exact fractions, and each figure's lines have to match it to a millionth. Those bills have times
-  down to a microsecond, negative use, huge costs and weights, and names in any script. But they're
-  small. Each share can add a billionth, so a bill with 43 million has been off by 0.04 of a unit.
+- That a figure is close to its exact share of the whole bill. It's proved to be within a unit of its
+  slices, but each share of a slice can put those off by a billionth. In a bill with 43 million
+  shares, one figure was 1.04 units too high. Small generated bills are compared with a model in
+  exact fractions, and each figure's lines have to match it to a millionth. Those bills have times
+  down to a microsecond, negative use, huge costs and weights, and names in any script.
 - That large input works. test/large.stet attributes a busy month and a deep stack, with a machine,
   with a shortest span and with neither, but sets no limit on time or memory.
