@@ -130,3 +130,32 @@ test "the shortest span may be all the time that there is" {
   expect marks(attribute_with(none, end - start, quarter_hour(), spans)) == [true, true]
   expect marks(attribute_with(none, 1m, quarter_hour(), spans)) == [true, false]
 }
+
+// It runs unbroken until 12:00, recorded every 15 seconds with weights of 30, 31, 32, 30 and so on.
+fn sampled_train() -> List<Span> {
+  List.filled_by(48, at => span("train", at * 15, at * 15 + 15, 30 + at % 3))
+}
+
+test "a sampled job bears the peak" {
+  report = by_the_minute(sampled_train() + [span("monitor", 13 * minute, 15 * minute)])
+  expect marks(report) == List.filled(48, true) + [false, false]
+  expect own(report, "train") == Costs { usage: 720, peak: 9000 }
+  expect own(report, "monitor") == Costs { usage: 120 } and report.idle == Costs { usage: 60 }
+}
+
+fn with_steady(weight: Int) -> Report {
+  by_the_minute(sampled_train() + [span("steady", 12 * minute, 15 * minute, weight)])
+}
+
+test "only as much of a sampled job's weight counts as it held throughout" {
+  expect peaks(with_steady(31)) == [9000, 0]
+  expect marks(with_steady(30)) == List.filled(49, true) and peaks(with_steady(30)) == [1800, 7200]
+}
+
+test "a weight counts however its spans are written, but not across a gap" {
+  others = [span("x", 0, 40, 1), span("x", 0, 40, 2), span("y", 5 * minute, 6 * minute, 2)]
+  last = span("x", 40, 80, 3)
+  report = by_the_minute(others + [last])
+  expect peaks(report) == [9000, 0] and report == by_the_minute([span("x", 0, 80, 3), others[2]])
+  expect peaks(by_the_minute(others + [Span { ..last, start: last.start + 1us }])) == [0, 9000]
+}
