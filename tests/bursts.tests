@@ -159,3 +159,32 @@ test "a weight counts however its spans are written, but not across a gap" {
   expect peaks(report) == [9000, 0] and report == by_the_minute([span("x", 0, 80, 3), others[2]])
   expect peaks(by_the_minute(others + [Span { ..last, start: last.start + 1us }])) == [0, 9000]
 }
+
+test "a microsecond's hand-over doesn't take the peak" {
+  a = Span { ..span("a", 13 * minute, 14 * minute, 17), end: second(14 * minute) + 1us }
+  spans = [span("train", 0, 13 * minute, 32), a, span("b", 14 * minute, 15 * minute, 17)]
+  report = by_the_minute(spans)
+  expect marks(report) == [true, false, false, false] and peaks(report) == [0, 0, 9000]
+  expect peaks(attribute(quarter_hour(), spans)) == [4500, 4500, 0]
+}
+
+fn with_overlap(first: Str, next: Str, overlap: Duration) -> Report {
+  by_the_minute([
+    Span { ..span(first, 0, 5 * minute, 20), end: second(5 * minute) + overlap },
+    span(next, 5 * minute, 9 * minute, 20),
+    span("train", 9 * minute, 15 * minute, 32),
+  ])
+}
+
+test "an overlap counts if it's just long enough, whether or not it has one owner" {
+  expect peaks(with_overlap("ci/1", "ci/2", 1m)) == [0, 4500, 4500, 0]
+  expect peaks(with_overlap("ci/1", "ci/2", 1m - 1us)) == [0, 0, 0, 9000]
+  expect peaks(with_overlap("ci", "ci", 1m)) == [9000, 0]
+  expect peaks(with_overlap("ci", "ci", 1m - 1us)) == [0, 9000]
+}
+
+test "a brief overlap ties with the time around it" {
+  spans = [span("a", 0, 5 * minute + 30, 20), span("b", 5 * minute, 15 * minute, 20)]
+  report = by_the_minute(spans)
+  expect marks(report) == [true, true, true] and peaks(report) == [3150, 5850]
+}
