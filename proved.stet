@@ -73,18 +73,26 @@ pub spec fn is_same_history(a: [Span], b: [Span]) -> Bool {
     }
 }
 
-// Without a shortest span, nor does it matter how else the spans are cut, joined or ordered.
-pub proof fn only_history_matters(machine: Machine?, bill: Bill, a: [Span], b: [Span]) {
+// Nor does it matter how else the weights are written as spans.
+pub proof fn only_history_matters(
+  machine: Machine?,
+  shortest: Duration,
+  bill: Bill,
+  a: [Span],
+  b: [Span],
+) {
   require is_same_history(a, b)
-  claim if attribute_on(machine, bill, a) returns first
-      and attribute_on(machine, bill, b) returns second {
+  claim if attribute_with(machine, shortest, bill, a) returns first
+      and attribute_with(machine, shortest, bill, b) returns second {
     first == second
   }
 
-  only_history_and_counts_matter(machine, 0s, bill, a, b)
+  if shortest == 0s {
+    only_history_and_counts_matter(machine, shortest, bill, a, b)
+  }
 }
 
-// With one, each owner also has to have as many spans of each weight at every moment.
+// That's so if each owner also has as many spans of each weight at every moment.
 pub proof fn only_history_and_counts_matter(
   machine: Machine?,
   shortest: Duration,

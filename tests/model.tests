@@ -45,31 +45,43 @@ fn Scene.net(self, who: [Text]) -> Fraction {
   left
 }
 
-fn count_at(spans: [Span], now: Moment) -> Int { spans.count(span => span.start <= now < span.end) }
-
-// Returns how long it lasts, around this moment, that at least `count` of the spans are running.
-fn time_with(spans: [Span], count: Int, now: Moment) -> Duration {
-  starts =
-    spans.map(span => span.start).filter(at => at <= now and count_at(spans, at - 1us) < count)
-  ends = spans.map(span => span.end).filter(at => at > now and count_at(spans, at) < count)
-  (ends.min() else panic("they end")) - (starts.max() else panic("they start"))
-}
-
-// Returns the scene as though the bursts weren't running. However an owner's spans of one weight
-// are cut, the nth of them lasts for as long as there are n.
-fn scene_without_bursts(spans: [Span], shortest: Duration, now: Moment) -> Scene {
-  var seen = List<Span>(), lasting = List<Span>()
-  for span in scene_at(spans, now).spans {
-    seen.push(span)
-    alike = spans.filter(other => are_alike(span, other))
-    nth = seen.count(other => are_alike(span, other))
-    if time_with(alike, nth, now) >= shortest { lasting.push(span) }
+// Each weight lasts from one of the moments to the next. Returns how much of each counts, by trying
+// every stretch that's long enough.
+fn counted(weights: [i128], moments: [Moment], shortest: Duration) -> List<i128> {
+  var counts = List.filled(weights.size, i128(0))
+  for first in 0..weights.size {
+    for end in first + 1..=weights.size {
+      if moments[end] - moments[first] < shortest { continue }
+      held = weights[first..end].min() else panic("it has the first")
+      for edit count in counts[first..end] { count = max(count, held) }
+    }
   }
 
-  scene_at(lasting, now)
+  counts
 }
 
-fn are_alike(a: Span, b: Span) -> Bool { a.owner == b.owner and a.weight == b.weight }
+// Returns how much weight counts in all, from each of the moments to the next.
+fn counted_loads(spans: [Span], moments: [Moment], shortest: Duration) -> List<i128> {
+  scenes = moments.first_items(max(moments.size - 1, 0)).map(now => scene_at(spans, now))
+  owners = Set.of(spans.map(span => span.owner)).keys()
+  own = owners.map(who => counted(scenes.map(scene => scene.weight(who)), moments, shortest))
+  totals = List.filled_by(scenes.size, now => {
+    var counting = List<List<Text>>(), total = i128(0)
+    for at, who in owners {
+      if own[at][now] > 0 { counting.push(who) }
+    }
+
+    for at, who in owners {
+      if not counting.any(outer => outer != who and who.starts_with(outer)) {
+        total += own[at][now]
+      }
+    }
+
+    total
+  })
+
+  counted(totals, moments, shortest)
+}
 
 fn Scene.weights(self) -> List<(List<Text>, i128)> {
   @running.sorted().map(who => (who, @weight(who)))
@@ -83,7 +95,7 @@ data Tick {
   reading: Reading,
   scene: Scene,
   slice: Int,
-  load_without_bursts: i128,
+  counted_load: i128,
 }
 
 fn Tick.micros(self) -> Int { @end.micros() - @start.micros() }
@@ -97,6 +109,7 @@ fn ticks_of(bill: Bill, spans: [Span], shortest: Duration = 0s) -> List<Tick> {
   for reading in bill.readings { moments.extend([reading.start, reading.end]) }
   for span in spans { moments.extend([span.start, span.end]) }
   in_order = moments.keys().sorted()
+  loads = counted_loads(spans, in_order, shortest)
   for at, start in in_order {
     reading = bill.readings.first_where(each => each.start <= start < each.end) else continue
     scene = scene_at(spans, start)
@@ -108,8 +121,14 @@ fn ticks_of(bill: Bill, spans: [Span], shortest: Duration = 0s) -> List<Tick> {
       at
     }
 
-    load_without_bursts = scene_without_bursts(spans, shortest, start).inner_weight([])
-    ticks.push(Tick { start, end: in_order[at + 1], reading, scene, slice, load_without_bursts })
+    ticks.push(Tick {
+      start,
+      end: in_order[at + 1],
+      reading,
+      scene,
+      slice,
+      counted_load: loads[at],
+    })
   }
 
   ticks
@@ -123,7 +142,7 @@ fn peak_ticks(ticks: [Tick]) -> List<Tick> {
   })
 
   heaviest = highest.filter(tick => {
-    highest.all(other => other.load_without_bursts <= tick.load_without_bursts)
+    highest.all(other => other.counted_load <= tick.counted_load)
   })
 
   occupied = heaviest.filter(tick => not tick.scene.running.is_empty())

@@ -1,9 +1,11 @@
 // The rules in NOTES.md, and other changes to the input that should do nobody any harm.
 
+import random
 import usageshare {
   Bill, Charge, Costs, Machine, PreciseCosts, Reading, Report, Span, attribute, attribute_on,
   attribute_with,
 }
+import ../src/helpers { second }
 import ./fractions { fraction }
 import ./wide_worlds { wide_machine, wide_shortest_span, wide_world }
 import ./worlds { World }
@@ -67,6 +69,61 @@ test "cutting a span anywhere changes nothing" (world: World, part: u8) {
     cut[at].end = middle
     cut.push(Span { ..span, start: middle })
     expect attribute_with(machine, shortest, world.bill(), cut) == whole
+  }
+}
+
+// No World has a span that ends later.
+const last_second = 26
+
+fn weight_in(at: Int, spans: [Span]) -> Int {
+  spans.sum(span => if span.start <= second(at) < span.end { span.weight } else { 0 })
+}
+
+// Writes each owner's weight again, a second at a time, in parts of random sizes.
+fn rewritten(spans: [Span], seed: u64) -> List<Span> {
+  var rng = random.new(seed), parts = List<Span>()
+  for owner in Set.of(spans.map(span => span.owner)) {
+    mine = spans.filter(span => span.owner == owner)
+    for at in 0..last_second {
+      (start, end) = (second(at), second(at + 1))
+      weight = weight_in(at, mine)
+      part = rng.below(weight + 1)
+      parts.extend([part, weight - part].map(each => Span { owner, start, end, weight: each }))
+    }
+  }
+
+  parts
+}
+
+test "only each owner's weight at each moment matters" (world: World, seed: u64) {
+  machine = with_or_without(world.machine())
+  shortest = each(0s, world.shortest_span())
+  spans = each(world.spans(), world.alike_spans())
+  expect attribute_with(machine, shortest, world.bill(), rewritten(spans, seed))
+    == attribute_with(machine, shortest, world.bill(), spans)
+}
+
+// Returns the least weight that the spans have in any second of this stretch.
+fn held_from(start: Int, shortest: Duration, spans: [Span]) -> Int {
+  weights = List.filled_by(shortest.seconds(), at => weight_in(start + at, spans))
+  weights.min() else panic("a stretch takes some time")
+}
+
+// Nobody is nested here, and there's one reading, so that the weights alone decide.
+test "the peak is never a time when less was sustained than one job held" (world: World) {
+  shortest = world.shortest_span()
+  spans = world.spans().map(span => Span { ..span, owner: [span.owner.join("/")] })
+  bill = Bill { readings: [helpers.reading(0, last_second, 1)] }
+  report = attribute_with(none, shortest, bill, spans)
+  for slice in report.slices.filter(each => each.is_peak) {
+    now = slice.start.seconds()
+    around = List.filled_by(shortest.seconds(), back => held_from(now - back, shortest, spans))
+    for job in report.activities {
+      its_own = spans.filter(span => span.owner == job.path)
+      for start in 0..last_second {
+        expect held_from(start, shortest, its_own) <= (around.max() else 0)
+      }
+    }
   }
 }
 
