@@ -1,0 +1,131 @@
+// Works out how much of a weight counts, which is as much as was held for long enough.
+
+part lemmas/lasting
+
+// At this moment a weight goes up by `rise`, or down if that's negative. It's 0 to begin with.
+pub data Step { at: Moment, rise: i128 }
+
+// The weight, once the steps up to and including this moment have been taken.
+pub spec fn level(steps: [Step], moment: Moment) -> Int {
+  steps.sum(step => if step.at <= moment { step.rise } else { 0 })
+}
+
+// There's at most one step at a time, in order.
+pub spec fn are_in_sequence(steps: [Step]) -> Bool {
+  every j in 0..steps.size {
+    every i in 0..j { steps[i].at < steps[j].at }
+  }
+}
+
+pub spec fn is_last(moment: Moment) -> Bool { moment.micros() == 1 << 59 }
+
+// They give a weight that's never negative, and is back at 0 by the end of time.
+pub spec fn is_history(steps: [Step]) -> Bool {
+  are_in_sequence(steps) and every moment: Moment {
+    level(steps, moment) >= 0 and (level(steps, moment) == 0 or not is_last(moment))
+  }
+}
+
+// At least this much was held, without a break, through some stretch that includes the moment and
+// lasts at least the shortest span.
+pub spec fn is_held(
+  weight: Int,
+  moment: Moment,
+  shortest: Duration,
+  weight_at: fn(Moment) -> Int,
+) -> Bool {
+  any start: Moment {
+    any end: Moment {
+      start <= moment < end and end - start >= shortest and every then: Moment {
+        if start <= then < end { weight_at(then) >= weight }
+      }
+    }
+  }
+}
+
+// How much of the weight counts at this moment. Its nth unit does if n were held.
+pub spec fn counted(moment: Moment, shortest: Duration, weight_at: fn(Moment) -> Int) -> Int {
+  range_list(0, weight_at(moment)).count(below => is_held(below + 1, moment, shortest, weight_at))
+}
+
+// Returns the steps of the weight that counts.
+pub fn lasting(steps: [Step], shortest: Duration) -> List<Step> {
+  proved require is_history(steps)
+  claim is_history(result)
+  claim every step in result { steps.any(other => other.at == step.at) }
+  claim every moment: Moment { level(result, moment) <= level(steps, moment) }
+  claim every moment: Moment {
+    level(result, moment) == counted(moment, shortest, then => level(steps, then))
+  }
+
+  var kept = List<Step>()
+  for at, step in steps {
+    invariant are_spaced(kept, shortest)
+    invariant kept.sum(each => each.rise) == steps[..at].sum(each => each.rise)
+    invariant every each in kept { steps[..at].any(done => done.at == each.at) }
+    invariant every moment: Moment {
+      if at == steps.size or moment < steps[at].at {
+        is_enough(level(kept, moment), moment, shortest, steps)
+      }
+    }
+
+    proof level_so_far(steps, at)
+    take_step(edit kept, step, shortest, proof_only(steps))
+    prove every moment: Moment {
+      if step.at <= moment and (at + 1 == steps.size or moment < steps[at + 1].at) {
+        level(kept, moment) == level(steps, moment)
+      }
+    } by {
+      prove level(steps, moment) == level(steps, step.at)
+      prove level(kept, moment) == kept.sum(each => each.rise)
+    }
+  }
+
+  prove every moment: Moment {
+    level(kept, moment) == counted(moment, shortest, then => level(steps, then))
+  } by {
+    is_just_what_counts(kept, steps, moment, shortest)
+  }
+
+  kept
+}
+
+// A fall undoes the latest rises that haven't yet lasted, and only what's left of it is kept.
+fn take_step(edit kept: List<Step>, step: Step, shortest: Duration, steps: ProofOnly<List<Step>>) {
+  proved require are_spaced(kept, shortest) and every each in kept { each.at < step.at }
+  proved require 0 <= kept.sum(each => each.rise) + step.rise == level(steps, step.at)
+  proved require are_enough_before(step.at, kept, shortest, steps)
+  claim are_spaced(kept, shortest) and are_enough_before(step.at, kept, shortest, steps)
+  claim kept.sum(each => each.rise) == level(steps, step.at)
+  claim every each in kept {
+    each.at == step.at or (old kept).any(other => other.at == each.at)
+  }
+
+  var left = step.rise
+  while left < 0 and kept.last() is some(last) and last.rise > 0 and step.at - last.at < shortest {
+    invariant are_spaced(kept, shortest) and are_enough_before(step.at, kept, shortest, steps)
+    invariant kept.sum(each => each.rise) + left == level(steps, step.at)
+    invariant every each in kept { (old kept).any(other => other.at == each.at) }
+    decreases kept.size + if left < 0 { 1 } else { 0 }
+
+    spec before = kept
+    net = last.rise + left
+    start = last.at
+    _ = kept.pop()
+    if net > 0 { kept.push(Step { at: start, rise: net }) }
+    left = min(net, 0)
+    prove every moment: Moment {
+      if moment < step.at { is_enough(level(kept, moment), moment, shortest, steps) }
+    } by {
+      if moment < start {
+        prove level(kept, moment) == level(before, moment)
+      } else {
+        prove level(before, moment) == before.sum(each => each.rise)
+        prove level(kept, moment) == kept.sum(each => each.rise)
+        is_too_brief(before, level(kept, moment), moment, step.at, shortest, steps)
+      }
+    }
+  }
+
+  if left != 0 { kept.push(Step { at: step.at, rise: left }) }
+}

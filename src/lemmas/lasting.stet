@@ -1,0 +1,129 @@
+part of lasting
+
+// Each fall is at least the shortest span after every rise before it.
+spec fn are_spaced(steps: [Step], shortest: Duration) -> Bool {
+  are_in_sequence(steps) and (every step in steps { step.rise != 0 }) and every j in 0..steps.size {
+    every i in 0..j {
+      if steps[i].rise > 0 and steps[j].rise < 0 { steps[j].at - steps[i].at >= shortest }
+    }
+  }
+}
+
+// It's a part of the weight at this moment, and no more than that was held.
+spec fn is_enough(weight: Int, moment: Moment, shortest: Duration, steps: [Step]) -> Bool {
+  0 <= weight <= level(steps, moment)
+    and not is_held(weight + 1, moment, shortest, then => level(steps, then))
+}
+
+spec fn are_enough_before(end: Moment, kept: [Step], shortest: Duration, steps: [Step]) -> Bool {
+  every moment: Moment {
+    if moment < end { is_enough(level(kept, moment), moment, shortest, steps) }
+  }
+}
+
+// No later step is at the same moment.
+pub proof fn level_so_far(steps: [Step], at: Int) {
+  require are_in_sequence(steps), 0 <= at < steps.size
+  claim level(steps, steps[at].at) == steps[..at].sum(done => done.rise) + steps[at].rise
+}
+
+// A stretch that's long enough reaches back before the last rise, or on to the fall at `end`.
+proof fn is_too_brief(
+  kept: [Step],
+  weight: Int,
+  moment: Moment,
+  end: Moment,
+  shortest: Duration,
+  steps: [Step],
+) {
+  require are_in_sequence(kept), are_enough_before(end, kept, shortest, steps), kept.size > 0
+  require kept[kept.size - 1].at <= moment < end, end - kept[kept.size - 1].at < shortest
+  require weight >= level(steps, end), weight >= kept[..kept.size - 1].sum(each => each.rise)
+  claim not is_held(weight + 1, moment, shortest, then => level(steps, then))
+
+  spec start = kept[kept.size - 1].at
+  spec just_before = start - 1us
+  if just_before < start {
+    prove level(kept, just_before) == kept[..kept.size - 1].sum(each => each.rise)
+    prove not is_held(
+      level(kept, just_before) + 1,
+      just_before,
+      shortest,
+      then => level(steps, then),
+    )
+  }
+}
+
+proof fn is_just_what_counts(kept: [Step], steps: [Step], moment: Moment, shortest: Duration) {
+  require is_history(steps), are_spaced(kept, shortest)
+  require every then: Moment { is_enough(level(kept, then), then, shortest, steps) }
+  claim level(kept, moment) == counted(moment, shortest, then => level(steps, then))
+
+  spec weight = level(kept, moment)
+  if weight > 0 {
+    spaced_steps_are_held(kept, moment, shortest)
+    prove is_held(weight, moment, shortest, then => level(steps, then))
+  }
+
+  is_counted(weight, moment, shortest, then => level(steps, then))
+}
+
+// The weight holds from the last rise before a moment to the first fall after it.
+proof fn spaced_steps_are_held(kept: [Step], moment: Moment, shortest: Duration) {
+  require is_history(kept), are_spaced(kept, shortest), level(kept, moment) > 0
+  claim is_held(level(kept, moment), moment, shortest, then => level(kept, then))
+
+  spec last = Moment.checked_from_micros(1 << 59) else moment
+  prove level(kept, last) == 0
+  prove kept.any(step => step.rise > 0 and step.at <= moment)
+  prove kept.any(step => step.rise < 0 and step.at > moment)
+  if kept.find_last_where(step => step.rise > 0 and step.at <= moment) is some(i)
+      and kept.find_where(step => step.rise < 0 and step.at > moment) is some(j) {
+    spec (start, end) = (kept[i].at, kept[j].at)
+    prove i < j and end - start >= shortest
+    prove every then: Moment {
+      if start <= then < end { level(kept, then) >= level(kept, moment) }
+    } by {
+      if then <= moment {
+        prove every step in kept {
+          if then < step.at <= moment { step.rise < 0 }
+        }
+      } else {
+        prove every step in kept {
+          if moment < step.at <= then { step.rise > 0 }
+        }
+      }
+    }
+  }
+}
+
+// What counts is the most that was held.
+proof fn is_counted(weight: Int, moment: Moment, shortest: Duration, weight_at: fn(Moment) -> Int) {
+  require 0 <= weight <= weight_at(moment), not is_held(weight + 1, moment, shortest, weight_at)
+  require weight == 0 or is_held(weight, moment, shortest, weight_at)
+  claim counted(moment, shortest, weight_at) == weight
+
+  prove every below in 0..weight_at(moment) {
+    is_held(below + 1, moment, shortest, weight_at) == (below < weight)
+  }
+
+  range_list_join(0, weight, weight_at(moment))
+  prove range_list(0, weight).count(below => below < weight) == weight
+  prove range_list(weight, weight_at(moment)).count(below => below < weight) == 0
+  prove range_list(0, weight_at(moment)).count(below => below < weight) == weight
+}
+
+// It doesn't matter how the weight is worked out.
+pub proof fn counts_alike(
+  moment: Moment,
+  shortest: Duration,
+  a: fn(Moment) -> Int,
+  b: fn(Moment) -> Int,
+) {
+  require every then: Moment { a(then) == b(then) }
+  claim counted(moment, shortest, a) == counted(moment, shortest, b)
+
+  prove every below in 0..a(moment) {
+    is_held(below + 1, moment, shortest, a) == is_held(below + 1, moment, shortest, b)
+  }
+}
