@@ -58,6 +58,18 @@ pub spec fn load_at(spans: [Span], nodes: [Node], moment: Moment) -> Int {
   })
 }
 
+// Given a weight for each activity, some other that has this one inside it has a weight.
+pub spec fn is_nested(weights: [Int], nodes: [Node], activity: Int) -> Bool {
+  any outer, weight in weights {
+    outer != activity and is_within(nodes, activity, outer) and weight != 0
+  }
+}
+
+// What those weights come to, not counting nested weight.
+pub spec fn outermost_sum(weights: [Int], nodes: [Node]) -> Int {
+  range_list(0, weights.size).sum(at => if is_nested(weights, nodes, at) { 0 } else { weights[at] })
+}
+
 pub spec fn held_weight(running: [Running], nodes: [Node], outer: Int) -> Int {
   range_list(0, running.size)
     .sum(inner => if is_held_by(running, nodes, inner, outer) { running[inner].weight } else { 0 })

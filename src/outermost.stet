@@ -1,0 +1,119 @@
+// Follows the total weight, not counting nested weight, through all of time. A change only touches
+// its own activity's parents, so it doesn't matter how many others are running.
+
+part lemmas/outermost
+
+import ./amounts { magnitude }
+import ./lasting { Step, are_in_sequence, level }
+import ./nesting { is_nested, outermost_sum }
+import ./timeline { Change, is_reduced, most_weight, swing, weight_after }
+import ./tree { Node, is_well_formed, is_within, within_by_parent }
+
+// Each activity's weight at this moment.
+pub spec fn weights_after(changes: [Change], nodes: [Node], moment: Moment) -> [Int] {
+  range_list(0, nodes.size).map(activity => weight_after(changes, activity, moment))
+}
+
+// Returns the steps of the total.
+pub fn total_of(changes: [Change], nodes: [Node]) -> List<Step> {
+  proved require is_well_formed(nodes) and every change in changes { change.activity < nodes.size }
+  proved require is_reduced(changes) and swing(changes) <= most_weight
+  claim are_in_sequence(result)
+  claim every step in result { changes.any(change => change.at == step.at) }
+  claim every moment: Moment {
+    level(result, moment) == outermost_sum(weights_after(changes, nodes, moment), nodes)
+      and level(result, moment) <= most_weight
+  }
+
+  var own = List.filled(nodes.size, i128(0)), inner = List.filled(nodes.size, i128(0))
+  var steps = List<Step>(), total = i128(0), recorded = i128(0)
+  for at, change in changes {
+    invariant are_summed(own, inner, nodes) and total == shown_under(own, inner, nodes, top)
+    invariant unsigned(own) <= swing(changes[..at])
+    invariant every activity, weight in own { weight == made_to(changes[..at], activity) }
+    invariant recorded == steps.sum(step => step.rise) and magnitude(recorded) <= most_weight
+    invariant are_in_sequence(steps)
+    invariant every step in steps {
+      changes[..at].any(done => done.at == step.at)
+        and (at == changes.size or step.at < changes[at].at)
+    }
+
+    invariant every moment: Moment {
+      if at == changes.size or moment < changes[at].at {
+        level(steps, moment) == outermost_sum(weights_after(changes, nodes, moment), nodes)
+          and level(steps, moment) <= most_weight
+      }
+    }
+
+    proof are_bounded(own, inner, nodes, top)
+    prove unsigned(own) + magnitude(change.step) <= most_weight
+    rise = make_change(change, edit own, edit inner, nodes)
+    proof are_bounded(own, inner, nodes, top)
+    total += rise
+
+    // One that ends just as another starts leaves no break in the total.
+    if changes.get(at + 1)?.at != change.at {
+      steps.push(Step { at: change.at, rise: total - recorded })
+      recorded = total
+      prove every moment: Moment {
+        if change.at <= moment and (at + 1 == changes.size or moment < changes[at + 1].at) {
+          level(steps, moment) == total
+            and total == outermost_sum(weights_after(changes, nodes, moment), nodes)
+        }
+      } by {
+        prove level(steps, moment) == steps.sum(step => step.rise)
+        are_weights_after(own, changes, at + 1, nodes, moment)
+        top_is_outermost(own, inner, nodes, weights_after(changes, nodes, moment))
+      }
+    }
+  }
+
+  steps
+}
+
+// Returns how far the total rises. `inner` has the outermost weight inside each activity, which
+// shows in its place while it has none of its own.
+fn make_change(change: Change, edit own: [i128], edit inner: [i128], nodes: [Node]) -> i128 {
+  proved require is_well_formed(nodes) and change.activity < nodes.size
+  proved require are_summed(own, inner, nodes)
+  proved require unsigned(own) + magnitude(change.step) <= most_weight
+  claim every at, weight in own {
+    weight == (old own)[at] + if at == change.activity { change.step } else { 0 }
+  }
+
+  claim unsigned(own) <= unsigned(old own) + magnitude(change.step)
+  claim are_summed(own, inner, nodes)
+  claim shown_under(own, inner, nodes, top) == shown_under(old own, old inner, nodes, top) + result
+
+  activity = change.activity
+  prove every at, weight in inner { magnitude(weight) <= most_weight } by {
+    are_bounded(own, inner, nodes, at)
+  }
+
+  prove magnitude(own[activity]) <= unsigned(own)
+  before = if own[activity] == 0 { inner[activity] } else { own[activity] }
+  own[activity] += change.step
+  rise = (if own[activity] == 0 { inner[activity] } else { own[activity] }) - before
+  proof one_differs(old own, inner, own, inner, nodes, activity)
+
+  var next = nodes[activity].parent
+  while next is some(outer) {
+    invariant (next else top) < nodes.size and inner.size == nodes.size
+    invariant every at, weight in inner { at > (next else top) or weight == (old inner)[at] }
+    invariant every at, weight in inner {
+      shown_under(own, inner, nodes, at) == weight + if next == at { rise } else { 0 }
+    }
+
+    invariant shown_under(own, inner, nodes, top)
+      == shown_under(old own, old inner, nodes, top) + if next is none { rise } else { 0 }
+    decreases (next else top) + 1
+
+    spec earlier = inner
+    inner[outer] += rise
+    proof one_differs(own, earlier, own, inner, nodes, outer)
+    if own[outer] != 0 { return 0 }
+    next = nodes[outer].parent
+  }
+
+  rise
+}
