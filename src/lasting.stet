@@ -2,6 +2,8 @@
 
 part lemmas/lasting
 
+import ./amounts { magnitude }
+
 // At this moment a weight goes up by `rise`, or down if that's negative. It's 0 to begin with.
 pub data Step { at: Moment, rise: i128 }
 
@@ -9,6 +11,9 @@ pub data Step { at: Moment, rise: i128 }
 pub spec fn level(steps: [Step], moment: Moment) -> Int {
   steps.sum(step => if step.at <= moment { step.rise } else { 0 })
 }
+
+// How far these steps move it in all, whether up or down.
+pub spec fn travel(steps: [Step]) -> Int { steps.sum(step => magnitude(step.rise)) }
 
 // There's at most one step at a time, in order.
 pub spec fn are_in_sequence(steps: [Step]) -> Bool {
@@ -45,13 +50,15 @@ pub spec fn is_held(
 
 // How much of the weight counts at this moment. Its nth unit does if n were held.
 pub spec fn counted(moment: Moment, shortest: Duration, weight_at: fn(Moment) -> Int) -> Int {
+  opaque
+
   range_list(0, weight_at(moment)).count(below => is_held(below + 1, moment, shortest, weight_at))
 }
 
 // Returns the steps of the weight that counts.
-pub fn lasting(steps: [Step], shortest: Duration) -> List<Step> {
+pub fn lasting_part(steps: [Step], shortest: Duration) -> List<Step> {
   proved require is_history(steps)
-  claim is_history(result)
+  claim is_history(result) and travel(result) <= travel(steps)
   claim every step in result { steps.any(other => other.at == step.at) }
   claim every moment: Moment { level(result, moment) <= level(steps, moment) }
   claim every moment: Moment {
@@ -60,7 +67,7 @@ pub fn lasting(steps: [Step], shortest: Duration) -> List<Step> {
 
   var kept = List<Step>()
   for at, step in steps {
-    invariant are_spaced(kept, shortest)
+    invariant are_spaced(kept, shortest) and travel(kept) <= travel(steps[..at])
     invariant kept.sum(each => each.rise) == steps[..at].sum(each => each.rise)
     invariant every each in kept { steps[..at].any(done => done.at == each.at) }
     invariant every moment: Moment {
@@ -97,6 +104,7 @@ fn take_step(edit kept: List<Step>, step: Step, shortest: Duration, steps: Proof
   proved require are_enough_before(step.at, kept, shortest, steps)
   claim are_spaced(kept, shortest) and are_enough_before(step.at, kept, shortest, steps)
   claim kept.sum(each => each.rise) == level(steps, step.at)
+  claim travel(kept) <= travel(old kept) + magnitude(step.rise)
   claim every each in kept {
     each.at == step.at or (old kept).any(other => other.at == each.at)
   }
@@ -106,6 +114,7 @@ fn take_step(edit kept: List<Step>, step: Step, shortest: Duration, steps: Proof
     invariant are_spaced(kept, shortest) and are_enough_before(step.at, kept, shortest, steps)
     invariant kept.sum(each => each.rise) + left == level(steps, step.at)
     invariant every each in kept { (old kept).any(other => other.at == each.at) }
+    invariant travel(kept) + magnitude(left) <= travel(old kept) + magnitude(step.rise)
     decreases kept.size + if left < 0 { 1 } else { 0 }
 
     spec before = kept

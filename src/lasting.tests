@@ -7,7 +7,7 @@ fn counts(weights: [Int], shortest: Duration) -> List<Int> {
     rise: (weights.get(at) else 0) - (weights.get(at - 1) else 0),
   })
 
-  kept = lasting(steps, shortest)
+  kept = lasting_part(steps, shortest)
   List.filled_by(weights.size, at => {
     Int(kept.sum(step => if step.at <= second(at) { step.rise } else { 0 }))
   })
@@ -32,4 +32,4 @@ test "a spike takes nothing from the weight that lasted on either side" {
   expect counts([4, 4, 9, 1], 3s) == [4, 4, 4, 1] and counts([1, 9, 4, 4], 3s) == [1, 4, 4, 4]
 }
 
-expect lasting([], 1s).is_empty()
+expect lasting_part([], 1s).is_empty()
