@@ -1,21 +1,13 @@
 # Notes
 
-## Open questions about the spec
-- **Is a short span a burst if another with the same owner and weight carries on from it?** The
-  ticket says that any short span is one. But then cutting a long job's span into short ones would
-  take the peak charge off it, against rule 3 and SPEC.md. Rule 3 is kept, so such spans are joined
-  before they're measured. Where they overlap, cutting makes 0:00 to 5:10 with 5:00 to 9:00 the same
-  as 0:00 to 9:00 with 5:00 to 5:10, so both must have one answer. They're read the second way, in
-  which the ten seconds are a burst. The alternative is to measure each span as it's written, and
-  give up rule 3 for the peak charge whenever there's a shortest span.
-
 ## Rules that must always hold
 Rules 1 to 7 hold with a machine and without, and rules 1 to 8 with a shortest span and without.
 
 1. Nothing is lost or made up: what the activities bear and the idle share add up exactly to the
    metered total, for usage, the standing charge and the peak charge alike.
 2. I bear no usage cost for time outside my spans.
-3. Cutting one of my spans in two, with the same owner and weight, changes nobody's total.
+3. Cutting one of my spans in two, with the same owner and weight, changes nothing. All that matters
+   is which owners are named and each one's weight at each moment, however I write that as spans.
 4. Only those present at the busiest moment bear the peak charge.
 5. Rounding doesn't pile up on me: for each charge, my total is less than one unit from the slices
    behind it.
@@ -30,15 +22,12 @@ Rules 1 to 7 hold with a machine and without, and rules 1 to 8 with a shortest s
 11. If anyone ran in a reading with the most use per second, none of the peak charge is idle.
 
 ## Other rules
-- The peak charge falls on the busiest slice, however short, and not on its whole reading. Two jobs
-  of weight 5 that overlap for a microsecond bear it all, and one of weight 8 that ran for half of
-  the reading bears none. Weight beyond a machine's capacity counts toward which slice that is. A
-  shortest span measures spans and not slices, so two long jobs that overlap briefly still bear it.
-- A span that's shorter than the shortest span is a burst, and its weight doesn't count toward which
-  slice is the busiest. Spans are only joined if they have the same owner and the same weight, so a
-  short one that carries on from a long one with another weight is a burst.
-- Time isn't cut where bursts take over from their owner's longer span with the same weight in all.
-  The weight without bursts then changes inside a slice, which is as busy as its busiest moment.
+- The peak charge falls on the busiest slice, however short, and not on its whole reading. Without a
+  shortest span, two jobs of weight 5 that overlap for a microsecond bear it all, and one of weight 8
+  that ran for half of the reading bears none. Weight beyond a machine's capacity counts toward which
+  slice that is.
+- Short jobs with different owners add nothing to what counts toward the peak, even if they follow
+  each other with no gap, or have the same parent. Each owner's weight has to last by itself first.
 - A parent's weight caps its children's. Beside a job of weight 1, one of weight 8 bears 800 of 900,
   and only 450 once its team has a span with the default weight.
 - Idle time's standing charge stays in the idle share, and isn't passed on to the activities.

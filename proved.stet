@@ -5,7 +5,7 @@ part src/lemmas/proved
 
 import ./src/amounts { billion, magnitude }
 import ./src/bill { are_valid_spans, in_time_order, is_faster, weight_at }
-import ./src/bursts { have_same_counts, only_counts_matter, without_bursts }
+import ./src/counting { counted_steps }
 import ./src/cutting
 import ./src/draws { Usage, follows_draws, is_near, length_of, uses_of }
 import ./src/machine { is_valid_machine }
@@ -59,9 +59,9 @@ pub proof fn cutting_changes_nothing(
   }
 
   // At any moment that the span covered, exactly one of its halves does.
-  prove is_same_history(spans, cut) and have_same_counts(spans, cut)
+  prove is_same_history(spans, cut)
 
-  only_history_and_counts_matter(machine, shortest, bill, spans, cut)
+  only_history_matters(machine, shortest, bill, spans, cut)
 }
 
 // The two lists name the same owners, and give each the same weight at every moment.
@@ -87,31 +87,11 @@ pub proof fn only_history_matters(
     first == second
   }
 
-  if shortest == 0s {
-    only_history_and_counts_matter(machine, shortest, bill, a, b)
-  }
-}
-
-// That's so if each owner also has as many spans of each weight at every moment.
-pub proof fn only_history_and_counts_matter(
-  machine: Machine?,
-  shortest: Duration,
-  bill: Bill,
-  a: [Span],
-  b: [Span],
-) {
-  require is_same_history(a, b), shortest == 0s or have_same_counts(a, b)
-  claim if attribute_with(machine, shortest, bill, a) returns first
-      and attribute_with(machine, shortest, bill, b) returns second {
-    first == second
-  }
-
   if attribute_with(machine, shortest, bill, a) returns _
       and attribute_with(machine, shortest, bill, b) returns _ {
     same_members_sorted(owners_of(a), owners_of(b), (x, y) => x < y)
     spec nodes = tree_of(owners_of(a))
     reduced_changes_are_unique(changes_of(a, nodes), changes_of(b, nodes))
-    if shortest > 0s { only_counts_matter(a, b, shortest) }
   }
 }
 
@@ -194,8 +174,8 @@ proof fn bears_only_peak_slices(slices: [TimeSlice], readings: [Reading], at: In
   })
 }
 
-// If anyone ran in a reading with the most use per second, even a burst, none of the peak charge is
-// idle.
+// If anyone ran in a reading with the most use per second, however briefly, none of the peak charge
+// is idle.
 pub proof fn the_peak_is_not_idle_if_anyone_ran(
   machine: Machine?,
   shortest: Duration,

@@ -5,7 +5,7 @@
 //     Console.print("idle: {report.idle.sum()}")
 //
 // To charge only for the part of the machine that was held, call `attribute_on` with a Machine. To
-// keep bursts from choosing the peak, call `attribute_with`, which also takes a shortest span.
+// give the peak to sustained work, call `attribute_with`, which also takes a shortest span.
 
 pub module
 
@@ -15,8 +15,9 @@ must terminate
 
 import ./src/amounts
 import ./src/bill as input
-import ./src/bursts
+import ./src/counting
 import ./src/cutting { cut, is_part_of, running_can_share, unexplained_in }
+import ./src/lasting { Step }
 import ./src/machine as machines
 import ./src/nesting { can_share }
 import ./src/peak { loads_of }
@@ -36,7 +37,7 @@ pub type Span = input.Span
 pub type Problem = input.Problem
 pub type Machine = machines.Machine
 pub type MachineProblem = machines.MachineProblem
-pub type NegativeShortestSpan = bursts.NegativeShortestSpan
+pub type NegativeShortestSpan = counting.NegativeShortestSpan
 
 pub type Charge = amounts.Charge
 pub type Costs = amounts.Costs
@@ -111,9 +112,9 @@ pub fn attribute_on(machine: Machine?, bill: Bill, spans: [Span]) -> Report
   attribute_with(machine, 0s, bill, spans) catch NegativeShortestSpan(_) { never }
 }
 
-// Divides a bill as `attribute_on` does, but finds the busiest slice as though the bursts weren't
-// running. Those are the spans that are shorter than `shortest_span`, once any that adjoin with the
-// same owner and weight are joined. With 0s there are none.
+// Divides a bill as `attribute_on` does, but finds the busiest slice by the weight that counts. A
+// weight counts only as far as that much was held, without a break, for `shortest_span`. That's
+// asked of each owner's weight, and then of their total. With 0s, all of it counts.
 pub fn attribute_with(
   machine: Machine?,
   shortest_span: Duration,
@@ -286,17 +287,18 @@ pub fn attribute_with(
     slicing.are_busiest_marked(result.slices, bill.readings, nodes_of(result.activities))
   }
 
-  // With a shortest span, only the weight of what's left without the bursts counts.
+  // With a shortest span, it's wherever the most weight counts.
   claim if succeeds and shortest_span > 0s {
-    slicing.are_marked_by_lasting(
+    slicing.are_marked_by_count(
       result.slices,
       bill.readings,
       nodes_of(result.activities),
-      bursts.without_bursts(spans, shortest_span),
+      spans,
+      shortest_span,
     )
   }
 
-  // Even so, bursts beat nobody.
+  // Even so, anybody beats nobody.
   claim if succeeds { slicing.prefers_those_running(result.slices, bill.readings) }
 
   readings = input.in_time_order(bill.readings)
@@ -317,16 +319,18 @@ pub fn attribute_with(
 
   // This comes first so that the pieces can be freed as soon as the slices are made.
   unexplained = unexplained_in(pieces)
-  lasting: List<Span>? = if shortest_span > 0s {
-    bursts.without_bursts(spans, shortest_span)
+  counted: List<Step>? = if shortest_span > 0s {
+    counting.counted_steps(changes, nodes, shortest_span)
   } else {
     none
   }
 
-  loads = loads_of(pieces, nodes, lasting)
+  loads = loads_of(pieces, nodes, counted)
   spec given_loads = loads
   slices = slicing.slices_of(pieces, loads, bill, nodes, machine)
-  proof slicing.marks_are_kept(slices, pieces, given_loads, bill.readings, nodes, lasting)
+  proof slicing.marks_are_kept(
+    slices, pieces, given_loads, bill.readings, nodes, counted, spans, shortest_span,
+  )
 
   // The limit on the bill is what keeps every later sum in range.
   prove slicing.unsigned(slices, :usage)

@@ -11,6 +11,14 @@ import ./outermost { total_of, weights_after }
 import ./timeline { Change, follows, is_reduced, most_weight, reduced, swing, weight_after }
 import ./tree { Node, is_well_formed }
 
+// This isn't a case of Problem or MachineProblem, since that would break programs that match on all
+// of those.
+pub data NegativeShortestSpan {}
+
+pub NegativeShortestSpan is Shown {
+  fn text(self) -> Text { "the shortest span is negative" }
+}
+
 // How much of each activity's own weight counts at this moment.
 pub spec fn own_counts(spans: [Span], nodes: [Node], shortest: Duration, moment: Moment) -> [Int] {
   nodes.map(node => counted(moment, shortest, then => weight_at(spans, node.path, then)))

@@ -1,7 +1,6 @@
 // Says who is inside whom among the activities that are running, by their paths alone. It's only
 // for claims, and shares no code with what works that out.
 
-import ./bill { Span, weight_at }
 import ./pot { is_due }
 import ./timeline { Running, is_ascending, is_in_range }
 import ./tree { Node, is_sorted_by_path, is_within }
@@ -38,24 +37,6 @@ pub spec fn is_held_by(running: [Running], nodes: [Node], inner: Int, outer: Int
 pub spec fn outermost_weight(running: [Running], nodes: [Node]) -> Int {
   range_list(0, running.size)
     .sum(at => if is_outermost(running, nodes, at) { running[at].weight } else { 0 })
-}
-
-// At this moment, some other activity that has this one inside it has some of the spans' weight.
-pub spec fn is_nested_at(spans: [Span], nodes: [Node], activity: Int, moment: Moment) -> Bool {
-  any outer in 0..nodes.size {
-    outer != activity
-      and is_within(nodes, activity, outer)
-      and weight_at(spans, nodes[outer].path, moment) != 0
-  }
-}
-
-// The weight that the spans have running at this moment, not counting nested weight.
-pub spec fn load_at(spans: [Span], nodes: [Node], moment: Moment) -> Int {
-  range_list(0, nodes.size).sum(at => if is_nested_at(spans, nodes, at, moment) {
-    0
-  } else {
-    weight_at(spans, nodes[at].path, moment)
-  })
 }
 
 // Given a weight for each activity, some other that has this one inside it has a weight.

@@ -1,15 +1,12 @@
 // Finds the busiest moment.
 
-part lemmas/peak
-
-import ./bill { Reading, Span, are_valid_spans, is_faster, weight_at }
+import ./bill { Reading, is_faster }
 import ./cutting { Piece, are_in_order }
-import ./nesting { can_share, is_nested_at, is_outermost, load_at, outermost_weight }
+import ./lasting { Step, is_history, level, level_so_far }
+import ./nesting { can_share, outermost_weight }
 import ./sharing { load, load_is_outermost, nest }
-import ./timeline {
-  Change, Running, Sweep, changes_of, follows, is_ascending, is_running_at, weight_after,
-}
-import ./tree { Node, has_owners, is_sorted_by_path }
+import ./timeline { Running, most_weight }
+import ./tree { Node }
 
 // How busy a piece is. The meter only knows a reading's average, which is `used` over `micros`, so
 // the weight that's running tells one of its pieces from another.
@@ -21,7 +18,7 @@ fn Pressure.exceeds(self, other: Pressure) -> Bool {
   theirs = i128(other.used) * @micros
   if mine != theirs { return mine > theirs }
 
-  // Bursts add nothing to the load, but they still beat nobody.
+  // Anybody beats nobody, even if none of their weight counts.
   @is_occupied and (not other.is_occupied or @load > other.load)
 }
 
@@ -30,7 +27,7 @@ pub spec fn is_busier(a: Reading, load_in_a: Int, b: Reading, load_in_b: Int) ->
   is_faster(a, b) or (not is_faster(b, a) and load_in_a > load_in_b)
 }
 
-// A time when nobody ran ranks below any other, even one with only bursts and so no load.
+// A time when nobody ran ranks below any other, even one in which no weight counts.
 pub spec fn rank(running: [Running], load: Int) -> Int {
   if running.is_empty() { -1 } else { load }
 }
@@ -75,85 +72,83 @@ pub fn find_peak(pieces: [Piece], readings: [Reading], take loads: List<i128>) -
   }))
 }
 
-// The spans have this much weight running at some moment of the piece, and never more.
-pub spec fn is_highest_load(load: Int, piece: Piece, spans: [Span], nodes: [Node]) -> Bool {
-  (any moment: Moment {
-    piece.start <= moment < piece.end and load_at(spans, nodes, moment) == load
-  })
-    and every moment: Moment {
-      if piece.start <= moment < piece.end { load_at(spans, nodes, moment) <= load }
-    }
+// The steps give this load all through the piece.
+pub spec fn is_level_in(load: Int, piece: Piece, steps: [Step]) -> Bool {
+  every moment: Moment {
+    if piece.start <= moment < piece.end { level(steps, moment) == load }
+  }
 }
 
-pub spec fn are_loads(loads: [i128], pieces: [Piece], nodes: [Node], lasting: List<Span>?) -> Bool {
+pub spec fn are_loads(loads: [i128], pieces: [Piece], nodes: [Node], counted: List<Step>?) -> Bool {
   loads.size == pieces.size and every at, load in loads {
     load >= 0
-      and if lasting is some(spans) {
-        is_highest_load(load, pieces[at], spans, nodes)
+      and if counted is some(steps) {
+        is_level_in(load, pieces[at], steps)
       } else {
         load == outermost_weight(pieces[at].running, nodes)
       }
   }
 }
 
-// Returns the weight that's running in each piece. If there's a shortest span, only that of the
-// `lasting` spans counts.
-pub fn loads_of(pieces: [Piece], nodes: [Node], lasting: List<Span>?) -> List<i128> {
-  proved require are_in_order(pieces) and is_sorted_by_path(nodes)
+// Returns the weight that's running in each piece. If there's a shortest span, it's only what's
+// `counted`.
+pub fn loads_of(pieces: [Piece], nodes: [Node], counted: List<Step>?) -> List<i128> {
+  proved require are_in_order(pieces)
   proved require every piece in pieces {
     piece.start < piece.end and can_share(piece.running, nodes)
   }
 
-  proved require if lasting is some(spans) { are_valid_spans(spans) and has_owners(nodes, spans) }
-  claim are_loads(result, pieces, nodes, lasting)
+  proved require if counted is some(steps) { can_look_up(pieces, steps) }
+  claim are_loads(result, pieces, nodes, counted)
 
-  spans = lasting else return pieces.map(piece => load_of(piece.running, nodes))
-  changes = changes_of(spans, nodes)
-  var loads = List<i128>(), sweep = Sweep.new(changes)
+  steps = counted else return pieces.map(piece => load_of(piece.running, nodes))
+  levels_in(pieces, steps)
+}
+
+// The load is in range, and never changes inside a piece.
+spec fn can_look_up(pieces: [Piece], steps: [Step]) -> Bool {
+  is_history(steps)
+    and (every moment: Moment { level(steps, moment) <= most_weight })
+    and every piece in pieces {
+      every step in steps { step.at <= piece.start or piece.end <= step.at }
+    }
+}
+
+fn levels_in(pieces: [Piece], steps: [Step]) -> List<i128> {
+  proved require are_in_order(pieces) and every piece in pieces { piece.start < piece.end }
+  proved require can_look_up(pieces, steps)
+  claim result.size == pieces.size
+  claim every at, load in result { load >= 0 and is_level_in(load, pieces[at], steps) }
+
+  var loads = List<i128>(), load = i128(0), done = 0
   for at, piece in pieces {
-    invariant sweep.changes == changes
-      and (at == pieces.size or sweep.is_not_past(pieces[at].start))
-    invariant are_loads(loads, pieces[..at], nodes, lasting)
+    invariant 0 <= done <= steps.size and load == steps[..done].sum(step => step.rise)
+    invariant at == pieces.size or every step in steps[..done] { step.at <= pieces[at].start }
+    invariant loads.size == at
+    invariant every i, each in loads { each >= 0 and is_level_in(each, pieces[i], steps) }
 
-    loads.push(highest_load(piece, edit sweep, nodes, proof_only(spans)))
+    while done < steps.size and steps[done].at <= piece.start {
+      invariant 0 <= done <= steps.size and load == steps[..done].sum(step => step.rise)
+      invariant every step in steps[..done] { step.at <= piece.start }
+
+      proof level_so_far(steps, done)
+      load += steps[done].rise
+      done += 1
+    }
+
+    prove is_level_in(load, piece, steps) by {
+      prove level(steps[done..], piece.start) == 0
+      prove level(steps[..done], piece.start) == load
+      prove every moment: Moment {
+        if piece.start <= moment < piece.end { level(steps, moment) == level(steps, piece.start) }
+      }
+    }
+
+    prove level(steps, piece.start) == load
+    loads.push(load)
   }
 
   loads
-}
-
-// The load can change inside a piece, since time isn't cut where bursts take over a longer span's
-// weight. The piece is then as busy as its busiest moment.
-fn highest_load(
-  piece: Piece,
-  edit sweep: Sweep,
-  nodes: [Node],
-  spans: ProofOnly<List<Span>>,
-) -> i128 {
-  proved require piece.start < piece.end and sweep.is_not_past(piece.start)
-  proved require follows(sweep.changes, spans, nodes)
-    and is_sorted_by_path(nodes)
-    and are_valid_spans(spans)
-  claim sweep.changes == old sweep.changes and sweep.is_not_past(piece.end)
-  claim result >= 0 and is_highest_load(result, piece, spans, nodes)
-
-  var highest = i128(0), start = piece.start
-  while start < piece.end {
-    invariant if start == piece.start {
-      highest == 0
-    } else {
-      is_highest_load(highest, Piece { ..piece, end: start }, spans, nodes)
-    }
-
-    decreases piece.end.micros() - start.micros()
-
-    running = sweep.advance_to(start)
-    end = if sweep.next_change() is some(next) { min(next, piece.end) } else { piece.end }
-    proof load_is_steady(running, start, end, sweep.changes, spans, nodes)
-    highest = max(highest, load_of(running, nodes))
-    start = end
-  }
-
-  highest
 }
 
 fn load_of(running: [Running], nodes: [Node]) -> i128 {

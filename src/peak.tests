@@ -1,14 +1,17 @@
 import ./bill { Span, in_time_order }
+import ./counting { counted_steps }
 import ./cutting { cut }
 import ./helpers { reading, span }
 import ./timeline { changes_of }
 import ./tree { owners_of, tree_of }
 
-fn peak_times(readings: [Reading], spans: [Span], lasting: List<Span>? = none) -> List<(Int, Int)> {
+fn peak_times(readings: [Reading], spans: [Span], shortest: Duration = 0s) -> List<(Int, Int)> {
   nodes = tree_of(owners_of(spans))
-  pieces = cut(in_time_order(readings), changes_of(spans, nodes), nodes, none)
+  changes = changes_of(spans, nodes)
+  pieces = cut(in_time_order(readings), changes, nodes, none)
+  counted: List<Step>? = if shortest > 0s { counted_steps(changes, nodes, shortest) } else { none }
   var times = List<(Int, Int)>()
-  for at, is_peak in find_peak(pieces, readings, loads_of(pieces, nodes, lasting)) {
+  for at, is_peak in find_peak(pieces, readings, loads_of(pieces, nodes, counted)) {
     if is_peak {
       times.push((pieces[at].start.seconds(), pieces[at].end.seconds()))
     }
@@ -45,26 +48,26 @@ test "rates that a float would confuse are told apart" {
   ) == [(1, 2)]
 }
 
-test "only the lasting spans' weight counts" {
+test "only the weight that lasts counts" {
   long = span("a", 0, 8, 2)
   bursts = [span("a", 3, 4, 9), span("b", 8, 9, 9)]
-  expect peak_times([reading(0, 10, 5)], [long] + bursts, [long]) == [(0, 3), (3, 4), (4, 8)]
+  expect peak_times([reading(0, 10, 5)], [long] + bursts, 3s) == [(0, 3), (3, 4), (4, 8)]
 }
 
 test "bursts beat nobody, and tie with each other whatever they weigh" {
   bursts = [span("a", 1, 2, 9), span("b", 4, 6)]
-  expect peak_times([reading(0, 10, 5)], bursts, List<Span>()) == [(1, 2), (4, 6)]
+  expect peak_times([reading(0, 10, 5)], bursts, 3s) == [(1, 2), (4, 6)]
 }
 
 test "what's nested in a burst counts for its own weight" {
   lasting = [span("a/x", 0, 5, 3), span("b", 5, 10, 2)]
-  expect peak_times([reading(0, 10, 5)], lasting + [span("a", 0, 1)], lasting) == [(0, 1), (1, 5)]
+  expect peak_times([reading(0, 10, 5)], lasting + [span("a", 0, 1)], 3s) == [(0, 1), (1, 5)]
 }
 
-test "a piece is as busy as its busiest moment" {
+test "a weight counts all through a piece, even where its spans are short" {
   lasting = [span("a", 1, 5, 4), span("b", 6, 10, 3)]
   bursts = [span("a", 0, 1, 2), span("a", 0, 1, 2), span("a", 5, 6, 1), span("a", 5, 6, 3)]
-  expect peak_times([reading(0, 10, 5)], lasting[..] + bursts, lasting) == [(0, 6)]
+  expect peak_times([reading(0, 10, 5)], lasting[..] + bursts, 3s) == [(0, 6)]
 }
 
 expect peak_times([], [span("a", 0, 1)]).is_empty()

@@ -7,9 +7,11 @@ import ./amounts {
   to_billionths,
 }
 import ./bill { Bill, Reading, Span, is_faster }
+import ./counting { counted_load }
 import ./cutting { Piece }
+import ./lasting { Step, level }
 import ./machine { Machine }
-import ./nesting { can_share, is_divided, is_outermost, load_at, outermost_weight }
+import ./nesting { can_share, is_divided, is_outermost, outermost_weight }
 import ./peak { are_loads, find_peak, is_busier, marks_busiest, rank }
 import ./pot { is_due, proportion, spread }
 import ./sharing { divide, follows_paths, is_at_most, load_is_outermost, nest }
@@ -258,41 +260,45 @@ pub spec fn are_busiest_marked(slices: [TimeSlice], readings: [Reading], nodes: 
   }
 }
 
-// No metered moment is busier than this one of the slice, going by the weight of the lasting spans.
+// No metered moment is busier than this one of the slice, going by the weight that counts.
 pub spec fn is_busiest_moment(
   moment: Moment,
   slice: TimeSlice,
   slices: [TimeSlice],
   readings: [Reading],
   nodes: [Node],
-  lasting: [Span],
+  spans: [Span],
+  shortest: Duration,
 ) -> Bool {
-  slice.start <= moment < slice.end and slice.reading < readings.size and every other in slices {
+  slice.reading < readings.size and every other in slices {
     other.reading < readings.size and every then: Moment {
       if other.start <= then < other.end {
         not is_busier(
           readings[other.reading],
-          rank(running_of(other.shares), load_at(lasting, nodes, then)),
+          rank(running_of(other.shares), counted_load(spans, nodes, shortest, then)),
           readings[slice.reading],
-          rank(running_of(slice.shares), load_at(lasting, nodes, moment)),
+          rank(running_of(slice.shares), counted_load(spans, nodes, shortest, moment)),
         )
       }
     }
   }
 }
 
-// A slice is marked as the peak just when it has such a moment.
-pub spec fn are_marked_by_lasting(
+// A slice is marked as the peak just when its moments are such, and either all are or none is.
+pub spec fn are_marked_by_count(
   slices: [TimeSlice],
   readings: [Reading],
   nodes: [Node],
-  lasting: [Span],
+  spans: [Span],
+  shortest: Duration,
 ) -> Bool {
   opaque
 
   every slice in slices {
-    slice.is_peak == any moment: Moment {
-      is_busiest_moment(moment, slice, slices, readings, nodes, lasting)
+    every moment: Moment {
+      if slice.start <= moment < slice.end {
+        slice.is_peak == is_busiest_moment(moment, slice, slices, readings, nodes, spans, shortest)
+      }
     }
   }
 }

@@ -62,7 +62,10 @@ pub fn changes_of(spans: [Span], nodes: [Node]) -> List<Change> {
 pub fn reduced(take edges: List<Change>) -> List<Change> {
   proved require swing(edges) <= most_weight
   claim is_reduced(result) and swing(result) <= most_weight
-  claim every change in result { (old edges).any(edge => edge.activity == change.activity and edge.at == change.at) }
+  claim every change in result {
+    (old edges).any(edge => edge.activity == change.activity and edge.at == change.at)
+  }
+
   claim every activity: Size {
     every moment: Moment {
       weight_after(result, activity, moment) == weight_after(old edges, activity, moment)
@@ -98,7 +101,10 @@ fn net_changes(edges: [Change]) -> List<Change> {
 
   proved require swing(edges) <= most_weight
   claim is_reduced(result) and swing(result) <= most_weight
-  claim every change in result { edges.any(edge => edge.activity == change.activity and edge.at == change.at) }
+  claim every change in result {
+    edges.any(edge => edge.activity == change.activity and edge.at == change.at)
+  }
+
   claim every activity: Size {
     every moment: Moment {
       weight_after(result, activity, moment) == weight_after(edges, activity, moment)

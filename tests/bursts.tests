@@ -117,9 +117,9 @@ test "a job that's recorded in short spans still bears the peak" {
   expect own(report, "train").peak == 9000 and report == by_the_minute([train()] + others)
 }
 
-test "a job's own short span with another weight is a burst" {
+test "a job's own short span with more weight counts for as much as it held before" {
   report = by_the_minute([train(), Span { ..probe(), owner: ["train"] }])
-  expect marks(report) == [true, false, false]
+  expect marks(report) == [true, true, false]
 }
 
 test "the shortest span may be all the time that there is" {

@@ -14,15 +14,26 @@ pub proof fn marks_are_kept(
   loads: [i128],
   readings: [Reading],
   nodes: [Node],
-  lasting: List<Span>?,
+  counted: List<Step>?,
+  spans: [Span],
+  shortest: Duration,
 ) {
   require slices.size == pieces.size, marks_busiest(marks_of(slices), pieces, readings, loads)
-  require are_loads(loads, pieces, nodes, lasting),
-    every piece in pieces { can_share(piece.running, nodes) }
+  require are_loads(loads, pieces, nodes, counted),
+    every piece in pieces { piece.start < piece.end and can_share(piece.running, nodes) }
   require every at, slice in slices { is_made_from(slice, pieces[at]) }
 
-  claim if lasting is none { are_busiest_marked(slices, readings, nodes) }
-  claim if lasting is some(spans) { are_marked_by_lasting(slices, readings, nodes, spans) }
+  require if counted is some(steps) {
+    every moment: Moment {
+      level(steps, moment) == counted_load(spans, nodes, shortest, moment)
+    }
+  }
+
+  claim if counted is none { are_busiest_marked(slices, readings, nodes) }
+  claim if counted is not none {
+    are_marked_by_count(slices, readings, nodes, spans, shortest)
+  }
+
   claim prefers_those_running(slices, readings)
 
   prove every piece in pieces {
