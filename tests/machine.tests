@@ -120,6 +120,19 @@ test "the unexplained cost is rounded once, to the nearest unit" {
   expect attribute_on(box, one_hour(400, sign), []).unexplained == sign
 }
 
+test "no more is unexplained than is idle, in a bill or its refund" {
+  sign = each(1, -1)
+  report = attribute_on(box, one_hour(1400, 100 * sign), [all_hour("a", 5), all_hour("b", 5)])
+  expect own(report, each("a", "b")) == Costs { usage: 36 * sign }
+  expect report.idle == Costs { usage: 28 * sign } and report.unexplained == 28 * sign
+}
+
+test "where a credit cancels a cost, more can be unexplained than is idle" {
+  report =
+    attribute_on(box, Bill { readings: [hours(0, 1, 1000, 100), hours(1, 2, 200, -100)] }, [])
+  expect report.idle == Costs {} and report.unexplained == 80
+}
+
 test "a machine's faults come after the bill's, and before the spans'" {
   bill = one_hour(5, 7)
   spans = [each(all_hour("job", 1), Span { ..all_hour("job", 1), owner: [] })]
