@@ -347,6 +347,8 @@ pub fn attribute_with(
 
   // Without this, the search for a proof that each `sum()` fits comes near its limit.
   proof summing.figures_can_be_summed(
+    metered,
+    idle,
     activities,
     slices,
     bill.readings.sum(reading => amounts.magnitude(reading.cost)),

@@ -106,6 +106,8 @@ proof fn share_of_each(shares: [Share], nodes: [Node], outer: Int, charge: Charg
 
 // No figure is larger than the bill's own charges, ignoring signs, so it fits if they do.
 pub proof fn figures_can_be_summed(
+  metered: Costs,
+  idle: Costs,
   activities: [Activity],
   slices: [TimeSlice],
   usage: Int,
@@ -115,10 +117,12 @@ pub proof fn figures_can_be_summed(
   require usage + standing + peak <= Int.max_value(), unsigned(slices, :usage) <= usage * billion
   require unsigned(slices, :standing) <= standing * billion,
     unsigned(slices, :peak) <= peak * billion
+  require is_no_larger(metered, slices), is_no_larger(idle, slices)
   require every activity in activities {
     is_no_larger(activity.own, slices) and is_no_larger(activity.total, slices)
   }
 
+  claim can_sum(metered) and can_sum(idle)
   claim every activity in activities { can_sum(activity.own) and can_sum(activity.total) }
 }
 
