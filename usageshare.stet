@@ -213,7 +213,14 @@ pub fn attribute_with(
       and every slice in result.slices { slicing.is_shared_out(slice.costs, slice.shares) }
   }
 
-  // With one or without, those running bear no more than the slice, and all of its peak charge.
+  // What's unexplained is no larger than the idle usage that it's part of, unless credits can
+  // cancel costs in them.
+  claim if succeeds and not input.mixes_signs(bill.readings) {
+    amounts.magnitude(result.unexplained) <= amounts.magnitude(result.idle.usage)
+  }
+
+  // With a machine or without, those running bear no more than the slice, and all of its peak
+  // charge.
   claim if succeeds {
     every slice in result.slices {
       slicing.has_no_offsets(slice) and slicing.has_peak_shared_out(slice)

@@ -22,6 +22,11 @@ pub spec fn is_faster(a: Reading, b: Reading) -> Bool {
 // One meter's readings, in any order, and the charges for the period that they cover.
 pub data Bill { readings: List<Reading>, standing_charge: Int = 0, peak_charge: Int = 0 }
 
+// Some of the readings have a cost, and some a credit.
+pub spec fn mixes_signs(readings: [Reading]) -> Bool {
+  (any reading in readings { reading.cost > 0 }) and any reading in readings { reading.cost < 0 }
+}
+
 // A time when an activity was running, from `start` up to, but not including, `end`.
 pub data Span {
   // The activity's name, after those of its parents, as in ["build", "link"].

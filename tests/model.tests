@@ -1,7 +1,9 @@
 // Compares the package with a slow model, which cuts time at every moment that the input names,
 // works in exact fractions, and calls none of the package's code.
 
-import usageshare { Bill, Charge, Line, Machine, Reading, Span, attribute_on, attribute_with }
+import usageshare {
+  Bill, Charge, Line, Machine, Reading, Report, Span, attribute_on, attribute_with,
+}
 import ./fractions { Fraction, fraction }
 import ./wide_worlds { wide_machine, wide_shortest_span, wide_world }
 import ./worlds { World }
@@ -333,7 +335,22 @@ fn expect_idle_parts_match(machine: Machine, bill: Bill, spans: [Span]) {
     unexplained = unexplained.plus(parts_of(reading, ticks, machine).unexplained)
   }
 
-  expect fraction(report.unexplained).distance_to(unexplained).is_below(fraction(501, 1000))
+  expect_unexplained_matches(report, bill, unexplained)
+}
+
+// It's the nearest unit, or the idle usage if that's smaller and the readings have just one sign.
+fn expect_unexplained_matches(report: Report, bill: Bill, exact: Fraction) {
+  is_nearest = fraction(report.unexplained).distance_to(exact).is_below(fraction(501, 1000))
+  if bill.readings.any(each => each.cost > 0) and bill.readings.any(each => each.cost < 0) {
+    expect is_nearest
+    return
+  }
+
+  idle = report.idle.usage
+  rounds_larger =
+    fraction(idle.abs()).plus(fraction(499, 1000)).is_below(exact.distance_to(fraction(0)))
+  expect min(idle, 0) <= report.unexplained <= max(idle, 0)
+  expect is_nearest or (rounds_larger and report.unexplained == idle)
 }
 
 // An amount that should be 0 is exactly that.

@@ -211,6 +211,14 @@ test "the full draw is the limit for odd times, amounts and names" (seed: u64) {
   expect_full_draw_is_limit(wide_machine(seed, bill), bill, spans)
 }
 
+// The cost is small and the machine is full, so that rounding matters and little is idle.
+test "what's unexplained is part of the idle usage" (world: World, used: u8, cost: i8) {
+  bill = Bill { readings: [Reading { start: second(0), end: second(1), used, cost }] }
+  spans = world.spans().map(span => Span { ..span, start: second(0), end: second(1) })
+  report = attribute_on(Machine { ..world.machine(), capacity: 1 }, bill, spans)
+  expect min(report.idle.usage, 0) <= report.unexplained <= max(report.idle.usage, 0)
+}
+
 test "a machine doesn't move the peak charge" (world: World) {
   shortest = each(0s, world.shortest_span())
   plain = attribute_with(none, shortest, world.bill(), world.spans())
