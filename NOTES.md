@@ -20,6 +20,8 @@ Rules 1 to 7 hold with a machine and without, and rules 1 to 8 with a shortest s
    none compiles unchanged. The same goes for a shortest span, and one of zero is the same as none.
 10. A shortest span changes nobody's usage or standing charge, and nothing of the unexplained cost.
 11. If anyone ran in a reading with the most use per second, none of the peak charge is idle.
+12. Unless the readings mix costs and credits, the unexplained cost is no larger in size than the idle
+    usage.
 
 ## Other rules
 - The peak charge falls on the busiest slice, however short, and not on its whole reading. Without a
@@ -35,8 +37,8 @@ Rules 1 to 7 hold with a machine and without, and rules 1 to 8 with a shortest s
   owner and weight.
 - With a machine, what those running bear together is rounded toward zero, to a billionth, and the
   idle part has the rest. A full slice has no idle part at all, unless some use is unexplained.
-- The unexplained cost is rounded to the nearest unit, with a half going away from zero. Unexplained
-  credits count against it.
+- The unexplained cost is rounded to the nearest unit, with a half going away from zero, before it's
+  compared with the idle usage. A reading that costs 0 is neither a cost nor a credit.
 - When fractions tie for an odd unit, the idle share or a parent's own cost gets it first, and then
   the activity whose path sorts first, whether it's a unit of cost or of credit. They're compared in
   billionths, and an odd billionth goes last, so three equal jobs that share 100 bear 33, 33 and 34.

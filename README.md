@@ -134,7 +134,7 @@ every sample will be a burst. `0s` is the same as giving none.
 | Name | What it is |
 |-|-|
 | `metered`, `idle` | The whole bill, and what nobody bears. Each is a `Costs`, with `usage`, `standing`, `peak` and `sum()` |
-| `unexplained` | How much of the idle usage a machine's draws don't explain, to within one unit. Without a machine, it's 0 |
+| `unexplained` | How much of the idle usage a machine's draws don't explain, to within one unit. Without a machine, it's 0. It's no larger in size than the idle usage, unless the readings mix costs and credits. Credits can then cancel costs in either figure, so it may be the larger, or be 0 though some use is unexplained |
 | `activities` | Every owner and parent, sorted by `path`. Each has its `own` costs, and a `total` that includes all that's nested in it. To bill everyone once, use `own`, or the `total` of those with no `parent` |
 | `activity(path)` | One of those, or none |
 | `statement(path)`, `idle_statement()` | The lines behind a figure: one for each slice, with its times and amounts. The idle statement has each slice where nobody ran, or whose idle part isn't zero |
@@ -238,6 +238,7 @@ billionth short of its exact proportion. A part may be over, by what the others 
 - The usage that those running in a slice bear together is within 2 billionths of what the rules above
   give, and its idle usage is within 4. A full slice has no idle usage unless some use is unexplained.
 - They bear the fill's fraction of its standing charge, to a billionth.
+- Unless the readings mix costs and credits, `unexplained` is no larger in size than the idle usage.
 - In a reading with positive use, nobody's share of a slice has more usage than their weight's part
   of the full draw would cost for that time, at that reading's price. A credit is limited in the same
   way. Rounding may add 2 billionths, and one for each activity that's running.

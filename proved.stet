@@ -230,6 +230,10 @@ pub proof fn only_the_peak_moves(
       and attribute_with(machine, 0s, bill, spans) returns plain {
     only_the_loads_differ(machine, shortest, bill, spans, charge)
     totals_agree(totals_in(report), report.slices, totals_in(plain), plain.slices, charge)
+
+    // The unexplained cost is limited by the idle usage, so that has to agree too.
+    only_the_loads_differ(machine, shortest, bill, spans, :usage)
+    totals_agree(totals_in(report), report.slices, totals_in(plain), plain.slices, :usage)
   }
 }
 

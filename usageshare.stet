@@ -16,7 +16,7 @@ must terminate
 import ./src/amounts
 import ./src/bill as input
 import ./src/counting
-import ./src/cutting { cut, is_part_of, running_can_share, unexplained_in }
+import ./src/cutting { cut, is_part_of, running_can_share, unexplained_in, within_idle }
 import ./src/lasting { Step }
 import ./src/machine as machines
 import ./src/nesting { can_share }
@@ -55,7 +55,7 @@ pub type Report {
   // What fell in the time when nothing was running, or on the part of a machine that nobody held.
   pub readonly idle: Costs,
   // How much of the idle usage a machine's draws don't explain, to within a unit. Without one,
-  // it's 0.
+  // it's 0. It's no larger in size than the idle usage, unless the readings mix costs and credits.
   pub readonly unexplained: Int,
   // Every owner and parent, sorted by path, so that each comes just before those nested in it.
   pub readonly activities: List<Activity>,
@@ -325,7 +325,7 @@ pub fn attribute_with(
   }
 
   // This comes first so that the pieces can be freed as soon as the slices are made.
-  unexplained = unexplained_in(pieces)
+  rounded_unexplained = unexplained_in(pieces)
   counted: List<Step>? = if shortest_span > 0s {
     counting.counted_steps(changes, nodes, shortest_span)
   } else {
@@ -362,6 +362,7 @@ pub fn attribute_with(
     amounts.magnitude(bill.standing_charge),
     amounts.magnitude(bill.peak_charge),
   )
+  unexplained = within_idle(rounded_unexplained, idle.usage, bill.readings)
   slices_by_activity = statements.index_slices(slices, nodes)
   proof rules.all_follow_spans(slices, pieces, changes, nodes, activities, spans)
   Report { metered, idle, unexplained, activities, slices, slices_by_activity }

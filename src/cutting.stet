@@ -3,7 +3,7 @@
 part lemmas/cutting
 
 import ./amounts { billion, magnitude, most_cost, to_billionths }
-import ./bill { Numbered, Reading }
+import ./bill { Numbered, Reading, mixes_signs }
 import ./draws { Usage, follows_draws }
 import ./holding { Split, Stretch, apportion, busy_time, usage_of }
 import ./machine { Machine, is_valid_machine }
@@ -272,6 +272,22 @@ pub fn unexplained_in(pieces: [Piece]) -> Int {
   }
 
   Int(billionths.div_round(billion, :half_up) else never)
+}
+
+// The idle usage is rounded along with the activities', so it can go down where the unexplained
+// part of it went up. That part then equals it, unless credits may have canceled costs in them.
+pub fn within_idle(unexplained: Int, idle_usage: Int, readings: [Reading]) -> Int {
+  claim result == unexplained or result == idle_usage
+  claim magnitude(result)
+    == if mixes_signs(readings) {
+      magnitude(unexplained)
+    } else {
+      min(magnitude(unexplained), magnitude(idle_usage))
+    }
+
+  is_mixed = readings.any(each => each.cost > 0) and readings.any(each => each.cost < 0)
+  is_larger = i128(unexplained).abs() > i128(idle_usage).abs()
+  if is_larger and not is_mixed { idle_usage } else { unexplained }
 }
 
 fn cut_reading(numbered: Numbered, edit sweep: Sweep) -> List<Piece> {

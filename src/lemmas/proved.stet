@@ -124,7 +124,7 @@ proof fn only_the_loads_differ(
   claim if attribute_with(machine, shortest, bill, spans) returns report
       and attribute_with(machine, 0s, bill, spans) returns plain {
     are_alike_in(report.slices, plain.slices, charge)
-      and report.unexplained == plain.unexplained
+      and (report.unexplained == plain.unexplained or report.idle.usage != plain.idle.usage)
       and identical(nodes_of(report.activities), nodes_of(plain.activities))
   }
 
