@@ -7,7 +7,7 @@ import ./amounts { magnitude }
 import ./lasting { Step, are_in_sequence, level }
 import ./nesting { is_nested, outermost_sum }
 import ./timeline { Change, is_reduced, most_weight, swing, weight_after }
-import ./tree { Node, is_well_formed, is_within, within_by_parent }
+import ./tree { Node, is_well_formed, is_within, parent_of, within_by_parent }
 
 // Each activity's weight at this moment.
 pub spec fn weights_after(changes: [Change], nodes: [Node], moment: Moment) -> [Int] {
@@ -106,13 +106,13 @@ fn make_change(change: Change, edit own: [i128], edit inner: [i128], nodes: [Nod
 
     invariant shown_under(own, inner, nodes, top)
       == shown_under(old own, old inner, nodes, top) + if next is none { rise } else { 0 }
-    decreases (next else top) + 1
+    decreases if next is some(number) { number + 1 } else { 0 }
 
     spec earlier = inner
     inner[outer] += rise
     proof one_differs(own, earlier, own, inner, nodes, outer)
     if own[outer] != 0 { return 0 }
-    next = nodes[outer].parent
+    next = parent_of(nodes[outer], outer)
   }
 
   rise

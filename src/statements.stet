@@ -8,7 +8,7 @@ import ./slices {
   Share, TimeSlice, borne, borne_within, can_add_shares, idle_of, idle_part, left_idle, running_of,
   unsigned_shares, share_of, share_within,
 }
-import ./tree { Node, is_well_formed, is_within, within_by_parent }
+import ./tree { Node, is_well_formed, is_within, parent_of, within_by_parent }
 
 // What one slice adds to an activity's figures, or to the idle share.
 pub data Line {
@@ -138,13 +138,6 @@ fn index_shares(edit index: [List<Size>], at: Size, shares: [Share], nodes: [Nod
       prove if next is some(above) { ran_within(shares[..done], nodes, above) }
     }
   }
-}
-
-// The `require` shows even a quick check, such as an importer's, that a climb up the tree ends.
-fn parent_of(node: Node, position: Size) -> Size? {
-  require (node.parent else -1) < position
-
-  node.parent
 }
 
 // Returns an activity's line for the slice at `at`. Those nested in it are numbered up to `end`.

@@ -144,6 +144,13 @@ fn prefixes_of(owners: [List<Text>]) -> List<List<Text>> {
   paths
 }
 
+// The `require` shows even a quick check, such as an importer's, that a climb up the tree ends.
+pub fn parent_of(node: Node, position: Size) -> Size? {
+  require (node.parent else -1) < position
+
+  node.parent
+}
+
 // Returns the position of a path that's known to be in the tree.
 pub fn number_of(nodes: [Node], path: [Text]) -> Size {
   proved require is_sorted_by_path(nodes) and nodes.any(node => node.path == path)
