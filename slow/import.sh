@@ -32,3 +32,8 @@ if grep -i warning ../built.txt; then exit 1; fi
 stet release
 out/main > ../printed.txt
 first_block text | diff - ../printed.txt
+
+# So is a program that adds up every other kind of figure.
+sed 's|^import usageshare|import local/usageshare|' "$package/test/careful.stet" > src/main.stet
+stet release
+out/main
