@@ -140,6 +140,9 @@ every sample will be a burst. `0s` is the same as giving none.
 | `statement(path)`, `idle_statement()` | The lines behind a figure: one for each slice, with its times and amounts. The idle statement has each slice where nobody ran, or whose idle part isn't zero |
 | `slices` | All the metered time in order. Each has its `costs`, `is_peak`, a share for each activity that was running, and an `idle()` part, which with the shares adds up to its costs. `is_idle()` says that nobody ran |
 
+You can call `sum()`, `plus()` and `idle()` as they are in a program that says
+`must only panic explicitly`, since they leave no guard in your code. test/careful.stet is one.
+
 ## How the bill is divided
 
 - **Time** is cut wherever a reading starts or ends, or an activity's weight changes. An interval
@@ -262,15 +265,15 @@ billionth short of its exact proportion. A part may be over, by what the others 
   shortest span, and the spans'.
 
 **Panics**
-- Every loop ends, and no index, sum or conversion in the package can fail. It has no call of `panic`.
+- Every loop ends, and no index, sum or conversion in the package can fail.
 - Cutting time into slices uses a `SortedMap`, whose own code isn't proved free of panics. It has
-  one, at 2^48 entries, which is the one that `stet add` mentions. Running out of memory isn't
-  ruled out either.
-- `sum()`, `plus()` and `idle()` require their answer to fit, and check that at run time. It's proved that
-  `sum()` fits for each `Costs` in a report, and `idle()` for each slice.
+  one panic, at 2^48 entries. Running out of memory isn't ruled out either.
+- `sum()`, `plus()` and `idle()` panic if their answer doesn't fit, as it may not for costs that you
+  build yourself. Those are the other three calls of `panic` that `stet add` mentions. It's proved
+  that `sum()` doesn't panic for any `Costs` in a report, nor `idle()` for any of its slices.
 
 `stet add` proves the guards again, which can take two minutes the first time. slow/import.sh tries
-that, and isn't part of the gate.
+that, and releases the first example above with that line on top. It isn't part of the gate.
 
 ## What's only tested
 

@@ -3,7 +3,7 @@
 
 part src/lemmas/proved
 
-import ./src/amounts { billion, magnitude }
+import ./src/amounts { Costs, PreciseCosts, billion, can_sum, magnitude }
 import ./src/bill { are_valid_spans, in_time_order, is_faster, weight_at }
 import ./src/counting { counted_steps }
 import ./src/cutting
@@ -26,6 +26,22 @@ import ./src/timeline { changes_of, reduced_changes_are_unique, weight_after }
 import ./src/tree { Node, owners_of, tree_of }
 import ./usageshare {
   Activity, Bill, Charge, Machine, Reading, Report, Span, TimeSlice, attribute_on, attribute_with,
+}
+
+// `attribute_with` claims this of each figure in a report, so none of their sums panics.
+pub fn a_figure_can_be_summed(costs: Costs) -> Int {
+  proved require can_sum(costs)
+  claim never panics
+
+  costs.sum()
+}
+
+// Nor does the idle part of any of its slices.
+pub fn a_slice_has_an_idle_part(report: Report, at: Size) -> PreciseCosts {
+  require at < report.slices.size
+  claim never panics
+
+  report.slices[at].idle()
 }
 
 // `cut` is `spans`, with the one at `at` replaced by two that adjoin at `middle`.

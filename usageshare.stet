@@ -9,7 +9,8 @@
 
 pub module
 
-// This isn't `must not panic` only because a SortedMap panics at 2^48 entries.
+// This isn't `must not panic` only because a SortedMap panics at 2^48 entries, and so does adding
+// up costs that a caller built, if they're too large.
 must only panic explicitly
 must terminate
 

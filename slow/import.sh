@@ -12,8 +12,8 @@ cd "$work/user"
 stet add "$package" local/usageshare > ../added.txt 2>&1 || { cat ../added.txt; exit 1; }
 cat ../added.txt
 
-# The one panic is SortedMap's, at 2^48 entries.
-grep -q '`local/usageshare` has 1 call of `panic`\. ' ../added.txt
+# One panic is SortedMap's, at 2^48 entries. The others are for costs that are too large to add up.
+grep -q '`local/usageshare` has 4 calls of `panic`\. ' ../added.txt
 
 # Prints README.md's first block in this language.
 first_block() { sed -n "/^\`\`\`$1\$/,/^\`\`\`\$/{/^\`\`\`\$/q;/^\`\`\`/!p;}" "$package/README.md"; }
@@ -35,5 +35,30 @@ first_block text | diff - ../printed.txt
 
 # So is a program that adds up every other kind of figure.
 sed 's|^import usageshare|import local/usageshare|' "$package/test/careful.stet" > src/main.stet
+stet release
+out/main
+
+# One that rules out every panic can still show that its own costs fit. It can't be in test/, where
+# its first line would cover the whole package.
+cat > src/main.stet << 'END'
+must not panic
+
+import local/usageshare { Costs, Precise, PreciseCosts }
+
+fn total(costs: Costs) -> Int {
+  require Int.min_value() <= costs.usage + costs.standing + costs.peak <= Int.max_value()
+
+  costs.sum()
+}
+
+fn doubled(billionths: u32) -> Precise {
+  costs = PreciseCosts { usage: Precise { billionths } }
+  costs.plus(costs).sum()
+}
+
+fn main() -> u8 {
+  if total(Costs { usage: 1, peak: 2 }) == 3 and doubled(4).billionths == 8 { 0 } else { 1 }
+}
+END
 stet release
 out/main

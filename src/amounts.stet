@@ -21,12 +21,18 @@ pub fn Costs.of(self, charge: Charge) -> Int {
   }
 }
 
-// Returns the three charges together. They have to fit in an Int, as a report's always do.
-pub fn Costs.sum(self) -> Int {
-  require Int.min_value() <= @usage + @standing + @peak <= Int.max_value()
+// Returns the three charges together. It panics unless they fit in an Int, as a report's always do.
+// A `require` would leave each caller a guard that an importer can't prove of a report. It's inline
+// so that a caller under `must not panic` can still rule the panic out for costs of its own.
+pub inline fn Costs.sum(self) -> Int {
   claim result == @usage + @standing + @peak
 
-  Int(i128(@usage) + @standing + @peak)
+  sum = i128(@usage) + @standing + @peak
+  if sum < Int.min_value() or sum > Int.max_value() {
+    panic("the costs' sum doesn't fit in an Int")
+  }
+
+  Int(sum)
 }
 
 pub spec fn can_sum(costs: Costs) -> Bool {
@@ -61,27 +67,22 @@ pub fn PreciseCosts.of(self, charge: Charge) -> Precise {
   }
 }
 
-// Returns the three charges together.
-pub fn PreciseCosts.sum(self) -> Precise {
-  require @usage.billionths.checked_add(@standing.billionths) is some(both)
-    and can_add(both, @peak.billionths)
+// Returns the three charges together. Like `plus`, it panics if that overflows an i128.
+pub inline fn PreciseCosts.sum(self) -> Precise {
   claim result.billionths == @usage.billionths + @standing.billionths + @peak.billionths
 
-  Precise { billionths: @usage.billionths + @standing.billionths + @peak.billionths }
+  Precise { billionths: add(add(@usage.billionths, @standing.billionths), @peak.billionths) }
 }
 
-pub fn PreciseCosts.plus(self, other: PreciseCosts) -> PreciseCosts {
-  require can_add(@usage.billionths, other.usage.billionths)
-  require can_add(@standing.billionths, other.standing.billionths)
-  require can_add(@peak.billionths, other.peak.billionths)
+pub inline fn PreciseCosts.plus(self, other: PreciseCosts) -> PreciseCosts {
   claim every charge: Charge {
     result.of(charge).billionths == @of(charge).billionths + other.of(charge).billionths
   }
 
   from_billionths(
-    @usage.billionths + other.usage.billionths,
-    @standing.billionths + other.standing.billionths,
-    @peak.billionths + other.peak.billionths,
+    add(@usage.billionths, other.usage.billionths),
+    add(@standing.billionths, other.standing.billionths),
+    add(@peak.billionths, other.peak.billionths),
   )
 }
 
@@ -104,7 +105,11 @@ pub fn checked_minus(a: PreciseCosts, b: PreciseCosts) -> PreciseCosts? {
   )
 }
 
-fn can_add(a: i128, b: i128) -> Bool { a.checked_add(b) is not none }
+inline fn add(a: i128, b: i128) -> i128 {
+  fits = if b < 0 { a >= i128.min_value() - b } else { a <= i128.max_value() - b }
+  if not fits { panic("the billionths don't fit in an i128") }
+  a + b
+}
 
 pub fn from_billionths(usage: i128, standing: i128, peak: i128) -> PreciseCosts {
   PreciseCosts {

@@ -42,13 +42,12 @@ pub data TimeSlice {
 // Says whether nobody was running.
 pub fn TimeSlice.is_idle(self) -> Bool { @shares.is_empty() }
 
-// Returns the part that nobody bears, which with the shares adds up to the costs. It has to fit in
-// an i128, as a report's always does.
+// Returns the part that nobody bears, which with the shares adds up to the costs. It panics unless
+// that fits in an i128, as a report's always does.
 pub fn TimeSlice.idle(self) -> PreciseCosts {
-  require idle_part(self) is not none
   claim every charge: Charge { result.of(charge).billionths == idle_of(self, charge) }
 
-  idle_part(self) else never
+  idle_part(self) else panic("the idle part doesn't fit in an i128")
 }
 
 // Returns what the shares leave, or none if that overflows.

@@ -18,16 +18,16 @@ fn put_together(slice: TimeSlice) -> PreciseCosts {
 
 fn main() {
   start = Moment.epoch()
-  readings = [Reading { start, end: start + 2h, used: 1, cost: 7 }]
+  readings = [Reading { start, end: start + 2h, used: 1, cost: 8 }]
   spans = [Span { owner: ["job"], start, end: start + 1h }]
-  report = attribute(Bill { readings, standing_charge: 1, peak_charge: 5 }, spans)
+  report = attribute(Bill { readings, standing_charge: 2, peak_charge: 5 }, spans)
   job = report.activity(["job"]) else panic("it has a span")
-  if [job.own, job.total, report.idle, report.metered].map(whole).join(" ") != "9 9 4 13" {
+  if [job.own, job.total, report.idle, report.metered].map(whole).join(" ") != "10 10 5 15" {
     panic("the job bears the peak, and half of the rest")
   }
 
   lines = (report.statement(["job"]) else panic("it has a span")) + report.idle_statement()
-  if lines.map(line => precise(line.total)).join(" ") != "9 4" { panic("each has one line") }
+  if lines.map(line => precise(line.total)).join(" ") != "10 5" { panic("each has one line") }
   if report.slices.any(slice => put_together(slice) != slice.costs) {
     panic("a slice is its shares and its idle part")
   }
