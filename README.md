@@ -90,7 +90,26 @@ idle: 482, of which unexplained: 50
   since it limits what anyone bears. If it's too low, busy hours show unexplained cost. If it's too
   high, as a power supply's rating usually is, those running pay for things that ran unrecorded.
 
-With good numbers, `unexplained` stays near 0 unless something ran that has no span.
+`unexplained` is the cost of any use beyond what those numbers allow for the spans, and each reading
+is judged alone. So it may be something that ran with no span, but **a coarse or late meter makes it
+too,** even with exact numbers. What one reading has too much is taken off your jobs, and another that
+has too little doesn't make up for it. Say that one job fills the machine above for an hour that uses
+and costs 1,000. This much is unexplained:
+
+| The meter counts in | Read each minute | Every 15 minutes | Once |
+|-|-:|-:|-:|
+| Tens | 133 | 0 | 0 |
+| Hundreds | 833 | 100 | 0 |
+
+**To choose your readings,** since the package can't tell from them that a meter is coarse or late:
+- Each can be off by up to one step of the meter, so make it long enough to use many steps. With 100
+  steps in a reading, they leave at most about 1% of its cost unexplained.
+- If the meter reports late, make each much longer than the delay. Merge one that it missed with the
+  one in which it caught up.
+- To merge readings that adjoin, give one from the first's start to the last's end, with the sums of
+  their `used` and `cost`. Don't merge across a gap, or a change of price if you can help it.
+- Merge no more than you need. The peak is found among the readings that you give, so merging can move
+  it, and a longer reading can hide use that really had no span.
 
 ## With a shortest span
 

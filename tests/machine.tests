@@ -133,6 +133,40 @@ test "where a credit cancels a cost, more can be unexplained than is idle" {
   expect report.idle == Costs {} and report.unexplained == 80
 }
 
+// An hour that uses and costs 1,000, read every so many minutes by a meter that counts in steps.
+fn metered_in(step: Int, minutes: Int) -> Bill {
+  shown = List.filled_by(61, minute => minute * 1000 / 60 / step * step)
+  var readings = List<Reading>()
+  for start in 0..60 by minutes {
+    end = min(start + minutes, 60)
+    used = shown[end] - shown[start]
+    readings.push(Reading { start: second(start * 60), end: second(end * 60), used, cost: used })
+  }
+
+  Bill { readings }
+}
+
+fn unexplained_when_full(bill: Bill) -> Int {
+  attribute_on(box, bill, [all_hour("job", 10)]).unexplained
+}
+
+test "a coarse or late meter leaves real work unexplained, until its readings are merged" {
+  expect [1, 15, 60].map(minutes => unexplained_when_full(metered_in(10, minutes))) == [133, 0, 0]
+  expect [1, 15, 60].map(minutes => unexplained_when_full(metered_in(100, minutes)))
+    == [833, 100, 0]
+
+  job = [span("job", 0, 2 * hour, 10)]
+  late = Bill { readings: [hours(0, 1, 0, 0), hours(1, 2, 2000, 2000)] }
+  expect attribute_on(box, late, job).unexplained == 1000
+  expect attribute_on(box, Bill { readings: [hours(0, 2, 2000, 2000)] }, job).unexplained == 0
+}
+
+test "a meter's steps leave at most one step unexplained in each reading" (size: u8, length: u8) {
+  step = 1 + Int(size)
+  bill = metered_in(step, 1 + length % 60)
+  expect unexplained_when_full(bill) <= step * bill.readings.size
+}
+
 test "a machine's faults come after the bill's, and before the spans'" {
   bill = one_hour(5, 7)
   spans = [each(all_hour("job", 1), Span { ..all_hour("job", 1), owner: [] })]
