@@ -114,8 +114,9 @@ and costs 1,000. This much is unexplained:
 ## With a shortest span
 
 The peak charge falls on the busiest slice, however short, so a probe that runs for a second can be
-handed all of it. To prevent that, give a shortest span, by calling `attribute_with`. A span that's
-shorter is a **burst**, and the busiest slice is found as though the bursts weren't running:
+handed all of it. To give it to sustained work, give a shortest span, by calling `attribute_with`. A
+weight then **counts** toward the busiest slice only as far as that much was held, without a break,
+for at least that long:
 
 ```stet
 import local/usageshare { Bill, Reading, Span, attribute_with }
@@ -144,9 +145,15 @@ train: 9000 of the peak
 **To choose its length,** take one that's longer than your probes and health checks, and no longer
 than the shortest job that could really move a reading. A minute is a good start for readings of 15
 minutes. If it's too short, a probe can still choose the peak. If it's too long, real work no longer
-counts, and a small job that ran for longer can bear the peak in place of a heavy one. If you record
-a job by sampling, with a new weight each time, keep it no longer than the time between samples, or
-every sample will be a burst. `0s` is the same as giving none.
+counts, and a small job that ran for longer can bear the peak in place of a heavy one. `0s` is the
+same as giving none.
+
+You can record a job by sampling, with a new weight each time, and as much counts as it kept up. There
+are two limits:
+- **Any gap between samples is a break,** even a microsecond, so they must adjoin. End each at the
+  very moment that the next starts. Otherwise samples shorter than the shortest span count for nothing.
+- **A long job counts however little of it lies in the fastest reading.** One that starts in that
+  reading's last microsecond, and then runs for an hour, can bear the whole peak.
 
 ## The report
 
@@ -195,13 +202,15 @@ You can call `sum()`, `plus()` and `idle()` as they are in a program that says
 - The peak charge still falls wholly on those present, however empty or overfull the machine is.
 
 **A shortest span** only changes where the peak charge falls:
-- A span of just that length isn't a burst. Its whole length counts, even outside the readings.
-- Spans with the same owner and weight that adjoin are measured as one, so cutting a span doesn't make
-  bursts of it. Where such spans overlap, the one that started last is taken to end first.
-- The meter still comes first. Within the fastest readings, the peak is where the most weight is
-  running without the bursts. What's nested in a burst counts as it would without it.
-- Slices in which only bursts ran tie with each other, and beat those in which nobody ran.
-- Time is cut as before, bursts still fill a machine, and a burst in a peak slice bears its share.
+- A weight counts at a moment only as far as at least that much was held, without a break, through
+  some stretch that includes that moment and lasts at least the shortest span. Time outside the
+  readings counts toward a stretch.
+- That's applied first to each owner's own weight, which is the sum of their spans. What counts is
+  added up, leaving out nested weight, and a parent with nothing that counts is passed over. Then it's
+  applied again to that total, so a brief overlap of two long jobs adds nothing.
+- The meter still comes first. Within the fastest readings, the peak is where the most counts.
+- A slice in which anybody ran beats one in which nobody did, even if none of their weight counts.
+- Time is cut as before, and everyone's real weight still fills a machine and divides a peak slice.
 
 `attribute` fails with a `Problem` if readings overlap or take no time, if a span has no owner, ends
 before it starts or has a negative weight, if there's a charge but no reading, or if the costs,
@@ -215,7 +224,7 @@ minute with 150,000 spans, about 12 running at a time, takes about a second and 
 with the square of how many overlap: 8,000 jobs that start together and end one by one take 3.4 GB.
 Time grows with the cube of the nesting: a stack of 1,000 calls takes a second, and 2,000 take 14.
 With a machine, such a stack takes about half as long again, and the other sizes are much the same.
-With a shortest span, the month takes about a third as long again, and much the same memory.
+With a shortest span, the month takes much the same time and memory.
 
 ## What's proved
 
@@ -231,10 +240,9 @@ with a machine and a shortest span or without, unless they say which.
   behind them, in each charge.
 - An activity that never ran in the metered time has no cost of its own. One that had no share of
   a peak slice has no peak charge of its own.
-- Cutting a span in two changes nothing in the report. Nor does reordering the spans, or joining two
-  that adjoin and have the same owner and weight.
-- Without a shortest span, all that matters is which owners are named, and each one's total weight at
-  each moment. So two spans of weight 1 are as good as one of weight 2.
+- Cutting a span in two changes nothing in the report. All that matters is which owners are named,
+  and each one's total weight at each moment. So the spans' order doesn't, and two spans of weight 1
+  are as good as one of weight 2.
 
 **The slices**
 - They're in order, each is inside its reading, and each metered moment is in exactly one.
@@ -268,10 +276,9 @@ billionth short of its exact proportion. A part may be over, by what the others 
 **With a shortest span**
 - Everyone's usage and standing charge, the idle share's too, and `unexplained` are just what they'd
   be without it. With `0s`, so is the whole report.
-- A slice is marked `is_peak` just when it holds a busiest moment. Moments are ranked by their
-  reading's use per second, then by whether anyone ran, and then by the weight running, not counting
-  nested weight or the bursts that were found. Finding the bursts is only tested, so it isn't proved
-  that a probe can't choose the peak, or that a long job always counts.
+- A slice is marked `is_peak` just when no metered moment is busier than its own. Moments are ranked
+  by their reading's use per second, then by whether anyone ran, and then by how much weight counts,
+  which is worked out from your spans by the rule above.
 
 **Lookups and refusals**
 - `activity` and `statement` return none just when no activity has that path.
@@ -298,8 +305,7 @@ that, and releases the first example above with that line on top. It isn't part 
 
 - Which figure gets an odd unit or an odd billionth, and so that refunding a bill gives everyone back
   just what they paid.
-- That `unexplained` is the right amount, with a machine.
-- Which spans are bursts, and how those that adjoin or overlap are joined.
+- That `unexplained` is the right amount, with the right sign, and what a coarse or late meter does to it.
 - That a program which gives no machine, or no shortest span, still compiles.
   test/without_machine.stet and test/without_shortest_span.stet are two.
 - That time is cut only where a reading or a weight changes.

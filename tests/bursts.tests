@@ -183,6 +183,16 @@ test "an overlap counts if it's just long enough, whether or not it has one owne
   expect peaks(with_overlap("ci", "ci", 1m - 1us)) == [0, 9000]
 }
 
+test "samples with gaps between them count for nothing" {
+  samples = sampled_train().map(sample => Span { ..sample, end: sample.end - 1us })
+  expect peaks(by_the_minute(samples + [span("monitor", 13 * minute, 15 * minute)])) == [9000, 0]
+}
+
+test "a long job counts however little of it is metered" {
+  late = Span { ..span("late", 15 * minute, 75 * minute, 33), start: second(15 * minute) - 1us }
+  expect peaks(by_the_minute([train(), late])) == [9000, 0]
+}
+
 test "a brief overlap ties with the time around it" {
   spans = [span("a", 0, 5 * minute + 30, 20), span("b", 5 * minute, 15 * minute, 20)]
   report = by_the_minute(spans)
