@@ -316,4 +316,5 @@ that, and releases the first example above with that line on top. It isn't part 
   exact fractions, and each figure's lines have to match it to a millionth. Those bills have times
   down to a microsecond, negative use, huge costs and weights, and names in any script.
 - That large input works. test/large.stet attributes a busy month and a deep stack, with a machine,
-  with a shortest span and with neither, but sets no limit on time or memory.
+  with a shortest span and with neither, and a job of 90,000 samples. It sets no limit on time or
+  memory.

@@ -13,6 +13,29 @@ fn main() {
   deep_stack(Machine { capacity: 1, resting_draw: 2, full_draw: 6 })
   busy_month(none, 1m)
   deep_stack(none, 1m)
+  sampled_in_a_crowd()
+}
+
+// One job is sampled every 10 ms for 15 minutes. Many others start one by one and overlap before
+// the meter starts, in time that makes no slices but still has to be followed.
+fn sampled_in_a_crowd() {
+  (start, end) = (Moment.epoch(), Moment.epoch() + 15m)
+  samples = List.filled_by(90_000, at => {
+    Span {
+      owner: ["train"],
+      start: start + at * 10ms,
+      end: start + (at + 1) * 10ms,
+      weight: 30 + at % 3,
+    }
+  })
+
+  early = List.filled_by(200_000, at => {
+    Span { owner: ["early", "job {at}"], start: start - 2m - at * 1us, end: start }
+  })
+
+  bill = Bill { readings: [Reading { start, end, used: 1, cost: 0 }], peak_charge: 9000 }
+  report = attribute_with(none, 1m, bill, samples + early)
+  if not report.slices.all(slice => slice.is_peak) { panic("30 counts all through the reading") }
 }
 
 // Each call is inside the last, and starts a second later and ends a second sooner.
