@@ -100,6 +100,7 @@ fn counted_changes(changes: [Change], activity_count: Size, shortest: Duration) 
   histories = histories_of(changes, activity_count)
   var edges = List<Change>()
   for activity, history in histories {
+    // The edges are for the activities that are done, and give each of them what counts.
     invariant are_histories(edges, activity)
     invariant swing(edges) <= histories[..activity].sum(done => travel(done))
     invariant every edge in edges { changes.any(change => change.at == edge.at) }

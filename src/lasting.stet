@@ -69,7 +69,6 @@ pub fn lasting_part(steps: [Step], shortest: Duration) -> List<Step> {
   for at, step in steps {
     invariant are_spaced(kept, shortest) and travel(kept) <= travel(steps[..at])
     invariant kept.sum(each => each.rise) == steps[..at].sum(each => each.rise)
-    invariant every each in kept { steps[..at].any(done => done.at == each.at) }
     invariant every moment: Moment {
       if at == steps.size or moment < steps[at].at {
         is_enough(level(kept, moment), moment, shortest, steps)
@@ -83,7 +82,6 @@ pub fn lasting_part(steps: [Step], shortest: Duration) -> List<Step> {
         level(kept, moment) == level(steps, moment)
       }
     } by {
-      prove level(steps, moment) == level(steps, step.at)
       prove level(kept, moment) == kept.sum(each => each.rise)
     }
   }

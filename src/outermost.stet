@@ -7,7 +7,7 @@ import ./amounts { magnitude }
 import ./lasting { Step, are_in_sequence, level }
 import ./nesting { is_nested, outermost_sum }
 import ./timeline { Change, is_reduced, most_weight, swing, weight_after }
-import ./tree { Node, is_well_formed, is_within, parent_of, within_by_parent }
+import ./tree { Node, is_well_formed, parent_of }
 
 // Each activity's weight at this moment.
 pub spec fn weights_after(changes: [Change], nodes: [Node], moment: Moment) -> [Int] {

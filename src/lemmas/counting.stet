@@ -35,17 +35,12 @@ proof fn one_more_activity(
 
   prove every moment: Moment {
     weight_after(edges + more, activity, moment) == level(steps, moment)
-  } by {
-    prove weight_after(edges, activity, moment) == 0
-    prove weight_after(more, activity, moment) == level(steps, moment)
   }
 
   prove every done in 0..activity {
     every moment: Moment {
       weight_after(edges + more, done, moment) == weight_after(edges, done, moment)
     }
-  } by {
-    prove weight_after(more, done, moment) == 0
   }
 
   prove every moment: Moment {

@@ -45,12 +45,6 @@ proof fn is_too_brief(
   spec just_before = start - 1us
   if just_before < start {
     prove level(kept, just_before) == kept[..kept.size - 1].sum(each => each.rise)
-    prove not is_held(
-      level(kept, just_before) + 1,
-      just_before,
-      shortest,
-      then => level(steps, then),
-    )
   }
 }
 
@@ -60,10 +54,7 @@ proof fn is_just_what_counts(kept: [Step], steps: [Step], moment: Moment, shorte
   claim level(kept, moment) == counted(moment, shortest, then => level(steps, then))
 
   spec weight = level(kept, moment)
-  if weight > 0 {
-    spaced_steps_are_held(kept, moment, shortest)
-    prove is_held(weight, moment, shortest, then => level(steps, then))
-  }
+  if weight > 0 { spaced_steps_are_held(kept, moment, shortest) }
 
   is_counted(weight, moment, shortest, then => level(steps, then))
 }
@@ -75,24 +66,11 @@ proof fn spaced_steps_are_held(kept: [Step], moment: Moment, shortest: Duration)
 
   spec last = Moment.checked_from_micros(1 << 59) else moment
   prove level(kept, last) == 0
-  prove kept.any(step => step.rise > 0 and step.at <= moment)
-  prove kept.any(step => step.rise < 0 and step.at > moment)
   if kept.find_last_where(step => step.rise > 0 and step.at <= moment) is some(i)
       and kept.find_where(step => step.rise < 0 and step.at > moment) is some(j) {
     spec (start, end) = (kept[i].at, kept[j].at)
-    prove i < j and end - start >= shortest
     prove every then: Moment {
       if start <= then < end { level(kept, then) >= level(kept, moment) }
-    } by {
-      if then <= moment {
-        prove every step in kept {
-          if then < step.at <= moment { step.rise < 0 }
-        }
-      } else {
-        prove every step in kept {
-          if moment < step.at <= then { step.rise > 0 }
-        }
-      }
     }
   }
 }
@@ -110,7 +88,6 @@ proof fn is_counted(weight: Int, moment: Moment, shortest: Duration, weight_at: 
   range_list_join(0, weight, weight_at(moment))
   prove range_list(0, weight).count(below => below < weight) == weight
   prove range_list(weight, weight_at(moment)).count(below => below < weight) == 0
-  prove range_list(0, weight_at(moment)).count(below => below < weight) == weight
 }
 
 // It doesn't matter how the weight is worked out.

@@ -68,10 +68,7 @@ proof fn are_weights_after(
   require is_reduced(changes), 0 < done <= changes.size, own.size == nodes.size
   require changes[done - 1].at <= moment, done == changes.size or moment < changes[done].at
   require every activity, weight in own { weight == made_to(changes[..done], activity) }
-  claim every activity, weight in own { weight == weight_after(changes, activity, moment) } by {
-    prove weight_after(changes[done..], activity, moment) == 0
-    prove weight_after(changes[..done], activity, moment) == made_to(changes[..done], activity)
-  }
+  claim every activity, weight in own { weight == weight_after(changes, activity, moment) }
 }
 
 // Among the activities from `first` on, this one's parent is missing.
@@ -144,9 +141,6 @@ proof fn top_is_outermost(own: [i128], inner: [i128], nodes: [Node], weights: [I
   } by {
     nested_by_parent(weights, nodes, at)
   }
-
-  prove shown_under(own, inner, nodes, top) == outermost_exposed(own, inner, nodes, weights, 0)
-  prove outermost_from(weights, nodes, 0) == outermost_sum(weights, nodes)
 }
 
 // Taking away an activity with no weight exposes its children, who show just what it did.
@@ -174,17 +168,19 @@ proof fn exposed_are_outermost(
       nested_by_parent(weights, nodes, at)
     }
 
+    sum_differs_at(
+      range_list(0, nodes.size),
+      first,
+      at => if at == first { shown(own, inner, at) } else { 0 },
+      _ => 0,
+    )
     prove range_list(0, nodes.size).sum(at => if at == first { shown(own, inner, at) } else { 0 })
       == shown(own, inner, first)
     prove outermost_from(weights, nodes, first)
       == outermost_from(weights, nodes, first + 1) + if is_hidden { 0 } else { weights[first] }
     spec here = outermost_exposed(own, inner, nodes, weights, first)
     spec later = outermost_exposed(own, inner, nodes, weights, first + 1)
-    if is_hidden {
-      prove here == later
-    } else if weights[first] != 0 {
-      prove here == later + shown(own, inner, first)
-    } else {
+    if not is_hidden and weights[first] == 0 {
       prove here + shown_under(own, inner, nodes, first) == later + shown(own, inner, first)
     }
   }
@@ -195,11 +191,4 @@ proof fn nested_by_parent(weights: [Int], nodes: [Node], at: Int) {
   claim is_nested(weights, nodes, at)
     == (nodes[at].parent is some(parent)
       and (weights[parent] != 0 or is_nested(weights, nodes, parent)))
-
-  prove every outer in 0..nodes.size {
-    is_within(nodes, at, outer)
-      == (at == outer or (nodes[at].parent is some(parent) and is_within(nodes, parent, outer)))
-  } by {
-    within_by_parent(nodes, at, outer)
-  }
 }
