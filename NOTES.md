@@ -1,14 +1,15 @@
 # Notes
 
 ## Rules that must always hold
-Rules 1 to 7 hold with a machine and without, and rules 1 to 8 with a shortest span and without.
+These hold with a machine and a shortest span or without, unless they say which.
 
 1. Nothing is lost or made up: what the activities bear and the idle share add up exactly to the
    metered total, for usage, the standing charge and the peak charge alike.
 2. I bear no usage cost for time outside my spans.
 3. Cutting one of my spans in two, with the same owner and weight, changes nothing. All that matters
    is which owners are named and each one's weight at each moment, however I write that as spans.
-4. Only those present at the busiest moment bear the peak charge.
+4. Only those present at the busiest moment bear the peak charge, and none of it is idle if anyone ran
+   in a reading with the most use per second.
 5. Rounding doesn't pile up on me: for each charge, my total is less than one unit from the slices
    behind it.
 6. A parent's total is its own cost plus its children's totals, so nothing is counted twice.
@@ -16,11 +17,8 @@ Rules 1 to 7 hold with a machine and without, and rules 1 to 8 with a shortest s
 8. With a machine, in a reading with positive use, I never bear more usage than my weight's part of
    the full draw would cost while I ran, at that reading's price, apart from rounding. That holds
    whoever else runs or doesn't. Where the price is negative, it limits my credit in the same way.
-9. Without a machine, every figure is as it was before there were machines, and a program that gives
-   none compiles unchanged. The same goes for a shortest span, and one of zero is the same as none.
-10. A shortest span changes nobody's usage or standing charge, and nothing of the unexplained cost.
-11. If anyone ran in a reading with the most use per second, none of the peak charge is idle.
-12. Unless the readings mix costs and credits, the unexplained cost is no larger in size than the idle
+9. A shortest span changes nobody's usage or standing charge, and nothing of the unexplained cost.
+10. Unless the readings mix costs and credits, the unexplained cost is no larger in size than the idle
     usage.
 
 ## Other rules
@@ -35,8 +33,9 @@ Rules 1 to 7 hold with a machine and without, and rules 1 to 8 with a shortest s
 - Idle time's standing charge stays in the idle share, and isn't passed on to the activities.
 - Time is cut only at a change, so not where one span ends and the next carries on with the same
   owner and weight.
-- With a machine, what those running bear together is rounded toward zero, to a billionth, and the
-  idle part has the rest. A full slice has no idle part at all, unless some use is unexplained.
+- With a machine, what those running bear together of a reading's usage is rounded toward zero, to a
+  billionth, and so is what they bear of a slice's standing charge. The idle part has the rest. A
+  slice's usage may be rounded either way, so it can have 0.333333334 for a third.
 - The unexplained cost is rounded to the nearest unit, with a half going away from zero, before it's
   compared with the idle usage. A reading that costs 0 is neither a cost nor a credit.
 - When fractions tie for an odd unit, the idle share or a parent's own cost gets it first, and then
