@@ -1,8 +1,8 @@
-import ./src/helpers { path, reading, span }
+import ./src/helpers { own, path, reading, span }
 
-fn Report.own(self, name: Str) -> Costs { @activity(path(name))?.own else panic("no {name}") }
-
-fn Report.total(self, name: Str) -> Costs { @activity(path(name))?.total else panic("no {name}") }
+fn total(report: Report, name: Str) -> Costs {
+  report.activity(path(name))?.total else panic("no {name}")
+}
 
 fn sample() -> Report {
   bill = Bill {
@@ -18,10 +18,10 @@ test "a bill is divided among activities, parents and idle time" {
   report = sample()
   expect report.metered == Costs { usage: 600, standing: 120, peak: 200 }
   expect report.idle == Costs { usage: 60, standing: 30, peak: 0 }
-  expect report.own("backup") == Costs { usage: 60, standing: 8, peak: 50 }
-  expect report.own("build") == Costs { usage: 400, standing: 72, peak: 150 }
-  expect report.own("build/link") == Costs { usage: 80, standing: 10, peak: 0 }
-  expect report.total("build") == Costs { usage: 480, standing: 82, peak: 150 }
+  expect own(report, "backup") == Costs { usage: 60, standing: 8, peak: 50 }
+  expect own(report, "build") == Costs { usage: 400, standing: 72, peak: 150 }
+  expect own(report, "build/link") == Costs { usage: 80, standing: 10, peak: 0 }
+  expect total(report, "build") == Costs { usage: 480, standing: 82, peak: 150 }
   expect report.activity([each("a", "bu", "link", "z")]) is none
 }
 
@@ -51,13 +51,13 @@ test "a parent's statement has one line for each slice that anything in it ran i
 test "a parent with no spans only adds up its children" {
   spans = [span("team/a", 0, 10), span("team/b", 0, 10), span("c", 0, 10)]
   report = attribute(Bill { readings: [reading(0, 10, 90)] }, spans)
-  expect report.own("team") == Costs {} and report.total("team") == Costs { usage: 60 }
+  expect own(report, "team") == Costs {} and total(report, "team") == Costs { usage: 60 }
 }
 
 test "an activity that ran outside the metered time is listed, and bears nothing" {
   bill = Bill { readings: [reading(0, 10, 7)], standing_charge: 3, peak_charge: 5 }
   report = attribute(bill, [span("early", -5, 0), span("late", 10, 20)])
-  expect report.total("early") == Costs {} and report.total("late") == Costs {}
+  expect total(report, "early") == Costs {} and total(report, "late") == Costs {}
   expect report.idle == Costs { usage: 7, standing: 3, peak: 5 }
 }
 
@@ -75,7 +75,7 @@ test "the odd cent of many small readings doesn't always fall on one job" {
 test "a credit goes to those who were running when it was earned" {
   bill = Bill { readings: [reading(0, 10, 50), reading(10, 20, -30)] }
   report = attribute(bill, [span("a", 0, 15), span("b", 10, 20)])
-  expect report.own("a").usage == 43 and report.own("b").usage == -23
+  expect own(report, "a").usage == 43 and own(report, "b").usage == -23
 }
 
 test "the largest costs, times and weights don't overflow" {
@@ -88,7 +88,7 @@ test "the largest costs, times and weights don't overflow" {
   spans = [heavy, heavy, heavy, Span { ..heavy, owner: ["b"], start: Moment.epoch() }]
   report = attribute(Bill { readings }, spans)
   expect report.metered.sum() == cost
-  expect report.own("b").usage == cost.sign() * (1 << 60)
+  expect own(report, "b").usage == cost.sign() * (1 << 60)
 }
 
 test "bad input is refused" {
@@ -116,7 +116,7 @@ test "of several faults, the readings' is reported, then the charges', then the 
 test "where the meter only ran backward, the peak is where it did so slowest" {
   bill = Bill { readings: [reading(0, 10, -20), reading(10, 40, -30)], peak_charge: 9 }
   report = attribute(bill, [span("a", 0, 10), span("b", 10, 40)])
-  expect report.own("a").peak == 0 and report.own("b").peak == 9
+  expect own(report, "a").peak == 0 and own(report, "b").peak == 9
 }
 
 test "names are compared and sorted byte for byte" {
@@ -124,14 +124,14 @@ test "names are compared and sorted byte for byte" {
   spans = names.reversed().map(name => span(name, 0, 1))
   report = attribute(Bill { readings: [reading(0, 1, 9)] }, spans)
   expect report.activities.map(activity => activity.path[0]) == names
-  expect names.all(name => report.own(name).usage == 1)
+  expect names.all(name => own(report, name).usage == 1)
 }
 
 test "an odd unit that ties goes to the idle share, then a parent, then the first path" {
   bill = Bill { readings: [reading(0, 2, 1)] }
   expect attribute(bill, [span("a", 0, 1)]).idle.usage == 1
-  expect attribute(bill, [span("a", 0, 2), span("a/x", 0, 1)]).own("a").usage == 1
-  expect attribute(bill, [span("b", 0, 2), span("a", 0, 2)]).own("a").usage == 1
+  expect own(attribute(bill, [span("a", 0, 2), span("a/x", 0, 1)]), "a").usage == 1
+  expect own(attribute(bill, [span("b", 0, 2), span("a", 0, 2)]), "a").usage == 1
 }
 
 test "thirds don't tie, since the last of them has the odd billionth" {
@@ -143,7 +143,7 @@ test "thirds don't tie, since the last of them has the odd billionth" {
 test "a credit's odd unit goes to the one who would have paid it" {
   refund = Bill { readings: [reading(0, 2, -101)] }
   report = attribute(refund, [span("b", 0, 2), span("a", 0, 2)])
-  expect report.own("a").usage == -51 and report.own("b").usage == -50
+  expect own(report, "a").usage == -51 and own(report, "b").usage == -50
   expect attribute(refund, [span("a", 0, 1)]).idle.usage == -51
-  expect attribute(refund, [span("a", 0, 2), span("a/x", 0, 1)]).own("a").usage == -51
+  expect own(attribute(refund, [span("a", 0, 2), span("a/x", 0, 1)]), "a").usage == -51
 }

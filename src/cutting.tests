@@ -1,12 +1,10 @@
 import ./amounts { Precise }
-import ./bill { Reading, Span, in_time_order }
-import ./helpers { reading, span }
-import ./timeline { changes_of }
-import ./tree { owners_of, tree_of }
+import ./bill { Reading, Span }
+import ./helpers { nodes_for, pieces_for, reading, span }
 
 fn pieces(readings: [Reading], spans: [Span]) -> List<Text> {
-  nodes = tree_of(owners_of(spans))
-  cut(in_time_order(readings), changes_of(spans, nodes), nodes, none).map(piece => {
+  nodes = nodes_for(spans)
+  pieces_for(readings, spans).map(piece => {
     names = piece.running.map(each => nodes[each.activity].path.join("/")).join(" ")
     usage = Precise { billionths: piece.usage }
     "{piece.start.seconds()}..{piece.end.seconds()} #{piece.reading} {usage} [{names}]"

@@ -1,6 +1,15 @@
-// Short ways to write the input in tests. Times are in seconds, and an owner is like "build/link".
+// What the tests share. Times are in seconds, and an owner is like "build/link".
 
-import ./bill { Reading, Span }
+import ../usageshare { Report }
+import ./amounts { Costs }
+import ./bill { Reading, Span, in_time_order }
+import ./cutting { Piece, cut }
+import ./lasting { Step }
+import ./machine { Machine }
+import ./timeline { Change, changes_of }
+import ./tree { Node, owners_of, tree_of }
+
+pub const box = Machine { capacity: 10, resting_draw: 200, full_draw: 1000 }
 
 pub fn second(n: Int) -> Moment { Moment.epoch() + n * 1s }
 
@@ -13,4 +22,22 @@ pub fn span(owner: Str, start: Int, end: Int, weight: Int = 1) -> Span {
 // A reading at a price of 1, so its use is the same as its cost.
 pub fn reading(start: Int, end: Int, cost: Int) -> Reading {
   Reading { start: second(start), end: second(end), used: cost, cost }
+}
+
+// These three run the first steps of an attribution, for a test of a later one.
+pub fn nodes_for(spans: [Span]) -> List<Node> { tree_of(owners_of(spans)) }
+
+pub fn changes_for(spans: [Span]) -> List<Change> { changes_of(spans, nodes_for(spans)) }
+
+pub fn pieces_for(readings: [Reading], spans: [Span]) -> List<Piece> {
+  cut(in_time_order(readings), changes_for(spans), nodes_for(spans), none)
+}
+
+// Returns each step's second, and how far the weight rises then.
+pub fn rises(steps: [Step]) -> List<(Int, i128)> {
+  steps.map(step => (step.at.seconds(), step.rise))
+}
+
+pub fn own(report: Report, name: Str) -> Costs {
+  report.activity(path(name))?.own else panic("no {name}")
 }

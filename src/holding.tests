@@ -1,7 +1,5 @@
 import ./amounts { Precise }
-import ./helpers { reading }
-
-const box = Machine { capacity: 10, resting_draw: 200, full_draw: 1000 }
+import ./helpers { box, reading }
 
 // Describes what's borne, spare and unexplained in each half of an hour.
 fn halves(used: Int, cost: Int, held: [Int], machine: Machine = box) -> List<Text> {

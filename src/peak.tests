@@ -1,14 +1,11 @@
-import ./bill { Span, in_time_order }
+import ./bill { Span }
 import ./counting { counted_steps }
-import ./cutting { cut }
-import ./helpers { reading, span }
-import ./timeline { changes_of }
-import ./tree { owners_of, tree_of }
+import ./helpers { changes_for, nodes_for, pieces_for, reading, span }
 
 fn peak_times(readings: [Reading], spans: [Span], shortest: Duration = 0s) -> List<(Int, Int)> {
-  nodes = tree_of(owners_of(spans))
-  changes = changes_of(spans, nodes)
-  pieces = cut(in_time_order(readings), changes, nodes, none)
+  nodes = nodes_for(spans)
+  changes = changes_for(spans)
+  pieces = pieces_for(readings, spans)
   counted: List<Step>? = if shortest > 0s { counted_steps(changes, nodes, shortest) } else { none }
   var times = List<(Int, Int)>()
   for at, is_peak in find_peak(pieces, readings, loads_of(pieces, nodes, counted)) {

@@ -1,15 +1,12 @@
 import ./amounts { Charge }
-import ./bill { Span, in_time_order }
-import ./cutting { cut }
-import ./helpers { reading, second, span }
+import ./bill { Span }
+import ./helpers { nodes_for, pieces_for, reading, second, span }
 import ./peak { loads_of }
-import ./timeline { changes_of }
-import ./tree { owners_of, tree_of }
 
 // Describes each slice's part of one charge, and then its shares.
 fn divided(bill: Bill, spans: [Span], charge: Charge) -> List<Text> {
-  nodes = tree_of(owners_of(spans))
-  pieces = cut(in_time_order(bill.readings), changes_of(spans, nodes), nodes, none)
+  nodes = nodes_for(spans)
+  pieces = pieces_for(bill.readings, spans)
   slices_of(pieces, loads_of(pieces, nodes, none), bill, nodes, none).map(slice => {
     shares = slice.shares.map(share => "{share.costs.of(charge)}").join(" ")
     "{slice.costs.of(charge)} [{shares}]"

@@ -1,10 +1,7 @@
-import ./helpers { second, span }
-import ./tree { owners_of, tree_of }
-
-fn changes(spans: [Span]) -> List<Change> { changes_of(spans, tree_of(owners_of(spans))) }
+import ./helpers { changes_for, second, span }
 
 fn steps(spans: [Span]) -> List<(Int, Size, i128)> {
-  changes(spans).map(change => (change.at.seconds(), change.activity, change.step))
+  changes_for(spans).map(change => (change.at.seconds(), change.activity, change.step))
 }
 
 test "a span raises its owner's weight, and then lowers it" {
@@ -22,7 +19,7 @@ test "an empty or weightless span leaves no change" {
 }
 
 test "a sweep knows who is running, and adds up one owner's spans" {
-  all = changes([span("b", 0, 9, 2), span("a", 4, 6), span("b", 5, 7, 3)])
+  all = changes_for([span("b", 0, 9, 2), span("a", 4, 6), span("b", 5, 7, 3)])
   var sweep = Sweep.new(all)
   expect sweep.advance_to(second(-1)).is_empty() and sweep.next_change() == second(0)
   expect sweep.advance_to(second(5))

@@ -1,6 +1,6 @@
-import ./helpers { path, span }
+import ./helpers { nodes_for, path, span }
 
-fn tree(owners: [Str]) -> List<Node> { tree_of(owners_of(owners.map(owner => span(owner, 0, 1)))) }
+fn tree(owners: [Str]) -> List<Node> { nodes_for(owners.map(owner => span(owner, 0, 1))) }
 
 test "an activity comes just before those nested in it" {
   nodes = tree(["b", "a-z", "a/y/k", "a/x", "b", "b/x"])
@@ -16,7 +16,7 @@ test "a name may have any characters in it" {
 
 test "every owner is found, under the right parent" (spans: List<Span>) {
   named = spans.filter(each => not each.owner.is_empty())
-  nodes = tree_of(owners_of(named))
+  nodes = nodes_for(named)
   for each in named {
     node = nodes[number_of(nodes, each.owner)]
     above = if node.parent is some(parent) { nodes[parent].path } else { List<Text>() }

@@ -4,7 +4,7 @@ import usageshare {
   Bill, Costs, Machine, MachineProblem, NegativeShortestSpan, Problem, Report, Span, attribute,
   attribute_on, attribute_with,
 }
-import ../src/helpers { path, reading, second, span }
+import ../src/helpers { box, own, reading, second, span }
 
 const minute = 60
 
@@ -13,10 +13,6 @@ fn quarter_hour() -> Bill {
 }
 
 fn by_the_minute(spans: [Span]) -> Report { attribute_with(none, 1m, quarter_hour(), spans) }
-
-fn own(report: Report, name: Str) -> Costs {
-  report.activity(path(name))?.own else panic("no {name}")
-}
 
 // What each activity bears itself of the peak charge, in the order of their paths.
 fn peaks(report: Report) -> List<Int> { report.activities.map(activity => activity.own.peak) }
@@ -97,7 +93,6 @@ test "what's nested in a burst counts as it would without it, and the burst fill
 test "a negative shortest span is refused after the machine's faults, and before the spans'" {
   bill = each(quarter_hour(), Bill { readings: [] })
   spans = [each(train(), Span { ..train(), owner: [] })]
-  box = Machine { capacity: 16, resting_draw: 0, full_draw: 7200 }
   expect attribute_with(none, -1us, bill, spans) fails NegativeShortestSpan(_)
   expect attribute_with(box, -1us, bill, spans) fails NegativeShortestSpan(_)
   expect attribute_with(Machine { ..box, capacity: 0 }, -1us, bill, spans) fails MachineProblem(

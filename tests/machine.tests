@@ -4,10 +4,9 @@ import usageshare {
   Bill, Costs, Line, Machine, MachineProblem, Problem, Reading, Report, Span, attribute,
   attribute_on,
 }
-import ../src/helpers { path, second, span }
+import ../src/helpers { box, own, second, span }
 
 const hour = 3600
-const box = Machine { capacity: 10, resting_draw: 200, full_draw: 1000 }
 
 fn hours(start: Int, end: Int, used: Int, cost: Int) -> Reading {
   Reading { start: second(start * hour), end: second(end * hour), used, cost }
@@ -16,10 +15,6 @@ fn hours(start: Int, end: Int, used: Int, cost: Int) -> Reading {
 fn one_hour(used: Int, cost: Int) -> Bill { Bill { readings: [hours(0, 1, used, cost)] } }
 
 fn all_hour(owner: Str, weight: Int) -> Span { span(owner, 0, hour, weight) }
-
-fn own(report: Report, name: Str) -> Costs {
-  report.activity(path(name))?.own else panic("no {name}")
-}
 
 fn usage_of(lines: [Line]) -> List<Text> { lines.map(line => "{line.own.usage}") }
 
