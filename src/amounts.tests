@@ -1,3 +1,7 @@
+import runtime
+import sim
+import tasks
+
 fn shown(billionths: i128) -> Text { "{Precise { billionths }}" }
 
 test shown {
@@ -20,4 +24,13 @@ test "the charges are kept apart" {
   precise = from_billionths(1, 20, 300).plus(from_billionths(2, 40, 600))
   expect Charge.all.map(charge => precise.of(charge).billionths) == [3, 60, 900]
   expect precise.sum().billionths == 963
+}
+
+test "a sum of costs that a caller built panics only if it doesn't fit" {
+  costs = Costs { usage: Int.max_value(), standing: 1, peak: -1 }
+  expect costs.sum() == Int.max_value()
+
+  sim.allow_panics(1)
+  expect tasks.isolated(() => Costs { ..costs, peak: 0 }.sum()) fails tasks.StopReport(_)
+  expect runtime.last_stop()?.message == "the costs' sum doesn't fit in an Int"
 }

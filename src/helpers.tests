@@ -1,14 +1,15 @@
 // What the tests share. Times are in seconds, and an owner is like "build/link".
 
-import ../usageshare { Report }
+import ../usageshare { Report, attribute_with }
 import ./amounts { Costs }
-import ./bill { Reading, Span, in_time_order }
+import ./bill { Bill, Reading, Span, in_time_order }
 import ./cutting { Piece, cut }
 import ./lasting { Step }
 import ./machine { Machine }
 import ./timeline { Change, changes_of }
 import ./tree { Node, owners_of, tree_of }
 
+pub const minute = 60
 pub const box = Machine { capacity: 10, resting_draw: 200, full_draw: 1000 }
 
 pub fn second(n: Int) -> Moment { Moment.epoch() + n * 1s }
@@ -41,3 +42,13 @@ pub fn rises(steps: [Step]) -> List<(Int, i128)> {
 pub fn own(report: Report, name: Str) -> Costs {
   report.activity(path(name))?.own else panic("no {name}")
 }
+
+pub fn quarter_hour() -> Bill {
+  Bill { readings: [reading(0, 15 * minute, 900)], peak_charge: 9000 }
+}
+
+// Divides that bill with a shortest span of a minute.
+pub fn by_the_minute(spans: [Span]) -> Report { attribute_with(none, 1m, quarter_hour(), spans) }
+
+// What each activity bears itself of the peak charge, in the order of their paths.
+pub fn peaks(report: Report) -> List<Int> { report.activities.map(activity => activity.own.peak) }

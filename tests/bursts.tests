@@ -4,18 +4,9 @@ import usageshare {
   Bill, Costs, Machine, MachineProblem, NegativeShortestSpan, Problem, Report, Span, attribute,
   attribute_on, attribute_with,
 }
-import ../src/helpers { box, own, reading, second, span }
-
-const minute = 60
-
-fn quarter_hour() -> Bill {
-  Bill { readings: [reading(0, 15 * minute, 900)], peak_charge: 9000 }
+import ../src/helpers {
+  box, by_the_minute, minute, own, peaks, quarter_hour, reading, second, span,
 }
-
-fn by_the_minute(spans: [Span]) -> Report { attribute_with(none, 1m, quarter_hour(), spans) }
-
-// What each activity bears itself of the peak charge, in the order of their paths.
-fn peaks(report: Report) -> List<Int> { report.activities.map(activity => activity.own.peak) }
 
 fn marks(report: Report) -> List<Bool> { report.slices.map(slice => slice.is_peak) }
 

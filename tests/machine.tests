@@ -128,6 +128,27 @@ test "where a credit cancels a cost, more can be unexplained than is idle" {
   expect report.idle == Costs {} and report.unexplained == 80
 }
 
+fn with_next_hour_at(cost: Int) -> Report {
+  bill = Bill { readings: [hours(0, 1, 1400, 100), hours(1, 2, 200, cost)] }
+  attribute_on(box, bill, [all_hour("a", 5), all_hour("b", 5)])
+}
+
+test "a free reading is neither a cost nor a credit" {
+  (free, credited) = (with_next_hour_at(0), with_next_hour_at(-1))
+  expect free.idle.usage == 28 and free.unexplained == 28
+  expect credited.idle.usage == 27 and credited.unexplained == 29
+  for either in [free, credited] { expect own(either, each("a", "b")) == Costs { usage: 36 } }
+}
+
+test "what's borne of a reading is rounded toward zero, but a slice's part may be rounded up" {
+  thirds = [span("a", 0, 1200, 10), span("b", 1200, 2400, 10), span("c", 2400, hour, 10)]
+  expect slice_usage(attribute_on(box, one_hour(1000, 1), thirds))
+    == ["0.333333333", "0.333333333", "0.333333334"]
+
+  report = attribute_on(Machine { ..box, capacity: 3 }, one_hour(200, 1), [all_hour("a", 2)])
+  expect usage_of(report.statement(["a"]) else []) == ["0.666666666"]
+}
+
 // An hour that uses and costs 1,000, read every so many minutes by a meter that counts in steps.
 fn metered_in(step: Int, minutes: Int) -> Bill {
   shown = List.filled_by(61, minute => minute * 1000 / 60 / step * step)
