@@ -56,8 +56,25 @@ fn doubled(billionths: u32) -> Precise {
   costs.plus(costs).sum()
 }
 
+fn summed_twice(billionths: u32) -> Precise {
+  costs = PreciseCosts { usage: Precise { billionths } }
+  PreciseCosts { usage: costs.sum(), standing: costs.sum() }.sum()
+}
+
+fn checked_sum(costs: PreciseCosts) -> Precise? {
+  both = try costs.usage.billionths.checked_add(costs.standing.billionths)
+  _ = try both.checked_add(costs.peak.billionths)
+  costs.sum()
+}
+
 fn main() -> u8 {
-  if total(Costs { usage: 1, peak: 2 }) == 3 and doubled(4).billionths == 8 { 0 } else { 1 }
+  if total(Costs { usage: 1, peak: 2 }) != 3 or doubled(4).billionths != 8 { return 1 }
+  if summed_twice(4).billionths != 8 { return 2 }
+
+  four = PreciseCosts { usage: Precise { billionths: 4 } }
+  if checked_sum(four)?.billionths != 4 { return 3 }
+  too_large = PreciseCosts { ..four, peak: Precise { billionths: i128.max_value() } }
+  if checked_sum(too_large) is none { 0 } else { 4 }
 }
 END
 stet release

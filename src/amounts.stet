@@ -71,6 +71,14 @@ pub fn PreciseCosts.of(self, charge: Charge) -> Precise {
 pub inline fn PreciseCosts.sum(self) -> Precise {
   claim result.billionths == @usage.billionths + @standing.billionths + @peak.billionths
 
+  // Both ways give the same answer. A caller under `must not panic` has to rule out the panic in
+  // `add`, and its release can't relate `checked_add` to a comparison. So this way is for a caller
+  // that guards with `checked_add`, and the other for one that knows the amounts' ranges.
+  if @usage.billionths.checked_add(@standing.billionths) is some(both)
+      and both.checked_add(@peak.billionths) is not none {
+    return Precise { billionths: @usage.billionths + @standing.billionths + @peak.billionths }
+  }
+
   Precise { billionths: add(add(@usage.billionths, @standing.billionths), @peak.billionths) }
 }
 

@@ -34,3 +34,13 @@ test "a sum of costs that a caller built panics only if it doesn't fit" {
   expect tasks.isolated(() => Costs { ..costs, peak: 0 }.sum()) fails tasks.StopReport(_)
   expect runtime.last_stop()?.message == "the costs' sum doesn't fit in an Int"
 }
+
+test "a precise sum panics if either of its additions overflows" {
+  most = i128.max_value()
+  expect from_billionths(most, -1, 1).sum().billionths == most
+
+  sim.allow_panics(1)
+  costs = each(from_billionths(most, 1, -1), from_billionths(most, 0, 1))
+  expect tasks.isolated(() => costs.sum()) fails tasks.StopReport(_)
+  expect runtime.last_stop()?.message == "the billionths don't fit in an i128"
+}
