@@ -4,7 +4,7 @@
 part src/lemmas/proved
 
 import ./src/amounts { Costs, PreciseCosts, billion, can_sum, magnitude }
-import ./src/bill { are_valid_spans, in_time_order, is_faster, weight_at }
+import ./src/bill { in_time_order, is_faster, weight_at }
 import ./src/counting { counted_steps }
 import ./src/cutting
 import ./src/draws { Usage, follows_draws, is_near, length_of, uses_of }
@@ -12,17 +12,15 @@ import ./src/machine { is_valid_machine }
 import ./src/nesting { outermost_weight }
 import ./src/peak { loads_of }
 import ./src/rounding { is_rounded }
-import ./src/rules {
-  busy_time, has_only_those_running, has_usage_by_draws, usage_in, weights_are_positive,
-}
+import ./src/rules { busy_time, has_only_those_running, usage_in, weights_are_positive }
 import ./src/sharing { is_at_most, scales_down }
 import ./src/slices {
   are_alike_in, borne, has_no_offsets, has_peak_in_place, has_peak_shared_out, keep_to_weights,
-  left_idle, prefers_those_running, running_of, share_of, shared, slices_agree, unsigned_shares,
+  left_idle, prefers_those_running, running_of, share_of, slices_agree, unsigned_shares,
 }
 import ./src/statements { lines_add_up }
+import ./src/timeline { changes_of, reduced_changes_are_unique }
 import ./src/totals { Totals, nodes_of, totals_agree }
-import ./src/timeline { changes_of, reduced_changes_are_unique, weight_after }
 import ./src/tree { Node, owners_of, tree_of }
 import ./usageshare {
   Activity, Bill, Charge, Machine, Reading, Report, Span, TimeSlice, attribute_on, attribute_with,

@@ -341,9 +341,9 @@ pub fn attribute_with(
   )
 
   // The limit on the bill is what keeps every later sum in range.
-  prove slicing.unsigned(slices, :usage)
-      + slicing.unsigned(slices, :standing)
-      + slicing.unsigned(slices, :peak)
+  prove slicing.unsigned_sliced(slices, :usage)
+      + slicing.unsigned_sliced(slices, :standing)
+      + slicing.unsigned_sliced(slices, :peak)
     <= amounts.most_cost
   proof slicing.shares_can_be_added(slices)
   proof rules.slices_cover_once(slices, pieces, bill.readings)

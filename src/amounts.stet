@@ -7,6 +7,8 @@ pub const most_cost: i128 = i128(Int.max_value()) * billion
 
 pub spec fn magnitude(amount: Int) -> Int { max(amount, -amount) }
 
+pub spec fn unsigned_sum(amounts: [i128]) -> Int { amounts.sum(amount => magnitude(amount)) }
+
 // The three things that a bill charges for. They're kept apart all the way through.
 pub type Charge = usage | standing | peak
 

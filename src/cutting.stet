@@ -5,7 +5,7 @@ part lemmas/cutting
 import ./amounts { billion, magnitude, most_cost, to_billionths }
 import ./bill { Numbered, Reading, mixes_signs }
 import ./draws { Usage, follows_draws }
-import ./holding { Split, Stretch, apportion, busy_time, usage_of }
+import ./holding { Split, Stretch, apportion, total_busy_time, usage_of }
 import ./machine { Machine, is_valid_machine }
 import ./nesting { can_share, outermost_weight }
 import ./pot { proportion, same_sign_sum }
@@ -74,7 +74,7 @@ pub spec fn Piece.divided(self) -> Usage {
 pub spec fn Piece.is_in(self, reading: Reading) -> Bool { reading.start <= @start < reading.end }
 
 // The reading's busy time, times the capacity.
-pub spec fn busy_in(pieces: [Piece], reading: Reading) -> Int {
+pub spec fn busy_time_in_pieces(pieces: [Piece], reading: Reading) -> Int {
   pieces.sum(piece => if piece.is_in(reading) {
     (piece.end.micros() - piece.start.micros()) * piece.held
   } else {
@@ -83,10 +83,10 @@ pub spec fn busy_in(pieces: [Piece], reading: Reading) -> Int {
 }
 
 // The reading's pieces have the usage that the machine's draws give them.
-pub spec fn are_drawn(pieces: [Piece], reading: Reading, machine: Machine) -> Bool {
+pub spec fn are_costed_by_draws(pieces: [Piece], reading: Reading, machine: Machine) -> Bool {
   every piece in pieces {
     if piece.is_in(reading) {
-      follows_draws(piece.divided(), reading, busy_in(pieces, reading), machine)
+      follows_draws(piece.divided(), reading, busy_time_in_pieces(pieces, reading), machine)
     }
   }
 }
@@ -146,7 +146,7 @@ pub fn cut(
   claim every piece in result { piece.has_parts() }
   claim if machine is some(given) {
     (every piece in result { piece.fills(given, nodes) })
-      and every each in readings { are_drawn(result, each.reading, given) }
+      and every each in readings { are_costed_by_draws(result, each.reading, given) }
   }
 
   claim are_in_order(result)
@@ -158,14 +158,16 @@ pub fn cut(
       == readings[..at].sum(done => done.reading.cost) * billion
     invariant every piece in pieces { at > 0 and piece.end <= readings[at - 1].reading.end }
     invariant if machine is some(given) {
-      every done in readings[..at] { are_drawn(pieces, done.reading, given) }
+      every done in readings[..at] { are_costed_by_draws(pieces, done.reading, given) }
     }
 
     more = pieces_of(each, edit sweep, nodes, machine)
     prove if machine is some(given) {
-      every done in readings[..at + 1] { are_drawn(pieces + more, done.reading, given) }
+      every done in readings[..at + 1] { are_costed_by_draws(pieces + more, done.reading, given) }
     } by {
-      if machine is some(given) { stay_drawn(pieces, more, readings[..at], each, given) }
+      if machine is some(given) {
+        stay_costed_by_draws(pieces, more, readings[..at], each, given)
+      }
     }
 
     pieces.append(more)
@@ -197,7 +199,7 @@ fn pieces_of(
     if machine is some(given) { piece.fills(given, nodes) } else { piece.is_even(numbered.reading) }
   }
 
-  claim if machine is some(given) { are_drawn(result, numbered.reading, given) }
+  claim if machine is some(given) { are_costed_by_draws(result, numbered.reading, given) }
 
   even = cut_reading(numbered, edit sweep)
   given = machine else return even
@@ -228,7 +230,7 @@ fn by_fill(pieces: [Piece], reading: Reading, nodes: [Node], machine: Machine) -
       and piece.fills(machine, nodes)
   }
 
-  claim are_drawn(result, reading, machine)
+  claim are_costed_by_draws(result, reading, machine)
 
   stretches = pieces.map(piece => {
     Stretch { micros: piece.micros(), held: held_by(piece.running, nodes, machine) }

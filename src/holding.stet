@@ -38,7 +38,7 @@ pub spec fn make_up(stretches: [Stretch], reading: Reading, machine: Machine) ->
     and every each in stretches { each.micros > 0 and 0 <= each.held <= machine.capacity }
 }
 
-pub spec fn busy_time(stretches: [Stretch]) -> Int {
+pub spec fn total_busy_time(stretches: [Stretch]) -> Int {
   stretches.sum(each => each.micros * each.held)
 }
 
@@ -61,7 +61,7 @@ pub fn apportion(reading: Reading, stretches: [Stretch], machine: Machine) -> Li
 
   claim every at, split in result { stretches[at].held > 0 or split.borne == 0 }
   claim every at, split in result {
-    follows_draws(usage_of(stretches[at], split), reading, busy_time(stretches), machine)
+    follows_draws(usage_of(stretches[at], split), reading, total_busy_time(stretches), machine)
   }
 
   prove every each in stretches { each.micros <= reading.micros() <= 1 << 60 }
@@ -84,12 +84,12 @@ pub fn apportion(reading: Reading, stretches: [Stretch], machine: Machine) -> Li
   prove splits.sum(split => split.borne) == borne.sum()
   prove splits.sum(split => split.spare) == spare.sum()
   prove splits.sum(split => split.unexplained) == unexplained.sum()
-  prove busy.sum() == busy_time(stretches)
+  prove busy.sum() == total_busy_time(stretches)
   prove every at, split in splits {
-    follows_draws(usage_of(stretches[at], split), reading, busy_time(stretches), machine)
+    follows_draws(usage_of(stretches[at], split), reading, total_busy_time(stretches), machine)
   } by {
     prove busy[at] <= busy.sum() and free[at] <= free.sum()
-    stretch_follows_draws(stretches[at], split, cost, reading, busy_time(stretches), machine)
+    stretch_follows_draws(stretches[at], split, cost, reading, total_busy_time(stretches), machine)
   }
 
   splits

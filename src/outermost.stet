@@ -3,7 +3,7 @@
 
 part lemmas/outermost
 
-import ./amounts { magnitude }
+import ./amounts { magnitude, unsigned_sum }
 import ./lasting { Step, are_in_sequence, level }
 import ./nesting { is_nested, outermost_sum }
 import ./timeline { Change, is_reduced, most_weight, swing, weight_after }
@@ -29,7 +29,7 @@ pub fn total_of(changes: [Change], nodes: [Node]) -> List<Step> {
   var steps = List<Step>(), total = i128(0), recorded = i128(0)
   for at, change in changes {
     invariant are_summed(own, inner, nodes) and total == shown_under(own, inner, nodes, top)
-    invariant unsigned(own) <= swing(changes[..at])
+    invariant unsigned_sum(own) <= swing(changes[..at])
     invariant every activity, weight in own { weight == made_to(changes[..at], activity) }
     invariant recorded == steps.sum(step => step.rise) and magnitude(recorded) <= most_weight
     invariant are_in_sequence(steps)
@@ -46,7 +46,7 @@ pub fn total_of(changes: [Change], nodes: [Node]) -> List<Step> {
     }
 
     proof are_bounded(own, inner, nodes, top)
-    prove unsigned(own) + magnitude(change.step) <= most_weight
+    prove unsigned_sum(own) + magnitude(change.step) <= most_weight
     rise = make_change(change, edit own, edit inner, nodes)
     proof are_bounded(own, inner, nodes, top)
     total += rise
@@ -76,12 +76,12 @@ pub fn total_of(changes: [Change], nodes: [Node]) -> List<Step> {
 fn make_change(change: Change, edit own: [i128], edit inner: [i128], nodes: [Node]) -> i128 {
   proved require is_well_formed(nodes) and change.activity < nodes.size
   proved require are_summed(own, inner, nodes)
-  proved require unsigned(own) + magnitude(change.step) <= most_weight
+  proved require unsigned_sum(own) + magnitude(change.step) <= most_weight
   claim every at, weight in own {
     weight == (old own)[at] + if at == change.activity { change.step } else { 0 }
   }
 
-  claim unsigned(own) <= unsigned(old own) + magnitude(change.step)
+  claim unsigned_sum(own) <= unsigned_sum(old own) + magnitude(change.step)
   claim are_summed(own, inner, nodes)
   claim shown_under(own, inner, nodes, top) == shown_under(old own, old inner, nodes, top) + result
 
@@ -90,7 +90,7 @@ fn make_change(change: Change, edit own: [i128], edit inner: [i128], nodes: [Nod
     are_bounded(own, inner, nodes, at)
   }
 
-  prove magnitude(own[activity]) <= unsigned(own)
+  prove magnitude(own[activity]) <= unsigned_sum(own)
   before = if own[activity] == 0 { inner[activity] } else { own[activity] }
   own[activity] += change.step
   rise = (if own[activity] == 0 { inner[activity] } else { own[activity] }) - before

@@ -2,8 +2,8 @@
 
 part lemmas/rounding
 
-import ./amounts { billion, magnitude, most_cost }
-import ./subtrees { are_totals, children_sum, has_parent, subtree_sum, total_is_subtree_sum }
+import ./amounts { billion, magnitude, most_cost, unsigned_sum }
+import ./subtrees { children_sum, has_parent, subtree_sum, total_is_subtree_sum }
 
 // The whole units are the billionths rounded up or down, and are exact if those are whole.
 pub spec fn is_rounded(whole: Int, billionths: Int) -> Bool {
@@ -106,8 +106,6 @@ pub spec fn adds_up(tallies: [Tally], parents: [Size], node: Int) -> Bool {
     and tallies[node].total
       == tallies[node].own + children(parents, node).sum(child => tallies[child].total)
 }
-
-pub spec fn unsigned_sum(amounts: [i128]) -> Int { amounts.sum(amount => magnitude(amount)) }
 
 // Neither figure is more than this many billionths, rounded up, whatever its sign.
 pub spec fn is_bounded(tally: Tally, most: Int) -> Bool {

@@ -1,7 +1,9 @@
 // The terms in which `attribute` states who may be charged for a slice.
 
 import ./bill { Reading, Span, are_valid_spans, weight_at }
-import ./cutting { Piece, are_drawn, are_in_order, busy_in, can_always_share, covers }
+import ./cutting {
+  Piece, are_costed_by_draws, are_in_order, busy_time_in_pieces, can_always_share, covers,
+}
 import ./draws { Usage, follows_draws }
 import ./machine { Machine }
 import ./nesting { outermost_weight }
@@ -192,11 +194,11 @@ pub proof fn slices_follow_machine(
     is_made_from(slice, pieces[at]) and bears_its_fill(slice, pieces[at], machine)
   }
 
-  require every reading in readings { are_drawn(pieces, reading, machine) }
+  require every reading in readings { are_costed_by_draws(pieces, reading, machine) }
   claim every reading in readings { has_usage_by_draws(slices, reading, nodes, machine) }
   claim every slice in slices { has_standing_by_fill(slice, nodes, machine) }
 
   prove every reading in readings {
-    busy_time(slices, reading, nodes, machine) == busy_in(pieces, reading)
+    busy_time(slices, reading, nodes, machine) == busy_time_in_pieces(pieces, reading)
   }
 }

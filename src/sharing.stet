@@ -11,11 +11,9 @@ import ./nesting {
   runs_within, with_nested,
 }
 import ./pot { Pot, is_due, same_sign_sum }
-import ./subtrees {
-  are_totals, children_sum, is_under, one_more_child, subtree_sum, total_is_subtree_sum,
-}
+import ./subtrees { children_sum, is_under, one_more_child, subtree_sum, total_is_subtree_sum }
 import ./timeline { Running, most_weight }
-import ./tree { Node, nested_come_next }
+import ./tree { Node }
 
 // A running activity. `holder` is the position of the earlier member that it takes its share from,
 // and `held_weight` is the weight of all those that take theirs from it.
@@ -119,7 +117,7 @@ pub fn divide(amount: i128, members: [Member]) -> List<i128> {
     invariant whole.amount == amount and whole.whole == outer_weight(members)
     invariant whole.weight == outer_weight(members[at..])
     invariant every pot in pots { min(amount, 0) <= pot.amount <= max(amount, 0) }
-    invariant are_drawn(pots, amount, members)
+    invariant were_given_their_due(pots, amount, members)
     invariant every i, pot in pots { pot.weight == pot.whole - weight_under(members[..at], i) }
     invariant every i, pot in pots { pot.amount == pot.left + drawn_from(pots, members, i) }
     invariant is_at_most(whole.left, amount, whole.weight, outer_weight(members), at)

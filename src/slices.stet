@@ -100,7 +100,7 @@ pub spec fn sliced(slices: [TimeSlice], charge: Charge) -> Int {
 }
 
 // The same, ignoring signs.
-pub spec fn unsigned(slices: [TimeSlice], charge: Charge) -> Int {
+pub spec fn unsigned_sliced(slices: [TimeSlice], charge: Charge) -> Int {
   slices.sum(slice => magnitude(slice.costs.of(charge).billionths))
 }
 
@@ -382,9 +382,9 @@ pub fn slices_of(
   }
 
   claim every slice in result { can_share(running_of(slice.shares), nodes) }
-  claim unsigned(result, :usage) == pieces.sum(piece => magnitude(piece.usage))
-  claim unsigned(result, :standing) <= magnitude(bill.standing_charge) * billion
-  claim unsigned(result, :peak) <= magnitude(bill.peak_charge) * billion
+  claim unsigned_sliced(result, :usage) == pieces.sum(piece => magnitude(piece.usage))
+  claim unsigned_sliced(result, :standing) <= magnitude(bill.standing_charge) * billion
+  claim unsigned_sliced(result, :peak) <= magnitude(bill.peak_charge) * billion
   claim every slice in result { follows_weights(slice.shares, nodes) }
   claim every slice in result { keep_to_weights(slice.shares, nodes) }
 

@@ -1,5 +1,3 @@
-import ./amounts { Charge }
-import ./bill { Span }
 import ./helpers { nodes_for, pieces_for, reading, second, span }
 import ./peak { loads_of }
 

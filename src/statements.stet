@@ -6,9 +6,9 @@ import ./amounts { Charge, PreciseCosts, magnitude, most_cost }
 import ./nesting { can_share }
 import ./slices {
   Share, TimeSlice, borne, borne_within, can_add_shares, idle_of, idle_part, left_idle, running_of,
-  unsigned_shares, share_of, share_within,
+  share_of, share_within, unsigned_shares,
 }
-import ./tree { Node, is_well_formed, is_within, parent_of, within_by_parent }
+import ./tree { Node, is_well_formed, is_within, parent_of }
 
 // What one slice adds to an activity's figures, or to the idle share.
 pub data Line {

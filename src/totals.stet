@@ -2,13 +2,11 @@
 
 part lemmas/totals
 
-import ./amounts { Charge, Costs, billion, can_sum, magnitude, most_cost }
-import ./rounding {
-  Tally, adds_up, children, is_bounded, is_rounded, is_tree, round_tree, unsigned_sum,
-}
+import ./amounts { Charge, Costs, billion, can_sum, magnitude, most_cost, unsigned_sum }
+import ./rounding { Tally, adds_up, is_bounded, is_rounded, is_tree, round_tree }
 import ./slices {
-  Share, TimeSlice, are_alike_in, parts_of, running_of, are_shared_among, borne, borne_within,
-  has_no_offsets, unsigned, unsigned_shares, share_within, left_idle, share_of, sliced, shared,
+  Share, TimeSlice, are_alike_in, are_shared_among, borne, borne_within, left_idle, share_of,
+  share_within, shared, sliced, unsigned_shares, unsigned_sliced,
 }
 import ./subtrees { is_under, subtree_sum }
 import ./tree { Node, has_right_parents, is_well_formed, is_within, within_by_parent }
@@ -46,7 +44,7 @@ const root = 0
 // No charge is more than its slices come to, ignoring signs and rounding up.
 pub spec fn is_no_larger(costs: Costs, slices: [TimeSlice]) -> Bool {
   every charge: Charge {
-    magnitude(costs.of(charge)) * billion < unsigned(slices, charge) + billion
+    magnitude(costs.of(charge)) * billion < unsigned_sliced(slices, charge) + billion
   }
 }
 
@@ -59,7 +57,7 @@ pub spec fn are_totals_of(idle: Costs, activities: [Activity], slices: [TimeSlic
     and parents_of(nodes) returns _
     and are_shared_among(slices, nodes.size)
     and every charge: Charge {
-      unsigned(slices, charge) <= most_cost
+      unsigned_sliced(slices, charge) <= most_cost
         and sliced(slices, charge) % billion == 0
         and tallies_of(slices, charge, parents_of(nodes), nodes) returns _
         and have_tallies(
@@ -88,7 +86,7 @@ spec fn have_tallies(
 pub fn totals_of(slices: [TimeSlice], nodes: [Node]) -> Totals {
   proved require is_well_formed(nodes)
   proved require are_shared_among(slices, nodes.size)
-  proved require every charge: Charge { unsigned(slices, charge) <= most_cost }
+  proved require every charge: Charge { unsigned_sliced(slices, charge) <= most_cost }
   proved require every charge: Charge { sliced(slices, charge) % billion == 0 }
   claim never panics
   claim every charge: Charge {
@@ -149,11 +147,12 @@ pub fn totals_of(slices: [TimeSlice], nodes: [Node]) -> Totals {
 // Returns each node's figures for one charge, in whole units.
 fn tallies_of(slices: [TimeSlice], charge: Charge, parents: [Size], nodes: [Node]) -> List<Tally> {
   proved require is_well_formed(nodes) and are_parents_of(parents, nodes)
-  proved require are_shared_among(slices, nodes.size) and unsigned(slices, charge) <= most_cost
+  proved require are_shared_among(slices, nodes.size)
+    and unsigned_sliced(slices, charge) <= most_cost
   proved require sliced(slices, charge) % billion == 0
   claim result.size == parents.size
     and every node in 0..result.size { adds_up(result, parents, node) }
-  claim every tally in result { is_bounded(tally, unsigned(slices, charge)) }
+  claim every tally in result { is_bounded(tally, unsigned_sliced(slices, charge)) }
   claim result[root].total * billion == sliced(slices, charge)
   claim result.sum(tally => tally.own) == result[root].total
   claim is_rounded(result[root].own, left_idle(slices, charge))
@@ -188,8 +187,9 @@ fn parents_of(nodes: [Node]) -> List<Size> {
 
 // Returns what each node bears of one charge, in billionths.
 fn amounts_of(slices: [TimeSlice], charge: Charge, activity_count: Size) -> List<i128> {
-  proved require are_shared_among(slices, activity_count) and unsigned(slices, charge) <= most_cost
-  claim unsigned_sum(result) <= unsigned(slices, charge)
+  proved require are_shared_among(slices, activity_count)
+    and unsigned_sliced(slices, charge) <= most_cost
+  claim unsigned_sum(result) <= unsigned_sliced(slices, charge)
   claim result.size == activity_count + 1 and result.sum() == sliced(slices, charge)
   claim result[root] == left_idle(slices, charge)
   claim every activity in 0..activity_count {
@@ -200,7 +200,7 @@ fn amounts_of(slices: [TimeSlice], charge: Charge, activity_count: Size) -> List
   for at, slice in slices {
     invariant amounts.size == activity_count + 1 and amounts.sum() == sliced(slices[..at], charge)
     invariant amounts[root] == left_idle(slices[..at], charge)
-    invariant unsigned_sum(amounts) <= unsigned(slices[..at], charge)
+    invariant unsigned_sum(amounts) <= unsigned_sliced(slices[..at], charge)
 
     prove unsigned_sum(amounts) + magnitude(slice.costs.of(charge).billionths) <= most_cost
     prove magnitude(amounts[root]) <= unsigned_sum(amounts)

@@ -1,7 +1,7 @@
 part of cutting
 
 // A later reading's pieces add nothing to an earlier one's busy time, nor the other way round.
-proof fn stay_drawn(
+proof fn stay_costed_by_draws(
   pieces: [Piece],
   more: [Piece],
   earlier: [Numbered],
@@ -10,15 +10,15 @@ proof fn stay_drawn(
 ) {
   require every piece in pieces { piece.start < next.reading.start }
   require every piece in more { piece.is_in(next.reading) }
-  require are_drawn(more, next.reading, machine)
+  require are_costed_by_draws(more, next.reading, machine)
   require every done in earlier {
-    done.reading.end <= next.reading.start and are_drawn(pieces, done.reading, machine)
+    done.reading.end <= next.reading.start and are_costed_by_draws(pieces, done.reading, machine)
   }
 
-  claim are_drawn(pieces + more, next.reading, machine)
-  claim every done in earlier { are_drawn(pieces + more, done.reading, machine) }
+  claim are_costed_by_draws(pieces + more, next.reading, machine)
+  claim every done in earlier { are_costed_by_draws(pieces + more, done.reading, machine) }
 
-  prove busy_in(pieces + more, next.reading) == busy_in(more, next.reading)
+  prove busy_time_in_pieces(pieces + more, next.reading) == busy_time_in_pieces(more, next.reading)
 }
 
 // What's true of the stretches is true of the pieces that were made from them.
@@ -35,10 +35,10 @@ proof fn are_apportioned(
   }
 
   require every at, split in splits {
-    follows_draws(usage_of(stretches[at], split), reading, busy_time(stretches), machine)
+    follows_draws(usage_of(stretches[at], split), reading, total_busy_time(stretches), machine)
   }
 
-  claim are_drawn(pieces, reading, machine)
+  claim are_costed_by_draws(pieces, reading, machine)
 
   prove pieces.map(piece => if piece.is_in(reading) {
     (piece.end.micros() - piece.start.micros()) * piece.held

@@ -5,8 +5,6 @@ const top = -1
 
 spec fn parent_at(nodes: [Node], at: Int) -> Int { nodes.get(at)?.parent else top }
 
-spec fn unsigned(weights: [i128]) -> Int { weights.sum(weight => magnitude(weight)) }
-
 spec fn made_to(changes: [Change], activity: Int) -> Int {
   changes.sum(change => if change.activity == activity { change.step } else { 0 })
 }
@@ -90,8 +88,8 @@ spec fn unsigned_under(own: [i128], inner: [i128], nodes: [Node], parent: Int) -
 proof fn are_bounded(own: [i128], inner: [i128], nodes: [Node], parent: Int) {
   require is_well_formed(nodes), are_summed(own, inner, nodes), top <= parent < nodes.size
   decreases nodes.size - parent
-  claim unsigned_exposed(own, inner, nodes, parent + 1) <= unsigned(own[parent + 1..])
-  claim magnitude(shown_under(own, inner, nodes, parent)) <= unsigned(own)
+  claim unsigned_exposed(own, inner, nodes, parent + 1) <= unsigned_sum(own[parent + 1..])
+  claim magnitude(shown_under(own, inner, nodes, parent)) <= unsigned_sum(own)
 
   spec first = parent + 1
   if first < nodes.size {
@@ -104,7 +102,7 @@ proof fn are_bounded(own: [i128], inner: [i128], nodes: [Node], parent: Int) {
       == unsigned_exposed(own, inner, nodes, first + 1) + magnitude(shown(own, inner, first))
   }
 
-  prove unsigned_exposed(own, inner, nodes, first) <= unsigned(own[first..])
+  prove unsigned_exposed(own, inner, nodes, first) <= unsigned_sum(own[first..])
   prove magnitude(shown_under(own, inner, nodes, parent))
     <= unsigned_exposed(own, inner, nodes, first)
 }

@@ -62,7 +62,7 @@ spec fn drawn_from(pots: [Pot], members: [Member], holder: Int) -> Int {
 spec fn Member.whole(self) -> Int { max(@weight, @held_weight) }
 
 // Each pot was filled with what's due to its member, from its holder's pot or else from the amount.
-spec fn are_drawn(pots: [Pot], amount: Int, members: [Member]) -> Bool {
+spec fn were_given_their_due(pots: [Pot], amount: Int, members: [Member]) -> Bool {
   pots.size <= members.size and every at, pot in pots {
     pot.whole == members[at].whole()
       and if members[at].holder is some(holder) {
@@ -94,7 +94,7 @@ pub spec fn follows_members(amount: Int, parts: [Int], members: [Member]) -> Boo
 }
 
 proof fn pots_follow_members(pots: [Pot], parts: [Int], amount: Int, members: [Member]) {
-  require are_nested(members), are_drawn(pots, amount, members)
+  require are_nested(members), were_given_their_due(pots, amount, members)
   require pots.size == members.size, parts.size == members.size
   require every at, pot in pots {
     parts[at] == pot.left
@@ -110,7 +110,7 @@ proof fn pots_follow_members(pots: [Pot], parts: [Int], amount: Int, members: [M
 }
 
 // Following the holders up from a member reaches just those that its path is inside.
-proof fn under_is_within(
+proof fn under_runs_within(
   members: [Member],
   running: [Running],
   nodes: [Node],
@@ -123,7 +123,7 @@ proof fn under_is_within(
   claim is_under(holders(members), inner, outer) == runs_within(running, nodes, inner, outer)
 
   if members[inner].holder is some(holder) {
-    under_is_within(members, running, nodes, holder, outer)
+    under_runs_within(members, running, nodes, holder, outer)
   }
 }
 
@@ -155,7 +155,7 @@ pub proof fn follows_paths(
     prove every inner in 0..members.size {
       is_under(holders(members), inner, at) == runs_within(running, nodes, inner, at)
     } by {
-      under_is_within(members, running, nodes, inner, at)
+      under_runs_within(members, running, nodes, inner, at)
     }
   }
 

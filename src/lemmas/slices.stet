@@ -3,7 +3,7 @@ part of slices
 // No slice is larger than all of them together.
 pub proof fn shares_can_be_added(slices: [TimeSlice]) {
   require every slice in slices { has_no_offsets(slice) }
-  require every charge: Charge { unsigned(slices, charge) <= most_cost }
+  require every charge: Charge { unsigned_sliced(slices, charge) <= most_cost }
   claim can_add_shares(slices)
 }
 

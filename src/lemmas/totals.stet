@@ -114,9 +114,10 @@ pub proof fn figures_can_be_summed(
   standing: Int,
   peak: Int,
 ) {
-  require usage + standing + peak <= Int.max_value(), unsigned(slices, :usage) <= usage * billion
-  require unsigned(slices, :standing) <= standing * billion,
-    unsigned(slices, :peak) <= peak * billion
+  require usage + standing + peak <= Int.max_value(),
+    unsigned_sliced(slices, :usage) <= usage * billion
+  require unsigned_sliced(slices, :standing) <= standing * billion,
+    unsigned_sliced(slices, :peak) <= peak * billion
   require is_no_larger(metered, slices), is_no_larger(idle, slices)
   require every activity in activities {
     is_no_larger(activity.own, slices) and is_no_larger(activity.total, slices)
