@@ -16,8 +16,9 @@ import ./src/rules { busy_time, has_only_those_running, usage_in, weights_are_po
 import ./src/sharing { is_at_most, scales_down }
 import ./src/slices {
   are_alike_in, borne, has_no_offsets, has_peak_in_place, has_peak_shared_out, keep_to_weights,
-  left_idle, prefers_those_running, running_of, share_of, slices_agree, unsigned_shares,
+  left_idle, prefers_those_running, running_of, share_of, unsigned_shares,
 }
+import ./src/slicing { slices_agree }
 import ./src/statements { lines_add_up }
 import ./src/timeline { changes_of, reduced_changes_are_unique }
 import ./src/totals { Totals, nodes_of, totals_agree }

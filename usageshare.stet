@@ -24,7 +24,8 @@ import ./src/nesting { can_share }
 import ./src/peak { loads_of }
 import ./src/rounding { is_rounded }
 import ./src/rules
-import ./src/slices as slicing
+import ./src/slices as time_slices
+import ./src/slicing { marks_are_kept, shares_can_be_added, slices_of }
 import ./src/statements
 import ./src/timeline { changes_of }
 import ./src/totals as summing { nodes_of }
@@ -46,8 +47,8 @@ pub type Precise = amounts.Precise
 pub type PreciseCosts = amounts.PreciseCosts
 
 pub type Activity = summing.Activity
-pub type TimeSlice = slicing.TimeSlice
-pub type Share = slicing.Share
+pub type TimeSlice = time_slices.TimeSlice
+pub type Share = time_slices.Share
 pub type Line = statements.Line
 
 pub type Report {
@@ -66,9 +67,9 @@ pub type Report {
 }
   claim is_well_formed(nodes_of(@activities))
   claim every slice in @slices {
-    can_share(slicing.running_of(slice.shares), nodes_of(@activities))
+    can_share(time_slices.running_of(slice.shares), nodes_of(@activities))
   }
-  claim slicing.can_add_shares(@slices)
+  claim time_slices.can_add_shares(@slices)
   claim statements.is_index(@slices_by_activity, @slices, nodes_of(@activities))
 
 pub Report is Equal
@@ -158,7 +159,7 @@ pub fn attribute_with(
   // So do the slices, to the billionth.
   claim if succeeds {
     every charge: Charge {
-      slicing.sliced(result.slices, charge) == result.metered.of(charge) * amounts.billion
+      time_slices.sliced(result.slices, charge) == result.metered.of(charge) * amounts.billion
     }
   }
 
@@ -184,9 +185,9 @@ pub fn attribute_with(
   // The idle share and each activity's own cost are less than a unit from the slices behind them.
   claim if succeeds {
     every charge: Charge {
-      is_rounded(result.idle.of(charge), slicing.left_idle(result.slices, charge))
+      is_rounded(result.idle.of(charge), time_slices.left_idle(result.slices, charge))
         and every at, activity in result.activities {
-          is_rounded(activity.own.of(charge), slicing.borne(result.slices, at, charge))
+          is_rounded(activity.own.of(charge), time_slices.borne(result.slices, at, charge))
         }
     }
   }
@@ -197,7 +198,7 @@ pub fn attribute_with(
       every at, activity in result.activities {
         is_rounded(
           activity.total.of(charge),
-          slicing.borne_within(result.slices, nodes_of(result.activities), at, charge),
+          time_slices.borne_within(result.slices, nodes_of(result.activities), at, charge),
         )
       }
     }
@@ -211,7 +212,7 @@ pub fn attribute_with(
   // Without a machine, each slice is shared out in full, and nothing is unexplained.
   claim if succeeds and machine is none {
     result.unexplained == 0
-      and every slice in result.slices { slicing.is_shared_out(slice.costs, slice.shares) }
+      and every slice in result.slices { time_slices.is_shared_out(slice.costs, slice.shares) }
   }
 
   // What's unexplained is no larger than the idle usage that it's part of, unless credits can
@@ -224,7 +225,7 @@ pub fn attribute_with(
   // charge.
   claim if succeeds {
     every slice in result.slices {
-      slicing.has_no_offsets(slice) and slicing.has_peak_shared_out(slice)
+      time_slices.has_no_offsets(slice) and time_slices.has_peak_shared_out(slice)
     }
   }
 
@@ -239,14 +240,14 @@ pub fn attribute_with(
   // The shares follow the weights, and a nested activity takes its weight out of its parent's.
   claim if succeeds {
     every slice in result.slices {
-      slicing.follows_weights(slice.shares, nodes_of(result.activities))
+      time_slices.follows_weights(slice.shares, nodes_of(result.activities))
     }
   }
 
   // So nobody's usage is more than their weight's part, apart from rounding.
   claim if succeeds {
     every slice in result.slices {
-      slicing.keep_to_weights(slice.shares, nodes_of(result.activities))
+      time_slices.keep_to_weights(slice.shares, nodes_of(result.activities))
     }
   }
 
@@ -285,19 +286,19 @@ pub fn attribute_with(
 
   // The standing charge is spread evenly over the metered time, and the peak charge over the
   // peak's.
-  claim if succeeds { slicing.are_spread_evenly(result.slices, bill) }
+  claim if succeeds { time_slices.are_spread_evenly(result.slices, bill) }
 
   // The peak charge only falls where the meter ran fastest.
-  claim if succeeds { slicing.has_peak_in_place(result.slices, bill.readings) }
+  claim if succeeds { time_slices.has_peak_in_place(result.slices, bill.readings) }
 
   // Where it ran that fast, the peak is wherever the most weight was running.
   claim if succeeds and shortest_span == 0s {
-    slicing.are_busiest_marked(result.slices, bill.readings, nodes_of(result.activities))
+    time_slices.are_busiest_marked(result.slices, bill.readings, nodes_of(result.activities))
   }
 
   // With a shortest span, it's wherever the most weight counts.
   claim if succeeds and shortest_span > 0s {
-    slicing.are_marked_by_count(
+    time_slices.are_marked_by_count(
       result.slices,
       bill.readings,
       nodes_of(result.activities),
@@ -307,7 +308,9 @@ pub fn attribute_with(
   }
 
   // Even so, anybody beats nobody.
-  claim if succeeds { slicing.prefers_those_running(result.slices, bill.readings) }
+  claim if succeeds {
+    time_slices.prefers_those_running(result.slices, bill.readings)
+  }
 
   readings = input.in_time_order(bill.readings)
   input.check_charges(bill)
@@ -335,17 +338,17 @@ pub fn attribute_with(
 
   loads = loads_of(pieces, nodes, counted)
   spec given_loads = loads
-  slices = slicing.slices_of(pieces, loads, bill, nodes, machine)
-  proof slicing.marks_are_kept(
+  slices = slices_of(pieces, loads, bill, nodes, machine)
+  proof marks_are_kept(
     slices, pieces, given_loads, bill.readings, nodes, counted, spans, shortest_span,
   )
 
   // The limit on the bill is what keeps every later sum in range.
-  prove slicing.unsigned_sliced(slices, :usage)
-      + slicing.unsigned_sliced(slices, :standing)
-      + slicing.unsigned_sliced(slices, :peak)
+  prove time_slices.unsigned_sliced(slices, :usage)
+      + time_slices.unsigned_sliced(slices, :standing)
+      + time_slices.unsigned_sliced(slices, :peak)
     <= amounts.most_cost
-  proof slicing.shares_can_be_added(slices)
+  proof shares_can_be_added(slices)
   proof rules.slices_cover_once(slices, pieces, bill.readings)
   proof if machine is some(given) {
     rules.slices_follow_machine(slices, pieces, bill.readings, nodes, given)

@@ -7,7 +7,8 @@ import ./cutting {
 import ./draws { Usage, follows_draws }
 import ./machine { Machine }
 import ./nesting { outermost_weight }
-import ./slices { TimeSlice, bears_its_fill, idle_of, is_made_from, running_of, shared }
+import ./slices { TimeSlice, idle_of, running_of, shared }
+import ./slicing { bears_its_fill, is_made_from }
 import ./timeline { Change, follows, weight_after }
 import ./totals { Activity }
 import ./tree { Node, is_sorted_by_path, is_tree_for }

@@ -1,4 +1,4 @@
-part of slices
+part of slicing
 
 // No slice is larger than all of them together.
 pub proof fn shares_can_be_added(slices: [TimeSlice]) {
