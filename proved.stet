@@ -7,12 +7,13 @@ import ./src/amounts { Costs, PreciseCosts, billion, can_sum, magnitude }
 import ./src/bill { in_time_order, is_faster, weight_at }
 import ./src/counting { counted_steps }
 import ./src/cutting
+import ./src/cutting { weights_are_positive }
 import ./src/draws { Usage, follows_draws, is_near, length_of, uses_of }
 import ./src/machine { is_valid_machine }
 import ./src/nesting { outermost_weight }
 import ./src/peak { loads_of }
 import ./src/rounding { is_rounded }
-import ./src/rules { busy_time, has_only_those_running, usage_in, weights_are_positive }
+import ./src/rules { busy_time, has_only_those_running, usage_in }
 import ./src/sharing { is_at_most, scales_down }
 import ./src/slices {
   are_alike_in, borne, has_no_offsets, has_peak_in_place, has_peak_shared_out, keep_to_weights,

@@ -17,7 +17,9 @@ must terminate
 import ./src/amounts
 import ./src/bill as input
 import ./src/counting
-import ./src/cutting { cut, is_part_of, running_can_share, unexplained_in, within_idle }
+import ./src/cutting {
+  cut, is_part_of, running_can_share, unexplained_in, weights_are_positive, within_idle,
+}
 import ./src/lasting { Step }
 import ./src/machine as machines
 import ./src/nesting { can_share }
@@ -25,7 +27,10 @@ import ./src/peak { loads_of }
 import ./src/rounding { is_rounded }
 import ./src/rules
 import ./src/slices as time_slices
-import ./src/slicing { marks_are_kept, shares_can_be_added, slices_of }
+import ./src/slicing {
+  all_follow_spans, marks_are_kept, shares_can_be_added, slices_cover_once, slices_follow_machine,
+  slices_of,
+}
 import ./src/statements
 import ./src/timeline { changes_of }
 import ./src/totals as summing { nodes_of }
@@ -322,7 +327,7 @@ pub fn attribute_with(
   changes = changes_of(spans, nodes)
 
   // No span has a negative weight, so everyone who is running has a positive one.
-  proof rules.weights_are_positive(changes, nodes, spans)
+  proof weights_are_positive(changes, nodes, spans)
   pieces = cut(readings, changes, nodes, machine)
   prove every piece in pieces { can_share(piece.running, nodes) } by {
     running_can_share(piece, changes, nodes)
@@ -349,9 +354,9 @@ pub fn attribute_with(
       + time_slices.unsigned_sliced(slices, :peak)
     <= amounts.most_cost
   proof shares_can_be_added(slices)
-  proof rules.slices_cover_once(slices, pieces, bill.readings)
+  proof slices_cover_once(slices, pieces, bill.readings)
   proof if machine is some(given) {
-    rules.slices_follow_machine(slices, pieces, bill.readings, nodes, given)
+    slices_follow_machine(slices, pieces, bill.readings, nodes, given)
   }
 
   summing.Totals { metered, idle, activities } = summing.totals_of(slices, nodes)
@@ -368,7 +373,7 @@ pub fn attribute_with(
   )
   unexplained = within_idle(rounded_unexplained, idle.usage, bill.readings)
   slices_by_activity = statements.index_slices(slices, nodes)
-  proof rules.all_follow_spans(slices, pieces, changes, nodes, activities, spans)
+  proof all_follow_spans(slices, pieces, changes, nodes, activities, spans)
   Report { metered, idle, unexplained, activities, slices, slices_by_activity }
 }
 

@@ -1,5 +1,7 @@
 // Amounts of cost. Totals are in whole units, such as cents, and slices are in billionths of one.
 
+part lemmas/amounts
+
 pub const billion = 1_000_000_000
 
 // A bill is refused if its costs, ignoring their signs, come to more billionths than this.
@@ -130,10 +132,3 @@ pub fn from_billionths(usage: i128, standing: i128, peak: i128) -> PreciseCosts 
 }
 
 pub fn to_billionths(units: Int) -> i128 { i128(units) * billion }
-
-// Other claims say "for every charge" by way of `of`, so it mustn't leave one out or mix them up.
-pub proof fn of_reads_each_charge(whole: Costs, precise: PreciseCosts) {
-  claim whole.of(:usage) == whole.usage and precise.of(:usage) == precise.usage
-  claim whole.of(:standing) == whole.standing and precise.of(:standing) == precise.standing
-  claim whole.of(:peak) == whole.peak and precise.of(:peak) == precise.peak
-}

@@ -3,7 +3,7 @@
 part lemmas/cutting
 
 import ./amounts { billion, magnitude, most_cost, to_billionths }
-import ./bill { Numbered, Reading, mixes_signs }
+import ./bill { Numbered, Reading, Span, mixes_signs }
 import ./draws { Usage, follows_draws }
 import ./holding { Split, Stretch, apportion, total_busy_time, usage_of }
 import ./machine { Machine, is_valid_machine }
@@ -11,7 +11,7 @@ import ./nesting { can_share, outermost_weight }
 import ./pot { proportion, same_sign_sum }
 import ./sharing { load, load_is_outermost, nest }
 import ./timeline {
-  Change, Running, Sweep, is_reduced, is_running_at, most_weight, swing, weight_after,
+  Change, Running, Sweep, follows, is_reduced, is_running_at, most_weight, swing, weight_after,
 }
 import ./tree { Node, is_sorted_by_path }
 
@@ -98,11 +98,6 @@ pub spec fn can_always_share(changes: [Change], nodes: [Node]) -> Bool {
     and every activity: Size {
       every moment: Moment { weight_after(changes, activity, moment) >= 0 }
     }
-}
-
-pub proof fn running_can_share(piece: Piece, changes: [Change], nodes: [Node]) {
-  require piece.is_steady(changes), can_always_share(changes, nodes)
-  claim can_share(piece.running, nodes)
 }
 
 pub spec fn are_in_order(pieces: [Piece]) -> Bool {

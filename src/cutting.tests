@@ -1,5 +1,4 @@
 import ./amounts { Precise }
-import ./bill { Span }
 import ./helpers { nodes_for, pieces_for, reading, span }
 
 fn pieces(readings: [Reading], spans: [Span]) -> List<Text> {

@@ -3,7 +3,7 @@
 part lemmas/rounding
 
 import ./amounts { billion, magnitude, most_cost, unsigned_sum }
-import ./subtrees { children_sum, has_parent, subtree_sum, total_is_subtree_sum }
+import ./lemmas/subtrees { children_sum, has_parent, subtree_sum, total_is_subtree_sum }
 
 // The whole units are the billionths rounded up or down, and are exact if those are whole.
 pub spec fn is_rounded(whole: Int, billionths: Int) -> Bool {

@@ -1,17 +1,12 @@
 // The terms in which `attribute` states who may be charged for a slice.
 
-import ./bill { Reading, Span, are_valid_spans, weight_at }
-import ./cutting {
-  Piece, are_costed_by_draws, are_in_order, busy_time_in_pieces, can_always_share, covers,
-}
+import ./bill { Reading, Span, weight_at }
 import ./draws { Usage, follows_draws }
 import ./machine { Machine }
 import ./nesting { outermost_weight }
 import ./slices { TimeSlice, idle_of, running_of, shared }
-import ./slicing { bears_its_fill, is_made_from }
-import ./timeline { Change, follows, weight_after }
 import ./totals { Activity }
-import ./tree { Node, is_sorted_by_path, is_tree_for }
+import ./tree { Node }
 
 // The slices are in order and don't overlap, and no metered moment is left out.
 pub spec fn cover_once(slices: [TimeSlice], readings: [Reading]) -> Bool {
@@ -25,13 +20,6 @@ pub spec fn cover_once(slices: [TimeSlice], readings: [Reading]) -> Bool {
         }
       }
     }
-}
-
-pub proof fn slices_cover_once(slices: [TimeSlice], pieces: [Piece], readings: [Reading]) {
-  require slices.size == pieces.size, every at, slice in slices { is_made_from(slice, pieces[at]) }
-  require are_in_order(pieces)
-  require every reading in readings { covers(pieces, reading.start, reading.end) }
-  claim cover_once(slices, readings)
 }
 
 // Whoever has a share had a span at every moment of the slice, and is given its spans' weight.
@@ -60,76 +48,6 @@ pub spec fn has_all_those_running(slice: TimeSlice, activities: [Activity], span
         share.activity < activities.size and activities[share.activity].path == span.owner
       }
     }
-  }
-}
-
-// Spans with no negative weights leave a positive one to each activity that's running.
-pub proof fn weights_are_positive(changes: [Change], nodes: [Node], spans: [Span]) {
-  require follows(changes, spans, nodes), is_sorted_by_path(nodes)
-  require every span in spans { span.weight >= 0 }
-  claim can_always_share(changes, nodes)
-}
-
-// A slice has the right shares if its piece was cut by the spans' changes.
-proof fn shares_follow_spans(
-  slice: TimeSlice,
-  piece: Piece,
-  changes: [Change],
-  nodes: [Node],
-  activities: [Activity],
-  spans: [Span],
-) {
-  require is_made_from(slice, piece), piece.is_steady(changes), follows(changes, spans, nodes)
-  require every span in spans {
-    span.weight >= 0 and nodes.any(node => node.path == span.owner)
-  }
-
-  require activities.size == nodes.size,
-    every at, activity in activities { activity.path == nodes[at].path }
-  claim has_only_those_running(slice, activities, spans)
-  claim has_all_those_running(slice, activities, spans)
-
-  // No change falls inside the slice, so the weights at its start hold all the way through.
-  prove every activity: Size {
-    every moment: Moment {
-      if slice.start <= moment < slice.end {
-        weight_after(changes, activity, moment) == weight_after(changes, activity, slice.start)
-      }
-    }
-  }
-
-  prove every span in spans {
-    if span.weight > 0 and max(span.start, slice.start) < min(span.end, slice.end) {
-      any share in slice.shares {
-        share.activity < activities.size and activities[share.activity].path == span.owner
-      }
-    }
-  }
-}
-
-pub proof fn all_follow_spans(
-  slices: [TimeSlice],
-  pieces: [Piece],
-  changes: [Change],
-  nodes: [Node],
-  activities: [Activity],
-  spans: [Span],
-) {
-  require slices.size == pieces.size, every at, slice in slices { is_made_from(slice, pieces[at]) }
-  require every piece in pieces { piece.is_steady(changes) }
-  require are_valid_spans(spans), is_tree_for(nodes, spans), follows(changes, spans, nodes)
-  require activities.size == nodes.size,
-    every at, activity in activities { activity.path == nodes[at].path }
-  claim every slice in slices {
-    has_only_those_running(slice, activities, spans)
-      and has_all_those_running(slice, activities, spans)
-  }
-
-  prove every at, slice in slices {
-    has_only_those_running(slice, activities, spans)
-      and has_all_those_running(slice, activities, spans)
-  } by {
-    shares_follow_spans(slice, pieces[at], changes, nodes, activities, spans)
   }
 }
 
@@ -181,25 +99,4 @@ pub spec fn has_standing_by_fill(slice: TimeSlice, nodes: [Node], machine: Machi
   machine.capacity > 0
     and shared(slice.shares, :standing)
       == slice.costs.standing.billionths * held_in(slice, nodes, machine) / machine.capacity
-}
-
-pub proof fn slices_follow_machine(
-  slices: [TimeSlice],
-  pieces: [Piece],
-  readings: [Reading],
-  nodes: [Node],
-  machine: Machine,
-) {
-  require slices.size == pieces.size, every piece in pieces { piece.fills(machine, nodes) }
-  require every at, slice in slices {
-    is_made_from(slice, pieces[at]) and bears_its_fill(slice, pieces[at], machine)
-  }
-
-  require every reading in readings { are_costed_by_draws(pieces, reading, machine) }
-  claim every reading in readings { has_usage_by_draws(slices, reading, nodes, machine) }
-  claim every slice in slices { has_standing_by_fill(slice, nodes, machine) }
-
-  prove every reading in readings {
-    busy_time(slices, reading, nodes, machine) == busy_time_in_pieces(pieces, reading)
-  }
 }

@@ -6,12 +6,14 @@
 part lemmas/sharing
 
 import ./amounts { magnitude }
+import ./lemmas/subtrees {
+  children_sum, is_under, one_more_child, subtree_sum, total_is_subtree_sum,
+}
 import ./nesting {
   can_share, has_its_due, held_weight, is_divided, is_held_by, is_outermost, outermost_weight,
   runs_within, with_nested,
 }
 import ./pot { Pot, is_due, same_sign_sum }
-import ./subtrees { children_sum, is_under, one_more_child, subtree_sum, total_is_subtree_sum }
 import ./timeline { Running, most_weight }
 import ./tree { Node }
 

@@ -5,14 +5,18 @@ part lemmas/slicing
 import ./amounts {
   Charge, PreciseCosts, billion, from_billionths, magnitude, most_cost, to_billionths,
 }
-import ./bill { Bill, Reading, Span }
+import ./bill { Bill, Reading, Span, are_valid_spans }
 import ./counting { counted_load }
-import ./cutting { Piece }
+import ./cutting { Piece, are_costed_by_draws, are_in_order, busy_time_in_pieces, covers }
 import ./lasting { Step, level }
 import ./machine { Machine }
 import ./nesting { can_share, is_divided, is_outermost, outermost_weight }
 import ./peak { are_loads, find_peak, marks_busiest }
 import ./pot { is_due, proportion, spread }
+import ./rules {
+  busy_time, cover_once, has_all_those_running, has_only_those_running, has_standing_by_fill,
+  has_usage_by_draws,
+}
 import ./sharing { divide, follows_paths, load_is_outermost, nest }
 import ./slices {
   Share, TimeSlice, are_alike_in, are_busiest_marked, are_marked_by_count, are_shared_among,
@@ -21,8 +25,9 @@ import ./slices {
   peak_micros_of, prefers_those_running, running_of, shared, sliced, unsigned_shares,
   unsigned_sliced,
 }
-import ./timeline { Running }
-import ./tree { Node }
+import ./timeline { Change, Running, follows, weight_after }
+import ./totals { Activity }
+import ./tree { Node, is_tree_for }
 
 pub spec fn is_for(shares: [Share], running: [Running]) -> Bool {
   identical(running_of(shares), running)

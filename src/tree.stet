@@ -1,6 +1,8 @@
 // Numbers the activities. Sorting their paths puts each one just before all that's nested in it,
 // and doesn't depend on the order of the spans.
 
+part lemmas/tree
+
 import ./bill { Span }
 
 pub data Node { path: List<Text>, parent: Size? }
@@ -33,19 +35,6 @@ pub spec fn is_within(nodes: [Node], inner: Int, outer: Int) -> Bool {
   0 <= inner < nodes.size
     and 0 <= outer < nodes.size
     and nodes[outer].path.is_prefix_of(nodes[inner].path)
-}
-
-// Sorting puts all that's nested in an activity just after it.
-pub proof fn nested_come_next(nodes: [Node], inner: Int, outer: Int) {
-  require is_sorted_by_path(nodes), is_within(nodes, inner, outer)
-  claim outer <= inner and every between in outer..inner { is_within(nodes, between, outer) }
-}
-
-// An activity is inside just those that its parent is inside, and itself.
-pub proof fn within_by_parent(nodes: [Node], inner: Int, outer: Int) {
-  require is_well_formed(nodes), 0 <= inner < nodes.size, 0 <= outer < nodes.size
-  claim is_within(nodes, inner, outer)
-    == (inner == outer or (nodes[inner].parent is some(parent) and is_within(nodes, parent, outer)))
 }
 
 pub spec fn has_owners(nodes: [Node], spans: [Span]) -> Bool {

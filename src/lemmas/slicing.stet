@@ -101,3 +101,94 @@ proof fn shares_agree(
   claim parts_of(shares_of(a, running, nodes), charge)
     == parts_of(shares_of(b, running, nodes), charge)
 }
+
+pub proof fn slices_cover_once(slices: [TimeSlice], pieces: [Piece], readings: [Reading]) {
+  require slices.size == pieces.size, every at, slice in slices { is_made_from(slice, pieces[at]) }
+  require are_in_order(pieces)
+  require every reading in readings { covers(pieces, reading.start, reading.end) }
+  claim cover_once(slices, readings)
+}
+
+// A slice has the right shares if its piece was cut by the spans' changes.
+proof fn shares_follow_spans(
+  slice: TimeSlice,
+  piece: Piece,
+  changes: [Change],
+  nodes: [Node],
+  activities: [Activity],
+  spans: [Span],
+) {
+  require is_made_from(slice, piece), piece.is_steady(changes), follows(changes, spans, nodes)
+  require every span in spans {
+    span.weight >= 0 and nodes.any(node => node.path == span.owner)
+  }
+
+  require activities.size == nodes.size,
+    every at, activity in activities { activity.path == nodes[at].path }
+  claim has_only_those_running(slice, activities, spans)
+  claim has_all_those_running(slice, activities, spans)
+
+  // No change falls inside the slice, so the weights at its start hold all the way through.
+  prove every activity: Size {
+    every moment: Moment {
+      if slice.start <= moment < slice.end {
+        weight_after(changes, activity, moment) == weight_after(changes, activity, slice.start)
+      }
+    }
+  }
+
+  prove every span in spans {
+    if span.weight > 0 and max(span.start, slice.start) < min(span.end, slice.end) {
+      any share in slice.shares {
+        share.activity < activities.size and activities[share.activity].path == span.owner
+      }
+    }
+  }
+}
+
+pub proof fn all_follow_spans(
+  slices: [TimeSlice],
+  pieces: [Piece],
+  changes: [Change],
+  nodes: [Node],
+  activities: [Activity],
+  spans: [Span],
+) {
+  require slices.size == pieces.size, every at, slice in slices { is_made_from(slice, pieces[at]) }
+  require every piece in pieces { piece.is_steady(changes) }
+  require are_valid_spans(spans), is_tree_for(nodes, spans), follows(changes, spans, nodes)
+  require activities.size == nodes.size,
+    every at, activity in activities { activity.path == nodes[at].path }
+  claim every slice in slices {
+    has_only_those_running(slice, activities, spans)
+      and has_all_those_running(slice, activities, spans)
+  }
+
+  prove every at, slice in slices {
+    has_only_those_running(slice, activities, spans)
+      and has_all_those_running(slice, activities, spans)
+  } by {
+    shares_follow_spans(slice, pieces[at], changes, nodes, activities, spans)
+  }
+}
+
+pub proof fn slices_follow_machine(
+  slices: [TimeSlice],
+  pieces: [Piece],
+  readings: [Reading],
+  nodes: [Node],
+  machine: Machine,
+) {
+  require slices.size == pieces.size, every piece in pieces { piece.fills(machine, nodes) }
+  require every at, slice in slices {
+    is_made_from(slice, pieces[at]) and bears_its_fill(slice, pieces[at], machine)
+  }
+
+  require every reading in readings { are_costed_by_draws(pieces, reading, machine) }
+  claim every reading in readings { has_usage_by_draws(slices, reading, nodes, machine) }
+  claim every slice in slices { has_standing_by_fill(slice, nodes, machine) }
+
+  prove every reading in readings {
+    busy_time(slices, reading, nodes, machine) == busy_time_in_pieces(pieces, reading)
+  }
+}
