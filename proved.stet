@@ -8,19 +8,19 @@ import ./src/bill { in_time_order, is_faster, weight_at }
 import ./src/counting { counted_steps }
 import ./src/cutting
 import ./src/cutting { weights_are_positive }
-import ./src/draws { Usage, follows_draws, is_near, length_of, uses_of }
 import ./src/machine { is_valid_machine }
-import ./src/nesting { outermost_weight }
 import ./src/peak { loads_of }
 import ./src/rounding { is_rounded }
-import ./src/rules { busy_time, has_only_those_running, usage_in }
-import ./src/sharing { is_at_most, scales_down }
-import ./src/slices {
-  are_alike_in, borne, has_no_offsets, has_peak_in_place, has_peak_shared_out, keep_to_weights,
-  left_idle, prefers_those_running, running_of, share_of, unsigned_shares,
-}
+import ./src/sharing { scales_down }
+import ./src/slices { has_peak_in_place, prefers_those_running, running_of, unsigned_shares }
 import ./src/slicing { slices_agree }
 import ./src/statements { lines_add_up }
+import ./src/terms/draws { Usage, busy_time, follows_draws, is_near, length_of, usage_in, uses_of }
+import ./src/terms/figures { are_alike_in, borne, left_idle, share_of }
+import ./src/terms/nesting { outermost_weight }
+import ./src/terms/shares {
+  has_no_offsets, has_only_those_running, has_peak_shared_out, is_at_most, keep_to_weights,
+}
 import ./src/timeline { changes_of, reduced_changes_are_unique }
 import ./src/totals { Totals, nodes_of, totals_agree }
 import ./src/tree { Node, owners_of, tree_of }

@@ -17,21 +17,25 @@ must terminate
 import ./src/amounts
 import ./src/bill as input
 import ./src/counting
-import ./src/cutting {
-  cut, is_part_of, running_can_share, unexplained_in, weights_are_positive, within_idle,
-}
+import ./src/cutting { cut, running_can_share, unexplained_in, weights_are_positive, within_idle }
 import ./src/lasting { Step }
 import ./src/machine as machines
-import ./src/nesting { can_share }
 import ./src/peak { loads_of }
 import ./src/rounding { is_rounded }
-import ./src/rules
 import ./src/slices as time_slices
 import ./src/slicing {
   all_follow_spans, marks_are_kept, shares_can_be_added, slices_cover_once, slices_follow_machine,
   slices_of,
 }
 import ./src/statements
+import ./src/terms/coverage { are_spread_evenly, cover_once, is_part_of }
+import ./src/terms/draws { has_standing_by_fill, has_usage_by_draws }
+import ./src/terms/figures { borne, borne_within, left_idle, sliced, unsigned_sliced }
+import ./src/terms/nesting { can_share }
+import ./src/terms/shares {
+  follows_weights, has_all_those_running, has_no_offsets, has_only_those_running,
+  has_peak_shared_out, is_shared_out, keep_to_weights,
+}
 import ./src/timeline { changes_of }
 import ./src/totals as summing { nodes_of }
 import ./src/tree {
@@ -164,7 +168,7 @@ pub fn attribute_with(
   // So do the slices, to the billionth.
   claim if succeeds {
     every charge: Charge {
-      time_slices.sliced(result.slices, charge) == result.metered.of(charge) * amounts.billion
+      sliced(result.slices, charge) == result.metered.of(charge) * amounts.billion
     }
   }
 
@@ -190,9 +194,9 @@ pub fn attribute_with(
   // The idle share and each activity's own cost are less than a unit from the slices behind them.
   claim if succeeds {
     every charge: Charge {
-      is_rounded(result.idle.of(charge), time_slices.left_idle(result.slices, charge))
+      is_rounded(result.idle.of(charge), left_idle(result.slices, charge))
         and every at, activity in result.activities {
-          is_rounded(activity.own.of(charge), time_slices.borne(result.slices, at, charge))
+          is_rounded(activity.own.of(charge), borne(result.slices, at, charge))
         }
     }
   }
@@ -203,7 +207,7 @@ pub fn attribute_with(
       every at, activity in result.activities {
         is_rounded(
           activity.total.of(charge),
-          time_slices.borne_within(result.slices, nodes_of(result.activities), at, charge),
+          borne_within(result.slices, nodes_of(result.activities), at, charge),
         )
       }
     }
@@ -217,7 +221,7 @@ pub fn attribute_with(
   // Without a machine, each slice is shared out in full, and nothing is unexplained.
   claim if succeeds and machine is none {
     result.unexplained == 0
-      and every slice in result.slices { time_slices.is_shared_out(slice.costs, slice.shares) }
+      and every slice in result.slices { is_shared_out(slice.costs, slice.shares) }
   }
 
   // What's unexplained is no larger than the idle usage that it's part of, unless credits can
@@ -229,35 +233,29 @@ pub fn attribute_with(
   // With a machine or without, those running bear no more than the slice, and all of its peak
   // charge.
   claim if succeeds {
-    every slice in result.slices {
-      time_slices.has_no_offsets(slice) and time_slices.has_peak_shared_out(slice)
-    }
+    every slice in result.slices { has_no_offsets(slice) and has_peak_shared_out(slice) }
   }
 
   // The shares go to exactly those who were running.
   claim if succeeds {
     every slice in result.slices {
-      rules.has_only_those_running(slice, result.activities, spans)
-        and rules.has_all_those_running(slice, result.activities, spans)
+      has_only_those_running(slice, result.activities, spans)
+        and has_all_those_running(slice, result.activities, spans)
     }
   }
 
   // The shares follow the weights, and a nested activity takes its weight out of its parent's.
   claim if succeeds {
-    every slice in result.slices {
-      time_slices.follows_weights(slice.shares, nodes_of(result.activities))
-    }
+    every slice in result.slices { follows_weights(slice.shares, nodes_of(result.activities)) }
   }
 
   // So nobody's usage is more than their weight's part, apart from rounding.
   claim if succeeds {
-    every slice in result.slices {
-      time_slices.keep_to_weights(slice.shares, nodes_of(result.activities))
-    }
+    every slice in result.slices { keep_to_weights(slice.shares, nodes_of(result.activities)) }
   }
 
   // Each metered moment is in exactly one slice, and the slices are in order.
-  claim if succeeds { rules.cover_once(result.slices, bill.readings) }
+  claim if succeeds { cover_once(result.slices, bill.readings) }
 
   // Each is inside its reading.
   claim if succeeds {
@@ -278,20 +276,20 @@ pub fn attribute_with(
   // With one, its usage and the idle part of that follow from the draws and from how full it is.
   claim if succeeds and machine is some(given) {
     every reading in bill.readings {
-      rules.has_usage_by_draws(result.slices, reading, nodes_of(result.activities), given)
+      has_usage_by_draws(result.slices, reading, nodes_of(result.activities), given)
     }
   }
 
   // Those running bear the fill's fraction of its standing charge.
   claim if succeeds and machine is some(given) {
     every slice in result.slices {
-      rules.has_standing_by_fill(slice, nodes_of(result.activities), given)
+      has_standing_by_fill(slice, nodes_of(result.activities), given)
     }
   }
 
   // The standing charge is spread evenly over the metered time, and the peak charge over the
   // peak's.
-  claim if succeeds { time_slices.are_spread_evenly(result.slices, bill) }
+  claim if succeeds { are_spread_evenly(result.slices, bill) }
 
   // The peak charge only falls where the meter ran fastest.
   claim if succeeds { time_slices.has_peak_in_place(result.slices, bill.readings) }
@@ -349,9 +347,9 @@ pub fn attribute_with(
   )
 
   // The limit on the bill is what keeps every later sum in range.
-  prove time_slices.unsigned_sliced(slices, :usage)
-      + time_slices.unsigned_sliced(slices, :standing)
-      + time_slices.unsigned_sliced(slices, :peak)
+  prove unsigned_sliced(slices, :usage)
+      + unsigned_sliced(slices, :standing)
+      + unsigned_sliced(slices, :peak)
     <= amounts.most_cost
   proof shares_can_be_added(slices)
   proof slices_cover_once(slices, pieces, bill.readings)

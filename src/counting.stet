@@ -6,8 +6,8 @@ import ./bill { Span, weight_at }
 import ./lasting {
   Step, are_in_sequence, counted, counts_alike, is_history, is_last, lasting_part, level, travel,
 }
-import ./nesting { outermost_sum }
 import ./outermost { total_of, weights_after }
+import ./terms/nesting { outermost_sum }
 import ./timeline { Change, follows, is_reduced, most_weight, reduced, swing, weight_after }
 import ./tree { Node, is_well_formed }
 

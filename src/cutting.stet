@@ -4,12 +4,13 @@ part lemmas/cutting
 
 import ./amounts { billion, magnitude, most_cost, to_billionths }
 import ./bill { Numbered, Reading, Span, mixes_signs }
-import ./draws { Usage, follows_draws }
 import ./holding { Split, Stretch, apportion, total_busy_time, usage_of }
 import ./machine { Machine, is_valid_machine }
-import ./nesting { can_share, outermost_weight }
 import ./pot { proportion, same_sign_sum }
 import ./sharing { load, load_is_outermost, nest }
+import ./terms/coverage { is_part_of }
+import ./terms/draws { Usage, follows_draws }
+import ./terms/nesting { can_share, outermost_weight }
 import ./timeline {
   Change, Running, Sweep, follows, is_reduced, is_running_at, most_weight, swing, weight_after,
 }
@@ -30,13 +31,6 @@ pub data Piece {
 }
 
 pub fn Piece.micros(self) -> Int { @end.micros() - @start.micros() }
-
-// This time is inside the reading, and `usage` is its part of the cost, to within a billionth.
-pub spec fn is_part_of(reading: Reading, start: Moment, end: Moment, usage: Int) -> Bool {
-  whole = reading.end.micros() - reading.start.micros()
-  error = usage * whole - reading.cost * billion * (end.micros() - start.micros())
-  reading.start <= start < end <= reading.end and -whole < error < whole
-}
 
 // The same activities are running, with the same weights, from the piece's start to its end.
 pub spec fn Piece.is_steady(self, changes: [Change]) -> Bool {

@@ -7,9 +7,9 @@ part lemmas/holding
 
 import ./amounts { billion, magnitude, to_billionths }
 import ./bill { Reading }
-import ./draws { Usage, Uses, follows_draws, is_near, length_of, uses_of }
 import ./machine { Machine, is_valid_machine }
 import ./pot { accrue, is_accrued, proportion }
+import ./terms/draws { Usage, Uses, follows_draws, is_near, length_of, uses_of }
 
 const micros_in_hour = 3_600_000_000
 

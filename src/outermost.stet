@@ -5,7 +5,7 @@ part lemmas/outermost
 
 import ./amounts { magnitude, unsigned_sum }
 import ./lasting { Step, are_in_sequence, level }
-import ./nesting { is_nested, outermost_sum }
+import ./terms/nesting { is_nested, outermost_sum }
 import ./timeline { Change, is_reduced, most_weight, swing, weight_after }
 import ./tree { Node, is_well_formed, parent_of }
 

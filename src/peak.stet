@@ -3,8 +3,8 @@
 import ./bill { Reading, is_faster }
 import ./cutting { Piece, are_in_order }
 import ./lasting { Step, is_history, level, level_so_far }
-import ./nesting { can_share, outermost_weight }
 import ./sharing { load, load_is_outermost, nest }
+import ./terms/nesting { can_share, outermost_weight }
 import ./timeline { Running, most_weight }
 import ./tree { Node }
 

@@ -9,11 +9,12 @@ import ./amounts { magnitude }
 import ./lemmas/subtrees {
   children_sum, is_under, one_more_child, subtree_sum, total_is_subtree_sum,
 }
-import ./nesting {
+import ./pot { Pot, is_due, same_sign_sum }
+import ./terms/nesting {
   can_share, has_its_due, held_weight, is_divided, is_held_by, is_outermost, outermost_weight,
   runs_within, with_nested,
 }
-import ./pot { Pot, is_due, same_sign_sum }
+import ./terms/shares { is_at_most }
 import ./timeline { Running, most_weight }
 import ./tree { Node }
 
@@ -94,11 +95,6 @@ pub fn load(members: [Member]) -> i128 {
 
   prove outer_weight(members) <= most_weight
   members.sum(member => if member.holder is none { member.weight } else { 0 })
-}
-
-// The part is at most `slack` more than `weight / whole` of the amount, ignoring signs.
-pub spec fn is_at_most(part: Int, amount: Int, weight: Int, whole: Int, slack: Int) -> Bool {
-  (magnitude(part) - slack) * whole <= magnitude(amount) * weight
 }
 
 // Returns what each member keeps of the amount. If those that it holds outweigh it, they divide

@@ -10,20 +10,20 @@ import ./counting { counted_load }
 import ./cutting { Piece, are_costed_by_draws, are_in_order, busy_time_in_pieces, covers }
 import ./lasting { Step, level }
 import ./machine { Machine }
-import ./nesting { can_share, is_divided, is_outermost, outermost_weight }
 import ./peak { are_loads, find_peak, marks_busiest }
 import ./pot { is_due, proportion, spread }
-import ./rules {
-  busy_time, cover_once, has_all_those_running, has_only_those_running, has_standing_by_fill,
-  has_usage_by_draws,
-}
 import ./sharing { divide, follows_paths, load_is_outermost, nest }
 import ./slices {
-  Share, TimeSlice, are_alike_in, are_busiest_marked, are_marked_by_count, are_shared_among,
-  are_spread_evenly, can_add_shares, follows_weights, has_no_offsets, has_peak_in_place,
-  has_peak_shared_out, is_shared_out, keep_to_weights, marks_of, micros_of, parts_of,
-  peak_micros_of, prefers_those_running, running_of, shared, sliced, unsigned_shares,
-  unsigned_sliced,
+  Share, TimeSlice, are_busiest_marked, are_marked_by_count, can_add_shares, has_peak_in_place,
+  marks_of, parts_of, prefers_those_running, running_of, shared, unsigned_shares,
+}
+import ./terms/coverage { are_spread_evenly, cover_once, micros_of, peak_micros_of }
+import ./terms/draws { busy_time, has_standing_by_fill, has_usage_by_draws }
+import ./terms/figures { are_alike_in, sliced, unsigned_sliced }
+import ./terms/nesting { can_share, is_divided, is_outermost, outermost_weight }
+import ./terms/shares {
+  are_shared_among, follows_weights, has_all_those_running, has_no_offsets, has_only_those_running,
+  has_peak_shared_out, is_shared_out, keep_to_weights,
 }
 import ./timeline { Change, Running, follows, weight_after }
 import ./totals { Activity }

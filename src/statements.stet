@@ -3,11 +3,11 @@
 part lemmas/statements
 
 import ./amounts { Charge, PreciseCosts, magnitude, most_cost }
-import ./nesting { can_share }
 import ./slices {
-  Share, TimeSlice, borne, borne_within, can_add_shares, idle_of, idle_part, left_idle, running_of,
-  share_of, share_within, unsigned_shares,
+  Share, TimeSlice, can_add_shares, idle_of, idle_part, running_of, unsigned_shares,
 }
+import ./terms/figures { borne, borne_within, left_idle, share_of, share_within }
+import ./terms/nesting { can_share }
 import ./tree { Node, is_well_formed, is_within, parent_of }
 
 // What one slice adds to an activity's figures, or to the idle share.

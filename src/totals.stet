@@ -5,10 +5,11 @@ part lemmas/totals
 import ./amounts { Charge, Costs, billion, can_sum, magnitude, most_cost, unsigned_sum }
 import ./lemmas/subtrees { is_under, subtree_sum }
 import ./rounding { Tally, adds_up, is_bounded, is_rounded, is_tree, round_tree }
-import ./slices {
-  Share, TimeSlice, are_alike_in, are_shared_among, borne, borne_within, left_idle, share_of,
-  share_within, shared, sliced, unsigned_shares, unsigned_sliced,
+import ./slices { Share, TimeSlice, shared, unsigned_shares }
+import ./terms/figures {
+  are_alike_in, borne, borne_within, left_idle, share_of, share_within, sliced, unsigned_sliced,
 }
+import ./terms/shares { are_shared_among }
 import ./tree { Node, has_right_parents, is_well_formed, is_within, within_by_parent }
 
 pub data Activity {

@@ -1,9 +1,9 @@
-// Says who is inside whom among the activities that are running, by their paths alone. It's only
-// for claims, and shares no code with what works that out.
+// Says who is inside whom among the activities that are running, by their paths alone. It shares
+// no code with what works that out.
 
-import ./pot { is_due }
-import ./timeline { Running, is_ascending, is_in_range }
-import ./tree { Node, is_sorted_by_path, is_within }
+import ../pot { is_due }
+import ../timeline { Running, is_ascending, is_in_range }
+import ../tree { Node, is_sorted_by_path, is_within }
 
 // Each is in the tree, has some weight, and is listed once, in the tree's order.
 pub spec fn can_share(running: [Running], nodes: [Node]) -> Bool {

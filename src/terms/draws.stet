@@ -1,9 +1,12 @@
-// Says how a machine's draws divide a reading's cost, step by step and in exact fractions. It's
-// only for claims, and shares no code with what works that out.
+// Says how a machine's draws and fill divide a reading's cost, step by step and in exact fractions.
+// It shares no code with what works that out.
 
-import ./amounts { billion }
-import ./bill { Reading }
-import ./machine { Machine }
+import ../amounts { billion }
+import ../bill { Reading }
+import ../machine { Machine }
+import ../slices { TimeSlice, idle_of, running_of, shared }
+import ../tree { Node }
+import ./nesting { outermost_weight }
 
 // The amount is less than `slack` from `over / under`.
 pub spec fn is_near(amount: Int, over: Int, under: Int, slack: Int) -> Bool {
@@ -51,4 +54,54 @@ pub spec fn follows_draws(usage: Usage, reading: Reading, busy: Int, machine: Ma
     } else {
       is_near(usage.idle, idle, uses.whole() * room, 4)
     })
+}
+
+// The slice's fill, times the capacity.
+pub spec fn held_in(slice: TimeSlice, nodes: [Node], machine: Machine) -> Int {
+  min(outermost_weight(running_of(slice.shares), nodes), machine.capacity)
+}
+
+pub spec fn usage_in(slice: TimeSlice, nodes: [Node], machine: Machine) -> Usage {
+  Usage {
+    micros: slice.end.micros() - slice.start.micros(),
+    held: held_in(slice, nodes, machine),
+    borne: shared(slice.shares, :usage),
+    idle: idle_of(slice, :usage),
+  }
+}
+
+// The reading's busy time, times the capacity.
+pub spec fn busy_time(
+  slices: [TimeSlice],
+  reading: Reading,
+  nodes: [Node],
+  machine: Machine,
+) -> Int {
+  slices.sum(slice => if reading.start <= slice.start < reading.end {
+    (slice.end.micros() - slice.start.micros()) * held_in(slice, nodes, machine)
+  } else {
+    0
+  })
+}
+
+// Each of the reading's slices has the usage that the machine's draws give it.
+pub spec fn has_usage_by_draws(
+  slices: [TimeSlice],
+  reading: Reading,
+  nodes: [Node],
+  machine: Machine,
+) -> Bool {
+  busy = busy_time(slices, reading, nodes, machine)
+  every slice in slices {
+    if reading.start <= slice.start < reading.end {
+      follows_draws(usage_in(slice, nodes, machine), reading, busy, machine)
+    }
+  }
+}
+
+// Those running bear the fill's fraction of the standing charge, rounded toward zero.
+pub spec fn has_standing_by_fill(slice: TimeSlice, nodes: [Node], machine: Machine) -> Bool {
+  machine.capacity > 0
+    and shared(slice.shares, :standing)
+      == slice.costs.standing.billionths * held_in(slice, nodes, machine) / machine.capacity
 }
