@@ -12,9 +12,10 @@ import ./src/machine { is_valid_machine }
 import ./src/peak { loads_of }
 import ./src/rounding { is_rounded }
 import ./src/sharing { scales_down }
-import ./src/slices { has_peak_in_place, prefers_those_running, running_of, unsigned_shares }
+import ./src/slices { running_of, unsigned_shares }
 import ./src/slicing { slices_agree }
 import ./src/statements { lines_add_up }
+import ./src/terms/busiest { has_peak_in_place, prefers_those_running }
 import ./src/terms/draws { Usage, busy_time, follows_draws, is_near, length_of, usage_in, uses_of }
 import ./src/terms/figures { are_alike_in, borne, left_idle, share_of }
 import ./src/terms/nesting { outermost_weight }

@@ -28,6 +28,9 @@ import ./src/slicing {
   slices_of,
 }
 import ./src/statements
+import ./src/terms/busiest {
+  are_busiest_marked, are_marked_by_count, has_peak_in_place, prefers_those_running,
+}
 import ./src/terms/coverage { are_spread_evenly, cover_once, is_part_of }
 import ./src/terms/draws { has_standing_by_fill, has_usage_by_draws }
 import ./src/terms/figures { borne, borne_within, left_idle, sliced, unsigned_sliced }
@@ -292,16 +295,16 @@ pub fn attribute_with(
   claim if succeeds { are_spread_evenly(result.slices, bill) }
 
   // The peak charge only falls where the meter ran fastest.
-  claim if succeeds { time_slices.has_peak_in_place(result.slices, bill.readings) }
+  claim if succeeds { has_peak_in_place(result.slices, bill.readings) }
 
   // Where it ran that fast, the peak is wherever the most weight was running.
   claim if succeeds and shortest_span == 0s {
-    time_slices.are_busiest_marked(result.slices, bill.readings, nodes_of(result.activities))
+    are_busiest_marked(result.slices, bill.readings, nodes_of(result.activities))
   }
 
   // With a shortest span, it's wherever the most weight counts.
   claim if succeeds and shortest_span > 0s {
-    time_slices.are_marked_by_count(
+    are_marked_by_count(
       result.slices,
       bill.readings,
       nodes_of(result.activities),
@@ -311,9 +314,7 @@ pub fn attribute_with(
   }
 
   // Even so, anybody beats nobody.
-  claim if succeeds {
-    time_slices.prefers_those_running(result.slices, bill.readings)
-  }
+  claim if succeeds { prefers_those_running(result.slices, bill.readings) }
 
   readings = input.in_time_order(bill.readings)
   input.check_charges(bill)

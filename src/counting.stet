@@ -4,9 +4,10 @@ part lemmas/counting
 
 import ./bill { Span, weight_at }
 import ./lasting {
-  Step, are_in_sequence, counted, counts_alike, is_history, is_last, lasting_part, level, travel,
+  Step, are_in_sequence, counts_alike, is_history, is_last, lasting_part, level, travel,
 }
 import ./outermost { total_of, weights_after }
+import ./terms/busiest { counted, counted_load, own_counts }
 import ./terms/nesting { outermost_sum }
 import ./timeline { Change, follows, is_reduced, most_weight, reduced, swing, weight_after }
 import ./tree { Node, is_well_formed }
@@ -17,18 +18,6 @@ pub data NegativeShortestSpan {}
 
 pub NegativeShortestSpan is Shown {
   fn text(self) -> Text { "the shortest span is negative" }
-}
-
-// How much of each activity's own weight counts at this moment.
-pub spec fn own_counts(spans: [Span], nodes: [Node], shortest: Duration, moment: Moment) -> [Int] {
-  nodes.map(node => counted(moment, shortest, then => weight_at(spans, node.path, then)))
-}
-
-// How much of their total counts, leaving out what's nested in one that has some.
-pub spec fn counted_load(spans: [Span], nodes: [Node], shortest: Duration, moment: Moment) -> Int {
-  opaque
-
-  counted(moment, shortest, then => outermost_sum(own_counts(spans, nodes, shortest, then), nodes))
 }
 
 // No weight is ever negative, and each is back at 0 by the end of time.

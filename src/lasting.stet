@@ -3,6 +3,7 @@
 part lemmas/lasting
 
 import ./amounts { magnitude }
+import ./terms/busiest { counted, is_held }
 
 // At this moment a weight goes up by `rise`, or down if that's negative. It's 0 to begin with.
 pub data Step { at: Moment, rise: i128 }
@@ -29,30 +30,6 @@ pub spec fn is_history(steps: [Step]) -> Bool {
   are_in_sequence(steps) and every moment: Moment {
     level(steps, moment) >= 0 and (level(steps, moment) == 0 or not is_last(moment))
   }
-}
-
-// At least this much was held, without a break, through some stretch that includes the moment and
-// lasts at least the shortest span.
-pub spec fn is_held(
-  weight: Int,
-  moment: Moment,
-  shortest: Duration,
-  weight_at: fn(Moment) -> Int,
-) -> Bool {
-  any start: Moment {
-    any end: Moment {
-      start <= moment < end and end - start >= shortest and every then: Moment {
-        if start <= then < end { weight_at(then) >= weight }
-      }
-    }
-  }
-}
-
-// How much of the weight counts at this moment. Its nth unit does if n were held.
-pub spec fn counted(moment: Moment, shortest: Duration, weight_at: fn(Moment) -> Int) -> Int {
-  opaque
-
-  range_list(0, weight_at(moment)).count(below => is_held(below + 1, moment, shortest, weight_at))
 }
 
 // Returns the steps of the weight that counts.

@@ -1,9 +1,10 @@
 // Finds the busiest moment.
 
-import ./bill { Reading, is_faster }
+import ./bill { Reading }
 import ./cutting { Piece, are_in_order }
 import ./lasting { Step, is_history, level, level_so_far }
 import ./sharing { load, load_is_outermost, nest }
+import ./terms/busiest { are_loads, is_level_in, marks_busiest }
 import ./terms/nesting { can_share, outermost_weight }
 import ./timeline { Running, most_weight }
 import ./tree { Node }
@@ -20,37 +21,6 @@ fn Pressure.exceeds(self, other: Pressure) -> Bool {
 
   // Anybody beats nobody, even if none of their weight counts.
   @is_occupied and (not other.is_occupied or @load > other.load)
-}
-
-// The meter ran faster in `a` than in `b`, or as fast with more weight running.
-pub spec fn is_busier(a: Reading, load_in_a: Int, b: Reading, load_in_b: Int) -> Bool {
-  is_faster(a, b) or (not is_faster(b, a) and load_in_a > load_in_b)
-}
-
-// A time when nobody ran ranks below any other, even one in which no weight counts.
-pub spec fn rank(running: [Running], load: Int) -> Int {
-  if running.is_empty() { -1 } else { load }
-}
-
-pub spec fn marks_busiest(
-  marks: [Bool],
-  pieces: [Piece],
-  readings: [Reading],
-  loads: [i128],
-) -> Bool {
-  marks.size == pieces.size
-    and loads.size == pieces.size
-    and (every piece in pieces { piece.reading < readings.size })
-    and every at, piece in pieces {
-      marks[at] == every i, other in pieces {
-        not is_busier(
-          readings[other.reading],
-          rank(other.running, loads[i]),
-          readings[piece.reading],
-          rank(piece.running, loads[at]),
-        )
-      }
-    }
 }
 
 // Says of each piece whether it's the busiest. All that tie are. It takes the loads so that they're
@@ -70,24 +40,6 @@ pub fn find_peak(pieces: [Piece], readings: [Reading], take loads: List<i128>) -
     is_occupied = not piece.running.is_empty()
     Pressure { used: reading.used, micros: reading.micros(), is_occupied, load: loads[at] }
   }))
-}
-
-// The steps give this load all through the piece.
-pub spec fn is_level_in(load: Int, piece: Piece, steps: [Step]) -> Bool {
-  every moment: Moment {
-    if piece.start <= moment < piece.end { level(steps, moment) == load }
-  }
-}
-
-pub spec fn are_loads(loads: [i128], pieces: [Piece], nodes: [Node], counted: List<Step>?) -> Bool {
-  loads.size == pieces.size and every at, load in loads {
-    load >= 0
-      and if counted is some(steps) {
-        is_level_in(load, pieces[at], steps)
-      } else {
-        load == outermost_weight(pieces[at].running, nodes)
-      }
-  }
 }
 
 // Returns the weight that's running in each piece. If there's a shortest span, it's only what's

@@ -1,12 +1,7 @@
 // The slices of time that a report gives, and the shares and idle part of each.
 
 import ./amounts { Charge, PreciseCosts, checked_minus, magnitude, most_cost }
-import ./bill { Reading, Span, is_faster }
-import ./counting { counted_load }
-import ./peak { is_busier, rank }
-import ./terms/nesting { outermost_weight }
 import ./timeline { Running }
-import ./tree { Node }
 
 // What one activity bears of a slice, not counting those nested in it.
 pub data Share {
@@ -97,92 +92,3 @@ pub spec fn running_of(shares: [Share]) -> [Running] {
 pub spec fn parts_of(shares: [Share], charge: Charge) -> [Int] {
   shares.map(share => Int(share.costs.of(charge).billionths))
 }
-
-// Only shares of a slice that's marked as the peak have a peak charge, and the meter was running no
-// faster in any other slice. There is such a slice, unless there are none at all.
-pub spec fn has_peak_in_place(slices: [TimeSlice], readings: [Reading]) -> Bool {
-  (slices.is_empty() or slices.any(slice => slice.is_peak))
-    and (every slice in slices { slice.reading < readings.size })
-    and every slice in slices {
-      if slice.is_peak {
-        every other in slices {
-          not is_faster(readings[other.reading], readings[slice.reading])
-        }
-      } else {
-        slice.costs.peak.billionths == 0
-          and every share in slice.shares { share.costs.peak.billionths == 0 }
-      }
-    }
-}
-
-// A slice is marked as the peak just when no other is busier.
-pub spec fn are_busiest_marked(slices: [TimeSlice], readings: [Reading], nodes: [Node]) -> Bool {
-  (every slice in slices { slice.reading < readings.size }) and every slice in slices {
-    slice.is_peak == not slices.any(
-      other => is_busier(
-        readings[other.reading],
-        outermost_weight(running_of(other.shares), nodes),
-        readings[slice.reading],
-        outermost_weight(running_of(slice.shares), nodes),
-      )
-    )
-  }
-}
-
-// No metered moment is busier than this one of the slice, going by the weight that counts.
-pub spec fn is_busiest_moment(
-  moment: Moment,
-  slice: TimeSlice,
-  slices: [TimeSlice],
-  readings: [Reading],
-  nodes: [Node],
-  spans: [Span],
-  shortest: Duration,
-) -> Bool {
-  slice.reading < readings.size and every other in slices {
-    other.reading < readings.size and every then: Moment {
-      if other.start <= then < other.end {
-        not is_busier(
-          readings[other.reading],
-          rank(running_of(other.shares), counted_load(spans, nodes, shortest, then)),
-          readings[slice.reading],
-          rank(running_of(slice.shares), counted_load(spans, nodes, shortest, moment)),
-        )
-      }
-    }
-  }
-}
-
-// A slice is marked as the peak just when its moments are such, and either all are or none is.
-pub spec fn are_marked_by_count(
-  slices: [TimeSlice],
-  readings: [Reading],
-  nodes: [Node],
-  spans: [Span],
-  shortest: Duration,
-) -> Bool {
-  opaque
-
-  every slice in slices {
-    every moment: Moment {
-      if slice.start <= moment < slice.end {
-        slice.is_peak == is_busiest_moment(moment, slice, slices, readings, nodes, spans, shortest)
-      }
-    }
-  }
-}
-
-// If nobody ran in a peak slice, the meter was slower wherever anyone did.
-pub spec fn prefers_those_running(slices: [TimeSlice], readings: [Reading]) -> Bool {
-  opaque
-
-  (every slice in slices { slice.reading < readings.size }) and every slice in slices {
-    if slice.is_peak and slice.shares.is_empty() {
-      every other in slices {
-        other.shares.is_empty() or is_faster(readings[slice.reading], readings[other.reading])
-      }
-    }
-  }
-}
-
-pub spec fn marks_of(slices: [TimeSlice]) -> [Bool] { slices.map(slice => slice.is_peak) }

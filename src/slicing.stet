@@ -6,16 +6,16 @@ import ./amounts {
   Charge, PreciseCosts, billion, from_billionths, magnitude, most_cost, to_billionths,
 }
 import ./bill { Bill, Reading, Span, are_valid_spans }
-import ./counting { counted_load }
 import ./cutting { Piece, are_costed_by_draws, are_in_order, busy_time_in_pieces, covers }
 import ./lasting { Step, level }
 import ./machine { Machine }
-import ./peak { are_loads, find_peak, marks_busiest }
+import ./peak { find_peak }
 import ./pot { is_due, proportion, spread }
 import ./sharing { divide, follows_paths, load_is_outermost, nest }
-import ./slices {
-  Share, TimeSlice, are_busiest_marked, are_marked_by_count, can_add_shares, has_peak_in_place,
-  marks_of, parts_of, prefers_those_running, running_of, shared, unsigned_shares,
+import ./slices { Share, TimeSlice, can_add_shares, parts_of, running_of, shared, unsigned_shares }
+import ./terms/busiest {
+  are_busiest_marked, are_loads, are_marked_by_count, counted_load, has_peak_in_place,
+  marks_busiest, marks_of, prefers_those_running,
 }
 import ./terms/coverage { are_spread_evenly, cover_once, micros_of, peak_micros_of }
 import ./terms/draws { busy_time, has_standing_by_fill, has_usage_by_draws }

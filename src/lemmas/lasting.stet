@@ -76,18 +76,18 @@ proof fn spaced_steps_are_held(kept: [Step], moment: Moment, shortest: Duration)
 }
 
 // What counts is the most that was held.
-proof fn is_counted(weight: Int, moment: Moment, shortest: Duration, weight_at: fn(Moment) -> Int) {
-  require 0 <= weight <= weight_at(moment), not is_held(weight + 1, moment, shortest, weight_at)
-  require weight == 0 or is_held(weight, moment, shortest, weight_at)
-  claim counted(moment, shortest, weight_at) == weight
+proof fn is_counted(weight: Int, moment: Moment, shortest: Duration, weight_of: fn(Moment) -> Int) {
+  require 0 <= weight <= weight_of(moment), not is_held(weight + 1, moment, shortest, weight_of)
+  require weight == 0 or is_held(weight, moment, shortest, weight_of)
+  claim counted(moment, shortest, weight_of) == weight
 
-  prove every below in 0..weight_at(moment) {
-    is_held(below + 1, moment, shortest, weight_at) == (below < weight)
+  prove every below in 0..weight_of(moment) {
+    is_held(below + 1, moment, shortest, weight_of) == (below < weight)
   }
 
-  range_list_join(0, weight, weight_at(moment))
+  range_list_join(0, weight, weight_of(moment))
   prove range_list(0, weight).count(below => below < weight) == weight
-  prove range_list(weight, weight_at(moment)).count(below => below < weight) == 0
+  prove range_list(weight, weight_of(moment)).count(below => below < weight) == 0
 }
 
 // It doesn't matter how the weight is worked out.
