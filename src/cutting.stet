@@ -7,7 +7,7 @@ import ./bill { Numbered, Reading, Span, mixes_signs }
 import ./holding { Split, Stretch, apportion, total_busy_time, usage_of }
 import ./machine { Machine, is_valid_machine }
 import ./pot { proportion, same_sign_sum }
-import ./sharing { load, load_is_outermost, nest }
+import ./sharing { load_of }
 import ./terms/coverage { is_part_of }
 import ./terms/draws { Usage, follows_draws }
 import ./terms/nesting { can_share, outermost_weight }
@@ -222,7 +222,8 @@ fn by_fill(pieces: [Piece], reading: Reading, nodes: [Node], machine: Machine) -
   claim are_costed_by_draws(result, reading, machine)
 
   stretches = pieces.map(piece => {
-    Stretch { micros: piece.micros(), held: held_by(piece.running, nodes, machine) }
+    held = Int(min(load_of(piece.running, nodes), machine.capacity))
+    Stretch { micros: piece.micros(), held }
   })
 
   splits = apportion(reading, stretches, machine)
@@ -237,15 +238,6 @@ fn by_fill(pieces: [Piece], reading: Reading, nodes: [Node], machine: Machine) -
   proof same_sign_sum(filled.map(piece => Int(piece.usage)), reading.cost * billion)
   proof are_apportioned(filled, stretches, splits, reading, machine)
   filled
-}
-
-fn held_by(running: [Running], nodes: [Node], machine: Machine) -> Int {
-  proved require can_share(running, nodes) and machine.capacity > 0
-  claim 0 <= result == min(outermost_weight(running, nodes), machine.capacity)
-
-  members = nest(running, nodes)
-  proof load_is_outermost(members, running, nodes)
-  Int(min(load(members), machine.capacity))
 }
 
 // Returns the unexplained cost, to the nearest unit.

@@ -3,10 +3,10 @@
 import ./bill { Reading }
 import ./cutting { Piece, are_in_order }
 import ./lasting { Step, is_history, level, level_so_far }
-import ./sharing { load, load_is_outermost, nest }
+import ./sharing { load_of }
 import ./terms/busiest { are_loads, is_level_in, marks_busiest }
-import ./terms/nesting { can_share, outermost_weight }
-import ./timeline { Running, most_weight }
+import ./terms/nesting { can_share }
+import ./timeline { most_weight }
 import ./tree { Node }
 
 // How busy a piece is. The meter only knows a reading's average, which is `used` over `micros`, so
@@ -101,15 +101,6 @@ fn levels_in(pieces: [Piece], steps: [Step]) -> List<i128> {
   }
 
   loads
-}
-
-fn load_of(running: [Running], nodes: [Node]) -> i128 {
-  proved require can_share(running, nodes)
-  claim 0 <= result == outermost_weight(running, nodes)
-
-  members = nest(running, nodes)
-  proof load_is_outermost(members, running, nodes)
-  load(members)
 }
 
 fn busiest(pressures: [Pressure]) -> List<Bool> {

@@ -97,6 +97,16 @@ pub fn load(members: [Member]) -> i128 {
   members.sum(member => if member.holder is none { member.weight } else { 0 })
 }
 
+// Returns the load of those who are running.
+pub fn load_of(running: [Running], nodes: [Node]) -> i128 {
+  proved require can_share(running, nodes)
+  claim 0 <= result == outermost_weight(running, nodes)
+
+  members = nest(running, nodes)
+  proof load_is_outermost(members, running, nodes)
+  load(members)
+}
+
 // Returns what each member keeps of the amount. If those that it holds outweigh it, they divide
 // all of its share.
 pub fn divide(amount: i128, members: [Member]) -> List<i128> {
