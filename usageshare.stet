@@ -17,7 +17,7 @@ must terminate
 import ./src/amounts
 import ./src/bill as input
 import ./src/counting
-import ./src/cutting { cut, running_can_share, unexplained_in, weights_are_positive, within_idle }
+import ./src/cutting { cut, running_can_share, weights_are_positive }
 import ./src/lasting { Step }
 import ./src/machine as machines
 import ./src/peak { loads_of }
@@ -44,6 +44,7 @@ import ./src/totals as summing { nodes_of }
 import ./src/tree {
   Node, is_tree_for, is_well_formed, is_within, nested_come_next, owners_of, tree_of,
 }
+import ./src/unexplained { finish_unexplained, unexplained_billionths }
 
 pub type Bill = input.Bill
 pub type Reading = input.Reading
@@ -332,8 +333,7 @@ pub fn attribute_with(
     running_can_share(piece, changes, nodes)
   }
 
-  // This comes first so that the pieces can be freed as soon as the slices are made.
-  rounded_unexplained = unexplained_in(pieces)
+  billionths = unexplained_billionths(pieces)
   counted: List<Step>? = if shortest_span > 0s {
     counting.counted_steps(changes, nodes, shortest_span)
   } else {
@@ -370,7 +370,7 @@ pub fn attribute_with(
     amounts.magnitude(bill.standing_charge),
     amounts.magnitude(bill.peak_charge),
   )
-  unexplained = within_idle(rounded_unexplained, idle.usage, bill.readings)
+  unexplained = finish_unexplained(billionths, idle.usage, bill.readings)
   slices_by_activity = statements.index_slices(slices, nodes)
   proof all_follow_spans(slices, pieces, changes, nodes, activities, spans)
   Report { metered, idle, unexplained, activities, slices, slices_by_activity }

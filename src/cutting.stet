@@ -2,8 +2,8 @@
 
 part lemmas/cutting
 
-import ./amounts { billion, magnitude, most_cost, to_billionths }
-import ./bill { Numbered, Reading, Span, mixes_signs }
+import ./amounts { billion, magnitude, to_billionths }
+import ./bill { Numbered, Reading, Span }
 import ./holding { Split, Stretch, apportion, total_busy_time, usage_of }
 import ./machine { Machine, is_valid_machine }
 import ./pot { proportion, same_sign_sum }
@@ -238,39 +238,6 @@ fn by_fill(pieces: [Piece], reading: Reading, nodes: [Node], machine: Machine) -
   proof same_sign_sum(filled.map(piece => Int(piece.usage)), reading.cost * billion)
   proof are_apportioned(filled, stretches, splits, reading, machine)
   filled
-}
-
-// Returns the unexplained cost, to the nearest unit.
-pub fn unexplained_in(pieces: [Piece]) -> Int {
-  proved require every piece in pieces { piece.has_parts() }
-  proved require pieces.sum(piece => magnitude(piece.usage)) <= most_cost
-  claim never panics
-  claim if pieces.all(piece => piece.unexplained == 0) { result == 0 }
-
-  var billionths = i128(0)
-  for at, piece in pieces {
-    invariant magnitude(billionths) <= pieces[..at].sum(done => magnitude(done.usage))
-
-    billionths += piece.unexplained
-  }
-
-  Int(billionths.div_round(billion, :half_up) else never)
-}
-
-// The idle usage is rounded along with the activities', so it can go down where the unexplained
-// part of it went up. That part then equals it, unless credits may have canceled costs in them.
-pub fn within_idle(unexplained: Int, idle_usage: Int, readings: [Reading]) -> Int {
-  claim result == unexplained or result == idle_usage
-  claim magnitude(result)
-    == if mixes_signs(readings) {
-      magnitude(unexplained)
-    } else {
-      min(magnitude(unexplained), magnitude(idle_usage))
-    }
-
-  is_mixed = readings.any(each => each.cost > 0) and readings.any(each => each.cost < 0)
-  is_larger = i128(unexplained).abs() > i128(idle_usage).abs()
-  if is_larger and not is_mixed { idle_usage } else { unexplained }
 }
 
 fn cut_reading(numbered: Numbered, edit sweep: Sweep) -> List<Piece> {
