@@ -16,11 +16,12 @@ must terminate
 
 import ./src/amounts
 import ./src/bill as input
+import ./src/costing { pieces_of }
 import ./src/counting
-import ./src/cutting { cut, running_can_share, weights_are_positive }
 import ./src/lasting { Step }
 import ./src/machine as machines
 import ./src/peak { loads_of }
+import ./src/pieces { running_can_share, weights_are_positive }
 import ./src/rounding { is_rounded }
 import ./src/slices as time_slices
 import ./src/slicing {
@@ -328,7 +329,7 @@ pub fn attribute_with(
 
   // No span has a negative weight, so everyone who is running has a positive one.
   proof weights_are_positive(changes, nodes, spans)
-  pieces = cut(readings, changes, nodes, machine)
+  pieces = pieces_of(readings, changes, nodes, machine)
   prove every piece in pieces { can_share(piece.running, nodes) } by {
     running_can_share(piece, changes, nodes)
   }

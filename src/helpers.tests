@@ -3,9 +3,10 @@
 import ../usageshare { Report, attribute_with }
 import ./amounts { Costs }
 import ./bill { Bill, Reading, Span, in_time_order }
-import ./cutting { Piece, cut }
+import ./costing { pieces_of }
 import ./lasting { Step }
 import ./machine { Machine }
+import ./pieces { Piece }
 import ./timeline { Change, changes_of }
 import ./tree { Node, owners_of, tree_of }
 
@@ -31,7 +32,7 @@ pub fn nodes_for(spans: [Span]) -> List<Node> { tree_of(owners_of(spans)) }
 pub fn changes_for(spans: [Span]) -> List<Change> { changes_of(spans, nodes_for(spans)) }
 
 pub fn pieces_for(readings: [Reading], spans: [Span]) -> List<Piece> {
-  cut(in_time_order(readings), changes_for(spans), nodes_for(spans), none)
+  pieces_of(in_time_order(readings), changes_for(spans), nodes_for(spans), none)
 }
 
 // Returns each step's second, and how far the weight rises then.

@@ -8,22 +8,26 @@ part lemmas/holding
 import ./amounts { billion, magnitude, to_billionths }
 import ./bill { Reading }
 import ./machine { Machine, is_valid_machine }
-import ./pot { accrue, is_accrued, proportion }
+import ./pieces { Piece, are_costed_by_draws }
+import ./pot { accrue, is_accrued, proportion, same_sign_sum }
+import ./sharing { load_of }
 import ./terms/draws { Usage, Uses, follows_draws, is_near, length_of, uses_of }
+import ./terms/nesting { can_share }
+import ./tree { Node }
 
 const micros_in_hour = 3_600_000_000
 
 // Some of a reading's time, and how much of the capacity was held all through it.
-pub data Stretch { micros: Int, held: Int }
+data Stretch { micros: Int, held: Int }
 
 // A cost in three parts: what those running bear, the resting cost of the capacity that nobody
 // held, and what's unexplained. The last two are idle.
-pub data Split { borne: i128, spare: i128, unexplained: i128 }
+data Split { borne: i128, spare: i128, unexplained: i128 }
 
-pub spec fn Split.sum(self) -> Int { @borne + @spare + @unexplained }
+spec fn Split.sum(self) -> Int { @borne + @spare + @unexplained }
 
 // No part has the opposite sign to this amount.
-pub spec fn Split.has_sign_of(self, amount: Int) -> Bool {
+spec fn Split.has_sign_of(self, amount: Int) -> Bool {
   if amount < 0 {
     max(@borne, max(@spare, @unexplained)) <= 0
   } else {
@@ -32,17 +36,17 @@ pub spec fn Split.has_sign_of(self, amount: Int) -> Bool {
 }
 
 // The stretches make up the reading, and none holds more than there is.
-pub spec fn make_up(stretches: [Stretch], reading: Reading, machine: Machine) -> Bool {
+spec fn make_up(stretches: [Stretch], reading: Reading, machine: Machine) -> Bool {
   reading.start < reading.end
     and stretches.sum(each => each.micros) == reading.end.micros() - reading.start.micros()
     and every each in stretches { each.micros > 0 and 0 <= each.held <= machine.capacity }
 }
 
-pub spec fn total_busy_time(stretches: [Stretch]) -> Int {
+spec fn total_busy_time(stretches: [Stretch]) -> Int {
   stretches.sum(each => each.micros * each.held)
 }
 
-pub spec fn usage_of(stretch: Stretch, split: Split) -> Usage {
+spec fn usage_of(stretch: Stretch, split: Split) -> Usage {
   Usage {
     micros: stretch.micros,
     held: stretch.held,
@@ -51,8 +55,54 @@ pub spec fn usage_of(stretch: Stretch, split: Split) -> Usage {
   }
 }
 
+// Gives one reading's pieces their usage, by how full the machine was in each.
+pub fn spread_by_fill(edit pieces: [Piece], reading: Reading, nodes: [Node], machine: Machine) {
+  proved require is_valid_machine(machine) and reading.start < reading.end
+  proved require pieces.sum(piece => piece.micros()) == reading.micros()
+  proved require every piece in pieces {
+    piece.start < piece.end and piece.is_in(reading) and can_share(piece.running, nodes)
+  }
+
+  claim every at, piece in pieces { piece.is_same_cut((old pieces)[at]) }
+  claim pieces.sum(piece => piece.usage) == reading.cost * billion
+  claim pieces.sum(piece => magnitude(piece.usage)) == magnitude(reading.cost) * billion
+  claim every piece in pieces {
+    min(reading.cost * billion, 0) <= piece.usage <= max(reading.cost * billion, 0)
+      and piece.has_parts()
+      and piece.fills(machine, nodes)
+  }
+
+  claim are_costed_by_draws(pieces, reading, machine)
+
+  stretches = pieces.map(piece => {
+    held = Int(min(load_of(piece.running, nodes), machine.capacity))
+    Stretch { micros: piece.micros(), held }
+  })
+
+  splits = apportion(reading, stretches, machine)
+  for at, split in splits {
+    invariant every i, piece in pieces { piece.is_same_cut((old pieces)[i]) }
+    invariant every i, piece in pieces[..at] {
+      piece.held == stretches[i].held
+        and piece.usage == splits[i].sum()
+        and piece.idle == splits[i].spare + splits[i].unexplained
+        and piece.unexplained == splits[i].unexplained
+    }
+
+    edit piece = pieces[at]
+    piece.held = stretches[at].held
+    piece.unexplained = split.unexplained
+    piece.idle = split.spare + split.unexplained
+    piece.usage = split.borne + piece.idle
+  }
+
+  prove pieces.sum(piece => piece.usage) == splits.sum(split => split.sum())
+  proof same_sign_sum(pieces.map(piece => Int(piece.usage)), reading.cost * billion)
+  proof are_apportioned(pieces, stretches, splits, reading, machine)
+}
+
 // Returns each stretch's part of the reading's cost, in billionths.
-pub fn apportion(reading: Reading, stretches: [Stretch], machine: Machine) -> List<Split> {
+fn apportion(reading: Reading, stretches: [Stretch], machine: Machine) -> List<Split> {
   proved require is_valid_machine(machine) and make_up(stretches, reading, machine)
   claim result.size == stretches.size and result.sum(split => split.sum()) == reading.cost * billion
   claim every split in result {

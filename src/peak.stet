@@ -1,8 +1,8 @@
 // Finds the busiest moment.
 
 import ./bill { Reading }
-import ./cutting { Piece, are_in_order }
 import ./lasting { Step, is_history, level, level_so_far }
+import ./pieces { Piece, are_in_order }
 import ./sharing { load_of }
 import ./terms/busiest { are_loads, is_level_in, marks_busiest }
 import ./terms/nesting { can_share }

@@ -6,10 +6,10 @@ import ./amounts {
   Charge, PreciseCosts, billion, from_billionths, magnitude, most_cost, to_billionths,
 }
 import ./bill { Bill, Reading, Span, are_valid_spans }
-import ./cutting { Piece, are_costed_by_draws, are_in_order, busy_time_in_pieces, covers }
 import ./lasting { Step, level }
 import ./machine { Machine }
 import ./peak { find_peak }
+import ./pieces { Piece, are_costed_by_draws, are_in_order, busy_time_in_pieces, covers }
 import ./pot { is_due, proportion, spread }
 import ./sharing { divide, follows_paths, load_is_outermost, nest }
 import ./slices { Share, TimeSlice, can_add_shares, parts_of, running_of, shared, unsigned_shares }

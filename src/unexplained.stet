@@ -2,7 +2,7 @@
 
 import ./amounts { billion, magnitude, most_cost }
 import ./bill { Reading, mixes_signs }
-import ./cutting { Piece }
+import ./pieces { Piece }
 
 // This isn't part of `finish_unexplained`, which has to wait for the totals. Keeping the pieces
 // until then would take a tenth more memory.

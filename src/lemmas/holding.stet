@@ -155,3 +155,29 @@ proof fn stretch_follows_draws(
   )
   prove if uses.unexplained == 0 { split.unexplained == 0 }
 }
+
+// What's true of the stretches is true of the pieces that were made from them.
+proof fn are_apportioned(
+  pieces: [Piece],
+  stretches: [Stretch],
+  splits: [Split],
+  reading: Reading,
+  machine: Machine,
+) {
+  require stretches.size == pieces.size, splits.size == pieces.size
+  require every at, piece in pieces {
+    piece.is_in(reading) and piece.divided() == usage_of(stretches[at], splits[at])
+  }
+
+  require every at, split in splits {
+    follows_draws(usage_of(stretches[at], split), reading, total_busy_time(stretches), machine)
+  }
+
+  claim are_costed_by_draws(pieces, reading, machine)
+
+  prove pieces.map(piece => if piece.is_in(reading) {
+    (piece.end.micros() - piece.start.micros()) * piece.held
+  } else {
+    0
+  }) == stretches.map(each => each.micros * each.held)
+}

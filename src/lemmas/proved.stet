@@ -135,7 +135,7 @@ proof fn only_the_loads_differ(
     spec changes = changes_of(spans, nodes)
     weights_are_positive(changes, nodes, spans)
     if in_time_order(bill.readings) returns readings
-        and cutting.cut(readings, changes, nodes, machine) returns pieces {
+        and pieces_of(readings, changes, nodes, machine) returns pieces {
       spec loads = loads_of(pieces, nodes, counted_steps(changes, nodes, shortest))
       slices_agree(pieces, loads, loads_of(pieces, nodes, none), bill, nodes, machine, charge)
       prove are_alike_in(report.slices, plain.slices, charge)

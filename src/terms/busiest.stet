@@ -2,8 +2,8 @@
 // there's a shortest span. It shares no code with what works that out.
 
 import ../bill { Reading, Span, is_faster, weight_at }
-import ../cutting { Piece }
 import ../lasting { Step, level }
+import ../pieces { Piece }
 import ../slices { TimeSlice, running_of }
 import ../timeline { Running }
 import ../tree { Node }

@@ -1,4 +1,5 @@
 import ./amounts { Precise }
+import ./bill { Span }
 import ./helpers { nodes_for, pieces_for, reading, span }
 
 fn pieces(readings: [Reading], spans: [Span]) -> List<Text> {

@@ -1,0 +1,174 @@
+// Has each reading cut into pieces, and spreads its cost over them. That's done evenly, or by fill
+// if there's a machine.
+
+part lemmas/costing
+
+import ./amounts { billion, magnitude, to_billionths }
+import ./bill { Numbered, Reading }
+import ./cutting { cut_reading, run_through }
+import ./holding { spread_by_fill }
+import ./machine { Machine, is_valid_machine }
+import ./pieces {
+  Piece, are_costed_by_draws, are_in_order, busy_time_in_pieces, can_always_share, covers,
+}
+import ./pot { proportion, same_sign_sum }
+import ./terms/coverage { is_part_of }
+import ./timeline { Change, Sweep, is_reduced, most_weight, swing }
+import ./tree { Node }
+
+// Returns all the readings' pieces, in order.
+pub fn pieces_of(
+  readings: [Numbered],
+  changes: [Change],
+  nodes: [Node],
+  machine: Machine?,
+) -> List<Piece> {
+  proved require every each in readings { each.reading.start < each.reading.end }
+  proved require every i in 1..readings.size {
+    readings[i - 1].reading.end <= readings[i].reading.start
+  }
+
+  proved require is_reduced(changes) and swing(changes) <= most_weight
+  proved require can_always_share(changes, nodes)
+  proved require if machine is some(given) { is_valid_machine(given) }
+  claim result.sum(piece => piece.usage) == readings.sum(each => each.reading.cost) * billion
+  claim result.sum(piece => magnitude(piece.usage))
+    == readings.sum(each => magnitude(each.reading.cost)) * billion
+  claim result.size >= readings.size
+  claim every piece in result {
+    any each in readings {
+      piece.is_cut_from(each, changes) and (machine is not none or piece.is_even(each.reading))
+    }
+  }
+
+  claim every piece in result { piece.has_parts() }
+  claim if machine is some(given) {
+    (every piece in result { piece.fills(given, nodes) })
+      and every each in readings { are_costed_by_draws(result, each.reading, given) }
+  }
+
+  claim are_in_order(result)
+  claim every each in readings { covers(result, each.reading.start, each.reading.end) }
+
+  var pieces = List<Piece>(), sweep = Sweep.new(changes)
+  for at, each in readings {
+    invariant pieces.sum(piece => piece.usage)
+      == readings[..at].sum(done => done.reading.cost) * billion
+    invariant every piece in pieces { at > 0 and piece.end <= readings[at - 1].reading.end }
+    invariant if machine is some(given) {
+      every done in readings[..at] { are_costed_by_draws(pieces, done.reading, given) }
+    }
+
+    more = pieces_in(each, edit sweep, nodes, machine)
+    prove if machine is some(given) {
+      every done in readings[..at + 1] { are_costed_by_draws(pieces + more, done.reading, given) }
+    } by {
+      if machine is some(given) {
+        stay_costed_by_draws(pieces, more, readings[..at], each, given)
+      }
+    }
+
+    pieces.append(more)
+  }
+
+  pieces
+}
+
+// Returns one reading's pieces.
+fn pieces_in(
+  numbered: Numbered,
+  edit sweep: Sweep,
+  nodes: [Node],
+  machine: Machine?,
+) -> List<Piece> {
+  proved require numbered.reading.start < numbered.reading.end
+  proved require sweep.is_not_past(numbered.reading.start)
+    and can_always_share(sweep.changes, nodes)
+  proved require if machine is some(given) { is_valid_machine(given) }
+  claim sweep.changes == old sweep.changes and sweep.is_not_past(numbered.reading.end)
+  claim result.size > 0 and result.sum(piece => piece.usage) == numbered.reading.cost * billion
+  claim result.sum(piece => magnitude(piece.usage)) == magnitude(numbered.reading.cost) * billion
+  claim every piece in result {
+    piece.is_cut_from(numbered, sweep.changes) and piece.has_parts()
+  }
+
+  claim are_in_order(result) and covers(result, numbered.reading.start, numbered.reading.end)
+  claim every piece in result {
+    if machine is some(given) { piece.fills(given, nodes) } else { piece.is_even(numbered.reading) }
+  }
+
+  claim if machine is some(given) { are_costed_by_draws(result, numbered.reading, given) }
+
+  var pieces = cut_reading(numbered, edit sweep)
+  if machine is some(given) {
+    spread_by_fill(edit pieces, numbered.reading, nodes, given)
+  } else {
+    spread_evenly(edit pieces, numbered.reading)
+  }
+
+  pieces
+}
+
+fn spread_evenly(edit pieces: [Piece], reading: Reading) {
+  proved require run_through(pieces, reading.start, reading.end) and pieces.size > 0
+  proved require every piece in pieces {
+    reading.start <= piece.start < piece.end <= reading.end
+      and piece.idle == 0
+      and piece.unexplained == 0
+  }
+
+  claim every at, piece in pieces {
+    piece.is_same_cut((old pieces)[at]) and piece.is_even(reading)
+  }
+
+  claim pieces.sum(piece => piece.usage) == reading.cost * billion
+  claim pieces.sum(piece => magnitude(piece.usage)) == magnitude(reading.cost) * billion
+  claim every piece in pieces {
+    min(reading.cost * billion, 0) <= piece.usage <= max(reading.cost * billion, 0)
+  }
+
+  for at in 0..pieces.size {
+    invariant every i, piece in pieces {
+      piece.is_same_cut((old pieces)[i]) and piece.idle == 0 and piece.unexplained == 0
+    }
+
+    invariant every piece in pieces[..at] {
+      is_part_of(reading, piece.start, piece.end, piece.usage)
+        and min(reading.cost * billion, 0) <= piece.usage <= max(reading.cost * billion, 0)
+    }
+
+    invariant pieces[..at].sum(piece => piece.usage)
+      == exactly_accrued(reading, if at == 0 { reading.start } else { pieces[at - 1].end })
+
+    pieces[at].usage = usage_between(reading, pieces[at].start, pieces[at].end)
+  }
+
+  prove pieces[pieces.size - 1].end == reading.end
+  prove pieces.sum(piece => piece.usage) == exactly_accrued(reading, reading.end)
+  prove exactly_accrued(reading, reading.end) == reading.cost * billion
+  proof same_sign_sum(pieces.map(piece => Int(piece.usage)), reading.cost * billion)
+}
+
+// A reading's cost is taken to be spread evenly over its time. Subtracting one running total from
+// the next means that its pieces add up to it.
+fn usage_between(reading: Reading, start: Moment, end: Moment) -> i128 {
+  proved require reading.start <= start < end <= reading.end
+  claim result == exactly_accrued(reading, end) - exactly_accrued(reading, start)
+  claim is_part_of(reading, start, end, result)
+  claim min(reading.cost * billion, 0) <= result <= max(reading.cost * billion, 0)
+
+  accrued(reading, end) - accrued(reading, start)
+}
+
+fn accrued(reading: Reading, until: Moment) -> i128 {
+  proved require reading.start <= until <= reading.end and reading.start < reading.end
+  claim result == exactly_accrued(reading, until)
+
+  proportion(to_billionths(reading.cost), until.micros() - reading.start.micros(), reading.micros())
+}
+
+spec fn exactly_accrued(reading: Reading, until: Moment) -> Int {
+  require reading.start < reading.end
+
+  reading.cost * billion * (until.micros() - reading.start.micros()) / reading.micros()
+}

@@ -1,0 +1,22 @@
+part of costing
+
+// A later reading's pieces add nothing to an earlier one's busy time, nor the other way round.
+proof fn stay_costed_by_draws(
+  pieces: [Piece],
+  more: [Piece],
+  earlier: [Numbered],
+  next: Numbered,
+  machine: Machine,
+) {
+  require every piece in pieces { piece.start < next.reading.start }
+  require every piece in more { piece.is_in(next.reading) }
+  require are_costed_by_draws(more, next.reading, machine)
+  require every done in earlier {
+    done.reading.end <= next.reading.start and are_costed_by_draws(pieces, done.reading, machine)
+  }
+
+  claim are_costed_by_draws(pieces + more, next.reading, machine)
+  claim every done in earlier { are_costed_by_draws(pieces + more, done.reading, machine) }
+
+  prove busy_time_in_pieces(pieces + more, next.reading) == busy_time_in_pieces(more, next.reading)
+}
