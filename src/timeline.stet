@@ -239,7 +239,19 @@ fn running_in(weights: SortedMap<Size, i128>) -> List<Running> {
     weights.get(activity) is none or result.any(each => each.activity == activity)
   }
 
-  running = weights.iter().map((activity, weight) => Running { activity, weight })
+  // Every piece keeps one of these lists, so it's given no spare room.
+  var running = List<Running>()
+  running.reserve(weights.size)
+  for next in weights.iter() {
+    invariant running.size + _rest.entries().size == weights.entries().size
+    invariant _rest.entries() == weights.entries()[running.size..]
+    invariant every i, each in running {
+      each.activity == weights.entries()[i].key and each.weight == weights.entries()[i].value
+    }
+
+    running.push(Running { activity: next.key, weight: next.value })
+  }
+
   prove running.size == weights.entries().size and every i, entry in weights.entries() {
     running[i].activity == entry.key and running[i].weight == entry.value
   }
