@@ -35,6 +35,16 @@ spec fn Split.has_sign_of(self, amount: Int) -> Bool {
   }
 }
 
+// Three numbers that are in the same proportions as those parts of a reading's use. They have no
+// unit, and only say how to split its cost.
+data Proportions { borne: i128, spare: i128, unexplained: i128 }
+
+spec fn Proportions.whole(self) -> Int { @borne + @spare + @unexplained }
+
+spec fn Proportions.can_split(self) -> Bool {
+  min(@borne, min(@spare, @unexplained)) >= 0 and @whole() > 0
+}
+
 // The stretches make up the reading, and none holds more than there is.
 spec fn make_up(stretches: [Stretch], reading: Reading, machine: Machine) -> Bool {
   reading.start < reading.end
@@ -155,7 +165,7 @@ fn split_cost(reading: Reading, busy: i128, machine: Machine) -> Split {
   claim if busy == reading.micros() * machine.capacity { result.spare == 0 }
   claim is_split_of(result, reading, busy, machine)
 
-  use = split_use(reading, busy, machine)
+  use = proportions_of(reading, busy, machine)
   whole = use.borne + use.spare + use.unexplained
   cost = to_billionths(reading.cost)
   borne = proportion(cost, use.borne, whole)
@@ -165,11 +175,10 @@ fn split_cost(reading: Reading, busy: i128, machine: Machine) -> Split {
   split
 }
 
-// Returns three numbers that are in the same proportions as the parts of the reading's use.
-fn split_use(reading: Reading, busy: i128, machine: Machine) -> Split {
+fn proportions_of(reading: Reading, busy: i128, machine: Machine) -> Proportions {
   proved require is_valid_machine(machine) and reading.start < reading.end
   proved require 0 <= busy <= reading.micros() * machine.capacity
-  claim result.has_sign_of(1) and 0 < result.sum() <= 1 << 126
+  claim result.can_split() and result.whole() <= 1 << 126
   claim if busy == 0 { result.borne == 0 }
   claim if busy == reading.micros() * machine.capacity { result.spare == 0 }
   claim is_like(
@@ -182,16 +191,18 @@ fn split_use(reading: Reading, busy: i128, machine: Machine) -> Split {
   free = i128(reading.micros()) * machine.capacity - busy
   used = i128(reading.used) * micros_in_hour
   is_all_resting = used <= i128(machine.resting_draw) * reading.micros()
-  if is_all_resting { return Split { borne: busy, spare: free, unexplained: 0 } }
+  if is_all_resting {
+    return Proportions { borne: busy, spare: free, unexplained: 0 }
+  }
 
   // What's free uses the resting draw, and what's held uses the rest, up to the full draw. A limit
   // that's too large for an i128 is more than was used.
   spare = free * machine.resting_draw
   rest = used * machine.capacity - spare
   borne = if busy.checked_mul(machine.full_draw) is some(most) { min(rest, most) } else { rest }
-  split = Split { borne, spare, unexplained: rest - borne }
+  use = Proportions { borne, spare, unexplained: rest - borne }
   spec uses = uses_of(reading, busy, machine)
   spec room = length_of(reading) * machine.capacity
-  proof rests_in_full(split, uses, machine.resting_draw, busy, room)
-  split
+  proof rests_in_full(use, uses, machine.resting_draw, busy, room)
+  use
 }

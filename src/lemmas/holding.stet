@@ -7,20 +7,21 @@ proof fn fill_the_reading(stretches: [Stretch], capacity: Int) {
     == stretches.sum(each => each.micros) * capacity
 }
 
-// The split is in the same proportions as the uses, once the resting use is divided by the fill.
-spec fn is_like(split: Split, uses: Uses, busy: Int, room: Int) -> Bool {
+// The proportions are those of the uses, once the resting use is divided by the fill.
+spec fn is_like(use: Proportions, uses: Uses, busy: Int, room: Int) -> Bool {
   uses.whole() > 0
-    and split.borne * (uses.whole() * room)
-      == (uses.resting * busy + uses.working * room) * split.sum()
-    and split.spare * (uses.whole() * room) == uses.resting * (room - busy) * split.sum()
-    and split.unexplained * uses.whole() == uses.unexplained * split.sum()
+    and use.borne * (uses.whole() * room)
+      == (uses.resting * busy + uses.working * room) * use.whole()
+    and use.spare * (uses.whole() * room) == uses.resting * (room - busy) * use.whole()
+    and use.unexplained * uses.whole() == uses.unexplained * use.whole()
 }
 
-// Once the use is more than the resting draw, the split is just the uses, grouped another way.
-proof fn rests_in_full(split: Split, uses: Uses, draw: Int, busy: Int, room: Int) {
-  require uses.resting == draw * room, uses.whole() == split.sum(), split.sum() > 0
-  require split.borne == draw * busy + uses.working, split.spare == draw * (room - busy)
-  claim is_like(split, uses, busy, room)
+// Once the use is more than the resting draw, the proportions are just the uses, grouped another
+// way.
+proof fn rests_in_full(use: Proportions, uses: Uses, draw: Int, busy: Int, room: Int) {
+  require uses.resting == draw * room, uses.whole() == use.whole(), use.whole() > 0
+  require use.borne == draw * busy + uses.working, use.spare == draw * (room - busy)
+  claim is_like(use, uses, busy, room)
 }
 
 // Each part of the reading's cost is less than a billionth from its exact value.
@@ -39,12 +40,19 @@ spec fn is_split_of(split: Split, reading: Reading, busy: Int, machine: Machine)
     and is_near(split.unexplained, cost * uses.unexplained, uses.whole(), 1)
 }
 
-proof fn cost_follows_use(split: Split, use: Split, reading: Reading, busy: Int, machine: Machine) {
-  require reading.start < reading.end, machine.capacity > 0, use.has_sign_of(1), use.sum() > 0
+proof fn cost_follows_use(
+  split: Split,
+  use: Proportions,
+  reading: Reading,
+  busy: Int,
+  machine: Machine,
+) {
+  require reading.start < reading.end, machine.capacity > 0, use.can_split()
   require is_like(use, uses_of(reading, busy, machine), busy, length_of(reading) * machine.capacity)
   require split.sum() == reading.cost * billion
-  require split.borne == reading.cost * billion * use.borne / use.sum()
-  require split.borne + split.spare == reading.cost * billion * (use.borne + use.spare) / use.sum()
+  require split.borne == reading.cost * billion * use.borne / use.whole()
+  require split.borne + split.spare
+    == reading.cost * billion * (use.borne + use.spare) / use.whole()
   claim is_split_of(split, reading, busy, machine)
 
   spec uses = uses_of(reading, busy, machine)
@@ -52,14 +60,14 @@ proof fn cost_follows_use(split: Split, use: Split, reading: Reading, busy: Int,
   spec cost = reading.cost * billion
 
   // Each part is the difference between two running totals that were rounded the same way.
-  prove is_near(split.borne, cost * use.borne, use.sum(), 1)
-    and is_near(split.spare, cost * use.spare, use.sum(), 1)
-    and is_near(split.unexplained, cost * use.unexplained, use.sum(), 1)
+  prove is_near(split.borne, cost * use.borne, use.whole(), 1)
+    and is_near(split.spare, cost * use.spare, use.whole(), 1)
+    and is_near(split.unexplained, cost * use.unexplained, use.whole(), 1)
   same_fraction(
     split.borne,
     cost,
     use.borne,
-    use.sum(),
+    use.whole(),
     uses.resting * busy + uses.working * room,
     uses.whole() * room,
     1,
@@ -68,7 +76,7 @@ proof fn cost_follows_use(split: Split, use: Split, reading: Reading, busy: Int,
     split.spare,
     cost,
     use.spare,
-    use.sum(),
+    use.whole(),
     uses.resting * (room - busy),
     uses.whole() * room,
     1,
