@@ -4,8 +4,8 @@
 //     for activity in report.activities { Console.print("{activity.path}: {activity.own.sum()}") }
 //     Console.print("idle: {report.idle.sum()}")
 //
-// To charge only for the part of the machine that was held, call `attribute_on` with a Machine. To
-// give the peak to sustained work, call `attribute_with`, which also takes a shortest span.
+// To charge only for the part of the machine that was filled, call `attribute_on` with a Machine.
+// To give the peak to sustained work, call `attribute_with`, which also takes a shortest span.
 
 pub module
 
@@ -68,7 +68,7 @@ pub type Line = statements.Line
 pub type Report {
   // The whole bill.
   pub readonly metered: Costs,
-  // What fell in the time when nothing was running, or on the part of a machine that nobody held.
+  // What fell in the time when nothing was running, or on the part of a machine that nobody filled.
   pub readonly idle: Costs,
   // How much of the idle usage a machine's draws don't explain, to within a unit. Without one,
   // it's 0. It's no larger in size than the idle usage, unless the readings mix costs and credits.
@@ -104,7 +104,7 @@ pub fn attribute(bill: Bill, spans: [Span]) -> Report fails Problem {
   attribute_on(none, bill, spans) catch MachineProblem(_) { never }
 }
 
-// Divides a machine's bill. Those running bear the cost of the part of it that they held, and the
+// Divides a machine's bill. Those running bear the cost of the part of it that they filled, and the
 // rest is idle. With no machine, they bear all of it, as in `attribute`.
 pub fn attribute_on(machine: Machine?, bill: Bill, spans: [Span]) -> Report
     fails Problem | MachineProblem {
@@ -129,8 +129,8 @@ pub fn attribute_on(machine: Machine?, bill: Bill, spans: [Span]) -> Report
 }
 
 // Divides a bill as `attribute_on` does, but finds the busiest slice by the weight that counts. A
-// weight counts only as far as that much was held, without a break, for `shortest_span`. That's
-// asked of each owner's weight, and then of their total. With 0s, all of it counts.
+// weight counts only as far as that much was sustained, without a break, for `shortest_span`.
+// That's asked of each owner's weight, and then of their total. With 0s, all of it counts.
 pub fn attribute_with(
   machine: Machine?,
   shortest_span: Duration,

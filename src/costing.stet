@@ -6,7 +6,7 @@ part lemmas/costing
 import ./amounts { billion, magnitude, to_billionths }
 import ./bill { Numbered, Reading }
 import ./cutting { cut_reading, run_through }
-import ./holding { spread_by_fill }
+import ./filling { spread_by_fill }
 import ./machine { Machine, is_valid_machine }
 import ./pieces {
   Piece, are_costed_by_draws, are_in_order, busy_time_in_pieces, can_always_share, covers,

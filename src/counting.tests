@@ -4,7 +4,7 @@ fn counted_rises(spans: [Span]) -> List<(Int, i128)> {
   rises(counted_steps(changes_for(spans), nodes_for(spans), 60s))
 }
 
-test "a weight that's held for the shortest span counts, and a shorter or empty one doesn't" {
+test "a weight that's sustained for the shortest span counts, and a shorter or empty one doesn't" {
   expect counted_rises([span("a", 0, 60)]) == [(0, 1), (60, -1)]
   minute = span("a", 0, 60)
   expect counted_rises([Span { ..minute, end: minute.end - 1us }, span("b", 5, 5)]).is_empty()

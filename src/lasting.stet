@@ -1,9 +1,9 @@
-// Works out how much of a weight counts, which is as much as was held for long enough.
+// Works out how much of a weight counts, which is as much as was sustained for long enough.
 
 part lemmas/lasting
 
 import ./amounts { magnitude }
-import ./terms/busiest { counted, is_held }
+import ./terms/busiest { counted, is_sustained }
 
 // At this moment a weight goes up by `rise`, or down if that's negative. It's 0 to begin with.
 pub data Step { at: Moment, rise: i128 }

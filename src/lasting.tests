@@ -13,12 +13,12 @@ fn counts(weights: [Int], shortest: Duration) -> List<Int> {
   })
 }
 
-test "a weight counts if it's held for just the shortest span, and not for less" {
+test "a weight counts if it's sustained for just the shortest span, and not for less" {
   expect counts([0, 5, 5, 5], 3s) == [0, 5, 5, 5]
   expect counts([0, 5, 5, 5], 3s + 1us) == [0, 0, 0, 0]
 }
 
-test "a weight that varies counts as far as it was held" {
+test "a weight that varies counts as far as it was sustained" {
   expect counts([30, 31, 32, 30, 31, 32], 3s) == [30, 30, 30, 30, 30, 30]
   expect counts([30, 31, 32, 30, 31, 32], 2s) == [30, 31, 31, 30, 31, 31]
   expect counts([1, 2, 3, 4, 5, 4, 3, 2], 4s) == [1, 2, 3, 3, 3, 3, 3, 2]

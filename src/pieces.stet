@@ -18,9 +18,9 @@ pub data Piece {
   reading: Size,
   running: List<Running>,
   usage: i128 = 0,
-  // With a machine, these are how much of its capacity is held, the usage that those running don't
-  // bear, and how much of that is unexplained.
-  held: Int = 0,
+  // With a machine, these are how much of its capacity is filled, the usage that those running
+  // don't bear, and how much of that is unexplained.
+  filled: Int = 0,
   idle: i128 = 0,
   unexplained: i128 = 0,
 }
@@ -70,14 +70,19 @@ pub spec fn Piece.has_parts(self) -> Bool {
   min(@usage, 0) <= @idle <= max(@usage, 0) and min(@idle, 0) <= @unexplained <= max(@idle, 0)
 }
 
-// It holds the outermost weight, up to the capacity. If that's none, all of its usage is idle.
+// The outermost weight fills it, up to the capacity. If that's none, all of its usage is idle.
 pub spec fn Piece.fills(self, machine: Machine, nodes: [Node]) -> Bool {
-  0 <= @held == min(outermost_weight(@running, nodes), machine.capacity)
-    and (@held > 0 or @idle == @usage)
+  0 <= @filled == min(outermost_weight(@running, nodes), machine.capacity)
+    and (@filled > 0 or @idle == @usage)
 }
 
 pub spec fn Piece.divided(self) -> Usage {
-  Usage { micros: @end.micros() - @start.micros(), held: @held, borne: @usage - @idle, idle: @idle }
+  Usage {
+    micros: @end.micros() - @start.micros(),
+    filled: @filled,
+    borne: @usage - @idle,
+    idle: @idle,
+  }
 }
 
 pub spec fn Piece.is_in(self, reading: Reading) -> Bool { reading.start <= @start < reading.end }
@@ -85,7 +90,7 @@ pub spec fn Piece.is_in(self, reading: Reading) -> Bool { reading.start <= @star
 // The reading's busy time, times the capacity.
 pub spec fn busy_time_in_pieces(pieces: [Piece], reading: Reading) -> Int {
   pieces.sum(piece => if piece.is_in(reading) {
-    (piece.end.micros() - piece.start.micros()) * piece.held
+    (piece.end.micros() - piece.start.micros()) * piece.filled
   } else {
     0
   })

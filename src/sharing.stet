@@ -11,37 +11,37 @@ import ./lemmas/subtrees {
 }
 import ./pot { Pot, is_due, same_sign_sum }
 import ./terms/nesting {
-  can_share, has_its_due, held_weight, is_divided, is_held_by, is_outermost, outermost_weight,
-  runs_within, with_nested,
+  can_share, has_its_due, is_directly_in, is_divided, is_outermost, outermost_weight, runs_within,
+  weight_inside, with_nested,
 }
 import ./terms/shares { is_at_most }
 import ./timeline { Running, most_weight }
 import ./tree { Node }
 
-// A running activity. `holder` is the position of the earlier member that it takes its share from,
-// and `held_weight` is the weight of all those that take theirs from it.
-pub data Member { weight: i128, holder: Size?, held_weight: i128 }
+// A running activity. `container` is the position of the earlier member that it takes its share
+// from, and `weight_inside` is the weight of all those that take theirs from it.
+pub data Member { weight: i128, container: Size?, weight_inside: i128 }
 
-// The weight of the members that have this holder.
-spec fn weight_under(members: [Member], holder: Int) -> Int {
-  members.sum(member => if member.holder == holder { member.weight } else { 0 })
+// The weight of the members that have this container.
+spec fn weight_under(members: [Member], container: Int) -> Int {
+  members.sum(member => if member.container == container { member.weight } else { 0 })
 }
 
 pub spec fn are_nested(members: [Member]) -> Bool {
   members.sum(member => member.weight) <= most_weight and every at, member in members {
     member.weight > 0
-      and after(member.holder) <= at
-      and member.held_weight == weight_under(members, at)
+      and after(member.container) <= at
+      and member.weight_inside == weight_under(members, at)
   }
 }
 
 spec fn outer_weight(members: [Member]) -> Int {
-  members.sum(member => if member.holder is none { member.weight } else { 0 })
+  members.sum(member => if member.container is none { member.weight } else { 0 })
 }
 
 pub spec fn are_members_for(members: [Member], running: [Running], nodes: [Node]) -> Bool {
   members.size == running.size and every at, member in members {
-    member.weight == running[at].weight and is_nearest(running, nodes, at, member.holder)
+    member.weight == running[at].weight and is_nearest(running, nodes, at, member.container)
   }
 }
 
@@ -50,39 +50,40 @@ pub fn nest(running: [Running], nodes: [Node]) -> List<Member> {
   proved require can_share(running, nodes)
   claim are_members_for(result, running, nodes) and are_nested(result)
 
-  // Those inside an activity come just after it, so a holder that's been passed never comes back.
+  // Those inside an activity come just after it, so a container that's been passed never comes
+  // back.
   proof come_in_runs(running, nodes)
-  var members = List<Member>(), holder: Size? = none
+  var members = List<Member>(), container: Size? = none
   for at, each in running {
-    invariant members.size == at and after(holder) == at
+    invariant members.size == at and after(container) == at
     invariant are_nested(members)
 
     // This shows even a quick check, such as an importer's, that the loop below ends.
-    invariant every i in 0..members.size { (members[i].holder else -1) < i }
+    invariant every i in 0..members.size { (members[i].container else -1) < i }
     invariant members.sum(member => member.weight)
       == running[..at].sum(done => magnitude(done.weight))
     invariant every i, member in members {
-      member.weight == running[i].weight and is_nearest(running, nodes, i, member.holder)
+      member.weight == running[i].weight and is_nearest(running, nodes, i, member.container)
     }
 
-    // Whatever holds this one is either the one before it, or holds that one too.
+    // Whatever contains this one is either the one before it, or contains that one too.
     path = nodes[each.activity].path
-    while holder is some(outer) and not path.starts_with(nodes[running[outer].activity].path) {
-      invariant after(holder) <= at and is_free_from(running, nodes, at, after(holder))
-      decreases if holder is some(number) { number + 1 } else { 0 }
+    while container is some(outer) and not path.starts_with(nodes[running[outer].activity].path) {
+      invariant after(container) <= at and is_free_from(running, nodes, at, after(container))
+      decreases if container is some(number) { number + 1 } else { 0 }
 
-      holder = members[outer].holder
+      container = members[outer].container
     }
 
     prove weight_under(members, at) == 0
     prove members.sum(member => member.weight) + each.weight <= most_weight
-    prove if holder is some(outer) {
+    prove if container is some(outer) {
       weight_under(members, outer) <= members.sum(member => member.weight)
     }
 
-    if holder is some(outer) { members[outer].held_weight += each.weight }
-    members.push(Member { weight: each.weight, holder, held_weight: 0 })
-    holder = at
+    if container is some(outer) { members[outer].weight_inside += each.weight }
+    members.push(Member { weight: each.weight, container, weight_inside: 0 })
+    container = at
   }
 
   members
@@ -94,7 +95,7 @@ pub fn load(members: [Member]) -> i128 {
   claim result == outer_weight(members)
 
   prove outer_weight(members) <= most_weight
-  members.sum(member => if member.holder is none { member.weight } else { 0 })
+  members.sum(member => if member.container is none { member.weight } else { 0 })
 }
 
 // Returns the load of those who are running.
@@ -107,7 +108,7 @@ pub fn load_of(running: [Running], nodes: [Node]) -> i128 {
   load(members)
 }
 
-// Returns what each member keeps of the amount. If those that it holds outweigh it, they divide
+// Returns what each member keeps of the amount. If those inside it outweigh it, they divide
 // all of its share.
 pub fn divide(amount: i128, members: [Member]) -> List<i128> {
   proved require amount > i128.min_value() and are_nested(members)
@@ -133,13 +134,13 @@ pub fn divide(amount: i128, members: [Member]) -> List<i128> {
       is_at_most(pot.left, amount, pot.weight, outer_weight(members), at)
     }
 
-    prove if member.holder is some(holder) {
-      weight_under(members[..at], holder) + member.weight <= weight_under(members, holder)
+    prove if member.container is some(container) {
+      weight_under(members[..at], container) + member.weight <= weight_under(members, container)
     }
 
     prove weight_under(members[..at], at) == 0 and drawn_from(pots, members, at) == 0
     spec before = pots
-    spec source = if member.holder is some(holder) { pots[holder] } else { whole }
+    spec source = if member.container is some(container) { pots[container] } else { whole }
     proof draws_at_most(
       source.left,
       source.weight,
@@ -148,19 +149,19 @@ pub fn divide(amount: i128, members: [Member]) -> List<i128> {
       outer_weight(members),
       at,
     )
-    part = if member.holder is some(holder) {
-      pots[holder].draw(member.weight)
+    part = if member.container is some(container) {
+      pots[container].draw(member.weight)
     } else {
       whole.draw(member.weight)
     }
 
-    pots.push(Pot(part, max(member.weight, member.held_weight)))
+    pots.push(Pot(part, max(member.weight, member.weight_inside)))
     prove amounts_in(pots) == amounts_in(before) + [part]
     prove every i in 0..=at {
       drawn_from(pots, members, i)
-        == drawn_from(before, members, i) + if member.holder == i { part } else { 0 }
+        == drawn_from(before, members, i) + if member.container == i { part } else { 0 }
     } by {
-      one_more_child(amounts_in(before), part, holders(members), i)
+      one_more_child(amounts_in(before), part, containers(members), i)
     }
   }
 

@@ -46,7 +46,7 @@ pub spec fn bears_its_fill(slice: TimeSlice, piece: Piece, machine: Machine) -> 
   machine.capacity > 0
     and shared(slice.shares, :usage) == piece.usage - piece.idle
     and shared(slice.shares, :standing)
-      == slice.costs.standing.billionths * piece.held / machine.capacity
+      == slice.costs.standing.billionths * piece.filled / machine.capacity
 }
 
 spec fn can_slice(
@@ -150,12 +150,12 @@ fn borne_in(piece: Piece, costs: PreciseCosts, machine: Machine?) -> PreciseCost
   proved require piece.has_parts() and costs.usage.billionths == piece.usage
   proved require costs.standing.billionths > i128.min_value()
   proved require if machine is some(given) {
-    0 <= piece.held <= given.capacity and given.capacity > 0
+    0 <= piece.filled <= given.capacity and given.capacity > 0
   }
 
   claim if machine is some(given) {
     result.usage.billionths == piece.usage - piece.idle
-      and result.standing.billionths == costs.standing.billionths * piece.held / given.capacity
+      and result.standing.billionths == costs.standing.billionths * piece.filled / given.capacity
   }
 
   claim result.peak == costs.peak and (machine is not none or result == costs)
@@ -167,7 +167,7 @@ fn borne_in(piece: Piece, costs: PreciseCosts, machine: Machine?) -> PreciseCost
   given = machine else return costs
   from_billionths(
     piece.usage - piece.idle,
-    proportion(costs.standing.billionths, piece.held, given.capacity),
+    proportion(costs.standing.billionths, piece.filled, given.capacity),
     costs.peak.billionths,
   )
 }

@@ -103,7 +103,7 @@ test "a job that's recorded in short spans still bears the peak" {
   expect own(report, "train").peak == 9000 and report == by_the_minute([train()] + others)
 }
 
-test "a job's own short span with more weight counts for as much as it held before" {
+test "a job's own short span with more weight counts for as much as it sustained before" {
   report = by_the_minute([train(), Span { ..probe(), owner: ["train"] }])
   expect marks(report) == [true, true, false]
 }
@@ -133,7 +133,7 @@ fn with_steady(weight: Int) -> Report {
   by_the_minute(sampled_train() + [span("steady", 12 * minute, 15 * minute, weight)])
 }
 
-test "only as much of a sampled job's weight counts as it held throughout" {
+test "only as much of a sampled job's weight counts as it sustained throughout" {
   expect peaks(with_steady(31)) == [9000, 0]
   expect marks(with_steady(30)) == List.filled(49, true) and peaks(with_steady(30)) == [1800, 7200]
 }

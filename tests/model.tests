@@ -54,8 +54,8 @@ fn counted(weights: [i128], moments: [Moment], shortest: Duration) -> List<i128>
   for first in 0..weights.size {
     for end in first + 1..=weights.size {
       if moments[end] - moments[first] < shortest { continue }
-      held = weights[first..end].min() else panic("it has the first")
-      for edit count in counts[first..end] { count = max(count, held) }
+      sustained = weights[first..end].min() else panic("it has the first")
+      for edit count in counts[first..end] { count = max(count, sustained) }
     }
   }
 

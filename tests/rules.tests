@@ -104,24 +104,24 @@ test "only each owner's weight at each moment matters" (world: World, seed: u64)
 }
 
 // Returns the least weight that the spans have in any second of this stretch.
-fn held_from(start: Int, shortest: Duration, spans: [Span]) -> Int {
+fn sustained_from(start: Int, shortest: Duration, spans: [Span]) -> Int {
   weights = List.filled_by(shortest.seconds(), at => weight_in(start + at, spans))
   weights.min() else panic("a stretch takes some time")
 }
 
 // Nobody is nested here, and there's one reading, so that the weights alone decide.
-test "the peak is never a time when less was sustained than one job held" (world: World) {
+test "the peak is never a time when less was sustained than one job sustained" (world: World) {
   shortest = world.shortest_span()
   spans = world.spans().map(span => Span { ..span, owner: [span.owner.join("/")] })
   bill = Bill { readings: [helpers.reading(0, last_second, 1)] }
   report = attribute_with(none, shortest, bill, spans)
   for slice in report.slices.filter(each => each.is_peak) {
     now = slice.start.seconds()
-    around = List.filled_by(shortest.seconds(), back => held_from(now - back, shortest, spans))
+    around = List.filled_by(shortest.seconds(), back => sustained_from(now - back, shortest, spans))
     for job in report.activities {
       its_own = spans.filter(span => span.owner == job.path)
       for start in 0..last_second {
-        expect held_from(start, shortest, its_own) <= (around.max() else 0)
+        expect sustained_from(start, shortest, its_own) <= (around.max() else 0)
       }
     }
   }

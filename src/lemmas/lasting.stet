@@ -9,10 +9,10 @@ spec fn are_spaced(steps: [Step], shortest: Duration) -> Bool {
   }
 }
 
-// It's a part of the weight at this moment, and no more than that was held.
+// It's a part of the weight at this moment, and no more than that was sustained.
 spec fn is_enough(weight: Int, moment: Moment, shortest: Duration, steps: [Step]) -> Bool {
   0 <= weight <= level(steps, moment)
-    and not is_held(weight + 1, moment, shortest, then => level(steps, then))
+    and not is_sustained(weight + 1, moment, shortest, then => level(steps, then))
 }
 
 spec fn are_enough_before(end: Moment, kept: [Step], shortest: Duration, steps: [Step]) -> Bool {
@@ -39,7 +39,7 @@ proof fn is_too_brief(
   require are_in_sequence(kept), are_enough_before(end, kept, shortest, steps), kept.size > 0
   require kept[kept.size - 1].at <= moment < end, end - kept[kept.size - 1].at < shortest
   require weight >= level(steps, end), weight >= kept[..kept.size - 1].sum(each => each.rise)
-  claim not is_held(weight + 1, moment, shortest, then => level(steps, then))
+  claim not is_sustained(weight + 1, moment, shortest, then => level(steps, then))
 
   spec start = kept[kept.size - 1].at
   spec just_before = start - 1us
@@ -54,15 +54,15 @@ proof fn is_just_what_counts(kept: [Step], steps: [Step], moment: Moment, shorte
   claim level(kept, moment) == counted(moment, shortest, then => level(steps, then))
 
   spec weight = level(kept, moment)
-  if weight > 0 { spaced_steps_are_held(kept, moment, shortest) }
+  if weight > 0 { spaced_steps_are_sustained(kept, moment, shortest) }
 
   is_counted(weight, moment, shortest, then => level(steps, then))
 }
 
 // The weight holds from the last rise before a moment to the first fall after it.
-proof fn spaced_steps_are_held(kept: [Step], moment: Moment, shortest: Duration) {
+proof fn spaced_steps_are_sustained(kept: [Step], moment: Moment, shortest: Duration) {
   require is_history(kept), are_spaced(kept, shortest), level(kept, moment) > 0
-  claim is_held(level(kept, moment), moment, shortest, then => level(kept, then))
+  claim is_sustained(level(kept, moment), moment, shortest, then => level(kept, then))
 
   spec last = Moment.checked_from_micros(1 << 59) else moment
   prove level(kept, last) == 0
@@ -75,14 +75,15 @@ proof fn spaced_steps_are_held(kept: [Step], moment: Moment, shortest: Duration)
   }
 }
 
-// What counts is the most that was held.
+// What counts is the most that was sustained.
 proof fn is_counted(weight: Int, moment: Moment, shortest: Duration, weight_of: fn(Moment) -> Int) {
-  require 0 <= weight <= weight_of(moment), not is_held(weight + 1, moment, shortest, weight_of)
-  require weight == 0 or is_held(weight, moment, shortest, weight_of)
+  require 0 <= weight <= weight_of(moment),
+    not is_sustained(weight + 1, moment, shortest, weight_of)
+  require weight == 0 or is_sustained(weight, moment, shortest, weight_of)
   claim counted(moment, shortest, weight_of) == weight
 
   prove every below in 0..weight_of(moment) {
-    is_held(below + 1, moment, shortest, weight_of) == (below < weight)
+    is_sustained(below + 1, moment, shortest, weight_of) == (below < weight)
   }
 
   range_list_join(0, weight, weight_of(moment))
@@ -101,6 +102,6 @@ pub proof fn counts_alike(
   claim counted(moment, shortest, a) == counted(moment, shortest, b)
 
   prove every below in 0..a(moment) {
-    is_held(below + 1, moment, shortest, a) == is_held(below + 1, moment, shortest, b)
+    is_sustained(below + 1, moment, shortest, a) == is_sustained(below + 1, moment, shortest, b)
   }
 }

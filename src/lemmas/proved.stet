@@ -35,13 +35,19 @@ proof fn shares_keep_to_full_draw(
   }
 }
 
-// Resting and working use together come to no more than the full draw, for the part that's held.
+// Resting and working use together come to no more than the full draw, for the part that's filled.
 proof fn all_keep_to_full_draw(usage: Usage, reading: Reading, busy: Int, machine: Machine) {
   require is_valid_machine(machine), reading.used > 0, reading.start < reading.end
-  require usage.micros > 0, usage.held >= 0, follows_draws(usage, reading, busy, machine)
-  claim is_within_full_draw(magnitude(usage.borne) - 2, usage.held, usage.micros, reading, machine)
+  require usage.micros > 0, usage.filled >= 0, follows_draws(usage, reading, busy, machine)
+  claim is_within_full_draw(
+    magnitude(usage.borne) - 2,
+    usage.filled,
+    usage.micros,
+    reading,
+    machine,
+  )
 
-  if usage.held > 0 {
+  if usage.filled > 0 {
     spec uses = uses_of(reading, busy, machine)
     spec room = length_of(reading) * machine.capacity
     spec rate = uses.resting * busy + uses.working * room
@@ -54,7 +60,7 @@ proof fn all_keep_to_full_draw(usage: Usage, reading: Reading, busy: Int, machin
     at_highest_rate(
       usage.borne,
       reading.cost * billion,
-      usage.micros * usage.held,
+      usage.micros * usage.filled,
       rate,
       machine.full_draw,
       uses.whole(),
@@ -89,11 +95,14 @@ proof fn one_keeps_to_full_draw(
   machine: Machine,
 ) {
   require is_valid_machine(machine), reading.used > 0, usage.micros > 0
-  require weight > 0, 0 <= usage.held <= load, slack >= 0, magnitude(part) <= magnitude(usage.borne)
+  require weight > 0,
+    0 <= usage.filled <= load,
+    slack >= 0,
+    magnitude(part) <= magnitude(usage.borne)
   require is_at_most(part, usage.borne, weight, load, slack)
   require is_within_full_draw(
     magnitude(usage.borne) - 2,
-    usage.held,
+    usage.filled,
     usage.micros,
     reading,
     machine,

@@ -63,7 +63,7 @@ spec fn unsigned_totals(family: [Size], tallies: [Tally]) -> Int {
 }
 
 // The totals, ignoring signs, of the nodes from `first` on whose parents are before `bound`.
-spec fn held_back(tallies: [Tally], parents: [Size], first: Int, bound: Int) -> Int {
+spec fn still_waiting(tallies: [Tally], parents: [Size], first: Int, bound: Int) -> Int {
   range_list(1, parents.size).sum(node => {
     if node >= first and parents[node] < bound { unsigned_total(tallies, node) } else { 0 }
   })
@@ -71,16 +71,16 @@ spec fn held_back(tallies: [Tally], parents: [Size], first: Int, bound: Int) -> 
 
 // Once the nodes from `done` on are added up, these totals have yet to go into their parents'.
 spec fn waiting(tallies: [Tally], parents: [Size], done: Int) -> Int {
-  held_back(tallies, parents, done, done)
+  still_waiting(tallies, parents, done, done)
 }
 
 proof fn children_are_waiting(tallies: [Tally], parents: [Size], node: Int, family: [Size]) {
   require is_tree(parents), tallies.size == parents.size
   require family.map(child => Int(child)) == children(parents, node)
   claim every child in family { child < tallies.size }
-  claim held_back(tallies, parents, node + 1, node) >= 0
+  claim still_waiting(tallies, parents, node + 1, node) >= 0
   claim waiting(tallies, parents, node + 1)
-    == held_back(tallies, parents, node + 1, node) + unsigned_totals(family, tallies)
+    == still_waiting(tallies, parents, node + 1, node) + unsigned_totals(family, tallies)
 
   prove unsigned_totals(family, tallies)
     == children(parents, node).sum(child => unsigned_total(tallies, child))
@@ -96,7 +96,7 @@ proof fn waits_for_its_parent(before: [Tally], after: [Tally], parents: [Size], 
   require before.size == parents.size, after.size == parents.size, 0 <= node < parents.size
   require every i in node + 1..after.size { after[i] == before[i] }
   claim waiting(after, parents, node)
-    <= held_back(before, parents, node + 1, node) + magnitude(after[node].total)
+    <= still_waiting(before, parents, node + 1, node) + magnitude(after[node].total)
 
   if node > 0 {
     sum_differs_at(

@@ -5,15 +5,15 @@ spec fn is_free_from(running: [Running], nodes: [Node], inner: Int, from: Int) -
   every other in from..inner { not runs_within(running, nodes, inner, other) }
 }
 
-// Where to look on from, once this holder has been found.
-spec fn after(holder: Size?) -> Int {
-  if holder is some(outer) { outer + 1 } else { 0 }
+// Where to look on from, once this container has been found.
+spec fn after(container: Size?) -> Int {
+  if container is some(outer) { outer + 1 } else { 0 }
 }
 
-// `holder` is the last one before `inner` that has it inside, or none if there isn't one.
-spec fn is_nearest(running: [Running], nodes: [Node], inner: Int, holder: Size?) -> Bool {
-  is_free_from(running, nodes, inner, after(holder))
-    and if holder is some(outer) { outer < inner and runs_within(running, nodes, inner, outer) }
+// `container` is the last one before `inner` that has it inside, or none if there isn't one.
+spec fn is_nearest(running: [Running], nodes: [Node], inner: Int, container: Size?) -> Bool {
+  is_free_from(running, nodes, inner, after(container))
+    and if container is some(outer) { outer < inner and runs_within(running, nodes, inner, outer) }
 }
 
 // Those inside an activity come just after it, with no gap.
@@ -34,12 +34,12 @@ proof fn come_in_runs(running: [Running], nodes: [Node]) {
   claim is_in_runs(running, nodes)
 }
 
-proof fn nearest_holds(running: [Running], nodes: [Node], inner: Int, holder: Size?) {
+proof fn nearest_is_container(running: [Running], nodes: [Node], inner: Int, container: Size?) {
   require is_in_runs(running, nodes), 0 <= inner < running.size
-  require is_nearest(running, nodes, inner, holder)
-  claim is_outermost(running, nodes, inner) == (holder is none)
+  require is_nearest(running, nodes, inner, container)
+  claim is_outermost(running, nodes, inner) == (container is none)
   claim every outer in 0..running.size {
-    is_held_by(running, nodes, inner, outer) == (holder == outer)
+    is_directly_in(running, nodes, inner, outer) == (container == outer)
   }
 }
 
@@ -48,44 +48,54 @@ pub proof fn load_is_outermost(members: [Member], running: [Running], nodes: [No
   require can_share(running, nodes), are_members_for(members, running, nodes)
   claim outer_weight(members) == outermost_weight(running, nodes)
 
-  prove every at, member in members { is_outermost(running, nodes, at) == (member.holder is none) }
+  prove every at, member in members {
+    is_outermost(running, nodes, at) == (member.container is none)
+  }
 }
 
-spec fn holders(members: [Member]) -> [Int] { members.map(member => after(member.holder) - 1) }
+spec fn containers(members: [Member]) -> [Int] {
+  members.map(member => after(member.container) - 1)
+}
 
 spec fn amounts_in(pots: [Pot]) -> [Int] { pots.map(pot => Int(pot.amount)) }
 
-spec fn drawn_from(pots: [Pot], members: [Member], holder: Int) -> Int {
-  children_sum(amounts_in(pots), holders(members), holder)
+spec fn drawn_from(pots: [Pot], members: [Member], container: Int) -> Int {
+  children_sum(amounts_in(pots), containers(members), container)
 }
 
-spec fn Member.whole(self) -> Int { max(@weight, @held_weight) }
+spec fn Member.whole(self) -> Int { max(@weight, @weight_inside) }
 
-// Each pot was filled with what's due to its member, from its holder's pot or else from the amount.
+// Each pot was given what's due to its member, from its container's pot or else from the
+// amount.
 spec fn were_given_their_due(pots: [Pot], amount: Int, members: [Member]) -> Bool {
   pots.size <= members.size and every at, pot in pots {
     pot.whole == members[at].whole()
-      and if members[at].holder is some(holder) {
-        holder < at
-          and is_due(pot.amount, pots[holder].amount, members[at].weight, members[holder].whole())
+      and if members[at].container is some(container) {
+        container < at
+          and is_due(
+            pot.amount,
+            pots[container].amount,
+            members[at].weight,
+            members[container].whole(),
+          )
       } else {
         is_due(pot.amount, amount, members[at].weight, outer_weight(members))
       }
   }
 }
 
-// This is `is_divided`, by the members' holders in place of their paths.
+// This is `is_divided`, by the members' containers in place of their paths.
 pub spec fn follows_members(amount: Int, parts: [Int], members: [Member]) -> Bool {
   parts.size == members.size and every at, member in members {
-    gross = subtree_sum(parts, holders(members), at)
-    is_due(parts[at], gross, member.whole() - member.held_weight, member.whole())
-      and if member.holder is some(holder) {
-        holder < at
+    gross = subtree_sum(parts, containers(members), at)
+    is_due(parts[at], gross, member.whole() - member.weight_inside, member.whole())
+      and if member.container is some(container) {
+        container < at
           and is_due(
             gross,
-            subtree_sum(parts, holders(members), holder),
+            subtree_sum(parts, containers(members), container),
             member.weight,
-            members[holder].whole(),
+            members[container].whole(),
           )
       } else {
         is_due(gross, amount, member.weight, outer_weight(members))
@@ -98,18 +108,18 @@ proof fn pots_follow_members(pots: [Pot], parts: [Int], amount: Int, members: [M
   require pots.size == members.size, parts.size == members.size
   require every at, pot in pots {
     parts[at] == pot.left
-      and pot.weight == pot.whole - members[at].held_weight
+      and pot.weight == pot.whole - members[at].weight_inside
       and pot.amount == pot.left + drawn_from(pots, members, at)
   }
 
   claim follows_members(amount, parts, members)
 
-  prove every at, pot in pots { pot.amount == subtree_sum(parts, holders(members), at) } by {
-    total_is_subtree_sum(amounts_in(pots), parts, holders(members), at)
+  prove every at, pot in pots { pot.amount == subtree_sum(parts, containers(members), at) } by {
+    total_is_subtree_sum(amounts_in(pots), parts, containers(members), at)
   }
 }
 
-// Following the holders up from a member reaches just those that its path is inside.
+// Following the containers up from a member reaches just those that its path is inside.
 proof fn under_runs_within(
   members: [Member],
   running: [Running],
@@ -120,10 +130,10 @@ proof fn under_runs_within(
   require is_in_runs(running, nodes), are_members_for(members, running, nodes)
   require 0 <= inner < members.size, 0 <= outer < members.size
   decreases inner
-  claim is_under(holders(members), inner, outer) == runs_within(running, nodes, inner, outer)
+  claim is_under(containers(members), inner, outer) == runs_within(running, nodes, inner, outer)
 
-  if members[inner].holder is some(holder) {
-    under_runs_within(members, running, nodes, holder, outer)
+  if members[inner].container is some(container) {
+    under_runs_within(members, running, nodes, container, outer)
   }
 }
 
@@ -141,19 +151,20 @@ pub proof fn follows_paths(
   come_in_runs(running, nodes)
   load_is_outermost(members, running, nodes)
   prove every at, member in members {
-    is_outermost(running, nodes, at) == (member.holder is none) and every outer in 0..running.size {
-      is_held_by(running, nodes, at, outer) == (member.holder == outer)
-    }
+    is_outermost(running, nodes, at) == (member.container is none)
+      and every outer in 0..running.size {
+        is_directly_in(running, nodes, at, outer) == (member.container == outer)
+      }
   } by {
-    nearest_holds(running, nodes, at, member.holder)
+    nearest_is_container(running, nodes, at, member.container)
   }
 
-  prove every at, member in members { member.held_weight == held_weight(running, nodes, at) }
+  prove every at, member in members { member.weight_inside == weight_inside(running, nodes, at) }
   prove every at in 0..members.size {
-    subtree_sum(parts, holders(members), at) == with_nested(parts, running, nodes, at)
+    subtree_sum(parts, containers(members), at) == with_nested(parts, running, nodes, at)
   } by {
     prove every inner in 0..members.size {
-      is_under(holders(members), inner, at) == runs_within(running, nodes, inner, at)
+      is_under(containers(members), inner, at) == runs_within(running, nodes, inner, at)
     } by {
       under_runs_within(members, running, nodes, inner, at)
     }

@@ -63,9 +63,9 @@ pub spec fn are_busiest_marked(slices: [TimeSlice], readings: [Reading], nodes: 
   }
 }
 
-// At least this much was held, without a break, through some stretch that includes the moment and
-// lasts at least the shortest span.
-pub spec fn is_held(
+// At least this much was kept up, without a break, through some stretch that includes the moment
+// and lasts at least the shortest span.
+pub spec fn is_sustained(
   weight: Int,
   moment: Moment,
   shortest: Duration,
@@ -80,11 +80,12 @@ pub spec fn is_held(
   }
 }
 
-// How much of the weight counts at this moment. Its nth unit does if n were held.
+// How much of the weight counts at this moment. Its nth unit does if n were sustained.
 pub spec fn counted(moment: Moment, shortest: Duration, weight_of: fn(Moment) -> Int) -> Int {
   opaque
 
-  range_list(0, weight_of(moment)).count(below => is_held(below + 1, moment, shortest, weight_of))
+  range_list(0, weight_of(moment))
+    .count(below => is_sustained(below + 1, moment, shortest, weight_of))
 }
 
 // How much of each activity's own weight counts at this moment.

@@ -29,8 +29,8 @@ pub spec fn uses_of(reading: Reading, busy: Int, machine: Machine) -> Uses {
   Uses { resting, working, unexplained: used - resting - working }
 }
 
-// A slice's length, how much of the capacity was held in it, and its two parts of the usage.
-pub spec data Usage { micros: Int, held: Int, borne: Int, idle: Int }
+// A slice's length, how much of the capacity was filled in it, and its two parts of the usage.
+pub spec data Usage { micros: Int, filled: Int, borne: Int, idle: Int }
 
 // Those running bear the fill's fraction of the slice's resting cost, and its working cost. The
 // rest of its resting cost is idle, as is its unexplained cost. Each is right to a few billionths,
@@ -41,10 +41,10 @@ pub spec fn follows_draws(usage: Usage, reading: Reading, busy: Int, machine: Ma
   uses = uses_of(reading, busy, machine)
   room = length_of(reading) * machine.capacity
   cost = reading.cost * billion
-  borne = cost * usage.micros * usage.held * (uses.resting * busy + uses.working * room)
-  free = machine.capacity - usage.held
+  borne = cost * usage.micros * usage.filled * (uses.resting * busy + uses.working * room)
+  free = machine.capacity - usage.filled
   idle = cost * usage.micros * (uses.resting * free + uses.unexplained * machine.capacity)
-  (if usage.held == 0 {
+  (if usage.filled == 0 {
     usage.borne == 0
   } else {
     is_near(usage.borne, borne, uses.whole() * room * busy, 2)
@@ -57,14 +57,14 @@ pub spec fn follows_draws(usage: Usage, reading: Reading, busy: Int, machine: Ma
 }
 
 // The slice's fill, times the capacity.
-pub spec fn held_in(slice: TimeSlice, nodes: [Node], machine: Machine) -> Int {
+pub spec fn filled_in(slice: TimeSlice, nodes: [Node], machine: Machine) -> Int {
   min(outermost_weight(running_of(slice.shares), nodes), machine.capacity)
 }
 
 pub spec fn usage_in(slice: TimeSlice, nodes: [Node], machine: Machine) -> Usage {
   Usage {
     micros: slice.end.micros() - slice.start.micros(),
-    held: held_in(slice, nodes, machine),
+    filled: filled_in(slice, nodes, machine),
     borne: shared(slice.shares, :usage),
     idle: idle_of(slice, :usage),
   }
@@ -78,7 +78,7 @@ pub spec fn busy_time(
   machine: Machine,
 ) -> Int {
   slices.sum(slice => if reading.start <= slice.start < reading.end {
-    (slice.end.micros() - slice.start.micros()) * held_in(slice, nodes, machine)
+    (slice.end.micros() - slice.start.micros()) * filled_in(slice, nodes, machine)
   } else {
     0
   })
@@ -103,5 +103,5 @@ pub spec fn has_usage_by_draws(
 pub spec fn has_standing_by_fill(slice: TimeSlice, nodes: [Node], machine: Machine) -> Bool {
   machine.capacity > 0
     and shared(slice.shares, :standing)
-      == slice.costs.standing.billionths * held_in(slice, nodes, machine) / machine.capacity
+      == slice.costs.standing.billionths * filled_in(slice, nodes, machine) / machine.capacity
 }

@@ -26,7 +26,7 @@ pub spec fn is_outermost(running: [Running], nodes: [Node], at: Int) -> Bool {
 }
 
 // The one at `inner` is nested in the one at `outer`, with nothing running in between.
-pub spec fn is_held_by(running: [Running], nodes: [Node], inner: Int, outer: Int) -> Bool {
+pub spec fn is_directly_in(running: [Running], nodes: [Node], inner: Int, outer: Int) -> Bool {
   inner != outer and runs_within(running, nodes, inner, outer) and every other in 0..running.size {
     if runs_within(running, nodes, inner, other) and runs_within(running, nodes, other, outer) {
       other == inner or other == outer
@@ -51,9 +51,12 @@ pub spec fn outermost_sum(weights: [Int], nodes: [Node]) -> Int {
   range_list(0, weights.size).sum(at => if is_nested(weights, nodes, at) { 0 } else { weights[at] })
 }
 
-pub spec fn held_weight(running: [Running], nodes: [Node], outer: Int) -> Int {
-  range_list(0, running.size)
-    .sum(inner => if is_held_by(running, nodes, inner, outer) { running[inner].weight } else { 0 })
+pub spec fn weight_inside(running: [Running], nodes: [Node], outer: Int) -> Int {
+  range_list(0, running.size).sum(inner => if is_directly_in(running, nodes, inner, outer) {
+    running[inner].weight
+  } else {
+    0
+  })
 }
 
 // The part of the one at `outer`, with the parts of all those that are nested in it.
@@ -63,7 +66,7 @@ pub spec fn with_nested(parts: [Int], running: [Running], nodes: [Node], outer: 
 }
 
 // The outermost activities divide the amount by weight. What each gets is then divided by weight
-// among those that it holds, and it keeps the part for any weight of its own that they leave.
+// among those directly in it, and it keeps the part for any weight of its own that they leave.
 pub spec fn is_divided(amount: Int, parts: [Int], running: [Running], nodes: [Node]) -> Bool {
   parts.size == running.size
     and every at in 0..running.size { has_its_due(amount, parts, running, nodes, at) }
@@ -79,15 +82,15 @@ pub spec fn has_its_due(
   require 0 <= at < running.size and parts.size == running.size
 
   gross = with_nested(parts, running, nodes, at)
-  held = held_weight(running, nodes, at)
-  whole = max(running[at].weight, held)
+  inside = weight_inside(running, nodes, at)
+  whole = max(running[at].weight, inside)
   (if is_outermost(running, nodes, at) {
     is_due(gross, amount, running[at].weight, outermost_weight(running, nodes))
   })
     and (every inner in 0..running.size {
-      if is_held_by(running, nodes, inner, at) {
+      if is_directly_in(running, nodes, inner, at) {
         is_due(with_nested(parts, running, nodes, inner), gross, running[inner].weight, whole)
       }
     })
-    and is_due(parts[at], gross, whole - held, whole)
+    and is_due(parts[at], gross, whole - inside, whole)
 }

@@ -2,9 +2,9 @@ import ./amounts { Precise }
 import ./helpers { box, reading }
 
 // Describes what's borne, spare and unexplained in each half of an hour.
-fn halves(used: Int, cost: Int, held: [Int], machine: Machine = box) -> List<Text> {
-  stretches = held.map(weight => Stretch { micros: micros_in_hour / 2, held: weight })
-  apportion(Reading { ..reading(0, 3600, cost), used }, stretches, machine).map(split => {
+fn halves(used: Int, cost: Int, filled: [Int], machine: Machine = box) -> List<Text> {
+  occupancies = filled.map(weight => Occupancy { micros: micros_in_hour / 2, filled: weight })
+  apportion(Reading { ..reading(0, 3600, cost), used }, occupancies, machine).map(split => {
     parts = [split.borne, split.spare, split.unexplained]
     parts.map(billionths => "{Precise { billionths }}").join(" ")
   })
@@ -37,6 +37,6 @@ test "the largest use, draws and capacity don't overflow" {
   most = Int.max_value()
   machine = Machine { capacity: 1_000_000_000, resting_draw: each(0, most), full_draw: most }
   long = Reading { ..reading(0, 1 << 39, most), used: each(most, Int.min_value()) }
-  expect apportion(long, [Stretch { micros: long.micros(), held: machine.capacity }], machine)
+  expect apportion(long, [Occupancy { micros: long.micros(), filled: machine.capacity }], machine)
     == [Split { borne: to_billionths(most), spare: 0, unexplained: 0 }]
 }

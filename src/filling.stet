@@ -1,9 +1,9 @@
-// Divides one reading's cost between those who held the machine and the idle share.
+// Divides one reading's cost between those who filled the machine and the idle share.
 //
-// A slice's fill is the weight that it holds over the capacity. To keep to whole numbers, fills and
+// A slice's fill is the weight running in it over the capacity. To keep to whole numbers, fills and
 // busy times are multiplied by the capacity here.
 
-part lemmas/holding
+part lemmas/filling
 
 import ./amounts { billion, magnitude, to_billionths }
 import ./bill { Reading }
@@ -17,11 +17,11 @@ import ./tree { Node }
 
 const micros_in_hour = 3_600_000_000
 
-// Some of a reading's time, and how much of the capacity was held all through it.
-data Stretch { micros: Int, held: Int }
+// Some of a reading's time, and how much of the capacity was filled all through it.
+data Occupancy { micros: Int, filled: Int }
 
 // A cost in three parts: what those running bear, the resting cost of the capacity that nobody
-// held, and what's unexplained. The last two are idle.
+// filled, and what's unexplained. The last two are idle.
 data Split { borne: i128, spare: i128, unexplained: i128 }
 
 spec fn Split.sum(self) -> Int { @borne + @spare + @unexplained }
@@ -45,21 +45,21 @@ spec fn Proportions.can_split(self) -> Bool {
   min(@borne, min(@spare, @unexplained)) >= 0 and @whole() > 0
 }
 
-// The stretches make up the reading, and none holds more than there is.
-spec fn make_up(stretches: [Stretch], reading: Reading, machine: Machine) -> Bool {
+// The occupancies make up the reading, and none fills more than there is.
+spec fn make_up(occupancies: [Occupancy], reading: Reading, machine: Machine) -> Bool {
   reading.start < reading.end
-    and stretches.sum(each => each.micros) == reading.end.micros() - reading.start.micros()
-    and every each in stretches { each.micros > 0 and 0 <= each.held <= machine.capacity }
+    and occupancies.sum(each => each.micros) == reading.end.micros() - reading.start.micros()
+    and every each in occupancies { each.micros > 0 and 0 <= each.filled <= machine.capacity }
 }
 
-spec fn total_busy_time(stretches: [Stretch]) -> Int {
-  stretches.sum(each => each.micros * each.held)
+spec fn total_busy_time(occupancies: [Occupancy]) -> Int {
+  occupancies.sum(each => each.micros * each.filled)
 }
 
-spec fn usage_of(stretch: Stretch, split: Split) -> Usage {
+spec fn usage_of(occupancy: Occupancy, split: Split) -> Usage {
   Usage {
-    micros: stretch.micros,
-    held: stretch.held,
+    micros: occupancy.micros,
+    filled: occupancy.filled,
     borne: split.borne,
     idle: split.spare + split.unexplained,
   }
@@ -84,23 +84,23 @@ pub fn spread_by_fill(edit pieces: [Piece], reading: Reading, nodes: [Node], mac
 
   claim are_costed_by_draws(pieces, reading, machine)
 
-  stretches = pieces.map(piece => {
-    held = Int(min(load_of(piece.running, nodes), machine.capacity))
-    Stretch { micros: piece.micros(), held }
+  occupancies = pieces.map(piece => {
+    filled = Int(min(load_of(piece.running, nodes), machine.capacity))
+    Occupancy { micros: piece.micros(), filled }
   })
 
-  splits = apportion(reading, stretches, machine)
+  splits = apportion(reading, occupancies, machine)
   for at, split in splits {
     invariant every i, piece in pieces { piece.is_same_cut((old pieces)[i]) }
     invariant every i, piece in pieces[..at] {
-      piece.held == stretches[i].held
+      piece.filled == occupancies[i].filled
         and piece.usage == splits[i].sum()
         and piece.idle == splits[i].spare + splits[i].unexplained
         and piece.unexplained == splits[i].unexplained
     }
 
     edit piece = pieces[at]
-    piece.held = stretches[at].held
+    piece.filled = occupancies[at].filled
     piece.unexplained = split.unexplained
     piece.idle = split.spare + split.unexplained
     piece.usage = split.borne + piece.idle
@@ -108,27 +108,28 @@ pub fn spread_by_fill(edit pieces: [Piece], reading: Reading, nodes: [Node], mac
 
   prove pieces.sum(piece => piece.usage) == splits.sum(split => split.sum())
   proof same_sign_sum(pieces.map(piece => Int(piece.usage)), reading.cost * billion)
-  proof are_apportioned(pieces, stretches, splits, reading, machine)
+  proof are_apportioned(pieces, occupancies, splits, reading, machine)
 }
 
-// Returns each stretch's part of the reading's cost, in billionths.
-fn apportion(reading: Reading, stretches: [Stretch], machine: Machine) -> List<Split> {
-  proved require is_valid_machine(machine) and make_up(stretches, reading, machine)
-  claim result.size == stretches.size and result.sum(split => split.sum()) == reading.cost * billion
+// Returns each occupancy's part of the reading's cost, in billionths.
+fn apportion(reading: Reading, occupancies: [Occupancy], machine: Machine) -> List<Split> {
+  proved require is_valid_machine(machine) and make_up(occupancies, reading, machine)
+  claim result.size == occupancies.size
+    and result.sum(split => split.sum()) == reading.cost * billion
   claim every split in result {
     split.has_sign_of(reading.cost) and magnitude(split.sum()) <= magnitude(reading.cost) * billion
   }
 
-  claim every at, split in result { stretches[at].held > 0 or split.borne == 0 }
+  claim every at, split in result { occupancies[at].filled > 0 or split.borne == 0 }
   claim every at, split in result {
-    follows_draws(usage_of(stretches[at], split), reading, total_busy_time(stretches), machine)
+    follows_draws(usage_of(occupancies[at], split), reading, total_busy_time(occupancies), machine)
   }
 
-  prove every each in stretches { each.micros <= reading.micros() <= 1 << 60 }
-  lengths = stretches.map(each => i128(each.micros))
-  busy = stretches.map(each => i128(each.micros) * each.held)
-  free = stretches.map(each => i128(each.micros) * (machine.capacity - each.held))
-  proof fill_the_reading(stretches, machine.capacity)
+  prove every each in occupancies { each.micros <= reading.micros() <= 1 << 60 }
+  lengths = occupancies.map(each => i128(each.micros))
+  busy = occupancies.map(each => i128(each.micros) * each.filled)
+  free = occupancies.map(each => i128(each.micros) * (machine.capacity - each.filled))
+  proof fill_the_reading(occupancies, machine.capacity)
   prove lengths.sum() == reading.micros() and busy.sum() >= 0 and free.sum() >= 0
   prove busy.sum() + free.sum() == reading.micros() * machine.capacity <= 1 << 90
   cost = split_cost(reading, busy.sum(), machine)
@@ -137,19 +138,26 @@ fn apportion(reading: Reading, stretches: [Stretch], machine: Machine) -> List<S
   borne = accrue(cost.borne, busy)
   spare = accrue(cost.spare, free)
   unexplained = accrue(cost.unexplained, lengths)
-  splits = List.filled_by(stretches.size, at => {
+  splits = List.filled_by(occupancies.size, at => {
     Split { borne: borne[at], spare: spare[at], unexplained: unexplained[at] }
   })
 
   prove splits.sum(split => split.borne) == borne.sum()
   prove splits.sum(split => split.spare) == spare.sum()
   prove splits.sum(split => split.unexplained) == unexplained.sum()
-  prove busy.sum() == total_busy_time(stretches)
+  prove busy.sum() == total_busy_time(occupancies)
   prove every at, split in splits {
-    follows_draws(usage_of(stretches[at], split), reading, total_busy_time(stretches), machine)
+    follows_draws(usage_of(occupancies[at], split), reading, total_busy_time(occupancies), machine)
   } by {
     prove busy[at] <= busy.sum() and free[at] <= free.sum()
-    stretch_follows_draws(stretches[at], split, cost, reading, total_busy_time(stretches), machine)
+    occupancy_follows_draws(
+      occupancies[at],
+      split,
+      cost,
+      reading,
+      total_busy_time(occupancies),
+      machine,
+    )
   }
 
   splits
@@ -195,8 +203,8 @@ fn proportions_of(reading: Reading, busy: i128, machine: Machine) -> Proportions
     return Proportions { borne: busy, spare: free, unexplained: 0 }
   }
 
-  // What's free uses the resting draw, and what's held uses the rest, up to the full draw. A limit
-  // that's too large for an i128 is more than was used.
+  // What's free uses the resting draw, and what's filled uses the rest, up to the full draw. A
+  // limit that's too large for an i128 is more than was used.
   spare = free * machine.resting_draw
   rest = used * machine.capacity - spare
   borne = if busy.checked_mul(machine.full_draw) is some(most) { min(rest, most) } else { rest }

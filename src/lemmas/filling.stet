@@ -1,10 +1,10 @@
-part of holding
+part of filling
 
-// At every moment, the capacity is either held or free.
-proof fn fill_the_reading(stretches: [Stretch], capacity: Int) {
-  claim stretches.sum(each => each.micros * each.held)
-      + stretches.sum(each => each.micros * (capacity - each.held))
-    == stretches.sum(each => each.micros) * capacity
+// At every moment, the capacity is either filled or free.
+proof fn fill_the_reading(occupancies: [Occupancy], capacity: Int) {
+  claim occupancies.sum(each => each.micros * each.filled)
+      + occupancies.sum(each => each.micros * (capacity - each.filled))
+    == occupancies.sum(each => each.micros) * capacity
 }
 
 // The proportions are those of the uses, once the resting use is divided by the fill.
@@ -96,9 +96,9 @@ proof fn rounded_twice(part: Int, amount: Int, over: Int, under: Int, weight: In
   claim is_near(part, over * weight, under * whole, 2)
 }
 
-// Spreading the three parts over the stretches gives each what the draws say that it should have.
-proof fn stretch_follows_draws(
-  stretch: Stretch,
+// Spreading the three parts over the occupancies gives each what the draws say that it should have.
+proof fn occupancy_follows_draws(
+  occupancy: Occupancy,
   part: Split,
   split: Split,
   reading: Reading,
@@ -107,27 +107,29 @@ proof fn stretch_follows_draws(
 ) {
   spec length = length_of(reading)
   spec room = length * machine.capacity
-  spec free = machine.capacity - stretch.held
+  spec free = machine.capacity - occupancy.filled
 
-  require machine.capacity > 0, 0 < stretch.micros <= length, 0 <= stretch.held <= machine.capacity
-  require stretch.micros * stretch.held <= busy, stretch.micros * free <= room - busy
+  require machine.capacity > 0,
+    0 < occupancy.micros <= length,
+    0 <= occupancy.filled <= machine.capacity
+  require occupancy.micros * occupancy.filled <= busy, occupancy.micros * free <= room - busy
   require is_split_of(split, reading, busy, machine)
-  require is_accrued(part.borne, split.borne, stretch.micros * stretch.held, busy)
-  require is_accrued(part.spare, split.spare, stretch.micros * free, room - busy)
-  require is_accrued(part.unexplained, split.unexplained, stretch.micros, length)
+  require is_accrued(part.borne, split.borne, occupancy.micros * occupancy.filled, busy)
+  require is_accrued(part.spare, split.spare, occupancy.micros * free, room - busy)
+  require is_accrued(part.unexplained, split.unexplained, occupancy.micros, length)
 
-  claim follows_draws(usage_of(stretch, part), reading, busy, machine)
+  claim follows_draws(usage_of(occupancy, part), reading, busy, machine)
 
   spec uses = uses_of(reading, busy, machine)
   spec cost = reading.cost * billion
   spec under = uses.whole() * room
-  if stretch.held > 0 {
+  if occupancy.filled > 0 {
     rounded_twice(
       part.borne,
       split.borne,
       cost * (uses.resting * busy + uses.working * room),
       under,
-      stretch.micros * stretch.held,
+      occupancy.micros * occupancy.filled,
       busy,
     )
   }
@@ -138,54 +140,54 @@ proof fn stretch_follows_draws(
       split.spare,
       cost * uses.resting * (room - busy),
       under,
-      stretch.micros * free,
+      occupancy.micros * free,
       room - busy,
     )
   }
 
-  prove is_near(part.spare, cost * stretch.micros * uses.resting * free, under, 2)
+  prove is_near(part.spare, cost * occupancy.micros * uses.resting * free, under, 2)
   rounded_twice(
     part.unexplained,
     split.unexplained,
     cost * uses.unexplained,
     uses.whole(),
-    stretch.micros,
+    occupancy.micros,
     length,
   )
   same_fraction(
     part.unexplained,
     cost,
-    uses.unexplained * stretch.micros,
+    uses.unexplained * occupancy.micros,
     uses.whole() * length,
-    stretch.micros * uses.unexplained * machine.capacity,
+    occupancy.micros * uses.unexplained * machine.capacity,
     under,
     2,
   )
   prove if uses.unexplained == 0 { split.unexplained == 0 }
 }
 
-// What's true of the stretches is true of the pieces that were made from them.
+// What's true of the occupancies is true of the pieces that were made from them.
 proof fn are_apportioned(
   pieces: [Piece],
-  stretches: [Stretch],
+  occupancies: [Occupancy],
   splits: [Split],
   reading: Reading,
   machine: Machine,
 ) {
-  require stretches.size == pieces.size, splits.size == pieces.size
+  require occupancies.size == pieces.size, splits.size == pieces.size
   require every at, piece in pieces {
-    piece.is_in(reading) and piece.divided() == usage_of(stretches[at], splits[at])
+    piece.is_in(reading) and piece.divided() == usage_of(occupancies[at], splits[at])
   }
 
   require every at, split in splits {
-    follows_draws(usage_of(stretches[at], split), reading, total_busy_time(stretches), machine)
+    follows_draws(usage_of(occupancies[at], split), reading, total_busy_time(occupancies), machine)
   }
 
   claim are_costed_by_draws(pieces, reading, machine)
 
   prove pieces.map(piece => if piece.is_in(reading) {
-    (piece.end.micros() - piece.start.micros()) * piece.held
+    (piece.end.micros() - piece.start.micros()) * piece.filled
   } else {
     0
-  }) == stretches.map(each => each.micros * each.held)
+  }) == occupancies.map(each => each.micros * each.filled)
 }
