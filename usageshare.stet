@@ -18,7 +18,6 @@ import ./src/amounts
 import ./src/bill as input
 import ./src/costing { pieces_of }
 import ./src/counting
-import ./src/lasting { Step }
 import ./src/machine as machines
 import ./src/peak { loads_of }
 import ./src/pieces { running_can_share, weights_are_positive }
@@ -46,6 +45,7 @@ import ./src/tree {
   Node, is_tree_for, is_well_formed, is_within, nested_come_next, owners_of, tree_of,
 }
 import ./src/unexplained { finish_unexplained, unexplained_billionths }
+import ./src/weights { Step }
 
 pub type Bill = input.Bill
 pub type Reading = input.Reading

@@ -13,8 +13,9 @@ import ./pieces {
 }
 import ./pot { proportion, same_sign_sum }
 import ./terms/coverage { is_part_of }
-import ./timeline { Change, Sweep, is_reduced, most_weight, swing }
+import ./timeline { Sweep, is_reduced, most_weight }
 import ./tree { Node }
+import ./weights { Change, combined_travel }
 
 // Returns all the readings' pieces, in order.
 pub fn pieces_of(
@@ -28,7 +29,7 @@ pub fn pieces_of(
     readings[i - 1].reading.end <= readings[i].reading.start
   }
 
-  proved require is_reduced(changes) and swing(changes) <= most_weight
+  proved require is_reduced(changes) and combined_travel(changes) <= most_weight
   proved require can_always_share(changes, nodes)
   proved require if machine is some(given) { is_valid_machine(given) }
   claim result.sum(piece => piece.usage) == readings.sum(each => each.reading.cost) * billion

@@ -3,14 +3,16 @@
 part lemmas/counting
 
 import ./bill { Span, weight_at }
-import ./lasting {
-  Step, are_in_sequence, counts_alike, is_history, is_last, lasting_part, level, travel,
-}
-import ./outermost { total_of, weights_after }
+import ./lasting { counts_alike, lasting_part }
+import ./outermost { own_weights_after, total_of }
 import ./terms/busiest { counted, counted_load, own_counts }
 import ./terms/nesting { outermost_sum }
-import ./timeline { Change, follows, is_reduced, most_weight, reduced, swing, weight_after }
+import ./timeline { follows, is_reduced, most_weight, reduced }
 import ./tree { Node, is_well_formed }
+import ./weights {
+  Change, Step, are_in_sequence, combined_travel, is_history, is_last, own_weight_after, travel,
+  weight_after,
+}
 
 // This isn't a case of Problem or MachineProblem, since that would break programs that match on all
 // of those.
@@ -25,8 +27,8 @@ pub spec fn are_histories(changes: [Change], activity_count: Int) -> Bool {
   (every change in changes { change.activity < activity_count })
     and every activity in 0..activity_count {
       every moment: Moment {
-        weight_after(changes, activity, moment) >= 0
-          and (weight_after(changes, activity, moment) == 0 or not is_last(moment))
+        own_weight_after(changes, activity, moment) >= 0
+          and (own_weight_after(changes, activity, moment) == 0 or not is_last(moment))
       }
     }
 }
@@ -34,15 +36,15 @@ pub spec fn are_histories(changes: [Change], activity_count: Int) -> Bool {
 // Returns the steps of the load that counts. Each is at a moment when somebody's weight changes.
 pub fn counted_steps(changes: [Change], nodes: [Node], shortest: Duration) -> List<Step> {
   proved require is_well_formed(nodes) and are_histories(changes, nodes.size)
-  proved require is_reduced(changes) and swing(changes) <= most_weight
-  claim is_history(result) and every moment: Moment { level(result, moment) <= most_weight }
+  proved require is_reduced(changes) and combined_travel(changes) <= most_weight
+  claim is_history(result) and every moment: Moment { weight_after(result, moment) <= most_weight }
   claim every step in result { changes.any(change => change.at == step.at) }
 
   // It's the same for any spans that give these changes.
   claim every spans: List<Span> {
     if follows(changes, spans, nodes) {
       every moment: Moment {
-        level(result, moment) == counted_load(spans, nodes, shortest, moment)
+        weight_after(result, moment) == counted_load(spans, nodes, shortest, moment)
       }
     }
   }
@@ -54,7 +56,7 @@ pub fn counted_steps(changes: [Change], nodes: [Node], shortest: Duration) -> Li
   prove every spans: List<Span> {
     if follows(changes, spans, nodes) {
       every moment: Moment {
-        level(steps, moment) == counted_load(spans, nodes, shortest, moment)
+        weight_after(steps, moment) == counted_load(spans, nodes, shortest, moment)
       }
     }
   } by {
@@ -71,17 +73,17 @@ spec fn is_counted_for(
   shortest: Duration,
 ) -> Bool {
   every moment: Moment {
-    weight_after(own, activity, moment)
-      == counted(moment, shortest, then => weight_after(changes, activity, then))
+    own_weight_after(own, activity, moment)
+      == counted(moment, shortest, then => own_weight_after(changes, activity, then))
   }
 }
 
 // Returns the changes in how much of each activity's own weight counts.
 fn counted_changes(changes: [Change], activity_count: Size, shortest: Duration) -> List<Change> {
-  proved require is_reduced(changes) and swing(changes) <= most_weight
+  proved require is_reduced(changes) and combined_travel(changes) <= most_weight
   proved require are_histories(changes, activity_count)
   claim is_reduced(result)
-    and swing(result) <= most_weight
+    and combined_travel(result) <= most_weight
     and are_histories(result, activity_count)
   claim every each in result { changes.any(change => change.at == each.at) }
   claim every activity in 0..activity_count { is_counted_for(activity, result, changes, shortest) }
@@ -91,12 +93,12 @@ fn counted_changes(changes: [Change], activity_count: Size, shortest: Duration) 
   for activity, history in histories {
     // The edges are for the activities that are done, and give each of them what counts.
     invariant are_histories(edges, activity)
-    invariant swing(edges) <= histories[..activity].sum(done => travel(done))
+    invariant combined_travel(edges) <= histories[..activity].sum(done => travel(done))
     invariant every edge in edges { changes.any(change => change.at == edge.at) }
     invariant every done in 0..activity { is_counted_for(done, edges, changes, shortest) }
 
     steps = lasting_part(history, shortest)
-    more = steps.map(step => Change { at: step.at, activity, step: step.rise })
+    more = steps.map(step => Change { at: step.at, activity, rise: step.rise })
     proof one_more_activity(edges, more, steps, history, changes, activity, shortest)
     edges.append(more)
   }
@@ -108,16 +110,17 @@ fn counted_changes(changes: [Change], activity_count: Size, shortest: Duration) 
 fn histories_of(changes: [Change], activity_count: Size) -> List<List<Step>> {
   proved require is_reduced(changes)
     and every change in changes { change.activity < activity_count }
-  claim result.size == activity_count and result.sum(steps => travel(steps)) == swing(changes)
+  claim result.size == activity_count
+    and result.sum(steps => travel(steps)) == combined_travel(changes)
   claim every activity, steps in result { are_steps_of(steps, changes, activity) }
 
   var histories = List.filled(activity_count, List<Step>())
   for at, change in changes {
     invariant histories.size == activity_count
-    invariant histories.sum(steps => travel(steps)) == swing(changes[..at])
+    invariant histories.sum(steps => travel(steps)) == combined_travel(changes[..at])
     invariant every activity, steps in histories { are_steps_of(steps, changes[..at], activity) }
 
-    histories[change.activity].push(Step { at: change.at, rise: change.step })
+    histories[change.activity].push(Step { at: change.at, rise: change.rise })
   }
 
   histories

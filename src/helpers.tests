@@ -4,11 +4,11 @@ import ../usageshare { Report, attribute_with }
 import ./amounts { Costs }
 import ./bill { Bill, Reading, Span, in_time_order }
 import ./costing { pieces_of }
-import ./lasting { Step }
 import ./machine { Machine }
 import ./pieces { Piece }
-import ./timeline { Change, changes_of }
+import ./timeline { changes_of }
 import ./tree { Node, owners_of, tree_of }
+import ./weights { Change, Step }
 
 pub const minute = 60
 pub const box = Machine { capacity: 10, resting_draw: 200, full_draw: 1000 }

@@ -4,42 +4,16 @@ part lemmas/lasting
 
 import ./amounts { magnitude }
 import ./terms/busiest { counted, is_sustained }
-
-// At this moment a weight goes up by `rise`, or down if that's negative. It's 0 to begin with.
-pub data Step { at: Moment, rise: i128 }
-
-// The weight, once the steps up to and including this moment have been taken.
-pub spec fn level(steps: [Step], moment: Moment) -> Int {
-  steps.sum(step => if step.at <= moment { step.rise } else { 0 })
-}
-
-// How far these steps move it in all, whether up or down.
-pub spec fn travel(steps: [Step]) -> Int { steps.sum(step => magnitude(step.rise)) }
-
-// There's at most one step at a time, in order.
-pub spec fn are_in_sequence(steps: [Step]) -> Bool {
-  every j in 0..steps.size {
-    every i in 0..j { steps[i].at < steps[j].at }
-  }
-}
-
-pub spec fn is_last(moment: Moment) -> Bool { moment.micros() == 1 << 59 }
-
-// They give a weight that's never negative, and is back at 0 by the end of time.
-pub spec fn is_history(steps: [Step]) -> Bool {
-  are_in_sequence(steps) and every moment: Moment {
-    level(steps, moment) >= 0 and (level(steps, moment) == 0 or not is_last(moment))
-  }
-}
+import ./weights { Step, are_in_sequence, end_of_time, is_history, travel, weight_after }
 
 // Returns the steps of the weight that counts.
 pub fn lasting_part(steps: [Step], shortest: Duration) -> List<Step> {
   proved require is_history(steps)
   claim is_history(result) and travel(result) <= travel(steps)
   claim every step in result { steps.any(other => other.at == step.at) }
-  claim every moment: Moment { level(result, moment) <= level(steps, moment) }
+  claim every moment: Moment { weight_after(result, moment) <= weight_after(steps, moment) }
   claim every moment: Moment {
-    level(result, moment) == counted(moment, shortest, then => level(steps, then))
+    weight_after(result, moment) == counted(moment, shortest, then => weight_after(steps, then))
   }
 
   var kept = List<Step>()
@@ -48,23 +22,23 @@ pub fn lasting_part(steps: [Step], shortest: Duration) -> List<Step> {
     invariant kept.sum(each => each.rise) == steps[..at].sum(each => each.rise)
     invariant every moment: Moment {
       if at == steps.size or moment < steps[at].at {
-        is_enough(level(kept, moment), moment, shortest, steps)
+        is_enough(weight_after(kept, moment), moment, shortest, steps)
       }
     }
 
-    proof level_so_far(steps, at)
+    proof weight_after_step(steps, at)
     take_step(edit kept, step, shortest, proof_only(steps))
     prove every moment: Moment {
       if step.at <= moment and (at + 1 == steps.size or moment < steps[at + 1].at) {
-        level(kept, moment) == level(steps, moment)
+        weight_after(kept, moment) == weight_after(steps, moment)
       }
     } by {
-      prove level(kept, moment) == kept.sum(each => each.rise)
+      prove weight_after(kept, moment) == kept.sum(each => each.rise)
     }
   }
 
   prove every moment: Moment {
-    level(kept, moment) == counted(moment, shortest, then => level(steps, then))
+    weight_after(kept, moment) == counted(moment, shortest, then => weight_after(steps, then))
   } by {
     is_just_what_counts(kept, steps, moment, shortest)
   }
@@ -75,10 +49,10 @@ pub fn lasting_part(steps: [Step], shortest: Duration) -> List<Step> {
 // A fall undoes the latest rises that haven't yet lasted, and only what's left of it is kept.
 fn take_step(edit kept: List<Step>, step: Step, shortest: Duration, steps: ProofOnly<List<Step>>) {
   proved require are_spaced(kept, shortest) and every each in kept { each.at < step.at }
-  proved require 0 <= kept.sum(each => each.rise) + step.rise == level(steps, step.at)
+  proved require 0 <= kept.sum(each => each.rise) + step.rise == weight_after(steps, step.at)
   proved require are_enough_before(step.at, kept, shortest, steps)
   claim are_spaced(kept, shortest) and are_enough_before(step.at, kept, shortest, steps)
-  claim kept.sum(each => each.rise) == level(steps, step.at)
+  claim kept.sum(each => each.rise) == weight_after(steps, step.at)
   claim travel(kept) <= travel(old kept) + magnitude(step.rise)
   claim every each in kept {
     each.at == step.at or (old kept).any(other => other.at == each.at)
@@ -87,7 +61,7 @@ fn take_step(edit kept: List<Step>, step: Step, shortest: Duration, steps: Proof
   var left = step.rise
   while left < 0 and kept.last() is some(last) and last.rise > 0 and step.at - last.at < shortest {
     invariant are_spaced(kept, shortest) and are_enough_before(step.at, kept, shortest, steps)
-    invariant kept.sum(each => each.rise) + left == level(steps, step.at)
+    invariant kept.sum(each => each.rise) + left == weight_after(steps, step.at)
     invariant every each in kept { (old kept).any(other => other.at == each.at) }
     invariant travel(kept) + magnitude(left) <= travel(old kept) + magnitude(step.rise)
     decreases kept.size + if left < 0 { 1 } else { 0 }
@@ -99,14 +73,16 @@ fn take_step(edit kept: List<Step>, step: Step, shortest: Duration, steps: Proof
     if net > 0 { kept.push(Step { at: start, rise: net }) }
     left = min(net, 0)
     prove every moment: Moment {
-      if moment < step.at { is_enough(level(kept, moment), moment, shortest, steps) }
+      if moment < step.at {
+        is_enough(weight_after(kept, moment), moment, shortest, steps)
+      }
     } by {
       if moment < start {
-        prove level(kept, moment) == level(before, moment)
+        prove weight_after(kept, moment) == weight_after(before, moment)
       } else {
-        prove level(before, moment) == before.sum(each => each.rise)
-        prove level(kept, moment) == kept.sum(each => each.rise)
-        is_too_brief(before, level(kept, moment), moment, step.at, shortest, steps)
+        prove weight_after(before, moment) == before.sum(each => each.rise)
+        prove weight_after(kept, moment) == kept.sum(each => each.rise)
+        is_too_brief(before, weight_after(kept, moment), moment, step.at, shortest, steps)
       }
     }
   }

@@ -4,33 +4,39 @@
 part lemmas/outermost
 
 import ./amounts { magnitude, unsigned_sum }
-import ./lasting { Step, are_in_sequence, level }
 import ./terms/nesting { is_nested, outermost_sum }
-import ./timeline { Change, is_reduced, most_weight, swing, weight_after }
+import ./timeline { is_reduced, most_weight }
 import ./tree { Node, is_well_formed, parent_of }
+import ./weights {
+  Change, Step, are_in_sequence, combined_travel, own_weight_after, own_weight_after_all,
+  weight_after,
+}
 
 // Each activity's weight at this moment.
-pub spec fn weights_after(changes: [Change], nodes: [Node], moment: Moment) -> [Int] {
-  range_list(0, nodes.size).map(activity => weight_after(changes, activity, moment))
+pub spec fn own_weights_after(changes: [Change], nodes: [Node], moment: Moment) -> [Int] {
+  range_list(0, nodes.size).map(activity => own_weight_after(changes, activity, moment))
 }
 
 // Returns the steps of the total.
 pub fn total_of(changes: [Change], nodes: [Node]) -> List<Step> {
   proved require is_well_formed(nodes) and every change in changes { change.activity < nodes.size }
-  proved require is_reduced(changes) and swing(changes) <= most_weight
+  proved require is_reduced(changes) and combined_travel(changes) <= most_weight
   claim are_in_sequence(result)
   claim every step in result { changes.any(change => change.at == step.at) }
   claim every moment: Moment {
-    level(result, moment) == outermost_sum(weights_after(changes, nodes, moment), nodes)
-      and level(result, moment) <= most_weight
+    weight_after(result, moment) == outermost_sum(own_weights_after(changes, nodes, moment), nodes)
+      and weight_after(result, moment) <= most_weight
   }
 
   var own = List.filled(nodes.size, i128(0)), inner = List.filled(nodes.size, i128(0))
   var steps = List<Step>(), total = i128(0), recorded = i128(0)
   for at, change in changes {
     invariant are_summed(own, inner, nodes) and total == shown_under(own, inner, nodes, top)
-    invariant unsigned_sum(own) <= swing(changes[..at])
-    invariant every activity, weight in own { weight == made_to(changes[..at], activity) }
+    invariant unsigned_sum(own) <= combined_travel(changes[..at])
+    invariant every activity, weight in own {
+      weight == own_weight_after_all(changes[..at], activity)
+    }
+
     invariant recorded == steps.sum(step => step.rise) and magnitude(recorded) <= most_weight
     invariant are_in_sequence(steps)
     invariant every step in steps {
@@ -40,13 +46,14 @@ pub fn total_of(changes: [Change], nodes: [Node]) -> List<Step> {
 
     invariant every moment: Moment {
       if at == changes.size or moment < changes[at].at {
-        level(steps, moment) == outermost_sum(weights_after(changes, nodes, moment), nodes)
-          and level(steps, moment) <= most_weight
+        weight_after(steps, moment)
+            == outermost_sum(own_weights_after(changes, nodes, moment), nodes)
+          and weight_after(steps, moment) <= most_weight
       }
     }
 
     proof are_bounded(own, inner, nodes, top)
-    prove unsigned_sum(own) + magnitude(change.step) <= most_weight
+    prove unsigned_sum(own) + magnitude(change.rise) <= most_weight
     rise = make_change(change, edit own, edit inner, nodes)
     proof are_bounded(own, inner, nodes, top)
     total += rise
@@ -57,13 +64,13 @@ pub fn total_of(changes: [Change], nodes: [Node]) -> List<Step> {
       recorded = total
       prove every moment: Moment {
         if change.at <= moment and (at + 1 == changes.size or moment < changes[at + 1].at) {
-          level(steps, moment) == total
-            and total == outermost_sum(weights_after(changes, nodes, moment), nodes)
+          weight_after(steps, moment) == total
+            and total == outermost_sum(own_weights_after(changes, nodes, moment), nodes)
         }
       } by {
-        prove level(steps, moment) == steps.sum(step => step.rise)
-        are_weights_after(own, changes, at + 1, nodes, moment)
-        top_is_outermost(own, inner, nodes, weights_after(changes, nodes, moment))
+        prove weight_after(steps, moment) == steps.sum(step => step.rise)
+        are_own_weights_after(own, changes, at + 1, nodes, moment)
+        top_is_outermost(own, inner, nodes, own_weights_after(changes, nodes, moment))
       }
     }
   }
@@ -76,12 +83,12 @@ pub fn total_of(changes: [Change], nodes: [Node]) -> List<Step> {
 fn make_change(change: Change, edit own: [i128], edit inner: [i128], nodes: [Node]) -> i128 {
   proved require is_well_formed(nodes) and change.activity < nodes.size
   proved require are_summed(own, inner, nodes)
-  proved require unsigned_sum(own) + magnitude(change.step) <= most_weight
+  proved require unsigned_sum(own) + magnitude(change.rise) <= most_weight
   claim every at, weight in own {
-    weight == (old own)[at] + if at == change.activity { change.step } else { 0 }
+    weight == (old own)[at] + if at == change.activity { change.rise } else { 0 }
   }
 
-  claim unsigned_sum(own) <= unsigned_sum(old own) + magnitude(change.step)
+  claim unsigned_sum(own) <= unsigned_sum(old own) + magnitude(change.rise)
   claim are_summed(own, inner, nodes)
   claim shown_under(own, inner, nodes, top) == shown_under(old own, old inner, nodes, top) + result
 
@@ -92,7 +99,7 @@ fn make_change(change: Change, edit own: [i128], edit inner: [i128], nodes: [Nod
 
   prove magnitude(own[activity]) <= unsigned_sum(own)
   before = if own[activity] == 0 { inner[activity] } else { own[activity] }
-  own[activity] += change.step
+  own[activity] += change.rise
   rise = (if own[activity] == 0 { inner[activity] } else { own[activity] }) - before
   proof one_differs(old own, inner, own, inner, nodes, activity)
 

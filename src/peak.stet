@@ -1,13 +1,14 @@
 // Finds the busiest moment.
 
 import ./bill { Reading }
-import ./lasting { Step, is_history, level, level_so_far }
+import ./lasting { weight_after_step }
 import ./pieces { Piece, are_in_order }
 import ./sharing { load_of }
-import ./terms/busiest { are_loads, is_level_in, marks_busiest }
+import ./terms/busiest { are_loads, is_weight_throughout, marks_busiest }
 import ./terms/nesting { can_share }
 import ./timeline { most_weight }
 import ./tree { Node }
+import ./weights { Step, is_history, weight_after }
 
 // How busy a piece is. The meter only knows a reading's average, which is `used` over `micros`, so
 // the weight that's running tells one of its pieces from another.
@@ -54,49 +55,51 @@ pub fn loads_of(pieces: [Piece], nodes: [Node], counted: List<Step>?) -> List<i1
   claim are_loads(result, pieces, nodes, counted)
 
   steps = counted else return pieces.map(piece => load_of(piece.running, nodes))
-  levels_in(pieces, steps)
+  counted_loads_in(pieces, steps)
 }
 
 // The load is in range, and never changes inside a piece.
 spec fn can_look_up(pieces: [Piece], steps: [Step]) -> Bool {
   is_history(steps)
-    and (every moment: Moment { level(steps, moment) <= most_weight })
+    and (every moment: Moment { weight_after(steps, moment) <= most_weight })
     and every piece in pieces {
       every step in steps { step.at <= piece.start or piece.end <= step.at }
     }
 }
 
-fn levels_in(pieces: [Piece], steps: [Step]) -> List<i128> {
+fn counted_loads_in(pieces: [Piece], steps: [Step]) -> List<i128> {
   proved require are_in_order(pieces) and every piece in pieces { piece.start < piece.end }
   proved require can_look_up(pieces, steps)
   claim result.size == pieces.size
-  claim every at, load in result { load >= 0 and is_level_in(load, pieces[at], steps) }
+  claim every at, load in result { load >= 0 and is_weight_throughout(load, pieces[at], steps) }
 
   var loads = List<i128>(), load = i128(0), done = 0
   for at, piece in pieces {
     invariant 0 <= done <= steps.size and load == steps[..done].sum(step => step.rise)
     invariant at == pieces.size or every step in steps[..done] { step.at <= pieces[at].start }
     invariant loads.size == at
-    invariant every i, each in loads { each >= 0 and is_level_in(each, pieces[i], steps) }
+    invariant every i, each in loads { each >= 0 and is_weight_throughout(each, pieces[i], steps) }
 
     while done < steps.size and steps[done].at <= piece.start {
       invariant 0 <= done <= steps.size and load == steps[..done].sum(step => step.rise)
       invariant every step in steps[..done] { step.at <= piece.start }
 
-      proof level_so_far(steps, done)
+      proof weight_after_step(steps, done)
       load += steps[done].rise
       done += 1
     }
 
-    prove is_level_in(load, piece, steps) by {
-      prove level(steps[done..], piece.start) == 0
-      prove level(steps[..done], piece.start) == load
+    prove is_weight_throughout(load, piece, steps) by {
+      prove weight_after(steps[done..], piece.start) == 0
+      prove weight_after(steps[..done], piece.start) == load
       prove every moment: Moment {
-        if piece.start <= moment < piece.end { level(steps, moment) == level(steps, piece.start) }
+        if piece.start <= moment < piece.end {
+          weight_after(steps, moment) == weight_after(steps, piece.start)
+        }
       }
     }
 
-    prove level(steps, piece.start) == load
+    prove weight_after(steps, piece.start) == load
     loads.push(load)
   }
 

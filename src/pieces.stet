@@ -8,8 +8,9 @@ import ./machine { Machine }
 import ./terms/coverage { is_part_of }
 import ./terms/draws { Usage, follows_draws }
 import ./terms/nesting { can_share, outermost_weight }
-import ./timeline { Change, Running, follows, is_running_at, weight_after }
+import ./timeline { Running, follows, is_running_at }
 import ./tree { Node, is_sorted_by_path }
+import ./weights { Change, own_weight_after }
 
 // A part of one reading, during which nobody's weight changes. Its costs are in billionths.
 pub data Piece {
@@ -110,6 +111,6 @@ pub spec fn can_always_share(changes: [Change], nodes: [Node]) -> Bool {
   is_sorted_by_path(nodes)
     and (every change in changes { change.activity < nodes.size })
     and every activity: Size {
-      every moment: Moment { weight_after(changes, activity, moment) >= 0 }
+      every moment: Moment { own_weight_after(changes, activity, moment) >= 0 }
     }
 }

@@ -6,7 +6,6 @@ import ./amounts {
   Charge, PreciseCosts, billion, from_billionths, magnitude, most_cost, to_billionths,
 }
 import ./bill { Bill, Reading, Span, are_valid_spans }
-import ./lasting { Step, level }
 import ./machine { Machine }
 import ./peak { find_peak }
 import ./pieces { Piece, are_costed_by_draws, are_in_order, busy_time_in_pieces, covers }
@@ -25,9 +24,10 @@ import ./terms/shares {
   are_shared_among, follows_weights, has_all_those_running, has_no_offsets, has_only_those_running,
   has_peak_shared_out, is_shared_out, keep_to_weights,
 }
-import ./timeline { Change, Running, follows, weight_after }
+import ./timeline { Running, follows }
 import ./totals { Activity }
 import ./tree { Node, is_tree_for }
+import ./weights { Change, Step, own_weight_after, weight_after }
 
 pub spec fn is_for(shares: [Share], running: [Running]) -> Bool {
   identical(running_of(shares), running)

@@ -7,43 +7,29 @@ import sorted { SortedMap }
 import ./amounts { magnitude }
 import ./bill { Span, are_valid_spans, weight_at }
 import ./tree { Node, has_owners, is_sorted_by_path, number_of }
+import ./weights { Change, combined_travel, own_weight_after, own_weight_after_all }
 
-// At this moment, an activity's weight goes up by `step`, or down if that's negative.
-pub data Change { at: Moment, activity: Size, step: i128 }
-
-fn Change.is_before(self, other: Change) -> Bool {
-  @at < other.at or (@at == other.at and @activity < other.activity)
+fn is_before(a: Change, b: Change) -> Bool {
+  a.at < b.at or (a.at == b.at and a.activity < b.activity)
 }
 
 // No sum of weights is larger. A list has room for 2^48 spans, and each raises a weight by less
 // than 2^63 and then lowers it again.
 pub const most_weight: i128 = 1 << 112
 
-// How far these changes move the weights in all, whether up or down.
-pub spec fn swing(changes: [Change]) -> Int { changes.sum(change => magnitude(change.step)) }
-
-// An activity's weight, once the changes up to and including this moment have been made.
-pub spec fn weight_after(changes: [Change], activity: Int, moment: Moment) -> Int {
-  changes.sum(change => if change.activity == activity and change.at <= moment {
-    change.step
-  } else {
-    0
-  })
-}
-
 // The changes give each activity the weight of its spans, at every moment.
 pub spec fn follows(changes: [Change], spans: [Span], nodes: [Node]) -> Bool {
   (every change in changes { change.activity < nodes.size }) and every activity in 0..nodes.size {
     every moment: Moment {
-      weight_after(changes, activity, moment) == weight_at(spans, nodes[activity].path, moment)
+      own_weight_after(changes, activity, moment) == weight_at(spans, nodes[activity].path, moment)
     }
   }
 }
 
 // The changes are in order, none is 0, and an activity has at most one at a time.
 pub spec fn is_reduced(changes: [Change]) -> Bool {
-  (every change in changes { change.step != 0 }) and every j in 0..changes.size {
-    every i in 0..j { changes[i].is_before(changes[j]) }
+  (every change in changes { change.rise != 0 }) and every j in 0..changes.size {
+    every i in 0..j { is_before(changes[i], changes[j]) }
   }
 }
 
@@ -53,41 +39,41 @@ pub fn changes_of(spans: [Span], nodes: [Node]) -> List<Change> {
   proved require are_valid_spans(spans) and is_sorted_by_path(nodes) and has_owners(nodes, spans)
   claim never panics
   claim is_reduced(result)
-  claim follows(result, spans, nodes) and swing(result) <= most_weight
+  claim follows(result, spans, nodes) and combined_travel(result) <= most_weight
 
   reduced(edges_of(spans, nodes))
 }
 
 // Returns the changes that these edges come to, in order.
 pub fn reduced(take edges: List<Change>) -> List<Change> {
-  proved require swing(edges) <= most_weight
-  claim is_reduced(result) and swing(result) <= most_weight
+  proved require combined_travel(edges) <= most_weight
+  claim is_reduced(result) and combined_travel(result) <= most_weight
   claim every change in result {
     (old edges).any(edge => edge.activity == change.activity and edge.at == change.at)
   }
 
   claim every activity: Size {
     every moment: Moment {
-      weight_after(result, activity, moment) == weight_after(old edges, activity, moment)
+      own_weight_after(result, activity, moment) == own_weight_after(old edges, activity, moment)
     }
   }
 
-  edges.sort_with((a, b) => a.is_before(b))
+  edges.sort_with((a, b) => is_before(a, b))
   net_changes(edges)
 }
 
 fn edges_of(spans: [Span], nodes: [Node]) -> List<Change> {
   proved require are_valid_spans(spans) and is_sorted_by_path(nodes) and has_owners(nodes, spans)
-  claim follows(result, spans, nodes) and swing(result) <= most_weight
+  claim follows(result, spans, nodes) and combined_travel(result) <= most_weight
 
   var edges = List<Change>()
   for at, span in spans {
     invariant follows(edges, spans[..at], nodes)
-    invariant swing(edges) <= at * (1 << 64)
+    invariant combined_travel(edges) <= at * (1 << 64)
 
     activity = number_of(nodes, span.owner)
-    edges.push(Change { at: span.start, activity, step: span.weight })
-    edges.push(Change { at: span.end, activity, step: -i128(span.weight) })
+    edges.push(Change { at: span.start, activity, rise: span.weight })
+    edges.push(Change { at: span.end, activity, rise: -i128(span.weight) })
   }
 
   edges
@@ -96,18 +82,18 @@ fn edges_of(spans: [Span], nodes: [Node]) -> List<Change> {
 // Adds up the sorted edges that have the same moment and activity, and drops what comes to nothing.
 fn net_changes(edges: [Change]) -> List<Change> {
   proved require every j in 0..edges.size {
-    every i in 0..j { not edges[j].is_before(edges[i]) }
+    every i in 0..j { not is_before(edges[j], edges[i]) }
   }
 
-  proved require swing(edges) <= most_weight
-  claim is_reduced(result) and swing(result) <= most_weight
+  proved require combined_travel(edges) <= most_weight
+  claim is_reduced(result) and combined_travel(result) <= most_weight
   claim every change in result {
     edges.any(edge => edge.activity == change.activity and edge.at == change.at)
   }
 
   claim every activity: Size {
     every moment: Moment {
-      weight_after(result, activity, moment) == weight_after(edges, activity, moment)
+      own_weight_after(result, activity, moment) == own_weight_after(edges, activity, moment)
     }
   }
 
@@ -117,24 +103,25 @@ fn net_changes(edges: [Change]) -> List<Change> {
       edges[..at].any(done => done.activity == change.activity and done.at == change.at)
     }
 
-    invariant swing(changes) <= swing(edges[..at])
+    invariant combined_travel(changes) <= combined_travel(edges[..at])
 
     // Without this, the proof needs a long search, which an importer has to repeat.
     invariant every activity: Size {
       every moment: Moment {
-        weight_after(changes, activity, moment) == weight_after(edges[..at], activity, moment)
+        own_weight_after(changes, activity, moment)
+          == own_weight_after(edges[..at], activity, moment)
       }
     }
 
-    prove swing(changes) + magnitude(edge.step) <= most_weight
+    prove combined_travel(changes) + magnitude(edge.rise) <= most_weight
     var change = edge
-    if changes.last() is some(last) and not last.is_before(edge) {
-      prove magnitude(last.step) <= swing(changes)
-      change.step += last.step
+    if changes.last() is some(last) and not is_before(last, edge) {
+      prove magnitude(last.rise) <= combined_travel(changes)
+      change.rise += last.rise
       _ = changes.pop()
     }
 
-    if change.step != 0 { changes.push(change) }
+    if change.rise != 0 { changes.push(change) }
   }
 
   changes
@@ -158,10 +145,11 @@ pub spec fn is_running_at(running: [Running], changes: [Change], moment: Moment)
   is_ascending(running)
     and is_in_range(running)
     and (every each in running {
-      each.weight != 0 and each.weight == weight_after(changes, each.activity, moment)
+      each.weight != 0 and each.weight == own_weight_after(changes, each.activity, moment)
     })
     and every activity: Size {
-      weight_after(changes, activity, moment) == 0 or running.any(each => each.activity == activity)
+      own_weight_after(changes, activity, moment) == 0
+        or running.any(each => each.activity == activity)
     }
 }
 
@@ -169,15 +157,15 @@ pub spec fn is_running_at(running: [Running], changes: [Change], moment: Moment)
 pub type Sweep { pub readonly changes: [Change], done: Size, weights: SortedMap<Size, i128> }
   claim is_reduced(@changes) and @done <= @changes.size and @weights.is_valid()
   claim every activity: Size { has_weight(@weights, activity, @changes[..@done]) }
-  claim swing(@changes) <= most_weight
-  claim weight_kept(@weights) <= swing(@changes[..@done])
+  claim combined_travel(@changes) <= most_weight
+  claim weight_kept(@weights) <= combined_travel(@changes[..@done])
 
 spec fn weight_kept(weights: SortedMap<Size, i128>) -> Int {
   weights.entries().sum(entry => magnitude(entry.value))
 }
 
 spec fn has_weight(weights: SortedMap<Size, i128>, activity: Size, made: [Change]) -> Bool {
-  weight = made.sum(change => if change.activity == activity { change.step } else { 0 })
+  weight = own_weight_after_all(made, activity)
   if weights.get(activity) is some(kept) { kept == weight and weight != 0 } else { weight == 0 }
 }
 
@@ -187,7 +175,7 @@ pub spec fn Sweep.is_not_past(self, moment: Moment) -> Bool {
 }
 
 pub fn Sweep.new(changes: [Change]) -> Sweep {
-  proved require is_reduced(changes) and swing(changes) <= most_weight
+  proved require is_reduced(changes) and combined_travel(changes) <= most_weight
   claim result.changes == changes and every moment: Moment { result.is_not_past(moment) }
 
   Sweep { changes, done: 0, weights: SortedMap.new() }
@@ -206,10 +194,10 @@ pub fn Sweep.advance_to(edit self, moment: Moment) -> List<Running> {
 
   while @changes.get(@done) is some(change) and change.at <= moment {
     invariant every activity: Size { has_weight(@weights, activity, @changes[..@done]) }
-    invariant weight_kept(@weights) <= swing(@changes[..@done])
+    invariant weight_kept(@weights) <= combined_travel(@changes[..@done])
 
     prove magnitude(@weights.get(change.activity) else 0) <= weight_kept(@weights)
-    weight = (@weights.get(change.activity) else 0) + change.step
+    weight = (@weights.get(change.activity) else 0) + change.rise
     _ = if weight == 0 {
       @weights.remove(change.activity)
     } else {
@@ -220,12 +208,12 @@ pub fn Sweep.advance_to(edit self, moment: Moment) -> List<Running> {
   }
 
   prove every activity: Size {
-    weight_after(@changes, activity, moment)
-      == @changes[..@done].sum(change => if change.activity == activity { change.step } else { 0 })
+    own_weight_after(@changes, activity, moment)
+      == own_weight_after_all(@changes[..@done], activity)
   } by {
-    prove weight_after(@changes[@done..], activity, moment) == 0
-    prove weight_after(@changes[..@done], activity, moment)
-      == @changes[..@done].sum(change => if change.activity == activity { change.step } else { 0 })
+    prove own_weight_after(@changes[@done..], activity, moment) == 0
+    prove own_weight_after(@changes[..@done], activity, moment)
+      == own_weight_after_all(@changes[..@done], activity)
   }
 
   running_in(@weights)

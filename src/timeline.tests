@@ -1,7 +1,7 @@
 import ./helpers { changes_for, second, span }
 
 fn steps(spans: [Span]) -> List<(Int, Size, i128)> {
-  changes_for(spans).map(change => (change.at.seconds(), change.activity, change.step))
+  changes_for(spans).map(change => (change.at.seconds(), change.activity, change.rise))
 }
 
 test "a span raises its owner's weight, and then lowers it" {

@@ -11,20 +11,22 @@ spec fn are_spaced(steps: [Step], shortest: Duration) -> Bool {
 
 // It's a part of the weight at this moment, and no more than that was sustained.
 spec fn is_enough(weight: Int, moment: Moment, shortest: Duration, steps: [Step]) -> Bool {
-  0 <= weight <= level(steps, moment)
-    and not is_sustained(weight + 1, moment, shortest, then => level(steps, then))
+  0 <= weight <= weight_after(steps, moment)
+    and not is_sustained(weight + 1, moment, shortest, then => weight_after(steps, then))
 }
 
 spec fn are_enough_before(end: Moment, kept: [Step], shortest: Duration, steps: [Step]) -> Bool {
   every moment: Moment {
-    if moment < end { is_enough(level(kept, moment), moment, shortest, steps) }
+    if moment < end {
+      is_enough(weight_after(kept, moment), moment, shortest, steps)
+    }
   }
 }
 
 // No later step is at the same moment.
-pub proof fn level_so_far(steps: [Step], at: Int) {
+pub proof fn weight_after_step(steps: [Step], at: Int) {
   require are_in_sequence(steps), 0 <= at < steps.size
-  claim level(steps, steps[at].at) == steps[..at].sum(done => done.rise) + steps[at].rise
+  claim weight_after(steps, steps[at].at) == steps[..at].sum(done => done.rise) + steps[at].rise
 }
 
 // A stretch that's long enough reaches back before the last rise, or on to the fall at `end`.
@@ -38,39 +40,39 @@ proof fn is_too_brief(
 ) {
   require are_in_sequence(kept), are_enough_before(end, kept, shortest, steps), kept.size > 0
   require kept[kept.size - 1].at <= moment < end, end - kept[kept.size - 1].at < shortest
-  require weight >= level(steps, end), weight >= kept[..kept.size - 1].sum(each => each.rise)
-  claim not is_sustained(weight + 1, moment, shortest, then => level(steps, then))
+  require weight >= weight_after(steps, end), weight >= kept[..kept.size - 1].sum(each => each.rise)
+  claim not is_sustained(weight + 1, moment, shortest, then => weight_after(steps, then))
 
   spec start = kept[kept.size - 1].at
   spec just_before = start - 1us
   if just_before < start {
-    prove level(kept, just_before) == kept[..kept.size - 1].sum(each => each.rise)
+    prove weight_after(kept, just_before) == kept[..kept.size - 1].sum(each => each.rise)
   }
 }
 
 proof fn is_just_what_counts(kept: [Step], steps: [Step], moment: Moment, shortest: Duration) {
   require is_history(steps), are_spaced(kept, shortest)
-  require every then: Moment { is_enough(level(kept, then), then, shortest, steps) }
-  claim level(kept, moment) == counted(moment, shortest, then => level(steps, then))
+  require every then: Moment { is_enough(weight_after(kept, then), then, shortest, steps) }
+  claim weight_after(kept, moment) == counted(moment, shortest, then => weight_after(steps, then))
 
-  spec weight = level(kept, moment)
+  spec weight = weight_after(kept, moment)
   if weight > 0 { spaced_steps_are_sustained(kept, moment, shortest) }
 
-  is_counted(weight, moment, shortest, then => level(steps, then))
+  is_counted(weight, moment, shortest, then => weight_after(steps, then))
 }
 
 // The weight holds from the last rise before a moment to the first fall after it.
 proof fn spaced_steps_are_sustained(kept: [Step], moment: Moment, shortest: Duration) {
-  require is_history(kept), are_spaced(kept, shortest), level(kept, moment) > 0
-  claim is_sustained(level(kept, moment), moment, shortest, then => level(kept, then))
+  require is_history(kept), are_spaced(kept, shortest), weight_after(kept, moment) > 0
+  claim is_sustained(weight_after(kept, moment), moment, shortest, then => weight_after(kept, then))
 
-  spec last = Moment.checked_from_micros(1 << 59) else moment
-  prove level(kept, last) == 0
+  spec last = Moment.checked_from_micros(end_of_time) else moment
+  prove weight_after(kept, last) == 0
   if kept.find_last_where(step => step.rise > 0 and step.at <= moment) is some(i)
       and kept.find_where(step => step.rise < 0 and step.at > moment) is some(j) {
     spec (start, end) = (kept[i].at, kept[j].at)
     prove every then: Moment {
-      if start <= then < end { level(kept, then) >= level(kept, moment) }
+      if start <= then < end { weight_after(kept, then) >= weight_after(kept, moment) }
     }
   }
 }

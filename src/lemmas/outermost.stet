@@ -5,10 +5,6 @@ const top = -1
 
 spec fn parent_at(nodes: [Node], at: Int) -> Int { nodes.get(at)?.parent else top }
 
-spec fn made_to(changes: [Change], activity: Int) -> Int {
-  changes.sum(change => if change.activity == activity { change.step } else { 0 })
-}
-
 spec fn shown(own: [i128], inner: [i128], at: Int) -> Int {
   if (own.get(at) else 0) == 0 { inner.get(at) else 0 } else { own.get(at) else 0 }
 }
@@ -56,7 +52,7 @@ proof fn one_differs(
   }
 }
 
-proof fn are_weights_after(
+proof fn are_own_weights_after(
   own: [i128],
   changes: [Change],
   done: Int,
@@ -65,8 +61,11 @@ proof fn are_weights_after(
 ) {
   require is_reduced(changes), 0 < done <= changes.size, own.size == nodes.size
   require changes[done - 1].at <= moment, done == changes.size or moment < changes[done].at
-  require every activity, weight in own { weight == made_to(changes[..done], activity) }
-  claim every activity, weight in own { weight == weight_after(changes, activity, moment) }
+  require every activity, weight in own {
+    weight == own_weight_after_all(changes[..done], activity)
+  }
+
+  claim every activity, weight in own { weight == own_weight_after(changes, activity, moment) }
 }
 
 // Among the activities from `first` on, this one's parent is missing.

@@ -25,7 +25,7 @@ pub proof fn marks_are_kept(
 
   require if counted is some(steps) {
     every moment: Moment {
-      level(steps, moment) == counted_load(spans, nodes, shortest, moment)
+      weight_after(steps, moment) == counted_load(spans, nodes, shortest, moment)
     }
   }
 
@@ -132,7 +132,8 @@ proof fn shares_follow_spans(
   prove every activity: Size {
     every moment: Moment {
       if slice.start <= moment < slice.end {
-        weight_after(changes, activity, moment) == weight_after(changes, activity, slice.start)
+        own_weight_after(changes, activity, moment)
+          == own_weight_after(changes, activity, slice.start)
       }
     }
   }

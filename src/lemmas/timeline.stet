@@ -5,7 +5,7 @@ pub proof fn reduced_changes_are_unique(a: [Change], b: [Change]) {
   require is_reduced(a), is_reduced(b)
   require every activity: Size {
     every moment: Moment {
-      weight_after(a, activity, moment) == weight_after(b, activity, moment)
+      own_weight_after(a, activity, moment) == own_weight_after(b, activity, moment)
     }
   }
 
@@ -23,6 +23,6 @@ pub proof fn reduced_changes_are_unique(a: [Change], b: [Change]) {
 // The first change in `a` gives some activity a weight, so `b` can't begin any later.
 proof fn starts_no_later(a: [Change], b: [Change]) {
   require is_reduced(a), is_reduced(b), a.size > 0
-  require weight_after(a, a[0].activity, a[0].at) == weight_after(b, a[0].activity, a[0].at)
-  claim b.size > 0 and not a[0].is_before(b[0])
+  require own_weight_after(a, a[0].activity, a[0].at) == own_weight_after(b, a[0].activity, a[0].at)
+  claim b.size > 0 and not is_before(a[0], b[0])
 }

@@ -2,11 +2,11 @@
 // there's a shortest span. It shares no code with what works that out.
 
 import ../bill { Reading, Span, is_faster, weight_at }
-import ../lasting { Step, level }
 import ../pieces { Piece }
 import ../slices { TimeSlice, running_of }
 import ../timeline { Running }
 import ../tree { Node }
+import ../weights { Step, weight_after }
 import ./nesting { outermost_sum, outermost_weight }
 
 // The meter ran faster in `a` than in `b`, or as fast with more weight running.
@@ -146,9 +146,9 @@ pub spec fn are_marked_by_count(
 // The rest say the same of the pieces, before they become slices.
 
 // The steps give this load all through the piece.
-pub spec fn is_level_in(load: Int, piece: Piece, steps: [Step]) -> Bool {
+pub spec fn is_weight_throughout(load: Int, piece: Piece, steps: [Step]) -> Bool {
   every moment: Moment {
-    if piece.start <= moment < piece.end { level(steps, moment) == load }
+    if piece.start <= moment < piece.end { weight_after(steps, moment) == load }
   }
 }
 
@@ -156,7 +156,7 @@ pub spec fn are_loads(loads: [i128], pieces: [Piece], nodes: [Node], counted: Li
   loads.size == pieces.size and every at, load in loads {
     load >= 0
       and if counted is some(steps) {
-        is_level_in(load, pieces[at], steps)
+        is_weight_throughout(load, pieces[at], steps)
       } else {
         load == outermost_weight(pieces[at].running, nodes)
       }
