@@ -6,7 +6,6 @@ part src/lemmas/proved
 import ./src/amounts { Costs, PreciseCosts, billion, can_sum, magnitude }
 import ./src/bill { in_time_order, is_faster, weight_at }
 import ./src/costing { pieces_of }
-import ./src/counting { counted_steps }
 import ./src/machine { is_valid_machine }
 import ./src/peak { loads_of }
 import ./src/pieces { weights_are_positive }

@@ -45,7 +45,6 @@ import ./src/tree {
   Node, is_tree_for, is_well_formed, is_within, nested_come_next, owners_of, tree_of,
 }
 import ./src/unexplained { finish_unexplained, unexplained_billionths }
-import ./src/weights { Step }
 
 pub type Bill = input.Bill
 pub type Reading = input.Reading
@@ -335,18 +334,10 @@ pub fn attribute_with(
   }
 
   billionths = unexplained_billionths(pieces)
-  counted: List<Step>? = if shortest_span > 0s {
-    counting.counted_steps(changes, nodes, shortest_span)
-  } else {
-    none
-  }
-
-  loads = loads_of(pieces, nodes, counted)
+  loads = loads_of(pieces, changes, nodes, shortest_span)
   spec given_loads = loads
   slices = slices_of(pieces, loads, bill, nodes, machine)
-  proof marks_are_kept(
-    slices, pieces, given_loads, bill.readings, nodes, counted, spans, shortest_span,
-  )
+  proof marks_are_kept(slices, pieces, given_loads, bill.readings, nodes, spans, shortest_span)
 
   // The limit on the bill is what keeps every later sum in range.
   prove unsigned_sliced(slices, :usage)

@@ -1,14 +1,15 @@
 // Finds the busiest moment.
 
-import ./bill { Reading }
+import ./bill { Reading, Span }
+import ./counting { are_histories, counted_steps }
 import ./lasting { weight_after_step }
 import ./pieces { Piece, are_in_order }
 import ./sharing { load_of }
-import ./terms/busiest { are_loads, is_weight_throughout, marks_busiest }
+import ./terms/busiest { are_loads, marks_busiest }
 import ./terms/nesting { can_share }
-import ./timeline { most_weight }
-import ./tree { Node }
-import ./weights { Step, is_history, weight_after }
+import ./timeline { follows, is_reduced, most_weight }
+import ./tree { Node, is_well_formed }
+import ./weights { Change, Step, combined_travel, is_history, weight_after }
 
 // How busy a piece is. The meter only knows a reading's average, which is `used` over `micros`, so
 // the weight that's running tells one of its pieces from another.
@@ -43,19 +44,37 @@ pub fn find_peak(pieces: [Piece], readings: [Reading], take loads: List<i128>) -
   }))
 }
 
-// Returns the weight that's running in each piece. If there's a shortest span, it's only what's
-// `counted`.
-pub fn loads_of(pieces: [Piece], nodes: [Node], counted: List<Step>?) -> List<i128> {
-  proved require are_in_order(pieces)
+// Returns the weight that counts toward the peak in each piece.
+pub fn loads_of(
+  pieces: [Piece],
+  changes: [Change],
+  nodes: [Node],
+  shortest: Duration,
+) -> List<i128> {
+  proved require are_in_order(pieces) and shortest >= 0s
   proved require every piece in pieces {
-    piece.start < piece.end and can_share(piece.running, nodes)
+    piece.start < piece.end and piece.is_steady(changes) and can_share(piece.running, nodes)
   }
 
-  proved require if counted is some(steps) { can_look_up(pieces, steps) }
-  claim are_loads(result, pieces, nodes, counted)
+  proved require is_well_formed(nodes) and are_histories(changes, nodes.size)
+  proved require is_reduced(changes) and combined_travel(changes) <= most_weight
+  claim result.size == pieces.size and every load in result { load >= 0 }
 
-  steps = counted else return pieces.map(piece => load_of(piece.running, nodes))
-  counted_loads_in(pieces, steps)
+  // It's the same for any spans that give these changes.
+  claim every spans: List<Span> {
+    if follows(changes, spans, nodes) { are_loads(result, pieces, nodes, spans, shortest) }
+  }
+
+  // With no shortest span all of it counts, so there's no need to follow it through all of time.
+  if shortest == 0s { return pieces.map(piece => load_of(piece.running, nodes)) }
+  counted_loads_in(pieces, counted_steps(changes, nodes, shortest))
+}
+
+// The steps give this load all through the piece.
+spec fn is_weight_throughout(load: Int, piece: Piece, steps: [Step]) -> Bool {
+  every moment: Moment {
+    if piece.start <= moment < piece.end { weight_after(steps, moment) == load }
+  }
 }
 
 // The load is in range, and never changes inside a piece.

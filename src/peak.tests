@@ -1,14 +1,10 @@
-import ./bill { Span }
-import ./counting { counted_steps }
 import ./helpers { changes_for, nodes_for, pieces_for, reading, span }
 
 fn peak_times(readings: [Reading], spans: [Span], shortest: Duration = 0s) -> List<(Int, Int)> {
-  nodes = nodes_for(spans)
-  changes = changes_for(spans)
   pieces = pieces_for(readings, spans)
-  counted: List<Step>? = if shortest > 0s { counted_steps(changes, nodes, shortest) } else { none }
+  loads = loads_of(pieces, changes_for(spans), nodes_for(spans), shortest)
   var times = List<(Int, Int)>()
-  for at, is_peak in find_peak(pieces, readings, loads_of(pieces, nodes, counted)) {
+  for at, is_peak in find_peak(pieces, readings, loads) {
     if is_peak {
       times.push((pieces[at].start.seconds(), pieces[at].end.seconds()))
     }

@@ -13,8 +13,8 @@ import ./pot { is_due, proportion, spread }
 import ./sharing { divide, follows_paths, load_is_outermost, nest }
 import ./slices { Share, TimeSlice, can_add_shares, parts_of, running_of, shared, unsigned_shares }
 import ./terms/busiest {
-  are_busiest_marked, are_loads, are_marked_by_count, counted_load, has_peak_in_place,
-  marks_busiest, marks_of, prefers_those_running,
+  are_busiest_marked, are_loads, are_marked_by_count, has_peak_in_place, marks_busiest, marks_of,
+  prefers_those_running,
 }
 import ./terms/coverage { are_spread_evenly, cover_once, micros_of, peak_micros_of }
 import ./terms/draws { busy_time, has_standing_by_fill, has_usage_by_draws }
@@ -27,7 +27,7 @@ import ./terms/shares {
 import ./timeline { Running, follows }
 import ./totals { Activity }
 import ./tree { Node, is_tree_for }
-import ./weights { Change, Step, own_weight_after, weight_after }
+import ./weights { Change, own_weight_after }
 
 pub spec fn is_for(shares: [Share], running: [Running]) -> Bool {
   identical(running_of(shares), running)

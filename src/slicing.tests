@@ -1,11 +1,12 @@
-import ./helpers { nodes_for, pieces_for, reading, span }
+import ./helpers { changes_for, nodes_for, pieces_for, reading, span }
 import ./peak { loads_of }
 
 // Describes each slice's part of one charge, and then its shares.
 fn divided(bill: Bill, spans: [Span], charge: Charge) -> List<Text> {
   nodes = nodes_for(spans)
   pieces = pieces_for(bill.readings, spans)
-  slices_of(pieces, loads_of(pieces, nodes, none), bill, nodes, none).map(slice => {
+  loads = loads_of(pieces, changes_for(spans), nodes, 0s)
+  slices_of(pieces, loads, bill, nodes, none).map(slice => {
     shares = slice.shares.map(share => "{share.costs.of(charge)}").join(" ")
     "{slice.costs.of(charge)} [{shares}]"
   })

@@ -145,8 +145,16 @@ proof fn only_the_loads_differ(
     weights_are_positive(changes, nodes, spans)
     if in_time_order(bill.readings) returns readings
         and pieces_of(readings, changes, nodes, machine) returns pieces {
-      spec loads = loads_of(pieces, nodes, counted_steps(changes, nodes, shortest))
-      slices_agree(pieces, loads, loads_of(pieces, nodes, none), bill, nodes, machine, charge)
+      spec loads = loads_of(pieces, changes, nodes, shortest)
+      slices_agree(
+        pieces,
+        loads,
+        loads_of(pieces, changes, nodes, 0s),
+        bill,
+        nodes,
+        machine,
+        charge,
+      )
       prove are_alike_in(report.slices, plain.slices, charge)
     }
   }

@@ -14,23 +14,16 @@ pub proof fn marks_are_kept(
   loads: [i128],
   readings: [Reading],
   nodes: [Node],
-  counted: List<Step>?,
   spans: [Span],
   shortest: Duration,
 ) {
   require slices.size == pieces.size, marks_busiest(marks_of(slices), pieces, readings, loads)
-  require are_loads(loads, pieces, nodes, counted),
+  require are_loads(loads, pieces, nodes, spans, shortest),
     every piece in pieces { piece.start < piece.end and can_share(piece.running, nodes) }
   require every at, slice in slices { is_made_from(slice, pieces[at]) }
 
-  require if counted is some(steps) {
-    every moment: Moment {
-      weight_after(steps, moment) == counted_load(spans, nodes, shortest, moment)
-    }
-  }
-
-  claim if counted is none { are_busiest_marked(slices, readings, nodes) }
-  claim if counted is not none {
+  claim if shortest == 0s { are_busiest_marked(slices, readings, nodes) }
+  claim if shortest > 0s {
     are_marked_by_count(slices, readings, nodes, spans, shortest)
   }
 

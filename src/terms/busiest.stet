@@ -6,7 +6,6 @@ import ../pieces { Piece }
 import ../slices { TimeSlice, running_of }
 import ../timeline { Running }
 import ../tree { Node }
-import ../weights { Step, weight_after }
 import ./nesting { outermost_sum, outermost_weight }
 
 // The meter ran faster in `a` than in `b`, or as fast with more weight running.
@@ -145,18 +144,23 @@ pub spec fn are_marked_by_count(
 
 // The rest say the same of the pieces, before they become slices.
 
-// The steps give this load all through the piece.
-pub spec fn is_weight_throughout(load: Int, piece: Piece, steps: [Step]) -> Bool {
-  every moment: Moment {
-    if piece.start <= moment < piece.end { weight_after(steps, moment) == load }
-  }
-}
-
-pub spec fn are_loads(loads: [i128], pieces: [Piece], nodes: [Node], counted: List<Step>?) -> Bool {
+// Each load is the weight that's running in its piece. With a shortest span, it's the weight that
+// counts, all through the piece.
+pub spec fn are_loads(
+  loads: [i128],
+  pieces: [Piece],
+  nodes: [Node],
+  spans: [Span],
+  shortest: Duration,
+) -> Bool {
   loads.size == pieces.size and every at, load in loads {
     load >= 0
-      and if counted is some(steps) {
-        is_weight_throughout(load, pieces[at], steps)
+      and if shortest > 0s {
+        every moment: Moment {
+          if pieces[at].start <= moment < pieces[at].end {
+            counted_load(spans, nodes, shortest, moment) == load
+          }
+        }
       } else {
         load == outermost_weight(pieces[at].running, nodes)
       }
