@@ -8,7 +8,6 @@ import ./src/bill { in_time_order, is_faster, weight_at }
 import ./src/costing { pieces_of }
 import ./src/machine { is_valid_machine }
 import ./src/peak { loads_of }
-import ./src/pieces { weights_are_positive }
 import ./src/rounding { is_rounded }
 import ./src/sharing { scales_down }
 import ./src/slices { running_of, unsigned_shares }

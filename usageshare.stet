@@ -20,7 +20,6 @@ import ./src/costing { pieces_of }
 import ./src/counting
 import ./src/machine as machines
 import ./src/peak { loads_of }
-import ./src/pieces { running_can_share, weights_are_positive }
 import ./src/rounding { is_rounded }
 import ./src/slices as time_slices
 import ./src/slicing {
@@ -33,7 +32,7 @@ import ./src/terms/busiest {
 }
 import ./src/terms/coverage { are_spread_evenly, cover_once, is_part_of }
 import ./src/terms/draws { has_standing_by_fill, has_usage_by_draws }
-import ./src/terms/figures { borne, borne_within, left_idle, sliced, unsigned_sliced }
+import ./src/terms/figures { borne, borne_within, left_idle, sliced }
 import ./src/terms/nesting { can_share }
 import ./src/terms/shares {
   follows_weights, has_all_those_running, has_no_offsets, has_only_those_running,
@@ -325,46 +324,27 @@ pub fn attribute_with(
 
   nodes = tree_of(owners_of(spans))
   changes = changes_of(spans, nodes)
-
-  // No span has a negative weight, so everyone who is running has a positive one.
-  proof weights_are_positive(changes, nodes, spans)
   pieces = pieces_of(readings, changes, nodes, machine)
-  prove every piece in pieces { can_share(piece.running, nodes) } by {
-    running_can_share(piece, changes, nodes)
-  }
-
   billionths = unexplained_billionths(pieces)
   loads = loads_of(pieces, changes, nodes, shortest_span)
   spec given_loads = loads
   slices = slices_of(pieces, loads, bill, nodes, machine)
-  proof marks_are_kept(slices, pieces, given_loads, bill.readings, nodes, spans, shortest_span)
+  summing.Totals { metered, idle, activities } = summing.totals_of(slices, nodes)
+  unexplained = finish_unexplained(billionths, idle.usage, bill.readings)
+  slices_by_activity = statements.index_slices(slices, nodes)
 
-  // The limit on the bill is what keeps every later sum in range.
-  prove unsigned_sliced(slices, :usage)
-      + unsigned_sliced(slices, :standing)
-      + unsigned_sliced(slices, :peak)
-    <= amounts.most_cost
-  proof shares_can_be_added(slices)
+  // What's true of the pieces is true of the slices that were made from them.
   proof slices_cover_once(slices, pieces, bill.readings)
+  proof all_follow_spans(slices, pieces, changes, nodes, activities, spans)
+  proof marks_are_kept(slices, pieces, given_loads, bill.readings, nodes, spans, shortest_span)
   proof if machine is some(given) {
     slices_follow_machine(slices, pieces, bill.readings, nodes, given)
   }
 
-  summing.Totals { metered, idle, activities } = summing.totals_of(slices, nodes)
+  // The limit on the bill keeps every sum in range.
+  proof shares_can_be_added(slices)
+  proof summing.figures_can_be_summed(metered, idle, activities, slices, bill)
 
-  // Without this, the search for a proof that each `sum()` fits comes near its limit.
-  proof summing.figures_can_be_summed(
-    metered,
-    idle,
-    activities,
-    slices,
-    bill.readings.sum(reading => amounts.magnitude(reading.cost)),
-    amounts.magnitude(bill.standing_charge),
-    amounts.magnitude(bill.peak_charge),
-  )
-  unexplained = finish_unexplained(billionths, idle.usage, bill.readings)
-  slices_by_activity = statements.index_slices(slices, nodes)
-  proof all_follow_spans(slices, pieces, changes, nodes, activities, spans)
   Report { metered, idle, unexplained, activities, slices, slices_by_activity }
 }
 

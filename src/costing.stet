@@ -8,12 +8,11 @@ import ./bill { Numbered, Reading }
 import ./cutting { cut_reading, run_through }
 import ./filling { spread_by_fill }
 import ./machine { Machine, is_valid_machine }
-import ./pieces {
-  Piece, are_costed_by_draws, are_in_order, busy_time_in_pieces, can_always_share, covers,
-}
+import ./pieces { Piece, are_costed_by_draws, are_in_order, busy_time_in_pieces, covers }
 import ./pot { proportion, same_sign_sum }
 import ./terms/coverage { is_part_of }
-import ./timeline { Sweep, is_reduced, most_weight }
+import ./terms/nesting { can_share }
+import ./timeline { Sweep, can_always_share, is_reduced, most_weight }
 import ./tree { Node }
 import ./weights { Change, combined_travel }
 
@@ -42,7 +41,7 @@ pub fn pieces_of(
     }
   }
 
-  claim every piece in result { piece.has_parts() }
+  claim every piece in result { piece.has_parts() and can_share(piece.running, nodes) }
   claim if machine is some(given) {
     (every piece in result { piece.fills(given, nodes) })
       and every each in readings { are_costed_by_draws(result, each.reading, given) }
@@ -70,6 +69,10 @@ pub fn pieces_of(
     }
 
     pieces.append(more)
+  }
+
+  prove every piece in pieces { can_share(piece.running, nodes) } by {
+    running_can_share(piece, changes, nodes)
   }
 
   pieces

@@ -1,16 +1,14 @@
 // The pieces that the metered time is cut into. Each is given its usage, and then becomes a slice.
 
-part lemmas/pieces
-
 import ./amounts { billion }
-import ./bill { Numbered, Reading, Span }
+import ./bill { Numbered, Reading }
 import ./machine { Machine }
 import ./terms/coverage { is_part_of }
 import ./terms/draws { Usage, follows_draws }
-import ./terms/nesting { can_share, outermost_weight }
-import ./timeline { Running, follows, is_running_at }
-import ./tree { Node, is_sorted_by_path }
-import ./weights { Change, own_weight_after }
+import ./terms/nesting { outermost_weight }
+import ./timeline { Running, is_running_at }
+import ./tree { Node }
+import ./weights { Change }
 
 // A part of one reading, during which nobody's weight changes. Its costs are in billionths.
 pub data Piece {
@@ -104,13 +102,4 @@ pub spec fn are_costed_by_draws(pieces: [Piece], reading: Reading, machine: Mach
       follows_draws(piece.divided(), reading, busy_time_in_pieces(pieces, reading), machine)
     }
   }
-}
-
-// Whoever these changes leave running, at any moment, can share a piece.
-pub spec fn can_always_share(changes: [Change], nodes: [Node]) -> Bool {
-  is_sorted_by_path(nodes)
-    and (every change in changes { change.activity < nodes.size })
-    and every activity: Size {
-      every moment: Moment { own_weight_after(changes, activity, moment) >= 0 }
-    }
 }

@@ -26,6 +26,15 @@ pub spec fn follows(changes: [Change], spans: [Span], nodes: [Node]) -> Bool {
   }
 }
 
+// Whoever these changes leave running, at any moment, can share a piece.
+pub spec fn can_always_share(changes: [Change], nodes: [Node]) -> Bool {
+  is_sorted_by_path(nodes)
+    and (every change in changes { change.activity < nodes.size })
+    and every activity: Size {
+      every moment: Moment { own_weight_after(changes, activity, moment) >= 0 }
+    }
+}
+
 // The changes are in order, none is 0, and an activity has at most one at a time.
 pub spec fn is_reduced(changes: [Change]) -> Bool {
   (every change in changes { change.rise != 0 }) and every j in 0..changes.size {
@@ -40,8 +49,11 @@ pub fn changes_of(spans: [Span], nodes: [Node]) -> List<Change> {
   claim never panics
   claim is_reduced(result)
   claim follows(result, spans, nodes) and combined_travel(result) <= most_weight
+  claim can_always_share(result, nodes)
 
-  reduced(edges_of(spans, nodes))
+  changes = reduced(edges_of(spans, nodes))
+  proof weights_are_positive(changes, nodes, spans)
+  changes
 }
 
 // Returns the changes that these edges come to, in order.

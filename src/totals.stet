@@ -3,6 +3,7 @@
 part lemmas/totals
 
 import ./amounts { Charge, Costs, billion, can_sum, magnitude, most_cost, unsigned_sum }
+import ./bill { Bill }
 import ./lemmas/subtrees { is_under, subtree_sum }
 import ./rounding { Tally, adds_up, is_bounded, is_rounded, is_tree, round_tree }
 import ./slices { Share, TimeSlice, shared, unsigned_shares }

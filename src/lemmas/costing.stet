@@ -20,3 +20,8 @@ proof fn stay_costed_by_draws(
 
   prove busy_time_in_pieces(pieces + more, next.reading) == busy_time_in_pieces(more, next.reading)
 }
+
+proof fn running_can_share(piece: Piece, changes: [Change], nodes: [Node]) {
+  require piece.is_steady(changes), can_always_share(changes, nodes)
+  claim can_share(piece.running, nodes)
+}

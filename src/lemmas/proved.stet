@@ -142,7 +142,6 @@ proof fn only_the_loads_differ(
       and attribute_with(machine, 0s, bill, spans) returns plain {
     spec nodes = tree_of(owners_of(spans))
     spec changes = changes_of(spans, nodes)
-    weights_are_positive(changes, nodes, spans)
     if in_time_order(bill.readings) returns readings
         and pieces_of(readings, changes, nodes, machine) returns pieces {
       spec loads = loads_of(pieces, changes, nodes, shortest)

@@ -110,14 +110,15 @@ pub proof fn figures_can_be_summed(
   idle: Costs,
   activities: [Activity],
   slices: [TimeSlice],
-  usage: Int,
-  standing: Int,
-  peak: Int,
+  bill: Bill,
 ) {
-  require usage + standing + peak <= Int.max_value(),
-    unsigned_sliced(slices, :usage) <= usage * billion
-  require unsigned_sliced(slices, :standing) <= standing * billion,
-    unsigned_sliced(slices, :peak) <= peak * billion
+  spec usage = bill.readings.sum(reading => magnitude(reading.cost))
+  spec (standing, peak) = (magnitude(bill.standing_charge), magnitude(bill.peak_charge))
+
+  require usage + standing + peak <= Int.max_value()
+  require unsigned_sliced(slices, :usage) <= usage * billion
+  require unsigned_sliced(slices, :standing) <= standing * billion
+  require unsigned_sliced(slices, :peak) <= peak * billion
   require is_no_larger(metered, slices), is_no_larger(idle, slices)
   require every activity in activities {
     is_no_larger(activity.own, slices) and is_no_larger(activity.total, slices)
