@@ -139,6 +139,9 @@ pub proof fn the_absent_pay_nothing(
       prove every slice in report.slices { share_of(slice.shares, at, charge) == 0 } by {
         has_no_share(slice, bill.readings[slice.reading], report.activities, at, spans)
       }
+
+      prove borne(report.slices, at, charge) == 0
+      prove is_rounded(activity.own.of(charge), borne(report.slices, at, charge))
     }
   }
 }

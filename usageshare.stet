@@ -20,29 +20,20 @@ import ./src/costing { pieces_of }
 import ./src/counting
 import ./src/machine as machines
 import ./src/peak { loads_of }
-import ./src/rounding { is_rounded }
 import ./src/slices as time_slices
 import ./src/slicing {
   all_follow_spans, marks_are_kept, shares_can_be_added, slices_cover_once, slices_follow_machine,
   slices_of,
 }
 import ./src/statements
-import ./src/terms/busiest {
-  are_busiest_marked, are_marked_by_count, has_peak_in_place, prefers_those_running,
-}
-import ./src/terms/coverage { are_spread_evenly, cover_once, is_part_of }
-import ./src/terms/draws { has_standing_by_fill, has_usage_by_draws }
-import ./src/terms/figures { borne, borne_within, left_idle, sliced }
 import ./src/terms/nesting { can_share }
-import ./src/terms/shares {
-  follows_weights, has_all_those_running, has_no_offsets, has_only_those_running,
-  has_peak_shared_out, is_shared_out, keep_to_weights,
+import ./src/terms/promises {
+  follows_machine, follows_time_alone, has_right_figures, has_right_peak, has_right_shares,
+  has_right_slices,
 }
 import ./src/timeline { changes_of }
 import ./src/totals as summing { nodes_of }
-import ./src/tree {
-  Node, is_tree_for, is_well_formed, is_within, nested_come_next, owners_of, tree_of,
-}
+import ./src/tree { Node, is_well_formed, is_within, nested_come_next, owners_of, tree_of }
 import ./src/unexplained { finish_unexplained, unexplained_billionths }
 
 pub type Bill = input.Bill
@@ -154,167 +145,13 @@ pub fn attribute_with(
     has_good_bill and has_good_machine and shortest_span < 0s
   }
 
-  // The attributed and idle amounts add up exactly to the bill, for each charge.
-  claim if succeeds {
-    result.metered.usage == bill.readings.sum(reading => reading.cost)
-      and result.metered.standing == bill.standing_charge
-      and result.metered.peak == bill.peak_charge
-  }
-
-  claim if succeeds {
-    every charge: Charge {
-      result.activities.sum(activity => activity.own.of(charge)) + result.idle.of(charge)
-        == result.metered.of(charge)
-    }
-  }
-
-  // So do the slices, to the billionth.
-  claim if succeeds {
-    every charge: Charge {
-      sliced(result.slices, charge) == result.metered.of(charge) * amounts.billion
-    }
-  }
-
-  // Any figure's three charges can be added together without overflow.
-  claim if succeeds {
-    amounts.can_sum(result.metered)
-      and amounts.can_sum(result.idle)
-      and every activity in result.activities {
-        amounts.can_sum(activity.own) and amounts.can_sum(activity.total)
-      }
-  }
-
-  // The activities are the owners and their parents, in order, and each `parent` matches its path.
-  claim if succeeds {
-    is_tree_for(nodes_of(result.activities), spans) and is_well_formed(nodes_of(result.activities))
-  }
-
-  // A parent's total counts each thing once.
-  claim if succeeds {
-    every charge: Charge { summing.rolls_up(result.activities, charge) }
-  }
-
-  // The idle share and each activity's own cost are less than a unit from the slices behind them.
-  claim if succeeds {
-    every charge: Charge {
-      is_rounded(result.idle.of(charge), left_idle(result.slices, charge))
-        and every at, activity in result.activities {
-          is_rounded(activity.own.of(charge), borne(result.slices, at, charge))
-        }
-    }
-  }
-
-  // So is its total, from its own slices and those of all that's nested in it.
-  claim if succeeds {
-    every charge: Charge {
-      every at, activity in result.activities {
-        is_rounded(
-          activity.total.of(charge),
-          borne_within(result.slices, nodes_of(result.activities), at, charge),
-        )
-      }
-    }
-  }
-
-  // They're worked out from the slices alone.
-  claim if succeeds {
-    summing.are_totals_of(result.idle, result.activities, result.slices)
-  }
-
-  // Without a machine, each slice is shared out in full, and nothing is unexplained.
-  claim if succeeds and machine is none {
-    result.unexplained == 0
-      and every slice in result.slices { is_shared_out(slice.costs, slice.shares) }
-  }
-
-  // What's unexplained is no larger than the idle usage that it's part of, unless credits can
-  // cancel costs in them.
-  claim if succeeds and not input.mixes_signs(bill.readings) {
-    amounts.magnitude(result.unexplained) <= amounts.magnitude(result.idle.usage)
-  }
-
-  // With a machine or without, those running bear no more than the slice, and all of its peak
-  // charge.
-  claim if succeeds {
-    every slice in result.slices { has_no_offsets(slice) and has_peak_shared_out(slice) }
-  }
-
-  // The shares go to exactly those who were running.
-  claim if succeeds {
-    every slice in result.slices {
-      has_only_those_running(slice, result.activities, spans)
-        and has_all_those_running(slice, result.activities, spans)
-    }
-  }
-
-  // The shares follow the weights, and a nested activity takes its weight out of its parent's.
-  claim if succeeds {
-    every slice in result.slices { follows_weights(slice.shares, nodes_of(result.activities)) }
-  }
-
-  // So nobody's usage is more than their weight's part, apart from rounding.
-  claim if succeeds {
-    every slice in result.slices { keep_to_weights(slice.shares, nodes_of(result.activities)) }
-  }
-
-  // Each metered moment is in exactly one slice, and the slices are in order.
-  claim if succeeds { cover_once(result.slices, bill.readings) }
-
-  // Each is inside its reading.
-  claim if succeeds {
-    every slice in result.slices {
-      bill.readings.get(slice.reading) is some(reading)
-        and reading.start <= slice.start < slice.end <= reading.end
-    }
-  }
-
-  // Without a machine, a slice only has the usage for its own time.
-  claim if succeeds and machine is none {
-    every slice in result.slices {
-      bill.readings.get(slice.reading) is some(reading)
-        and is_part_of(reading, slice.start, slice.end, slice.costs.usage.billionths)
-    }
-  }
-
-  // With one, its usage and the idle part of that follow from the draws and from how full it is.
-  claim if succeeds and machine is some(given) {
-    every reading in bill.readings {
-      has_usage_by_draws(result.slices, reading, nodes_of(result.activities), given)
-    }
-  }
-
-  // Those running bear the fill's fraction of its standing charge.
-  claim if succeeds and machine is some(given) {
-    every slice in result.slices {
-      has_standing_by_fill(slice, nodes_of(result.activities), given)
-    }
-  }
-
-  // The standing charge is spread evenly over the metered time, and the peak charge over the
-  // peak's.
-  claim if succeeds { are_spread_evenly(result.slices, bill) }
-
-  // The peak charge only falls where the meter ran fastest.
-  claim if succeeds { has_peak_in_place(result.slices, bill.readings) }
-
-  // Where it ran that fast, the peak is wherever the most weight was running.
-  claim if succeeds and shortest_span == 0s {
-    are_busiest_marked(result.slices, bill.readings, nodes_of(result.activities))
-  }
-
-  // With a shortest span, it's wherever the most weight counts.
-  claim if succeeds and shortest_span > 0s {
-    are_marked_by_count(
-      result.slices,
-      bill.readings,
-      nodes_of(result.activities),
-      spans,
-      shortest_span,
-    )
-  }
-
-  // Even so, anybody beats nobody.
-  claim if succeeds { prefers_those_running(result.slices, bill.readings) }
+  // src/terms/promises.stet spells these out.
+  claim if succeeds { has_right_figures(result, bill, spans) }
+  claim if succeeds { has_right_slices(result, bill) }
+  claim if succeeds { has_right_shares(result, spans) }
+  claim if succeeds { has_right_peak(result, bill, spans, shortest_span) }
+  claim if succeeds and machine is some(given) { follows_machine(result, bill, given) }
+  claim if succeeds and machine is none { follows_time_alone(result, bill) }
 
   readings = input.in_time_order(bill.readings)
   input.check_charges(bill)

@@ -16,7 +16,9 @@ import ./terms/busiest {
   are_busiest_marked, are_loads, are_marked_by_count, has_peak_in_place, marks_busiest, marks_of,
   prefers_those_running,
 }
-import ./terms/coverage { are_spread_evenly, cover_once, micros_of, peak_micros_of }
+import ./terms/coverage {
+  are_inside_readings, are_spread_evenly, cover_once, micros_of, peak_micros_of,
+}
 import ./terms/draws { busy_time, has_standing_by_fill, has_usage_by_draws }
 import ./terms/figures { are_alike_in, sliced, unsigned_sliced }
 import ./terms/nesting { can_share, is_divided, is_outermost, outermost_weight }

@@ -99,7 +99,12 @@ pub proof fn slices_cover_once(slices: [TimeSlice], pieces: [Piece], readings: [
   require slices.size == pieces.size, every at, slice in slices { is_made_from(slice, pieces[at]) }
   require are_in_order(pieces)
   require every reading in readings { covers(pieces, reading.start, reading.end) }
-  claim cover_once(slices, readings)
+  require every piece in pieces {
+    readings.get(piece.reading) is some(reading)
+      and reading.start <= piece.start < piece.end <= reading.end
+  }
+
+  claim cover_once(slices, readings) and are_inside_readings(slices, readings)
 }
 
 // A slice has the right shares if its piece was cut by the spans' changes.

@@ -19,6 +19,13 @@ pub spec fn cover_once(slices: [TimeSlice], readings: [Reading]) -> Bool {
     }
 }
 
+pub spec fn are_inside_readings(slices: [TimeSlice], readings: [Reading]) -> Bool {
+  every slice in slices {
+    readings.get(slice.reading) is some(reading)
+      and reading.start <= slice.start < slice.end <= reading.end
+  }
+}
+
 // This time is inside the reading, and `usage` is its part of the cost, to within a billionth.
 pub spec fn is_part_of(reading: Reading, start: Moment, end: Moment, usage: Int) -> Bool {
   whole = reading.end.micros() - reading.start.micros()
