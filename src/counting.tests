@@ -21,7 +21,7 @@ test "short spans don't count together across a gap, or with another owner's" {
   expect counted_rises([span("a", 0, 40), next]).is_empty()
 }
 
-test "a burst adds nothing to its owner's longer span" {
+test "a short span adds nothing to its owner's longer span" {
   start = each(0, 100, 290)
   expect counted_rises([span("a", 0, 300), span("a", start, start + 10, each(1, 2))])
     == [(0, 1), (300, -1)]

@@ -43,24 +43,24 @@ test "rates that a float would confuse are told apart" {
 
 test "only the weight that lasts counts" {
   long = span("a", 0, 8, 2)
-  bursts = [span("a", 3, 4, 9), span("b", 8, 9, 9)]
-  expect peak_times([reading(0, 10, 5)], [long] + bursts, 3s) == [(0, 3), (3, 4), (4, 8)]
+  short = [span("a", 3, 4, 9), span("b", 8, 9, 9)]
+  expect peak_times([reading(0, 10, 5)], [long] + short, 3s) == [(0, 3), (3, 4), (4, 8)]
 }
 
-test "bursts beat nobody, and tie with each other whatever they weigh" {
-  bursts = [span("a", 1, 2, 9), span("b", 4, 6)]
-  expect peak_times([reading(0, 10, 5)], bursts, 3s) == [(1, 2), (4, 6)]
+test "short spans beat nobody, and tie with each other whatever they weigh" {
+  short = [span("a", 1, 2, 9), span("b", 4, 6)]
+  expect peak_times([reading(0, 10, 5)], short, 3s) == [(1, 2), (4, 6)]
 }
 
-test "what's nested in a burst counts for its own weight" {
+test "what's nested in a short span counts for its own weight" {
   lasting = [span("a/x", 0, 5, 3), span("b", 5, 10, 2)]
   expect peak_times([reading(0, 10, 5)], lasting + [span("a", 0, 1)], 3s) == [(0, 1), (1, 5)]
 }
 
 test "a weight counts all through a piece, even where its spans are short" {
   lasting = [span("a", 1, 5, 4), span("b", 6, 10, 3)]
-  bursts = [span("a", 0, 1, 2), span("a", 0, 1, 2), span("a", 5, 6, 1), span("a", 5, 6, 3)]
-  expect peak_times([reading(0, 10, 5)], lasting[..] + bursts, 3s) == [(0, 6)]
+  short = [span("a", 0, 1, 2), span("a", 0, 1, 2), span("a", 5, 6, 1), span("a", 5, 6, 3)]
+  expect peak_times([reading(0, 10, 5)], lasting[..] + short, 3s) == [(0, 6)]
 }
 
 expect peak_times([], [span("a", 0, 1)]).is_empty()

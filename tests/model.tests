@@ -89,16 +89,8 @@ fn Scene.weights(self) -> List<(List<Text>, i128)> {
   @running.sorted().map(who => (who, @weight(who)))
 }
 
-// The metered time between two moments that the input names, with none in between. Ticks have the
-// same `slice` until the reading or a weight changes.
-data Tick {
-  start: Moment,
-  end: Moment,
-  reading: Reading,
-  scene: Scene,
-  slice: Int,
-  counted_load: i128,
-}
+// The metered time between two moments that the input names, with none in between.
+data Tick { start: Moment, end: Moment, reading: Reading, scene: Scene, counted_load: i128 }
 
 fn Tick.micros(self) -> Int { @end.micros() - @start.micros() }
 
@@ -115,22 +107,7 @@ fn ticks_of(bill: Bill, spans: [Span], shortest: Duration = 0s) -> List<Tick> {
   for at, start in in_order {
     reading = bill.readings.first_where(each => each.start <= start < each.end) else continue
     scene = scene_at(spans, start)
-    slice = if ticks.last() is some(last)
-        and last.reading == reading
-        and last.scene.weights() == scene.weights() {
-      last.slice
-    } else {
-      at
-    }
-
-    ticks.push(Tick {
-      start,
-      end: in_order[at + 1],
-      reading,
-      scene,
-      slice,
-      counted_load: loads[at],
-    })
+    ticks.push(Tick { start, end: in_order[at + 1], reading, scene, counted_load: loads[at] })
   }
 
   ticks
@@ -148,8 +125,7 @@ fn peak_ticks(ticks: [Tick]) -> List<Tick> {
   })
 
   occupied = heaviest.filter(tick => not tick.scene.running.is_empty())
-  busiest = if occupied.is_empty() { heaviest } else { occupied }
-  ticks.filter(tick => busiest.any(other => other.slice == tick.slice))
+  if occupied.is_empty() { heaviest } else { occupied }
 }
 
 fn Tick.hours(self) -> Fraction { fraction(@micros(), 3_600_000_000) }

@@ -262,7 +262,7 @@ test "if anyone ran in a fastest reading, none of the peak charge is idle" (worl
   expect report.idle.peak == if anyone_ran { 0 } else { bill.peak_charge }
 }
 
-test "a shortest span that makes no bursts changes nothing" (world: World) {
+test "a shortest span that every weight lasts for changes nothing" (world: World) {
   spans = each(world.spans(), world.alike_spans())
   expect attribute_with(none, 1s, world.bill(), spans) == attribute(world.bill(), spans)
 }

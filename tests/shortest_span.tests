@@ -30,16 +30,16 @@ test "with a shortest span of zero, or none, the probe bears the peak" {
 }
 
 fn with_probe_until(end: Moment) -> Report {
-  burst = Span { owner: ["probe"], start: second(5 * minute), end, weight: 10 }
-  by_the_minute([span("train", 0, 15 * minute, 30), burst])
+  short = Span { owner: ["probe"], start: second(5 * minute), end, weight: 10 }
+  by_the_minute([span("train", 0, 15 * minute, 30), short])
 }
 
-test "a burst during the peak bears its part" {
+test "a short span during the peak bears its part" {
   report = with_probe_until(second(5 * minute + 40))
   expect marks(report) == [true, true, true] and peaks(report) == [100, 8900]
 }
 
-test "a span that's just long enough isn't a burst" {
+test "a span that's just long enough counts" {
   report = with_probe_until(second(6 * minute))
   expect marks(report) == [false, true, false] and peaks(report) == [2250, 6750]
   expect peaks(with_probe_until(second(6 * minute) - 1us)) == [150, 8850]
@@ -50,20 +50,20 @@ test "a span's unmetered time counts toward its length" {
   expect own(report, "late").peak == 9000 and own(report, "train").peak == 0
 }
 
-test "if only bursts ran, they share the peak by their length" {
+test "if only short spans ran, they share the peak by their length" {
   report = by_the_minute([span("a", 0, 10, 8), span("b", minute, minute + 20)])
   expect peaks(report) == [3000, 6000] and report.idle.peak == 0
   expect by_the_minute([]).idle.peak == 9000
 }
 
-test "the meter comes first, even if only a burst ran" {
+test "the meter comes first, even if only a short span ran" {
   readings = quarter_hour().readings + [reading(15 * minute, 30 * minute, 1000)]
   spans = [span("train", 0, 15 * minute, 30), span("probe", 20 * minute, 20 * minute + 1)]
   report = attribute_with(none, 1m, Bill { ..quarter_hour(), readings }, spans)
   expect own(report, "probe").peak == 9000 and own(report, "train").peak == 0
 }
 
-test "what's nested in a burst counts as it would without it, and the burst fills the machine" {
+test "what's nested in a short span counts as it would alone, and the short span fills the machine" {
   machine = Machine { capacity: 16, resting_draw: 0, full_draw: 7200 }
   spans = [
     span("team", 0, 30, 16),
