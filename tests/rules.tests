@@ -15,11 +15,21 @@ fn with_or_without(machine: Machine) -> Machine? {
   if each(false, true) { machine } else { none }
 }
 
+data Options { machine: Machine?, shortest: Duration }
+
+// A test that calls this runs four times: with both of these, with each alone, and with neither.
+fn each_way(machine: Machine, shortest: Duration) -> Options {
+  Options { machine: with_or_without(machine), shortest: each(0s, shortest) }
+}
+
+fn Options.attribute(self, bill: Bill, spans: [Span]) -> Report {
+  attribute_with(@machine, @shortest, bill, spans)
+}
+
 test "attributed and idle amounts add up to the bill" (world: World) {
-  machine = with_or_without(world.machine())
-  shortest = each(0s, world.shortest_span())
+  options = each_way(world.machine(), world.shortest_span())
   bill = world.bill()
-  report = attribute_with(machine, shortest, bill, world.spans())
+  report = options.attribute(bill, world.spans())
   usage = bill.readings.sum(reading => reading.cost)
   expect report.metered == Costs { usage, standing: bill.standing_charge, peak: bill.peak_charge }
   outermost = report.activities.filter(activity => activity.parent is none)
@@ -42,8 +52,7 @@ test "without a machine, a slice is idle only if nobody ran, and then wholly" (w
 }
 
 test "an activity bears no usage from readings that it didn't run in" (world: World) {
-  machine = with_or_without(world.machine())
-  shortest = each(0s, world.shortest_span())
+  options = each_way(world.machine(), world.shortest_span())
   spans = world.spans()
   for span in spans {
     mine = spans.filter(other => other.owner == span.owner)
@@ -54,21 +63,20 @@ test "an activity bears no usage from readings that it didn't run in" (world: Wo
       }
     }
 
-    expect attribute_with(machine, shortest, bill, spans).activity(span.owner)?.own.usage == 0
+    expect options.attribute(bill, spans).activity(span.owner)?.own.usage == 0
   }
 }
 
 test "cutting a span anywhere changes nothing" (world: World, part: u8) {
-  machine = with_or_without(world.machine())
-  shortest = each(0s, world.shortest_span())
+  options = each_way(world.machine(), world.shortest_span())
   spans = each(world.spans(), world.alike_spans())
-  whole = attribute_with(machine, shortest, world.bill(), spans)
+  whole = options.attribute(world.bill(), spans)
   for at, span in spans {
     middle = span.start + (span.end - span.start) * part / 255
     var cut = copy spans
     cut[at].end = middle
     cut.push(Span { ..span, start: middle })
-    expect attribute_with(machine, shortest, world.bill(), cut) == whole
+    expect options.attribute(world.bill(), cut) == whole
   }
 }
 
@@ -96,11 +104,10 @@ fn rewritten(spans: [Span], seed: u64) -> List<Span> {
 }
 
 test "only each owner's weight at each moment matters" (world: World, seed: u64) {
-  machine = with_or_without(world.machine())
-  shortest = each(0s, world.shortest_span())
+  options = each_way(world.machine(), world.shortest_span())
   spans = each(world.spans(), world.alike_spans())
-  expect attribute_with(machine, shortest, world.bill(), rewritten(spans, seed))
-    == attribute_with(machine, shortest, world.bill(), spans)
+  expect options.attribute(world.bill(), rewritten(spans, seed))
+    == options.attribute(world.bill(), spans)
 }
 
 // Returns the least weight that the spans have in any second of this stretch.
@@ -128,27 +135,21 @@ test "the peak is never a time when less was sustained than one job sustained" (
 }
 
 test "the order of the input changes no figure" (world: World) {
-  machine = with_or_without(world.machine())
-  shortest = each(0s, world.shortest_span())
+  options = each_way(world.machine(), world.shortest_span())
   bill = world.bill()
-  report = attribute_with(machine, shortest, bill, world.spans())
-  reversed = attribute_with(
-    machine,
-    shortest,
-    Bill { ..bill, readings: bill.readings.reversed() },
-    world.spans().reversed(),
-  )
+  report = options.attribute(bill, world.spans())
+  backward = Bill { ..bill, readings: bill.readings.reversed() }
+  reversed = options.attribute(backward, world.spans().reversed())
   expect reversed.activities == report.activities and reversed.idle == report.idle
 }
 
 test "describing a step of a span changes no outermost total" (world: World, weight: u8) {
-  machine = with_or_without(world.machine())
-  shortest = each(0s, world.shortest_span())
+  options = each_way(world.machine(), world.shortest_span())
   spans = world.spans()
-  plain = attribute_with(machine, shortest, world.bill(), spans)
+  plain = options.attribute(world.bill(), spans)
   for span in spans.filter(each => each.weight > 0) {
     step = Span { ..span, owner: span.owner + ["step"], weight }
-    detailed = attribute_with(machine, shortest, world.bill(), spans + [step])
+    detailed = options.attribute(world.bill(), spans + [step])
     for activity in plain.activities.filter(each => each.parent is none) {
       total = detailed.activity(activity.path)?.total else panic("it still has its spans")
 
@@ -163,26 +164,26 @@ fn figures(report: Report, charges: [Charge] = Charge.all) -> List<Int> {
   costs.flat_map(each => charges.map(charge => each.of(charge))) + [report.unexplained]
 }
 
-fn expect_refund_cancels(machine: Machine?, shortest: Duration, bill: Bill, spans: [Span]) {
+fn expect_refund_cancels(options: Options, bill: Bill, spans: [Span]) {
   refund = Bill {
     readings: bill.readings.map(reading => Reading { ..reading, cost: -reading.cost }),
     standing_charge: -bill.standing_charge,
     peak_charge: -bill.peak_charge,
   }
 
-  expect figures(attribute_with(machine, shortest, refund, spans))
-    == figures(attribute_with(machine, shortest, bill, spans)).map(paid => -paid)
+  expect figures(options.attribute(refund, spans))
+    == figures(options.attribute(bill, spans)).map(paid => -paid)
 }
 
 test "refunding a bill gives everyone back just what they paid" (world: World) {
-  machine = with_or_without(world.machine())
-  expect_refund_cancels(machine, each(0s, world.shortest_span()), world.bill(), world.spans())
+  options = each_way(world.machine(), world.shortest_span())
+  expect_refund_cancels(options, world.bill(), world.spans())
 }
 
 test "a refund cancels a bill with odd times, amounts and names" (seed: u64) {
   (bill, spans) = wide_world(seed)
-  shortest = each(0s, wide_shortest_span(seed, spans))
-  expect_refund_cancels(with_or_without(wide_machine(seed, bill)), shortest, bill, spans)
+  options = each_way(wide_machine(seed, bill), wide_shortest_span(seed, spans))
+  expect_refund_cancels(options, bill, spans)
 }
 
 // Each reading is billed alone, so that an activity's figure is for just that reading.
@@ -270,11 +271,10 @@ test "a shortest span that every weight lasts for changes nothing" (world: World
 test "any input at all is attributed or refused" (
   bill: Bill,
   spans: List<Span>,
-  given: Machine,
+  machine: Machine,
   shortest: Duration,
 ) {
-  machine = with_or_without(given)
-  report = attribute_with(machine, each(0s, shortest), bill, spans) catch _ { return }
+  report = each_way(machine, shortest).attribute(bill, spans) catch _ { return }
   expect report.activities.sum(activity => i128(activity.own.sum())) + report.idle.sum()
     == report.metered.sum()
 }
