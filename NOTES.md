@@ -22,41 +22,66 @@ These hold with a machine and a shortest span or without, unless they say which.
     usage.
 
 ## Other rules
-- The peak charge falls on the busiest slice, however short, and not on its whole reading. Without a
-  shortest span, two jobs of weight 5 that overlap for a microsecond bear it all, and one of weight 8
-  that ran for half of the reading bears none. Weight beyond a machine's capacity counts toward which
-  slice that is.
-- Short jobs with different owners add nothing to what counts toward the peak, even if they follow
-  each other with no gap, or have the same parent. Each owner's weight has to last by itself first.
-- A parent's weight caps its children's. Beside a job of weight 1, one of weight 8 bears 800 of 900,
-  and only 450 once its team has a span with the default weight.
-- Idle time's standing charge stays in the idle share, and isn't passed on to the activities.
-- Time is cut only at a change, so not where one span ends and the next carries on with the same
-  owner and weight.
-- With a machine, what those running bear together of a reading's usage is rounded toward zero, to a
-  billionth, and so is what they bear of a slice's standing charge. The idle part has the rest. A
-  slice's usage may be rounded either way, so it can have 0.333333334 for a third.
-- The unexplained cost is rounded to the nearest unit, with a half going away from zero, before it's
-  compared with the idle usage. A reading that costs 0 is neither a cost nor a credit.
+
+### Time and weight
+- An interval includes its start but not its end. Readings and spans may be in any order.
+- A span of weight 0 isn't running. An owner whose spans are all empty, weightless or outside the
+  readings is still listed, with no cost of its own.
+- A parent that isn't running is passed over. Children that outweigh one that is running divide all
+  of its share by weight.
+- Names are compared byte for byte, and may hold any characters. The same name under two parents is
+  two activities. Activities are listed in the order of their paths.
+- A reading's `used` may be negative, as when power is exported, and is then a lower rate than 0.
+- A statement has a line for each slice in which the activity or anything inside it ran. The idle
+  statement has one for each slice in which nobody ran, or whose idle part isn't zero.
+- Nothing limits how many activities run at once, or how deeply they nest.
+
+### A machine
+- A slice's fill is the weight running in it, not counting nested weight, over the capacity, and at
+  most 1. A reading's busy time is the sum of its slices' lengths, each times its fill.
+- A reading's use is resting up to the resting draw over its length, then working up to the full draw
+  less the resting draw over its busy time, and then unexplained. Its cost or credit is split in the
+  same proportions, and all three count as usage. If its use isn't positive, it's all resting.
+- Resting cost and the standing charge are spread evenly. Those running bear the fill's fraction of
+  them, and the rest is idle.
+- Working cost is spread by length times fill, and those running bear all of it.
+- Unexplained cost is spread evenly, and is all idle. Without a machine, there's none.
+- Weight beyond the capacity still counts toward which slice is the busiest.
+
+### A shortest span
+- A weight counts at a moment only as far as at least that much was kept up, without a break, through
+  some stretch that includes that moment and lasts at least the shortest span. Time outside the
+  readings counts toward a stretch.
+- That's applied first to each owner's own weight. What counts is added up, leaving out nested weight,
+  and a parent with nothing that counts is passed over. Then it's applied again to that total, so a
+  brief overlap of two long jobs adds nothing.
+- Within the fastest readings, the peak is where the most counts. A slice in which anybody ran beats
+  one in which nobody did, even if none of their weight counts.
+- Everyone's real weight still cuts time, fills a machine and divides a peak slice.
+
+### Rounding
+- Totals are rounded from the outermost inward. At each level, the odd units go to the largest
+  fractions.
 - When fractions tie for an odd unit, the idle share or a parent's own cost gets it first, and then
   the activity whose path sorts first, whether it's a unit of cost or of credit. They're compared in
   billionths, and an odd billionth goes last, so three equal jobs that share 100 bear 33, 33 and 34.
-- A reading's `used` may be negative, as when power is exported, and is then a lower rate than 0.
-- Names are compared byte for byte, and may hold any characters. The same name under two parents is
-  two activities.
-- An owner whose spans are all empty, weightless or outside the readings is still listed, with no
-  cost of its own.
-- If nothing was running in the reading with the highest rate, the peak charge is idle.
-- If the input has several faults, one is reported: the readings' first, then the charges', then the
-  machine's, then a negative shortest span, then the spans'. A machine and a shortest span are checked
-  even if there are no readings.
+- So a new boundary can tip a tie. Two equal jobs that share 101 bear 51 and 50, but 50 and 51 if the
+  second describes its middle third as a step.
+- With a machine, what those running bear together of a reading's usage is rounded toward zero, to a
+  billionth, and so is what they bear of a slice's standing charge. The idle part has the rest. A
+  slice's usage may be rounded either way, so it can have 0.333333334 for a third.
+- A full slice has no idle part at all, unless some use is unexplained.
+- The unexplained cost is rounded to the nearest unit, with a half going away from zero, before it's
+  limited to the idle usage. If the readings mix costs and credits, those can cancel in either figure,
+  so it may be the larger, or 0. A reading that costs 0 is neither a cost nor a credit.
 
-### Limits
-- Amounts are kept in billionths, and not as exact fractions. It shows in two ways:
-  - A new boundary can tip a tie. Two equal jobs that share 101 bear 51 and 50, but 50 and 51 if the
-    second describes its middle third as a step.
-  - The billionths that others are short go to the last path, and pile up over millions of shares.
-    Over a month by the minute at a cost of 1 each, beside 1,000 jobs of weight 1, a job of weight
-    41,683,035 bears 43,200 where its exact share is 43,198.96.
-- Nothing limits how many activities run at once, or how deeply they nest. Every share of every
-  slice is kept, so a large enough input runs out of memory. README.md has the sizes.
+### Refusals
+If the input has several faults, the first of these is reported. A machine and a shortest span are
+checked even if there are no readings.
+- A `Problem`, if readings take no time or overlap.
+- A `Problem`, if there's a charge but no reading, or if the costs, ignoring their signs, add up to
+  more than an Int holds.
+- A `MachineProblem`, if the capacity isn't from 1 to 1,000,000,000, the resting draw is negative, or
+  the full draw is below the resting draw, in that order.
+- `NegativeShortestSpan`, if the shortest span is negative.
+- A `Problem`, if a span has no owner, ends before it starts or has a negative weight.

@@ -1,10 +1,14 @@
 # usageshare
 
-Divides one meter's bill among the activities that were running at each moment. It gives totals by
-activity and parent, an idle share, and the slices of time behind each figure. Usage, the standing
-charge and the peak charge are kept apart.
+This Stet package divides one meter's bill among the jobs that were running at each moment. Use it
+when many jobs share something that's metered as a whole, such as a machine's electricity, and each
+should bear its part. You give it the meter's readings and the spans of time when each job ran. It
+gives you each job's cost, the idle cost that nobody bears, and the slices of time behind each figure.
 
-Add it to your program with `stet add PATH/TO/THIS/FOLDER local/usageshare`, and then:
+## Dividing a bill
+
+Add the package to your program with `stet add PATH/TO/THIS/FOLDER local/usageshare`. Put this in
+src/main.stet, and run it with `stet run src/main.stet`:
 
 ```stet
 import local/usageshare { Bill, Reading, Span, attribute }
@@ -39,14 +43,36 @@ build/link: 90 of 90
 idle: 90, metered: 920
 ```
 
-demo/main.stet prints a fuller table, and one activity's slices. Build it with
-`stet build demo/main.stet -o tmp/demo`, and run `tmp/demo`.
+A job is called an activity, and its path nests it in its parents. The bill is divided like this:
+- **Time** is cut into slices wherever a reading starts or ends, or an activity's weight changes.
+- **Usage** is a reading's cost, and is spread evenly over it. A negative cost is a credit.
+- **The standing charge** is spread evenly over all the metered time.
+- **The peak charge** falls in the reading with the most `used` per second, on the slice where the
+  most weight is running, not counting nested weight. Slices that tie share it by their length.
+- **Each slice** is divided by weight, which is 1 unless you give one. If nobody ran, it's idle.
+- **A nested activity takes its weight out of its parent's,** so `link` takes a third of what `build`
+  would bear. A parent needs no span of its own.
+- **Costs** are whole numbers of a unit that you choose. Slices are kept in billionths of it, and the
+  totals are rounded once.
+
+Bad input, such as readings that overlap, fails with a `Problem` that says what's wrong. NOTES.md has
+the finer rules. The report gives you these:
+
+| Name | What it is |
+|-|-|
+| `metered`, `idle` | The whole bill, and what nobody bears. Each is a `Costs`, with `usage`, `standing`, `peak` and `sum()` |
+| `activities`, `activity(path)` | Every owner and parent, or one of them. Each has its `own` costs, and a `total` with all that's nested in it. To bill everyone once, use `own` |
+| `statement(path)`, `idle_statement()` | The lines behind a figure, one for each slice |
+| `slices` | All the metered time in order. Each has its `costs`, `is_peak`, `shares` and an `idle()` part |
+| `unexplained` | The part of the idle usage that a machine's draws don't explain |
+
+demo/main.stet prints a fuller table. Run it here with `stet run demo/main.stet`.
 
 ## With a machine
 
 Above, whoever is running bears the whole meter, so a small monitor that never stops would bear every
-quiet night. Give the bill a `Machine`, by calling `attribute_on`, and each activity bears only the
-part of it that it held:
+quiet night. Call `attribute_on` with a `Machine`, and each activity bears usage and standing charge
+only for the part of it that it filled. Those present still bear the whole peak charge.
 
 ```stet
 import local/usageshare { Bill, Machine, Reading, Span, attribute_on }
@@ -114,33 +140,10 @@ and costs 1,000. This much is unexplained:
 ## With a shortest span
 
 The peak charge falls on the busiest slice, however short, so a probe that runs for a second can be
-handed all of it. To give it to sustained work, give a shortest span, by calling `attribute_with`. A
-weight then **counts** toward the busiest slice only as far as that much was held, without a break,
-for at least that long:
-
-```stet
-import local/usageshare { Bill, Reading, Span, attribute_with }
-
-fn at(minute: Int) -> Moment { Moment.epoch() + minute * 1m }
-
-fn main() {
-  readings = [Reading { start: at(0), end: at(15), used: 900, cost: 900 }]
-  spans = [
-    Span { owner: ["train"], start: at(0), end: at(14), weight: 32 },
-    Span { owner: ["probe"], start: at(14), end: at(14) + 1s, weight: 33 },
-  ]
-
-  // There's no machine here, and the shortest span is a minute.
-  report = attribute_with(none, 1m, Bill { readings, peak_charge: 9000 }, spans)
-  for activity in report.activities {
-    Console.print("{activity.path.join("/")}: {activity.own.peak} of the peak")
-  }
-}
-```
-```text
-probe: 0 of the peak
-train: 9000 of the peak
-```
+handed all of it. To give it to sustained work, call `attribute_with(machine, 1m, bill, spans)`, whose
+machine may be `none`. A weight then **counts** toward the peak only as far as that much was kept up,
+without a break, for that shortest span. You can record a job by sampling, with a new weight each
+time, and as much counts as it kept up. Nothing but the peak charge moves.
 
 **To choose its length,** take one that's longer than your probes and health checks, and no longer
 than the shortest job that could really move a reading. A minute is a good start for readings of 15
@@ -148,173 +151,80 @@ minutes. If it's too short, a probe can still choose the peak. If it's too long,
 counts, and a small job that ran for longer can bear the peak in place of a heavy one. `0s` is the
 same as giving none.
 
-You can record a job by sampling, with a new weight each time, and as much counts as it kept up. There
-are two limits:
-- **Any gap between samples is a break,** even a microsecond, so they must adjoin. End each at the
-  very moment that the next starts. Otherwise samples shorter than the shortest span count for nothing.
+## Limits that can move a whole charge
+
+The package gives no warning of any of these.
+- **A parent's span with the default weight caps its children,** also on a machine and for the peak.
+  A job of weight 32 fills only 1 while its team has a span of weight 1. Give the parent enough weight
+  for its children, or no span.
+- **Short jobs with different owners count for nothing toward the peak,** if there's a shortest span,
+  even when they run back to back under one parent. A parent's span that covers them does count, and
+  they then bear the peak out of its share.
+- **A span that's given twice counts twice,** since an owner's overlapping spans add their weights.
+- **A very short reading, or a millisecond in a reading's time, can choose the peak.** Rates are
+  compared exactly, whatever the shortest span. Of three readings that use the same, one that's a
+  millisecond shorter has the whole peak.
+- **Work in a gap between readings bears nothing.** The standing and peak charges fall wholly in the
+  metered time.
+- **Any gap between samples is a break,** even a microsecond. End each at the very moment that the
+  next starts, or samples shorter than the shortest span count for nothing.
 - **A long job counts however little of it lies in the fastest reading.** One that starts in that
   reading's last microsecond, and then runs for an hour, can bear the whole peak.
 
-## The report
-
-| Name | What it is |
-|-|-|
-| `metered`, `idle` | The whole bill, and what nobody bears. Each is a `Costs`, with `usage`, `standing`, `peak` and `sum()` |
-| `unexplained` | How much of the idle usage a machine's draws don't explain, to within one unit. Without a machine, it's 0. It's no larger in size than the idle usage, unless the readings mix costs and credits. Credits can then cancel costs in either figure, so it may be the larger, or be 0 though some use is unexplained |
-| `activities` | Every owner and parent, sorted by `path`. Each has its `own` costs, and a `total` that includes all that's nested in it. To bill everyone once, use `own`, or the `total` of those with no `parent` |
-| `activity(path)` | One of those, or none |
-| `statement(path)`, `idle_statement()` | The lines behind a figure: one for each slice, with its times and amounts. The idle statement has each slice where nobody ran, or whose idle part isn't zero |
-| `slices` | All the metered time in order. Each has its `costs`, `is_peak`, a share for each activity that was running, and an `idle()` part, which with the shares adds up to its costs. `is_idle()` says that nobody ran |
-
-You can call `sum()`, `plus()` and `idle()` as they are in a program that says
-`must only panic explicitly`, since they leave no guard in your code. test/careful.stet is one.
-
-## How the bill is divided
-
-- **Time** is cut wherever a reading starts or ends, or an activity's weight changes. An interval
-  includes its start but not its end. Input may be in any order, and time that no reading covers
-  costs nothing.
-- **Usage** is spread evenly over its reading. A negative cost is a credit, and is shared the same way.
-- **The standing charge** is spread evenly over all the metered time.
-- **The peak charge** falls in the reading with the most `used` per second, on the slice where the
-  most weight is running, not counting nested weight. Slices that tie share it by their length.
-- **Each slice** is divided by weight, which is 1 unless you give one. An owner's overlapping spans
-  add their weights, and a span of weight 0 isn't running. If nobody is running, the slice is idle.
-- **A nested activity takes its weight out of its parent's.** Above, `link` takes a third of what
-  `build` would bear. Children that outweigh their parent divide all of its share, and no more. A
-  parent that isn't running is passed over, so `["team", "job"]` needs no span for `["team"]`.
-- **Rounding.** Costs are whole numbers of a unit that you choose. Slices are kept in billionths of
-  it, and the totals are rounded once, from the outermost inward. At each level, the odd units go to
-  the largest fractions. So a total may differ from the sum of its lines, by less than one unit in
-  each of the three charges.
-
-**A machine** changes how usage is spread, and how much of a slice those running bear:
-- A slice's **fill** is the weight running in it, not counting nested weight, over the capacity, and
-  at most 1. A reading's **busy time** is the sum of its slices' lengths, each times its fill.
-- A reading's use is **resting** up to the resting draw over its length, then **working** up to the
-  full draw less the resting draw over its busy time, and then **unexplained**. Its cost or credit is
-  split in the same proportions, and all three count as usage. If its use isn't positive, it's all
-  resting.
-- Resting cost and the standing charge are spread evenly. Those running bear the fill's fraction of
-  them, and the rest is idle.
-- Working cost is spread by length times fill, and those running bear all of it.
-- Unexplained cost is spread evenly, and is all idle.
-- The peak charge still falls wholly on those present, however empty or overfull the machine is.
-
-**A shortest span** only changes where the peak charge falls:
-- A weight counts at a moment only as far as at least that much was held, without a break, through
-  some stretch that includes that moment and lasts at least the shortest span. Time outside the
-  readings counts toward a stretch.
-- That's applied first to each owner's own weight, which is the sum of their spans. What counts is
-  added up, leaving out nested weight, and a parent with nothing that counts is passed over. Then it's
-  applied again to that total, so a brief overlap of two long jobs adds nothing.
-- The meter still comes first. Within the fastest readings, the peak is where the most counts.
-- A slice in which anybody ran beats one in which nobody did, even if none of their weight counts.
-- Time is cut as before, and everyone's real weight still fills a machine and divides a peak slice.
-
-`attribute` fails with a `Problem` if readings overlap or take no time, if a span has no owner, ends
-before it starts or has a negative weight, if there's a charge but no reading, or if the costs,
-ignoring their signs, add up to more than an Int holds. `attribute_on` also fails with a
-`MachineProblem` if the capacity isn't from 1 to 1,000,000,000, the resting draw is negative, or the
-full draw is below the resting draw. Its machine may be `none`, and then it's the same as `attribute`.
-`attribute_with` also fails with `NegativeShortestSpan` if the shortest span is negative.
+## Sizes
 
 The report keeps about 100 bytes for each running activity in each slice. A month of readings by the
 minute with 150,000 spans, about 12 running at a time, takes about a second and 400 MB. That grows
 with the square of how many overlap: 8,000 jobs that start together and end one by one take 3.4 GB.
 Time grows with the cube of the nesting: a stack of 1,000 calls takes a second, and 2,000 take 14.
-With a machine, such a stack takes about half as long again, and the other sizes are much the same.
-With a shortest span, the month takes much the same time and memory.
+With a machine, such a stack takes about half as long again. Listing every statement can take several
+times as long as the report.
 
 ## What's proved
 
-The claims are in usageshare.stet and proved.stet. They take std's own claims on trust, and hold
-with a machine and a shortest span or without, unless they say which.
+These hold for every input, with a machine and a shortest span or without, taking std's own claims on
+trust. The exact claims are in usageshare.stet, src/terms/promises.stet and proved.stet.
 
-**The figures**
-- The activities' own costs and the idle share add up exactly to the bill, for each charge. So do the
-  slices.
-- The activities are just the owners and their parents, sorted by path. Each one's `parent` has the
-  same path without the last name, and its `total` is its own cost plus its children's totals.
-- The idle share, and each activity's `own` and `total`, are less than one unit from the slices
-  behind them, in each charge.
-- An activity that never ran in the metered time has no cost of its own. One that had no share of
-  a peak slice has no peak charge of its own.
-- Cutting a span in two changes nothing in the report. All that matters is which owners are named,
-  and each one's total weight at each moment. So the spans' order doesn't, and two spans of weight 1
-  are as good as one of weight 2.
+- **Nothing is lost or counted twice.** The activities' own costs and the idle share add up exactly to
+  the bill, for each charge. A parent's total is its own cost plus its children's totals.
+- **Each figure has its slices behind it.** Each metered moment is in exactly one slice. A statement
+  lists the right slices, and its figure is less than one unit from their sum, in each charge.
+- **Only those running are charged.** An activity has a share of a slice just when it ran all through
+  it. One that never ran in the metered time has no cost of its own, and one that was in no peak slice
+  has no peak charge of its own.
+- **It doesn't matter how spans are written.** Cutting one in two changes nothing in the report. All
+  that matters is which owners are named, and each one's weight at each moment.
+- **The charges are spread over the slices, and shared by weight, as described.** The parts add up
+  exactly, and none is as much as a billionth short. One may be over by what the others are short.
+  With a machine, a slice's borne and idle usage are each within 4 billionths of its rule in NOTES.md.
+- **The peak falls on just the busiest slices.** If anyone ran in a fastest reading, none of it is idle.
+  A shortest span changes nobody's usage or standing charge, nor `unexplained`.
+- **A machine limits what you bear.** In a reading with positive use, no share has more usage than its
+  weight's part of the full draw would cost, apart from 2 billionths and one for each share. Unless
+  the readings mix costs and credits, `unexplained` is no larger in size than the idle usage.
+- **Only bad input is refused,** and the failure names a fault that's really there.
 
-**The slices**
-- They're in order, each is inside its reading, and each metered moment is in exactly one.
-- Without a machine, a slice's usage is its own time's part of its reading, to a billionth.
-- The standing charge is divided among the slices by their length.
-- Without a shortest span, a slice is marked `is_peak` just when no other has a faster reading, or
-  one as fast with more weight running, not counting nested weight.
-- The peak charge is divided among the marked slices by their length. If anyone ran in a reading with
-  the most use per second, none of it is idle.
-- An activity has a share of a slice only if it had a span at every moment of it. Everyone who was
-  running has one, with the weight of their spans.
-- The shares and the idle part add up to the slice, and none has the opposite sign.
-- If anyone ran in a slice, those running bear all of its peak charge. Without a machine, they bear
-  the whole slice, and `unexplained` is 0.
-- What they bear is divided by weight among the outermost of them. Each one's part is divided again,
-  by weight, among the nearest running activities inside it. If those weigh less than it does, it
-  keeps the rest.
+### Panics
 
-"Divided" means that the parts add up exactly, each has the amount's sign, and none is as much as a
-billionth short of its exact proportion. A part may be over, by what the others are short.
+It's proved that every loop in the package ends, and that none of its indexes, sums or conversions
+can fail. That leaves out running out of memory, and the code of the `SortedMap` that it uses, which
+panics at 2^48 entries. The other three calls of `panic` that `stet add` mentions are in `sum()`,
+`plus()` and `idle()`, for costs that you build yourself whose answer doesn't fit. It's proved that
+`sum()` doesn't panic for any `Costs` in a report, nor `idle()` for any of its slices.
 
-**With a machine**
-- The usage that those running in a slice bear together is within 2 billionths of what the rules above
-  give, and its idle usage is within 4. A full slice has no idle usage unless some use is unexplained.
-- They bear the fill's fraction of its standing charge, to a billionth.
-- Unless the readings mix costs and credits, `unexplained` is no larger in size than the idle usage.
-- In a reading with positive use, nobody's share of a slice has more usage than their weight's part
-  of the full draw would cost for that time, at that reading's price. A credit is limited in the same
-  way. Rounding may add 2 billionths, and one for each activity that's running.
-
-**With a shortest span**
-- Everyone's usage and standing charge, the idle share's too, and `unexplained` are just what they'd
-  be without it. With `0s`, so is the whole report.
-- A slice is marked `is_peak` just when no metered moment is busier than its own. Moments are ranked
-  by their reading's use per second, then by whether anyone ran, and then by how much weight counts,
-  which is worked out from your spans by the rule above.
-
-**Lookups and refusals**
-- `activity` and `statement` return none just when no activity has that path.
-- A statement has one line, in order, for each slice in which the activity or anything inside it
-  ran, with that slice's times and amounts. The idle statement has one, with the idle part, for each
-  slice where nobody ran or that part isn't zero. The figures are less than one unit from the sums of
-  their lines, in each charge.
-- Input is refused for the reasons above, and for no other. The failure names a fault that's
-  really there: the readings' first, then the charges', the machine's in the order above, a negative
-  shortest span, and the spans'.
-
-**Panics**
-- Every loop ends, and no index, sum or conversion in the package can fail.
-- Cutting time into slices uses a `SortedMap`, whose own code isn't proved free of panics. It has
-  one panic, at 2^48 entries. Running out of memory isn't ruled out either.
-- `sum()`, `plus()` and `idle()` panic if their answer doesn't fit, as it may not for costs that you
-  build yourself. Those are the other three calls of `panic` that `stet add` mentions. It's proved
-  that `sum()` doesn't panic for any `Costs` in a report, nor `idle()` for any of its slices.
-
-`stet add` proves the guards again, which can take two minutes the first time. slow/import.sh tries
-that, and releases the first example above with that line on top. It isn't part of the gate.
+A program that begins with `must only panic explicitly` can call those three as they are. One that
+begins with `must not panic` has to show that the answer fits, by a range on the amounts, or for
+`PreciseCosts.sum()` by first adding them in order with `checked_add`.
 
 ## What's only tested
 
-- Which figure gets an odd unit or an odd billionth, and so that refunding a bill gives everyone back
-  just what they paid.
-- That `unexplained` is the right amount, with the right sign, and what a coarse or late meter does to it.
-- That a program which gives no machine, or no shortest span, still compiles.
-  test/without_machine.stet and test/without_shortest_span.stet are two.
-- That time is cut only where a reading or a weight changes.
-- How a `Precise` and each failure are printed.
-- That a figure is close to its exact share of the whole bill. It's proved to be within a unit of its
-  slices, but each share of a slice can put those off by a billionth. In a bill with 43 million
-  shares, one figure was 1.04 units too high. Small generated bills are compared with a model in
-  exact fractions, and each figure's lines have to match it to a millionth. Those bills have times
-  down to a microsecond, negative use, huge costs and weights, and names in any script.
-- That large input works. test/large.stet attributes a busy month and a deep stack, with a machine,
-  with a shortest span and with neither, and a job of 90,000 samples. It sets no limit on time or
-  memory.
+- Which figure gets an odd unit or billionth is only tested, and so it's only tested that a refund
+  gives everyone back just what they paid.
+- So are the amount and sign of `unexplained`, and what a coarse or late meter does to it.
+- So is how close a figure is to its exact share of the whole bill. Small generated bills are compared
+  with a model in exact fractions. In a large one the billionths can pile up: with 43 million shares,
+  one figure was 1.04 units too high.
+- Tests also check that time is cut only at a change, how amounts and failures are printed, that older
+  programs still compile, and that large input works, with no limit on its time or memory.
+- slow/import.sh, which the gate doesn't run, adds the package to a new program, and releases both
+  examples above and a program with each of those `must` lines. `stet add` can take two minutes.

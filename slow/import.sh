@@ -15,23 +15,30 @@ cat ../added.txt
 # One panic is SortedMap's, at 2^48 entries. The others are for costs that are too large to add up.
 grep -q '`local/usageshare` has 4 calls of `panic`\. ' ../added.txt
 
-# Prints README.md's first block in this language.
-first_block() { sed -n "/^\`\`\`$1\$/,/^\`\`\`\$/{/^\`\`\`\$/q;/^\`\`\`/!p;}" "$package/README.md"; }
+# Prints README.md's first or second block in this language, as in `block stet 1`.
+block() {
+  awk -v fence="\`\`\`$1" -v wanted="$2" '
+    $0 == "```" { inside = 0 }
+    inside { print }
+    $0 == fence { inside = (++seen == wanted) }' "$package/README.md"
+}
 
 # A program that reads each slice's idle part builds with no warning.
 {
-  first_block stet | sed '$d'
+  block stet 1 | sed '$d'
   echo '  for slice in report.slices { Console.print("{slice.idle().sum()}") }'
   echo '}'
 } > src/main.stet
 stet build > ../built.txt 2>&1 || { cat ../built.txt; exit 1; }
 if grep -i warning ../built.txt; then exit 1; fi
 
-# The first example is released with the careful line on top, and prints what README.md says.
-{ printf 'must only panic explicitly\n\n'; first_block stet; } > src/main.stet
-stet release
-out/main > ../printed.txt
-first_block text | diff - ../printed.txt
+# Each example is released with the careful line on top, and prints what README.md says.
+for example in 1 2; do
+  { printf 'must only panic explicitly\n\n'; block stet $example; } > src/main.stet
+  stet release
+  out/main > ../printed.txt
+  block text $example | diff - ../printed.txt
+done
 
 # So is a program that adds up every other kind of figure.
 sed 's|^import usageshare|import local/usageshare|' "$package/test/careful.stet" > src/main.stet
