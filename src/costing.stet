@@ -113,6 +113,7 @@ fn pieces_in(
   pieces
 }
 
+// Subtracting one running total from the next means that the pieces add up to the reading's cost.
 fn spread_evenly(edit pieces: [Piece], reading: Reading) {
   proved require run_through(pieces, reading.start, reading.end) and pieces.size > 0
   proved require every piece in pieces {
@@ -131,6 +132,7 @@ fn spread_evenly(edit pieces: [Piece], reading: Reading) {
     min(reading.cost * billion, 0) <= piece.usage <= max(reading.cost * billion, 0)
   }
 
+  var so_far = i128(0)
   for at in 0..pieces.size {
     invariant every i, piece in pieces {
       piece.is_same_cut((old pieces)[i]) and piece.idle == 0 and piece.unexplained == 0
@@ -141,27 +143,20 @@ fn spread_evenly(edit pieces: [Piece], reading: Reading) {
         and min(reading.cost * billion, 0) <= piece.usage <= max(reading.cost * billion, 0)
     }
 
-    invariant pieces[..at].sum(piece => piece.usage)
+    invariant so_far == pieces[..at].sum(piece => piece.usage)
+    invariant so_far
       == exactly_accrued(reading, if at == 0 { reading.start } else { pieces[at - 1].end })
 
-    pieces[at].usage = usage_between(reading, pieces[at].start, pieces[at].end)
+    proof accrues_its_part(reading, pieces[at].start, pieces[at].end)
+    next = accrued(reading, pieces[at].end)
+    pieces[at].usage = next - so_far
+    so_far = next
   }
 
   prove pieces[pieces.size - 1].end == reading.end
   prove pieces.sum(piece => piece.usage) == exactly_accrued(reading, reading.end)
   prove exactly_accrued(reading, reading.end) == reading.cost * billion
   proof same_sign_sum(pieces.map(piece => Int(piece.usage)), reading.cost * billion)
-}
-
-// A reading's cost is taken to be spread evenly over its time. Subtracting one running total from
-// the next means that its pieces add up to it.
-fn usage_between(reading: Reading, start: Moment, end: Moment) -> i128 {
-  proved require reading.start <= start < end <= reading.end
-  claim result == exactly_accrued(reading, end) - exactly_accrued(reading, start)
-  claim is_part_of(reading, start, end, result)
-  claim min(reading.cost * billion, 0) <= result <= max(reading.cost * billion, 0)
-
-  accrued(reading, end) - accrued(reading, start)
 }
 
 fn accrued(reading: Reading, until: Moment) -> i128 {

@@ -25,3 +25,11 @@ proof fn running_can_share(piece: Piece, changes: [Change], nodes: [Node]) {
   require piece.is_steady(changes), can_always_share(changes, nodes)
   claim can_share(piece.running, nodes)
 }
+
+proof fn accrues_its_part(reading: Reading, start: Moment, end: Moment) {
+  require reading.start <= start < end <= reading.end
+
+  spec usage = exactly_accrued(reading, end) - exactly_accrued(reading, start)
+  claim is_part_of(reading, start, end, usage)
+  claim min(reading.cost * billion, 0) <= usage <= max(reading.cost * billion, 0)
+}
