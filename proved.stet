@@ -140,7 +140,6 @@ pub proof fn the_absent_pay_nothing(
         has_no_share(slice, bill.readings[slice.reading], report.activities, at, spans)
       }
 
-      prove borne(report.slices, at, charge) == 0
       prove is_rounded(activity.own.of(charge), borne(report.slices, at, charge))
     }
   }
@@ -301,7 +300,6 @@ pub proof fn nobody_bears_more_than_they_could_draw(
       and report.slices.get(at) is some(slice) {
     spec reading = bill.readings[slice.reading]
     spec nodes = nodes_of(report.activities)
-    prove every i, share in slice.shares { share.weight == running_of(slice.shares)[i].weight }
     if reading.used > 0 {
       shares_keep_to_full_draw(
         slice,

@@ -246,7 +246,6 @@ fn Report.end_of_nested(self, outer: Size) -> Size {
 
   path = @activities[outer].path
   spec nodes = nodes_of(@activities)
-  prove every at, each in @activities { each.path.starts_with(path) == is_within(nodes, at, outer) }
   prove every at in 0..nodes.size {
     if is_within(nodes, at, outer) {
       outer <= at and every between in outer..at { is_within(nodes, between, outer) }

@@ -134,10 +134,6 @@ fn spread_evenly(edit pieces: [Piece], reading: Reading) {
 
   var so_far = i128(0)
   for at in 0..pieces.size {
-    invariant every i, piece in pieces {
-      piece.is_same_cut((old pieces)[i]) and piece.idle == 0 and piece.unexplained == 0
-    }
-
     invariant every piece in pieces[..at] {
       is_part_of(reading, piece.start, piece.end, piece.usage)
         and min(reading.cost * billion, 0) <= piece.usage <= max(reading.cost * billion, 0)
@@ -153,8 +149,6 @@ fn spread_evenly(edit pieces: [Piece], reading: Reading) {
     so_far = next
   }
 
-  prove pieces[pieces.size - 1].end == reading.end
-  prove pieces.sum(piece => piece.usage) == exactly_accrued(reading, reading.end)
   prove exactly_accrued(reading, reading.end) == reading.cost * billion
   proof same_sign_sum(pieces.map(piece => Int(piece.usage)), reading.cost * billion)
 }

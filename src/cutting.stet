@@ -25,10 +25,9 @@ pub fn cut_reading(numbered: Numbered, edit sweep: Sweep) -> List<Piece> {
   reading = numbered.reading
   var pieces = List<Piece>(), start = reading.start
   while start < reading.end {
+    // The pieces so far make up the reading until `start`.
     invariant reading.start <= start <= reading.end and run_through(pieces, reading.start, start)
     invariant pieces.sum(piece => piece.micros()) == start.micros() - reading.start.micros()
-    invariant are_in_order(pieces) and covers(pieces, reading.start, start)
-    invariant every piece in pieces { piece.end <= start }
     decreases reading.end.micros() - start.micros()
 
     running = sweep.advance_to(start)

@@ -91,14 +91,6 @@ pub fn spread_by_fill(edit pieces: [Piece], reading: Reading, nodes: [Node], mac
 
   splits = apportion(reading, occupancies, machine)
   for at, split in splits {
-    invariant every i, piece in pieces { piece.is_same_cut((old pieces)[i]) }
-    invariant every i, piece in pieces[..at] {
-      piece.filled == occupancies[i].filled
-        and piece.usage == splits[i].sum()
-        and piece.idle == splits[i].spare + splits[i].unexplained
-        and piece.unexplained == splits[i].unexplained
-    }
-
     edit piece = pieces[at]
     piece.filled = occupancies[at].filled
     piece.unexplained = split.unexplained

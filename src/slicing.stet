@@ -133,10 +133,6 @@ pub fn slices_of(
     }
   })
 
-  prove every piece in pieces {
-    if piece.running.is_empty() { outermost_weight(piece.running, nodes) == 0 }
-  }
-
   prove marks_of(slices) == is_peak
   prove slices.map(slice => micros_of(slice)) == lengths
   prove slices.map(slice => peak_micros_of(slice)) == peak_lengths

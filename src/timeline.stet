@@ -51,9 +51,7 @@ pub fn changes_of(spans: [Span], nodes: [Node]) -> List<Change> {
   claim follows(result, spans, nodes) and combined_travel(result) <= most_weight
   claim can_always_share(result, nodes)
 
-  changes = reduced(edges_of(spans, nodes))
-  proof weights_are_positive(changes, nodes, spans)
-  changes
+  reduced(edges_of(spans, nodes))
 }
 
 // Returns the changes that these edges come to, in order.
@@ -243,7 +241,6 @@ fn running_in(weights: SortedMap<Size, i128>) -> List<Running> {
   var running = List<Running>()
   running.reserve(weights.size)
   for next in weights.iter() {
-    invariant running.size + _rest.entries().size == weights.entries().size
     invariant _rest.entries() == weights.entries()[running.size..]
     invariant every i, each in running {
       each.activity == weights.entries()[i].key and each.weight == weights.entries()[i].value

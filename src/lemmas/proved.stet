@@ -51,8 +51,6 @@ proof fn all_keep_to_full_draw(usage: Usage, reading: Reading, busy: Int, machin
     spec uses = uses_of(reading, busy, machine)
     spec room = length_of(reading) * machine.capacity
     spec rate = uses.resting * busy + uses.working * room
-    prove uses.whole() == reading.used * 3_600_000_000 * machine.capacity
-    prove uses.whole() * room * busy > 0
     prove busy > 0
 
     // Resting use is at most the resting draw, and working use at most the rest of the full draw.

@@ -64,7 +64,6 @@ pub proof fn slices_agree(
       and slices_of(pieces, b, bill, nodes, machine) returns second {
     prove first.map(slice => slice.costs.standing.billionths)
       == second.map(slice => slice.costs.standing.billionths)
-    prove every at, slice in first { slice.costs.of(charge) == second[at].costs.of(charge) }
     prove every at, slice in first {
       parts_of(slice.shares, charge) == parts_of(second[at].shares, charge)
     } by {

@@ -26,10 +26,3 @@ proof fn starts_no_later(a: [Change], b: [Change]) {
   require own_weight_after(a, a[0].activity, a[0].at) == own_weight_after(b, a[0].activity, a[0].at)
   claim b.size > 0 and not is_before(a[0], b[0])
 }
-
-// Spans with no negative weights leave a positive one to each activity that's running.
-proof fn weights_are_positive(changes: [Change], nodes: [Node], spans: [Span]) {
-  require follows(changes, spans, nodes), is_sorted_by_path(nodes)
-  require every span in spans { span.weight >= 0 }
-  claim can_always_share(changes, nodes)
-}
