@@ -5,7 +5,7 @@ part lemmas/slicing
 import ./amounts {
   Charge, PreciseCosts, billion, from_billionths, magnitude, most_cost, to_billionths,
 }
-import ./bill { Bill, Reading, Span, are_valid_spans }
+import ./bill { Bill, Reading, Span, are_valid_spans, has_valid_charges }
 import ./machine { Machine }
 import ./peak { find_peak }
 import ./pieces { Piece, are_costed_by_draws, are_in_order, busy_time_in_pieces, covers }
@@ -100,6 +100,10 @@ pub fn slices_of(
   claim unsigned_sliced(result, :usage) == pieces.sum(piece => magnitude(piece.usage))
   claim unsigned_sliced(result, :standing) <= magnitude(bill.standing_charge) * billion
   claim unsigned_sliced(result, :peak) <= magnitude(bill.peak_charge) * billion
+  claim if pieces.sum(piece => magnitude(piece.usage)) <= most_cost and has_valid_charges(bill) {
+    every charge: Charge { unsigned_sliced(result, charge) <= most_cost }
+  }
+
   claim every slice in result { follows_weights(slice.shares, nodes) }
   claim every slice in result { keep_to_weights(slice.shares, nodes) }
 
